@@ -1,0 +1,6 @@
+// Why a line was rejected. The client gets "ERR" and the case's name.
+pub type Rejection =
+  | unknown_command
+  | bad_arguments
+  | place_taken
+  | full  // The broker knows of as many cars as it can hold.

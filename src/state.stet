@@ -1,0 +1,26 @@
+// The stored data.
+import server/saved_state
+import server/store
+import ./names { Name, Plate }
+
+pub const max_cars = 10_000
+
+pub data Car { place: Name }
+
+pub data CarIndexes { place: store.Index<Text> }
+
+pub CarIndexes is store.Indexes<Plate, Car> {
+  fn add_keys(edit self, _plate: Plate, car: Car) { @place.add_unique(car.place) }
+}
+
+pub data State {
+  cars: store.Table<Plate, Car, store.InMemory, CarIndexes> = store.Table(max_rows: max_cars),
+}
+
+pub State is store.Tables
+
+pub State is saved_state.Stored {
+  fn rules(_before: State, _after: State, edit _tx: saved_state.Tx) {}
+}
+
+pub const database = saved_state.Database<State>.new()
