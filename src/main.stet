@@ -1,36 +1,61 @@
 // A garage broker that tells just the people whose cars must move, and in what order. README.md
 // describes its protocol.
 import cli
+import io
 import net
 import system
 import tasks
+import server/config
 import server/listener
 import server/saved_state
+import ./layout { Layout }
 import ./state { database }
 import ./talk
 
+const max_layout_bytes = 1 << 20
+
 data Options is cli.Cli {
   listen: net.Address,  // where clients connect
+  layout: cli.File,     // the file that describes the garage's lanes
   data: cli.File?,      // the folder that holds the broker's state (data by default)
 }
 
-fn run_listener(address: net.Address) {
+fn read_layout(file: Path) -> Layout {
+  layout.parse(io.read_text(file, max_layout_bytes)) catch e {
+    fail config.exit_error(2, "can't use --layout: {e}")
+  }
+}
+
+// A car that's left off the map would be missing from the lists of cars to move.
+fn check_saved_places(garage: Layout) {
+  for car in database.state().cars.all().values() {
+    if garage.find(car.place) is none {
+      fail config.exit_error(2, "a car is parked at {car.place}, which isn't in the layout")
+    }
+  }
+}
+
+fn run_listener(address: net.Address, garage: Layout) {
   has_listened = listener.serve(
     address.host,
     address.port,
     talk.options,
     port => Console.line("listening on {address.line_with_port(port)}"),
-    connection => talk.handle_connection(edit connection),
+    connection => talk.handle_connection(edit connection, garage),
     talk.send_goodbye,
   )
   if not has_listened { tasks.quit(1) }
 }
 
+// The exit code is 2 for a bad setting, 3 if the data is in use, 4 if it's damaged, and 1 for any
+// other failure.
 fn main() {
   system.private_file_modes()  // so that this machine's other users can't read what it saves
   options = cli.read<Options>("garage")
+  garage = read_layout(options.layout.path())
   data: Path = options.data?.path() else "data"
   with saved_state.Store = database.open_in(data) {
-    database.upkeep().run(() => run_listener(options.listen))
+    check_saved_places(garage)
+    database.upkeep().run(() => run_listener(options.listen, garage))
   }
 }

@@ -4,6 +4,7 @@ import net
 import server/listener
 import server/rules
 import ./commands
+import ./layout { Layout }
 import ./protocol
 import ./rejection { Rejection }
 import ./state { database }
@@ -15,11 +16,11 @@ pub const options: listener.Options = listener.Options {
   shutdown_timeout: 4s,
 }
 
-pub fn handle_connection(edit connection: listener.Connection) {
+pub fn handle_connection(edit connection: listener.Connection, layout: Layout) {
   loop {
     connection.mark_idle()  // A shutdown doesn't wait for a connection that is between requests.
     line = connection.read_line(max_line_size)
-    respond(line) catch e {
+    respond(layout, line) catch e {
       match e {
         // The client may be speaking another protocol, so its later lines mustn't run as commands.
         Rejection(:unknown_command) => return connection.send("ERR unknown_command\n")
@@ -37,9 +38,9 @@ pub fn handle_connection(edit connection: listener.Connection) {
   }
 }
 
-fn respond(line: [u8]) {
+fn respond(layout: Layout, line: [u8]) {
   command = protocol.parse(line)
-  database.change(rules.no_caller(), (state, _) => commands.run(edit state, command))
+  database.change(rules.no_caller(), (state, _) => commands.run(edit state, layout, command))
 }
 
 pub fn send_goodbye(socket: net.Conn, reason: listener.EndReason) {

@@ -1,5 +1,6 @@
 // Runs the built server on a real socket.
 import exec
+import io
 import net
 import settings
 import unix
@@ -7,7 +8,8 @@ import unix
 fn main() {
   program = Env.get("PROGRAM") else panic("PROGRAM isn't set")
   port = settings.port("PORT") else panic("PORT isn't set")
-  command = exec.any_program(program, ["--listen", "127.0.0.1:{port}"])
+  io.save("garage.txt", "exit a1")
+  command = exec.any_program(program, ["--listen", "127.0.0.1:{port}", "--layout", "garage.txt"])
   :started(server) = exec.start(command, exec.Start { output: :pipe, error: :inherit })
     else panic("the server didn't start")
   if Exec.stream(server, :output)?.next() is none { panic("the server didn't start") }

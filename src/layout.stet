@@ -1,0 +1,72 @@
+// The garage's places, and which of them are next to each other.
+//
+// Each line of a layout file is a lane: places that a car can drive along in either direction. The
+// name `exit` stands for the street, and `#` begins a comment.
+import graph { Graph }
+import ./names { Name }
+
+// These limit the time that a plan can take.
+const max_places = 2_000
+const max_links = 10_000
+
+pub type Place = Size  // A position in Layout.names.
+pub const exit: Place = 0
+
+pub type Layout {
+  pub readonly names: List<Name>,
+  pub readonly lanes: Graph,  // Each link is an edge in both directions.
+  places: Map<Text, Place>,
+}
+
+pub type LayoutError =
+  | bad_name(line: Int)
+  | too_many_places
+  | too_many_links
+  | no_places
+  | no_way_out(place: Name)
+
+pub fn parse(text: Str) -> Layout {
+  var names: List<Name> = ["exit"], places = Map<Text, Place>()
+  var links = Set<(Int, Int)>()
+  places["exit"] = exit
+  for index, line in text.lines() {
+    var previous: Place? = none
+    for word in line.cut('#').0.words() {
+      name = Name.of(word) else fail LayoutError.bad_name(index + 1)
+      place = places.get_or_insert(name, names.size)
+      if place == names.size { names.push(name) }
+      if previous is some(other) and other != place {
+        links.add((place, other))
+        links.add((other, place))
+      }
+
+      previous = place
+    }
+  }
+
+  if names.size == 1 { fail LayoutError.no_places }
+  if names.size - 1 > max_places { fail LayoutError.too_many_places }
+  if links.size > 2 * max_links { fail LayoutError.too_many_links }
+
+  lanes = Graph.from_edges(names.size, links.keys()) else panic("links only join known places")
+  if lanes.reached([exit]).find(false) is some(place) { fail LayoutError.no_way_out(names[place]) }
+  Layout { names, lanes, places }
+}
+
+// Returns none unless a car can be parked at a place with this name.
+pub fn Layout.find(self, name: Str) -> Place? {
+  place = try @places.get(name)
+  if place == exit { none } else { place }
+}
+
+pub LayoutError is Shown {
+  fn text(self) -> LogLine {
+    match self {
+      :bad_name(line) => "line {line} of the layout has a name that isn't 1 to 32 of a-z 0-9 - _ ."
+      :too_many_places => "the layout has more than {max_places} places"
+      :too_many_links => "the layout has more than {max_links} links between places"
+      :no_places => "the layout has no places"
+      :no_way_out(place) => "no lane in the layout leads from {place} to the exit"
+    }
+  }
+}

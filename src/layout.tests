@@ -1,0 +1,37 @@
+fn neighbors(layout: Layout, name: Str) -> Text {
+  place = layout.find(name) else panic("no such place")
+  layout.lanes.successors(place).map(next => layout.names[next]).sorted().join(" ")
+}
+
+test "a lane links each place to the next, in both directions and only once" {
+  layout = parse("# The aisle\nexit a1 a2 a3\n\na2 s1  # a bay\r\ns1 a2 a2\n")
+  expect neighbors(layout, "a1") == "a2 exit"
+  expect neighbors(layout, "a2") == "a1 a3 s1"
+  expect neighbors(layout, "s1") == "a2"
+}
+
+test "a car can't be parked at the exit, or at a place that isn't in the layout" {
+  expect parse("exit a1").find(each("exit", "a2", "")) is none
+}
+
+expect parse("exit a1\na1 B2") fails :bad_name(2)
+expect parse("# nothing") fails :no_places
+expect parse("exit a1\nb1 b2") fails :no_way_out("b1")
+expect parse("a1 a2") fails :no_way_out("a1")
+
+test "a layout may have 2,000 places" {
+  lane = "exit " + List.filled_by(2_000, i => "p{i}").join(" ")
+  expect parse(lane).find("p1999") == 2_000
+  expect parse("{lane} more") fails :too_many_places
+}
+
+test "a layout may have 10,000 links" {
+  var text = ""
+  for i in 0..1_000 {
+    text.add("exit p{i}\n")
+    for j in 1..10 { text.add("p{i} p{(i + j) % 1_000}\n") }
+  }
+
+  expect parse(text).names.size == 1_001
+  expect parse("{text}p0 p500") fails :too_many_links
+}
