@@ -9,6 +9,8 @@ import server/config
 import server/listener
 import server/saved_state
 import ./layout { Layout }
+import ./people
+import ./site { Site }
 import ./state { database }
 import ./talk
 
@@ -17,6 +19,7 @@ const max_layout_bytes = 1 << 20
 data Options is cli.Cli {
   listen: net.Address,  // where clients connect
   layout: cli.File,     // the file that describes the garage's lanes
+  tokens: cli.File,     // the file that lists each person's name, role and token
   data: cli.File?,      // the folder that holds the broker's state (data by default)
 }
 
@@ -29,19 +32,19 @@ fn read_layout(file: Path) -> Layout {
 // A car that's left off the map would be missing from the lists of cars to move.
 fn check_saved_places(garage: Layout) {
   for car in database.state().cars.all().values() {
-    if garage.find(car.place) is none {
-      fail config.exit_error(2, "a car is parked at {car.place}, which isn't in the layout")
+    if car.position is :parked(place) and garage.find(place) is none {
+      fail config.exit_error(2, "a car is parked at {place}, which isn't in the layout")
     }
   }
 }
 
-fn run_listener(address: net.Address, garage: Layout) {
+fn run_listener(address: net.Address, site: Site) {
   has_listened = listener.serve(
     address.host,
     address.port,
     talk.options,
     port => Console.line("listening on {address.line_with_port(port)}"),
-    connection => talk.handle_connection(edit connection, garage),
+    connection => talk.handle_connection(edit connection, site),
     talk.send_goodbye,
   )
   if not has_listened { tasks.quit(1) }
@@ -52,10 +55,14 @@ fn run_listener(address: net.Address, garage: Layout) {
 fn main() {
   system.private_file_modes()  // so that this machine's other users can't read what it saves
   options = cli.read<Options>("garage")
-  garage = read_layout(options.layout.path())
+  site = Site {
+    layout: read_layout(options.layout.path()),
+    people: people.load(options.tokens.path()),
+  }
+
   data: Path = options.data?.path() else "data"
   with saved_state.Store = database.open_in(data) {
-    check_saved_places(garage)
-    database.upkeep().run(() => run_listener(options.listen, garage))
+    check_saved_places(site.layout)
+    database.upkeep().run(() => run_listener(options.listen, site))
   }
 }

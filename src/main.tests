@@ -1,6 +1,8 @@
 // These tests run the real main on a simulated network, disk and clock.
 import tasks
-import server/scenarios { checkpoint, power_loss, run_command, send_sigterm, start, write_bytes }
+import server/scenarios {
+  checkpoint, close, power_loss, run_command, send_sigterm, start, write_bytes, write_file,
+}
 
 with scenarios
 
@@ -10,11 +12,21 @@ const lanes = """
   s1 hub s2
   """
 
+const tokens = """
+  desk 1 secret-token-of-desk
+  gate 1 secret-token-of-gate
+  ann 0 secret-token-of-ann
+  bob 0 secret-token-of-bob
+  cy 0 secret-token-of-cy
+  """
+
+const command_line = "--listen 127.0.0.1:8090 --layout garage.txt --tokens tokens.txt"
+
 fn with_server(scenario: fn()) {
   scenarios.run(
     main,
-    settings: ["--listen", "127.0.0.1:8090", "--layout", "garage.txt"],
-    files: [("garage.txt", lanes), ("smaller.txt", "exit a1")],
+    settings: command_line.words().list(),
+    files: [("garage.txt", lanes), ("tokens.txt", tokens)],
     scenario,
   )
 }
@@ -24,26 +36,35 @@ fn send(connection: Str, line: Str) -> Text {
   write_bytes(connection, "{line}\n", 1s).bytes().utf8_lossy().trim_end()
 }
 
+// Opens a connection that has the person's name.
+fn sign_in(name: Str) { expect send(name, "HELLO secret-token-of-{name}") == "OK" }
+
 test "a place holds one car, even after a power failure" {
   with_server(() => {
+    sign_in("desk")
     expect send("desk", "PARK ann1 a1") == "OK"
     power_loss()
     start([])
-    expect send("later", "PARK BOB1 a1") == "ERR place_taken"
-    expect send("later", "PARK ANN1 b1") == "OK"
-    expect send("later", "PARK BOB1 a1") == "OK"
+    close("desk")
+    sign_in("desk")
+    expect send("desk", "PARK BOB1 a1") == "ERR place_taken"
+    expect send("desk", "PARK ANN1 b1") == "OK"
+    expect send("desk", "PARK BOB1 a1") == "OK"
   })
 }
 
 test "when two attendants fill a place at once, one of them is refused" {
   with_server(() => {
-    replies = simulate(only: [], () => tasks.map_index(2, i => send("desk-{i}", "PARK CAR{i} a1")))
+    for name in ["desk", "gate"] { sign_in(name) }
+    replies =
+      simulate(only: [], () => tasks.map(["desk", "gate"], name => send(name, "PARK {name} a1")))
     expect replies.sorted() == ["ERR place_taken", "OK"]
   })
 }
 
 test "a line that isn't a command closes the connection, and bad arguments don't" {
   with_server(() => {
+    sign_in("desk")
     expect send("desk", "PARK A,B a1") == "ERR bad_arguments"
     expect send("desk", "PARK ANN1 roof") == "ERR no_such_place"
     reply = write_bytes("desk", "DANCE\nPARK ANN1 a1\n", 1s)
@@ -55,6 +76,7 @@ test "a line that isn't a command closes the connection, and bad arguments don't
 
 test "a shutdown doesn't wait for an idle client" {
   with_server(() => {
+    sign_in("desk")
     expect send("desk", "PARK ANN1 a1") == "OK"
     since = checkpoint()
     send_sigterm()
@@ -65,9 +87,56 @@ test "a shutdown doesn't wait for an idle client" {
 
 test "the broker won't start on a layout that leaves out a parked car" {
   with_server(() => {
+    sign_in("desk")
     expect send("desk", "PARK ANN1 s1") == "OK"
     send_sigterm()
-    outcome = run_command("--listen 127.0.0.1:8090 --layout smaller.txt")
+    write_file("garage.txt", "exit a1")
+    outcome = run_command(command_line)
     expect outcome.exit_code == 2 and outcome.stderr.contains("s1")
+  })
+}
+
+test "a place is free again once its car is out or gone" {
+  with_server(() => {
+    sign_in("desk")
+    for line in [
+      "PARK ANN1 a1 ann",
+      "OUT ANN1",
+      "PARK BOB1 a1 bob KEYS",
+      "GONE BOB1",
+      "PARK V a1",
+    ] {
+      expect send("desk", line) == "OK"
+    }
+
+    expect send("desk", "{each("OUT", "GONE")} BOB1") == "ERR no_such_car"
+    expect send("desk", "PARK BOB1 s1 {each("bobb", "gate")}") == "ERR no_such_driver"
+  })
+}
+
+test "nothing can be done without a token" {
+  with_server(() => {
+    first_line = each("PARK ANN1 a1", "HELLO", "HELLO ann")
+    reply = write_bytes("stranger", "{first_line}\nHELLO secret-token-of-desk\n", 1s)
+    expect reply.bytes() == "ERR bad_token\n"
+    expect reply.is_closed()
+  })
+}
+
+test "only attendants say where a car is" {
+  with_server(() => {
+    for name in ["desk", "ann"] { sign_in(name) }
+    expect send("desk", "PARK ANN1 s1 ann") == "OK"
+    for line in ["PARK ANN1 a1 ann", "PARK X a1 nobody", "OUT ANN1", "GONE ANN1"] {
+      expect send("ann", line) == "ERR not_allowed"
+    }
+  })
+}
+
+test "the broker won't start if someone has two roles, an unknown role or a bad name" {
+  with_server(() => {
+    send_sigterm()
+    write_file("tokens.txt", "{tokens}\n{each("ann 1", "dee 2", "Dee 0")} another-secret-token\n")
+    expect run_command(command_line).exit_code == 2
   })
 }

@@ -1,14 +1,31 @@
 // Parses the lines that clients send. README.md lists them.
+import ./cars { Custody }
 import ./names { Name, Plate }
 import ./rejection { Rejection }
 
-pub type Command = park(plate: Plate, place: Name)
+pub type Command =
+  | park(plate: Plate, place: Name, custody: Custody)
+  | pull_out(plate: Plate)
+  | forget(plate: Plate)
+
+// Returns the token from a connection's first line.
+pub fn parse_hello(line: [u8]) -> Text {
+  text = line.utf8() else fail Rejection.bad_token
+  ["HELLO", token] = text.words().list() else fail Rejection.bad_token
+  token
+}
 
 pub fn parse(line: [u8]) -> Command {
   text = line.utf8() else fail Rejection.unknown_command
   match text.words().list() {
-    ["PARK", plate, place] => :park(parse_plate(plate), parse_name(place))
-    ["PARK", ..] => fail Rejection.bad_arguments
+    ["PARK", plate, place] => :park(parse_plate(plate), parse_name(place), :visitor)
+    ["PARK", plate, place, driver] =>
+      :park(parse_plate(plate), parse_name(place), :driver_has_keys(parse_name(driver)))
+    ["PARK", plate, place, driver, "KEYS"] =>
+      :park(parse_plate(plate), parse_name(place), :attendants_have_keys(parse_name(driver)))
+    ["OUT", plate] => :pull_out(parse_plate(plate))
+    ["GONE", plate] => :forget(parse_plate(plate))
+    ["PARK" | "OUT" | "GONE", ..] => fail Rejection.bad_arguments
     else => fail Rejection.unknown_command
   }
 }

@@ -2,6 +2,11 @@
 pub type Rejection =
   | unknown_command
   | bad_arguments
+  | bad_token
+  | busy  // Try again later.
+  | not_allowed
+  | no_such_car
+  | no_such_driver
   | no_such_place
   | place_taken
   | full  // The broker knows of as many cars as it can hold.

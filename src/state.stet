@@ -1,16 +1,17 @@
 // The stored data.
 import server/saved_state
 import server/store
-import ./names { Name, Plate }
+import ./cars { Car }
+import ./names { Plate }
 
 pub const max_cars = 10_000
-
-pub data Car { place: Name }
 
 pub data CarIndexes { place: store.Index<Text> }
 
 pub CarIndexes is store.Indexes<Plate, Car> {
-  fn add_keys(edit self, _plate: Plate, car: Car) { @place.add_unique(car.place) }
+  fn add_keys(edit self, _plate: Plate, car: Car) {
+    if car.position is :parked(place) { @place.add_unique(place) }
+  }
 }
 
 pub data State {

@@ -4,9 +4,10 @@ import net
 import server/listener
 import server/rules
 import ./commands
-import ./layout { Layout }
+import ./people { Person }
 import ./protocol
 import ./rejection { Rejection }
+import ./site { Site }
 import ./state { database }
 
 const max_line_size = 512
@@ -16,11 +17,18 @@ pub const options: listener.Options = listener.Options {
   shutdown_timeout: 4s,
 }
 
-pub fn handle_connection(edit connection: listener.Connection, layout: Layout) {
+pub fn handle_connection(edit connection: listener.Connection, site: Site) {
+  connection.mark_idle()
+  hello = connection.read_line(max_line_size)
+  who = site.people.sign_in(connection.socket, protocol.parse_hello(hello)) catch reason {
+    return connection.send("ERR {reason.name}\n")
+  }
+
+  connection.send("OK\n")
   loop {
     connection.mark_idle()  // A shutdown doesn't wait for a connection that is between requests.
     line = connection.read_line(max_line_size)
-    respond(layout, line) catch e {
+    respond(site, who, line) catch e {
       match e {
         // The client may be speaking another protocol, so its later lines mustn't run as commands.
         Rejection(:unknown_command) => return connection.send("ERR unknown_command\n")
@@ -38,9 +46,18 @@ pub fn handle_connection(edit connection: listener.Connection, layout: Layout) {
   }
 }
 
-fn respond(layout: Layout, line: [u8]) {
+fn respond(site: Site, who: Person, line: [u8]) {
   command = protocol.parse(line)
-  database.change(rules.no_caller(), (state, _) => commands.run(edit state, layout, command))
+
+  // A misspelled name would send a car's requests to nobody.
+  if command is :park(_, _, custody) and custody.driver() is some(name) {
+    if who is :attendants and not site.people.has_driver(name) { fail Rejection.no_such_driver }
+  }
+
+  database.change(
+    rules.no_caller(),
+    (state, _) => commands.run(edit state, site.layout, who, command),
+  )
 }
 
 pub fn send_goodbye(socket: net.Conn, reason: listener.EndReason) {

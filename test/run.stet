@@ -9,12 +9,22 @@ fn main() {
   program = Env.get("PROGRAM") else panic("PROGRAM isn't set")
   port = settings.port("PORT") else panic("PORT isn't set")
   io.save("garage.txt", "exit a1")
-  command = exec.any_program(program, ["--listen", "127.0.0.1:{port}", "--layout", "garage.txt"])
+  io.save("tokens.txt", "desk 1 secret-token-of-desk\n")
+  command = exec.any_program(program, [
+    "--listen",
+    "127.0.0.1:{port}",
+    "--layout",
+    "garage.txt",
+    "--tokens",
+    "tokens.txt",
+  ])
   :started(server) = exec.start(command, exec.Start { output: :pipe, error: :inherit })
     else panic("the server didn't start")
   if Exec.stream(server, :output)?.next() is none { panic("the server didn't start") }
 
   client = net.connect("127.0.0.1", port)
+  client.add("HELLO secret-token-of-desk\n".bytes)
+  if (client.next() else []) != "OK\n" { panic("the attendant wasn't signed in") }
   client.add("PARK ANN1 a1\n".bytes)
   if (client.next() else []) != "OK\n" { panic("the car wasn't parked") }
 

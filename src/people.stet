@@ -1,0 +1,45 @@
+// Who may sign in, and as what.
+import net
+import server/auth_throttle
+import server/config
+import ./names { Name }
+import ./rejection { Rejection }
+
+// The roles in the tokens file.
+const driver_role = 0
+const attendant_role = 1
+
+// The attendants work as one team, so the broker doesn't tell them apart.
+pub type Person = attendants | driver(Name)
+
+pub type People { tokens: config.Tokens, by_name: Map<Text, Person> }
+
+pub fn load(file: Path) -> People {
+  tokens = config.tokens_from_file(file)
+  drivers = Set.of(tokens.names_with(driver_role))
+  attendants = Set.of(tokens.names_with(attendant_role))
+  var by_name = Map<Text, Person>()
+  for text in tokens.names() {
+    name = Name.of(text)
+      else fail config.exit_error(2, "a name in --tokens isn't 1 to 32 of a-z 0-9 - _ .")
+
+    // A token only yields a name, so with both roles a driver's token would act as an attendant's.
+    if drivers.has(name) == attendants.has(name) {
+      fail config.exit_error(2, "in --tokens, {name} needs one role, either 0 or 1")
+    }
+
+    by_name[name] = if drivers.has(name) { :driver(name) } else { :attendants }
+  }
+
+  People { tokens, by_name }
+}
+
+pub fn People.has_driver(self, name: Name) -> Bool { @by_name.get(name) is some(:driver(_)) }
+
+pub fn People.sign_in(self, socket: net.Conn, token: Str) -> Person {
+  match auth_throttle.verify_token_text(socket, token, @tokens) {
+    :valid(name) => @by_name.get(name) else panic("every token's name was given a role")
+    :invalid => fail Rejection.bad_token
+    :try_later => fail Rejection.busy
+  }
+}
