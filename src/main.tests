@@ -1,7 +1,7 @@
 // These tests run the real main on a simulated network, disk and clock.
 import tasks
 import server/scenarios {
-  checkpoint, close, power_loss, run_command, send_sigterm, start, write_bytes, write_file,
+  checkpoint, close, power_loss, run_command, send_sigterm, start, wait, write_bytes, write_file,
 }
 
 with scenarios
@@ -38,6 +38,16 @@ fn send(connection: Str, line: Str) -> Text {
 
 // Opens a connection that has the person's name.
 fn sign_in(name: Str) { expect send(name, "HELLO secret-token-of-{name}") == "OK" }
+
+fn receive(connection: Str) -> Text {
+  write_bytes(connection, "", 1s).bytes().utf8_lossy().trim_end()
+}
+
+// Signs in and subscribes, and returns what the person is told at once.
+fn subscribe(name: Str) -> Text {
+  sign_in(name)
+  send(name, "SUBSCRIBE")
+}
 
 test "a place holds one car, even after a power failure" {
   with_server(() => {
@@ -138,5 +148,22 @@ test "the broker won't start if someone has two roles, an unknown role or a bad 
     send_sigterm()
     write_file("tokens.txt", "{tokens}\n{each("ann 1", "dee 2", "Dee 0")} another-secret-token\n")
     expect run_command(command_line).exit_code == 2
+  })
+}
+
+test "a driver follows only their own cars, and attendants follow all of them" {
+  with_server(() => {
+    sign_in("desk")
+    expect send("desk", "PARK ANN1 s1 ann\nPARK BOB1 s2 bob KEYS\nPARK V a1") == "OK\nOK\nOK"
+    expect subscribe("ann") == "PARKED ANN1 s1 ann\nOK"
+    expect subscribe("gate") == "PARKED ANN1 s1 ann\nPARKED BOB1 s2 bob KEYS\nPARKED V a1\nOK"
+    expect subscribe("cy") == "OK"
+
+    wait(5m)  // A subscriber isn't dropped for being silent.
+    expect send("gate", "OUT BOB1") == "OUTSIDE BOB1 bob KEYS\nOK"
+    expect receive("ann") == ""
+    expect send("desk", "PARK ANN1 s1 cy") == "OK"
+    expect receive("ann") == "GONE ANN1"
+    expect receive("cy") == "PARKED ANN1 s1 cy"
   })
 }

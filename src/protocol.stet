@@ -3,6 +3,8 @@ import ./cars { Custody }
 import ./names { Name, Plate }
 import ./rejection { Rejection }
 
+pub type Message = subscribe | command(Command)
+
 pub type Command =
   | park(plate: Plate, place: Name, custody: Custody)
   | pull_out(plate: Plate)
@@ -15,9 +17,16 @@ pub fn parse_hello(line: [u8]) -> Text {
   token
 }
 
-pub fn parse(line: [u8]) -> Command {
+pub fn parse(line: [u8]) -> Message {
   text = line.utf8() else fail Rejection.unknown_command
   match text.words().list() {
+    ["SUBSCRIBE"] => :subscribe
+    words => :command(parse_command(words))
+  }
+}
+
+fn parse_command(words: [Str]) -> Command {
+  match words {
     ["PARK", plate, place] => :park(parse_plate(plate), parse_name(place), :visitor)
     ["PARK", plate, place, driver] =>
       :park(parse_plate(plate), parse_name(place), :driver_has_keys(parse_name(driver)))
@@ -25,7 +34,7 @@ pub fn parse(line: [u8]) -> Command {
       :park(parse_plate(plate), parse_name(place), :attendants_have_keys(parse_name(driver)))
     ["OUT", plate] => :pull_out(parse_plate(plate))
     ["GONE", plate] => :forget(parse_plate(plate))
-    ["PARK" | "OUT" | "GONE", ..] => fail Rejection.bad_arguments
+    ["SUBSCRIBE" | "PARK" | "OUT" | "GONE", ..] => fail Rejection.bad_arguments
     else => fail Rejection.unknown_command
   }
 }

@@ -6,11 +6,12 @@ import ./names { Plate }
 
 pub const max_cars = 10_000
 
-pub data CarIndexes { place: store.Index<Text> }
+pub data CarIndexes { place: store.Index<Text>, driver: store.Index<Text> }
 
 pub CarIndexes is store.Indexes<Plate, Car> {
   fn add_keys(edit self, _plate: Plate, car: Car) {
     if car.position is :parked(place) { @place.add_unique(place) }
+    if car.custody.driver() is some(name) { @driver.add(name) }
   }
 }
 

@@ -1,11 +1,12 @@
-// Handles one connection. A command gets its reply once its effects are safely on disk.
+// Handles one connection. Replies and notices only ever tell of what's safely on disk.
 import error
 import net
 import server/listener
 import server/rules
 import ./commands
+import ./feed { View }
 import ./people { Person }
-import ./protocol
+import ./protocol { Command }
 import ./rejection { Rejection }
 import ./site { Site }
 import ./state { database }
@@ -17,6 +18,9 @@ pub const options: listener.Options = listener.Options {
   shutdown_timeout: 4s,
 }
 
+// `sent` is what the client has been told, and is none until it subscribes.
+type Session { who: Person, sent: View? = none }
+
 pub fn handle_connection(edit connection: listener.Connection, site: Site) {
   connection.mark_idle()
   hello = connection.read_line(max_line_size)
@@ -25,30 +29,58 @@ pub fn handle_connection(edit connection: listener.Connection, site: Site) {
   }
 
   connection.send("OK\n")
+  connection.idle_timeout = forever  // A client may only listen. TCP keepalive drops a dead one.
+  var session = Session { who }
   loop {
-    connection.mark_idle()  // A shutdown doesn't wait for a connection that is between requests.
-    line = connection.read_line(max_line_size)
-    respond(site, who, line) catch e {
+    line = session.next_line(edit connection)
+    reply = session.respond(site, line) catch e {
       match e {
         // The client may be speaking another protocol, so its later lines mustn't run as commands.
         Rejection(:unknown_command) => return connection.send("ERR unknown_command\n")
-        Rejection(reason) => connection.send("ERR {reason.name}\n")
+        Rejection(reason) => "ERR {reason.name}\n"
         error.Error(failure) => {
           Log.line("can't save a change: {failure}")
           return connection.send("ERR down\n")
         }
       }
-
-      continue
     }
 
-    connection.send("OK\n")
+    connection.send(reply)
   }
 }
 
-fn respond(site: Site, who: Person, line: [u8]) {
-  command = protocol.parse(line)
+// Sends a subscriber its notices until it sends a line.
+fn Session.next_line(edit self, edit connection: listener.Connection) -> List<u8> {
+  loop {
+    connection.send(@take_notices())
+    connection.mark_idle()  // A shutdown doesn't wait for a connection that is between requests.
+    sent = @sent else return connection.read_line(max_line_size)
+    news = database.watch(state => feed.view_for(state, @who) != sent) catch _ {
+      fail listener.EndReason.aborted
+    }
 
+    return connection.read_line_or(max_line_size, news.key, () => news.is_due()) else continue
+  }
+}
+
+fn Session.take_notices(edit self) -> Text {
+  edit sent = @sent else return ""
+  latest = feed.view_for(database.state(), @who)
+  notices = feed.changes(sent, latest)
+  sent = latest
+  notices
+}
+
+fn Session.respond(edit self, site: Site, line: [u8]) -> Text {
+  match protocol.parse(line) {
+    :subscribe => @sent = View {}
+    :command(command) => run_command(site, @who, command)
+  }
+
+  @take_notices() + "OK\n"
+}
+
+fn run_command(site: Site, who: Person, command: Command) {
   // A misspelled name would send a car's requests to nobody.
   if command is :park(_, _, custody) and custody.driver() is some(name) {
     if who is :attendants and not site.people.has_driver(name) { fail Rejection.no_such_driver }

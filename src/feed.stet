@@ -1,0 +1,51 @@
+// What a subscriber is told.
+//
+// There's no queue of notices. A connection remembers the view that it last sent, and sends
+// whatever differs in the saved state. So a slow client skips ahead, and one that reconnects
+// catches up.
+import ./cars { Car }
+import ./names { Plate }
+import ./people { Person }
+import ./state { State }
+
+// The part of the state that one person may see.
+pub data View { cars: Map<Plate, Car> = Map() }
+
+pub fn view_for(state: State, who: Person) -> View {
+  cars = match who {
+    :attendants => state.cars.all().to_map()
+    :driver(name) => state.cars.all_with_key(it => it.driver, name).to_map()
+  }
+
+  View { cars }
+}
+
+// Returns the lines that bring a client from one view to another.
+pub fn changes(sent: View, latest: View) -> Text {
+  var lines = ""
+  for plate, _ in sent.cars {
+    if not latest.cars.has(plate) { lines.add("GONE {plate}\n") }
+  }
+
+  for plate, car in latest.cars {
+    known = sent.cars.get(plate)
+    if known?.position != car.position or known?.custody != car.custody {
+      lines.add(position_line(plate, car))
+    }
+  }
+
+  lines
+}
+
+fn position_line(plate: Plate, car: Car) -> Text {
+  custody: Text = match car.custody {
+    :driver_has_keys(name) => " {name}"
+    :attendants_have_keys(name) => " {name} KEYS"
+    :visitor => ""
+  }
+
+  match car.position {
+    :parked(place) => "PARKED {plate} {place}{custody}\n"
+    :outside => "OUTSIDE {plate}{custody}\n"
+  }
+}
