@@ -59,6 +59,10 @@ pub fn Layout.find(self, name: Str) -> Place? {
   if place == exit { none } else { place }
 }
 
+pub spec fn Layout.links(self, from: Place, to: Place) -> Bool {
+  from < @lanes.node_count and any next in @lanes.successors(from) { next == to }
+}
+
 pub LayoutError is Shown {
   fn text(self) -> LogLine {
     match self {

@@ -1,0 +1,108 @@
+// The plans are compared with a slow model, which tries every set of cars that could be moved.
+import random
+
+// Returns the blockers of each departing car, as in "a1 a2, stuck".
+fn blockers(lanes: Str, cars: [(Str, Spot)], leavers: [Str]) -> Text {
+  garage = layout.parse(lanes)
+  var spots = List.filled(garage.names.size, Spot.empty)
+  for (name, spot) in cars { spots[garage.find(name) else panic("no such place")] = spot }
+
+  places = leavers.map(name => garage.find(name) else panic("no such place"))
+  plan(garage, spots, places)
+    .map(
+      found => found.map(route => route.blockers.map(at => garage.names[at]).join(" ")) else "stuck"
+    )
+    .join(", ")
+}
+
+test "the car nearest the exit goes first" {
+  cars: List<(Str, Spot)> = [("a1", :parked), ("a3", :parked), ("a4", :parked), ("a5", :parked)]
+  expect blockers("exit a1 a2 a3 a4 a5", cars, ["a4"]) == "a1 a3"
+}
+
+test "a long way with no cars beats a short one with a car" {
+  expect blockers("exit a1 s b3 b2 b1 exit", [("a1", :parked), ("s", :parked)], ["s"]) == ""
+}
+
+test "a car that can't be moved closes its lane, but may itself leave" {
+  cars: List<(Str, Spot)> = [("a1", :immovable), ("b1", :parked), ("b2", :parked), ("s", :parked)]
+  expect blockers("exit a1 s b2 b1 exit", cars, ["s"]) == "b1 b2"
+  expect blockers("exit a1 s\nexit b1 b2", cars, ["s", "a1"]) == "stuck, "
+}
+
+// ## The model
+
+// Place 0 is the exit.
+data Puzzle { links: List<(Int, Int)>, spots: List<Spot>, leavers: List<Place> }
+
+fn random_puzzle(seed: Int, size: Size, max_leavers: Size) -> Puzzle {
+  var rng = random.new(seed), links = List<(Int, Int)>(), spots: List<Spot> = [:empty]
+  var leavers = List<Place>()
+  for place in 1..=size {
+    for _ in 0..=rng.below(2) { links.push((place, place - 1 - rng.below(min(place, 4)))) }
+    spots.push(if rng.below(2) == 0 { :parked } else { Spot.all[rng.below(Spot.all.size)] })
+  }
+
+  for place in reverse 1..=size {
+    if spots[place].has_car and leavers.size < max_leavers and rng.below(2) == 0 {
+      leavers.push(place)
+    }
+  }
+
+  Puzzle { links, spots, leavers }
+}
+
+fn Puzzle.solve(self) -> List<Route?> {
+  // Each place is first mentioned in the order of its number, so the layout numbers it the same.
+  name = List.filled_by(@spots.size, i => if i == 0 { "exit" } else { "p{i}" })
+  lanes = @links.map(((a, b)) => "{name[a]} {name[b]}").join("\n")
+  plan(layout.parse(lanes), @spots, @leavers)
+}
+
+fn Puzzle.can_leave(self, car: Int, gone: [Place]) -> Bool {
+  var reached: List<Int> = [car], done = 0
+  while done < reached.size {
+    for (a, b) in @links {
+      next = if a == reached[done] { b } else if b == reached[done] { a } else { continue }
+      if not @spots[next].has_car or gone.has(next) { reached.push_unique(next) }
+    }
+
+    done += 1
+  }
+
+  reached.has(0)
+}
+
+fn Puzzle.movable_cars(self) -> List<Place> {
+  var cars = List<Place>()
+  for place, spot in @spots {
+    if spot.has_car and spot is not :immovable { cars.push(place) }
+  }
+
+  cars
+}
+
+fn subsets(places: [Place]) -> List<List<Place>> {
+  var all: List<List<Place>> = [[]]
+  for place in places { all.append(all.map(subset => subset + [place])) }
+  all
+}
+
+test "the stated order works, and a car is stuck only if no moves would free it" (seed: Int) {
+  puzzle = random_puzzle(seed, size: 40, max_leavers: 20)
+  for i, found in puzzle.solve() {
+    car = puzzle.leavers[i]
+    expect (found is not none) == puzzle.can_leave(car, puzzle.movable_cars())
+    route = found else continue
+    for turn, blocker in route.blockers { expect puzzle.can_leave(blocker, route.blockers[..turn]) }
+    expect puzzle.can_leave(car, route.blockers)
+  }
+}
+
+test "no way out disturbs fewer cars" (seed: Int) {
+  puzzle = random_puzzle(seed, size: 10, max_leavers: 1)
+  [some(route)] = puzzle.solve() else return
+  for gone in subsets(puzzle.movable_cars()) {
+    if puzzle.can_leave(puzzle.leavers[0], gone) { expect gone.size >= route.blockers.size }
+  }
+}
