@@ -6,7 +6,7 @@ import graph { Graph }
 import ./names { Name }
 
 // These limit the time that a plan can take.
-const max_places = 2_000
+pub const max_places = 2_000
 const max_links = 10_000
 
 pub type Place = Size  // A position in Layout.names.

@@ -1,4 +1,5 @@
 // Finds each departing car's way out, and the order in which the cars on it have to move.
+import ./choice
 import ./layout { Layout, Place, exit }
 import ./search
 import ./spots { Spot }
@@ -44,7 +45,8 @@ pub fn plan(layout: Layout, spots: [Spot], leavers: [Place]) -> List<Route?> {
     if found is some(route) { is_sound(layout, spots, route, leavers[i]) }
   }
 
-  tolls = spots.map(spot => spot.toll)
+  is_open = choice.open_places(layout, spots, leavers)
+  tolls = List<Int?>.filled_by(spots.size, at => if is_open[at] { spots[at].toll } else { none })
   next_places = search.toward_exit(layout, tolls)
   var routes = List<Route?>()
   for done, car in leavers {

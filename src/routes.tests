@@ -2,7 +2,7 @@
 import random
 
 // Returns the blockers of each departing car, as in "a1 a2, stuck".
-fn blockers(lanes: Str, cars: [(Str, Spot)], leavers: [Str]) -> Text {
+fn blockers(lanes: Str, cars: [(Text, Spot)], leavers: [Text]) -> Text {
   garage = layout.parse(lanes)
   var spots = List.filled(garage.names.size, Spot.empty)
   for (name, spot) in cars { spots[garage.find(name) else panic("no such place")] = spot }
@@ -16,7 +16,7 @@ fn blockers(lanes: Str, cars: [(Str, Spot)], leavers: [Str]) -> Text {
 }
 
 test "the car nearest the exit goes first" {
-  cars: List<(Str, Spot)> = [("a1", :parked), ("a3", :parked), ("a4", :parked), ("a5", :parked)]
+  cars: List<(Text, Spot)> = [("a1", :parked), ("a3", :parked), ("a4", :parked), ("a5", :parked)]
   expect blockers("exit a1 a2 a3 a4 a5", cars, ["a4"]) == "a1 a3"
 }
 
@@ -25,9 +25,27 @@ test "a long way with no cars beats a short one with a car" {
 }
 
 test "a car that can't be moved closes its lane, but may itself leave" {
-  cars: List<(Str, Spot)> = [("a1", :immovable), ("b1", :parked), ("b2", :parked), ("s", :parked)]
+  cars: List<(Text, Spot)> = [("a1", :immovable), ("b1", :parked), ("b2", :parked), ("s", :parked)]
   expect blockers("exit a1 s b2 b1 exit", cars, ["s"]) == "b1 b2"
   expect blockers("exit a1 s\nexit b1 b2", cars, ["s", "a1"]) == "stuck, "
+}
+
+test "eight departures share one lane of two cars, though each has its own lane of one" {
+  var lanes = "exit a1 a2 hub", leavers = List<Text>()
+  var cars: List<(Text, Spot)> = [("a1", :parked), ("a2", :parked)]
+  for i in 0..8 {
+    lanes.add("\nhub s{i} own{i} exit")
+    cars.extend([("s{i}", :immovable), ("own{i}", :parked)])
+    leavers.push("s{i}")
+  }
+
+  expect blockers(lanes, cars, leavers[..1]) == "own0"
+  expect blockers(lanes, cars, leavers) == List<Text>.filled(8, "a1 a2").join(", ")
+}
+
+test "two cars that are leaving anyway go first, in place of one that isn't" {
+  cars: List<(Text, Spot)> = [("a1", :parked), ("b1", :leaving), ("b2", :leaving), ("s", :leaving)]
+  expect blockers("exit a1 s b2 b1 exit", cars, ["s", "b1", "b2"]) == "b1 b2, , b1"
 }
 
 // ## The model
@@ -99,10 +117,39 @@ test "the stated order works, and a car is stuck only if no moves would free it"
   }
 }
 
-test "no way out disturbs fewer cars" (seed: Int) {
-  puzzle = random_puzzle(seed, size: 10, max_leavers: 1)
-  [some(route)] = puzzle.solve() else return
+// The cars that are in the way of a plan's departures.
+fn moved_cars(routes: [Route?]) -> List<Place> {
+  var moved = List<Place>()
+  for found in routes {
+    for blocker in found?.blockers else [] { moved.push_unique(blocker) }
+  }
+
+  moved
+}
+
+fn Puzzle.frees_as_many(self, routes: [Route?], gone: [Place]) -> Bool {
+  every i, found in routes { found is none or @can_leave(@leavers[i], gone) }
+}
+
+// What moving these cars costs, with the most important thing first.
+fn Puzzle.trouble(self, gone: [Place]) -> List<Int> {
+  [gone.count(place => @spots[place] is :parked), gone.size]
+}
+
+test "no plan for up to eight departures disturbs fewer cars" (seed: Int) {
+  puzzle = random_puzzle(seed, size: 11, max_leavers: 8)
+  routes = puzzle.solve()
+  trouble = puzzle.trouble(moved_cars(routes))
   for gone in subsets(puzzle.movable_cars()) {
-    if puzzle.can_leave(puzzle.leavers[0], gone) { expect gone.size >= route.blockers.size }
+    if puzzle.trouble(gone) < trouble { expect not puzzle.frees_as_many(routes, gone) }
+  }
+}
+
+test "in a batch of any size, none of the cars that move could have stayed" (seed: Int) {
+  puzzle = random_puzzle(seed, size: 40, max_leavers: 20)
+  routes = puzzle.solve()
+  moved = moved_cars(routes)
+  for car in moved {
+    expect not puzzle.frees_as_many(routes, moved.filter(other => other != car))
   }
 }

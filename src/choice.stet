@@ -1,0 +1,142 @@
+// Chooses which cars have to move for a whole batch of departures.
+//
+// Two departures may do better to share a way out than to each take their own best one. Finding the
+// best choice is the Steiner tree problem, which takes exponential time, so it's only exact for a
+// batch of ordinary size.
+import ./layout { Layout, Place, exit }
+import ./search
+import ./spots { Spot }
+
+const max_exact_leavers = 8
+
+// Returns whether departing cars are to drive through each place. Every one of `leavers` that can
+// get out at all can do so through these, and no car could be left out of them.
+pub fn open_places(layout: Layout, spots: [Spot], leavers: [Place]) -> List<Bool> {
+  tolls = spots.map(spot => spot.toll)
+  var is_open = tolls.map(toll => toll == 0)
+  is_free = reachable(layout, is_open)
+  can_be_freed = reachable(layout, tolls.map(toll => toll is not none))
+  blocked = leavers.filter(car => can_be_freed[car] and not is_free[car])
+  if blocked.size <= max_exact_leavers {
+    open_cheapest(layout, tolls, blocked, edit is_open)
+  } else {
+    open_one_by_one(layout, tolls, blocked, edit is_open)
+    close_needless(layout, spots, blocked, edit is_open)
+  }
+
+  is_open
+}
+
+// Returns whether a car at each place could get to the exit through open places.
+fn reachable(layout: Layout, is_open: [Bool]) -> List<Bool> {
+  layout.lanes.reached_along([exit], (from, _) => is_open[from])
+}
+
+// ## The exact search, by Dreyfus and Wagner's method
+// A *group* is a set of the blocked cars, with a bit for each.
+
+// For each place, the least that it costs to bring all of one group's cars there, and the place
+// that they'd all come from. That's none where they start or meet.
+data Gathering { costs: List<Int?>, previous: List<Place?> }
+
+fn open_cheapest(layout: Layout, tolls: [Int?], blocked: [Place], edit is_open: [Bool]) {
+  if blocked.is_empty() { return }
+
+  everyone = (1 << blocked.size) - 1
+  var gatherings: List<Gathering> = [Gathering { costs: [], previous: [] }]  // for the empty group
+  for group in 1..=everyone {
+    var costs = meeting_costs(gatherings, group, tolls.size)
+    for bit, car in blocked {
+      if group != 1 << bit { continue }
+
+      // A car doesn't pay to drive out of its own place.
+      costs[car] = 0
+      for neighbor in layout.lanes.successors(car) { costs[neighbor] = 0 }
+    }
+
+    previous = search.spread(layout, tolls, edit costs)
+    gatherings.push(Gathering { costs, previous })
+  }
+
+  retrace(gatherings, everyone, exit, edit is_open)
+}
+
+// Returns one part of each way to split a group in two.
+fn splits(group: Int) -> List<Int> {
+  var parts = List<Int>(), part = (group - 1) & group
+  while part > group - part {
+    parts.push(part)
+    part = (part - 1) & group
+  }
+
+  parts
+}
+
+// Returns the least that it costs for two parts of a group to meet at each place.
+fn meeting_costs(gatherings: [Gathering], group: Int, place_count: Size) -> List<Int?> {
+  var costs = List<Int?>.filled(place_count, none)
+  for part in splits(group) {
+    for place, edit best in costs {
+      cost = meeting_cost(gatherings, group, part, place) else continue
+      if best is some(known) and known <= cost { continue }
+      best = cost
+    }
+  }
+
+  costs
+}
+
+fn meeting_cost(gatherings: [Gathering], group: Int, part: Int, place: Place) -> Int? {
+  (try gatherings[part].costs[place]) + (try gatherings[group - part].costs[place])
+}
+
+// Opens the places that a group's cars drive through on their way to `destination`.
+fn retrace(gatherings: [Gathering], group: Int, destination: Place, edit is_open: [Bool]) {
+  gathering = gatherings[group]
+  var place = destination
+  while gathering.previous[place] is some(from) {
+    is_open[from] = true
+    place = from
+  }
+
+  cost = gathering.costs[place]
+  part = splits(group).first_where(it => meeting_cost(gatherings, group, it, place) == cost)
+    else return  // The group is one car, which starts here.
+  retrace(gatherings, part, place, edit is_open)
+  retrace(gatherings, group - part, place, edit is_open)
+}
+
+// ## The quick search
+
+// Gives each car in turn its cheapest way out, on which the places that are open already are free.
+fn open_one_by_one(layout: Layout, tolls: [Int?], blocked: [Place], edit is_open: [Bool]) {
+  var is_free = reachable(layout, is_open)
+  for car in blocked {
+    if is_free[car] { continue }
+    unpaid =
+      List<Int?>.filled_by(tolls.size, place => if is_open[place] { 0 } else { tolls[place] })
+    next_places = search.toward_exit(layout, unpaid)
+    var place = car
+    while next_places[place] is some(next) {
+      is_open[next] = true
+      place = next
+    }
+
+    is_free = reachable(layout, is_open)
+  }
+}
+
+// Closes each place that the blocked cars can do without, starting with the most costly.
+fn close_needless(layout: Layout, spots: [Spot], blocked: [Place], edit is_open: [Bool]) {
+  var costly = List<(Int, Place)>()
+  for place, spot in spots {
+    if is_open[place] and spot.toll is some(toll) and toll > 0 { costly.push((toll, place)) }
+  }
+
+  costly.sort()
+  for (_, place) in reverse costly {
+    is_open[place] = false
+    is_free = reachable(layout, is_open)
+    is_open[place] = blocked.any(car => not is_free[car])
+  }
+}
