@@ -1,5 +1,6 @@
 // The commands that change the state. Each edits a draft, which is discarded if it's rejected.
-import ./cars { Car, Custody }
+import ./cars { Car, Custody, Departure }
+import ./dispatch
 import ./layout { Layout }
 import ./names { Name, Plate }
 import ./people { Person }
@@ -7,25 +8,46 @@ import ./protocol { Command }
 import ./rejection { Rejection }
 import ./state { State, max_cars }
 
-pub fn run(edit state: State, layout: Layout, who: Person, command: Command) {
-  if who is not :attendants { fail Rejection.not_allowed }
-  match command {
-    :park(plate, place, custody) => park(edit state, layout, plate, place, custody)
-    :pull_out(plate) => {
-      car = state.cars.get(plate) else fail Rejection.no_such_car
-      state.cars.put(plate, Car { ..car, position: :outside })
-    }
-    :forget(plate) => {
+pub fn run(edit state: State, layout: Layout, now: Moment, who: Person, command: Command) {
+  apply(edit state, layout, now, who, command)
+  dispatch.refresh(edit state, layout)
+}
+
+fn apply(edit state: State, layout: Layout, now: Moment, who: Person, command: Command) {
+  plate = command.plate
+  if who is :driver(name) {
+    if command.action is :park(_, _) | :pull_out | :forget { fail Rejection.not_allowed }
+
+    // This doesn't give away whether someone else's car is here.
+    if state.cars.get(plate)?.custody.driver() != name { fail Rejection.no_such_car }
+  }
+
+  match command.action {
+    :park(place, custody) => park(edit state, layout, plate, place, custody)
+    :pull_out => update(edit state, plate, car => { car.position = :outside })
+    :forget => {
       if not state.cars.has(plate) { fail Rejection.no_such_car }
       state.cars.remove(plate)
     }
+    :leave => update(edit state, plate, car => { car.departure = Departure { at: now } })
+    :stay => update(edit state, plate, car => { car.departure = none })
   }
+}
+
+fn update(edit state: State, plate: Plate, make_edit: fn(edit Car)) {
+  if not state.cars.update(plate, make_edit) { fail Rejection.no_such_car }
 }
 
 fn park(edit state: State, layout: Layout, plate: Plate, place: Name, custody: Custody) {
   if layout.find(place) is none { fail Rejection.no_such_place }
-  if state.cars.size() >= max_cars and not state.cars.has(plate) { fail Rejection.full }
-  car = Car { custody, position: :parked(place) }
+
+  var car = Car { custody, position: :parked(place) }
+  if state.cars.get(plate) is some(known) {
+    if known.custody.driver() == custody.driver() { car.departure = known.departure }
+  } else if state.cars.size() >= max_cars {
+    fail Rejection.full
+  }
+
   if state.cars.has_conflict(plate, car) { fail Rejection.place_taken }
   state.cars.put(plate, car)
 }

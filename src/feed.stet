@@ -3,7 +3,7 @@
 // There's no queue of notices. A connection remembers the view that it last sent, and sends
 // whatever differs in the saved state. So a slow client skips ahead, and one that reconnects
 // catches up.
-import ./cars { Car }
+import ./cars { Car, Departure }
 import ./names { Plate }
 import ./people { Person }
 import ./state { State }
@@ -32,6 +32,8 @@ pub fn changes(sent: View, latest: View) -> Text {
     if known?.position != car.position or known?.custody != car.custody {
       lines.add(position_line(plate, car))
     }
+
+    if known?.departure != car.departure { lines.add(departure_line(plate, car.departure)) }
   }
 
   lines
@@ -47,5 +49,16 @@ fn position_line(plate: Plate, car: Car) -> Text {
   match car.position {
     :parked(place) => "PARKED {plate} {place}{custody}\n"
     :outside => "OUTSIDE {plate}{custody}\n"
+  }
+}
+
+fn departure_line(plate: Plate, announced: Departure?) -> Text {
+  departure = announced else return "STAYING {plate}\n"
+  at = departure.at
+  match departure.outlook {
+    :planned => "PLANNED {plate} {at}\n"
+    :clear => "CLEAR {plate} {at}\n"
+    :blocked(blockers) => "BLOCKED {plate} {at} {blockers.join(" ")}\n"
+    :stuck => "STUCK {plate} {at}\n"
   }
 }

@@ -7,7 +7,9 @@ import system
 import tasks
 import server/config
 import server/listener
+import server/rules
 import server/saved_state
+import ./dispatch
 import ./layout { Layout }
 import ./people
 import ./site { Site }
@@ -63,6 +65,9 @@ fn main() {
   data: Path = options.data?.path() else "data"
   with saved_state.Store = database.open_in(data) {
     check_saved_places(site.layout)
+
+    // The lanes may have changed since the plan was saved.
+    database.change(rules.no_caller(), (state, _) => dispatch.refresh(edit state, site.layout))
     database.upkeep().run(() => run_listener(options.listen, site))
   }
 }

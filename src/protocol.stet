@@ -5,10 +5,9 @@ import ./rejection { Rejection }
 
 pub type Message = subscribe | command(Command)
 
-pub type Command =
-  | park(plate: Plate, place: Name, custody: Custody)
-  | pull_out(plate: Plate)
-  | forget(plate: Plate)
+pub data Command { plate: Plate, action: Action }
+
+pub type Action = park(place: Name, custody: Custody) | pull_out | forget | leave | stay
 
 // Returns the token from a connection's first line.
 pub fn parse_hello(line: [u8]) -> Text {
@@ -26,17 +25,20 @@ pub fn parse(line: [u8]) -> Message {
 }
 
 fn parse_command(words: [Str]) -> Command {
-  match words {
-    ["PARK", plate, place] => :park(parse_plate(plate), parse_name(place), :visitor)
-    ["PARK", plate, place, driver] =>
-      :park(parse_plate(plate), parse_name(place), :driver_has_keys(parse_name(driver)))
-    ["PARK", plate, place, driver, "KEYS"] =>
-      :park(parse_plate(plate), parse_name(place), :attendants_have_keys(parse_name(driver)))
-    ["OUT", plate] => :pull_out(parse_plate(plate))
-    ["GONE", plate] => :forget(parse_plate(plate))
-    ["SUBSCRIBE" | "PARK" | "OUT" | "GONE", ..] => fail Rejection.bad_arguments
+  action: Action = match words {
+    ["PARK", _, place] => :park(parse_name(place), :visitor)
+    ["PARK", _, place, driver] => :park(parse_name(place), :driver_has_keys(parse_name(driver)))
+    ["PARK", _, place, driver, "KEYS"] =>
+      :park(parse_name(place), :attendants_have_keys(parse_name(driver)))
+    ["OUT", _] => :pull_out
+    ["GONE", _] => :forget
+    ["LEAVE", _] => :leave
+    ["STAY", _] => :stay
+    ["SUBSCRIBE" | "PARK" | "OUT" | "GONE" | "LEAVE" | "STAY", ..] => fail Rejection.bad_arguments
     else => fail Rejection.unknown_command
   }
+
+  Command { plate: parse_plate(words[1]), action }
 }
 
 fn parse_plate(word: Str) -> Plate {

@@ -82,13 +82,13 @@ fn Session.respond(edit self, site: Site, line: [u8]) -> Text {
 
 fn run_command(site: Site, who: Person, command: Command) {
   // A misspelled name would send a car's requests to nobody.
-  if command is :park(_, _, custody) and custody.driver() is some(name) {
+  if command.action is :park(_, custody) and custody.driver() is some(name) {
     if who is :attendants and not site.people.has_driver(name) { fail Rejection.no_such_driver }
   }
 
   database.change(
     rules.no_caller(),
-    (state, _) => commands.run(edit state, site.layout, who, command),
+    (state, tx) => commands.run(edit state, site.layout, tx.now, who, command),
   )
 }
 

@@ -1,0 +1,43 @@
+// A broker with no network or disk, whose clock starts at midnight and is moved by the test.
+import ./commands
+import ./feed { View }
+import ./layout { Layout }
+import ./names { Name }
+import ./people { Person }
+import ./protocol
+import ./state { State }
+
+pub data Broker {
+  layout: Layout,
+  state: State = State {},
+  now: Moment = Moment.epoch(),
+  views: Map<Text, View> = Map(),
+}
+
+// "desk" stands for the attendants, and any other name for a driver.
+fn person(name: Str) -> Person {
+  if name == "desk" { :attendants } else { :driver(Name.of(name) else panic("not a name")) }
+}
+
+// Each of `cars` is the arguments of a PARK. Everyone has already heard about those.
+pub fn broker_with(lanes: Str, cars: [Str]) -> Broker {
+  var broker = Broker { layout: layout.parse(lanes) }
+  for car in cars { broker.run("desk", "PARK {car}") }
+  for name in ["desk", "ann", "bob", "cy", "dee", "eve"] { _ = broker.heard(name) }
+  broker
+}
+
+pub fn Broker.run(edit self, name: Str, line: Str) {
+  :command(command) = protocol.parse(line) else panic("not a command")
+  var draft = copy @state
+  commands.run(edit draft, @layout, @now, person(name), command)
+  @state = draft
+}
+
+// Returns what the person has been told since the last call, with times as in 00:05:00.
+pub fn Broker.heard(edit self, name: Str) -> Text {
+  latest = feed.view_for(@state, person(name))
+  notices = feed.changes(@views.get(name) else View {}, latest)
+  @views[name] = latest
+  notices.replace("1970-01-01T", "").replace(".000Z", "").trim_end()
+}
