@@ -1,5 +1,6 @@
 // What the broker knows about one car.
 import ./names { Name, Plate }
+import ./people { Person }
 import ./spots { Spot }
 
 // A visitor's car has no driver that the broker could notify.
@@ -12,6 +13,11 @@ pub fn Custody.driver(self) -> Name? {
   }
 }
 
+// Who is asked to move the car.
+pub fn Custody.mover(self) -> Person {
+  if self is :driver_has_keys(name) { :driver(name) } else { :attendants }
+}
+
 pub type Position = parked(place: Name) | outside
 
 pub type Outlook =
@@ -22,9 +28,26 @@ pub type Outlook =
 
 pub data Departure { at: Moment, outlook: Outlook = :planned }
 
-pub data Car { custody: Custody, position: Position, departure: Departure? = none }
+// Where things stand with the person who would have to move a car.
+pub type Contact = not_asked | asked
+
+pub data Car {
+  custody: Custody,
+  position: Position,
+  departure: Departure? = none,
+  contact: Contact = :not_asked,
+}
 
 // How a plan should treat the place where the car is parked.
 pub fn Car.spot(self) -> Spot {
-  if @departure is none { :parked } else { :leaving }
+  is_leaving = @departure is not none
+  match @contact {
+    :not_asked => if is_leaving { :leaving } else { :parked }
+    :asked => if is_leaving { :leaving_and_asked } else { :asked }
+  }
+}
+
+// Records whether the latest plan needs the car to move.
+pub fn Car.set_needed(edit self, is_needed: Bool) {
+  @contact = if is_needed { :asked } else { :not_asked }
 }

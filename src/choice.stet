@@ -20,6 +20,11 @@ pub fn open_places(layout: Layout, spots: [Spot], leavers: [Place]) -> List<Bool
   if blocked.size <= max_exact_leavers {
     open_cheapest(layout, tolls, blocked, edit is_open)
   } else {
+    // Build on the current plan, so that people who were asked aren't sent back for a worse one.
+    for place, spot in spots {
+      if spot.is_in_plan() { is_open[place] = true }
+    }
+
     open_one_by_one(layout, tolls, blocked, edit is_open)
     close_needless(layout, spots, blocked, edit is_open)
   }
@@ -91,6 +96,7 @@ fn meeting_cost(gatherings: [Gathering], group: Int, part: Int, place: Place) ->
 }
 
 // Opens the places that a group's cars drive through on their way to `destination`.
+// allow(may-not-terminate): each call is for a smaller group.
 fn retrace(gatherings: [Gathering], group: Int, destination: Place, edit is_open: [Bool]) {
   gathering = gatherings[group]
   var place = destination

@@ -1,8 +1,9 @@
 // Works out what everyone should be told, from where the cars are and who is leaving. It runs as
 // part of every change, so the saved plan is never out of date.
-import ./cars { Car, Outlook }
+import ./cars { Car }
 import ./layout { Layout, Place }
 import ./names { Name, Plate }
+import ./requests { Move, Request, Task }
 import ./routes
 import ./spots { Spot }
 import ./state { State }
@@ -10,7 +11,9 @@ import ./state { State }
 pub fn refresh(edit state: State, layout: Layout) {
   saved = state.cars.all().to_map()
   var cars = copy saved
-  plan_batch(edit cars, layout)
+  moves = plan_batch(edit cars, layout)
+  for plate, edit car in cars { car.set_needed(moves.has(plate)) }
+  revise_requests(edit state, cars, moves)
 
   // Writing a row wakes its subscribers, so leave the others alone.
   for plate, car in cars {
@@ -39,8 +42,8 @@ fn survey(cars: Map<Plate, Car>, layout: Layout) -> Floor {
 
 data Leaver { plate: Plate, place: Place, at: Moment }
 
-// Gives each departure its outlook.
-fn plan_batch(edit cars: Map<Plate, Car>, layout: Layout) {
+// Gives each departure its outlook, and returns the moves that they need, in an order that works.
+fn plan_batch(edit cars: Map<Plate, Car>, layout: Layout) -> Map<Plate, Move> {
   var leavers = List<Leaver>()
   for plate, edit car in cars {
     edit departure = car.departure else continue
@@ -53,13 +56,43 @@ fn plan_batch(edit cars: Map<Plate, Car>, layout: Layout) {
 
   leavers.sort_by(leaver => leaver.at)
   floor = survey(cars, layout)
+  var moves = Map<Plate, Move>()
   for i, found in routes.plan(layout, floor.spots, leavers.map(leaver => leaver.place)) {
-    edit departure = cars[leavers[i].plate].departure else panic("a leaver has a departure")
-    departure.outlook = outlook_for(found.map(route => route.blockers.map(at => floor.plates[at])))
+    leaver = leavers[i]
+    edit departure = cars[leaver.plate].departure else panic("a leaver has a departure")
+    route = found else {
+      departure.outlook = :stuck
+      continue
+    }
+
+    blockers = route.blockers.map(place => floor.plates[place])
+    add_moves(edit moves, leaver, blockers)
+    departure.outlook = if blockers.is_empty() { :clear } else { :blocked(blockers) }
+  }
+
+  moves
+}
+
+// A car that blocks several departures has the same turn in each, so one move covers them all.
+fn add_moves(edit moves: Map<Plate, Move>, leaver: Leaver, blockers: [Plate]) {
+  for i, plate in blockers {
+    if moves.has(plate) { continue }
+    task: Task = if i == 0 { :go_first } else { :go_after(blockers[i - 1], i + 1) }
+    moves[plate] = Move { plate, task, leaver: leaver.plate, by: leaver.at }
   }
 }
 
-fn outlook_for(take blockers: List<Plate>?) -> Outlook {
-  plates = blockers else return :stuck
-  if plates.is_empty() { :clear } else { :blocked(plates) }
+// Puts each move in the request of whoever has the keys, and ends the requests that have none left.
+fn revise_requests(edit state: State, cars: Map<Plate, Car>, moves: Map<Plate, Move>) {
+  var by_person = Map.of(state.requests.all().keys(), key => (key, List<Move>()))
+  for plate, move in moves {
+    by_person.get_or_insert(cars[plate].custody.mover().key(), []).push(move)
+  }
+
+  for key, theirs in by_person {
+    var request = state.requests.get(key) else Request()
+    if request.moves == theirs { continue }
+    request.revise(theirs)
+    state.requests.put(key, request)
+  }
 }

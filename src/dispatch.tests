@@ -39,3 +39,77 @@ test "a driver can't speak for another car, or find out whether it's here" {
   var broker = broker_with(aisle, ["A a4 ann", "V a1"])
   expect broker.run("bob", "{each("LEAVE", "STAY")} {each("A", "V", "NOWHERE")}") fails :no_such_car
 }
+
+// ## Requests
+
+// The bay s has two ways out.
+const two_lanes = "exit a1 a2 s b2 b1 exit"
+
+test "just the drivers in the way are asked, and each is told when it's their turn" {
+  var broker = broker_with(aisle, ["A a3 ann", "B a2 bob", "C a1 cy", "D a4 dee"])
+  broker.run("ann", "LEAVE A")
+  expect broker.heard("cy") == "MOVE 1 C turn 1 for A at 00:00:00"
+  expect broker.heard("bob") == "MOVE 1 B turn 2 after C for A at 00:00:00"
+  expect broker.heard("dee") == ""
+  expect broker.heard("desk") == "BLOCKED A 00:00:00 C B"
+
+  broker.run("desk", "GONE C")
+  expect broker.heard("cy") == "GONE C\nRELEASE 1"
+  expect broker.heard("bob") == "UPDATE 1 B turn 1 for A at 00:00:00"
+}
+
+test "the attendants are asked for a visitor's car, and for one whose keys they hold" {
+  var broker = broker_with(aisle, ["A a3 ann", "B a2 bob KEYS", "V a1"])
+  broker.run("ann", "LEAVE A")
+  expect broker.heard("bob") == ""
+  expect broker.heard("desk").lines()[1]
+    == "MOVE 1 V turn 1 for A at 00:00:00, B turn 2 after V for A at 00:00:00"
+}
+
+test "a request goes with the keys" {
+  var broker = broker_with(aisle, ["A a3 ann", "B a2 bob"])
+  broker.run("ann", "LEAVE A")
+  for name in ["bob", "desk"] { _ = broker.heard(name) }
+  broker.run("desk", "PARK B a2 bob KEYS")
+  expect broker.heard("bob") == "PARKED B a2 bob KEYS\nRELEASE 1"
+  expect broker.heard("desk") == "PARKED B a2 bob KEYS\nMOVE 1 B turn 1 for A at 00:00:00"
+}
+
+test "a driver who blocks several departures gets one request, until the last is over" {
+  var broker = broker_with("exit a1 s1\na1 s2", ["A s1 ann", "C s2 cy", "B a1 bob"])
+  broker.run("cy", "LEAVE C")
+  expect broker.heard("bob") == "MOVE 1 B turn 1 for C at 00:00:00"
+  broker.now += 30s
+  broker.run("ann", "LEAVE A")
+  expect broker.heard("bob") == ""
+  broker.run("cy", "STAY C")
+  expect broker.heard("bob") == "UPDATE 1 B turn 1 for A at 00:00:30"
+  broker.run("ann", "STAY A")
+  expect broker.heard("bob") == "RELEASE 1"
+}
+
+test "a driver with a car in each of two ways gets one request for both" {
+  var broker =
+    broker_with("exit a1 s1\nexit b1 s2", ["A s1 ann", "C s2 cy", "B1 a1 bob", "B2 b1 bob"])
+  broker.run("ann", "LEAVE A")
+  broker.run("cy", "LEAVE C")
+  expect broker.heard("bob") == "MOVE 1 B1 turn 1 for A at 00:00:00, B2 turn 1 for C at 00:00:00"
+}
+
+test "a driver is released for a better route, but not for one that's only as good" {
+  var broker = broker_with(two_lanes, ["A s ann", "B b1 bob", "C a1 cy", "D a2 dee"])
+  broker.run("ann", "LEAVE A")
+  expect broker.heard("bob") == "MOVE 1 B turn 1 for A at 00:00:00"
+  broker.run("desk", "GONE D")
+  expect broker.heard("bob") == ""
+  broker.run("desk", "GONE C")
+  expect broker.heard("bob") == "RELEASE 1"
+}
+
+test "a driver who missed the end of one request hears of it before the next" {
+  var broker = broker_with(aisle, ["A a2 ann", "B a1 bob"])
+  broker.run("ann", "LEAVE A")
+  _ = broker.heard("bob")
+  for line in ["STAY A", "LEAVE A"] { broker.run("ann", line) }
+  expect broker.heard("bob") == "RELEASE 1\nMOVE 2 B turn 1 for A at 00:00:00"
+}

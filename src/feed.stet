@@ -6,10 +6,11 @@
 import ./cars { Car, Departure }
 import ./names { Plate }
 import ./people { Person }
+import ./requests { Move, Request }
 import ./state { State }
 
 // The part of the state that one person may see.
-pub data View { cars: Map<Plate, Car> = Map() }
+pub data View { cars: Map<Plate, Car> = Map(), request: Request = Request() }
 
 pub fn view_for(state: State, who: Person) -> View {
   cars = match who {
@@ -17,7 +18,7 @@ pub fn view_for(state: State, who: Person) -> View {
     :driver(name) => state.cars.all_with_key(it => it.driver, name).to_map()
   }
 
-  View { cars }
+  View { cars, request: state.requests.get(who.key()) else Request() }
 }
 
 // Returns the lines that bring a client from one view to another.
@@ -34,6 +35,14 @@ pub fn changes(sent: View, latest: View) -> Text {
     }
 
     if known?.departure != car.departure { lines.add(departure_line(plate, car.departure)) }
+  }
+
+  for notice in requests.notices(sent.request, latest.request) {
+    lines.add(match notice {
+      :ask(number) => "MOVE {number} {format_moves(latest.request.moves)}\n"
+      :update(number) => "UPDATE {number} {format_moves(latest.request.moves)}\n"
+      :release(number) => "RELEASE {number}\n"
+    })
   }
 
   lines
@@ -61,4 +70,15 @@ fn departure_line(plate: Plate, announced: Departure?) -> Text {
     :blocked(blockers) => "BLOCKED {plate} {at} {blockers.join(" ")}\n"
     :stuck => "STUCK {plate} {at}\n"
   }
+}
+
+fn format_moves(moves: [Move]) -> Text { moves.map(move => format_move(move)).join(", ") }
+
+fn format_move(move: Move) -> Text {
+  task: Text = match move.task {
+    :go_first => "turn 1"
+    :go_after(ahead, turn) => "turn {turn} after {ahead}"
+  }
+
+  "{move.plate} {task} for {move.leaver} at {move.by}"
 }

@@ -12,6 +12,14 @@ const attendant_role = 1
 // The attendants work as one team, so the broker doesn't tell them apart.
 pub type Person = attendants | driver(Name)
 
+// A text that stands for the person in the store. No driver's name can pass for the attendants.
+pub fn Person.key(self) -> Text {
+  match self {
+    :attendants => "attendants"
+    :driver(name) => "driver {name}"
+  }
+}
+
 pub type People { tokens: config.Tokens, by_name: Map<Text, Person> }
 
 pub fn load(file: Path) -> People {

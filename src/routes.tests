@@ -133,7 +133,11 @@ fn Puzzle.frees_as_many(self, routes: [Route?], gone: [Place]) -> Bool {
 
 // What moving these cars costs, with the most important thing first.
 fn Puzzle.trouble(self, gone: [Place]) -> List<Int> {
-  [gone.count(place => @spots[place] is :parked), gone.size]
+  [
+    gone.count(place => @spots[place] is :parked | :asked),
+    gone.count(place => @spots[place] is :parked | :leaving),
+    gone.size,
+  ]
 }
 
 test "no plan for up to eight departures disturbs fewer cars" (seed: Int) {

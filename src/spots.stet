@@ -4,11 +4,18 @@ import ./layout { max_places }
 // The tolls rank plans by several things in turn. Each of these outweighs a garage full of the one
 // before it.
 const in_the_way = 1
-const disturbed = in_the_way * (max_places + 1)  // A car has to move that would have stayed.
+const new_request = in_the_way * (max_places + 1)  // This keeps a plan from changing on a tie.
+const disturbed = new_request * (max_places + 1)   // A car has to move that would have stayed.
 
-pub table Spot | has_car: Bool | toll: Int? {
-  empty        | false         | 0
-  leaving      | true          | in_the_way  // The car is in this batch, so it's going anyway.
-  parked       | true          | in_the_way + disturbed
-  immovable    | true          | none  // Nobody can come for this car.
+// A car that's `leaving` is in this batch, and one that's `asked` is in someone's request already.
+pub table Spot      | has_car: Bool | toll: Int? {
+  empty             | false         | 0
+  leaving_and_asked | true          | in_the_way
+  leaving           | true          | in_the_way + new_request
+  asked             | true          | in_the_way + disturbed
+  parked            | true          | in_the_way + disturbed + new_request
+  immovable         | true          | none  // Nobody can come for this car.
 }
+
+// Whether the plan that people are already following drives through here.
+pub fn Spot.is_in_plan(self) -> Bool { self is :leaving_and_asked | :asked }

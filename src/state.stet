@@ -3,6 +3,7 @@ import server/saved_state
 import server/store
 import ./cars { Car }
 import ./names { Plate }
+import ./requests { Request }
 
 pub const max_cars = 10_000
 
@@ -17,12 +18,20 @@ pub CarIndexes is store.Indexes<Plate, Car> {
 
 pub data State {
   cars: store.Table<Plate, Car, store.InMemory, CarIndexes> = store.Table(max_rows: max_cars),
+  requests: store.Table<Text, Request> = store.Table(),  // by Person.key
 }
 
 pub State is store.Tables
 
 pub State is saved_state.Stored {
-  fn rules(_before: State, _after: State, edit _tx: saved_state.Tx) {}
+  // This runs after every change, and nothing is saved if the rule is broken.
+  fn rules(before: State, after: State, edit tx: saved_state.Tx) {
+    requests_follow = after.requests.all_changes(
+      before.requests,
+      (_, earlier, later) => (later else Request()).follows(earlier else Request()),
+    )
+    tx.guard_rule("a request to move only ends with a release", requests_follow)
+  }
 }
 
 pub const database = saved_state.Database<State>.new()
