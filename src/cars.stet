@@ -28,26 +28,21 @@ pub type Outlook =
 
 pub data Departure { at: Moment, outlook: Outlook = :planned }
 
-// Where things stand with the person who would have to move a car.
-pub type Contact = not_asked | asked
-
 pub data Car {
   custody: Custody,
   position: Position,
   departure: Departure? = none,
-  contact: Contact = :not_asked,
+  asked_to_clear: Name? = none,  // The place that a request says to leave, or to stay away from.
 }
 
 // How a plan should treat the place where the car is parked.
 pub fn Car.spot(self) -> Spot {
-  is_leaving = @departure is not none
-  match @contact {
-    :not_asked => if is_leaving { :leaving } else { :parked }
-    :asked => if is_leaving { :leaving_and_asked } else { :asked }
-  }
+  spot_for(@asked_to_clear is not none, @departure is not none)
 }
 
-// Records whether the latest plan needs the car to move.
-pub fn Car.set_needed(edit self, is_needed: Bool) {
-  @contact = if is_needed { :asked } else { :not_asked }
+table spot_for(is_asked: Bool, is_leaving: Bool) -> Spot {
+  true  | true  => :leaving_and_asked
+  false | true  => :leaving
+  true  | false => :asked
+  false | false => :parked
 }

@@ -44,7 +44,7 @@ fn park(edit state: State, layout: Layout, plate: Plate, place: Name, custody: C
   var car = Car { custody, position: :parked(place) }
   if state.cars.get(plate) is some(known) {
     if known.custody.driver() == custody.driver() { car.departure = known.departure }
-    if known.custody == custody { car.contact = known.contact }
+    car.asked_to_clear = known.asked_to_clear
   } else if state.cars.size() >= max_cars {
     fail Rejection.full
   }

@@ -12,7 +12,14 @@ pub fn refresh(edit state: State, layout: Layout) {
   saved = state.cars.all().to_map()
   var cars = copy saved
   moves = plan_batch(edit cars, layout)
-  for plate, edit car in cars { car.set_needed(moves.has(plate)) }
+  for plate, edit car in cars {
+    if not moves.has(plate) {
+      car.asked_to_clear = none
+    } else if car.position is :parked(place) {
+      car.asked_to_clear = place
+    }
+  }
+
   revise_requests(edit state, cars, moves)
 
   // Writing a row wakes its subscribers, so leave the others alone.
@@ -25,16 +32,29 @@ fn place_of(layout: Layout, name: Name) -> Place {
   layout.find(name) else panic("places are checked by PARK, and again at startup")
 }
 
-// What's at each place.
-data Floor { spots: List<Spot>, plates: Map<Place, Plate> }
+// What's at each place. `owed_to` has the cars that are waiting outside to go back to an empty one.
+data Floor { spots: List<Spot>, plates: Map<Place, Plate>, owed_to: Map<Place, List<Plate>> }
 
 fn survey(cars: Map<Plate, Car>, layout: Layout) -> Floor {
-  var floor = Floor { spots: List.filled(layout.names.size, Spot.empty), plates: Map() }
+  var floor = Floor {
+    spots: List.filled(layout.names.size, Spot.empty),
+    plates: Map(),
+    owed_to: Map(),
+  }
+
   for plate, car in cars {
     :parked(name) = car.position else continue
     place = place_of(layout, name)
     floor.spots[place] = car.spot()
     floor.plates[place] = plate
+  }
+
+  for plate, car in cars {
+    if car.position is not :outside { continue }
+    place = layout.find(car.asked_to_clear else continue) else continue  // The layout may be new.
+    if floor.plates.has(place) { continue }
+    floor.spots[place] = :vacated
+    floor.owed_to.get_or_insert(place, []).push(plate)
   }
 
   floor
@@ -66,18 +86,27 @@ fn plan_batch(edit cars: Map<Plate, Car>, layout: Layout) -> Map<Plate, Move> {
     }
 
     blockers = route.blockers.map(place => floor.plates[place])
-    add_moves(edit moves, leaver, blockers)
+    for ahead, plate in blockers {
+      task: Task = if ahead == 0 { :go_first } else { :go_after(blockers[ahead - 1], ahead + 1) }
+      add_move(edit moves, leaver, plate, task)
+    }
+
+    for place in route.way {
+      for plate in floor.owed_to.get(place) else continue {
+        add_move(edit moves, leaver, plate, :stay_out)
+      }
+    }
+
     departure.outlook = if blockers.is_empty() { :clear } else { :blocked(blockers) }
   }
 
   moves
 }
 
-// A car that blocks several departures has the same turn in each, so one move covers them all.
-fn add_moves(edit moves: Map<Plate, Move>, leaver: Leaver, blockers: [Plate]) {
-  for i, plate in blockers {
-    if moves.has(plate) { continue }
-    task: Task = if i == 0 { :go_first } else { :go_after(blockers[i - 1], i + 1) }
+// A car that blocks several departures has the same turn in each, so the first move covers them
+// all.
+fn add_move(edit moves: Map<Plate, Move>, leaver: Leaver, plate: Plate, task: Task) {
+  if not moves.has(plate) {
     moves[plate] = Move { plate, task, leaver: leaver.plate, by: leaver.at }
   }
 }

@@ -113,3 +113,37 @@ test "a driver who missed the end of one request hears of it before the next" {
   for line in ["STAY A", "LEAVE A"] { broker.run("ann", line) }
   expect broker.heard("bob") == "RELEASE 1\nMOVE 2 B turn 1 for A at 00:00:00"
 }
+
+test "a driver who has moved is kept out until every departure has passed their place" {
+  var broker = broker_with("exit a1 s1\na1 s2", ["A s1 ann", "C s2 cy", "B a1 bob"])
+  broker.run("ann", "LEAVE A")
+  broker.run("cy", "LEAVE C")
+  _ = broker.heard("bob")
+  broker.run("desk", "OUT B")
+  expect broker.heard("bob") == "OUTSIDE B bob\nUPDATE 1 B stay out for A at 00:00:00"
+  broker.run("desk", "GONE A")
+  expect broker.heard("bob") == "UPDATE 1 B stay out for C at 00:00:00"
+
+  // Coming back too soon doesn't start a second request.
+  broker.run("desk", "PARK B a1 bob")
+  expect broker.heard("bob") == "PARKED B a1 bob\nUPDATE 1 B turn 1 for C at 00:00:00"
+  for line in ["OUT B", "GONE C"] { broker.run("desk", line) }
+  expect broker.heard("bob") == "OUTSIDE B bob\nRELEASE 1"
+}
+
+test "a driver who is waiting outside is released once the way no longer crosses their place" {
+  var broker = broker_with(two_lanes, ["A s ann", "B b1 bob", "C a1 cy", "D a2 dee"])
+  broker.run("ann", "LEAVE A")
+  broker.run("desk", "OUT B")
+  _ = broker.heard("bob")
+  for line in ["GONE C", "GONE D"] { broker.run("desk", line) }
+  expect broker.heard("bob") == "RELEASE 1"
+}
+
+test "a car that's found another place is released at once" {
+  var broker = broker_with(aisle, ["A a2 ann", "B a1 bob"])
+  broker.run("ann", "LEAVE A")
+  _ = broker.heard("bob")
+  broker.run("desk", "PARK B a4 bob")
+  expect broker.heard("bob") == "PARKED B a4 bob\nRELEASE 1"
+}

@@ -78,6 +78,7 @@ fn format_move(move: Move) -> Text {
   task: Text = match move.task {
     :go_first => "turn 1"
     :go_after(ahead, turn) => "turn {turn} after {ahead}"
+    :stay_out => "stay out"
   }
 
   "{move.plate} {task} for {move.leaver} at {move.by}"

@@ -4,7 +4,8 @@ import server/store
 import ./names { Plate }
 
 // A car whose turn is 1 can drive out now. Any other has to wait for the car that's ahead of it.
-pub type Task = go_first | go_after(ahead: Plate, turn: Size)
+// Once it's out, it stays there for as long as departing cars have to cross its place.
+pub type Task = go_first | go_after(ahead: Plate, turn: Size) | stay_out
 
 // `leaver` is the earliest of the departures that the car is blocking, and `by` is its time.
 pub data Move { plate: Plate, task: Task, leaver: Plate, by: Moment }

@@ -48,6 +48,16 @@ test "two cars that are leaving anyway go first, in place of one that isn't" {
   expect blockers("exit a1 s b2 b1 exit", cars, ["s", "b1", "b2"]) == "b1 b2, , b1"
 }
 
+test "nobody has to move while there's a way through places that have been cleared" {
+  cars: List<(Text, Spot)> = [
+    ("a1", :leaving_and_asked),
+    ("b1", :vacated),
+    ("b2", :vacated),
+    ("s", :leaving),
+  ]
+  expect blockers("exit a1 s b2 b1 exit", cars, ["s", "a1"]) == ", "
+}
+
 // ## The model
 
 // Place 0 is the exit.

@@ -3,13 +3,15 @@ import ./layout { max_places }
 
 // The tolls rank plans by several things in turn. Each of these outweighs a garage full of the one
 // before it.
-const in_the_way = 1
+const kept_out = 1  // A car that has moved already has to wait outside for longer.
+const in_the_way = kept_out * (max_places + 1)
 const new_request = in_the_way * (max_places + 1)  // This keeps a plan from changing on a tie.
 const disturbed = new_request * (max_places + 1)   // A car has to move that would have stayed.
 
 // A car that's `leaving` is in this batch, and one that's `asked` is in someone's request already.
 pub table Spot      | has_car: Bool | toll: Int? {
   empty             | false         | 0
+  vacated           | false         | kept_out  // Its car is waiting outside to come back.
   leaving_and_asked | true          | in_the_way
   leaving           | true          | in_the_way + new_request
   asked             | true          | in_the_way + disturbed
@@ -18,4 +20,4 @@ pub table Spot      | has_car: Bool | toll: Int? {
 }
 
 // Whether the plan that people are already following drives through here.
-pub fn Spot.is_in_plan(self) -> Bool { self is :leaving_and_asked | :asked }
+pub fn Spot.is_in_plan(self) -> Bool { self is :vacated | :leaving_and_asked | :asked }
