@@ -33,16 +33,23 @@ pub data Car {
   position: Position,
   departure: Departure? = none,
   asked_to_clear: Name? = none,  // The place that a request says to leave, or to stay away from.
+  away_until: Moment? = none,    // Nobody can come to move the car before this.
 }
+
+pub fn Car.is_back(self, now: Moment) -> Bool { @away_until is some(until) and until <= now }
 
 // How a plan should treat the place where the car is parked.
 pub fn Car.spot(self) -> Spot {
-  spot_for(@asked_to_clear is not none, @departure is not none)
+  claim (result is :immovable) == (@away_until is not none)
+  claim result.has_car
+
+  spot_for(@away_until is not none, @asked_to_clear is not none, @departure is not none)
 }
 
-table spot_for(is_asked: Bool, is_leaving: Bool) -> Spot {
-  true  | true  => :leaving_and_asked
-  false | true  => :leaving
-  true  | false => :asked
-  false | false => :parked
+table spot_for(is_away: Bool, is_asked: Bool, is_leaving: Bool) -> Spot {
+  true | _     | _     => :immovable
+  _    | true  | true  => :leaving_and_asked
+  _    | false | true  => :leaving
+  _    | true  | false => :asked
+  _    | false | false => :parked
 }

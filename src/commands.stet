@@ -10,7 +10,7 @@ import ./state { State, max_cars }
 
 pub fn run(edit state: State, layout: Layout, now: Moment, who: Person, command: Command) {
   apply(edit state, layout, now, who, command)
-  dispatch.refresh(edit state, layout)
+  dispatch.refresh(edit state, layout, now)
 }
 
 fn apply(edit state: State, layout: Layout, now: Moment, who: Person, command: Command) {
@@ -31,6 +31,22 @@ fn apply(edit state: State, layout: Layout, now: Moment, who: Person, command: C
     }
     :leave => update(edit state, plate, car => { car.departure = Departure { at: now } })
     :stay => update(edit state, plate, car => { car.departure = none })
+    :can_come => answer(edit state, who, plate, none)
+    :cannot_come(wait) => answer(edit state, who, plate, now + wait)
+  }
+}
+
+fn answer(edit state: State, who: Person, plate: Plate, away_until: Moment?) {
+  custody = state.cars.get(plate)?.custody else fail Rejection.no_such_car
+  if who is not :attendants and who != custody.mover() { fail Rejection.not_allowed }
+  :driver_has_keys(driver) =
+    custody else return update(edit state, plate, car => { car.away_until = away_until })
+
+  // A driver who can't come for one car can't come for another.
+  for theirs in state.cars.all_with_key(it => it.driver, driver).keys() {
+    update(edit state, theirs, car => {
+      if car.custody == custody { car.away_until = away_until }
+    })
   }
 }
 
@@ -44,6 +60,7 @@ fn park(edit state: State, layout: Layout, plate: Plate, place: Name, custody: C
   var car = Car { custody, position: :parked(place) }
   if state.cars.get(plate) is some(known) {
     if known.custody.driver() == custody.driver() { car.departure = known.departure }
+    if known.custody == custody { car.away_until = known.away_until }
     car.asked_to_clear = known.asked_to_clear
   } else if state.cars.size() >= max_cars {
     fail Rejection.full

@@ -8,9 +8,18 @@ import ./routes
 import ./spots { Spot }
 import ./state { State }
 
-pub fn refresh(edit state: State, layout: Layout) {
+// Whether a refresh is needed just because time has passed.
+pub fn is_due(state: State, now: Moment) -> Bool {
+  state.cars.all().values().any(car => car.is_back(now))
+}
+
+pub fn refresh(edit state: State, layout: Layout, now: Moment) {
   saved = state.cars.all().to_map()
   var cars = copy saved
+  for _, edit car in cars {
+    if car.is_back(now) { car.away_until = none }
+  }
+
   moves = plan_batch(edit cars, layout)
   for plate, edit car in cars {
     if not moves.has(plate) {

@@ -147,3 +147,49 @@ test "a car that's found another place is released at once" {
   broker.run("desk", "PARK B a4 bob")
   expect broker.heard("bob") == "PARKED B a4 bob\nRELEASE 1"
 }
+
+// ## People who can't come
+
+test "another route is tried when someone can't come, and the rest of the first is released" {
+  var broker = broker_with("exit a1 a2 s b3 b2 b1 exit", [
+    "A s ann", "B a1 bob", "C a2 cy", "D b1 dee", "E b2 eve", "V b3",
+  ])
+  broker.run("ann", "LEAVE A")
+  for name in ["ann", "bob", "cy"] { _ = broker.heard(name) }
+  broker.run("bob", "CANT B")
+  expect broker.heard("ann") == "BLOCKED A 00:00:00 D E V"
+  expect broker.heard("bob") == "AWAY B 00:30:00\nRELEASE 1"
+  expect broker.heard("cy") == "RELEASE 1"
+  expect broker.heard("dee") == "MOVE 1 D turn 1 for A at 00:00:00"
+}
+
+test "a driver with no other route is stuck until the blocker is back, or hands over the keys" {
+  var broker = broker_with(aisle, ["A a3 ann", "B a2 bob", "C a1 cy"])
+  broker.run("bob", "CANT B 10")
+  broker.run("ann", "LEAVE A")
+  broker.wait(599s)
+  expect broker.heard("ann") == "STUCK A 00:00:00"
+  expect broker.heard("cy") == ""  // It would do no good for C to move.
+
+  match each(0..3) {
+    0 => broker.wait(1s)
+    1 => broker.run("bob", "CAN B")
+    else => broker.run("desk", "PARK B a2 bob KEYS")
+  }
+
+  expect broker.heard("ann") == "BLOCKED A 00:00:00 C B"
+}
+
+test "a driver's refusal covers all the cars whose keys they hold" {
+  var broker = broker_with(aisle, ["B1 a1 bob", "B2 a2 bob", "B3 a3 bob KEYS"])
+  broker.run(each("bob", "desk"), "CANT B1 5")
+  expect broker.heard("bob") == "AWAY B1 00:05:00\nAWAY B2 00:05:00"
+}
+
+test "only the attendants answer for a car whose keys they hold" {
+  var broker = broker_with(aisle, ["B a1 bob KEYS", "V a2"])
+  expect broker.run("bob", "CANT B") fails :not_allowed
+  expect broker.run("cy", "CANT B") fails :no_such_car
+  broker.run("desk", "CANT B 5")
+  expect broker.heard("desk") == "AWAY B 00:05:00"
+}

@@ -35,6 +35,11 @@ pub fn changes(sent: View, latest: View) -> Text {
     }
 
     if known?.departure != car.departure { lines.add(departure_line(plate, car.departure)) }
+    if known?.away_until != car.away_until {
+      lines.add(
+        if car.away_until is some(until) { "AWAY {plate} {until}\n" } else { "BACK {plate}\n" }
+      )
+    }
   }
 
   for notice in requests.notices(sent.request, latest.request) {

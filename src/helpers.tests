@@ -1,5 +1,6 @@
 // A broker with no network or disk, whose clock starts at midnight and is moved by the test.
 import ./commands
+import ./dispatch
 import ./feed { View }
 import ./layout { Layout }
 import ./names { Name }
@@ -32,6 +33,12 @@ pub fn Broker.run(edit self, name: Str, line: Str) {
   var draft = copy @state
   commands.run(edit draft, @layout, @now, person(name), command)
   @state = draft
+}
+
+// Lets time pass, and then does what the timer would.
+pub fn Broker.wait(edit self, time: Duration) {
+  @now += time
+  if dispatch.is_due(@state, @now) { dispatch.refresh(edit @state, @layout, @now) }
 }
 
 // Returns what the person has been told since the last call, with times as in 00:05:00.

@@ -7,14 +7,13 @@ import system
 import tasks
 import server/config
 import server/listener
-import server/rules
 import server/saved_state
-import ./dispatch
 import ./layout { Layout }
 import ./people
 import ./site { Site }
 import ./state { database }
 import ./talk
+import ./timer
 
 const max_layout_bytes = 1 << 20
 
@@ -48,6 +47,7 @@ fn run_listener(address: net.Address, site: Site) {
     port => Console.line("listening on {address.line_with_port(port)}"),
     connection => talk.handle_connection(edit connection, site),
     talk.send_goodbye,
+    background: () => timer.run(site),
   )
   if not has_listened { tasks.quit(1) }
 }
@@ -65,9 +65,7 @@ fn main() {
   data: Path = options.data?.path() else "data"
   with saved_state.Store = database.open_in(data) {
     check_saved_places(site.layout)
-
-    // The lanes may have changed since the plan was saved.
-    database.change(rules.no_caller(), (state, _) => dispatch.refresh(edit state, site.layout))
+    timer.refresh(site)  // The lanes may have changed since the plan was saved.
     database.upkeep().run(() => run_listener(options.listen, site))
   }
 }

@@ -167,3 +167,36 @@ test "a driver follows only their own cars, and attendants follow all of them" {
     expect receive("cy") == "PARKED ANN1 s1 cy"
   })
 }
+
+// Parks Ann behind Bob on the short aisle, and behind Cy and a visitor on the long one.
+fn fill_garage() {
+  sign_in("desk")
+  for car in ["ANN1 s1 ann", "BOB1 a1 bob", "CY1 b1 cy", "V b2"] {
+    expect send("desk", "PARK {car}") == "OK"
+  }
+}
+
+// Replaces each time with a T.
+fn timeless(lines: Str) -> Text {
+  lines.lines()
+    .map(line => line.words().map(word => if word.has(':') { "T" } else { word }).join(" "))
+    .join("\n")
+}
+
+test "a refusal moves the request to the other aisle, until it runs out" {
+  with_server(() => {
+    fill_garage()
+    for name in ["ann", "bob", "cy"] { _ = subscribe(name) }
+    expect timeless(send("ann", "LEAVE ANN1")) == "BLOCKED ANN1 T BOB1\nOK"
+    expect timeless(receive("bob")) == "MOVE 1 BOB1 turn 1 for ANN1 at T"
+    expect receive("cy") == ""
+
+    expect timeless(send("bob", "CANT BOB1 1")) == "AWAY BOB1 T\nRELEASE 1\nOK"
+    expect timeless(receive("cy")) == "MOVE 1 CY1 turn 1 for ANN1 at T"
+    expect timeless(receive("ann")) == "BLOCKED ANN1 T CY1 V"
+
+    wait(1m)
+    expect timeless(receive("bob")) == "BACK BOB1\nMOVE 2 BOB1 turn 1 for ANN1 at T"
+    expect receive("cy") == "RELEASE 1"
+  })
+}

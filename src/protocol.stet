@@ -3,11 +3,21 @@ import ./cars { Custody }
 import ./names { Name, Plate }
 import ./rejection { Rejection }
 
+const max_minutes = 24 * 60
+const usual_time_away = 30m
+
 pub type Message = subscribe | command(Command)
 
 pub data Command { plate: Plate, action: Action }
 
-pub type Action = park(place: Name, custody: Custody) | pull_out | forget | leave | stay
+pub type Action =
+  | park(place: Name, custody: Custody)
+  | pull_out
+  | forget
+  | leave
+  | stay
+  | can_come
+  | cannot_come(wait: Duration)
 
 // Returns the token from a connection's first line.
 pub fn parse_hello(line: [u8]) -> Text {
@@ -34,7 +44,11 @@ fn parse_command(words: [Str]) -> Command {
     ["GONE", _] => :forget
     ["LEAVE", _] => :leave
     ["STAY", _] => :stay
-    ["SUBSCRIBE" | "PARK" | "OUT" | "GONE" | "LEAVE" | "STAY", ..] => fail Rejection.bad_arguments
+    ["CAN", _] => :can_come
+    ["CANT", _] => :cannot_come(usual_time_away)
+    ["CANT", _, minutes] => :cannot_come(parse_minutes(minutes, least: 1))
+    ["SUBSCRIBE" | "PARK" | "OUT" | "GONE" | "LEAVE" | "STAY" | "CAN" | "CANT", ..] =>
+      fail Rejection.bad_arguments
     else => fail Rejection.unknown_command
   }
 
@@ -46,3 +60,9 @@ fn parse_plate(word: Str) -> Plate {
 }
 
 fn parse_name(word: Str) -> Name { Name.of(word) else fail Rejection.bad_arguments }
+
+fn parse_minutes(word: Str, least: Int) -> Duration {
+  minutes = word.parse_digits(10) else fail Rejection.bad_arguments
+  if not (least <= minutes <= max_minutes) { fail Rejection.bad_arguments }
+  1m * minutes
+}
