@@ -21,7 +21,7 @@ pub fn Custody.mover(self) -> Person {
 pub type Position = parked(place: Name) | outside
 
 pub type Outlook =
-  | planned               // There's no route for it yet.
+  | planned               // It isn't in the batch yet.
   | clear                 // It can drive out.
   | blocked(List<Plate>)  // It can drive out once these have, in this order.
   | stuck                 // Every way out has a car that nobody can come for.
@@ -39,11 +39,11 @@ pub data Car {
 pub fn Car.is_back(self, now: Moment) -> Bool { @away_until is some(until) and until <= now }
 
 // How a plan should treat the place where the car is parked.
-pub fn Car.spot(self) -> Spot {
+pub fn Car.spot(self, is_leaving: Bool) -> Spot {
   claim (result is :immovable) == (@away_until is not none)
   claim result.has_car
 
-  spot_for(@away_until is not none, @asked_to_clear is not none, @departure is not none)
+  spot_for(@away_until is not none, @asked_to_clear is not none, is_leaving)
 }
 
 table spot_for(is_away: Bool, is_asked: Bool, is_leaving: Bool) -> Spot {

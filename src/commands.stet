@@ -1,6 +1,7 @@
 // The commands that change the state. Each edits a draft, which is discarded if it's rejected.
 import ./cars { Car, Custody, Departure }
 import ./dispatch
+import ./garage { Garage }
 import ./layout { Layout }
 import ./names { Name, Plate }
 import ./people { Person }
@@ -8,9 +9,9 @@ import ./protocol { Command }
 import ./rejection { Rejection }
 import ./state { State, max_cars }
 
-pub fn run(edit state: State, layout: Layout, now: Moment, who: Person, command: Command) {
-  apply(edit state, layout, now, who, command)
-  dispatch.refresh(edit state, layout, now)
+pub fn run(edit state: State, garage: Garage, now: Moment, who: Person, command: Command) {
+  apply(edit state, garage.layout, now, who, command)
+  dispatch.refresh(edit state, garage, now)
 }
 
 fn apply(edit state: State, layout: Layout, now: Moment, who: Person, command: Command) {
@@ -29,7 +30,8 @@ fn apply(edit state: State, layout: Layout, now: Moment, who: Person, command: C
       if not state.cars.has(plate) { fail Rejection.no_such_car }
       state.cars.remove(plate)
     }
-    :leave => update(edit state, plate, car => { car.departure = Departure { at: now } })
+    :leave(wait) =>
+      update(edit state, plate, car => { car.departure = Departure { at: now + wait } })
     :stay => update(edit state, plate, car => { car.departure = none })
     :can_come => answer(edit state, who, plate, none)
     :cannot_come(wait) => answer(edit state, who, plate, now + wait)

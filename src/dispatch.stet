@@ -1,6 +1,8 @@
 // Works out what everyone should be told, from where the cars are and who is leaving. It runs as
 // part of every change, so the saved plan is never out of date.
+import ./batch
 import ./cars { Car }
+import ./garage { Garage, Timing }
 import ./layout { Layout, Place }
 import ./names { Name, Plate }
 import ./requests { Move, Request, Task }
@@ -9,18 +11,21 @@ import ./spots { Spot }
 import ./state { State }
 
 // Whether a refresh is needed just because time has passed.
-pub fn is_due(state: State, now: Moment) -> Bool {
-  state.cars.all().values().any(car => car.is_back(now))
+pub fn is_due(state: State, timing: Timing, now: Moment) -> Bool {
+  cars = state.cars.all().to_map()
+  cars.any((_, car) => car.is_back(now))
+    or batch.members(cars, timing, now)
+      .any(plate => cars[plate].departure?.outlook is some(:planned))
 }
 
-pub fn refresh(edit state: State, layout: Layout, now: Moment) {
+pub fn refresh(edit state: State, garage: Garage, now: Moment) {
   saved = state.cars.all().to_map()
   var cars = copy saved
   for _, edit car in cars {
     if car.is_back(now) { car.away_until = none }
   }
 
-  moves = plan_batch(edit cars, layout)
+  moves = plan_batch(edit cars, batch.members(cars, garage.timing, now), garage.layout)
   for plate, edit car in cars {
     if not moves.has(plate) {
       car.asked_to_clear = none
@@ -44,7 +49,7 @@ fn place_of(layout: Layout, name: Name) -> Place {
 // What's at each place. `owed_to` has the cars that are waiting outside to go back to an empty one.
 data Floor { spots: List<Spot>, plates: Map<Place, Plate>, owed_to: Map<Place, List<Plate>> }
 
-fn survey(cars: Map<Plate, Car>, layout: Layout) -> Floor {
+fn survey(cars: Map<Plate, Car>, leaving: Set<Plate>, layout: Layout) -> Floor {
   var floor = Floor {
     spots: List.filled(layout.names.size, Spot.empty),
     plates: Map(),
@@ -54,7 +59,7 @@ fn survey(cars: Map<Plate, Car>, layout: Layout) -> Floor {
   for plate, car in cars {
     :parked(name) = car.position else continue
     place = place_of(layout, name)
-    floor.spots[place] = car.spot()
+    floor.spots[place] = car.spot(leaving.has(plate))
     floor.plates[place] = plate
   }
 
@@ -71,11 +76,12 @@ fn survey(cars: Map<Plate, Car>, layout: Layout) -> Floor {
 
 data Leaver { plate: Plate, place: Place, at: Moment }
 
-// Gives each departure its outlook, and returns the moves that they need, in an order that works.
-fn plan_batch(edit cars: Map<Plate, Car>, layout: Layout) -> Map<Plate, Move> {
+// Gives each leaver its outlook, and returns the moves that they need, in an order that works.
+fn plan_batch(edit cars: Map<Plate, Car>, leaving: Set<Plate>, layout: Layout) -> Map<Plate, Move> {
   var leavers = List<Leaver>()
-  for plate, edit car in cars {
-    edit departure = car.departure else continue
+  for plate in leaving {
+    edit car = cars[plate]
+    edit departure = car.departure else panic("a leaver has a departure")
     match car.position {
       :parked(name) =>
         leavers.push(Leaver { plate, place: place_of(layout, name), at: departure.at })
@@ -84,7 +90,7 @@ fn plan_batch(edit cars: Map<Plate, Car>, layout: Layout) -> Map<Plate, Move> {
   }
 
   leavers.sort_by(leaver => leaver.at)
-  floor = survey(cars, layout)
+  floor = survey(cars, leaving, layout)
   var moves = Map<Plate, Move>()
   for i, found in routes.plan(layout, floor.spots, leavers.map(leaver => leaver.place)) {
     leaver = leavers[i]

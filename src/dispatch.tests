@@ -193,3 +193,61 @@ test "only the attendants answer for a car whose keys they hold" {
   broker.run("desk", "CANT B 5")
   expect broker.heard("desk") == "AWAY B 00:05:00"
 }
+
+// ## Later departures
+
+test "nobody is asked until five minutes before a departure" {
+  var broker = broker_with(aisle, ["A a2 ann", "B a1 bob"])
+  broker.run("ann", "LEAVE A 60")
+  broker.wait(55m - 1s)
+  expect broker.heard("ann") == "PLANNED A 01:00:00"
+  expect broker.heard("bob") == ""
+  broker.wait(1s)
+  expect broker.heard("bob") == "MOVE 1 B turn 1 for A at 01:00:00"
+
+  broker.run("ann", "LEAVE A 60")
+  expect broker.heard("bob") == "RELEASE 1"
+}
+
+test "departures that are close in time share a route, and those that aren't don't" {
+  // Ann and Cy each have a lane with one car, and Bob's car alone would free them both.
+  var broker = broker_with("exit a1 s1 hub s2 b1 exit\nexit hub", [
+    "A s1 ann", "C s2 cy", "D a1 dee", "E b1 eve", "B hub bob",
+  ])
+  is_close = each(true, false)
+  broker.run("ann", "LEAVE A 10")
+  broker.run("cy", "LEAVE C {if is_close { 13 } else { 14 }}")
+  broker.wait(5m)
+  if is_close {
+    expect broker.heard("bob") == "MOVE 1 B turn 1 for A at 00:10:00"
+    expect broker.heard("cy") == "BLOCKED C 00:13:00 B"
+    expect broker.heard("dee") == "" and broker.heard("eve") == ""
+  } else {
+    expect broker.heard("dee") == "MOVE 1 D turn 1 for A at 00:10:00"
+    expect broker.heard("cy") == "PLANNED C 00:14:00"
+  }
+}
+
+test "a departure that joined the batch early stays in it after the first has gone" {
+  var broker = broker_with("exit a1 s1\na1 s2", ["A s1 ann", "C s2 cy", "B a1 bob"])
+  broker.run("ann", "LEAVE A 5")
+  broker.run("cy", "LEAVE C 8")
+  _ = broker.heard("bob")
+  for line in ["OUT B", "GONE A"] { broker.run("desk", line) }
+  expect broker.heard("bob") == "OUTSIDE B bob\nUPDATE 1 B stay out for C at 00:08:00"
+}
+
+test "a driver who is leaving a little later is asked to go first" {
+  var broker = broker_with(aisle, ["A a2 ann", "B a1 bob"])
+  broker.run("bob", "LEAVE B 3")
+  broker.run("ann", "LEAVE A")
+  expect broker.heard("bob") == "CLEAR B 00:03:00\nMOVE 1 B turn 1 for A at 00:00:00"
+}
+
+test "minutes have to be a whole number, for a day at most" {
+  var broker = broker_with(aisle, ["A a2 ann"])
+  broker.run("ann", "LEAVE A 1440")
+  expect broker.run("ann", "CANT A 0") fails :bad_arguments
+  minutes = each("1441", "-1", "1.5", "99999999999999999999")
+  expect broker.run("ann", "{each("LEAVE", "CANT")} A {minutes}") fails :bad_arguments
+}

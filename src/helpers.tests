@@ -2,14 +2,15 @@
 import ./commands
 import ./dispatch
 import ./feed { View }
-import ./layout { Layout }
+import ./garage { Garage, Timing }
+import ./layout
 import ./names { Name }
 import ./people { Person }
 import ./protocol
 import ./state { State }
 
 pub data Broker {
-  layout: Layout,
+  garage: Garage,
   state: State = State {},
   now: Moment = Moment.epoch(),
   views: Map<Text, View> = Map(),
@@ -21,8 +22,10 @@ fn person(name: Str) -> Person {
 }
 
 // Each of `cars` is the arguments of a PARK. Everyone has already heard about those.
+// Blockers get five minutes' notice, and departures within three minutes are combined.
 pub fn broker_with(lanes: Str, cars: [Str]) -> Broker {
-  var broker = Broker { layout: layout.parse(lanes) }
+  timing = Timing { notice: 5m, window: 3m }
+  var broker = Broker { garage: Garage { layout: layout.parse(lanes), timing } }
   for car in cars { broker.run("desk", "PARK {car}") }
   for name in ["desk", "ann", "bob", "cy", "dee", "eve"] { _ = broker.heard(name) }
   broker
@@ -31,14 +34,14 @@ pub fn broker_with(lanes: Str, cars: [Str]) -> Broker {
 pub fn Broker.run(edit self, name: Str, line: Str) {
   :command(command) = protocol.parse(line) else panic("not a command")
   var draft = copy @state
-  commands.run(edit draft, @layout, @now, person(name), command)
+  commands.run(edit draft, @garage, @now, person(name), command)
   @state = draft
 }
 
 // Lets time pass, and then does what the timer would.
 pub fn Broker.wait(edit self, time: Duration) {
   @now += time
-  if dispatch.is_due(@state, @now) { dispatch.refresh(edit @state, @layout, @now) }
+  if dispatch.is_due(@state, @garage.timing, @now) { dispatch.refresh(edit @state, @garage, @now) }
 }
 
 // Returns what the person has been told since the last call, with times as in 00:05:00.

@@ -8,6 +8,7 @@ import tasks
 import server/config
 import server/listener
 import server/saved_state
+import ./garage { Garage, Timing }
 import ./layout { Layout }
 import ./people
 import ./site { Site }
@@ -18,10 +19,12 @@ import ./timer
 const max_layout_bytes = 1 << 20
 
 data Options is cli.Cli {
-  listen: net.Address,  // where clients connect
-  layout: cli.File,     // the file that describes the garage's lanes
-  tokens: cli.File,     // the file that lists each person's name, role and token
-  data: cli.File?,      // the folder that holds the broker's state (data by default)
+  listen: net.Address,    // where clients connect
+  layout: cli.File,       // the file that describes the garage's lanes
+  tokens: cli.File,       // the file that lists each person's name, role and token
+  data: cli.File?,        // the folder that holds the broker's state (data by default)
+  notice: Duration = 5m,  // how long before a departure its blockers are asked
+  window: Duration = 5m,  // how much later a departure can be, and still share another's batch
 }
 
 fn read_layout(file: Path) -> Layout {
@@ -31,9 +34,9 @@ fn read_layout(file: Path) -> Layout {
 }
 
 // A car that's left off the map would be missing from the lists of cars to move.
-fn check_saved_places(garage: Layout) {
+fn check_saved_places(layout: Layout) {
   for car in database.state().cars.all().values() {
-    if car.position is :parked(place) and garage.find(place) is none {
+    if car.position is :parked(place) and layout.find(place) is none {
       fail config.exit_error(2, "a car is parked at {place}, which isn't in the layout")
     }
   }
@@ -47,7 +50,7 @@ fn run_listener(address: net.Address, site: Site) {
     port => Console.line("listening on {address.line_with_port(port)}"),
     connection => talk.handle_connection(edit connection, site),
     talk.send_goodbye,
-    background: () => timer.run(site),
+    background: () => timer.run(site.garage),
   )
   if not has_listened { tasks.quit(1) }
 }
@@ -57,15 +60,16 @@ fn run_listener(address: net.Address, site: Site) {
 fn main() {
   system.private_file_modes()  // so that this machine's other users can't read what it saves
   options = cli.read<Options>("garage")
-  site = Site {
+  garage = Garage {
     layout: read_layout(options.layout.path()),
-    people: people.load(options.tokens.path()),
+    timing: Timing { notice: options.notice, window: options.window },
   }
 
+  site = Site { garage, people: people.load(options.tokens.path()) }
   data: Path = options.data?.path() else "data"
   with saved_state.Store = database.open_in(data) {
-    check_saved_places(site.layout)
-    timer.refresh(site)  // The lanes may have changed since the plan was saved.
+    check_saved_places(garage.layout)
+    timer.refresh(garage)  // The lanes may have changed since the plan was saved.
     database.upkeep().run(() => run_listener(options.listen, site))
   }
 }

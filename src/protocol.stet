@@ -14,7 +14,7 @@ pub type Action =
   | park(place: Name, custody: Custody)
   | pull_out
   | forget
-  | leave
+  | leave(wait: Duration)
   | stay
   | can_come
   | cannot_come(wait: Duration)
@@ -42,7 +42,8 @@ fn parse_command(words: [Str]) -> Command {
       :park(parse_name(place), :attendants_have_keys(parse_name(driver)))
     ["OUT", _] => :pull_out
     ["GONE", _] => :forget
-    ["LEAVE", _] => :leave
+    ["LEAVE", _] => :leave(0s)
+    ["LEAVE", _, minutes] => :leave(parse_minutes(minutes, least: 0))
     ["STAY", _] => :stay
     ["CAN", _] => :can_come
     ["CANT", _] => :cannot_come(usual_time_away)

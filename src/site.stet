@@ -1,5 +1,5 @@
-// What the operator has said about this garage. It doesn't change while the broker runs.
-import ./layout { Layout }
+// All that a connection needs from the operator's settings.
+import ./garage { Garage }
 import ./people { People }
 
-pub data Site { layout: Layout, people: People }
+pub data Site { garage: Garage, people: People }

@@ -88,7 +88,7 @@ fn run_command(site: Site, who: Person, command: Command) {
 
   database.change(
     rules.no_caller(),
-    (state, tx) => commands.run(edit state, site.layout, tx.now, who, command),
+    (state, tx) => commands.run(edit state, site.garage, tx.now, who, command),
   )
 }
 

@@ -2,21 +2,18 @@
 import tasks
 import server/rules
 import ./dispatch
-import ./site { Site }
+import ./garage { Garage }
 import ./state { database }
 
-pub fn run(site: Site) {
+pub fn run(garage: Garage) {
   while tasks.sleep(1s) is :woke {
-    if not dispatch.is_due(database.state(), Clock.now()) { continue }
-    tasks.isolated(() => refresh(site)) catch e {
+    if not dispatch.is_due(database.state(), garage.timing, Clock.now()) { continue }
+    tasks.isolated(() => refresh(garage)) catch e {
       Log.line("can't bring the plan up to date, and will try again: {e}")
     }
   }
 }
 
-pub fn refresh(site: Site) {
-  database.change(
-    rules.no_caller(),
-    (state, tx) => dispatch.refresh(edit state, site.layout, tx.now),
-  )
+pub fn refresh(garage: Garage) {
+  database.change(rules.no_caller(), (state, tx) => dispatch.refresh(edit state, garage, tx.now))
 }

@@ -1,0 +1,9 @@
+// What the operator has said about this garage. It doesn't change while the broker runs.
+import ./layout { Layout }
+
+pub data Timing {
+  notice: Duration,  // How long before a departure its blockers are asked.
+  window: Duration,  // How much later a departure can be, and still share another's batch.
+}
+
+pub data Garage { layout: Layout, timing: Timing }
