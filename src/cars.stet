@@ -13,6 +13,11 @@ pub fn Custody.driver(self) -> Name? {
   }
 }
 
+// Returns the driver, if they have the keys.
+pub fn Custody.key_holder(self) -> Name? {
+  if self is :driver_has_keys(name) { name } else { none }
+}
+
 // Who is asked to move the car.
 pub fn Custody.mover(self) -> Person {
   if self is :driver_has_keys(name) { :driver(name) } else { :attendants }
@@ -39,17 +44,19 @@ pub data Car {
 pub fn Car.is_back(self, now: Moment) -> Bool { @away_until is some(until) and until <= now }
 
 // How a plan should treat the place where the car is parked.
-pub fn Car.spot(self, is_leaving: Bool) -> Spot {
+pub fn Car.spot(self, is_leaving: Bool, is_mover_silent: Bool) -> Spot {
   claim (result is :immovable) == (@away_until is not none)
   claim result.has_car
 
-  spot_for(@away_until is not none, @asked_to_clear is not none, is_leaving)
+  spot_for(@away_until is not none, is_mover_silent, @asked_to_clear is not none, is_leaving)
 }
 
-table spot_for(is_away: Bool, is_asked: Bool, is_leaving: Bool) -> Spot {
-  true | _     | _     => :immovable
-  _    | true  | true  => :leaving_and_asked
-  _    | false | true  => :leaving
-  _    | true  | false => :asked
-  _    | false | false => :parked
+table spot_for(is_away: Bool, is_silent: Bool, is_asked: Bool, is_leaving: Bool) -> Spot {
+  true | _    | _     | _     => :immovable
+  _    | true | true  | _     => :silent_and_asked
+  _    | true | false | _     => :silent
+  _    | _    | true  | true  => :leaving_and_asked
+  _    | _    | false | true  => :leaving
+  _    | _    | true  | false => :asked
+  _    | _    | false | false => :parked
 }

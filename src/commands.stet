@@ -1,4 +1,5 @@
 // The commands that change the state. Each edits a draft, which is discarded if it's rejected.
+import ./answers
 import ./cars { Car, Custody, Departure }
 import ./dispatch
 import ./garage { Garage }
@@ -25,7 +26,7 @@ fn apply(edit state: State, layout: Layout, now: Moment, who: Person, command: C
 
   match command.action {
     :park(place, custody) => park(edit state, layout, plate, place, custody)
-    :pull_out => update(edit state, plate, car => { car.position = :outside })
+    :pull_out => pull_out(edit state, plate)
     :forget => {
       if not state.cars.has(plate) { fail Rejection.no_such_car }
       state.cars.remove(plate)
@@ -38,11 +39,19 @@ fn apply(edit state: State, layout: Layout, now: Moment, who: Person, command: C
   }
 }
 
+fn pull_out(edit state: State, plate: Plate) {
+  car = state.cars.get(plate) else fail Rejection.no_such_car
+  if car.custody.key_holder() is some(driver) { answers.heard_from(edit state.answers, driver) }
+  state.cars.put(plate, Car { ..car, position: :outside })
+}
+
 fn answer(edit state: State, who: Person, plate: Plate, away_until: Moment?) {
   custody = state.cars.get(plate)?.custody else fail Rejection.no_such_car
   if who is not :attendants and who != custody.mover() { fail Rejection.not_allowed }
   :driver_has_keys(driver) =
     custody else return update(edit state, plate, car => { car.away_until = away_until })
+
+  answers.heard_from(edit state.answers, driver)
 
   // A driver who can't come for one car can't come for another.
   for theirs in state.cars.all_with_key(it => it.driver, driver).keys() {

@@ -1,5 +1,6 @@
 // Works out what everyone should be told, from where the cars are and who is leaving. It runs as
 // part of every change, so the saved plan is never out of date.
+import ./answers { Answers }
 import ./batch
 import ./cars { Car }
 import ./garage { Garage, Timing }
@@ -14,6 +15,7 @@ import ./state { State }
 pub fn is_due(state: State, timing: Timing, now: Moment) -> Bool {
   cars = state.cars.all().to_map()
   cars.any((_, car) => car.is_back(now))
+    or not answers.overdue(state.answers, now).is_empty()
     or batch.members(cars, timing, now)
       .any(plate => cars[plate].departure?.outlook is some(:planned))
 }
@@ -25,7 +27,11 @@ pub fn refresh(edit state: State, garage: Garage, now: Moment) {
     if car.is_back(now) { car.away_until = none }
   }
 
-  moves = plan_batch(edit cars, batch.members(cars, garage.timing, now), garage.layout)
+  for name in answers.overdue(state.answers, now) { state.answers.put(name, :silent) }
+
+  leaving = batch.members(cars, garage.timing, now)
+  floor = survey(cars, leaving, state.answers, garage.layout)
+  moves = plan_batch(edit cars, leaving, floor, garage.layout)
   for plate, edit car in cars {
     if not moves.has(plate) {
       car.asked_to_clear = none
@@ -35,6 +41,8 @@ pub fn refresh(edit state: State, garage: Garage, now: Moment) {
   }
 
   revise_requests(edit state, cars, moves)
+  asked = Set.of(moves.filter_map((plate, _) => cars[plate].custody.key_holder()))
+  answers.track(edit state.answers, asked, now + garage.timing.patience, leaving.is_empty())
 
   // Writing a row wakes its subscribers, so leave the others alone.
   for plate, car in cars {
@@ -49,7 +57,7 @@ fn place_of(layout: Layout, name: Name) -> Place {
 // What's at each place. `owed_to` has the cars that are waiting outside to go back to an empty one.
 data Floor { spots: List<Spot>, plates: Map<Place, Plate>, owed_to: Map<Place, List<Plate>> }
 
-fn survey(cars: Map<Plate, Car>, leaving: Set<Plate>, layout: Layout) -> Floor {
+fn survey(cars: Map<Plate, Car>, leaving: Set<Plate>, answers: Answers, layout: Layout) -> Floor {
   var floor = Floor {
     spots: List.filled(layout.names.size, Spot.empty),
     plates: Map(),
@@ -59,7 +67,8 @@ fn survey(cars: Map<Plate, Car>, leaving: Set<Plate>, layout: Layout) -> Floor {
   for plate, car in cars {
     :parked(name) = car.position else continue
     place = place_of(layout, name)
-    floor.spots[place] = car.spot(leaving.has(plate))
+    is_silent = car.custody.key_holder() is some(driver) and answers.get(driver) is some(:silent)
+    floor.spots[place] = car.spot(leaving.has(plate), is_silent)
     floor.plates[place] = plate
   }
 
@@ -77,7 +86,12 @@ fn survey(cars: Map<Plate, Car>, leaving: Set<Plate>, layout: Layout) -> Floor {
 data Leaver { plate: Plate, place: Place, at: Moment }
 
 // Gives each leaver its outlook, and returns the moves that they need, in an order that works.
-fn plan_batch(edit cars: Map<Plate, Car>, leaving: Set<Plate>, layout: Layout) -> Map<Plate, Move> {
+fn plan_batch(
+  edit cars: Map<Plate, Car>,
+  leaving: Set<Plate>,
+  floor: Floor,
+  layout: Layout,
+) -> Map<Plate, Move> {
   var leavers = List<Leaver>()
   for plate in leaving {
     edit car = cars[plate]
@@ -90,7 +104,6 @@ fn plan_batch(edit cars: Map<Plate, Car>, leaving: Set<Plate>, layout: Layout) -
   }
 
   leavers.sort_by(leaver => leaver.at)
-  floor = survey(cars, leaving, layout)
   var moves = Map<Plate, Move>()
   for i, found in routes.plan(layout, floor.spots, leavers.map(leaver => leaver.place)) {
     leaver = leavers[i]

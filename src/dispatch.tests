@@ -1,4 +1,4 @@
-import ./helpers { broker_with }
+import ./helpers { Broker, broker_with }
 
 const aisle = "exit a1 a2 a3 a4"
 
@@ -51,7 +51,7 @@ test "just the drivers in the way are asked, and each is told when it's their tu
   expect broker.heard("cy") == "MOVE 1 C turn 1 for A at 00:00:00"
   expect broker.heard("bob") == "MOVE 1 B turn 2 after C for A at 00:00:00"
   expect broker.heard("dee") == ""
-  expect broker.heard("desk") == "BLOCKED A 00:00:00 C B"
+  expect broker.heard("desk") == "BLOCKED A 00:00:00 C B\nDRIVER bob ASKED\nDRIVER cy ASKED"
 
   broker.run("desk", "GONE C")
   expect broker.heard("cy") == "GONE C\nRELEASE 1"
@@ -72,7 +72,8 @@ test "a request goes with the keys" {
   for name in ["bob", "desk"] { _ = broker.heard(name) }
   broker.run("desk", "PARK B a2 bob KEYS")
   expect broker.heard("bob") == "PARKED B a2 bob KEYS\nRELEASE 1"
-  expect broker.heard("desk") == "PARKED B a2 bob KEYS\nMOVE 1 B turn 1 for A at 00:00:00"
+  expect broker.heard("desk")
+    == "PARKED B a2 bob KEYS\nMOVE 1 B turn 1 for A at 00:00:00\nDRIVER bob IDLE"
 }
 
 test "a driver who blocks several departures gets one request, until the last is over" {
@@ -250,4 +251,50 @@ test "minutes have to be a whole number, for a day at most" {
   expect broker.run("ann", "CANT A 0") fails :bad_arguments
   minutes = each("1441", "-1", "1.5", "99999999999999999999")
   expect broker.run("ann", "{each("LEAVE", "CANT")} A {minutes}") fails :bad_arguments
+}
+
+// ## People who don't answer
+
+// Ann is leaving, and Bob has just been asked. Her other way is past Cy and a visitor.
+fn waiting_for_bob() -> Broker {
+  var broker = broker_with(two_lanes, ["A s ann", "B a1 bob", "C b1 cy", "V b2"])
+  broker.run("ann", "LEAVE A")
+  for name in ["ann", "bob", "desk"] { _ = broker.heard(name) }
+  broker
+}
+
+test "another route is tried after two minutes of silence, which is forgotten with the batch" {
+  var broker = waiting_for_bob()
+  broker.wait(119s)
+  expect broker.heard("ann") == ""
+  broker.wait(1s)
+  expect broker.heard("ann") == "BLOCKED A 00:00:00 C V"
+  expect broker.heard("bob") == "RELEASE 1"
+  expect broker.heard("desk").ends_with("DRIVER bob SILENT\nDRIVER cy ASKED")
+
+  for line in ["STAY A", "LEAVE A"] { broker.run("ann", line) }
+  expect broker.heard("ann") == "BLOCKED A 00:02:00 B"
+}
+
+test "a driver who has answered, or has turned up, keeps their request" {
+  var broker = waiting_for_bob()
+  (name, line) = each(("bob", "CAN B"), ("desk", "CAN B"), ("desk", "OUT B"))
+  broker.run(name, line)
+  broker.wait(1h)
+  expect broker.heard("desk").ends_with("DRIVER bob COMING")
+  expect broker.heard("cy") == ""
+}
+
+test "a silent driver is still asked if there's no other route" {
+  var broker = waiting_for_bob()
+  broker.run("desk", "CANT V")
+  broker.wait(10m)
+  expect broker.heard("ann") == "" and broker.heard("bob") == ""
+}
+
+test "when nobody answers, the plan settles down" {
+  var broker = waiting_for_bob()
+  for _ in 0..2 { broker.wait(2m) }
+  expect broker.heard("bob") == "RELEASE 1\nMOVE 2 B turn 1 for A at 00:00:00"
+  expect not is_due(broker.state, broker.garage.timing, broker.now + 24h)
 }

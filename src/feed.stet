@@ -3,14 +3,19 @@
 // There's no queue of notices. A connection remembers the view that it last sent, and sends
 // whatever differs in the saved state. So a slow client skips ahead, and one that reconnects
 // catches up.
+import ./answers { Answer }
 import ./cars { Car, Departure }
-import ./names { Plate }
+import ./names { Name, Plate }
 import ./people { Person }
 import ./requests { Move, Request }
 import ./state { State }
 
 // The part of the state that one person may see.
-pub data View { cars: Map<Plate, Car> = Map(), request: Request = Request() }
+pub data View {
+  cars: Map<Plate, Car> = Map(),
+  request: Request = Request(),
+  answers: Map<Name, Answer> = Map(),
+}
 
 pub fn view_for(state: State, who: Person) -> View {
   cars = match who {
@@ -18,7 +23,9 @@ pub fn view_for(state: State, who: Person) -> View {
     :driver(name) => state.cars.all_with_key(it => it.driver, name).to_map()
   }
 
-  View { cars, request: state.requests.get(who.key()) else Request() }
+  var view = View { cars, request: state.requests.get(who.key()) else Request() }
+  if who is :attendants { view.answers = state.answers.all().to_map() }
+  view
 }
 
 // Returns the lines that bring a client from one view to another.
@@ -50,7 +57,21 @@ pub fn changes(sent: View, latest: View) -> Text {
     })
   }
 
+  for name, _ in sent.answers {
+    if not latest.answers.has(name) { lines.add("DRIVER {name} IDLE\n") }
+  }
+
+  for name, answer in latest.answers {
+    if sent.answers.get(name) != answer { lines.add("DRIVER {name} {answer_word(answer)}\n") }
+  }
+
   lines
+}
+
+table answer_word(answer: Answer) -> Str {
+  :awaited(_) => "ASKED"
+  :coming     => "COMING"
+  :silent     => "SILENT"
 }
 
 fn position_line(plate: Plate, car: Car) -> Text {

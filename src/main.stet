@@ -19,12 +19,13 @@ import ./timer
 const max_layout_bytes = 1 << 20
 
 data Options is cli.Cli {
-  listen: net.Address,    // where clients connect
-  layout: cli.File,       // the file that describes the garage's lanes
-  tokens: cli.File,       // the file that lists each person's name, role and token
-  data: cli.File?,        // the folder that holds the broker's state (data by default)
-  notice: Duration = 5m,  // how long before a departure its blockers are asked
-  window: Duration = 5m,  // how much later a departure can be, and still share another's batch
+  listen: net.Address,      // where clients connect
+  layout: cli.File,         // the file that describes the garage's lanes
+  tokens: cli.File,         // the file that lists each person's name, role and token
+  data: cli.File?,          // the folder that holds the broker's state (data by default)
+  notice: Duration = 5m,    // how long before a departure its blockers are asked
+  window: Duration = 5m,    // how much later a departure can be, and still share another's batch
+  patience: Duration = 2m,  // how long a driver has to answer, before another route is tried
 }
 
 fn read_layout(file: Path) -> Layout {
@@ -62,7 +63,7 @@ fn main() {
   options = cli.read<Options>("garage")
   garage = Garage {
     layout: read_layout(options.layout.path()),
-    timing: Timing { notice: options.notice, window: options.window },
+    timing: Timing { notice: options.notice, window: options.window, patience: options.patience },
   }
 
   site = Site { garage, people: people.load(options.tokens.path()) }

@@ -144,8 +144,9 @@ fn Puzzle.frees_as_many(self, routes: [Route?], gone: [Place]) -> Bool {
 // What moving these cars costs, with the most important thing first.
 fn Puzzle.trouble(self, gone: [Place]) -> List<Int> {
   [
-    gone.count(place => @spots[place] is :parked | :asked),
-    gone.count(place => @spots[place] is :parked | :leaving),
+    gone.count(place => @spots[place] is :silent | :silent_and_asked),
+    gone.count(place => @spots[place] is not :leaving | :leaving_and_asked),
+    gone.count(place => @spots[place] is :parked | :leaving | :silent),
     gone.size,
   ]
 }

@@ -6,7 +6,8 @@ import ./layout { max_places }
 const kept_out = 1  // A car that has moved already has to wait outside for longer.
 const in_the_way = kept_out * (max_places + 1)
 const new_request = in_the_way * (max_places + 1)  // This keeps a plan from changing on a tie.
-const disturbed = new_request * (max_places + 1)   // A car has to move that would have stayed.
+const disturbed = new_request * (max_places + 1)  // A car has to move that would have stayed.
+const unanswered = disturbed * (max_places + 1)  // Its driver was asked, and didn't answer in time.
 
 // A car that's `leaving` is in this batch, and one that's `asked` is in someone's request already.
 pub table Spot      | has_car: Bool | toll: Int? {
@@ -16,8 +17,10 @@ pub table Spot      | has_car: Bool | toll: Int? {
   leaving           | true          | in_the_way + new_request
   asked             | true          | in_the_way + disturbed
   parked            | true          | in_the_way + disturbed + new_request
+  silent_and_asked  | true          | in_the_way + disturbed + unanswered
+  silent            | true          | in_the_way + disturbed + unanswered + new_request
   immovable         | true          | none  // Nobody can come for this car.
 }
 
-// Whether the plan that people are already following drives through here.
+// Whether the plan that people are already following drives through here, and is likely to work.
 pub fn Spot.is_in_plan(self) -> Bool { self is :vacated | :leaving_and_asked | :asked }

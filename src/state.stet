@@ -1,6 +1,7 @@
 // The stored data.
 import server/saved_state
 import server/store
+import ./answers { Answers }
 import ./cars { Car }
 import ./names { Plate }
 import ./requests { Request }
@@ -19,6 +20,7 @@ pub CarIndexes is store.Indexes<Plate, Car> {
 pub data State {
   cars: store.Table<Plate, Car, store.InMemory, CarIndexes> = store.Table(max_rows: max_cars),
   requests: store.Table<Text, Request> = store.Table(),  // by Person.key
+  answers: Answers = store.Table(),
 }
 
 pub State is store.Tables
