@@ -298,3 +298,13 @@ test "when nobody answers, the plan settles down" {
   expect broker.heard("bob") == "RELEASE 1\nMOVE 2 B turn 1 for A at 00:00:00"
   expect not is_due(broker.state, broker.garage.timing, broker.now + 24h)
 }
+
+test "a silent driver who turns up is preferred to one who is still silent" {
+  var broker =
+    broker_with("exit gate a1 s b1 gate", ["A s ann", "B a1 bob", "E1 gate eve", "E2 b1 eve"])
+  broker.run("ann", "LEAVE A")
+  broker.wait(2m)
+  expect broker.heard("ann") == "BLOCKED A 00:00:00 E1 B"
+  broker.run("desk", "OUT E1")
+  expect broker.heard("ann") == "BLOCKED A 00:00:00 E2"
+}

@@ -1,7 +1,8 @@
 // These tests run the real main on a simulated network, disk and clock.
 import tasks
 import server/scenarios {
-  checkpoint, close, power_loss, run_command, send_sigterm, start, wait, write_bytes, write_file,
+  checkpoint, close, power_loss, run_command, send_sigterm, set_disk_fault, start, wait,
+  write_bytes, write_file,
 }
 
 with scenarios
@@ -198,5 +199,106 @@ test "a refusal moves the request to the other aisle, until it runs out" {
     wait(1m)
     expect timeless(receive("bob")) == "BACK BOB1\nMOVE 2 BOB1 turn 1 for ANN1 at T"
     expect receive("cy") == "RELEASE 1"
+  })
+}
+
+test "a driver who was offline through a power failure is asked, and later released" {
+  with_server(() => {
+    fill_garage()
+    expect send("desk", "LEAVE ANN1") == "OK"
+    power_loss()
+    start([])
+    expect timeless(subscribe("bob")) == "PARKED BOB1 a1 bob\nMOVE 1 BOB1 turn 1 for ANN1 at T\nOK"
+    close("bob")
+
+    sign_in("ann")
+    expect send("ann", "STAY ANN1") == "OK"
+    power_loss()
+    start([])
+    expect subscribe("bob") == "PARKED BOB1 a1 bob\nRELEASE 1\nOK"
+  })
+}
+
+test "the broker asks ahead of a departure, and gives up on a silent driver, by the clock" {
+  with_server(() => {
+    fill_garage()
+    for name in ["bob", "cy"] { _ = subscribe(name) }
+    expect send("desk", "LEAVE ANN1 6") == "OK"
+    wait(50s)
+    expect receive("bob") == ""
+    wait(15s)
+    expect timeless(receive("bob")) == "MOVE 1 BOB1 turn 1 for ANN1 at T"
+    wait(105s)
+    expect receive("cy") == ""
+    wait(15s)
+    expect receive("bob") == "RELEASE 1"
+    expect timeless(receive("cy")) == "MOVE 1 CY1 turn 1 for ANN1 at T"
+  })
+}
+
+test "a restart with new lanes brings the saved plan up to date" {
+  with_server(() => {
+    fill_garage()
+    expect send("desk", "LEAVE ANN1") == "OK"
+    write_file("garage.txt", "{lanes}\ns1 exit")
+    start([])
+    expect subscribe("bob") == "PARKED BOB1 a1 bob\nRELEASE 1\nOK"
+  })
+}
+
+test "when two drivers leave at once, the one who blocks them both gets one request" {
+  with_server(() => {
+    fill_garage()
+    expect send("desk", "PARK CY2 s2 cy") == "OK"
+    for name in ["ann", "bob", "cy"] { _ = subscribe(name) }
+    _ = simulate(
+      only: [],
+      () => tasks.all(() => send("ann", "LEAVE ANN1"), () => send("cy", "LEAVE CY2")),
+    )
+    lines = receive("bob").lines().map(line => Text(line))
+    expect lines[0].starts_with("MOVE 1 BOB1 turn 1")
+    expect lines[1..].all(line => line.starts_with("UPDATE 1 BOB1 turn 1"))
+  })
+}
+
+test "a refusal that races with a departure leaves the request with the other aisle" {
+  with_server(() => {
+    fill_garage()
+    for name in ["ann", "bob", "cy"] { _ = subscribe(name) }
+    (_, reply) = simulate(
+      only: [],
+      () => tasks.all(() => send("ann", "LEAVE ANN1"), () => send("bob", "CANT BOB1")),
+    )
+    heard = reply + receive("bob")
+    if heard.contains("MOVE 1") { expect heard.contains("RELEASE 1") }
+    expect timeless(receive("cy")) == "MOVE 1 CY1 turn 1 for ANN1 at T"
+  })
+}
+
+// This runs many times, each with a different fault: a crash, a power loss, a full disk or a failed
+// sync, at each write and sync in turn.
+test "whatever fails, a departure and its requests are saved together, and kept once confirmed" {
+  with_server(() => {
+    fill_garage()
+    reply = simulate(() => send("desk", "LEAVE ANN1"))
+    wait(10s)  // A slow save can outlast its connection, and mustn't land between the two reads.
+    is_leaving = subscribe("ann").contains("BLOCKED ANN1")
+    expect subscribe("bob").contains("MOVE 1 BOB1") == is_leaving
+    expect is_leaving or reply != "OK"
+  })
+}
+
+test "a request that falls due while the disk is full goes out once there's room" {
+  with_server(() => {
+    fill_garage()
+    _ = subscribe("bob")
+    expect send("desk", "LEAVE ANN1 6") == "OK"
+    set_disk_fault(:full)
+    expect send("desk", "STAY ANN1") == "ERR down"
+    wait(70s)
+    expect receive("bob") == ""
+    set_disk_fault(:ok)
+    wait(10s)
+    expect timeless(receive("bob")) == "MOVE 1 BOB1 turn 1 for ANN1 at T"
   })
 }

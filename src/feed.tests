@@ -1,0 +1,185 @@
+// Plays random days in a small garage, and judges the broker just by the lines that people are
+// sent.
+import random
+import ./helpers { Broker, broker_with }
+
+const lanes = """
+  exit a1 a2 a3 a4
+  exit b1 b2 b3 b4
+  c1 c2 c3 c4
+  b1 c1
+  a3 b3
+  a4 b4 c4
+  """
+const places: List<Text> = lanes.words().filter(word => word != "exit").map(word => Text(word))
+const drivers: List<Text> = ["ann", "bob", "cy", "dee", "eve"]
+
+// ## What clients know
+
+data Client {
+  places: Map<Text, Text> = Map(),
+  movers: Map<Text, Text> = Map(),
+  away: Set<Text> = Set(),
+  silent: Set<Text> = Set(),
+  // The blockers of each car in the batch, unless it's stuck.
+  routes: Map<Text, List<Text>?> = Map(),
+  request: Int? = none,
+  tasks: Map<Text, Text> = Map(),  // What the request says for each car, such as "turn 2 after C".
+}
+
+fn Client.hear(edit self, line: Str) {
+  words = line.words().map(word => Text(word))
+  subject = words[1]
+  match words[0] {
+    "PARKED" => {
+      @places[subject] = words[2]
+      @movers[subject] = if words.size == 4 { words[3] } else { "desk" }
+    }
+    "OUTSIDE" => @places.swap_remove(subject)
+    "GONE" => {
+      @places.swap_remove(subject)
+      @routes.swap_remove(subject)
+      @away.swap_remove(subject)
+    }
+    "AWAY" => @away.add(subject)
+    "BACK" => @away.swap_remove(subject)
+    "PLANNED" | "STAYING" => @routes.swap_remove(subject)
+    "CLEAR" | "BLOCKED" => @routes[subject] = some(copy words[3..])
+    "STUCK" => @routes[subject] = none
+    "MOVE" | "UPDATE" => {
+      // A second request never comes while one is open.
+      expect @request == if words[0] == "MOVE" { none } else { subject.to_int() }
+      @request = subject.to_int()
+      @tasks.clear()
+      for move in words[2..].join(" ").split(',') {
+        (plate, task) = move.trim().cut_text(" for ").0.cut(' ')
+        @tasks[plate] = task else panic("a move has a task")
+      }
+    }
+    "RELEASE" => {
+      expect (@request else 0) <= (subject.to_int() else panic("not a number"))
+      @request = none
+      @tasks.clear()
+    }
+    "DRIVER" => if words[2] == "SILENT" {
+      @silent.add(subject)
+    } else {
+      @silent.swap_remove(subject)
+    }
+    else => panic("an unknown notice")
+  }
+}
+
+fn Client.can_leave(self, plate: Text, gone: [Text]) -> Bool {
+  var reached: List<Text> = [@places.get(plate) else return true], done = 0
+  while done < reached.size {
+    for line in lanes.lines() {
+      lane = line.words().list()
+      at = lane.find_where(name => name == reached[done]) else continue
+      for next in lane[max(at - 1, 0)..min(at + 2, lane.size)] {
+        if not @places.any((car, place) => place == next and not gone.has(car)) {
+          reached.push_unique(next)
+        }
+      }
+    }
+
+    done += 1
+  }
+
+  reached.has("exit")
+}
+
+// ## A day in the garage
+
+data Day { broker: Broker, rng: random.Rng, clients: Map<Text, Client> = Map() }
+
+fn Day.listen(edit self) {
+  for name in drivers + ["desk"] {
+    for line in @broker.heard(name).lines() { @clients.get_or_insert(name, Client {}).hear(line) }
+    _ = @clients.get_or_insert(name, Client {})
+  }
+}
+
+fn Day.pick(edit self, words: [Text]) -> Text { words[@rng.below(words.size)] }
+
+fn Day.take_random_step(edit self) {
+  plate = "C{@rng.below(10)}"
+  line: Text = match @rng.below(16) {
+    0..=4 => "PARK {plate} {@pick(places)} {@pick(drivers)}"
+    5 => "PARK {plate} {@pick(places)} {@pick(["", "ann KEYS"])}"
+    6 => "OUT {plate}"
+    7 => "{@pick(["GONE", "STAY"])} {plate}"
+    8..=11 => "LEAVE {plate} {@pick(["0", "0", "7", "10"])}"
+    12 => "CANT {plate} 4"
+    13 => "CAN {plate}"
+    else => return @broker.wait(70s)
+  }
+
+  @broker.run("desk", line) catch reason { expect reason is :no_such_car | :place_taken }
+}
+
+fn Day.check_rules(self) {
+  desk = @clients["desk"]
+  var needed = Set<Text>()
+  for plate, route in desk.routes {
+    blockers = route else {
+      expect not desk.can_leave(plate, desk.places.keys().filter(car => not desk.away.has(car)))
+      continue
+    }
+
+    expect desk.can_leave(plate, blockers)
+    for i, car in blockers {
+      expect desk.can_leave(car, blockers[..i]) and not desk.away.has(car)
+      turn: Text = if i == 0 { "turn 1" } else { "turn {i + 1} after {blockers[i - 1]}" }
+      expect @clients[desk.movers[car]].tasks.get(car) == turn
+      needed.add(car)
+    }
+  }
+
+  for name, client in @clients {
+    for car, task in client.tasks {
+      if task == "stay out" {
+        expect not desk.places.has(car) and not desk.routes.is_empty()
+      } else {
+        expect needed.has(car) and desk.movers[car] == name
+      }
+    }
+  }
+}
+
+fn busy_day(seed: Int) -> Day {
+  var day = Day { broker: broker_with(lanes, []), rng: random.new(seed) }
+  for _ in 0..80 {
+    day.take_random_step()
+    day.listen()
+    day.check_rules()
+  }
+
+  day
+}
+
+test "the order works, just the right people are asked, and all are released in the end" (
+  seed: Int,
+) {
+  var day = busy_day(seed)
+  for plate in day.broker.state.cars.all().keys() { day.broker.run("desk", "STAY {plate}") }
+  day.listen()
+  for _, client in day.clients { expect client.request is none }
+}
+
+test "if everyone takes their turn, nobody else is asked, and every route comes clear" (seed: Int) {
+  var day = busy_day(seed)
+  loop {
+    asked = day.clients.values().flat_map(client => client.tasks.keys())
+    blockers = day.clients["desk"].routes.values().filter_map(route => (try route).first())
+    next = blockers.first() else break
+    was_silent = day.clients["desk"].silent.has(day.clients["desk"].movers[next])
+    day.broker.run("desk", "OUT {next}")
+    day.listen()
+    day.check_rules()
+
+    // A silent driver who turns up opens new routes, which may be better.
+    if was_silent { continue }
+    for _, client in day.clients { expect client.tasks.keys().all(car => asked.has(car)) }
+  }
+}
