@@ -15,7 +15,23 @@ pub fn run(edit state: State, garage: Garage, now: Moment, who: Person, command:
   dispatch.refresh(edit state, garage, now)
 }
 
+// Whether every car is still where it was and with the same keys, and only this driver's cars have
+// changed in any other way.
+spec fn keeps_to_own_cars(before: State, after: State, driver: Name) -> Bool {
+  every plate: Plate {
+    match (before.cars.row(plate), after.cars.row(plate)) {
+      (none, none) => true
+      (some(was), some(car)) => car.position == was.position
+        and car.custody == was.custody
+        and (car == was or was.custody.driver() == driver)
+      else => false
+    }
+  }
+}
+
 fn apply(edit state: State, layout: Layout, now: Moment, who: Person, command: Command) {
+  claim if who is :driver(name) { keeps_to_own_cars(old state, state, name) }
+
   plate = command.plate
   if who is :driver(name) {
     if command.action is :park(_, _) | :pull_out | :forget { fail Rejection.not_allowed }
@@ -46,6 +62,8 @@ fn pull_out(edit state: State, plate: Plate) {
 }
 
 fn answer(edit state: State, who: Person, plate: Plate, away_until: Moment?) {
+  claim if who is :driver(name) { keeps_to_own_cars(old state, state, name) }
+
   custody = state.cars.get(plate)?.custody else fail Rejection.no_such_car
   if who is not :attendants and who != custody.mover() { fail Rejection.not_allowed }
   :driver_has_keys(driver) =
