@@ -302,3 +302,14 @@ test "a request that falls due while the disk is full goes out once there's room
     expect timeless(receive("bob")) == "MOVE 1 BOB1 turn 1 for ANN1 at T"
   })
 }
+
+test "a driver may send 60 commands a minute, which doesn't hold up anyone else" {
+  with_server(() => {
+    fill_garage()
+    for name in ["ann", "bob"] { sign_in(name) }
+    expect send("ann", "STAY ANN1\n".repeat(60) + "STAY ANN1") == "OK\n".repeat(60) + "ERR too_fast"
+    expect send("bob", "STAY BOB1") == "OK"
+    wait(2m)
+    expect send("ann", "STAY ANN1") == "OK"
+  })
+}

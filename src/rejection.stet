@@ -5,6 +5,7 @@ pub type Rejection =
   | bad_token
   | busy  // Try again later.
   | not_allowed
+  | too_fast  // A driver has sent too many commands in the last minute.
   | no_such_car
   | no_such_driver
   | no_such_place

@@ -2,6 +2,7 @@
 import error
 import net
 import server/listener
+import server/rate
 import server/rules
 import ./commands
 import ./feed { View }
@@ -12,6 +13,9 @@ import ./site { Site }
 import ./state { database }
 
 const max_line_size = 512
+
+// Each command makes a new plan, and may notify other people.
+const driver_pace = rate.Rate { name: "driver commands", n: 60, per: 1m }
 
 pub const options: listener.Options = listener.Options {
   request_read_timeout: 30s,
@@ -81,6 +85,8 @@ fn Session.respond(edit self, site: Site, line: [u8]) -> Text {
 }
 
 fn run_command(site: Site, who: Person, command: Command) {
+  if who is :driver(name) and not rate.spend(driver_pace, name, 1) { fail Rejection.too_fast }
+
   // A misspelled name would send a car's requests to nobody.
   if command.action is :park(_, custody) and custody.driver() is some(name) {
     if who is :attendants and not site.people.has_driver(name) { fail Rejection.no_such_driver }
