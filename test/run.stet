@@ -1,36 +1,103 @@
-// Runs the built server on a real socket.
+// Runs the built broker on real sockets, with the largest garages that it allows. Every place has a
+// car, and then all of them leave in one batch.
 import exec
 import io
 import net
 import settings
-import unix
+import streams
+
+const car_count = 2_000
+const subscriber_count = 200
+
+unique type Client { socket: net.Conn, lines: streams.LineReader }
+
+fn sign_in(port: net.Port, name: Str) -> Client {
+  socket = net.connect("127.0.0.1", port)
+  var client = Client { socket, lines: streams.LineReader.new_fail_fast(1 << 20) }
+  _ = client.send("HELLO secret-token-of-{name}")
+  client
+}
+
+// Returns the notices that come before the OK.
+fn Client.send(edit self, command: Str) -> List<Text> {
+  @socket.add("{command}\n".bytes)
+  var notices = List<Text>()
+  while @socket.next_line(edit @lines) {
+    line = @lines.line().utf8_lossy()
+    if line == "OK" { return notices }
+    if line.starts_with("ERR") { break }
+    notices.push(line)
+  }
+
+  panic("a command wasn't accepted")
+}
+
+fn check(holds: Bool, problem: Literal) {
+  if not holds { panic(problem) }
+}
+
+fn plate(car: Int) -> Text { "PLATE-{car.zero_pad(10)}" }
+
+// `deepest` is how many cars are in the way of the last one.
+fn empty_the_garage(name: Literal, port: net.Port, lanes: Str, deepest: Int) {
+  io.save("garage.txt", lanes)
+  program = Env.get("PROGRAM") else panic("PROGRAM isn't set")
+  options = "--layout garage.txt --tokens tokens.txt --window 2h --patience 1h"
+  arguments = "--listen 127.0.0.1:{port} --data {name} {options}".words().map(word => Text(word))
+  :started(server) = exec.start(exec.any_program(program, arguments), exec.Start {
+    output: :pipe,
+    error: :inherit,
+  }) else panic("the broker didn't start")
+
+  check(Exec.stream(server, :output)?.next() is not none, "the broker didn't start")
+
+  var desk = sign_in(port, "desk")
+  for car in 0..car_count { _ = desk.send("PARK {plate(car)} p{car} d{car}") }
+
+  var drivers = List<Client>()
+  for car in 0..subscriber_count {
+    drivers.push(sign_in(port, "d{car}"))
+    _ = drivers[car].send("SUBSCRIBE")
+  }
+
+  // Eight departures is the most that gets the exact search.
+  for car in car_count - 8..car_count { _ = desk.send("LEAVE {plate(car)}") }
+  for car in car_count - 8..car_count { _ = desk.send("STAY {plate(car)}") }
+
+  // The last of these is due, and brings all the others into its batch.
+  for car in 0..car_count - 1 { _ = desk.send("LEAVE {plate(car)} 60") }
+  _ = desk.send("LEAVE {plate(car_count - 1)}")
+
+  blocked = desk.send("SUBSCRIBE").filter(line => line.starts_with("BLOCKED"))
+  check(blocked.size == car_count - 1, "all cars but the first should be blocked")
+  check(blocked[blocked.size - 1].words().count() == 3 + deepest, "the last car's route is wrong")
+  check(
+    drivers[0].send("CAN {plate(0)}").any(line => line.starts_with("MOVE 2")),
+    "the first driver wasn't asked",
+  )
+
+  // This changes every route at once.
+  notices = desk.send("GONE {plate(0)}")
+  check(notices.any(line => line.starts_with("CLEAR {plate(1)}")), "the second car should be clear")
+  check(exec.stop(server, :term, 20s) is :exited(0), "the broker didn't stop cleanly")
+}
 
 fn main() {
-  program = Env.get("PROGRAM") else panic("PROGRAM isn't set")
   port = settings.port("PORT") else panic("PORT isn't set")
-  io.save("garage.txt", "exit a1")
-  io.save("tokens.txt", "desk 1 secret-token-of-desk\n")
-  command = exec.any_program(program, [
-    "--listen",
-    "127.0.0.1:{port}",
-    "--layout",
-    "garage.txt",
-    "--tokens",
-    "tokens.txt",
-  ])
-  :started(server) = exec.start(command, exec.Start { output: :pipe, error: :inherit })
-    else panic("the server didn't start")
-  if Exec.stream(server, :output)?.next() is none { panic("the server didn't start") }
+  driver_tokens = List.filled_by(car_count, car => "d{car} 0 secret-token-of-d{car}\n")
+  io.save("tokens.txt", "desk 1 secret-token-of-desk\n{driver_tokens.join("")}")
 
-  client = net.connect("127.0.0.1", port)
-  client.add("HELLO secret-token-of-desk\n".bytes)
-  if (client.next() else []) != "OK\n" { panic("the attendant wasn't signed in") }
-  client.add("PARK ANN1 a1\n".bytes)
-  if (client.next() else []) != "OK\n" { panic("the car wasn't parked") }
+  // One long aisle has the longest lists of cars to move.
+  aisle = "exit " + List.filled_by(car_count, place => "p{place}").join(" ")
+  empty_the_garage("aisle", port, aisle, deepest: car_count - 1)
 
-  // On Windows, :term is a kill.
-  stopped = exec.stop(server, :term, 10s)
-  if stopped is not :exited(0) and Process.system() is not :windows {
-    panic("the server didn't stop cleanly")
+  // A floor with nearly 10,000 links has the most routes to choose from.
+  var floor = "exit p0\n"
+  for place in 0..car_count {
+    for step in [1, 2, 39, 40, 41] {
+      if place + step < car_count { floor.add("p{place} p{place + step}\n") }
+    }
   }
+
+  empty_the_garage("floor", port, floor, deepest: 49)
 }
