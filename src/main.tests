@@ -265,9 +265,16 @@ test "a refusal that races with a departure leaves the request with the other ai
   with_server(() => {
     fill_garage()
     for name in ["ann", "bob", "cy"] { _ = subscribe(name) }
+    delay = each(0ms, 20ms)  // With no delay, both are saved before Bob hears of either.
     (_, reply) = simulate(
       only: [],
-      () => tasks.all(() => send("ann", "LEAVE ANN1"), () => send("bob", "CANT BOB1")),
+      () => tasks.all(
+        () => send("ann", "LEAVE ANN1"),
+        () => {
+          wait(delay)
+          send("bob", "CANT BOB1")
+        },
+      ),
     )
     heard = reply + receive("bob")
     if heard.contains("MOVE 1") { expect heard.contains("RELEASE 1") }
