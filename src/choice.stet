@@ -17,23 +17,15 @@ pub fn open_places(layout: Layout, spots: [Spot], leavers: [Place]) -> List<Bool
   is_free = reachable(layout, is_open)
   can_be_freed = reachable(layout, tolls.map(toll => toll is not none))
   blocked = leavers.filter(car => can_be_freed[car] and not is_free[car])
-  if blocked.size <= max_exact_leavers {
-    open_cheapest(layout, tolls, blocked, edit is_open)
-  } else {
-    // Build on the current plan, so that people who were asked aren't sent back for a worse one.
-    for place, spot in spots {
-      if spot.is_in_plan() { is_open[place] = true }
-    }
+  if blocked.size > max_exact_leavers { return revise_plan(layout, spots, blocked) }
 
-    open_one_by_one(layout, tolls, blocked, edit is_open)
-    close_needless(layout, spots, blocked, edit is_open)
-  }
-
+  open_cheapest(layout, tolls, blocked, edit is_open)
   is_open
 }
 
 // Returns whether a car at each place could get to the exit through open places.
 fn reachable(layout: Layout, is_open: [Bool]) -> List<Bool> {
+  // allow(slow-guard): it checks a list of one start.
   layout.lanes.reached_along([exit], (from, _) => is_open[from])
 }
 
@@ -113,6 +105,43 @@ fn retrace(gatherings: [Gathering], group: Int, destination: Place, edit is_open
 }
 
 // ## The quick search
+
+// Builds on the plan that people are following, so that they aren't sent back for one that's no
+// better. If it depends on silent drivers, a plan that starts without them is tried too.
+fn revise_plan(layout: Layout, spots: [Spot], blocked: [Place]) -> List<Bool> {
+  kept = complete(layout, spots, blocked, spots.map(spot => spot.is_open()))
+  if not spots.has(:silent_and_asked) { return kept }
+
+  other = complete(
+    layout,
+    spots,
+    blocked,
+    spots.map(spot => spot.is_open() and spot is not :silent_and_asked),
+  )
+  if total_toll(spots, other) < total_toll(spots, kept) { other } else { kept }
+}
+
+fn complete(
+  layout: Layout,
+  spots: [Spot],
+  blocked: [Place],
+  take is_open: List<Bool>,
+) -> List<Bool> {
+  open_one_by_one(layout, spots.map(spot => spot.toll), blocked, edit is_open)
+  close_needless(layout, spots, blocked, edit is_open)
+  is_open
+}
+
+fn total_toll(spots: [Spot], is_open: [Bool]) -> Int {
+  var total = 0
+  for place, spot in spots {
+    if is_open[place] {
+      total += spot.toll else panic("an immovable car's place is never opened")
+    }
+  }
+
+  total
+}
 
 // Gives each car in turn its cheapest way out, on which the places that are open already are free.
 fn open_one_by_one(layout: Layout, tolls: [Int?], blocked: [Place], edit is_open: [Bool]) {

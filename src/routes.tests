@@ -168,3 +168,42 @@ test "in a batch of any size, none of the cars that move could have stayed" (see
     expect not puzzle.frees_as_many(routes, moved.filter(other => other != car))
   }
 }
+
+table after_planning(spot: Spot, is_asked: Bool) -> Spot {
+  :parked or :asked              | true  => :asked
+  :parked or :asked              | false => :parked
+  :leaving or :leaving_and_asked | true  => :leaving_and_asked
+  :leaving or :leaving_and_asked | false => :leaving
+  :silent or :silent_and_asked   | true  => :silent_and_asked
+  :silent or :silent_and_asked   | false => :silent
+  _                              | _     => spot
+}
+
+// The quick search may find something better on a second look, but mustn't change its mind idly.
+fn check_second_plan(seed: Int) {
+  var puzzle = random_puzzle(seed, size: 40, max_leavers: 20)
+  first = moved_cars(puzzle.solve())
+  for place, edit spot in puzzle.spots { spot = after_planning(spot, first.has(place)) }
+  second = moved_cars(puzzle.solve())
+  expect second.sorted() == first.sorted() or puzzle.trouble(second) < puzzle.trouble(first)
+}
+
+test "planning again asks the same cars, unless others are better" (seed: Int) {
+  check_second_plan(seed)
+}
+
+test "a large batch doesn't swap one silent driver for another" {
+  check_second_plan(-1143842075079385)
+}
+
+test "a large batch tries another route around a silent driver" {
+  var lanes = "exit a1 hub b2 b1 exit", leavers = List<Text>()
+  var cars: List<(Text, Spot)> = [("a1", :silent_and_asked), ("b1", :parked), ("b2", :parked)]
+  for i in 0..9 {
+    lanes.add("\nhub s{i}")
+    cars.push(("s{i}", :leaving))
+    leavers.push("s{i}")
+  }
+
+  expect blockers(lanes, cars, leavers) == List<Text>.filled(9, "b1 b2").join(", ")
+}

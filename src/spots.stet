@@ -22,5 +22,7 @@ pub table Spot      | has_car: Bool | toll: Int? {
   immovable         | true          | none  // Nobody can come for this car.
 }
 
-// Whether the plan that people are already following drives through here, and is likely to work.
-pub fn Spot.is_in_plan(self) -> Bool { self is :vacated | :leaving_and_asked | :asked }
+// Whether a car could be sent through here without asking anyone who hasn't been asked already.
+pub fn Spot.is_open(self) -> Bool {
+  self is :empty | :vacated | :leaving_and_asked | :asked | :silent_and_asked
+}
