@@ -7,14 +7,36 @@ SPEC.md is a brief, so these are guesses that the owner may want to change.
 - **What is "close in time"?** Five minutes, unless a flag says otherwise.
 - **May a driver be asked twice in one batch?** Only after being told that the first request is
   over. A later change, such as a refusal on the other route, can make their car needed again.
+- **Does "the fewest cars" have to be exact for any batch?** That takes exponential time, so it's
+  exact for up to eight blocked departures, and a larger batch gets a plan with no car to spare.
 
 ## Rules that must always hold
 1. If the listed cars leave in the stated order, each of them can drive out, and then so can I.
-2. I'm asked to move only if my car has to, on the way out that disturbs the fewest cars. If the
-   attendants hold my keys, they're asked and I'm not.
+2. I'm asked to move only if my car has to, on the way out that disturbs the fewest cars (see the
+   last question above). If the attendants hold my keys, they're asked and I'm not.
 3. However many departures I block, I have one request.
 4. If I was asked to move, I'm told when that's no longer needed, even if I was offline or the
    broker was restarted.
 5. If I've said that I can't come, no way out depends on my car. Nobody is told that they're stuck
    while another route exists.
 6. Only attendants say where a car is, and no other driver can follow my car or speak for it.
+
+## Other rules
+- Plans are ranked by the fewest cars of silent drivers, then the fewest cars that weren't leaving
+  anyway, then the fewest cars that haven't been asked yet.
+- There's one batch at a time. A departure joins it at once when it's due, or within the window of
+  one that is, and stays until `GONE`, `STAY` or another `LEAVE`. It never expires.
+- A driver whose car is in the batch is still asked to move it if it blocks another, even a few
+  minutes before they meant to leave.
+- Nobody is asked to move for a car that's stuck. It's tried again after every change.
+- A car that has moved stays in its request, as `stay out`, until no route crosses its place.
+- A driver's `CAN` or `CANT` covers every parked or outside car whose keys they hold. A change of
+  driver or keys ends a car's `CANT`, and a change of driver ends its departure.
+- A silent driver is avoided until they answer, one of their cars drives out or the batch is over,
+  but is still asked if there's no other route. Attendants never count as silent.
+- `SUBSCRIBE` repeats the person's last `RELEASE` and any open `MOVE`, with the same numbers.
+- A driver gets `no_such_car` for someone else's car, and is told only the plates of those in the
+  way and of the car that they're blocking.
+- `PARK` refuses a driver who isn't in the tokens file. Each name there has one role, so an
+  attendant who drives needs a second name.
+- The broker won't start if a parked car's place is missing from the layout.

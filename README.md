@@ -1,3 +1,137 @@
 # Who Is Blocking My Car
 A garage broker that copies a driver's request to leave to just the people whose cars must move, and
 tells them in what order.
+
+Attendants publish each car's place over TCP. When a driver announces that they're leaving, the
+broker finds the way out that disturbs the fewest cars, and asks those drivers to move, or the
+attendants if they hold the keys. It plans departures that are close in time together, and tries
+another route when someone can't come or doesn't answer. Everything is saved, so a restart loses
+nothing.
+
+## Running it
+Build it with `stet build`, describe a garage and its people, and start the broker:
+
+    cat > garage.txt <<END
+    # Each line is a lane that can be driven either way. Each word is a place for one car.
+    exit a1 hub b2 b1 exit
+    s1 hub s2
+    END
+    cat > tokens.txt <<END
+    # A name, a role (1 for an attendant, 0 for a driver) and a token.
+    desk 1 example-token-for-desk
+    ann 0 example-token-for-ann
+    bob 0 example-token-for-bob
+    cy 0 example-token-for-cy
+    END
+    tmp/main --listen 127.0.0.1:7000 --layout garage.txt --tokens tokens.txt
+
+For real use, make each token from 16 random bytes. There's no TLS, so keep the broker on a network
+that you trust. Both files are read at startup.
+
+| Flag | Default | Meaning |
+|-|-|-|
+| `--data` | `data` | The folder for the broker's state |
+| `--notice` | `5m` | How long before a departure its blockers are asked |
+| `--window` | `5m` | How much later a departure can be, and still share another's batch |
+| `--patience` | `2m` | How long a driver has to answer, before another route is tried |
+
+Connect with any line client, such as `nc 127.0.0.1 7000`. Here `>` is sent and `<` is received, and
+the times will be your own:
+
+    desk> HELLO example-token-for-desk
+    desk< OK
+    desk> PARK ANN1 s1 ann
+    desk< OK
+    desk> PARK BOB1 a1 bob
+    desk< OK
+    desk> PARK CY1 b1 cy
+    desk< OK
+    desk> PARK VAN b2
+    desk< OK
+    bob> HELLO example-token-for-bob
+    bob< OK
+    bob> SUBSCRIBE
+    bob< PARKED BOB1 a1 bob
+    bob< OK
+    ann> HELLO example-token-for-ann
+    ann< OK
+    ann> SUBSCRIBE
+    ann< PARKED ANN1 s1 ann
+    ann< OK
+    ann> LEAVE ANN1
+    ann< BLOCKED ANN1 2027-01-09T17:00:00.000Z BOB1
+    ann< OK
+    bob< MOVE 1 BOB1 turn 1 for ANN1 at 2027-01-09T17:00:00.000Z
+    bob> CANT BOB1
+    bob< AWAY BOB1 2027-01-09T17:30:20.000Z
+    bob< RELEASE 1
+    bob< OK
+    ann< BLOCKED ANN1 2027-01-09T17:00:00.000Z CY1 VAN
+
+## The protocol
+Each command is a line, and is answered by `OK` once it's on disk, or by `ERR` and a word from
+src/rejection.stet. The connection is closed after a failed `HELLO`, a line that isn't a command,
+one of over 512 bytes (`ERR too_long`), and `ERR down`, which means that the change may not have
+been saved.
+
+| Command | From | Meaning |
+|-|-|-|
+| `HELLO token` | anyone | Signs in. It has to come first. |
+| `SUBSCRIBE` | anyone | Sends how things stand, then `OK`, and from then on each change. Drivers follow their own cars, and attendants all of them. |
+| `PARK plate place [driver [KEYS]]` | attendants | The car is here. `KEYS` says that the attendants have its keys. With no driver it's a visitor's, and the attendants see to it. |
+| `OUT plate` | attendants | It has driven out, and may come back. |
+| `GONE plate` | attendants | It has left, which ends its departure. |
+| `LEAVE plate [minutes]` | its driver, or attendants | It's leaving now, or in up to 1,440 minutes. |
+| `STAY plate` | its driver, or attendants | It isn't leaving after all. |
+| `CAN plate` | whoever has its keys, or attendants | I'm coming, or I take back my `CANT`. |
+| `CANT plate [minutes]` | whoever has its keys, or attendants | Nobody can move it for 30 minutes, or for 1 to 1,440. |
+
+A subscriber is sent these notices, which may come between a command and its answer. They tell of
+the latest state, so a client that's slow or was offline skips what has been overtaken.
+
+| Notice | Meaning |
+|-|-|
+| `PARKED plate place [driver [KEYS]]`, `OUTSIDE plate [driver [KEYS]]`, `GONE plate` | Where the car is. |
+| `PLANNED plate time`, `STAYING plate` | Its departure is too far off to ask anyone yet, or was called off. |
+| `BLOCKED plate time plate…` | It can leave once these cars have driven out, in this order. |
+| `CLEAR plate time`, `STUCK plate time` | It can leave, or every route has a car that nobody can come for. |
+| `MOVE n move, move…` | This is your request number n. A move is `plate turn 1`, `plate turn 2 after plate` or `plate stay out`, followed by `for plate at time`, the earliest departure that needs it. |
+| `UPDATE n move, move…` | The same request now has just these moves. A car that's no longer listed isn't needed. |
+| `RELEASE n` | Request n is over, and so is any before it. |
+| `AWAY plate time`, `BACK plate` | Nobody can move the car until then, or that has ended. |
+| `DRIVER name ASKED`, `COMING`, `SILENT` or `IDLE` | For attendants: whether a driver has answered. |
+
+A plate is up to 16 letters, digits and hyphens, in either case. A name of a place or a person is up
+to 32 of `a-z 0-9 - _ .`. A layout may have 2,000 places and 10,000 links between them, the broker
+knows of up to 10,000 cars, and a driver may send 60 commands a minute.
+
+## What's proved and what's tested
+**Proved**
+- In every route that the planner returns, each listed car can drive to the exit when its turn
+  comes, and then so can the departing car. Every listed place has a car that someone can come for.
+  Reading the layout, telling the planner what's at each place, and turning its routes into lines
+  are only tested.
+- A person's request stays the same request for as long as it has something to move. However far
+  behind a client is, it's due one `MOVE` for an open request that it hasn't heard of, a `RELEASE`
+  if the one that it knows of has ended, and no `RELEASE` for one that's still open. Putting the
+  right moves in a request, and delivering those notices, are only tested.
+- A driver's command can't change where any car is or who has its keys, and edits no other driver's
+  car. That doesn't cover signing in, or the new plan that follows each command, which are only
+  tested.
+
+**Checked on every change:** nothing is saved that would drop an open request without a release.
+
+**Only tested**
+- That the fewest cars are disturbed, against a model that tries every set of cars. The search is
+  exact for up to eight blocked departures in a batch. For more it may miss the best plan, but never
+  asks for a car that its plan could do without.
+- That a car is only stuck if it has no route.
+- Batches, timers, who is asked, who sees what, and recovery from crashes and a full disk.
+
+## The code
+- **main**, **talk**, **protocol**, **people** and **timer** start the broker, serve connections and
+  watch the clock.
+- **commands** edits the saved **state** (**cars**, **requests**, **answers**). **dispatch** then
+  plans again for the **batch**, and **feed** tells each subscriber what has changed.
+- **routes** is the planner. It uses **choice** to pick the cars, by the tolls in **spots**, and
+  **search** to find ways through the **layout**.
