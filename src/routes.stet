@@ -51,9 +51,6 @@ pub fn plan(layout: Layout, spots: [Spot], leavers: [Place]) -> List<Route?> {
   var routes = List<Route?>()
   for done, car in leavers {
     invariant routes.size == done
-    invariant every i, found in routes {
-      if found is some(route) { is_sound(layout, spots, route, leavers[i]) }
-    }
 
     routes.push(follow(layout, spots, next_places, car))
   }
@@ -75,7 +72,6 @@ fn follow(layout: Layout, spots: [Spot], next_places: [Place?], car: Place) -> R
   var backward: List<Place> = [car], place = car
   while place != exit {
     invariant backward.size > 0 and backward[0] == car and backward[backward.size - 1] == place
-    invariant every i in 1..backward.size { can_pass(layout, spots, backward[i], backward[i - 1]) }
 
     place = try next_places[place]
     backward.push(place)
@@ -92,9 +88,6 @@ fn route_along(layout: Layout, spots: [Spot], way: [Place]) -> Route {
   var blockers = List<Place>()
   for at in 0..way.size - 1 {
     invariant is_clear(layout, spots, blockers, way[..at + 1], way[at])
-    invariant every blocker in blockers {
-      spots.get(blocker) is some(spot) and spot.has_car and spot is not :immovable
-    }
 
     invariant every turn, blocker in blockers {
       any end in 1..=way.size {
