@@ -33,8 +33,9 @@ pub fn Request.revise(edit self, take moves: List<Move>) {
     if (old self).follows(earlier) { @follows(earlier) }
   }
 
-  // For as long as there's something to move, it's the same request.
+  // For as long as there's something to move, it's the same request, and then it's over.
   claim if not @moves.is_empty() { @ended == old @ended }
+  claim if @moves.is_empty() and not (old @moves).is_empty() { @ended == old @ended + 1 }
 
   if @is_open() and moves.is_empty() { @ended += 1 }
   @moves = moves
@@ -58,7 +59,11 @@ pub fn notices(sent: Request, latest: Request) -> List<Notice> {
     if notice is :release(number) { number <= latest.ended }
   }
 
-  // They hear of each open request, and just once.
+  // They hear of each open request just once, and by its own number.
+  claim every notice in result {
+    if notice is :ask(number) | :update(number) { number == latest.ended + 1 }
+  }
+
   claim result.count(notice => notice is :ask(_))
     == if latest.is_open() and not (sent.is_open() and sent.ended == latest.ended) { 1 } else { 0 }
 
