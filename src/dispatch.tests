@@ -308,3 +308,122 @@ test "a silent driver who turns up is preferred to one who is still silent" {
   broker.run("desk", "OUT E1")
   expect broker.heard("ann") == "BLOCKED A 00:00:00 E2"
 }
+
+// ## Ways that have been cleared
+
+// Ann at s1 can leave by a1 or b1, and Cy at s2 only by b1.
+const fork = "exit a1 hub b1 exit\nhub s1\nb1 s2"
+const around_ann: List<Text> = ["BOB1 a1 bob", "CY1 s2 cy", "DI1 b1 di"]
+
+// Returns what each of the drivers has been told since the last call, leaving out where cars are.
+fn Broker.news(edit self) -> List<Text> {
+  var news = List<Text>()
+  for name in ["ann", "bob", "cy", "di", "ed"] {
+    for line in @heard(name).lines() {
+      if line.cut(' ').0 is not "PARKED" | "OUTSIDE" | "GONE" { news.push("{name}: {line}") }
+    }
+  }
+
+  news
+}
+
+// Bob moves for Ann, and half a minute passes.
+fn Broker.clear_bob(edit self) {
+  @run("ann", "LEAVE ANN1")
+  @run("desk", "OUT BOB1")
+  @wait(30s)
+}
+
+const di_is_asked_for_cy: List<Text> = [
+  "cy: BLOCKED CY1 00:00:30 DI1",
+  "di: MOVE 1 DI1 turn 1 for CY1 at 00:00:30",
+]
+
+// Bob is outside for Ann, and Di has been asked to move for Cy.
+fn ann_clear_and_cy_blocked() -> Broker {
+  var broker = broker_with(fork, around_ann + ["ANN1 s1 ann"])
+  broker.clear_bob()
+  broker.run("cy", "LEAVE CY1")
+  _ = broker.news()
+  broker
+}
+
+test "a driver with an empty way stays clear when another's blocker is asked, in any batch" {
+  var lanes = Text(fork), cars = around_ann + ["ANN1 s1 ann"]
+  other_departures = each(0, 8)
+  for i in 1..=other_departures {
+    lanes.add("\nexit x{i} y{i}")
+    cars.extend(["X{i} x{i}", "Y{i} y{i}"])
+  }
+
+  var broker = broker_with(lanes, cars)
+  for i in 1..=other_departures { broker.run("desk", "LEAVE Y{i}") }
+  broker.clear_bob()
+  expect broker.news()
+    == ["ann: CLEAR ANN1 00:00:00", "bob: MOVE 1 BOB1 stay out for ANN1 at 00:00:00"]
+  broker.run("cy", "LEAVE CY1")
+  expect broker.news() == di_is_asked_for_cy
+}
+
+test "a driver who stayed out for one departure is released when it has gone" {
+  var broker = ann_clear_and_cy_blocked()
+  broker.run("desk", "GONE ANN1")
+  expect broker.news() == ["bob: RELEASE 1"]
+}
+
+test "a refusal on another way doesn't disturb the one that's clear" {
+  var broker = ann_clear_and_cy_blocked()
+  broker.run("di", "CANT DI1")
+  expect broker.news() == ["cy: STUCK CY1 00:00:30", "di: AWAY DI1 00:30:30", "di: RELEASE 1"]
+  broker.views.swap_remove("bob")  // He subscribes again.
+  expect broker.news() == ["bob: MOVE 1 BOB1 stay out for ANN1 at 00:00:00"]
+}
+
+test "a driver who is waiting outside is released when another empty way serves as well" {
+  var broker = ann_clear_and_cy_blocked()
+  broker.run("desk", "OUT DI1")
+  expect broker.news() == [
+    "bob: RELEASE 1",
+    "cy: CLEAR CY1 00:00:30",
+    "di: UPDATE 1 DI1 stay out for ANN1 at 00:00:00",
+  ]
+}
+
+test "a driver whose empty way is filled shares the blocker that has been asked" {
+  var broker = ann_clear_and_cy_blocked()
+  broker.run("desk", "PARK BOB1 a1 bob")
+  expect broker.news() == [
+    "ann: BLOCKED ANN1 00:00:00 DI1",
+    "bob: RELEASE 1",
+    "di: UPDATE 1 DI1 turn 1 for ANN1 at 00:00:00",
+  ]
+}
+
+test "a way that's partly cleared doesn't gain another's blocker" {
+  var broker = broker_with("{fork}\ns1 s0", around_ann + ["ANN1 s0 ann", "ED1 s1 ed"])
+  broker.clear_bob()
+  expect broker.news() == [
+    "ann: BLOCKED ANN1 00:00:00 ED1",
+    "bob: MOVE 1 BOB1 stay out for ANN1 at 00:00:00",
+    "ed: MOVE 1 ED1 turn 1 for ANN1 at 00:00:00",
+  ]
+  broker.run("cy", "LEAVE CY1")
+  expect broker.news() == di_is_asked_for_cy
+}
+
+test "a way that's partly cleared is given up for one that disturbs fewer cars" {
+  lanes = "exit a1 a2 hub b1 exit\nhub s1\nb1 s2"
+  var broker = broker_with(lanes, around_ann + ["ANN1 s1 ann", "ED1 a2 ed"])
+  broker.run("di", "CANT DI1")
+  broker.clear_bob()
+  broker.run("di", "CAN DI1")
+  expect broker.news().has("ann: BLOCKED ANN1 00:00:00 ED1")
+  broker.run("cy", "LEAVE CY1")
+  expect broker.news() == [
+    "ann: BLOCKED ANN1 00:00:00 DI1",
+    "bob: RELEASE 1",
+    "cy: BLOCKED CY1 00:00:30 DI1",
+    "di: MOVE 1 DI1 turn 1 for ANN1 at 00:00:00",
+    "ed: RELEASE 1",
+  ]
+}

@@ -23,7 +23,7 @@ fn person(name: Str) -> Person {
 
 // Each of `cars` is the arguments of a PARK. Everyone has already heard about those.
 // Blockers get five minutes' notice and two to answer, and departures within three are combined.
-pub fn broker_with(lanes: Str, cars: [Str]) -> Broker {
+pub fn broker_with(lanes: Str, cars: [Text]) -> Broker {
   timing = Timing { notice: 5m, window: 3m, patience: 2m }
   var broker = Broker { garage: Garage { layout: layout.parse(lanes), timing } }
   for car in cars { broker.run("desk", "PARK {car}") }
