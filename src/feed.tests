@@ -130,6 +130,7 @@ fn Day.check_rules(self) {
     expect desk.can_leave(plate, blockers)
     for i, car in blockers {
       expect desk.can_leave(car, blockers[..i]) and not desk.away.has(car)
+      expect not desk.can_leave(plate, blockers.filter(other => other != car))
       turn: Text = if i == 0 { "turn 1" } else { "turn {i + 1} after {blockers[i - 1]}" }
       expect @clients[desk.movers[car]].tasks.get(car) == turn
       needed.add(car)
@@ -181,5 +182,29 @@ test "if everyone takes their turn, nobody else is asked, and every route comes 
     // A silent driver who turns up opens new routes, which may be better.
     if was_silent { continue }
     for _, client in day.clients { expect client.tasks.keys().all(car => asked.has(car)) }
+  }
+}
+
+// Most places have a car. Blockers drive out while more departures keep joining the batch.
+test "on a crowded evening, nobody is told to wait for a car that isn't in their way" (seed: Int) {
+  var day = Day { broker: broker_with(lanes, []), rng: random.new(seed) }
+  for place in places {
+    if day.rng.below(5) > 0 {
+      day.broker.run("desk", "PARK {place} {place} {day.pick(drivers)}")
+    }
+  }
+
+  day.listen()
+  for _ in 0..12 {
+    desk = day.clients["desk"]
+    blockers = desk.routes.values().filter_map(route => (try route).first())
+    if not blockers.is_empty() and day.rng.below(3) > 0 {
+      day.broker.run("desk", "OUT {day.pick(blockers)}")
+    } else if not desk.places.is_empty() {
+      day.broker.run("desk", "LEAVE {day.pick(desk.places.keys())}")
+    }
+
+    day.listen()
+    day.check_rules()
   }
 }

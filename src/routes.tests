@@ -207,3 +207,62 @@ test "a large batch tries another route around a silent driver" {
 
   expect blockers(lanes, cars, leavers) == List<Text>.filled(9, "b1 b2").join(", ")
 }
+
+// ## Ways that have been cleared
+
+// A garage partway through a batch, when many of the cars that aren't leaving have driven out.
+fn half_cleared(seed: Int, size: Size, max_leavers: Size) -> Puzzle {
+  var puzzle = random_puzzle(seed, size, max_leavers), rng = random.new(~seed)
+  for place, edit spot in puzzle.spots {
+    if spot.has_car and not puzzle.leavers.has(place) and rng.below(2) == 0 { spot = :vacated }
+  }
+
+  puzzle
+}
+
+// Small and large batches, which get the exact search and the quick one.
+fn half_cleared_garages(seed: Int) -> List<Puzzle> {
+  [(12, 4), (25, 8), (60, 30)].map(((size, max_leavers)) => half_cleared(seed, size, max_leavers))
+}
+
+test "a car with an empty way is clear, and every car on a list is really in the way" (seed: Int) {
+  for puzzle in half_cleared_garages(seed) {
+    for i, found in puzzle.solve() {
+      car = puzzle.leavers[i]
+      expect (found?.blockers.is_empty() == true) == puzzle.can_leave(car, [])
+      route = found else continue
+      expect puzzle.can_leave(car, route.blockers)
+      for stayer in route.blockers {
+        expect not puzzle.can_leave(car, route.blockers.filter(other => other != stayer))
+      }
+    }
+  }
+}
+
+fn Puzzle.kept_out(self, routes: [Route?]) -> List<Place> {
+  var places = List<Place>()
+  for found in routes {
+    for place in found?.way else [] {
+      if @spots[place] is :vacated { places.push_unique(place) }
+    }
+  }
+
+  places
+}
+
+test "no car is kept outside if every list would work with it back" (seed: Int) {
+  for puzzle in half_cleared_garages(seed) {
+    routes = puzzle.solve()
+    kept_out = puzzle.kept_out(routes)
+    for returner in kept_out {
+      var refilled = copy puzzle
+      for place, edit spot in refilled.spots {
+        if spot is :vacated and (place == returner or not kept_out.has(place)) { spot = :parked }
+      }
+
+      expect any i, found in routes {
+        found is some(route) and not refilled.can_leave(puzzle.leavers[i], route.blockers)
+      }
+    }
+  }
+}
