@@ -20,10 +20,15 @@ SPEC.md is a brief, so these are guesses that the owner may want to change.
 5. If I've said that I can't come, no way out depends on my car. Nobody is told that they're stuck
    while another route exists.
 6. Only attendants say where a car is, and no other driver can follow my car or speak for it.
+7. If my departure is in the batch and there's an empty way from my car to the exit, I'm told
+   `CLEAR`.
+8. When I'm told `BLOCKED`, every listed car is really in my way: if all the others on my list drove
+   out and that one stayed, I still couldn't leave.
 
 ## Other rules
 - Plans are ranked by the fewest cars of silent drivers, then the fewest cars that weren't leaving
-  anyway, then the fewest cars that haven't been asked yet.
+  anyway, then the fewest cars that haven't been asked yet, then the fewest cars that move, and last
+  the fewest places that cars are kept out of. Rules 7 and 8 come before that last count.
 - There's one batch at a time. A departure joins it at once when it's due, or within the window of
   one that is, and stays until `GONE`, `STAY` or another `LEAVE`. It never expires.
 - A driver whose car is in the batch is still asked to move it if it blocks another, even a few

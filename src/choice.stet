@@ -3,6 +3,7 @@
 // Two departures may do better to share a way out than to each take their own best one. Finding the
 // best choice is the Steiner tree problem, which takes exponential time, so it's only exact for a
 // batch of ordinary size.
+import ./detours
 import ./layout { Layout, Place, exit }
 import ./search
 import ./spots { Spot }
@@ -10,15 +11,21 @@ import ./spots { Spot }
 const max_exact_leavers = 8
 
 // Returns whether departing cars are to drive through each place. Every one of `leavers` that can
-// get out at all can do so through these, and no car could be left out of them.
+// get out at all can do so through these, with no detour, and no car could be left out of them.
 pub fn open_places(layout: Layout, spots: [Spot], leavers: [Place]) -> List<Bool> {
-  tolls = spots.map(spot => spot.toll)
-  var is_open = tolls.map(toll => toll == 0)
-  is_free = reachable(layout, is_open)
-  can_be_freed = reachable(layout, tolls.map(toll => toll is not none))
+  is_free = reachable(layout, spots.map(spot => spot.toll == 0))
+  can_be_freed = reachable(layout, spots.map(spot => spot.toll is not none))
   blocked = leavers.filter(car => can_be_freed[car] and not is_free[car])
+  cheapest = cheapest_plan(layout, spots, blocked)
+  if detours.is_direct(layout, spots, blocked, cheapest) { return cheapest }
+  detours.straighten(layout, spots, blocked, cheapest)
+}
+
+fn cheapest_plan(layout: Layout, spots: [Spot], blocked: [Place]) -> List<Bool> {
   if blocked.size > max_exact_leavers { return revise_plan(layout, spots, blocked) }
 
+  tolls = spots.map(spot => spot.toll)
+  var is_open = tolls.map(toll => toll == 0)
   open_cheapest(layout, tolls, blocked, edit is_open)
   is_open
 }
@@ -150,13 +157,7 @@ fn open_one_by_one(layout: Layout, tolls: [Int?], blocked: [Place], edit is_open
     if is_free[car] { continue }
     unpaid =
       List<Int?>.filled_by(tolls.size, place => if is_open[place] { 0 } else { tolls[place] })
-    next_places = search.toward_exit(layout, unpaid)
-    var place = car
-    while next_places[place] is some(next) {
-      is_open[next] = true
-      place = next
-    }
-
+    for place in search.way_out(search.toward_exit(layout, unpaid), car) { is_open[place] = true }
     is_free = reachable(layout, is_open)
   }
 }

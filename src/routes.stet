@@ -2,7 +2,7 @@
 import ./choice
 import ./layout { Layout, Place, exit }
 import ./search
-import ./spots { Spot }
+import ./spots { Spot, open_tolls }
 
 pub data Route {
   way: List<Place>,       // From the exit to the departing car, including both.
@@ -46,8 +46,7 @@ pub fn plan(layout: Layout, spots: [Spot], leavers: [Place]) -> List<Route?> {
   }
 
   is_open = choice.open_places(layout, spots, leavers)
-  tolls = List<Int?>.filled_by(spots.size, at => if is_open[at] { spots[at].toll } else { none })
-  next_places = search.toward_exit(layout, tolls)
+  next_places = search.toward_exit(layout, open_tolls(spots, is_open))
   var routes = List<Route?>()
   for done, car in leavers {
     invariant routes.size == done

@@ -210,6 +210,18 @@ test "a large batch tries another route around a silent driver" {
 
 // ## Ways that have been cleared
 
+test "a blocked car changes its list to let a car back in, if it couldn't skip any on the new one" {
+  lanes = "exit a1 a2 s b2 b1 exit\na1 sa\nb2 sb"
+  var cars: List<(Text, Spot)> = [
+    ("a1", :asked),
+    ("a2", :vacated),
+    ("b1", :parked),
+    ("b2", :parked),
+  ]
+  for name in ["s", "sa", "sb"] { cars.push((name, :immovable)) }  // No way leads through these.
+  expect blockers(lanes, cars, ["s", "sa", "sb"]) == "b1 b2, a1, b1 b2"
+}
+
 // A garage partway through a batch, when many of the cars that aren't leaving have driven out.
 fn half_cleared(seed: Int, size: Size, max_leavers: Size) -> Puzzle {
   var puzzle = random_puzzle(seed, size, max_leavers), rng = random.new(~seed)

@@ -39,3 +39,10 @@ pub fn toward_exit(layout: Layout, tolls: [Int?]) -> List<Place?> {
   costs[exit] = 0
   spread(layout, tolls, edit costs)
 }
+
+// Returns the places that a car drives through on its way to the exit, not counting its own.
+pub fn way_out(next_places: [Place?], car: Place) -> List<Place> {
+  var way = List<Place>()
+  while next_places[way.last() else car] is some(next) { way.push(next) }
+  way
+}

@@ -26,3 +26,8 @@ pub table Spot      | has_car: Bool | toll: Int? {
 pub fn Spot.is_open(self) -> Bool {
   self is :empty | :vacated | :leaving_and_asked | :asked | :silent_and_asked
 }
+
+// Returns the toll at each place, or none where it's closed.
+pub fn open_tolls(spots: [Spot], is_open: [Bool]) -> List<Int?> {
+  List<Int?>.filled_by(spots.size, place => if is_open[place] { spots[place].toll } else { none })
+}
