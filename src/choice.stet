@@ -18,7 +18,15 @@ pub fn open_places(layout: Layout, spots: [Spot], leavers: [Place]) -> List<Bool
   blocked = leavers.filter(car => can_be_freed[car] and not is_free[car])
   cheapest = cheapest_plan(layout, spots, blocked)
   if detours.is_direct(layout, spots, blocked, cheapest) { return cheapest }
-  detours.straighten(layout, spots, blocked, cheapest)
+
+  // The shortcuts' places have to be kept anyway, which may break a tie between cars the other way.
+  direct = detours.straighten(layout, spots, blocked, cheapest)
+  with_shortcuts = List<Spot>.filled_by(
+    spots.size,
+    place => if direct[place] and not cheapest[place] { :empty } else { spots[place] },
+  )
+  other = cheapest_plan(layout, with_shortcuts, blocked)
+  better(spots, direct, detours.straighten(layout, spots, blocked, other))
 }
 
 fn cheapest_plan(layout: Layout, spots: [Spot], blocked: [Place]) -> List<Bool> {
@@ -28,6 +36,11 @@ fn cheapest_plan(layout: Layout, spots: [Spot], blocked: [Place]) -> List<Bool> 
   var is_open = tolls.map(toll => toll == 0)
   open_cheapest(layout, tolls, blocked, edit is_open)
   is_open
+}
+
+// Returns `kept` unless the other plan costs less.
+fn better(spots: [Spot], take kept: List<Bool>, take other: List<Bool>) -> List<Bool> {
+  if total_toll(spots, other) < total_toll(spots, kept) { other } else { kept }
 }
 
 // Returns whether a car at each place could get to the exit through open places.
@@ -125,7 +138,7 @@ fn revise_plan(layout: Layout, spots: [Spot], blocked: [Place]) -> List<Bool> {
     blocked,
     spots.map(spot => spot.is_open() and spot is not :silent_and_asked),
   )
-  if total_toll(spots, other) < total_toll(spots, kept) { other } else { kept }
+  better(spots, kept, other)
 }
 
 fn complete(

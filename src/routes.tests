@@ -152,7 +152,11 @@ fn Puzzle.trouble(self, gone: [Place]) -> List<Int> {
 }
 
 test "no plan for up to eight departures disturbs fewer cars" (seed: Int) {
-  puzzle = random_puzzle(seed, size: 11, max_leavers: 8)
+  check_fewest(random_puzzle(seed, size: 11, max_leavers: 8))
+  check_fewest(half_cleared(seed, size: 14, max_leavers: 8))
+}
+
+fn check_fewest(puzzle: Puzzle) {
   routes = puzzle.solve()
   trouble = puzzle.trouble(moved_cars(routes))
   for gone in subsets(puzzle.movable_cars()) {
@@ -220,6 +224,18 @@ test "a blocked car changes its list to let a car back in, if it couldn't skip a
   ]
   for name in ["s", "sa", "sb"] { cars.push((name, :immovable)) }  // No way leads through these.
   expect blockers(lanes, cars, ["s", "sa", "sb"]) == "b1 b2, a1, b1 b2"
+}
+
+test "of two equal blockers, it's the one whose way is being kept for a clear car anyway" {
+  lanes = "exit a1 a2 s1 b2 b1 exit\nb2 s2 a3 a2"
+  var cars: List<(Text, Spot)> = [
+    ("a3", :parked),
+    ("b2", :parked),
+    ("s1", :leaving),
+    ("s2", :leaving),
+  ]
+  for name in ["a1", "a2", "b1"] { cars.push((name, :vacated)) }
+  expect blockers(lanes, cars, ["s1", "s2"]) == ", a3"
 }
 
 // A garage partway through a batch, when many of the cars that aren't leaving have driven out.
