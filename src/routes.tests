@@ -40,7 +40,12 @@ test "eight departures share one lane of two cars, though each has its own lane 
   }
 
   expect blockers(lanes, cars, leavers[..1]) == "own0"
-  expect blockers(lanes, cars, leavers) == List<Text>.filled(8, "a1 a2").join(", ")
+  sharing = List<Text>.filled(8, "a1 a2").join(", ")
+  expect blockers(lanes, cars, leavers) == sharing
+
+  // A ninth departure, whose way has been cleared, isn't a blocked one.
+  cars.extend([("c1", :vacated), ("c2", :leaving)])
+  expect blockers("{lanes}\nexit c1 c2", cars, leavers + ["c2"]) == "{sharing}, "
 }
 
 test "two cars that are leaving anyway go first, in place of one that isn't" {
