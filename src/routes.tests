@@ -161,6 +161,18 @@ test "no plan for up to eight departures disturbs fewer cars" (seed: Int) {
   check_fewest(half_cleared(seed, size: 14, max_leavers: 8))
 }
 
+test "the fewest cars are disturbed however many clear departures share the batch" (seed: Int) {
+  var puzzle = random_puzzle(seed, size: 11, max_leavers: 8)
+  for _ in 0..9 {
+    vacated = puzzle.spots.size
+    puzzle.spots.extend([:vacated, :immovable])
+    puzzle.links.extend([(vacated, exit), (vacated + 1, vacated)])
+    puzzle.leavers.push(vacated + 1)
+  }
+
+  check_fewest(puzzle)
+}
+
 fn check_fewest(puzzle: Puzzle) {
   routes = puzzle.solve()
   trouble = puzzle.trouble(moved_cars(routes))
