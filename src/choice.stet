@@ -15,27 +15,32 @@ const max_exact_leavers = 8
 pub fn open_places(layout: Layout, spots: [Spot], leavers: [Place]) -> List<Bool> {
   is_free = reachable(layout, spots.map(spot => spot.toll == 0))
   can_be_freed = reachable(layout, spots.map(spot => spot.toll is not none))
-  blocked = leavers.filter(car => can_be_freed[car] and not is_free[car])
-  cheapest = cheapest_plan(layout, spots, blocked)
-  if detours.is_direct(layout, spots, blocked, cheapest) { return cheapest }
+
+  // These need a car to move, or to stay outside.
+  dependent = leavers.filter(car => can_be_freed[car] and not is_free[car])
+  cheapest = cheapest_plan(layout, spots, dependent)
+  if detours.is_direct(layout, spots, dependent, cheapest) { return cheapest }
 
   // The shortcuts' places have to be kept anyway, which may break a tie between cars the other way.
-  direct = detours.straighten(layout, spots, blocked, cheapest)
+  direct = detours.straighten(layout, spots, dependent, cheapest)
   with_shortcuts = List<Spot>.filled_by(
     spots.size,
     place => if direct[place] and not cheapest[place] { :empty } else { spots[place] },
   )
-  other = cheapest_plan(layout, with_shortcuts, blocked)
-  better(spots, direct, detours.straighten(layout, spots, blocked, other))
+  other = cheapest_plan(layout, with_shortcuts, dependent)
+  better(spots, direct, detours.straighten(layout, spots, dependent, other))
 }
 
-fn cheapest_plan(layout: Layout, spots: [Spot], blocked: [Place]) -> List<Bool> {
-  if blocked.size > max_exact_leavers { return revise_plan(layout, spots, blocked) }
+fn cheapest_plan(layout: Layout, spots: [Spot], leavers: [Place]) -> List<Bool> {
+  if leavers.size <= max_exact_leavers { return exact_plan(layout, spots, leavers) }
 
-  tolls = spots.map(spot => spot.toll)
-  var is_open = tolls.map(toll => toll == 0)
-  open_cheapest(layout, tolls, blocked, edit is_open)
-  is_open
+  revised = revise_plan(layout, spots, leavers)
+  is_clear = reachable(layout, spots.map(spot => not spot.has_car))
+  blocked = leavers.filter(car => not is_clear[car])
+  if blocked.size > max_exact_leavers { return revised }
+
+  // The others have empty ways, so they make no difference to which cars have to move.
+  better(spots, revised, complete(layout, spots, leavers, exact_plan(layout, spots, blocked)))
 }
 
 // Returns `kept` unless the other plan costs less.
@@ -50,20 +55,22 @@ fn reachable(layout: Layout, is_open: [Bool]) -> List<Bool> {
 }
 
 // ## The exact search, by Dreyfus and Wagner's method
-// A *group* is a set of the blocked cars, with a bit for each.
+// A *group* is a set of the departing cars, with a bit for each.
 
 // For each place, the least that it costs to bring all of one group's cars there, and the place
 // that they'd all come from. That's none where they start or meet.
 data Gathering { costs: List<Int?>, previous: List<Place?> }
 
-fn open_cheapest(layout: Layout, tolls: [Int?], blocked: [Place], edit is_open: [Bool]) {
-  if blocked.is_empty() { return }
+fn exact_plan(layout: Layout, spots: [Spot], leavers: [Place]) -> List<Bool> {
+  tolls = spots.map(spot => spot.toll)
+  var is_open = tolls.map(toll => toll == 0)
+  if leavers.is_empty() { return is_open }
 
-  everyone = (1 << blocked.size) - 1
+  everyone = (1 << leavers.size) - 1
   var gatherings: List<Gathering> = [Gathering { costs: [], previous: [] }]  // for the empty group
   for group in 1..=everyone {
     var costs = meeting_costs(gatherings, group, tolls.size)
-    for bit, car in blocked {
+    for bit, car in leavers {
       if group != 1 << bit { continue }
 
       // A car doesn't pay to drive out of its own place.
@@ -76,6 +83,7 @@ fn open_cheapest(layout: Layout, tolls: [Int?], blocked: [Place], edit is_open: 
   }
 
   retrace(gatherings, everyone, exit, edit is_open)
+  is_open
 }
 
 // Returns one part of each way to split a group in two.
@@ -128,14 +136,14 @@ fn retrace(gatherings: [Gathering], group: Int, destination: Place, edit is_open
 
 // Builds on the plan that people are following, so that they aren't sent back for one that's no
 // better. If it depends on silent drivers, a plan that starts without them is tried too.
-fn revise_plan(layout: Layout, spots: [Spot], blocked: [Place]) -> List<Bool> {
-  kept = complete(layout, spots, blocked, spots.map(spot => spot.is_open()))
+fn revise_plan(layout: Layout, spots: [Spot], leavers: [Place]) -> List<Bool> {
+  kept = complete(layout, spots, leavers, spots.map(spot => spot.is_open()))
   if not spots.has(:silent_and_asked) { return kept }
 
   other = complete(
     layout,
     spots,
-    blocked,
+    leavers,
     spots.map(spot => spot.is_open() and spot is not :silent_and_asked),
   )
   better(spots, kept, other)
@@ -144,11 +152,11 @@ fn revise_plan(layout: Layout, spots: [Spot], blocked: [Place]) -> List<Bool> {
 fn complete(
   layout: Layout,
   spots: [Spot],
-  blocked: [Place],
+  leavers: [Place],
   take is_open: List<Bool>,
 ) -> List<Bool> {
-  open_one_by_one(layout, spots.map(spot => spot.toll), blocked, edit is_open)
-  close_needless(layout, spots, blocked, edit is_open)
+  open_one_by_one(layout, spots.map(spot => spot.toll), leavers, edit is_open)
+  close_needless(layout, spots, leavers, edit is_open)
   is_open
 }
 
@@ -164,9 +172,9 @@ fn total_toll(spots: [Spot], is_open: [Bool]) -> Int {
 }
 
 // Gives each car in turn its cheapest way out, on which the places that are open already are free.
-fn open_one_by_one(layout: Layout, tolls: [Int?], blocked: [Place], edit is_open: [Bool]) {
+fn open_one_by_one(layout: Layout, tolls: [Int?], leavers: [Place], edit is_open: [Bool]) {
   var is_free = reachable(layout, is_open)
-  for car in blocked {
+  for car in leavers {
     if is_free[car] { continue }
     unpaid =
       List<Int?>.filled_by(tolls.size, place => if is_open[place] { 0 } else { tolls[place] })
@@ -175,8 +183,8 @@ fn open_one_by_one(layout: Layout, tolls: [Int?], blocked: [Place], edit is_open
   }
 }
 
-// Closes each place that the blocked cars can do without, starting with the most costly.
-fn close_needless(layout: Layout, spots: [Spot], blocked: [Place], edit is_open: [Bool]) {
+// Closes each place that the departing cars can do without, starting with the most costly.
+fn close_needless(layout: Layout, spots: [Spot], leavers: [Place], edit is_open: [Bool]) {
   var costly = List<(Int, Place)>()
   for place, spot in spots {
     if is_open[place] and spot.toll is some(toll) and toll > 0 { costly.push((toll, place)) }
@@ -186,6 +194,6 @@ fn close_needless(layout: Layout, spots: [Spot], blocked: [Place], edit is_open:
   for (_, place) in reverse costly {
     is_open[place] = false
     is_free = reachable(layout, is_open)
-    is_open[place] = blocked.any(car => not is_free[car])
+    is_open[place] = leavers.any(car => not is_free[car])
   }
 }
