@@ -1,5 +1,4 @@
-// Runs the built broker on real sockets, with the largest garages that it allows. Every place has a
-// car, and then all of them leave in one batch.
+// Runs the built broker on real sockets, with the largest garages that it allows.
 import exec
 import io
 import net
@@ -38,8 +37,7 @@ fn check(holds: Bool, problem: Literal) {
 
 fn plate(car: Int) -> Text { "PLATE-{car.zero_pad(10)}" }
 
-// `deepest` is how many cars are in the way of the last one.
-fn empty_the_garage(name: Literal, port: net.Port, lanes: Str, deepest: Int) {
+fn start_broker(name: Literal, port: net.Port, lanes: Str) -> exec.Child {
   io.save("garage.txt", lanes)
   program = Env.get("PROGRAM") else panic("PROGRAM isn't set")
   options = "--layout garage.txt --tokens tokens.txt --window 2h --patience 1h"
@@ -50,7 +48,13 @@ fn empty_the_garage(name: Literal, port: net.Port, lanes: Str, deepest: Int) {
   }) else panic("the broker didn't start")
 
   check(Exec.stream(server, :output)?.next() is not none, "the broker didn't start")
+  server
+}
 
+// Every place has a car, and then all of them leave in one batch. `deepest` is how many cars are in
+// the way of the last one.
+fn empty_the_garage(name: Literal, port: net.Port, lanes: Str, deepest: Int) {
+  server = start_broker(name, port, lanes)
   var desk = sign_in(port, "desk")
   for car in 0..car_count { _ = desk.send("PARK {plate(car)} p{car} d{car}") }
 
@@ -82,6 +86,30 @@ fn empty_the_garage(name: Literal, port: net.Port, lanes: Str, deepest: Int) {
   check(exec.stop(server, :term, 20s) is :exited(0), "the broker didn't stop cleanly")
 }
 
+// Hundreds of cars have had a way cleared, and each could then go round by another's blocker.
+fn offer_detours(port: net.Port) {
+  forks = car_count / 5
+  lanes = List.filled_by(forks, i => "exit a{i} hub{i} b{i} exit\nhub{i} s{i}\nb{i} t{i}\n")
+  server = start_broker("forks", port, lanes.join(""))
+  var desk = sign_in(port, "desk")
+  for i in 0..forks {
+    for car in ["A{i} a{i}", "B{i} b{i} d0", "S{i} s{i}", "T{i} t{i}"] {
+      _ = desk.send("PARK {car}")
+    }
+  }
+
+  _ = desk.send("CANT B0")
+  for i in 0..forks {
+    for line in ["LEAVE S{i}", "LEAVE T{i}", "OUT A{i}"] { _ = desk.send(line) }
+  }
+
+  _ = desk.send("CAN B0")
+  notices = desk.send("SUBSCRIBE")
+  check(notices.count(line => line.starts_with("CLEAR S")) == forks, "a cleared way was given up")
+  check(notices.count(line => line.starts_with("BLOCKED T")) == forks, "a blocked car has no list")
+  check(exec.stop(server, :term, 20s) is :exited(0), "the broker didn't stop cleanly")
+}
+
 fn main() {
   port = settings.port("PORT") else panic("PORT isn't set")
   driver_tokens = List.filled_by(car_count, car => "d{car} 0 secret-token-of-d{car}\n")
@@ -100,4 +128,5 @@ fn main() {
   }
 
   empty_the_garage("floor", port, floor, deepest: 49)
+  offer_detours(port)
 }
