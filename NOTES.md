@@ -1,20 +1,17 @@
 # Notes
 
 ## Open questions
-SPEC.md is a brief, so these are guesses that the owner may want to change.
-- **Where does a car go when it moves?** The broker assumes that it drives out through the exit and
-  waits there. If an attendant finds it a free place instead, the broker plans again from that.
-- **What is "close in time"?** Five minutes, unless a flag says otherwise.
-- **May a driver be asked twice in one batch?** Only after being told that the first request is
-  over. A later change, such as a refusal on the other route, can make their car needed again.
-- **Does "the fewest cars" have to be exact for any batch?** That takes exponential time, so it's
-  exact for up to eight blocked departures, and a larger batch gets a plan with no car to spare.
+- **Does the last tie in the ranking have to be exact?** When rules 7 and 8 rule out the cheapest
+  plan, the best that's left can be hard to find. The cars that move still rank as well, but now and
+  then an equal choice of them would have kept fewer cars outside.
 
 ## Rules that must always hold
 1. If the listed cars leave in the stated order, each of them can drive out, and then so can I.
-2. I'm asked to move only if my car has to, on the way out that disturbs the fewest cars (see the
-   last question above). If the attendants hold my keys, they're asked and I'm not.
-3. However many departures I block, I have one request.
+2. I'm asked to move only if my car has to, on the way out that disturbs the fewest cars. That's
+   exact for up to eight blocked departures, and a larger batch gets a plan with no car to spare. If
+   the attendants hold my keys, they're asked and I'm not.
+3. However many departures I block, I have one request open at a time. I'm only asked again after
+   being told that it's over.
 4. If I was asked to move, I'm told when that's no longer needed, even if I was offline or the
    broker was restarted.
 5. If I've said that I can't come, no way out depends on my car. Nobody is told that they're stuck
@@ -26,6 +23,9 @@ SPEC.md is a brief, so these are guesses that the owner may want to change.
    out and that one stayed, I still couldn't leave.
 
 ## Other rules
+- A car that moves drives out through the exit and waits there. If an attendant finds it a free
+  place instead, the broker plans again from that.
+- Departures are "close in time" within five minutes, unless a flag says otherwise.
 - Plans are ranked by the fewest cars of silent drivers, then the fewest cars that weren't leaving
   anyway, then the fewest cars that haven't been asked yet, then the fewest cars that move, and last
   the fewest places that cars are kept out of. Rules 7 and 8 come before that last count.
@@ -34,7 +34,8 @@ SPEC.md is a brief, so these are guesses that the owner may want to change.
 - A driver whose car is in the batch is still asked to move it if it blocks another, even a few
   minutes before they meant to leave.
 - Nobody is asked to move for a car that's stuck. It's tried again after every change.
-- A car that has moved stays in its request, as `stay out`, until no route crosses its place.
+- A car that has moved stays in its request, as `stay out`, until no route crosses its place. It's
+  released if another empty way serves as well, or if a blocked departure takes a better route.
 - A driver's `CAN` or `CANT` covers every parked or outside car whose keys they hold. A change of
   driver or keys ends a car's `CANT`, and a change of driver ends its departure.
 - A silent driver is avoided until they answer, one of their cars drives out or the batch is over,

@@ -8,6 +8,9 @@ attendants if they hold the keys. It plans departures that are close in time tog
 another route when someone can't come or doesn't answer. Everything is saved, so a restart loses
 nothing.
 
+A driver has one request open at a time, but may be asked again after a release, even in the same
+batch. A later change, such as a refusal on the other route, can make their car needed again.
+
 ## Running it
 Build it with `stet build`, describe a garage and its people, and start the broker:
 
@@ -93,8 +96,8 @@ the latest state, so a client that's slow or was offline skips what has been ove
 |-|-|
 | `PARKED plate place [driver [KEYS]]`, `OUTSIDE plate [driver [KEYS]]`, `GONE plate` | Where the car is. |
 | `PLANNED plate time`, `STAYING plate` | Its departure is too far off to ask anyone yet, or was called off. |
-| `BLOCKED plate time plate…` | It can leave once these cars have driven out, in this order. |
-| `CLEAR plate time`, `STUCK plate time` | It can leave, or every route has a car that nobody can come for. |
+| `BLOCKED plate time plate…` | It can leave once these cars have driven out, in this order. None of them could be left off the list. |
+| `CLEAR plate time`, `STUCK plate time` | It has an empty way out, or every route has a car that nobody can come for. |
 | `MOVE n move, move…` | This is your request number n. A move is `plate turn 1`, `plate turn 2 after plate` or `plate stay out`, followed by `for plate at time`, the earliest departure that needs it. |
 | `UPDATE n move, move…` | The same request now has just these moves. A car that's no longer listed isn't needed. |
 | `RELEASE n` | Request n is over, and so is any before it. |
@@ -125,7 +128,10 @@ knows of up to 10,000 cars, and a driver may send 60 commands a minute.
 - That the fewest cars are disturbed, against a model that tries every set of cars. The search is
   exact for up to eight blocked departures in a batch. For more it may miss the best plan, but never
   asks for a car that its plan could do without.
-- That a car is only stuck if it has no route.
+- That a car is only stuck if it has no route, that it's clear if it has an empty way, and that every
+  car on its list is really in its way.
+- That no car is kept outside if every list would work with it back. They aren't always the fewest
+  that could be.
 - Batches, timers, who is asked, who sees what, and recovery from crashes and a full disk.
 
 ## The code
@@ -133,5 +139,6 @@ knows of up to 10,000 cars, and a driver may send 60 commands a minute.
   watch the clock.
 - **commands** edits the saved **state** (**cars**, **requests**, **answers**). **dispatch** then
   plans again for the **batch**, and **feed** tells each subscriber what has changed.
-- **routes** is the planner. It uses **choice** to pick the cars, by the tolls in **spots**, and
-  **search** to find ways through the **layout**.
+- **routes** is the planner. It uses **choice** to pick the cars, by the tolls in **spots**,
+  **detours** to keep needless cars off each list, and **search** to find ways through the
+  **layout**.
