@@ -37,7 +37,7 @@ fn cheapest_plan(layout: Layout, spots: [Spot], leavers: [Place]) -> List<Bool> 
   revised = revise_plan(layout, spots, leavers)
   is_clear = reachable(layout, spots.map(spot => not spot.has_car))
   blocked = leavers.filter(car => not is_clear[car])
-  if blocked.size > max_exact_leavers { return revised }
+  if blocked.is_empty() or blocked.size > max_exact_leavers { return revised }
 
   // The others have empty ways, so they make no difference to which cars have to move.
   better(spots, revised, complete(layout, spots, leavers, exact_plan(layout, spots, blocked)))
