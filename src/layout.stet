@@ -17,6 +17,17 @@ pub type Layout {
   pub readonly lanes: Graph,  // Each link is an edge in both directions.
   places: Map<Text, Place>,
 }
+  claim @names.size > 0 and @lanes.node_count == @names.size
+
+  // Every lane can be driven both ways.
+  claim every from: Place {
+    every to: Place {
+      if @links(from, to) { @links(to, from) }
+    }
+  }
+
+  // No two names stand for the same place.
+  claim every name, place in @places { place < @names.size and @names[place] == name }
 
 pub type LayoutError =
   | bad_name(line: Int)
@@ -30,8 +41,12 @@ pub fn parse(text: Str) -> Layout {
   var links = Set<(Int, Int)>()
   places["exit"] = exit
   for index, line in text.lines() {
+    invariant goes_both_ways(links)
+
     var previous: Place? = none
     for word in line.cut('#').0.words() {
+      invariant goes_both_ways(links)
+
       name = Name.of(word) else fail LayoutError.bad_name(index + 1)
       place = places.get_or_insert(name, names.size)
       if place == names.size { names.push(name) }
@@ -50,7 +65,27 @@ pub fn parse(text: Str) -> Layout {
 
   lanes = Graph.from_edges(names.size, links.keys()) else panic("links only join known places")
   if lanes.reached([exit]).find(false) is some(place) { fail LayoutError.no_way_out(names[place]) }
+  proof keeps_both_ways(lanes, links.keys())
   Layout { names, lanes, places }
+}
+
+spec fn goes_both_ways(links: Set<(Int, Int)>) -> Bool {
+  every link in links { links.has((link.1, link.0)) }
+}
+
+proof fn keeps_both_ways(lanes: Graph, links: [(Int, Int)]) {
+  require every link in links { links.has((link.1, link.0)) }
+  require every link in links { lanes.has_edge(link.0, u32.wrap(link.1)) }
+  require lanes.has_edges_among(links)
+  claim every from in 0..lanes.node_count {
+    every to in lanes.successors(from) {
+      to < lanes.node_count and lanes.successors(to).has(u32.wrap(from))
+    }
+  } by {
+    prove links.has((from, Int(to)))
+    prove links.has((Int(to), from))
+    prove lanes.has_edge(Int(to), u32.wrap(from))
+  }
 }
 
 // Returns none unless a car can be parked at a place with this name.

@@ -35,3 +35,19 @@ test "a layout may have 10,000 links" {
   expect parse(text).names.size == 1_001
   expect parse("{text}p0 p500") fails :too_many_links
 }
+
+test "two places are linked just when they're side by side in some lane" (lanes: List<List<u8>>) {
+  // The first lane gives every place a way out, and fixes their numbers.
+  names: List<Text> = ["exit", "a", "b", "c", "d", "e"]
+  all_lanes: List<List<Int>> = [[0, 1, 2, 3, 4, 5]] + lanes.map(lane => lane.map(n => Int(n) % 6))
+  layout = parse(all_lanes.map(lane => lane.map(n => names[n]).join(" ")).join("\n"))
+  for from in 0..6 {
+    for to in 0..6 {
+      is_beside = all_lanes.any(lane => any i in 1..lane.size {
+        (lane[i - 1], lane[i]) == (from, to) or (lane[i - 1], lane[i]) == (to, from)
+      })
+
+      expect layout.lanes.successors(from).has(u32(to)) == (is_beside and from != to)
+    }
+  }
+}
