@@ -1,0 +1,55 @@
+// What the planner promises of its routes. Only claims use these definitions.
+import ./layout { Layout, Place, exit }
+import ./routes { Route }
+import ./spots { Spot }
+
+// Whether `way` follows the lanes from the exit to `car`, and has no other car on it once those in
+// `gone` have left.
+pub spec fn is_clear(
+  layout: Layout,
+  spots: [Spot],
+  gone: [Place],
+  way: [Place],
+  car: Place,
+) -> Bool {
+  way.size > 0 and way[0] == exit and way[way.size - 1] == car and every i in 0..way.size - 1 {
+    layout.links(way[i], way[i + 1]) and (spots.get(way[i])?.has_car == false or gone.has(way[i]))
+  }
+}
+
+// Whether each blocker can drive out when its turn comes, and the departing car after the last.
+pub spec fn clears_a_path(layout: Layout, spots: [Spot], route: Route, car: Place) -> Bool {
+  is_clear(layout, spots, route.blockers, route.way, car)
+    and every turn, blocker in route.blockers {
+      any end in 1..=route.way.size {
+        is_clear(layout, spots, route.blockers[..turn], route.way[..end], blocker)
+      }
+    }
+}
+
+pub spec fn lists_only_movable_cars(spots: [Spot], route: Route) -> Bool {
+  every blocker in route.blockers {
+    spots.get(blocker) is some(spot) and spot.has_car and spot is not :immovable
+  }
+}
+
+pub spec fn is_sound(layout: Layout, spots: [Spot], route: Route, car: Place) -> Bool {
+  clears_a_path(layout, spots, route, car) and lists_only_movable_cars(spots, route)
+}
+
+// Whether a car that's on both lists has the same turn in each, behind the same cars.
+pub spec fn agree<T: Exact + Equal>(one: [T], other: [T]) -> Bool {
+  every turn, car in one {
+    every other_turn, other_car in other {
+      if car == other_car { turn == other_turn and one[..turn] == other[..turn] }
+    }
+  }
+}
+
+pub spec fn all_agree(routes: [Route?]) -> Bool {
+  every one in routes {
+    every other in routes {
+      if one is some(a) and other is some(b) { agree(a.blockers, b.blockers) }
+    }
+  }
+}
