@@ -58,6 +58,8 @@ fn place_of(layout: Layout, name: Name) -> Place {
 data Floor { spots: List<Spot>, plates: Map<Place, Plate>, owed_to: Map<Place, List<Plate>> }
 
 fn survey(cars: Map<Plate, Car>, leaving: Set<Plate>, answers: Answers, layout: Layout) -> Floor {
+  claim result.spots.size == layout.names.size
+
   var floor = Floor {
     spots: List.filled(layout.names.size, Spot.empty),
     plates: Map(),
@@ -92,6 +94,8 @@ fn plan_batch(
   floor: Floor,
   layout: Layout,
 ) -> Map<Plate, Move> {
+  proved require floor.spots.size == layout.names.size
+
   var leavers = List<Leaver>()
   for plate in leaving {
     edit car = cars[plate]

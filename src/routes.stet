@@ -3,9 +3,10 @@ part proofs/routes
 
 import ./choice
 import ./layout { Layout, Place, exit }
-import ./search
-import ./spots { Spot, open_tolls }
-import ./ways { agree, all_agree, is_clear, is_sound }
+import ./review
+import ./search { Cheapest }
+import ./spots { Spot, are_car_tolls, car_tolls, open_tolls }
+import ./ways { agree, all_agree, is_clear, is_fair, is_good_plan, is_sound }
 
 pub data Route {
   way: List<Place>,       // From the exit to the departing car, including both.
@@ -15,20 +16,47 @@ pub data Route {
 // Returns a route for each of `leavers`, or none for a car that has no way out. Once two routes
 // meet, they go on together to the exit, so they never disagree about which car goes first.
 pub fn plan(layout: Layout, spots: [Spot], leavers: [Place]) -> List<Route?> {
-  claim result.size == leavers.size
-  claim every i, found in result {
-    if found is some(route) { is_sound(layout, spots, route, leavers[i]) }
+  proved require spots.size == layout.names.size
+  claim is_good_plan(layout, spots, leavers, result)
+
+  plan_through(layout, spots, leavers, choice.open_places(layout, spots, leavers))
+}
+
+// The choice of open places is only tested, so it's taken as a proposal. If it would hold someone
+// up for nothing, each car takes its own best way instead, which may disturb more cars in all.
+fn plan_through(layout: Layout, spots: [Spot], leavers: [Place], is_open: [Bool]) -> List<Route?> {
+  proved require spots.size == layout.names.size
+  claim is_good_plan(layout, spots, leavers, result)
+
+  proposed =
+    routes_by(layout, spots, search.toward_exit(layout, open_tolls(spots, is_open)), leavers)
+  if review.passes(layout, spots, leavers, proposed) { return proposed }
+
+  tolls = car_tolls(spots)
+  own_ways = search.cheapest(layout, tolls)
+  routes = routes_by(layout, spots, own_ways.next_places, leavers)
+  prove every i, found in routes { is_fair(layout, spots, found, leavers[i]) } by {
+    own_way_is_fair(layout, spots, tolls, own_ways, found, leavers[i])
   }
 
-  claim all_agree(result)
+  routes
+}
 
-  is_open = choice.open_places(layout, spots, leavers)
-  next_places = search.toward_exit(layout, open_tolls(spots, is_open))
+fn routes_by(
+  layout: Layout,
+  spots: [Spot],
+  next_places: [Place?],
+  leavers: [Place],
+) -> List<Route?> {
+  proved require can_follow(layout, spots, next_places)
+  claim result.size == leavers.size and all_agree(result)
+  claim every i, found in result { is_followed(layout, spots, next_places, found, leavers[i]) }
+
   var routes = List<Route?>()
   for done, car in leavers {
     invariant routes.size == done
-    invariant every found in routes {
-      if found is some(route) { is_traced(spots, next_places, route) }
+    invariant every i, found in routes {
+      is_followed(layout, spots, next_places, found, leavers[i])
     }
 
     routes.push(follow(layout, spots, next_places, car))
@@ -42,17 +70,20 @@ spec fn can_pass(layout: Layout, spots: [Spot], from: Place, to: Place) -> Bool 
   layout.links(from, to) and spots.get(from) is some(spot) and spot is not :immovable
 }
 
-fn follow(layout: Layout, spots: [Spot], next_places: [Place?], car: Place) -> Route? {
-  proved require every place, step in next_places {
+spec fn can_follow(layout: Layout, spots: [Spot], next_places: [Place?]) -> Bool {
+  every place, step in next_places {
     if step is some(next) { can_pass(layout, spots, next, place) }
   }
+}
 
-  claim if result is some(route) { is_sound(layout, spots, route, car) }
-  claim if result is some(route) { is_traced(spots, next_places, route) }
+fn follow(layout: Layout, spots: [Spot], next_places: [Place?], car: Place) -> Route? {
+  proved require can_follow(layout, spots, next_places)
+  claim is_followed(layout, spots, next_places, result, car)
 
   var backward: List<Place> = [car], place = car
   while place != exit {
     invariant backward.size > 0 and backward[0] == car and backward[backward.size - 1] == place
+    invariant place == car or any step in next_places { step == place }
     invariant every i in 0..backward.size - 1 {
       backward[i] != exit and next_places.get(backward[i]) == some(some(backward[i + 1]))
     }

@@ -85,11 +85,24 @@ fn random_puzzle(seed: Int, size: Size, max_leavers: Size) -> Puzzle {
   Puzzle { links, spots, leavers }
 }
 
-fn Puzzle.solve(self) -> List<Route?> {
+fn Puzzle.garage(self) -> Layout {
   // Each place is first mentioned in the order of its number, so the layout numbers it the same.
   name = List.filled_by(@spots.size, i => if i == 0 { "exit" } else { "p{i}" })
   lanes = @links.map(((a, b)) => "{name[a]} {name[b]}").join("\n")
-  plan(layout.parse(lanes), @spots, @leavers)
+  layout.parse(lanes)
+}
+
+fn Puzzle.routes_through(self, is_open: [Bool]) -> List<Route?> {
+  garage = @garage()
+  routes_by(garage, @spots, search.toward_exit(garage, open_tolls(@spots, is_open)), @leavers)
+}
+
+// The review would hide a bad choice of places, so this also expects that it never has to step in.
+fn Puzzle.solve(self) -> List<Route?> {
+  garage = @garage()
+  routes = plan(garage, @spots, @leavers)
+  expect routes == @routes_through(choice.open_places(garage, @spots, @leavers))
+  routes
 }
 
 fn Puzzle.can_leave(self, car: Int, gone: [Place]) -> Bool {
@@ -309,5 +322,25 @@ test "no car is kept outside if every list would work with it back" (seed: Int) 
         found is some(route) and not refilled.can_leave(puzzle.leavers[i], route.blockers)
       }
     }
+  }
+}
+
+// ## Bad proposals
+
+fn Puzzle.is_fair(self, routes: [Route?]) -> Bool {
+  every i, found in routes {
+    found is not none or not @can_leave(@leavers[i], @movable_cars())
+  }
+}
+
+test "a proposal is kept if it's fair, and otherwise replaced by a plan that is" (seed: Int) {
+  var rng = random.new(seed)
+  for (size, max_leavers) in [(8, 2), (14, 3), (25, 8)] {
+    puzzle = half_cleared(seed, size, max_leavers)
+    is_open = List.filled_by(size + 1, place => place == exit or rng.below(5) > 0)
+    proposed = puzzle.routes_through(is_open)
+    routes = plan_through(puzzle.garage(), puzzle.spots, puzzle.leavers, is_open)
+    expect puzzle.is_fair(routes)
+    expect (routes == proposed) == puzzle.is_fair(proposed)
   }
 }

@@ -6,6 +6,23 @@ pub spec fn can_drive(layout: Layout, tolls: [Int?], from: Place, to: Place) -> 
   tolls.get(from) is some(some(_)) and layout.links(from, to)
 }
 
+// Whether nothing is gained by driving on from `from`, as its neighbors cost no more than that.
+pub spec fn is_settled(layout: Layout, tolls: [Int?], costs: [Int?], from: Place) -> Bool {
+  if costs.get(from) is some(some(cost)) and tolls.get(from) is some(some(toll)) {
+    every to: Place {
+      if layout.links(from, to) { costs.get(to) is some(some(known)) and known <= cost + toll }
+    }
+  }
+}
+
+// Whether the cost of `to` covers getting to `from`, and driving through it.
+pub spec fn pays_for(tolls: [Int?], costs: [Int?], from: Place, to: Place) -> Bool {
+  costs.get(from) is some(some(cost))
+    and tolls.get(from) is some(some(toll))
+    and costs.get(to) is some(some(known))
+    and known >= cost + toll
+}
+
 // Lowers each of `costs` to the least that it takes to get to that place, starting from the places
 // that already have a cost. That doesn't include the place's own toll, so a closed place can be
 // reached. Returns the place that each one is best reached from, if its cost was lowered.
@@ -14,15 +31,39 @@ pub fn spread(layout: Layout, tolls: [Int?], edit costs: [Int?]) -> List<Place?>
     if step is some(from) { can_drive(layout, tolls, from, to) }
   }
 
+  claim result.size == costs.size and costs.size == old costs.size
+  claim every from in 0..costs.size { is_settled(layout, tolls, costs, from) }
+  claim explains(tolls, old costs, costs, result)
+
   var previous = List<Place?>.filled(costs.size, none), frontier = Heap<(Int, Place)>()
   for place, known in costs {
+    invariant every done in 0..place { is_queued(frontier, costs, done) }
+
     if known is some(cost) { frontier.push((cost, place), (a, b) => a < b) }
   }
 
   while frontier.pop((a, b) => a < b) is some((cost, from)) {
+    invariant previous.size == costs.size and explains(tolls, old costs, costs, previous)
+    invariant every place in 0..costs.size {
+      is_queued(frontier, costs, place) or is_settled(layout, tolls, costs, place)
+    }
+
     if costs[from] != cost { continue }  // A cheaper way was found after this one was queued.
     onward = cost + (tolls[from] else continue)
-    for to in layout.lanes.successors(from) {
+    neighbors = layout.lanes.successors(from)
+    for done, to in neighbors {
+      invariant previous.size == costs.size and explains(tolls, old costs, costs, previous)
+      invariant costs[from] is some(now) and now <= cost
+      invariant every place in 0..costs.size {
+        is_queued(frontier, costs, place)
+          or is_settled(layout, tolls, costs, place)
+          or (place == from and costs[from] == cost)
+      }
+
+      invariant every i in 0..done {
+        costs.get(neighbors[i]) is some(some(known)) and known <= onward
+      }
+
       if costs[to] is some(known) and known <= onward { continue }
       costs[to] = onward
       previous[to] = from
@@ -33,11 +74,50 @@ pub fn spread(layout: Layout, tolls: [Int?], edit costs: [Int?]) -> List<Place?>
   previous
 }
 
-// Returns the next place on the cheapest way from each place to the exit.
-pub fn toward_exit(layout: Layout, tolls: [Int?]) -> List<Place?> {
+// Whether each place pays for the one that it's reached from, or else costs what it did at the
+// `start`.
+pub spec fn explains(tolls: [Int?], start: [Int?], costs: [Int?], previous: [Place?]) -> Bool {
+  every to, step in previous {
+    if step is some(from) {
+      pays_for(tolls, costs, from, to)
+    } else {
+      costs.get(to) == start.get(to)
+    }
+  }
+}
+
+spec fn is_queued(frontier: Heap<(Int, Place)>, costs: [Int?], place: Place) -> Bool {
+  if costs.get(place) is some(some(cost)) { frontier.items().has((cost, place)) }
+}
+
+// The least that it costs to get from each place to the exit, and the next place on that way.
+pub data Cheapest { costs: List<Int?>, next_places: List<Place?> }
+
+pub spec fn Cheapest.is_right(self, layout: Layout, tolls: [Int?]) -> Bool {
+  @costs.size == tolls.size
+    and @next_places.size == tolls.size
+    and @costs.get(exit) is some(some(_))
+    and (every from in 0..tolls.size { is_settled(layout, tolls, @costs, from) })
+    and every place, step in @next_places {
+      match step {
+        some(next) => layout.links(next, place) and pays_for(tolls, @costs, next, place)
+        none => place == exit or @costs[place] is none
+      }
+    }
+}
+
+pub fn cheapest(layout: Layout, tolls: [Int?]) -> Cheapest {
+  claim result.is_right(layout, tolls)
+
   var costs = List<Int?>.filled(tolls.size, none)
   costs[exit] = 0
-  spread(layout, tolls, edit costs)
+  next_places = spread(layout, tolls, edit costs)
+  Cheapest { costs, next_places }
+}
+
+// Returns the next place on the cheapest way from each place to the exit.
+pub fn toward_exit(layout: Layout, tolls: [Int?]) -> List<Place?> {
+  cheapest(layout, tolls).next_places
 }
 
 // Returns the places that a car drives through on its way to the exit, not counting its own.

@@ -31,3 +31,24 @@ pub fn Spot.is_open(self) -> Bool {
 pub fn open_tolls(spots: [Spot], is_open: [Bool]) -> List<Int?> {
   List<Int?>.filled_by(spots.size, place => if is_open[place] { spots[place].toll } else { none })
 }
+
+// Returns the toll at each place, if only cars count.
+pub fn car_tolls(spots: [Spot]) -> List<Int?> {
+  claim are_car_tolls(spots, result)
+
+  List<Int?>.filled_by(spots.size, place => if spots[place].has_car {
+    spots[place].toll
+  } else {
+    0
+  })
+}
+
+// Whether just the immovable cars close their places, and just the other cars cost anything.
+pub spec fn are_car_tolls(spots: [Spot], tolls: [Int?]) -> Bool {
+  tolls.size == spots.size and every place, spot in spots {
+    match tolls[place] {
+      none => spot is :immovable
+      some(toll) => spot is not :immovable and toll >= 0 and (toll > 0) == spot.has_car
+    }
+  }
+}

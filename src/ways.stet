@@ -3,8 +3,15 @@ import ./layout { Layout, Place, exit }
 import ./routes { Route }
 import ./spots { Spot }
 
-// Whether `way` follows the lanes from the exit to `car`, and has no other car on it once those in
-// `gone` have left.
+// Whether `way` follows the lanes from the exit to `car`.
+pub spec fn leads_to(layout: Layout, way: [Place], car: Place) -> Bool {
+  way.size > 0
+    and way[0] == exit
+    and way[way.size - 1] == car
+    and every i in 0..way.size - 1 { layout.links(way[i], way[i + 1]) }
+}
+
+// Whether `way` leads to `car`, and has no other car on it once those in `gone` have left.
 pub spec fn is_clear(
   layout: Layout,
   spots: [Spot],
@@ -12,9 +19,8 @@ pub spec fn is_clear(
   way: [Place],
   car: Place,
 ) -> Bool {
-  way.size > 0 and way[0] == exit and way[way.size - 1] == car and every i in 0..way.size - 1 {
-    layout.links(way[i], way[i + 1]) and (spots.get(way[i])?.has_car == false or gone.has(way[i]))
-  }
+  leads_to(layout, way, car)
+    and every i in 0..way.size - 1 { spots.get(way[i])?.has_car == false or gone.has(way[i]) }
 }
 
 // Whether each blocker can drive out when its turn comes, and the departing car after the last.
@@ -35,6 +41,33 @@ pub spec fn lists_only_movable_cars(spots: [Spot], route: Route) -> Bool {
 
 pub spec fn is_sound(layout: Layout, spots: [Spot], route: Route, car: Place) -> Bool {
   clears_a_path(layout, spots, route, car) and lists_only_movable_cars(spots, route)
+}
+
+// Whether every way to `car` has a car on it that nobody can come for.
+pub spec fn is_shut_in(layout: Layout, spots: [Spot], car: Place) -> Bool {
+  every way: List<Place> {
+    if leads_to(layout, way, car) {
+      any i in 0..way.size - 1 { spots.get(way[i]) is some(:immovable) }
+    }
+  }
+}
+
+// Whether a departure isn't held up for nothing.
+pub spec fn is_fair(layout: Layout, spots: [Spot], found: Route?, car: Place) -> Bool {
+  found is not none or is_shut_in(layout, spots, car)
+}
+
+// Whether each of `leavers` has a route that works, or none, and is treated fairly.
+pub spec fn is_good_plan(
+  layout: Layout,
+  spots: [Spot],
+  leavers: [Place],
+  routes: [Route?],
+) -> Bool {
+  routes.size == leavers.size and all_agree(routes) and every i, found in routes {
+    is_fair(layout, spots, found, leavers[i])
+      and if found is some(route) { is_sound(layout, spots, route, leavers[i]) }
+  }
 }
 
 // Whether a car that's on both lists has the same turn in each, behind the same cars.

@@ -1,4 +1,5 @@
-// Why routes that follow the same next places agree about each car's turn.
+// Why routes that follow the same next places agree about each car's turn, and why a car's own best
+// way is fair to it.
 part of routes
 
 // Whether `way` is where `next_places` lead from its last place.
@@ -23,6 +24,22 @@ spec fn lists_cars_on_way(spots: [Spot], route: Route) -> Bool {
 
 spec fn is_traced(spots: [Spot], next_places: [Place?], route: Route) -> Bool {
   keeps_to(next_places, route.way) and lists_cars_on_way(spots, route)
+}
+
+// Whether `found` is where `next_places` lead from `car`. It's none if they come to a dead end.
+spec fn is_followed(
+  layout: Layout,
+  spots: [Spot],
+  next_places: [Place?],
+  found: Route?,
+  car: Place,
+) -> Bool {
+  match found {
+    some(route) => is_sound(layout, spots, route, car) and is_traced(spots, next_places, route)
+    none => any end in 1..next_places.size {
+      next_places[end] is none and (end == car or any step in next_places { step == end })
+    }
+  }
 }
 
 // Two ways that meet are the same from there to the exit.
@@ -61,5 +78,24 @@ proof fn traced_routes_agree(spots: [Spot], next_places: [Place?], routes: [Rout
     }
   } by {
     if one is some(a) and other is some(b) { two_routes_agree(spots, next_places, a, b) }
+  }
+}
+
+proof fn own_way_is_fair(
+  layout: Layout,
+  spots: [Spot],
+  tolls: [Int?],
+  own_ways: Cheapest,
+  found: Route?,
+  car: Place,
+) {
+  require spots.size == layout.names.size,
+    are_car_tolls(spots, tolls),
+    own_ways.is_right(layout, tolls)
+  require is_followed(layout, spots, own_ways.next_places, found, car)
+  claim is_fair(layout, spots, found, car)
+
+  if found is none {
+    review.unreached_is_shut_in(layout, spots, tolls, own_ways, car)
   }
 }
