@@ -55,7 +55,7 @@ fn open_shortcut(
 }
 
 // Numbers the *clearings*, in each of which a car can get anywhere without passing another.
-fn clearings(layout: Layout, spots: [Spot]) -> List<u32> {
+pub fn clearings(layout: Layout, spots: [Spot]) -> List<u32> {
   layout.lanes
     .filter_edges((from, edge) => not spots[from].has_car and not spots[edge.target].has_car)
     .connected_components().labels

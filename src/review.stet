@@ -1,10 +1,13 @@
-// Checks that a proposed plan doesn't hold anyone up for nothing. It shares none of the code that
-// chooses the cars, and it's proved to pass only plans that are fair.
-import ./layout { Layout, Place }
+// Checks that a proposed plan doesn't hold anyone up for nothing. It's proved to pass only plans
+// that are fair, and tested to pass all of those.
+part proofs/review
+
+import ./detours
+import ./layout { Layout, Place, exit }
 import ./routes { Route }
 import ./search { Cheapest }
 import ./spots { Spot, are_car_tolls, car_tolls }
-import ./ways { is_fair, is_shut_in, leads_to }
+import ./ways { are_in_the_way, is_clear, is_fair, is_in_the_way, is_shut_in, leads_to }
 
 pub fn passes(layout: Layout, spots: [Spot], leavers: [Place], routes: [Route?]) -> Bool {
   proved require spots.size == layout.names.size and routes.size == leavers.size
@@ -15,37 +18,75 @@ pub fn passes(layout: Layout, spots: [Spot], leavers: [Place], routes: [Route?])
   if routes.is_empty() { return true }
   tolls = car_tolls(spots)
   own_ways = search.cheapest(layout, tolls)
+  clearing_at = detours.clearings(layout, spots)
+  if not joins_empty_places(layout, spots, clearing_at) { return false }
   for i, found in routes {
     invariant every done in 0..i { is_fair(layout, spots, routes[done], leavers[done]) }
 
-    if found is none {
-      if own_ways.costs[leavers[i]] is not none { return false }
-      proof unreached_is_shut_in(layout, spots, tolls, own_ways, leavers[i])
+    car = leavers[i]
+    if found is some(route) {
+      if not needs_every_blocker(layout, spots, clearing_at, route.blockers, car) { return false }
+    } else {
+      if own_ways.costs[car] is not none { return false }
+      proof unreached_is_shut_in(layout, spots, tolls, own_ways, car)
     }
   }
 
   true
 }
 
-// The search reaches every place on a way that has no immovable car.
-pub proof fn unreached_is_shut_in(
+// Whether two empty places that are next to each other are always in the same clearing.
+fn joins_empty_places(layout: Layout, spots: [Spot], clearing_at: [u32]) -> Bool {
+  claim if result { are_clearings(layout, spots, clearing_at) }
+
+  for from, spot in spots {
+    if spot.has_car { continue }
+    for to in layout.lanes.successors(from) {
+      if not spots[to].has_car and clearing_at[to] != clearing_at[from] { return false }
+    }
+  }
+
+  true
+}
+
+// A clearing's *depth* is how many of the blockers have to leave before it can be reached from the
+// exit. A car's place counts as a clearing of its own. If the depths only ever go up by one, at a
+// blocker, then there's no way round any of them.
+fn needs_every_blocker(
   layout: Layout,
   spots: [Spot],
-  tolls: [Int?],
-  own_ways: Cheapest,
+  clearing_at: [u32],
+  blockers: [Place],
   car: Place,
-) {
-  require spots.size == layout.names.size,
-    are_car_tolls(spots, tolls),
-    own_ways.is_right(layout, tolls)
-  require own_ways.costs.get(car) is not some(some(_))
-  claim is_shut_in(layout, spots, car)
+) -> Bool {
+  proved require spots.size == layout.names.size and are_clearings(layout, spots, clearing_at)
+  claim if result { are_in_the_way(layout, spots, blockers, car) }
 
-  prove every way: List<Place> {
-    if leads_to(layout, way, car) {
-      any i in 0..way.size - 1 { spots.get(way[i]) is some(:immovable) }
-    }
-  } by {
-    prove every i in 0..way.size { own_ways.costs.get(way[i]) is some(some(_)) }
+  if blockers.is_empty() { return true }
+  stops = blockers + [car]
+  var depths = List<Int>.filled(spots.size, stops.size)
+  for turn, stop in reverse stops {
+    for next in layout.lanes.successors(stop) { depths[clearing_at[next]] = turn + 1 }
   }
+
+  for turn, stop in stops { depths[clearing_at[stop]] = turn }
+  depths[clearing_at[exit]] = 0
+
+  for turn, stop in stops {
+    invariant every done in 0..turn { fits(layout, spots, clearing_at, depths, stops[done], done) }
+
+    if depths[clearing_at[stop]] != turn { return false }
+    for next in layout.lanes.successors(stop) {
+      depth = depths[clearing_at[next]]
+      if depth > turn + 1 or (depth < turn and not spots[next].has_car) { return false }
+    }
+  }
+
+  prove every turn, blocker in blockers {
+    is_in_the_way(layout, spots, blockers, car, blocker)
+  } by {
+    no_way_round(layout, spots, clearing_at, depths, blockers, car, turn)
+  }
+
+  true
 }

@@ -4,9 +4,9 @@ part proofs/routes
 import ./choice
 import ./layout { Layout, Place, exit }
 import ./review
-import ./search { Cheapest }
+import ./search { Cheapest, is_settled, pays_for }
 import ./spots { Spot, are_car_tolls, car_tolls, open_tolls }
-import ./ways { agree, all_agree, is_clear, is_fair, is_good_plan, is_sound }
+import ./ways { agree, all_agree, is_clear, is_fair, is_good_plan, is_in_the_way, is_sound }
 
 pub data Route {
   way: List<Place>,       // From the exit to the departing car, including both.

@@ -329,7 +329,12 @@ test "no car is kept outside if every list would work with it back" (seed: Int) 
 
 fn Puzzle.is_fair(self, routes: [Route?]) -> Bool {
   every i, found in routes {
-    found is not none or not @can_leave(@leavers[i], @movable_cars())
+    match found {
+      some(route) => every stayer in route.blockers {
+        not @can_leave(@leavers[i], route.blockers.filter(other => other != stayer))
+      }
+      none => not @can_leave(@leavers[i], @movable_cars())
+    }
   }
 }
 
@@ -343,4 +348,17 @@ test "a proposal is kept if it's fair, and otherwise replaced by a plan that is"
     expect puzzle.is_fair(routes)
     expect (routes == proposed) == puzzle.is_fair(proposed)
   }
+}
+
+test "a proposal that sends a car past a blocker that it could skip is replaced" {
+  // The car at 4 can leave past 1 and 2, or past 1 and through the empty place 3.
+  puzzle = Puzzle {
+    links: [(1, 0), (2, 1), (3, 1), (4, 2), (4, 3)],
+    spots: [:empty, :parked, :parked, :vacated, :leaving],
+    leavers: [4],
+  }
+
+  is_open = [true, true, true, false, true]
+  expect moved_cars(puzzle.routes_through(is_open)) == [1, 2]
+  expect moved_cars(plan_through(puzzle.garage(), puzzle.spots, puzzle.leavers, is_open)) == [1]
 }

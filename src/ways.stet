@@ -45,6 +45,7 @@ pub spec fn is_sound(layout: Layout, spots: [Spot], route: Route, car: Place) ->
 
 // Whether every way to `car` has a car on it that nobody can come for.
 pub spec fn is_shut_in(layout: Layout, spots: [Spot], car: Place) -> Bool {
+  opaque
   every way: List<Place> {
     if leads_to(layout, way, car) {
       any i in 0..way.size - 1 { spots.get(way[i]) is some(:immovable) }
@@ -52,9 +53,32 @@ pub spec fn is_shut_in(layout: Layout, spots: [Spot], car: Place) -> Bool {
   }
 }
 
-// Whether a departure isn't held up for nothing.
+// Whether `car` would still have to pass `blocker`, even if all of `blockers` could be driven past.
+pub spec fn is_in_the_way(
+  layout: Layout,
+  spots: [Spot],
+  blockers: [Place],
+  car: Place,
+  blocker: Place,
+) -> Bool {
+  opaque
+  every way: List<Place> {
+    if is_clear(layout, spots, blockers, way, car) {
+      any i in 0..way.size - 1 { way[i] == blocker }
+    }
+  }
+}
+
+pub spec fn are_in_the_way(layout: Layout, spots: [Spot], blockers: [Place], car: Place) -> Bool {
+  every blocker in blockers { is_in_the_way(layout, spots, blockers, car, blocker) }
+}
+
+// Whether a departure isn't held up for nothing. It follows that a car with an empty way is clear.
 pub spec fn is_fair(layout: Layout, spots: [Spot], found: Route?, car: Place) -> Bool {
-  found is not none or is_shut_in(layout, spots, car)
+  match found {
+    some(route) => are_in_the_way(layout, spots, route.blockers, car)
+    none => is_shut_in(layout, spots, car)
+  }
 }
 
 // Whether each of `leavers` has a route that works, or none, and is treated fairly.

@@ -95,7 +95,108 @@ proof fn own_way_is_fair(
   require is_followed(layout, spots, own_ways.next_places, found, car)
   claim is_fair(layout, spots, found, car)
 
-  if found is none {
+  if found is some(route) {
+    prove every blocker in route.blockers {
+      is_in_the_way(layout, spots, route.blockers, car, blocker)
+    } by {
+      no_cheaper_way(layout, spots, tolls, own_ways, route, car, blocker)
+    }
+  } else {
     review.unreached_is_shut_in(layout, spots, tolls, own_ways, car)
   }
+}
+
+// Each place on a cheapest way pays for all of those before it.
+proof fn costs_rise(
+  layout: Layout,
+  spots: [Spot],
+  tolls: [Int?],
+  own_ways: Cheapest,
+  way: [Place],
+  i: Int,
+  j: Int,
+) {
+  require are_car_tolls(spots, tolls), own_ways.is_right(layout, tolls)
+  require keeps_to(own_ways.next_places, way), 0 <= i < j < way.size
+  decreases j
+  claim pays_for(tolls, own_ways.costs, way[i], way[j])
+
+  if i < j - 1 { costs_rise(layout, spots, tolls, own_ways, way, i, j - 1) }
+}
+
+// The blockers on a cheapest way are in order of their costs.
+proof fn no_cheaper_way(
+  layout: Layout,
+  spots: [Spot],
+  tolls: [Int?],
+  own_ways: Cheapest,
+  route: Route,
+  car: Place,
+  blocker: Place,
+) {
+  require spots.size == layout.names.size, are_car_tolls(spots, tolls)
+  require own_ways.is_right(layout, tolls)
+  require is_followed(layout, spots, own_ways.next_places, route, car), route.blockers.has(blocker)
+  claim is_in_the_way(layout, spots, route.blockers, car, blocker)
+
+  costs = own_ways.costs
+  prove every j in 0..route.way.size {
+    every i in 0..j { pays_for(tolls, costs, route.way[i], route.way[j]) }
+  } by {
+    costs_rise(layout, spots, tolls, own_ways, route.way, i, j)
+  }
+
+  prove pays_for(tolls, costs, blocker, car)
+  prove blocker == exit or pays_for(tolls, costs, exit, blocker)
+  prove every other in route.blockers {
+    other == blocker
+      or pays_for(tolls, costs, other, blocker)
+      or pays_for(tolls, costs, blocker, other)
+  }
+
+  costs_need_blocker(layout, spots, tolls, costs, route.blockers, car, blocker)
+}
+
+// A way that avoids a blocker never comes to cost more than it takes to reach that blocker.
+proof fn costs_need_blocker(
+  layout: Layout,
+  spots: [Spot],
+  tolls: [Int?],
+  costs: [Int?],
+  blockers: [Place],
+  car: Place,
+  blocker: Place,
+) {
+  require are_car_tolls(spots, tolls),
+    every from in 0..tolls.size { is_settled(layout, tolls, costs, from) }
+  require spots.get(blocker)?.has_car == true, pays_for(tolls, costs, blocker, car)
+  require blocker == exit or pays_for(tolls, costs, exit, blocker)
+  require every other in blockers {
+    other == blocker
+      or pays_for(tolls, costs, other, blocker)
+      or pays_for(tolls, costs, blocker, other)
+  }
+
+  claim is_in_the_way(layout, spots, blockers, car, blocker)
+
+  limit = costs[blocker] else 0
+  prove every way: List<Place> {
+    if is_clear(layout, spots, blockers, way, car) {
+      any i in 0..way.size - 1 { way[i] == blocker }
+    }
+  } by {
+    prove every i in 0..way.size - 1 {
+      if costs_at_most(costs, way[i], limit) { costs_at_most(costs, way[i + 1], limit) }
+    } by {
+      prove layout.links(way[i], way[i + 1]) and way[i] != blocker
+      prove is_settled(layout, tolls, costs, way[i])
+      cases blockers.has(way[i])
+    }
+
+    prove every i in 0..way.size { costs_at_most(costs, way[i], limit) }
+  }
+}
+
+spec fn costs_at_most(costs: [Int?], place: Place, limit: Int) -> Bool {
+  costs.get(place) is some(some(cost)) and cost <= limit
 }
