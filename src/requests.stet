@@ -18,6 +18,8 @@ pub type Request {
 
 pub Request is store.Row
 
+pub type Requests = store.Table<Text, Request>  // by Person.key
+
 pub fn Request.new() -> Request { Request {} }
 
 pub fn Request.is_open(self) -> Bool { not @moves.is_empty() }
