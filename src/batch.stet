@@ -8,6 +8,12 @@ import ./names { Plate }
 
 // Returns the cars whose departures are in the batch.
 pub fn members(cars: Map<Plate, Car>, timing: Timing, now: Moment) -> Set<Plate> {
+  claim every plate, car in cars {
+    if car.departure is some(departure) {
+      result.has(plate) or (departure.outlook is :planned and departure.at > now + timing.notice)
+    }
+  }
+
   times = cars.filter_map((_, car) => car.departure?.at)
   last_due = times.filter(at => at <= now + timing.notice).max()
   var plates = Set<Plate>()

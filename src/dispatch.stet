@@ -1,12 +1,19 @@
 // Works out what everyone should be told, from where the cars are and who is leaving. It runs as
 // part of every change, so the saved plan is never out of date.
+part proofs/dispatch
+
 import ./answers
 import ./batch
-import ./cars { Car, Departure }
+import ./cars { Car, Departure, Outlook }
 import ./garage { Garage, Timing }
+import ./layout { Layout, Place }
 import ./moves
 import ./names { Plate }
 import ./needs { Need }
+import ./promises {
+  Cars, can_be_moved, can_leave, has_no_route, is_at, is_outside, is_true, is_way_out,
+  keeps_what_was_said, needs_them_all, order_works, outlooks_are_true,
+}
 import ./requests { Move }
 import ./state { State }
 
@@ -20,6 +27,9 @@ pub fn is_due(state: State, timing: Timing, now: Moment) -> Bool {
 }
 
 pub fn refresh(edit state: State, garage: Garage, now: Moment) {
+  claim outlooks_are_true(garage.layout, state.cars.contents(), now + garage.timing.notice)
+  claim keeps_what_was_said((old state).cars.contents(), state.cars.contents(), now)
+
   cars = end_absences(edit state, now)
   for name in answers.overdue(state.answers, now) { state.answers.put(name, :silent) }
 
@@ -27,6 +37,14 @@ pub fn refresh(edit state: State, garage: Garage, now: Moment) {
   needed = needs.of_batch(cars, leaving, state.answers, garage.layout)
   to_move = moves.for_needs(needed)
   save_cars(edit state, cars, needed, to_move)
+  proof saved_outlooks_are_true(
+    garage.layout,
+    cars,
+    needed,
+    to_move,
+    state.cars.contents(),
+    now + garage.timing.notice,
+  )
   moves.hand_out(edit state.requests, cars, to_move)
 
   asked = Set.of(to_move.filter_map((plate, _) => cars[plate].custody.key_holder()))
@@ -35,6 +53,9 @@ pub fn refresh(edit state: State, garage: Garage, now: Moment) {
 
 // Ends each CANT that has run out, and returns all the cars.
 fn end_absences(edit state: State, now: Moment) -> Map<Plate, Car> {
+  claim keeps_what_was_said((old state).cars.contents(), SpecMap.of(result), now)
+  claim every plate: Plate { state.cars.row(plate) == result.get(plate) }
+
   var cars = state.cars.all().to_map()
   for plate, edit car in cars {
     if not car.is_back(now) { continue }
@@ -51,7 +72,19 @@ fn save_cars(
   needed: Map<Plate, Need>,
   to_move: Map<Plate, Move>,
 ) {
+  proved require every plate: Plate { state.cars.row(plate) == cars.get(plate) }
+  claim has_plan(state.cars.contents(), cars, needed, to_move)
+
   for plate, car in cars {
+    invariant every other: Plate {
+      if _rest.has(other) or not cars.has(other) {
+        state.cars.row(other) == cars.get(other)
+      } else {
+        state.cars.row(other) is some(saved)
+          and is_revised(saved, cars[other], needed.get(other), to_move.has(other))
+      }
+    }
+
     // Writing a row wakes its subscribers, so leave it alone if nothing is new.
     revised = with_plan(car, needed.get(plate), to_move.has(plate))
     if revised != car { state.cars.put(plate, revised) }
@@ -59,6 +92,8 @@ fn save_cars(
 }
 
 fn with_plan(car: Car, needed: read Need?, is_asked: Bool) -> Car {
+  claim is_revised(result, car, needed, is_asked)
+
   Car {
     ..car,
     departure: if needed is some(need) {

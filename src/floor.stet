@@ -1,13 +1,42 @@
 // What's at each place. This turns cars into the planner's spots, and its routes back into cars.
+part proofs/floor
+
 import ./answers { Answers }
 import ./cars { Car, Outlook }
 import ./layout { Layout, Place }
 import ./names { Name, Plate }
+import ./promises {
+  Cars, can_be_moved, can_leave, has_no_route, is_at, is_outside, is_true, is_way_out,
+  needs_them_all, order_works,
+}
 import ./routes { Route }
 import ./spots { Spot }
+import ./ways { are_in_the_way, is_clear, is_fair, is_in_the_way, is_shut_in, is_sound, leads_to }
 
 // `owed_to` has the cars that are waiting outside to go back to an empty place.
 pub data Floor { spots: List<Spot>, plates: Map<Place, Plate>, owed_to: Map<Place, List<Plate>> }
+
+// Whether the floor has each parked car at its place and no others, and closes a place just if
+// nobody can come for its car.
+pub spec fn Floor.shows(self, layout: Layout, cars: Cars) -> Bool {
+  @spots.size == layout.names.size
+    and (every place, plate in @plates { is_at(layout, cars, plate, place) })
+    and (every plate: Plate {
+      every place: Place {
+        if is_at(layout, cars, plate, place) { @plates.get(place) == plate }
+      }
+    })
+    and spots_match(cars, @spots, @plates)
+}
+
+spec fn spots_match(cars: Cars, spots: [Spot], plates: Map<Place, Plate>) -> Bool {
+  every place, spot in spots {
+    match plates.get(place) {
+      some(plate) => spot.has_car and (spot is not :immovable) == can_be_moved(cars, plate)
+      none => not spot.has_car
+    }
+  }
+}
 
 pub fn place_of(layout: Layout, name: Name) -> Place {
   layout.find(name) else panic("places are checked by PARK, and again at startup")
@@ -19,10 +48,20 @@ pub fn survey(
   answers: Answers,
   layout: Layout,
 ) -> Floor {
-  claim result.spots.size == layout.names.size
+  claim result.shows(layout, SpecMap.of(cars))
 
   var spots = List.filled(layout.names.size, Spot.empty), plates = Map<Place, Plate>()
   for plate, car in cars {
+    invariant spots.size == layout.names.size and spots_match(SpecMap.of(cars), spots, plates)
+    invariant every place, other in plates { is_at(layout, SpecMap.of(cars), other, place) }
+    invariant every other: Plate {
+      every place: Place {
+        if not _rest.has(other) and is_at(layout, SpecMap.of(cars), other, place) {
+          plates.get(place) == other
+        }
+      }
+    }
+
     :parked(name) = car.position else continue
     place = place_of(layout, name)
     if plates.has(place) { panic("the store's index allows one car at a place") }
@@ -32,7 +71,12 @@ pub fn survey(
   }
 
   owed_to = owed_places(cars, plates, layout)
-  for place, _ in owed_to { spots[place] = :vacated }
+  for place, _ in owed_to {
+    invariant spots.size == layout.names.size and spots_match(SpecMap.of(cars), spots, plates)
+
+    spots[place] = :vacated
+  }
+
   Floor { spots, plates, owed_to }
 }
 
@@ -41,6 +85,8 @@ fn owed_places(
   plates: Map<Place, Plate>,
   layout: Layout,
 ) -> Map<Place, List<Plate>> {
+  claim every place, _ in result { not plates.has(place) }
+
   var owed_to = Map<Place, List<Plate>>()
   for plate, car in cars {
     if car.position is not :outside { continue }
@@ -51,7 +97,19 @@ fn owed_places(
   owed_to
 }
 
+pub spec fn Floor.tells_of(self, found: Route?, outlook: Outlook) -> Bool {
+  match outlook {
+    :planned => false
+    :clear => found is some(route) and route.blockers.is_empty()
+    :blocked(blockers) =>
+      found is some(route) and not blockers.is_empty() and @are_at(blockers, route.blockers)
+    :stuck => found is none
+  }
+}
+
 pub fn Floor.outlook(self, found: Route?) -> Outlook {
+  claim @tells_of(found, result)
+
   route = found else return :stuck
   if route.blockers.is_empty() { return :clear }
   :blocked(route.blockers.map(place => @plates[place]))

@@ -1,14 +1,25 @@
 // Works out what each departure in the batch needs of the other cars.
 import ./answers { Answers }
 import ./cars { Car, Outlook }
-import ./floor { place_of, survey }
+import ./floor { Floor, outlook_is_true, place_of, survey }
 import ./layout { Layout, Place }
 import ./names { Plate }
+import ./promises { Cars, is_at, is_true }
 import ./routes
 
 pub data Need { at: Moment, outlook: Outlook, kept_out: List<Plate> = [] }
 
+pub spec fn Need.is_right(self, layout: Layout, cars: Cars, plate: Plate) -> Bool {
+  cars.get(plate)?.departure?.at == @at
+    and @outlook is not :planned
+    and is_true(layout, cars, plate, @outlook)
+}
+
 data Leaver { plate: Plate, place: Place, at: Moment }
+
+spec fn Leaver.is_right(self, layout: Layout, cars: Cars) -> Bool {
+  is_at(layout, cars, @plate, @place) and cars.get(@plate)?.departure?.at == @at
+}
 
 // Returns a need for each of `leaving`. Those of parked cars are in the order of their times.
 pub fn of_batch(
@@ -17,8 +28,17 @@ pub fn of_batch(
   answers: Answers,
   layout: Layout,
 ) -> Map<Plate, Need> {
+  claim every plate in leaving { result.has(plate) }
+  claim every plate, need in result { need.is_right(layout, SpecMap.of(cars), plate) }
+
   var needs = Map<Plate, Need>(), leavers = List<Leaver>()
   for plate in leaving {
+    invariant every done, need in needs { need.is_right(layout, SpecMap.of(cars), done) }
+    invariant every leaver in leavers { leaver.is_right(layout, SpecMap.of(cars)) }
+    invariant every done in leaving {
+      _rest.has(done) or needs.has(done) or any leaver in leavers { leaver.plate == done }
+    }
+
     car = cars[plate]
     at = car.departure?.at else panic("a leaver has a departure")
     match car.position {
@@ -28,15 +48,37 @@ pub fn of_batch(
   }
 
   leavers.sort_by(leaver => leaver.at)
-  ground = survey(cars, leaving, answers, layout)
-  for i, found in routes.plan(layout, ground.spots, leavers.map(leaver => leaver.place)) {
-    leaver = leavers[i]
-    needs[leaver.plate] = Need {
-      at: leaver.at,
-      outlook: ground.outlook(found),
-      kept_out: ground.kept_out(found),
-    }
-  }
-
+  add_parked(
+    edit needs,
+    proof_only(SpecMap.of(cars)),
+    survey(cars, leaving, answers, layout),
+    leavers,
+    layout,
+  )
   needs
+}
+
+fn add_parked(
+  edit needs: Map<Plate, Need>,
+  cars: ProofOnly<Cars>,
+  ground: Floor,
+  leavers: [Leaver],
+  layout: Layout,
+) {
+  proved require ground.shows(layout, cars)
+  proved require every leaver in leavers { leaver.is_right(layout, cars) }
+  proved require every plate, need in needs { need.is_right(layout, cars, plate) }
+  claim every plate, need in needs { need.is_right(layout, cars, plate) }
+  claim every plate, _ in old needs { needs.has(plate) }
+  claim every leaver in leavers { needs.has(leaver.plate) }
+
+  for i, found in routes.plan(layout, ground.spots, leavers.map(leaver => leaver.place)) {
+    invariant every plate, need in needs { need.is_right(layout, cars, plate) }
+    invariant every done in 0..i { needs.has(leavers[done].plate) }
+
+    leaver = leavers[i]
+    outlook = ground.outlook(found)
+    proof outlook_is_true(layout, cars, ground, found, outlook, leaver.plate, leaver.place)
+    needs[leaver.plate] = Need { at: leaver.at, outlook, kept_out: ground.kept_out(found) }
+  }
 }

@@ -4,7 +4,7 @@ import server/store
 import ./answers { Answers }
 import ./cars { Car }
 import ./names { Plate }
-import ./requests { Request, Requests }
+import ./requests { Request }
 
 pub const max_cars = 10_000
 
@@ -19,7 +19,7 @@ pub CarIndexes is store.Indexes<Plate, Car> {
 
 pub data State {
   cars: store.Table<Plate, Car, store.InMemory, CarIndexes> = store.Table(max_rows: max_cars),
-  requests: Requests = store.Table(),
+  requests: store.Table<Text, Request> = store.Table(),  // by Person.key
   answers: Answers = store.Table(),
 }
 

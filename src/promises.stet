@@ -1,0 +1,107 @@
+// What the broker promises people, in terms of their cars. Only claims use these definitions, and
+// the numbers are those of the rules in NOTES.md.
+import ./cars { Car, Outlook }
+import ./layout { Layout, Place, exit }
+import ./names { Plate }
+
+pub type Cars = SpecMap<Plate, Car>
+
+pub spec fn is_at(layout: Layout, cars: Cars, plate: Plate, place: Place) -> Bool {
+  cars.get(plate)?.position is some(:parked(name)) and layout.find(name) == place
+}
+
+pub spec fn is_outside(cars: Cars, plate: Plate) -> Bool {
+  cars.get(plate)?.position is some(:outside)
+}
+
+// Whether the car is parked, and nobody has said that they can't come for it.
+pub spec fn can_be_moved(cars: Cars, plate: Plate) -> Bool {
+  cars.get(plate) is some(car) and car.position is :parked(_) and car.away_until is none
+}
+
+// Whether the car could drive along `way`, from its last place back to the exit, if the cars in
+// `gone` had left.
+pub spec fn is_way_out(
+  layout: Layout,
+  cars: Cars,
+  gone: [Plate],
+  plate: Plate,
+  way: [Place],
+) -> Bool {
+  way.size > 0
+    and way[0] == exit
+    and is_at(layout, cars, plate, way[way.size - 1])
+    and every i in 0..way.size - 1 {
+      layout.links(way[i + 1], way[i]) and every other: Plate {
+        if is_at(layout, cars, other, way[i]) { gone.has(other) }
+      }
+    }
+}
+
+pub spec fn can_leave(layout: Layout, cars: Cars, gone: [Plate], plate: Plate) -> Bool {
+  opaque
+  is_outside(cars, plate) or any way: List<Place> { is_way_out(layout, cars, gone, plate, way) }
+}
+
+// Rules 1 and 5: each blocker can drive out in its turn, and then so can the departing car.
+pub spec fn order_works(layout: Layout, cars: Cars, blockers: [Plate], plate: Plate) -> Bool {
+  can_leave(layout, cars, blockers, plate) and every turn, blocker in blockers {
+    can_be_moved(cars, blocker) and can_leave(layout, cars, blockers[..turn], blocker)
+  }
+}
+
+// Rule 8: it isn't enough for just some of the blockers to go. Rule 7 is the case in which none do.
+pub spec fn needs_them_all(layout: Layout, cars: Cars, blockers: [Plate], plate: Plate) -> Bool {
+  opaque
+  every gone: List<Plate> {
+    if gone.all(car => blockers.has(car)) and can_leave(layout, cars, gone, plate) {
+      blockers.all(car => gone.has(car))
+    }
+  }
+}
+
+// Rule 5: it wouldn't help to move any of the cars that someone can come for, or all of them.
+pub spec fn has_no_route(layout: Layout, cars: Cars, plate: Plate) -> Bool {
+  opaque
+  every gone: List<Plate> {
+    if gone.all(car => can_be_moved(cars, car)) { not can_leave(layout, cars, gone, plate) }
+  }
+}
+
+// Whether this is a true thing to say of a car's departure.
+pub spec fn is_true(layout: Layout, cars: Cars, plate: Plate, outlook: Outlook) -> Bool {
+  opaque
+  match outlook {
+    :planned => true
+    :clear => can_leave(layout, cars, [], plate)
+    :blocked(blockers) => not blockers.is_empty()
+      and order_works(layout, cars, blockers, plate)
+      and needs_them_all(layout, cars, blockers, plate)
+    :stuck => has_no_route(layout, cars, plate)
+  }
+}
+
+// Every departure's outlook is true, and none that's due by `horizon` is left out of the batch.
+pub spec fn outlooks_are_true(layout: Layout, cars: Cars, horizon: Moment) -> Bool {
+  every plate: Plate {
+    if cars.get(plate)?.departure is some(departure) {
+      is_true(layout, cars, plate, departure.outlook)
+        and (departure.outlook is not :planned or departure.at > horizon)
+    }
+  }
+}
+
+// Whether all that people have said of their cars still stands, apart from a CANT that has run out.
+pub spec fn keeps_what_was_said(before: Cars, after: Cars, now: Moment) -> Bool {
+  every plate: Plate {
+    match (before.get(plate), after.get(plate)) {
+      (none, none) => true
+      (some(was), some(car)) => car.position == was.position
+        and car.custody == was.custody
+        and car.departure?.at == was.departure?.at
+        and car.away_until
+          == if was.away_until is some(until) and until > now { some(until) } else { none }
+      else => false
+    }
+  }
+}

@@ -1,0 +1,103 @@
+// Why a plan that's right for the cars is still right once it has been saved with them.
+part of dispatch
+
+spec fn is_revised(saved: Car, car: Car, needed: Need?, is_asked: Bool) -> Bool {
+  saved.position == car.position
+    and saved.custody == car.custody
+    and saved.away_until == car.away_until
+    and (is_asked or saved.asked_to_clear is none)
+    and match needed {
+      some(need) => saved.departure is some(departure)
+        and departure.at == need.at
+        and departure.outlook == need.outlook
+      none => saved.departure == car.departure
+    }
+}
+
+spec fn has_plan(
+  saved: Cars,
+  cars: Map<Plate, Car>,
+  needed: Map<Plate, Need>,
+  to_move: Map<Plate, Move>,
+) -> Bool {
+  every plate: Plate {
+    match (saved.get(plate), cars.get(plate)) {
+      (none, none) => true
+      (some(row), some(car)) => is_revised(row, car, needed.get(plate), to_move.has(plate))
+      else => false
+    }
+  }
+}
+
+spec fn are_parked_alike(one: Cars, other: Cars) -> Bool {
+  every plate: Plate {
+    one.get(plate)?.position == other.get(plate)?.position
+      and can_be_moved(one, plate) == can_be_moved(other, plate)
+  }
+}
+
+proof fn can_still_leave(layout: Layout, one: Cars, other: Cars, gone: [Plate], plate: Plate) {
+  require are_parked_alike(one, other)
+  claim can_leave(layout, one, gone, plate) == can_leave(layout, other, gone, plate)
+
+  prove is_outside(one, plate) == is_outside(other, plate)
+  prove every car: Plate {
+    every place: Place {
+      is_at(layout, one, car, place) == is_at(layout, other, car, place)
+    }
+  }
+
+  prove every way: List<Place> {
+    is_way_out(layout, one, gone, plate, way) == is_way_out(layout, other, gone, plate, way)
+  }
+}
+
+proof fn is_still_true(layout: Layout, one: Cars, other: Cars, plate: Plate, outlook: Outlook) {
+  require are_parked_alike(one, other), is_true(layout, one, plate, outlook)
+  claim is_true(layout, other, plate, outlook)
+
+  prove every gone: List<Plate> {
+    can_leave(layout, one, gone, plate) == can_leave(layout, other, gone, plate)
+  } by {
+    can_still_leave(layout, one, other, gone, plate)
+  }
+
+  if outlook is :blocked(blockers) {
+    prove every turn, blocker in blockers {
+      can_leave(layout, other, blockers[..turn], blocker)
+    } by {
+      can_still_leave(layout, one, other, blockers[..turn], blocker)
+    }
+
+    prove order_works(layout, other, blockers, plate)
+    prove needs_them_all(layout, other, blockers, plate)
+  } else if outlook is :stuck {
+    prove has_no_route(layout, other, plate)
+  } else {
+    can_still_leave(layout, one, other, [], plate)
+  }
+}
+
+proof fn saved_outlooks_are_true(
+  layout: Layout,
+  cars: Map<Plate, Car>,
+  needed: Map<Plate, Need>,
+  to_move: Map<Plate, Move>,
+  saved: Cars,
+  horizon: Moment,
+) {
+  require has_plan(saved, cars, needed, to_move)
+  require every plate, need in needed { need.is_right(layout, SpecMap.of(cars), plate) }
+  require every plate, car in cars {
+    if car.departure is some(departure) {
+      needed.has(plate) or (departure.outlook is :planned and departure.at > horizon)
+    }
+  }
+
+  claim outlooks_are_true(layout, saved, horizon)
+
+  prove are_parked_alike(SpecMap.of(cars), saved)
+  prove every plate, need in needed { is_true(layout, saved, plate, need.outlook) } by {
+    is_still_true(layout, SpecMap.of(cars), saved, plate, need.outlook)
+  }
+}
