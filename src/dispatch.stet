@@ -11,7 +11,7 @@ import ./moves
 import ./names { Plate }
 import ./needs { Need }
 import ./promises {
-  Cars, can_be_moved, can_leave, has_no_route, is_at, is_outside, is_true, is_way_out,
+  Cars, blockers_in, can_be_moved, can_leave, has_no_route, is_at, is_outside, is_true, is_way_out,
   keeps_what_was_said, needs_them_all, order_works, outlooks_are_true,
 }
 import ./requests { Move }
@@ -35,6 +35,7 @@ pub fn refresh(edit state: State, garage: Garage, now: Moment) {
 
   leaving = batch.members(cars, garage.timing, now)
   needed = needs.of_batch(cars, leaving, state.answers, garage.layout)
+  proof needs_are_apart(garage.layout, SpecMap.of(cars), needed)
   to_move = moves.for_needs(needed)
   save_cars(edit state, cars, needed, to_move)
   proof saved_outlooks_are_true(

@@ -6,12 +6,14 @@ import ./cars { Car, Outlook }
 import ./layout { Layout, Place }
 import ./names { Name, Plate }
 import ./promises {
-  Cars, can_be_moved, can_leave, has_no_route, is_at, is_outside, is_true, is_way_out,
-  needs_them_all, order_works,
+  Cars, blockers_in, can_be_moved, can_leave, has_no_route, is_at, is_outside, is_true, is_waiting,
+  is_way_out, needs_them_all, order_works,
 }
 import ./routes { Route }
 import ./spots { Spot }
-import ./ways { are_in_the_way, is_clear, is_fair, is_in_the_way, is_shut_in, is_sound, leads_to }
+import ./ways {
+  agree, are_in_the_way, is_clear, is_fair, is_in_the_way, is_shut_in, is_sound, leads_to,
+}
 
 // `owed_to` has the cars that are waiting outside to go back to an empty place.
 pub data Floor { spots: List<Spot>, plates: Map<Place, Plate>, owed_to: Map<Place, List<Plate>> }
@@ -27,6 +29,9 @@ pub spec fn Floor.shows(self, layout: Layout, cars: Cars) -> Bool {
       }
     })
     and spots_match(cars, @spots, @plates)
+    and every _, owners in @owed_to {
+      every plate in owners { is_waiting(cars, plate) }
+    }
 }
 
 spec fn spots_match(cars: Cars, spots: [Spot], plates: Map<Place, Plate>) -> Bool {
@@ -86,6 +91,9 @@ fn owed_places(
   layout: Layout,
 ) -> Map<Place, List<Plate>> {
   claim every place, _ in result { not plates.has(place) }
+  claim every _, owners in result {
+    every plate in owners { is_waiting(SpecMap.of(cars), plate) }
+  }
 
   var owed_to = Map<Place, List<Plate>>()
   for plate, car in cars {
@@ -117,6 +125,11 @@ pub fn Floor.outlook(self, found: Route?) -> Outlook {
 
 // Returns the cars that have to stay outside, as the route crosses their places.
 pub fn Floor.kept_out(self, found: Route?) -> List<Plate> {
+  claim found is not none or result.is_empty()
+  claim every plate in result {
+    any _, owners in @owed_to { owners.has(plate) }
+  }
+
   route = found else return []
   var waiting = List<Plate>()
   for place in route.way { waiting.extend(@owed_to.get(place) else continue) }

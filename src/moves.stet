@@ -1,27 +1,93 @@
 // Turns the departures' needs into one move for each car, and hands those out as requests.
+part proofs/moves
+
 import ./cars { Car }
 import ./names { Plate }
-import ./needs { Need }
+import ./needs { Need, all_agree }
+import ./promises { blockers_in, is_turn }
 import ./requests { Move, Request, Requests, Task }
+import ./ways { agree }
+
+// Whether each car on the list has a move that gives its turn there.
+spec fn covers(moves: Map<Plate, Move>, blockers: [Plate]) -> Bool {
+  every turn, plate in blockers {
+    moves.get(plate) is some(move) and is_turn(move.task, blockers, turn)
+  }
+}
+
+// Whether the departure with this need calls for the move.
+pub spec fn serves(move: Move, need: Need) -> Bool {
+  blockers = blockers_in(need.outlook)
+  move.by == need.at
+    and if move.task is :stay_out {
+      need.kept_out.has(move.plate)
+    } else {
+      any turn, plate in blockers { plate == move.plate and is_turn(move.task, blockers, turn) }
+    }
+}
+
+spec fn are_needed(moves: Map<Plate, Move>, needs: Map<Plate, Need>) -> Bool {
+  every plate, move in moves {
+    move.plate == plate and needs.get(move.leaver) is some(need) and serves(move, need)
+  }
+}
+
+// Whether these are the moves that the departures need, and no others.
+pub spec fn meet(moves: Map<Plate, Move>, needs: Map<Plate, Need>) -> Bool {
+  are_needed(moves, needs) and every _, need in needs {
+    covers(moves, blockers_in(need.outlook)) and every plate in need.kept_out { moves.has(plate) }
+  }
+}
+
+// Whether no car is both in the way and outside.
+pub spec fn are_apart(needs: Map<Plate, Need>) -> Bool {
+  every _, one in needs {
+    every _, other in needs {
+      every plate in one.kept_out { not blockers_in(other.outlook).has(plate) }
+    }
+  }
+}
 
 // Returns the moves in an order that works. A car that blocks several departures has the same turn
 // in each, so its move for the first covers them all.
 pub fn for_needs(needs: Map<Plate, Need>) -> Map<Plate, Move> {
+  proved require all_agree(needs) and are_apart(needs)
+  claim meet(result, needs)
+
   var moves = Map<Plate, Move>()
-  for leaver, need in needs { add_moves(edit moves, leaver, need) }
+  for leaver, need in needs {
+    invariant are_needed(moves, needs)
+    invariant every done, met in needs { _rest.has(done) or has_moves(moves, met) }
+
+    add_moves(edit moves, leaver, need)
+  }
+
+  prove every _, need in needs { covers(moves, blockers_in(need.outlook)) } by {
+    first_move_covers_all(moves, needs, need)
+  }
+
   moves
 }
 
 fn add_moves(edit moves: Map<Plate, Move>, leaver: Plate, need: Need) {
+  claim has_moves(moves, need) and adds_for(old moves, moves, leaver, need)
+
   if need.outlook is :blocked(blockers) {
     for ahead, plate in blockers {
+      invariant adds_for(old moves, moves, leaver, need)
+      invariant every done in 0..ahead { moves.has(blockers[done]) }
+
       if moves.has(plate) { continue }
       task: Task = if ahead == 0 { :go_first } else { :go_after(blockers[ahead - 1], ahead + 1) }
       moves[plate] = Move { plate, task, leaver, by: need.at }
     }
   }
 
-  for plate in need.kept_out {
+  for i, plate in need.kept_out {
+    invariant adds_for(old moves, moves, leaver, need)
+    invariant every blocker in blockers_in(need.outlook) { moves.has(blocker) }
+    invariant every done in 0..i { moves.has(need.kept_out[done]) }
+
     if not moves.has(plate) {
       moves[plate] = Move { plate, task: :stay_out, leaver, by: need.at }
     }

@@ -1,11 +1,14 @@
 // Works out what each departure in the batch needs of the other cars.
+part proofs/needs
+
 import ./answers { Answers }
 import ./cars { Car, Outlook }
-import ./floor { Floor, outlook_is_true, place_of, survey }
+import ./floor { Floor, outlook_is_true, outlooks_agree, place_of, survey }
 import ./layout { Layout, Place }
 import ./names { Plate }
-import ./promises { Cars, is_at, is_true }
-import ./routes
+import ./promises { Cars, blockers_in, is_at, is_true, is_waiting }
+import ./routes { Route }
+import ./ways { agree }
 
 pub data Need { at: Moment, outlook: Outlook, kept_out: List<Plate> = [] }
 
@@ -13,6 +16,14 @@ pub spec fn Need.is_right(self, layout: Layout, cars: Cars, plate: Plate) -> Boo
   cars.get(plate)?.departure?.at == @at
     and @outlook is not :planned
     and is_true(layout, cars, plate, @outlook)
+    and every other in @kept_out { is_waiting(cars, other) and @outlook is not :stuck }
+}
+
+pub spec fn all_agree(needs: Map<Plate, Need>) -> Bool {
+  opaque
+  every _, one in needs {
+    every _, other in needs { agree(blockers_in(one.outlook), blockers_in(other.outlook)) }
+  }
 }
 
 data Leaver { plate: Plate, place: Place, at: Moment }
@@ -29,11 +40,13 @@ pub fn of_batch(
   layout: Layout,
 ) -> Map<Plate, Need> {
   claim every plate in leaving { result.has(plate) }
+  claim all_agree(result)
   claim every plate, need in result { need.is_right(layout, SpecMap.of(cars), plate) }
 
   var needs = Map<Plate, Need>(), leavers = List<Leaver>()
   for plate in leaving {
     invariant every done, need in needs { need.is_right(layout, SpecMap.of(cars), done) }
+    invariant every _, need in needs { need.outlook is :clear }
     invariant every leaver in leavers { leaver.is_right(layout, SpecMap.of(cars)) }
     invariant every done in leaving {
       _rest.has(done) or needs.has(done) or any leaver in leavers { leaver.plate == done }
@@ -66,13 +79,20 @@ fn add_parked(
   layout: Layout,
 ) {
   proved require ground.shows(layout, cars)
+  proved require every _, need in needs { need.outlook is :clear }
   proved require every leaver in leavers { leaver.is_right(layout, cars) }
   proved require every plate, need in needs { need.is_right(layout, cars, plate) }
   claim every plate, need in needs { need.is_right(layout, cars, plate) }
+  claim all_agree(needs)
   claim every plate, _ in old needs { needs.has(plate) }
   claim every leaver in leavers { needs.has(leaver.plate) }
 
-  for i, found in routes.plan(layout, ground.spots, leavers.map(leaver => leaver.place)) {
+  plan = routes.plan(layout, ground.spots, leavers.map(leaver => leaver.place))
+  for i, found in plan {
+    invariant every _, need in needs {
+      need.outlook is :clear or any done in 0..i { ground.tells_of(plan[done], need.outlook) }
+    }
+
     invariant every plate, need in needs { need.is_right(layout, cars, plate) }
     invariant every done in 0..i { needs.has(leavers[done].plate) }
 
@@ -81,4 +101,6 @@ fn add_parked(
     proof outlook_is_true(layout, cars, ground, found, outlook, leaver.plate, leaver.place)
     needs[leaver.plate] = Need { at: leaver.at, outlook, kept_out: ground.kept_out(found) }
   }
+
+  proof needs_agree(layout, cars, ground, plan, needs)
 }

@@ -3,6 +3,7 @@
 import ./cars { Car, Outlook }
 import ./layout { Layout, Place, exit }
 import ./names { Plate }
+import ./requests { Task }
 
 pub type Cars = SpecMap<Plate, Car>
 
@@ -104,4 +105,24 @@ pub spec fn keeps_what_was_said(before: Cars, after: Cars, now: Moment) -> Bool 
       else => false
     }
   }
+}
+
+// ## Requests
+
+// Whether `task` tells a car that it's at this position in the list, and which car it follows.
+pub spec fn is_turn(task: Task, blockers: [Plate], position: Int) -> Bool {
+  match task {
+    :go_first => position == 0
+    :go_after(ahead, turn) => blockers.get(position - 1) == ahead and turn == position + 1
+    :stay_out => false
+  }
+}
+
+// Whether the car has driven out because it was asked to, and hasn't been released.
+pub spec fn is_waiting(cars: Cars, plate: Plate) -> Bool {
+  is_outside(cars, plate) and cars.get(plate)?.asked_to_clear is not none
+}
+
+pub spec fn blockers_in(outlook: Outlook) -> [Plate] {
+  if outlook is :blocked(blockers) { blockers } else { [] }
 }

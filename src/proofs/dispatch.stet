@@ -101,3 +101,23 @@ proof fn saved_outlooks_are_true(
     is_still_true(layout, SpecMap.of(cars), saved, plate, need.outlook)
   }
 }
+
+proof fn blockers_are_parked(layout: Layout, cars: Cars, needed: Map<Plate, Need>) {
+  require every plate, need in needed { need.is_right(layout, cars, plate) }
+  claim every _, need in needed {
+    every plate in blockers_in(need.outlook) { can_be_moved(cars, plate) }
+  }
+
+  prove every leaver, need in needed {
+    every plate in blockers_in(need.outlook) { can_be_moved(cars, plate) }
+  } by {
+    unfold is_true(layout, cars, leaver, need.outlook)
+  }
+}
+
+proof fn needs_are_apart(layout: Layout, cars: Cars, needed: Map<Plate, Need>) {
+  require every plate, need in needed { need.is_right(layout, cars, plate) }
+  claim moves.are_apart(needed)
+
+  blockers_are_parked(layout, cars, needed)
+}

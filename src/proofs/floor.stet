@@ -190,3 +190,33 @@ pub proof fn outlook_is_true(
     shut_in_has_no_route(layout, cars, floor, plate, place)
   }
 }
+
+// No car is at two places, so lists of plates agree if the lists of their places do.
+pub proof fn outlooks_agree(
+  layout: Layout,
+  cars: Cars,
+  floor: Floor,
+  found: Route?,
+  outlook: Outlook,
+  other_found: Route?,
+  other: Outlook,
+) {
+  require floor.shows(layout, cars),
+    floor.tells_of(found, outlook),
+    floor.tells_of(other_found, other)
+  require if found is some(a) and other_found is some(b) { agree(a.blockers, b.blockers) }
+  claim agree(blockers_in(outlook), blockers_in(other))
+
+  if (found, other_found, outlook, other) is (some(a), some(b), :blocked(these), :blocked(those)) {
+    prove every i, plate in these {
+      every j, other_plate in those {
+        if plate == other_plate { i == j and these[..i] == those[..j] }
+      }
+    } by {
+      prove a.blockers[i] == b.blockers[j]
+      prove i == j and a.blockers[..i] == b.blockers[..j]
+      prove every k in 0..i { a.blockers[k] == b.blockers[k] }
+      prove every k in 0..i { these[k] == those[k] }
+    }
+  }
+}

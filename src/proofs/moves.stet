@@ -1,0 +1,37 @@
+// Why a car's first move covers every departure that it blocks.
+part of moves
+
+spec fn has_moves(moves: Map<Plate, Move>, need: Need) -> Bool {
+  (every plate in blockers_in(need.outlook) { moves.has(plate) })
+    and every plate in need.kept_out { moves.has(plate) }
+}
+
+// Whether the only change is that moves have been added for this departure.
+spec fn adds_for(
+  before: Map<Plate, Move>,
+  after: Map<Plate, Move>,
+  leaver: Plate,
+  need: Need,
+) -> Bool {
+  (every plate, _ in before { after.has(plate) }) and every plate, move in after {
+    before.get(plate) == move
+      or (move.plate == plate and move.leaver == leaver and serves(move, need))
+  }
+}
+
+proof fn first_move_covers_all(moves: Map<Plate, Move>, needs: Map<Plate, Need>, need: Need) {
+  require all_agree(needs), are_apart(needs), are_needed(moves, needs), has_moves(moves, need)
+  require any _, one in needs { identical(one, need) }
+  claim covers(moves, blockers_in(need.outlook))
+
+  blockers = blockers_in(need.outlook)
+  prove every turn, plate in blockers {
+    moves.get(plate) is some(move) and is_turn(move.task, blockers, turn)
+  } by {
+    if moves.get(plate) is some(move) and needs.get(move.leaver) is some(first) {
+      prove serves(move, first) and move.task is not :stay_out
+      prove agree(blockers_in(first.outlook), blockers)
+      prove blockers_in(first.outlook)[..turn] == blockers[..turn]
+    }
+  }
+}
