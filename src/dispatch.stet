@@ -10,11 +10,14 @@ import ./layout { Layout, Place }
 import ./moves
 import ./names { Plate }
 import ./needs { Need }
+import ./people { Person }
 import ./promises {
-  Cars, blockers_in, can_be_moved, can_leave, has_no_route, is_at, is_outside, is_true, is_way_out,
-  keeps_what_was_said, needs_them_all, order_works, outlooks_are_true,
+  Cars, blockers_in, blockers_of, has_keys, is_needed, is_right_request, is_turn, moves_in,
+  requests_are_right, requests_end_when_empty, can_be_moved, can_leave, has_no_route, is_at,
+  is_outside, is_true, is_way_out, keeps_what_was_said, needs_them_all, order_works,
+  outlooks_are_true,
 }
-import ./requests { Move }
+import ./requests { Move, Request }
 import ./state { State }
 
 // Whether a refresh is needed just because time has passed.
@@ -29,6 +32,8 @@ pub fn is_due(state: State, timing: Timing, now: Moment) -> Bool {
 pub fn refresh(edit state: State, garage: Garage, now: Moment) {
   claim outlooks_are_true(garage.layout, state.cars.contents(), now + garage.timing.notice)
   claim keeps_what_was_said((old state).cars.contents(), state.cars.contents(), now)
+  claim requests_are_right(state.cars.contents(), state.requests.contents())
+  claim requests_end_when_empty((old state).requests.contents(), state.requests.contents())
 
   cars = end_absences(edit state, now)
   for name in answers.overdue(state.answers, now) { state.answers.put(name, :silent) }
@@ -47,6 +52,14 @@ pub fn refresh(edit state: State, garage: Garage, now: Moment) {
     now + garage.timing.notice,
   )
   moves.hand_out(edit state.requests, cars, to_move)
+  proof saved_requests_are_right(
+    garage.layout,
+    cars,
+    needed,
+    to_move,
+    state.cars.contents(),
+    state.requests.contents(),
+  )
 
   asked = Set.of(to_move.filter_map((plate, _) => cars[plate].custody.key_holder()))
   answers.track(edit state.answers, asked, now + garage.timing.patience, leaving.is_empty())

@@ -4,7 +4,7 @@ part proofs/moves
 import ./cars { Car }
 import ./names { Plate }
 import ./needs { Need, all_agree }
-import ./promises { blockers_in, is_turn }
+import ./promises { blockers_in, has_no_repeats, is_turn, moves_in, requests_end_when_empty }
 import ./requests { Move, Request, Requests, Task }
 import ./ways { agree }
 
@@ -94,9 +94,46 @@ fn add_moves(edit moves: Map<Plate, Move>, leaver: Plate, need: Need) {
   }
 }
 
+pub spec fn mover_key(cars: Map<Plate, Car>, plate: Plate) -> Text? {
+  if cars.get(plate) is some(car) { car.custody.mover().key() } else { none }
+}
+
+// Whether `share` has just the moves for the person with this key, once each.
+pub spec fn is_share(
+  share: [Move],
+  key: Text,
+  cars: Map<Plate, Car>,
+  moves: Map<Plate, Move>,
+) -> Bool {
+  has_no_repeats(share)
+    and (every move in share {
+      moves.get(move.plate) == move and mover_key(cars, move.plate) == key
+    })
+    and every plate, move in moves {
+      if mover_key(cars, plate) == key { share.has(move) }
+    }
+}
+
 // Puts each move in the request of whoever has the keys, and ends the requests that have none left.
 pub fn hand_out(edit requests: Requests, cars: Map<Plate, Car>, moves: Map<Plate, Move>) {
-  for key, theirs in by_person(requests.all().keys(), cars, moves) {
+  proved require every plate, move in moves { move.plate == plate }
+  claim every key: Text {
+    is_share(moves_in(requests.contents(), key), key, cars, moves)
+  }
+
+  claim requests_end_when_empty((old requests).contents(), requests.contents())
+
+  shares = by_person(requests.all().keys(), cars, moves)
+  for key, theirs in shares {
+    invariant requests_end_when_empty((old requests).contents(), requests.contents())
+    invariant every other: Text {
+      if shares.get(other) is some(share) and not _rest.has(other) {
+        moves_in(requests.contents(), other) == share
+      } else {
+        identical(requests.row(other), (old requests).row(other))
+      }
+    }
+
     var request = requests.get(key) else Request()
     if request.moves == theirs { continue }
     request.revise(theirs)
@@ -110,8 +147,29 @@ fn by_person(
   cars: Map<Plate, Car>,
   moves: Map<Plate, Move>,
 ) -> Map<Text, List<Move>> {
+  proved require every plate, move in moves { move.plate == plate }
+  claim every key in keys { result.has(key) }
+  claim every plate, _ in moves { mover_key(cars, plate) is some(key) and result.has(key) }
+  claim every key, share in result { is_share(share, key, cars, moves) }
+
   var shares = Map.of(keys, key => (key, List<Move>()))
   for plate, move in moves {
+    invariant every key in keys { shares.has(key) }
+    invariant every key, share in shares {
+      has_no_repeats(share) and every given in share {
+        not _rest.has(given.plate)
+          and moves.get(given.plate) == given
+          and mover_key(cars, given.plate) == key
+      }
+    }
+
+    invariant every done, given in moves {
+      _rest.has(done)
+        or (mover_key(cars, done) is some(key)
+          and shares.get(key) is some(share)
+          and share.has(given))
+    }
+
     shares.get_or_insert(cars[plate].custody.mover().key(), []).push(move)
   }
 

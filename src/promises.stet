@@ -3,7 +3,8 @@
 import ./cars { Car, Outlook }
 import ./layout { Layout, Place, exit }
 import ./names { Plate }
-import ./requests { Task }
+import ./people { Person }
+import ./requests { Move, Request, Task }
 
 pub type Cars = SpecMap<Plate, Car>
 
@@ -125,4 +126,79 @@ pub spec fn is_waiting(cars: Cars, plate: Plate) -> Bool {
 
 pub spec fn blockers_in(outlook: Outlook) -> [Plate] {
   if outlook is :blocked(blockers) { blockers } else { [] }
+}
+
+pub spec fn has_keys(cars: Cars, plate: Plate, person: Person) -> Bool {
+  cars.get(plate) is some(car) and match person {
+    :driver(name) => car.custody == :driver_has_keys(name)
+    :attendants => car.custody is not :driver_has_keys(_)
+  }
+}
+
+pub spec fn blockers_of(cars: Cars, leaver: Plate) -> [Plate] {
+  if cars.get(leaver)?.departure is some(departure) { blockers_in(departure.outlook) } else { [] }
+}
+
+// Whether the departure that a move names is in the batch at that time, and has the car on its list
+// at that turn. A car that's to stay out has to be outside, for a departure that has a way out.
+pub spec fn is_needed(cars: Cars, move: Move) -> Bool {
+  blockers = blockers_of(cars, move.leaver)
+  cars.get(move.leaver)?.departure is some(departure)
+    and departure.at == move.by
+    and departure.outlook is :clear | :blocked(_)
+    and if move.task is :stay_out {
+      is_outside(cars, move.plate)
+    } else {
+      any turn, plate in blockers { plate == move.plate and is_turn(move.task, blockers, turn) }
+    }
+}
+
+pub spec fn has_no_repeats(moves: [Move]) -> Bool {
+  every j in 0..moves.size {
+    every i in 0..j { moves[i].plate != moves[j].plate }
+  }
+}
+
+// Rules 2 and 3: a person's request has just cars that are needed and whose keys they have, once
+// each. It has all of their cars that are on anyone's list, with the turn that they have there.
+pub spec fn is_right_request(cars: Cars, person: Person, moves: [Move]) -> Bool {
+  opaque
+  has_no_repeats(moves)
+    and (every move in moves { has_keys(cars, move.plate, person) and is_needed(cars, move) })
+    and every leaver: Plate {
+      every turn, blocker in blockers_of(cars, leaver) {
+        if has_keys(cars, blocker, person) {
+          any move in moves {
+            move.plate == blocker and is_turn(move.task, blockers_of(cars, leaver), turn)
+          }
+        }
+      }
+    }
+}
+
+pub spec fn moves_in(requests: SpecMap<Text, Request>, key: Text) -> [Move] {
+  if requests.get(key) is some(request) { request.moves } else { [] }
+}
+
+pub spec fn requests_are_right(cars: Cars, requests: SpecMap<Text, Request>) -> Bool {
+  opaque
+  every person: Person {
+    is_right_request(cars, person, moves_in(requests, person.key()))
+  }
+}
+
+// Rules 3 and 4: a request keeps its number while it has moves, and ends when it has none left.
+pub spec fn requests_end_when_empty(
+  before: SpecMap<Text, Request>,
+  after: SpecMap<Text, Request>,
+) -> Bool {
+  every key: Text {
+    (after.get(key)?.ended else 0)
+      == (before.get(key)?.ended else 0)
+        + if moves_in(after, key).is_empty() and not moves_in(before, key).is_empty() {
+          1
+        } else {
+          0
+        }
+  }
 }

@@ -121,3 +121,94 @@ proof fn needs_are_apart(layout: Layout, cars: Cars, needed: Map<Plate, Need>) {
 
   blockers_are_parked(layout, cars, needed)
 }
+
+proof fn saved_move_is_needed(
+  layout: Layout,
+  cars: Map<Plate, Car>,
+  needed: Map<Plate, Need>,
+  to_move: Map<Plate, Move>,
+  saved: Cars,
+  move: Move,
+) {
+  require has_plan(saved, cars, needed, to_move)
+  require needed.get(move.leaver) is some(need)
+    and need.is_right(layout, SpecMap.of(cars), move.leaver)
+    and moves.serves(move, need)
+  claim is_needed(saved, move)
+
+  prove blockers_of(saved, move.leaver) == blockers_in(needed[move.leaver].outlook)
+}
+
+proof fn saved_request_is_right(
+  layout: Layout,
+  cars: Map<Plate, Car>,
+  needed: Map<Plate, Need>,
+  to_move: Map<Plate, Move>,
+  saved: Cars,
+  person: Person,
+  share: [Move],
+) {
+  require has_plan(saved, cars, needed, to_move), moves.meet(to_move, needed)
+  require every plate, need in needed { need.is_right(layout, SpecMap.of(cars), plate) }
+  require every plate, car in cars {
+    needed.has(plate) or car.departure?.outlook is none | some(:planned)
+  }
+
+  require moves.is_share(share, person.key(), cars, to_move)
+  claim is_right_request(saved, person, share)
+
+  prove every plate: Plate {
+    has_keys(saved, plate, person) == (moves.mover_key(cars, plate) == person.key())
+  } by {
+    if cars.get(plate) is some(car) { people.keys_differ(car.custody.mover(), person) }
+  }
+
+  prove every move in share {
+    has_keys(saved, move.plate, person) and is_needed(saved, move)
+  } by {
+    saved_move_is_needed(layout, cars, needed, to_move, saved, move)
+  }
+
+  prove every leaver: Plate {
+    every turn, blocker in blockers_of(saved, leaver) {
+      to_move.get(blocker) is some(move)
+        and move.plate == blocker
+        and is_turn(move.task, blockers_of(saved, leaver), turn)
+    }
+  } by {
+    prove needed.get(leaver) is some(need)
+      and blockers_of(saved, leaver) == blockers_in(need.outlook)
+  }
+}
+
+proof fn saved_requests_are_right(
+  layout: Layout,
+  cars: Map<Plate, Car>,
+  needed: Map<Plate, Need>,
+  to_move: Map<Plate, Move>,
+  saved: Cars,
+  asked: SpecMap<Text, Request>,
+) {
+  require has_plan(saved, cars, needed, to_move), moves.meet(to_move, needed)
+  require every plate, need in needed { need.is_right(layout, SpecMap.of(cars), plate) }
+  require every plate, car in cars {
+    needed.has(plate) or car.departure?.outlook is none | some(:planned)
+  }
+
+  require every key: Text { moves.is_share(moves_in(asked, key), key, cars, to_move) }
+  claim requests_are_right(saved, asked)
+
+  prove every person: Person {
+    is_right_request(saved, person, moves_in(asked, person.key()))
+  } by {
+    saved_request_is_right(
+      layout,
+      cars,
+      needed,
+      to_move,
+      saved,
+      person,
+      moves_in(asked, person.key()),
+    )
+  }
+}
