@@ -6,11 +6,21 @@ import ./garage { Garage }
 import ./layout { Layout }
 import ./names { Name, Plate }
 import ./people { Person }
+import ./promises { outlooks_are_true, requests_are_right, requests_end_when_empty }
 import ./protocol { Command }
 import ./rejection { Rejection }
 import ./state { State, max_cars }
 
 pub fn run(edit state: State, garage: Garage, now: Moment, who: Person, command: Command) {
+  claim if succeeds {
+    outlooks_are_true(garage.layout, state.cars.contents(), now + garage.timing.notice)
+      and requests_are_right(state.cars.contents(), state.requests.contents())
+  }
+
+  claim if succeeds {
+    requests_end_when_empty((old state).requests.contents(), state.requests.contents())
+  }
+
   apply(edit state, garage.layout, now, who, command)
   dispatch.refresh(edit state, garage, now)
 }

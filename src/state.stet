@@ -4,6 +4,7 @@ import server/store
 import ./answers { Answers }
 import ./cars { Car }
 import ./names { Plate }
+import ./promises { requests_are_right }
 import ./requests { Request }
 
 pub const max_cars = 10_000
@@ -32,7 +33,14 @@ pub State is saved_state.Stored {
       before.requests,
       (_, earlier, later) => (later else Request()).follows(earlier else Request()),
     )
-    tx.guard_rule("a request to move only ends with a release", requests_follow)
+    kept_requests_follow =
+      tx.keeps_rule("a request to move only ends with a release", requests_follow)
+    proved require kept_requests_follow
+
+    // This is too slow to test at each change, but every change has to prove it.
+    if not tx.skips_proof {
+      proved require requests_are_right(after.cars.contents(), after.requests.contents())
+    }
   }
 }
 
