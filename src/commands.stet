@@ -6,8 +6,8 @@ import ./garage { Garage }
 import ./layout { Layout }
 import ./names { Name, Plate }
 import ./people { Person }
-import ./promises { outlooks_are_true, requests_are_right, requests_end_when_empty }
-import ./protocol { Command }
+import ./promises { outlooks_are_true, own_car, requests_are_right, requests_end_when_empty }
+import ./protocol { Action, Command }
 import ./rejection { Rejection }
 import ./state { State, max_cars }
 
@@ -21,8 +21,24 @@ pub fn run(edit state: State, garage: Garage, now: Moment, who: Person, command:
     requests_end_when_empty((old state).requests.contents(), state.requests.contents())
   }
 
+  // A driver is refused just as they would be if the garage had no cars but their own.
+  claim if who is :driver(name) {
+    match refusal(own_car((old state).cars.contents(), name, command.plate), command.action) {
+      some(reason) => fails reason
+      none => succeeds
+    }
+  }
+
   apply(edit state, garage.layout, now, who, command)
   dispatch.refresh(edit state, garage, now)
+}
+
+// Why a driver may not do this with a plate, where `own` is their car with that plate, if any.
+spec fn refusal(own: Car?, action: Action) -> Rejection? {
+  if action is :park(_, _) | :pull_out | :forget { return :not_allowed }
+  car = own else return :no_such_car
+  is_answer = action is :can_come | :cannot_come(_)
+  if is_answer and car.custody is not :driver_has_keys(_) { :not_allowed } else { none }
 }
 
 // Whether every car is still where it was and with the same keys, and only this driver's cars have

@@ -7,6 +7,7 @@ import ./answers { Answer }
 import ./cars { Car, Departure }
 import ./names { Name, Plate }
 import ./people { Person }
+import ./promises { own_car }
 import ./requests { Move, Request }
 import ./state { State }
 
@@ -18,6 +19,17 @@ pub data View {
 }
 
 pub fn view_for(state: State, who: Person) -> View {
+  // A driver sees their own cars and their own request, as they're saved, and nothing else.
+  claim every plate: Plate {
+    result.cars.get(plate) == match who {
+      :attendants => state.cars.row(plate)
+      :driver(name) => own_car(state.cars.contents(), name, plate)
+    }
+  }
+
+  claim result.request == (state.requests.row(who.key()) else Request())
+  claim who is :attendants or result.answers.is_empty()
+
   cars = match who {
     :attendants => state.cars.all().to_map()
     :driver(name) => state.cars.all_with_key(it => it.driver, name).to_map()
@@ -29,7 +41,7 @@ pub fn view_for(state: State, who: Person) -> View {
 }
 
 // Returns the lines that bring a client from one view to another.
-pub fn changes(sent: View, latest: View) -> Text {
+pub fn changes(sent: View, latest: View) -> Text uses nothing {
   var lines = ""
   for plate, _ in sent.cars {
     if not latest.cars.has(plate) { lines.add("GONE {plate}\n") }

@@ -320,3 +320,30 @@ test "a driver may send 60 commands a minute, which doesn't hold up anyone else"
     expect send("ann", "STAY ANN1") == "OK"
   })
 }
+
+test "a driver is sent the same bytes whatever has become of someone else's car" {
+  with_server(() => {
+    sign_in("desk")
+    expect send("desk", "PARK ANN1 s1 ann") == "OK"  // She's in nobody's way here.
+    _ = subscribe("ann")
+    secret = each(
+      "SUBSCRIBE",
+      "PARK X b2",
+      "PARK X b2 bob",
+      "PARK X b2 bob KEYS",
+      "PARK X b2 bob\nOUT X",
+      "PARK X b2 bob\nPARK Y b1 cy\nPARK V a1\nLEAVE X\nCANT V",
+    )
+    expect not send("desk", secret).contains("ERR")
+
+    for line in ["LEAVE X", "LEAVE X 60", "STAY X", "CAN X", "CANT X"] {
+      expect send("ann", line) == "ERR no_such_car"
+    }
+
+    for line in ["OUT X", "GONE X", "PARK X b2", "PARK Z b2 bob", "PARK Z roof nobody"] {
+      expect send("ann", line) == "ERR not_allowed"
+    }
+
+    expect send("ann", "SUBSCRIBE") == "PARKED ANN1 s1 ann\nOK"
+  })
+}

@@ -2,7 +2,7 @@
 // the numbers are those of the rules in NOTES.md.
 import ./cars { Car, Outlook }
 import ./layout { Layout, Place, exit }
-import ./names { Plate }
+import ./names { Name, Plate }
 import ./people { Person }
 import ./requests { Move, Request, Task }
 
@@ -200,5 +200,16 @@ pub spec fn requests_end_when_empty(
         } else {
           0
         }
+  }
+}
+
+// ## Privacy
+
+// Rule 6: to a driver, someone else's car is the same as no car at all.
+pub spec fn own_car(cars: Cars, driver: Name, plate: Plate) -> Car? {
+  car = try cars.get(plate)
+  match car.custody {
+    :driver_has_keys(name) | :attendants_have_keys(name) if name == driver => car
+    else => none
   }
 }

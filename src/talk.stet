@@ -6,7 +6,7 @@ import server/rate
 import server/rules
 import ./commands
 import ./feed { View }
-import ./people { Person }
+import ./people { People, Person }
 import ./protocol { Command }
 import ./rejection { Rejection }
 import ./site { Site }
@@ -26,6 +26,10 @@ pub const options: listener.Options = listener.Options {
 type Session { who: Person, sent: View? = none }
 
 pub fn handle_connection(edit connection: listener.Connection, site: Site) {
+  // A connection only ever looks and acts as the person whose token it gave.
+  claim before feed.view_for(_, viewer) { People.sign_in returned viewer }
+  claim before commands.run(_, _, _, sender, _) { People.sign_in returned sender }
+
   connection.mark_idle()
   hello = connection.read_line(max_line_size)
   who = site.people.sign_in(connection.socket, protocol.parse_hello(hello)) catch reason {
