@@ -6,7 +6,10 @@ import ./garage { Garage }
 import ./layout { Layout }
 import ./names { Name, Plate }
 import ./people { Person }
-import ./promises { outlooks_are_true, own_car, requests_are_right, requests_end_when_empty }
+import ./promises {
+  is_away, keeps_absences, leaves_others_alone, outlooks_are_true, own_car, requests_are_right,
+  requests_end_when_empty,
+}
 import ./protocol { Action, Command }
 import ./rejection { Rejection }
 import ./state { State, max_cars }
@@ -27,6 +30,21 @@ pub fn run(edit state: State, garage: Garage, now: Moment, who: Person, command:
       some(reason) => fails reason
       none => succeeds
     }
+  }
+
+  // Nor does the new plan let a driver speak for someone else's car.
+  claim if succeeds and who is :driver(name) {
+    leaves_others_alone((old state).cars.contents(), state.cars.contents(), name, now)
+  }
+
+  // A CANT stands until it runs out, the keys change hands or someone answers again.
+  claim if succeeds and command.action is not :can_come | :cannot_come(_) {
+    keeps_absences((old state).cars.contents(), state.cars.contents(), now)
+  }
+
+  // A CANT is recorded for every car whose keys the same driver has, so that no list has them.
+  claim if succeeds and command.action is :cannot_come(wait) and now + wait > now {
+    is_away(state.cars.contents(), command.plate, now + wait)
   }
 
   apply(edit state, garage.layout, now, who, command)
@@ -57,6 +75,10 @@ spec fn keeps_to_own_cars(before: State, after: State, driver: Name) -> Bool {
 
 fn apply(edit state: State, layout: Layout, now: Moment, who: Person, command: Command) {
   claim if who is :driver(name) { keeps_to_own_cars(old state, state, name) }
+
+  claim if succeeds and command.action is :cannot_come(wait) {
+    is_away(state.cars.contents(), command.plate, now + wait)
+  }
 
   plate = command.plate
   if who is :driver(name) {
@@ -90,6 +112,8 @@ fn pull_out(edit state: State, plate: Plate) {
 fn answer(edit state: State, who: Person, plate: Plate, away_until: Moment?) {
   claim if who is :driver(name) { keeps_to_own_cars(old state, state, name) }
 
+  claim if succeeds and away_until is some(until) { is_away(state.cars.contents(), plate, until) }
+
   custody = state.cars.get(plate)?.custody else fail Rejection.no_such_car
   if who is not :attendants and who != custody.mover() { fail Rejection.not_allowed }
   :driver_has_keys(driver) =
@@ -98,7 +122,22 @@ fn answer(edit state: State, who: Person, plate: Plate, away_until: Moment?) {
   answers.heard_from(edit state.answers, driver)
 
   // A driver who can't come for one car can't come for another.
-  for theirs in state.cars.all_with_key(it => it.driver, driver).keys() {
+  plates = state.cars.all_with_key(it => it.driver, driver).keys()
+  prove every other: Plate {
+    if state.cars.row(other)?.custody == custody { plates.has(other) }
+  }
+
+  for done, theirs in plates {
+    invariant every other: Plate {
+      state.cars.row(other)?.custody == (old state).cars.row(other)?.custody
+    }
+
+    invariant every i in 0..done {
+      if state.cars.row(plates[i]) is some(car) and car.custody == custody {
+        car.away_until == away_until
+      }
+    }
+
     update(edit state, theirs, car => {
       if car.custody == custody { car.away_until = away_until }
     })

@@ -93,17 +93,40 @@ pub spec fn outlooks_are_true(layout: Layout, cars: Cars, horizon: Moment) -> Bo
   }
 }
 
-// Whether all that people have said of their cars still stands, apart from a CANT that has run out.
+// Whether all that people have said of a car still stands, apart from a CANT that has run out.
+pub spec fn stands(was: Car, car: Car, now: Moment) -> Bool {
+  car.position == was.position
+    and car.custody == was.custody
+    and car.departure?.at == was.departure?.at
+    and car.away_until
+      == if was.away_until is some(until) and until > now { some(until) } else { none }
+}
+
 pub spec fn keeps_what_was_said(before: Cars, after: Cars, now: Moment) -> Bool {
   every plate: Plate {
     match (before.get(plate), after.get(plate)) {
       (none, none) => true
-      (some(was), some(car)) => car.position == was.position
-        and car.custody == was.custody
-        and car.departure?.at == was.departure?.at
-        and car.away_until
-          == if was.away_until is some(until) and until > now { some(until) } else { none }
+      (some(was), some(car)) => stands(was, car, now)
       else => false
+    }
+  }
+}
+
+// Rule 5: nobody can come for this car until then, or for another whose keys its driver has.
+pub spec fn is_away(cars: Cars, plate: Plate, until: Moment) -> Bool {
+  cars.get(plate) is some(car) and car.away_until == until and every other: Plate {
+    if car.custody is :driver_has_keys(_) and cars.get(other)?.custody == car.custody {
+      cars.get(other)?.away_until == until
+    }
+  }
+}
+
+pub spec fn keeps_absences(before: Cars, after: Cars, now: Moment) -> Bool {
+  every plate: Plate {
+    if before.get(plate) is some(was)
+        and after.get(plate) is some(car)
+        and car.custody == was.custody {
+      if was.away_until is some(until) and until > now { car.away_until == until }
     }
   }
 }
@@ -211,5 +234,18 @@ pub spec fn own_car(cars: Cars, driver: Name, plate: Plate) -> Car? {
   match car.custody {
     :driver_has_keys(name) | :attendants_have_keys(name) if name == driver => car
     else => none
+  }
+}
+
+// Rule 6: every car is where it was with the same keys, and what was said of other people's stands.
+pub spec fn leaves_others_alone(before: Cars, after: Cars, driver: Name, now: Moment) -> Bool {
+  every plate: Plate {
+    match (before.get(plate), after.get(plate)) {
+      (none, none) => true
+      (some(was), some(car)) => car.position == was.position
+        and car.custody == was.custody
+        and (own_car(before, driver, plate) is not none or stands(was, car, now))
+      else => false
+    }
   }
 }
