@@ -19,6 +19,7 @@ const drivers: List<Text> = ["ann", "bob", "cy", "dee", "eve"]
 data Client {
   places: Map<Text, Text> = Map(),
   movers: Map<Text, Text> = Map(),
+  outside: Set<Text> = Set(),
   away: Set<Text> = Set(),
   silent: Set<Text> = Set(),
   // The blockers of each car in the batch, unless it's stuck.
@@ -33,11 +34,16 @@ fn Client.hear(edit self, line: Str) {
   match words[0] {
     "PARKED" => {
       @places[subject] = words[2]
+      @outside.swap_remove(subject)
       @movers[subject] = if words.size == 4 { words[3] } else { "desk" }
     }
-    "OUTSIDE" => @places.swap_remove(subject)
+    "OUTSIDE" => {
+      @places.swap_remove(subject)
+      @outside.add(subject)
+    }
     "GONE" => {
       @places.swap_remove(subject)
+      @outside.swap_remove(subject)
       @routes.swap_remove(subject)
       @away.swap_remove(subject)
     }
@@ -91,13 +97,25 @@ fn Client.can_leave(self, plate: Text, gone: [Text]) -> Bool {
 
 // ## A day in the garage
 
-data Day { broker: Broker, rng: random.Rng, clients: Map<Text, Client> = Map() }
+data Day {
+  broker: Broker,
+  rng: random.Rng,
+  clients: Map<Text, Client> = Map(),
+  to_clear: Map<Text, Text> = Map(),  // The place that each car in a request is at, or has left.
+  released: Map<Text, Text> = Map(),  // The same, for those outside that were just released.
+}
 
 fn Day.listen(edit self) {
   for name in drivers + ["desk"] {
     for line in @broker.heard(name).lines() { @clients.get_or_insert(name, Client {}).hear(line) }
     _ = @clients.get_or_insert(name, Client {})
   }
+
+  desk = @clients["desk"]
+  asked = @clients.values().flat_map(client => client.tasks.keys())
+  @released = @to_clear
+  @released.retain((car, _) => not asked.has(car) and desk.outside.has(car))
+  @to_clear = Map.of(asked, car => (car, desk.places.get(car) else @to_clear[car]))
 }
 
 fn Day.pick(edit self, words: [Text]) -> Text { words[@rng.below(words.size)] }
@@ -141,10 +159,25 @@ fn Day.check_rules(self) {
     for car, task in client.tasks {
       if task == "stay out" {
         expect not desk.places.has(car) and not desk.routes.is_empty()
+        expect not @lists_work_with(@released.values() + [@to_clear[car]])
       } else {
         expect needed.has(car) and desk.movers[car] == name
       }
     }
+  }
+
+  expect @lists_work_with(@released.values())
+}
+
+// Whether every list would still work if cars came back to those of `refilled` that are empty.
+fn Day.lists_work_with(self, refilled: [Text]) -> Bool {
+  var desk = copy @clients["desk"]
+  for place in refilled {
+    if not desk.places.values().has(place) { desk.places["back at {place}"] = place }
+  }
+
+  every plate, route in desk.routes {
+    if route is some(blockers) { desk.can_leave(plate, blockers) } else { true }
   }
 }
 
