@@ -13,12 +13,14 @@ const lanes = """
   """
 const places: List<Text> = lanes.words().filter(word => word != "exit").map(word => Text(word))
 const drivers: List<Text> = ["ann", "bob", "cy", "dee", "eve"]
+const everyone: List<Text> = ["desk"] + drivers  // What the desk hears comes first.
 
 // ## What clients know
 
 data Client {
   places: Map<Text, Text> = Map(),
   movers: Map<Text, Text> = Map(),
+  owners: Map<Text, Text> = Map(),
   outside: Set<Text> = Set(),
   away: Set<Text> = Set(),
   silent: Set<Text> = Set(),
@@ -34,6 +36,7 @@ fn Client.hear(edit self, line: Str) {
   match words[0] {
     "PARKED" => {
       @places[subject] = words[2]
+      @owners[subject] = words.get(3) else ""
       @outside.swap_remove(subject)
       @movers[subject] = if words.size == 4 { words[3] } else { "desk" }
     }
@@ -95,6 +98,39 @@ fn Client.can_leave(self, plate: Text, gone: [Text]) -> Bool {
   reached.has("exit")
 }
 
+// Whether a driver, who knew of the cars in `known`, may be sent this line. It's judged by what the
+// attendants know. Rule 8 is checked for each list, so a car that's on one is really in the way.
+fn Client.may_tell(self, driver: Text, known: [Text], line: Str) -> Bool {
+  words = line.words().map(word => Text(word))
+  match words {
+    ["RELEASE", _] => true
+    ["GONE", plate] => known.has(plate)
+    ["MOVE" | "UPDATE", _, ..] =>
+      words[2..].join(" ").split(',').all(move => @may_ask(driver, move))
+    ["BLOCKED", plate, _, ..] => @owners.get(plate) == driver and @routes[plate] == words[3..]
+    ["PARKED", plate, _, name]
+      | ["PARKED", plate, _, name, "KEYS"]
+      | ["OUTSIDE", plate, name]
+      | ["OUTSIDE", plate, name, "KEYS"] => @owners.get(plate) == driver and name == driver
+    ["STAYING" | "BACK", plate] | ["PLANNED" | "CLEAR" | "STUCK" | "AWAY", plate, _] =>
+      @owners.get(plate) == driver
+    else => false
+  }
+}
+
+// A move may name the car that it's for, and the one that's ahead on that car's list.
+fn Client.may_ask(self, driver: Text, move: Str) -> Bool {
+  words = move.words().map(word => Text(word))
+  blockers = (@routes.get(words[words.size - 3]) else return false) else return false
+  @owners.get(words[0]) == driver and match words {
+    [_, "stay", "out", "for", _, "at", _] => true
+    [car, "turn", "1", "for", _, "at", _] => blockers.first() == car
+    [car, "turn", _, "after", ahead, "for", _, "at", _] =>
+      blockers.find(ahead) is some(at) and blockers.get(at + 1) == car
+    else => false
+  }
+}
+
 // ## A day in the garage
 
 data Day {
@@ -106,9 +142,13 @@ data Day {
 }
 
 fn Day.listen(edit self) {
-  for name in drivers + ["desk"] {
-    for line in @broker.heard(name).lines() { @clients.get_or_insert(name, Client {}).hear(line) }
-    _ = @clients.get_or_insert(name, Client {})
+  for name in everyone {
+    edit client = @clients.get_or_insert(name, Client {})
+    known = client.places.keys() + client.outside.keys()
+    lines = @broker.heard(name)
+    for line in lines.lines() { client.hear(line) }
+    if name == "desk" { continue }
+    for line in lines.lines() { expect @clients["desk"].may_tell(name, known, line) }
   }
 
   desk = @clients["desk"]
