@@ -16,6 +16,9 @@ import ./state { database }
 import ./talk
 import ./timer
 
+// These two end each change with a new plan, which is what the claims on outlooks are about.
+claim never uses saved_state.Database.change except [talk.run_command, timer.refresh]
+
 const max_layout_bytes = 1 << 20
 
 data Options is cli.Cli {

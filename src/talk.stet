@@ -4,6 +4,7 @@ import net
 import server/listener
 import server/rate
 import server/rules
+import server/saved_state
 import ./commands
 import ./feed { View }
 import ./people { People, Person }
@@ -29,6 +30,9 @@ pub fn handle_connection(edit connection: listener.Connection, site: Site) {
   // A connection only ever looks and acts as the person whose token it gave.
   claim before feed.view_for(_, viewer) { People.sign_in returned viewer }
   claim before commands.run(_, _, _, sender, _) { People.sign_in returned sender }
+
+  // It has no other way to learn what's saved.
+  claim never uses saved_state.Store except [current_view, watch_view, run_command]
 
   connection.mark_idle()
   hello = connection.read_line(max_line_size)
@@ -63,17 +67,20 @@ fn Session.next_line(edit self, edit connection: listener.Connection) -> List<u8
     connection.send(@take_notices())
     connection.mark_idle()  // A shutdown doesn't wait for a connection that is between requests.
     sent = @sent else return connection.read_line(max_line_size)
-    news = database.watch(state => feed.view_for(state, @who) != sent) catch _ {
-      fail listener.EndReason.aborted
-    }
-
+    news = watch_view(@who, sent) catch _ { fail listener.EndReason.aborted }
     return connection.read_line_or(max_line_size, news.key, () => news.is_due()) else continue
   }
 }
 
+fn current_view(who: Person) -> View { feed.view_for(database.state(), who) }
+
+fn watch_view(who: Person, sent: View) -> saved_state.Watch {
+  database.watch(state => feed.view_for(state, who) != sent)
+}
+
 fn Session.take_notices(edit self) -> Text {
   edit sent = @sent else return ""
-  latest = feed.view_for(database.state(), @who)
+  latest = current_view(@who)
   notices = feed.changes(sent, latest)
   sent = latest
   notices
