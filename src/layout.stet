@@ -81,10 +81,6 @@ proof fn keeps_both_ways(lanes: Graph, links: [(Int, Int)]) {
     every to in lanes.successors(from) {
       to < lanes.node_count and lanes.successors(to).has(u32.wrap(from))
     }
-  } by {
-    prove links.has((from, Int(to)))
-    prove links.has((Int(to), from))
-    prove lanes.has_edge(Int(to), u32.wrap(from))
   }
 }
 

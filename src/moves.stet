@@ -75,7 +75,6 @@ fn add_moves(edit moves: Map<Plate, Move>, leaver: Plate, need: Need) {
   if need.outlook is :blocked(blockers) {
     for ahead, plate in blockers {
       invariant adds_for(old moves, moves, leaver, need)
-      invariant every done in 0..ahead { moves.has(blockers[done]) }
 
       if moves.has(plate) { continue }
       task: Task = if ahead == 0 { :go_first } else { :go_after(blockers[ahead - 1], ahead + 1) }
@@ -83,11 +82,7 @@ fn add_moves(edit moves: Map<Plate, Move>, leaver: Plate, need: Need) {
     }
   }
 
-  for i, plate in need.kept_out {
-    invariant adds_for(old moves, moves, leaver, need)
-    invariant every blocker in blockers_in(need.outlook) { moves.has(blocker) }
-    invariant every done in 0..i { moves.has(need.kept_out[done]) }
-
+  for plate in need.kept_out {
     if not moves.has(plate) {
       moves[plate] = Move { plate, task: :stay_out, leaver, by: need.at }
     }

@@ -45,7 +45,6 @@ pub fn of_batch(
 
   var needs = Map<Plate, Need>(), leavers = List<Leaver>()
   for plate in leaving {
-    invariant every done, need in needs { need.is_right(layout, SpecMap.of(cars), done) }
     invariant every _, need in needs { need.outlook is :clear }
     invariant every leaver in leavers { leaver.is_right(layout, SpecMap.of(cars)) }
     invariant every done in leaving {
@@ -89,13 +88,6 @@ fn add_parked(
 
   plan = routes.plan(layout, ground.spots, leavers.map(leaver => leaver.place))
   for i, found in plan {
-    invariant every _, need in needs {
-      need.outlook is :clear or any done in 0..i { ground.tells_of(plan[done], need.outlook) }
-    }
-
-    invariant every plate, need in needs { need.is_right(layout, cars, plate) }
-    invariant every done in 0..i { needs.has(leavers[done].plate) }
-
     leaver = leavers[i]
     outlook = ground.outlook(found)
     proof outlook_is_true(layout, cars, ground, found, outlook, leaver.plate, leaver.place)

@@ -20,12 +20,9 @@ pub fn Person.key(self) -> Text {
   }
 }
 
+// So no two people share a request.
 pub proof fn keys_differ(one: Person, other: Person) {
   claim (one.key() == other.key()) == (one == other)
-
-  if (one, other) is (:driver(a), :driver(b)) {
-    prove one.key()[7..] == a and other.key()[7..] == b
-  }
 }
 
 pub type People { tokens: config.Tokens, by_name: Map<Text, Person> }

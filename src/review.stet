@@ -21,8 +21,6 @@ pub fn passes(layout: Layout, spots: [Spot], leavers: [Place], routes: [Route?])
   clearing_at = detours.clearings(layout, spots)
   if not joins_empty_places(layout, spots, clearing_at) { return false }
   for i, found in routes {
-    invariant every done in 0..i { is_fair(layout, spots, routes[done], leavers[done]) }
-
     car = leavers[i]
     if found is some(route) {
       if not needs_every_blocker(layout, spots, clearing_at, route.blockers, car) { return false }

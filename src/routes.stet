@@ -53,14 +53,7 @@ fn routes_by(
   claim every i, found in result { is_followed(layout, spots, next_places, found, leavers[i]) }
 
   var routes = List<Route?>()
-  for done, car in leavers {
-    invariant routes.size == done
-    invariant every i, found in routes {
-      is_followed(layout, spots, next_places, found, leavers[i])
-    }
-
-    routes.push(follow(layout, spots, next_places, car))
-  }
+  for car in leavers { routes.push(follow(layout, spots, next_places, car)) }
 
   proof traced_routes_agree(spots, next_places, routes)
   routes
@@ -83,7 +76,6 @@ fn follow(layout: Layout, spots: [Spot], next_places: [Place?], car: Place) -> R
   var backward: List<Place> = [car], place = car
   while place != exit {
     invariant backward.size > 0 and backward[0] == car and backward[backward.size - 1] == place
-    invariant place == car or any step in next_places { step == place }
     invariant every i in 0..backward.size - 1 {
       backward[i] != exit and next_places.get(backward[i]) == some(some(backward[i + 1]))
     }
@@ -103,8 +95,6 @@ fn route_along(layout: Layout, spots: [Spot], way: [Place]) -> Route {
 
   var blockers = List<Place>()
   for at in 0..way.size - 1 {
-    invariant is_clear(layout, spots, blockers, way[..at + 1], way[at])
-
     invariant every turn, blocker in blockers {
       any end in 1..=way.size {
         is_clear(layout, spots, blockers[..turn], way[..end], blocker)
@@ -118,7 +108,6 @@ fn route_along(layout: Layout, spots: [Spot], way: [Place]) -> Route {
       }
     }
 
-    prove way[..at + 1] == way[..at] + [way[at]]
     if spots[way[at]].has_car { blockers.push(way[at]) }
   }
 

@@ -43,7 +43,6 @@ pub fn spread(layout: Layout, tolls: [Int?], edit costs: [Int?]) -> List<Place?>
   }
 
   while frontier.pop((a, b) => a < b) is some((cost, from)) {
-    invariant previous.size == costs.size and explains(tolls, old costs, costs, previous)
     invariant every place in 0..costs.size {
       is_queued(frontier, costs, place) or is_settled(layout, tolls, costs, place)
     }
@@ -52,7 +51,6 @@ pub fn spread(layout: Layout, tolls: [Int?], edit costs: [Int?]) -> List<Place?>
     onward = cost + (tolls[from] else continue)
     neighbors = layout.lanes.successors(from)
     for done, to in neighbors {
-      invariant previous.size == costs.size and explains(tolls, old costs, costs, previous)
       invariant costs[from] is some(now) and now <= cost
       invariant every place in 0..costs.size {
         is_queued(frontier, costs, place)

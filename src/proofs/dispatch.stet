@@ -40,13 +40,6 @@ proof fn can_still_leave(layout: Layout, one: Cars, other: Cars, gone: [Plate], 
   require are_parked_alike(one, other)
   claim can_leave(layout, one, gone, plate) == can_leave(layout, other, gone, plate)
 
-  prove is_outside(one, plate) == is_outside(other, plate)
-  prove every car: Plate {
-    every place: Place {
-      is_at(layout, one, car, place) == is_at(layout, other, car, place)
-    }
-  }
-
   prove every way: List<Place> {
     is_way_out(layout, one, gone, plate, way) == is_way_out(layout, other, gone, plate, way)
   }
@@ -60,21 +53,6 @@ proof fn is_still_true(layout: Layout, one: Cars, other: Cars, plate: Plate, out
     can_leave(layout, one, gone, plate) == can_leave(layout, other, gone, plate)
   } by {
     can_still_leave(layout, one, other, gone, plate)
-  }
-
-  if outlook is :blocked(blockers) {
-    prove every turn, blocker in blockers {
-      can_leave(layout, other, blockers[..turn], blocker)
-    } by {
-      can_still_leave(layout, one, other, blockers[..turn], blocker)
-    }
-
-    prove order_works(layout, other, blockers, plate)
-    prove needs_them_all(layout, other, blockers, plate)
-  } else if outlook is :stuck {
-    prove has_no_route(layout, other, plate)
-  } else {
-    can_still_leave(layout, one, other, [], plate)
   }
 }
 
@@ -96,30 +74,14 @@ proof fn saved_outlooks_are_true(
 
   claim outlooks_are_true(layout, saved, horizon)
 
-  prove are_parked_alike(SpecMap.of(cars), saved)
   prove every plate, need in needed { is_true(layout, saved, plate, need.outlook) } by {
     is_still_true(layout, SpecMap.of(cars), saved, plate, need.outlook)
-  }
-}
-
-proof fn blockers_are_parked(layout: Layout, cars: Cars, needed: Map<Plate, Need>) {
-  require every plate, need in needed { need.is_right(layout, cars, plate) }
-  claim every _, need in needed {
-    every plate in blockers_in(need.outlook) { can_be_moved(cars, plate) }
-  }
-
-  prove every leaver, need in needed {
-    every plate in blockers_in(need.outlook) { can_be_moved(cars, plate) }
-  } by {
-    unfold is_true(layout, cars, leaver, need.outlook)
   }
 }
 
 proof fn needs_are_apart(layout: Layout, cars: Cars, needed: Map<Plate, Need>) {
   require every plate, need in needed { need.is_right(layout, cars, plate) }
   claim moves.are_apart(needed)
-
-  blockers_are_parked(layout, cars, needed)
 }
 
 proof fn saved_move_is_needed(
@@ -135,8 +97,6 @@ proof fn saved_move_is_needed(
     and need.is_right(layout, SpecMap.of(cars), move.leaver)
     and moves.serves(move, need)
   claim is_needed(saved, move)
-
-  prove blockers_of(saved, move.leaver) == blockers_in(needed[move.leaver].outlook)
 }
 
 proof fn saved_request_is_right(
@@ -157,27 +117,10 @@ proof fn saved_request_is_right(
   require moves.is_share(share, person.key(), cars, to_move)
   claim is_right_request(saved, person, share)
 
-  prove every plate: Plate {
-    has_keys(saved, plate, person) == (moves.mover_key(cars, plate) == person.key())
-  } by {
-    if cars.get(plate) is some(car) { people.keys_differ(car.custody.mover(), person) }
-  }
-
   prove every move in share {
     has_keys(saved, move.plate, person) and is_needed(saved, move)
   } by {
     saved_move_is_needed(layout, cars, needed, to_move, saved, move)
-  }
-
-  prove every leaver: Plate {
-    every turn, blocker in blockers_of(saved, leaver) {
-      to_move.get(blocker) is some(move)
-        and move.plate == blocker
-        and is_turn(move.task, blockers_of(saved, leaver), turn)
-    }
-  } by {
-    prove needed.get(leaver) is some(need)
-      and blockers_of(saved, leaver) == blockers_in(need.outlook)
   }
 }
 

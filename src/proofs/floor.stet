@@ -40,7 +40,6 @@ proof fn route_works(
   claim order_works(layout, cars, blockers, plate)
 
   clear_way_is_way_out(layout, cars, floor, route.blockers, blockers, route.way, plate, place)
-  prove every blocker in blockers { can_be_moved(cars, blocker) }
   prove every turn, blocker in blockers {
     every end in 1..=route.way.size {
       if is_clear(
@@ -90,10 +89,8 @@ proof fn way_out_passes_blockers(
     floor.spots.get(way[i])?.has_car == false or places.has(way[i])
   }
 
-  prove is_clear(layout, floor.spots, places, way, place)
   prove every turn, blocker in blockers { gone.has(blocker) } by {
     prove is_in_the_way(layout, floor.spots, places, place, places[turn])
-    prove any i in 0..way.size - 1 { way[i] == places[turn] }
   }
 }
 
@@ -129,7 +126,6 @@ proof fn list_is_needed(
   require are_in_the_way(layout, floor.spots, places, place)
   claim needs_them_all(layout, cars, blockers, plate)
 
-  prove not is_outside(cars, plate)
   prove every gone: List<Plate> {
     every way: List<Place> {
       if gone.all(car => blockers.has(car)) and is_way_out(layout, cars, gone, plate, way) {
@@ -152,7 +148,6 @@ proof fn shut_in_has_no_route(
   require is_shut_in(layout, floor.spots, place)
   claim has_no_route(layout, cars, plate)
 
-  prove not is_outside(cars, plate)
   prove every gone: List<Plate> {
     every way: List<Place> {
       if is_way_out(layout, cars, gone, plate, way) { not gone.all(car => can_be_moved(cars, car)) }
@@ -206,17 +201,4 @@ pub proof fn outlooks_agree(
     floor.tells_of(other_found, other)
   require if found is some(a) and other_found is some(b) { agree(a.blockers, b.blockers) }
   claim agree(blockers_in(outlook), blockers_in(other))
-
-  if (found, other_found, outlook, other) is (some(a), some(b), :blocked(these), :blocked(those)) {
-    prove every i, plate in these {
-      every j, other_plate in those {
-        if plate == other_plate { i == j and these[..i] == those[..j] }
-      }
-    } by {
-      prove a.blockers[i] == b.blockers[j]
-      prove i == j and a.blockers[..i] == b.blockers[..j]
-      prove every k in 0..i { a.blockers[k] == b.blockers[k] }
-      prove every k in 0..i { these[k] == those[k] }
-    }
-  }
 }

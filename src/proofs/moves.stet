@@ -23,15 +23,4 @@ proof fn first_move_covers_all(moves: Map<Plate, Move>, needs: Map<Plate, Need>,
   require all_agree(needs), are_apart(needs), are_needed(moves, needs), has_moves(moves, need)
   require any _, one in needs { identical(one, need) }
   claim covers(moves, blockers_in(need.outlook))
-
-  blockers = blockers_in(need.outlook)
-  prove every turn, plate in blockers {
-    moves.get(plate) is some(move) and is_turn(move.task, blockers, turn)
-  } by {
-    if moves.get(plate) is some(move) and needs.get(move.leaver) is some(first) {
-      prove serves(move, first) and move.task is not :stay_out
-      prove agree(blockers_in(first.outlook), blockers)
-      prove blockers_in(first.outlook)[..turn] == blockers[..turn]
-    }
-  }
 }

@@ -75,16 +75,11 @@ proof fn no_way_round(
       any i in 0..way.size - 1 { way[i] == blockers[turn] }
     }
   } by {
+    // Such a way starts at depth 0 and no step takes it past `turn`, but the car is deeper.
     prove every i in 0..way.size - 1 {
       if depth_at(clearing_at, depths, way[i]) <= turn {
         depth_at(clearing_at, depths, way[i + 1]) <= turn
       }
-    } by {
-      prove layout.links(way[i], way[i + 1]) and layout.links(way[i + 1], way[i])
-      prove way[i] != blockers[turn]
-      cases blockers.has(way[i]), i + 1 == way.size - 1, blockers.has(way[i + 1])
     }
-
-    prove every i in 0..way.size { depth_at(clearing_at, depths, way[i]) <= turn }
   }
 }

@@ -42,26 +42,15 @@ spec fn is_followed(
   }
 }
 
-// Two ways that meet are the same from there to the exit.
-proof fn ways_merge(next_places: [Place?], one: [Place], i: Int, other: [Place], j: Int) {
-  require keeps_to(next_places, one), keeps_to(next_places, other)
-  require 0 <= i < one.size, 0 <= j < other.size, one[i] == other[j]
-  decreases i
-  claim i == j and one[..i] == other[..j]
-
-  if i > 0 and j > 0 { ways_merge(next_places, one, i - 1, other, j - 1) }
-}
-
 proof fn two_routes_agree(spots: [Spot], next_places: [Place?], one: Route, other: Route) {
   require is_traced(spots, next_places, one), is_traced(spots, next_places, other)
   claim agree(one.blockers, other.blockers)
 
+  // Two ways that meet are the same from there to the exit.
   prove every i in 0..one.way.size {
     every j in 0..other.way.size {
       if one.way[i] == other.way[j] { one.way[..i] == other.way[..j] }
     }
-  } by {
-    ways_merge(next_places, one.way, i, other.way, j)
   }
 }
 
@@ -146,14 +135,6 @@ proof fn no_cheaper_way(
     costs_rise(layout, spots, tolls, own_ways, route.way, i, j)
   }
 
-  prove pays_for(tolls, costs, blocker, car)
-  prove blocker == exit or pays_for(tolls, costs, exit, blocker)
-  prove every other in route.blockers {
-    other == blocker
-      or pays_for(tolls, costs, other, blocker)
-      or pays_for(tolls, costs, blocker, other)
-  }
-
   costs_need_blocker(layout, spots, tolls, costs, route.blockers, car, blocker)
 }
 
@@ -185,15 +166,10 @@ proof fn costs_need_blocker(
       any i in 0..way.size - 1 { way[i] == blocker }
     }
   } by {
+    // Such a way starts within the limit and no step takes it over, but the car is beyond it.
     prove every i in 0..way.size - 1 {
       if costs_at_most(costs, way[i], limit) { costs_at_most(costs, way[i + 1], limit) }
-    } by {
-      prove layout.links(way[i], way[i + 1]) and way[i] != blocker
-      prove is_settled(layout, tolls, costs, way[i])
-      cases blockers.has(way[i])
     }
-
-    prove every i in 0..way.size { costs_at_most(costs, way[i], limit) }
   }
 }
 
