@@ -12,10 +12,8 @@ import ./names { Plate }
 import ./needs { Need }
 import ./people { Person }
 import ./promises {
-  Cars, blockers_in, blockers_of, has_keys, is_needed, is_right_request, is_turn, moves_in,
-  requests_are_right, requests_end_when_empty, can_be_moved, can_leave, has_no_route, is_at,
-  is_outside, is_true, is_way_out, keeps_what_was_said, needs_them_all, order_works,
-  outlooks_are_true,
+  Cars, can_be_moved, can_leave, has_keys, is_needed, is_right_request, is_true, is_way_out,
+  keeps_what_was_said, moves_in, outlooks_are_true, requests_are_right, requests_end_when_empty,
 }
 import ./requests { Move, Request }
 import ./state { State }

@@ -6,8 +6,8 @@ import ./cars { Car, Outlook }
 import ./layout { Layout, Place }
 import ./names { Name, Plate }
 import ./promises {
-  Cars, blockers_in, can_be_moved, can_leave, has_no_route, is_at, is_outside, is_true, is_waiting,
-  is_way_out, needs_them_all, order_works,
+  Cars, blockers_in, can_be_moved, can_leave, has_no_route, is_at, is_true, is_waiting, is_way_out,
+  needs_them_all, order_works,
 }
 import ./routes { Route }
 import ./spots { Spot }

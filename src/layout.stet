@@ -86,6 +86,8 @@ proof fn keeps_both_ways(lanes: Graph, links: [(Int, Int)]) {
 
 // Returns none unless a car can be parked at a place with this name.
 pub fn Layout.find(self, name: Str) -> Place? {
+  claim if result is some(place) { place != exit and @names.get(place) == name }
+
   place = try @places.get(name)
   if place == exit { none } else { place }
 }

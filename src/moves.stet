@@ -6,7 +6,6 @@ import ./names { Plate }
 import ./needs { Need, all_agree }
 import ./promises { blockers_in, has_no_repeats, is_turn, moves_in, requests_end_when_empty }
 import ./requests { Move, Request, Requests, Task }
-import ./ways { agree }
 
 // Whether each car on the list has a move that gives its turn there.
 spec fn covers(moves: Map<Plate, Move>, blockers: [Plate]) -> Bool {
