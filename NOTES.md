@@ -1,6 +1,12 @@
 # Notes
 
 ## Open questions
+- **May a driver know when the car that they're blocking leaves?** These notes used to allow "only
+  the plates", but each move in README.md's protocol has always ended with that departure's time.
+  It's kept, since it tells the driver when to move by.
+- **May a driver infer things from their own notices?** `STUCK` shows that somebody can't come, and
+  a `PLANNED` departure that joins the batch early shows that somebody else is about to leave.
+  Neither says who. They're allowed for now, since the rules call for both.
 - **Does the last tie in the ranking have to be exact?** When rules 7 and 8 rule out the cheapest
   plan, the best that's left can be hard to find. The cars that move still rank as well, but now and
   then an equal choice of them would have kept fewer cars outside.
@@ -42,7 +48,8 @@
   but is still asked if there's no other route. Attendants never count as silent.
 - `SUBSCRIBE` repeats the person's last `RELEASE` and any open `MOVE`, with the same numbers.
 - A driver gets `no_such_car` for someone else's car, and is told only the plates of those in the
-  way and of the car that they're blocking.
+  way and of the car that they're blocking, with the time to move by. A command that only attendants
+  may send gets `not_allowed`, whatever its plate.
 - `PARK` refuses a driver who isn't in the tokens file. Each name there has one role, so an
   attendant who drives needs a second name.
 - The broker won't start if a parked car's place is missing from the layout.

@@ -109,36 +109,70 @@ to 32 of `a-z 0-9 - _ .`. A layout may have 2,000 places and 10,000 links betwee
 knows of up to 10,000 cars, and a driver may send 60 commands a minute.
 
 ## What's proved and what's tested
-**Proved**
-- In every route that the planner returns, each listed car can drive to the exit when its turn
-  comes, and then so can the departing car. Every listed place has a car that someone can come for.
-  Reading the layout, telling the planner what's at each place, and turning its routes into lines
-  are only tested.
-- A person's request stays the same request for as long as it has something to move. However far
-  behind a client is, it's due one `MOVE` for an open request that it hasn't heard of, a `RELEASE`
-  if the one that it knows of has ended, and no `RELEASE` for one that's still open. Putting the
-  right moves in a request, and delivering those notices, are only tested.
-- A driver's command can't change where any car is or who has its keys, and edits no other driver's
-  car. That doesn't cover signing in, or the new plan that follows each command, which are only
-  tested.
+src/promises.stet defines the terms that the claims use. The proofs are about what's saved, and
+about each person's view of it. They cover the calls that return, and take the store's word for its
+tables.
 
-**Checked on every change:** nothing is saved that would drop an open request without a release.
+**Proved, after every command and each time that the broker plans again**
+- **The order works.** Each car on a `BLOCKED` list can drive to the exit when its turn comes, and
+  then so can the departing car. A `CLEAR` car has an empty way, or is outside already.
+- **Nobody is held up for nothing.** If any one car on a list stayed, the departing car couldn't
+  leave, so a car in the batch that has an empty way is `CLEAR`. A car is only `STUCK` if moving
+  every car that someone can come for wouldn't free it. Every departure that's due is in the batch.
+- **A `CANT` is respected.** It's recorded for every car whose keys that driver has, and no list has
+  such a car. While the car stays with the same driver and keys, only `CAN` or another `CANT` can
+  end it early.
+- **The right person is asked.** Each car on a list is in the request of whoever has its keys, just
+  once, with the turn that it has in every list. A request has nothing else, apart from cars of
+  theirs that are outside and are to stay out for a departure in the batch. Which of those have to
+  stay out is only tested.
+- **A request ends.** It keeps its number while it has moves, and ends when it has none.
+
+The search for the fewest cars isn't proved. It proposes a plan, and a proved review checks that on
+every call. If a proposal ever failed, each car would take its own best way out, which is proved to
+keep the same rules but may disturb more cars. The tests expect that to never happen.
+
+**Also proved**
+- Every lane can be driven both ways, and no two names stand for the same place.
+- No change is saved that drops an open request without a release, which is also checked each time.
+- However far behind a client is, it's due one `MOVE` for an open request that it hasn't heard of, a
+  `RELEASE` if the one that it knows of has ended, and no `RELEASE` for one that's still open.
+- A driver's command, with the plan that follows it, can't change where any car is or who has its
+  keys, or someone else's time of departure or `CANT`.
+- A driver's view has their own cars and their own request, and nothing else. So the other cars that
+  it names are those on their own lists, the one that each of their moves is for, and the one that
+  goes just before theirs. A connection only views and acts as the person who signed in, and has no
+  other way to read what's saved.
+- Whether a driver's command is accepted, or gets `no_such_car` or `not_allowed`, depends only on
+  the command and their own car. A bad line, `too_fast` and `down` come before or after that, and
+  are only tested. Nothing checks how long an answer takes.
+
+**Checked on every change:** no two cars are at one place, and each parked car's place is in the
+layout. The proofs above rely on both.
 
 **Only tested**
 - That the fewest cars are disturbed, against a model that tries every set of cars. The search is
   exact for up to eight blocked departures in a batch. For more it may miss the best plan, but never
   asks for a car that its plan could do without.
-- That a car is only stuck if it has no route, that it's clear if it has an empty way, and that every
-  car on its list is really in its way.
-- That no car is kept outside if every list would work with it back. They aren't always the fewest
-  that could be.
-- Batches, timers, who is asked, who sees what, and recovery from crashes and a full disk.
+- That the lists still work when released cars come back, and that no car is kept outside if every
+  list would work with it back. They aren't always the fewest that could be.
+- That a move names the earliest departure that needs it.
+- Turning a view into lines, and delivering them. Random days are judged by the lines alone, and
+  each line to a driver is checked against what they may know. Two garages that differ only in other
+  people's secrets have to send a driver the same bytes.
+- Reading the layout, the tokens and the commands, signing in, and that a command other than `CANT`
+  does what it says.
+- Which later departures share a batch, timers, silent drivers, and recovery from crashes and a full
+  disk.
 
 ## The code
 - **main**, **talk**, **protocol**, **people** and **timer** start the broker, serve connections and
   watch the clock.
 - **commands** edits the saved **state** (**cars**, **requests**, **answers**). **dispatch** then
-  plans again for the **batch**, and **feed** tells each subscriber what has changed.
+  plans again for the **batch**: it surveys the **floor**, works out each departure's **needs**, and
+  hands out the **moves**. **feed** tells each subscriber what has changed.
 - **routes** is the planner. It uses **choice** to pick the cars, by the tolls in **spots**,
-  **detours** to keep needless cars off each list, and **search** to find ways through the
-  **layout**.
+  **detours** to keep needless cars off each list, **search** to find ways through the **layout**,
+  and **review** to check the result.
+- **promises** states the rules in terms of cars, and **ways** in terms of the planner's routes. The
+  lemmas are in src/proofs/.
