@@ -389,6 +389,32 @@ test "a driver who is waiting outside is released when another empty way serves 
   ]
 }
 
+// Di has driven out too. That serves both departures, so Bob has been released, but isn't back yet.
+fn bob_on_his_way_back() -> Broker {
+  var broker = ann_clear_and_cy_blocked()
+  broker.run("desk", "OUT DI1")
+  _ = broker.news()
+  broker
+}
+
+test "a driver isn't released in favor of a place that another is coming back to" {
+  var broker = bob_on_his_way_back()
+  broker.run("desk", "GONE CY1")
+  expect broker.news() == []
+  broker.run("desk", "PARK BOB1 a1 bob")
+  expect broker.news() == []
+}
+
+test "a driver who is on the way back is asked to stay out if the batch needs their place again" {
+  var broker = bob_on_his_way_back()
+  broker.run("desk", "PARK DI1 b1 di")
+  expect broker.news() == [
+    "bob: MOVE 2 BOB1 stay out for ANN1 at 00:00:00",
+    "cy: BLOCKED CY1 00:00:30 DI1",
+    "di: UPDATE 1 DI1 turn 1 for CY1 at 00:00:30",
+  ]
+}
+
 test "a driver whose empty way is filled shares the blocker that has been asked" {
   var broker = ann_clear_and_cy_blocked()
   broker.run("desk", "PARK BOB1 a1 bob")
