@@ -138,7 +138,7 @@ data Day {
   rng: random.Rng,
   clients: Map<Text, Client> = Map(),
   to_clear: Map<Text, Text> = Map(),  // The place that each car in a request is at, or has left.
-  released: Map<Text, Text> = Map(),  // The same, for those outside that were just released.
+  released: Map<Text, Text> = Map(),  // The same, for those released in this batch but not back.
 }
 
 fn Day.listen(edit self) {
@@ -153,9 +153,15 @@ fn Day.listen(edit self) {
 
   desk = @clients["desk"]
   asked = @clients.values().flat_map(client => client.tasks.keys())
-  @released = @to_clear
-  @released.retain((car, _) => not asked.has(car) and desk.outside.has(car))
-  @to_clear = Map.of(asked, car => (car, desk.places.get(car) else @to_clear[car]))
+  for car, place in @to_clear { @released[car] = place }
+  @to_clear = Map.of(asked, car => (car, desk.places.get(car) else @released[car]))
+
+  // A released car may come back at any time, unless its place has been given to another.
+  @released.retain((car, place) => {
+    not asked.has(car) and desk.outside.has(car) and not desk.places.values().has(place)
+  })
+
+  if desk.routes.is_empty() { @released.clear() }
 }
 
 fn Day.pick(edit self, words: [Text]) -> Text { words[@rng.below(words.size)] }
@@ -245,8 +251,7 @@ test "if everyone takes their turn, nobody else is asked, and every route comes 
   var day = busy_day(seed)
   loop {
     asked = day.clients.values().flat_map(client => client.tasks.keys())
-    blockers = day.clients["desk"].routes.values().filter_map(route => (try route).first())
-    next = blockers.first() else break
+    next = day.clients["desk"].first_blockers().first() else break
     was_silent = day.clients["desk"].silent.has(day.clients["desk"].movers[next])
     day.broker.run("desk", "OUT {next}")
     day.listen()
@@ -258,8 +263,8 @@ test "if everyone takes their turn, nobody else is asked, and every route comes 
   }
 }
 
-// Most places have a car. Blockers drive out while more departures keep joining the batch.
-test "on a crowded evening, nobody is told to wait for a car that isn't in their way" (seed: Int) {
+// Most places have a car.
+fn crowded_day(seed: Int) -> Day {
   var day = Day { broker: broker_with(lanes, []), rng: random.new(seed) }
   for place in places {
     if day.rng.below(5) > 0 {
@@ -268,16 +273,44 @@ test "on a crowded evening, nobody is told to wait for a car that isn't in their
   }
 
   day.listen()
-  for _ in 0..12 {
-    desk = day.clients["desk"]
-    blockers = desk.routes.values().filter_map(route => (try route).first())
-    if not blockers.is_empty() and day.rng.below(3) > 0 {
-      day.broker.run("desk", "OUT {day.pick(blockers)}")
-    } else if not desk.places.is_empty() {
-      day.broker.run("desk", "LEAVE {day.pick(desk.places.keys())}")
-    }
+  day
+}
 
-    day.listen()
-    day.check_rules()
+// The cars whose turn it is to drive out.
+fn Client.first_blockers(self) -> List<Text> {
+  @routes.values().filter_map(route => (try route).first())
+}
+
+// Sends the command about one of `cars`, if there are any.
+fn Day.send_for_one(edit self, verb: Str, cars: [Text]) {
+  if cars.is_empty() { return }
+  @broker.run("desk", "{verb} {@pick(cars)}")
+  @listen()
+  @check_rules()
+}
+
+// Blockers drive out while more departures keep joining the batch.
+test "on a crowded evening, nobody is told to wait for a car that isn't in their way" (seed: Int) {
+  var day = crowded_day(seed)
+  for _ in 0..12 {
+    blockers = day.clients["desk"].first_blockers()
+    if not blockers.is_empty() and day.rng.below(3) > 0 {
+      day.send_for_one("OUT", blockers)
+    } else {
+      day.send_for_one("LEAVE", day.clients["desk"].places.keys())
+    }
+  }
+}
+
+// Departures come and go, and those who are released take their time.
+test "in a long batch, every list would still work if all the released cars came back" (seed: Int) {
+  var day = crowded_day(seed)
+  for _ in 0..30 {
+    desk = day.clients["desk"]
+    match day.rng.below(6) {
+      0..=2 => day.send_for_one("OUT", desk.first_blockers())
+      3..=4 => day.send_for_one("LEAVE", desk.places.keys())
+      else => day.send_for_one(day.pick(["STAY", "GONE"]), desk.routes.keys())
+    }
   }
 }
