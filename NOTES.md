@@ -9,7 +9,7 @@
   Neither says who. They're allowed for now, since the rules call for both.
 - **Does the last tie in the ranking have to be exact?** When rules 7 and 8 rule out the cheapest
   plan, the best that's left can be hard to find. The cars that move still rank as well, but now and
-  then an equal choice of them would have kept fewer cars outside.
+  then an equal choice of them would have kept fewer cars outside, or left a released car alone.
 
 ## Rules that must always hold
 1. If the listed cars leave in the stated order, each of them can drive out, and then so can I.
@@ -42,6 +42,9 @@
 - Nobody is asked to move for a car that's stuck. It's tried again after every change.
 - A car that has moved stays in its request, as `stay out`, until no route crosses its place. It's
   released if another empty way serves as well, or if a blocked departure takes a better route.
+- A released car is expected back at its place until it's parked or gone, another car is parked
+  there, or the batch is over. If a route has to cross that place, the car gets a new request to
+  `stay out`. In the last count of the ranking, such a place counts as 100.
 - A driver's `CAN` or `CANT` covers every parked or outside car whose keys they hold. A change of
   driver or keys ends a car's `CANT`, and a change of driver ends its departure.
 - A silent driver is avoided until they answer, one of their cars drives out or the batch is over,

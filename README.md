@@ -154,8 +154,9 @@ layout. The proofs above rely on both.
 - That the fewest cars are disturbed, against a model that tries every set of cars. The search is
   exact for up to eight blocked departures in a batch. For more it may miss the best plan, but never
   asks for a car that its plan could do without.
-- That the lists still work when released cars come back, and that no car is kept outside if every
-  list would work with it back. They aren't always the fewest that could be.
+- That the lists still work if every car that was released in this batch comes back, and that no car
+  is kept outside if every list would work with it back. They aren't always the fewest that could
+  be.
 - That a move names the earliest departure that needs it.
 - Turning a view into lines, and delivering them. Random days are judged by the lines alone, and
   each line to a driver is checked against what they may know. Two garages that differ only in other

@@ -38,7 +38,17 @@ pub data Car {
   position: Position,
   departure: Departure? = none,
   asked_to_clear: Name? = none,  // The place that a request says to leave, or to stay away from.
+  released_to: Name? = none,     // Where it may come back to at any time, having been released.
   away_until: Moment? = none,    // Nobody can come to move the car before this.
+}
+
+pub fn Car.place(self) -> Name? {
+  if @position is :parked(place) { place } else { none }
+}
+
+// The place that a car has left because it was asked to, and means to come back to.
+pub fn Car.vacated_place(self) -> Name? {
+  if @position is :outside { @asked_to_clear else @released_to } else { none }
 }
 
 pub fn Car.is_back(self, now: Moment) -> Bool { @away_until is some(until) and until <= now }

@@ -28,7 +28,12 @@ pub fn open_places(layout: Layout, spots: [Spot], leavers: [Place]) -> List<Bool
     place => if direct[place] and not cheapest[place] { :empty } else { spots[place] },
   )
   other = cheapest_plan(layout, with_shortcuts, dependent)
-  better(spots, direct, detours.straighten(layout, spots, dependent, other))
+  best = better(spots, direct, detours.straighten(layout, spots, dependent, other))
+  if not (any place, spot in spots { spot is :released and best[place] }) { return best }
+
+  // Before a released car is stopped, see whether the places that are being kept open would do.
+  with_vacated = List.filled_by(spots.size, place => cheapest[place] or spots[place] is :vacated)
+  better(spots, best, detours.straighten(layout, spots, dependent, with_vacated))
 }
 
 fn cheapest_plan(layout: Layout, spots: [Spot], leavers: [Place]) -> List<Bool> {

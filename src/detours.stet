@@ -14,24 +14,26 @@ pub fn is_direct(layout: Layout, spots: [Spot], leavers: [Place], is_open: [Bool
     and find_detour(layout, spots, leavers, next_places) is none
 }
 
-// Makes a plan direct by changing which vacated places are open. The same cars have to move.
+// Makes a plan direct by changing which places with no car are open. The same cars have to move.
 pub fn straighten(
   layout: Layout,
   spots: [Spot],
   leavers: [Place],
   take is_open: List<Bool>,
 ) -> List<Bool> {
-  // Each shortcut opens a vacated place, and there can't be a detour once they're all open.
+  // Each shortcut opens a place with no car, and there can't be a detour once they're all open.
   loop {
     next_places = search.toward_exit(layout, open_tolls(spots, is_open))
     car = find_detour(layout, spots, leavers, next_places) else break
     open_shortcut(layout, spots, next_places, car, edit is_open)
   }
 
-  for place, spot in spots {
-    if spot is not :vacated or not is_open[place] { continue }
-    is_open[place] = false
-    is_open[place] = not is_direct(layout, spots, leavers, is_open)
+  for kind in [Spot.released, Spot.vacated] {
+    for place, spot in spots {
+      if spot != kind or not is_open[place] { continue }
+      is_open[place] = false
+      is_open[place] = not is_direct(layout, spots, leavers, is_open)
+    }
   }
 
   is_open

@@ -87,6 +87,8 @@ fn save_cars(
   proved require every plate: Plate { state.cars.row(plate) == cars.get(plate) }
   claim has_plan(state.cars.contents(), cars, needed, to_move)
 
+  // A released car keeps its place until another car is parked there, or the batch is over.
+  taken = Set.of(cars.filter_map((_, car) => car.place()))
   for plate, car in cars {
     invariant every other: Plate {
       if _rest.has(other) or not cars.has(other) {
@@ -97,13 +99,16 @@ fn save_cars(
       }
     }
 
+    keeps_place =
+      not needed.is_empty() and car.vacated_place() is some(name) and not taken.has(name)
+    revised = with_plan(car, needed.get(plate), to_move.has(plate), keeps_place)
+
     // Writing a row wakes its subscribers, so leave it alone if nothing is new.
-    revised = with_plan(car, needed.get(plate), to_move.has(plate))
     if revised != car { state.cars.put(plate, revised) }
   }
 }
 
-fn with_plan(car: Car, needed: read Need?, is_asked: Bool) -> Car {
+fn with_plan(car: Car, needed: read Need?, is_asked: Bool, keeps_place: Bool) -> Car {
   claim is_revised(result, car, needed, is_asked)
 
   Car {
@@ -113,10 +118,7 @@ fn with_plan(car: Car, needed: read Need?, is_asked: Bool) -> Car {
     } else {
       car.departure
     },
-    asked_to_clear: match car.position {
-      _ if not is_asked => none
-      :parked(place) => place
-      :outside => car.asked_to_clear
-    },
+    asked_to_clear: if is_asked { car.place() else car.vacated_place() } else { none },
+    released_to: if keeps_place and not is_asked { car.vacated_place() } else { none },
   }
 }

@@ -415,6 +415,14 @@ test "a driver who is on the way back is asked to stay out if the batch needs th
   ]
 }
 
+test "a released driver is left alone once the batch is over, or their place has been taken" {
+  var broker = bob_on_his_way_back()
+  lines: List<Text> = each(["STAY ANN1", "STAY CY1", "LEAVE ANN1"], ["PARK V a1", "GONE V"])
+  for line in lines + ["PARK DI1 b1 di"] { broker.run("desk", line) }
+  expect broker.state.cars.get("ANN1")?.departure?.outlook is some(:clear)
+  expect broker.heard("bob") == ""
+}
+
 test "a driver whose empty way is filled shares the blocker that has been asked" {
   var broker = ann_clear_and_cy_blocked()
   broker.run("desk", "PARK BOB1 a1 bob")

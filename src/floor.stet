@@ -15,7 +15,7 @@ import ./ways {
   agree, are_in_the_way, is_clear, is_fair, is_in_the_way, is_shut_in, is_sound, leads_to,
 }
 
-// `owed_to` has the cars that are waiting outside to go back to an empty place.
+// `owed_to` has the cars that are outside and mean to go back to an empty place.
 pub data Floor { spots: List<Spot>, plates: Map<Place, Plate>, owed_to: Map<Place, List<Plate>> }
 
 // Whether the floor has each parked car at its place and no others, and closes a place just if
@@ -76,10 +76,11 @@ pub fn survey(
   }
 
   owed_to = owed_places(cars, plates, layout)
-  for place, _ in owed_to {
+  for place, owners in owed_to {
     invariant spots.size == layout.names.size and spots_match(SpecMap.of(cars), spots, plates)
 
-    spots[place] = :vacated
+    is_released = owners.any(plate => cars[plate].released_to is not none)
+    spots[place] = if is_released { :released } else { :vacated }
   }
 
   Floor { spots, plates, owed_to }
@@ -97,8 +98,7 @@ fn owed_places(
 
   var owed_to = Map<Place, List<Plate>>()
   for plate, car in cars {
-    if car.position is not :outside { continue }
-    place = layout.find(car.asked_to_clear else continue) else continue  // The layout may be new.
+    place = layout.find(car.vacated_place() else continue) else continue  // The layout may be new.
     if not plates.has(place) { owed_to.get_or_insert(place, []).push(plate) }
   }
 

@@ -142,9 +142,9 @@ pub spec fn is_turn(task: Task, blockers: [Plate], position: Int) -> Bool {
   }
 }
 
-// Whether the car has driven out because it was asked to, and hasn't been released.
+// Whether the car has driven out because it was asked to, and has a place to come back to.
 pub spec fn is_waiting(cars: Cars, plate: Plate) -> Bool {
-  is_outside(cars, plate) and cars.get(plate)?.asked_to_clear is not none
+  is_outside(cars, plate) and cars.get(plate)?.vacated_place() is not none
 }
 
 pub spec fn blockers_in(outlook: Outlook) -> [Plate] {

@@ -63,17 +63,24 @@ test "nobody has to move while there's a way through places that have been clear
   expect blockers("exit a1 s b2 b1 exit", cars, ["s", "a1"]) == ", "
 }
 
+test "the tolls of a full garage can be added up, even if every driver is silent" {
+  names: List<Text> = List.filled_by(layout.max_places, i => "p{i}")
+  cars = names.map(name => (name, Spot.silent))
+  lists = blockers("exit {names.join(" ")}", cars, names.last_items(2))
+  expect lists.split(',').map(list => list.words().count()) == [1_998, 1_999]
+}
+
 // ## The model
 
 // Place 0 is the exit.
 data Puzzle { links: List<(Int, Int)>, spots: List<Spot>, leavers: List<Place> }
 
-fn random_puzzle(seed: Int, size: Size, max_leavers: Size) -> Puzzle {
+fn random_puzzle(seed: Int, size: Size, max_leavers: Size, kinds: [Spot] = Spot.all) -> Puzzle {
   var rng = random.new(seed), links = List<(Int, Int)>(), spots: List<Spot> = [:empty]
   var leavers = List<Place>()
   for place in 1..=size {
     for _ in 0..=rng.below(2) { links.push((place, place - 1 - rng.below(min(place, 4)))) }
-    spots.push(if rng.below(2) == 0 { :parked } else { Spot.all[rng.below(Spot.all.size)] })
+    spots.push(if rng.below(2) == 0 { :parked } else { kinds[rng.below(kinds.size)] })
   }
 
   for place in reverse 1..=size {
@@ -214,8 +221,7 @@ table after_planning(spot: Spot, is_asked: Bool) -> Spot {
 }
 
 // The quick search may find something better on a second look, but mustn't change its mind idly.
-fn check_second_plan(seed: Int) {
-  var puzzle = random_puzzle(seed, size: 40, max_leavers: 20)
+fn check_second_plan(take puzzle: Puzzle) {
   first = moved_cars(puzzle.solve())
   for place, edit spot in puzzle.spots { spot = after_planning(spot, first.has(place)) }
   second = moved_cars(puzzle.solve())
@@ -223,11 +229,23 @@ fn check_second_plan(seed: Int) {
 }
 
 test "planning again asks the same cars, unless others are better" (seed: Int) {
-  check_second_plan(seed)
+  check_second_plan(random_puzzle(seed, size: 40, max_leavers: 20))
 }
 
 test "a large batch doesn't swap one silent driver for another" {
-  check_second_plan(-1143842075079385)
+  // This seed only draws such a garage from these spots.
+  kinds: List<Spot> = [
+    :empty,
+    :vacated,
+    :leaving_and_asked,
+    :leaving,
+    :asked,
+    :parked,
+    :silent_and_asked,
+    :silent,
+    :immovable,
+  ]
+  check_second_plan(random_puzzle(-1143842075079385, size: 40, max_leavers: 20, kinds))
 }
 
 test "a large batch tries another route around a silent driver" {
@@ -268,11 +286,21 @@ test "of two equal blockers, it's the one whose way is being kept for a clear ca
   expect blockers(lanes, cars, ["s1", "s2"]) == ", a3"
 }
 
+test "a released car isn't stopped for a shortcut, if a way that's being kept open will do" {
+  lanes = "exit a1 a2 s b2 b1 exit\nb1 c1 s\na1 sa\nb2 sb"
+  var cars: List<(Text, Spot)> = [("a2", :vacated), ("c1", :released)]
+  for name in ["a1", "b1", "b2"] { cars.push((name, :asked)) }
+  for name in ["s", "sa", "sb"] { cars.push((name, :immovable)) }
+  expect blockers(lanes, cars, ["s", "sa", "sb"]) == "a1, a1, b1 b2"
+}
+
 // A garage partway through a batch, when many of the cars that aren't leaving have driven out.
 fn half_cleared(seed: Int, size: Size, max_leavers: Size) -> Puzzle {
   var puzzle = random_puzzle(seed, size, max_leavers), rng = random.new(~seed)
   for place, edit spot in puzzle.spots {
-    if spot.has_car and not puzzle.leavers.has(place) and rng.below(2) == 0 { spot = :vacated }
+    if spot.has_car and not puzzle.leavers.has(place) and rng.below(2) == 0 {
+      spot = if rng.below(4) == 0 { :released } else { :vacated }
+    }
   }
 
   puzzle
@@ -301,7 +329,7 @@ fn Puzzle.kept_out(self, routes: [Route?]) -> List<Place> {
   var places = List<Place>()
   for found in routes {
     for place in found?.way else [] {
-      if @spots[place] is :vacated { places.push_unique(place) }
+      if @spots[place] is :vacated | :released { places.push_unique(place) }
     }
   }
 
@@ -315,7 +343,9 @@ test "no car is kept outside if every list would work with it back" (seed: Int) 
     for returner in kept_out {
       var refilled = copy puzzle
       for place, edit spot in refilled.spots {
-        if spot is :vacated and (place == returner or not kept_out.has(place)) { spot = :parked }
+        if spot is :vacated | :released and (place == returner or not kept_out.has(place)) {
+          spot = :parked
+        }
       }
 
       expect any i, found in routes {

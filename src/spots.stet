@@ -1,10 +1,15 @@
 // What can be at a place, and how much it costs to send a departing car through there.
 import ./layout { max_places }
 
+const kept_out = 1  // A car that has moved already has to wait outside for longer.
+
+// A car that was released has to be asked to stay out after all. With a much larger toll, those of
+// a full garage wouldn't fit in an Int.
+const stopped = kept_out * 100
+
 // The tolls rank plans by several things in turn. Each of these outweighs a garage full of the one
 // before it.
-const kept_out = 1  // A car that has moved already has to wait outside for longer.
-const in_the_way = kept_out * (max_places + 1)
+const in_the_way = stopped * (max_places + 1)
 const new_request = in_the_way * (max_places + 1)  // This keeps a plan from changing on a tie.
 const disturbed = new_request * (max_places + 1)  // A car has to move that would have stayed.
 const unanswered = disturbed * (max_places + 1)  // Its driver was asked, and didn't answer in time.
@@ -13,6 +18,7 @@ const unanswered = disturbed * (max_places + 1)  // Its driver was asked, and di
 pub table Spot      | has_car: Bool | toll: Int? {
   empty             | false         | 0
   vacated           | false         | kept_out  // Its car is waiting outside to come back.
+  released          | false         | stopped   // Its car has been told that it may come back.
   leaving_and_asked | true          | in_the_way
   leaving           | true          | in_the_way + new_request
   asked             | true          | in_the_way + disturbed
@@ -22,9 +28,9 @@ pub table Spot      | has_car: Bool | toll: Int? {
   immovable         | true          | none  // Nobody can come for this car.
 }
 
-// Whether a car could be sent through here without asking anyone who hasn't been asked already.
+// Whether a car could be sent through here without asking another car to move.
 pub fn Spot.is_open(self) -> Bool {
-  self is :empty | :vacated | :leaving_and_asked | :asked | :silent_and_asked
+  self is :empty | :vacated | :released | :leaving_and_asked | :asked | :silent_and_asked
 }
 
 // Returns the toll at each place, or none where it's closed.
