@@ -285,6 +285,18 @@ test "a driver who has answered, or has turned up, keeps their request" {
   expect broker.heard("cy") == ""
 }
 
+test "a driver who refused while one car was outside has to answer again for the other" {
+  var broker = broker_with("exit a1 s1\nexit b1 s2 c2 c1 exit", [
+    "A s1 ann", "B1 a1 bob", "C s2 cy", "B2 b1 bob", "V1 c1", "V2 c2",
+  ])
+  for line in ["LEAVE A", "LEAVE C", "OUT B1"] { broker.run("desk", line) }
+  broker.run("bob", "CANT B2 5")
+  broker.wait(5m)
+  expect broker.heard("cy") == "BLOCKED C 00:00:00 B2"
+  broker.wait(2m)
+  expect broker.heard("cy") == "BLOCKED C 00:00:00 V1 V2"
+}
+
 test "a silent driver is still asked if there's no other route" {
   var broker = waiting_for_bob()
   broker.run("desk", "CANT V")
