@@ -23,7 +23,7 @@ data Client {
   owners: Map<Text, Text> = Map(),
   outside: Set<Text> = Set(),
   away: Set<Text> = Set(),
-  silent: Set<Text> = Set(),
+  answers: Map<Text, Text> = Map(),  // The last word on each driver, such as "SILENT".
   // The blockers of each car in the batch, unless it's stuck.
   routes: Map<Text, List<Text>?> = Map(),
   request: Int? = none,
@@ -70,14 +70,13 @@ fn Client.hear(edit self, line: Str) {
       @request = none
       @tasks.clear()
     }
-    "DRIVER" => if words[2] == "SILENT" {
-      @silent.add(subject)
-    } else {
-      @silent.swap_remove(subject)
-    }
+    "DRIVER" => @answers[subject] = words[2]
     else => panic("an unknown notice")
   }
 }
+
+// Whether the car's keys are with a driver who hasn't answered in time.
+fn Client.is_silent(self, car: Text) -> Bool { @answers.get(@movers[car]) == "SILENT" }
 
 fn Client.can_leave(self, plate: Text, gone: [Text]) -> Bool {
   var reached: List<Text> = [@places.get(plate) else return true], done = 0
@@ -139,6 +138,7 @@ data Day {
   clients: Map<Text, Client> = Map(),
   to_clear: Map<Text, Text> = Map(),  // The place that each car in a request is at, or has left.
   released: Map<Text, Text> = Map(),  // The same, for those released in this batch but not back.
+  willing: Set<Text> = Set(),  // Those who have said CAN or driven out, and not said CANT since.
 }
 
 fn Day.listen(edit self) {
@@ -179,7 +179,16 @@ fn Day.take_random_step(edit self) {
     else => return @broker.wait(70s)
   }
 
-  @broker.run("desk", line) catch reason { expect reason is :no_such_car | :place_taken }
+  @send(line) catch reason { expect reason is :no_such_car | :place_taken }
+}
+
+fn Day.send(edit self, line: Str) {
+  @broker.run("desk", line)
+  match line.words().list() {
+    ["CAN" | "OUT", car] => @willing.add(@clients["desk"].movers[car])
+    ["CANT", car, ..] => @willing.swap_remove(@clients["desk"].movers[car])
+    else => {}
+  }
 }
 
 fn Day.check_rules(self) {
@@ -208,9 +217,13 @@ fn Day.check_rules(self) {
         expect not @lists_work_with(@released.values() + [@to_clear[car]])
       } else {
         expect needed.has(car) and desk.movers[car] == name
+        expect name == "desk" or desk.answers.get(name) is some("ASKED" | "COMING" | "SILENT")
       }
     }
   }
+
+  // Nobody is waited for without a time limit, unless they've given reason to expect them.
+  for name, answer in desk.answers { expect answer != "COMING" or @willing.has(name) }
 
   expect @lists_work_with(@released.values())
 }
@@ -252,8 +265,8 @@ test "if everyone takes their turn, nobody else is asked, and every route comes 
   loop {
     asked = day.clients.values().flat_map(client => client.tasks.keys())
     next = day.clients["desk"].first_blockers().first() else break
-    was_silent = day.clients["desk"].silent.has(day.clients["desk"].movers[next])
-    day.broker.run("desk", "OUT {next}")
+    was_silent = day.clients["desk"].is_silent(next)
+    day.send("OUT {next}")
     day.listen()
     day.check_rules()
 
@@ -284,7 +297,7 @@ fn Client.first_blockers(self) -> List<Text> {
 // Sends the command about one of `cars`, if there are any.
 fn Day.send_for_one(edit self, verb: Str, cars: [Text]) {
   if cars.is_empty() { return }
-  @broker.run("desk", "{verb} {@pick(cars)}")
+  @send("{verb} {@pick(cars)}")
   @listen()
   @check_rules()
 }
