@@ -48,7 +48,10 @@
 - A driver's `CAN` or `CANT` covers every parked or outside car whose keys they hold. A change of
   driver or keys ends a car's `CANT`, and a change of driver ends its departure.
 - A silent driver is avoided until they answer, one of their cars drives out or the batch is over,
-  but is still asked if there's no other route. Attendants never count as silent.
+  but is still asked if there's no other route. Attendants never count as silent, and nobody has to
+  answer just to `stay out`.
+- A driver who has said `CAN` or driven a car out counts as coming until their request ends or they
+  say `CANT`. If they're asked to move after that, they have to answer again.
 - `SUBSCRIBE` repeats the person's last `RELEASE` and any open `MOVE`, with the same numbers.
 - A driver gets `no_such_car` for someone else's car, and is told only the plates of those in the
   way and of the car that they're blocking, with the time to move by. A command that only attendants

@@ -25,13 +25,23 @@ pub fn heard_from(edit answers: Answers, driver: Name) {
   if answers.has(driver) { answers.put(driver, :coming) }
 }
 
-// Starts waiting for the drivers who are newly `asked`, and forgets those who no longer matter.
-pub fn track(edit answers: Answers, asked: Set<Name>, deadline: Moment, is_batch_over: Bool) {
+// The drivers who have a parked car to move, and those who have one to keep outside.
+pub data Asked { to_move: Set<Name> = Set(), to_stay_out: Set<Name> = Set() }
+
+// Starts waiting for the drivers who are newly asked to move, and forgets those who no longer
+// matter. Nobody has to answer just to stay out.
+pub fn track(edit answers: Answers, asked: Asked, deadline: Moment, is_batch_over: Bool) {
   for (name, answer) in answers.all().to_list() {
-    if not asked.has(name) and (answer is not :silent or is_batch_over) { answers.remove(name) }
+    still_matters = match answer {
+      :awaited(_) => asked.to_move.has(name)
+      :coming => asked.to_move.has(name) or asked.to_stay_out.has(name)
+      :silent => not is_batch_over
+    }
+
+    if not still_matters { answers.remove(name) }
   }
 
-  for name in asked {
+  for name in asked.to_move {
     if not answers.has(name) { answers.put(name, :awaited(deadline)) }
   }
 }

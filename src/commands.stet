@@ -119,7 +119,11 @@ fn answer(edit state: State, who: Person, plate: Plate, away_until: Moment?) {
   :driver_has_keys(driver) =
     custody else return update(edit state, plate, car => { car.away_until = away_until })
 
-  answers.heard_from(edit state.answers, driver)
+  if away_until is none {
+    answers.heard_from(edit state.answers, driver)
+  } else {
+    state.answers.remove(driver)  // They aren't coming, and have to answer afresh if asked again.
+  }
 
   // A driver who can't come for one car can't come for another.
   plates = state.cars.all_with_key(it => it.driver, driver).keys()

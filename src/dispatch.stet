@@ -2,7 +2,7 @@
 // part of every change, so the saved plan is never out of date.
 part proofs/dispatch
 
-import ./answers
+import ./answers { Asked }
 import ./batch
 import ./cars { Car, Departure, Outlook }
 import ./garage { Garage, Timing }
@@ -59,8 +59,18 @@ pub fn refresh(edit state: State, garage: Garage, now: Moment) {
     state.requests.contents(),
   )
 
-  asked = Set.of(to_move.filter_map((plate, _) => cars[plate].custody.key_holder()))
+  asked = drivers_of(cars, to_move)
   answers.track(edit state.answers, asked, now + garage.timing.patience, leaving.is_empty())
+}
+
+fn drivers_of(cars: Map<Plate, Car>, to_move: Map<Plate, Move>) -> Asked {
+  var asked = Asked {}
+  for plate, move in to_move {
+    driver = cars[plate].custody.key_holder() else continue
+    if move.task is :stay_out { asked.to_stay_out.add(driver) } else { asked.to_move.add(driver) }
+  }
+
+  asked
 }
 
 // Ends each CANT that has run out, and returns all the cars.

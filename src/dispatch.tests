@@ -425,6 +425,10 @@ test "a driver who is on the way back is asked to stay out if the batch needs th
     "cy: BLOCKED CY1 00:00:30 DI1",
     "di: UPDATE 1 DI1 turn 1 for CY1 at 00:00:30",
   ]
+
+  // There's nothing for him to answer.
+  broker.wait(2m)
+  expect not broker.heard("desk").contains("DRIVER bob")
 }
 
 test "a released driver is left alone once the batch is over, or their place has been taken" {
