@@ -311,6 +311,16 @@ test "when nobody answers, the plan settles down" {
   expect not is_due(broker.state, broker.garage.timing, broker.now + 24h)
 }
 
+test "of two silent drivers, the one who is leaving anyway is asked" {
+  var broker = broker_with("exit a1 s b1 exit", ["A s ann", "B a1 bob", "C b1 cy"])
+  broker.run("bob", "LEAVE B 5")
+  broker.run("ann", "LEAVE A")
+  broker.wait(2m)
+  expect broker.heard("ann") == "BLOCKED A 00:00:00 C"
+  broker.wait(2m)
+  expect broker.heard("ann") == "BLOCKED A 00:00:00 B"
+}
+
 test "a silent driver who turns up is preferred to one who is still silent" {
   var broker =
     broker_with("exit gate a1 s b1 gate", ["A s ann", "B a1 bob", "E1 gate eve", "E2 b1 eve"])
