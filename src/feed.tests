@@ -327,3 +327,49 @@ test "in a long batch, every list would still work if all the released cars came
     }
   }
 }
+
+// ## The fewest cars
+
+// The ranking in NOTES.md of a plan that moves these cars, with the most important count first.
+fn Client.trouble(self, gone: [Text], were_asked: [Text]) -> List<Int> {
+  [
+    gone.count(car => @is_silent(car)),
+    gone.count(car => not @routes.has(car)),
+    gone.count(car => not were_asked.has(car)),
+    gone.size,
+  ]
+}
+
+fn Client.check_fewest(self, were_asked: [Text]) {
+  lists = @routes.values().filter_map(route => route)
+  if lists.count(list => not list.is_empty()) > 8 { return }
+
+  least = @trouble(Set.of(lists.flat_map(list => list)).keys(), were_asked)
+  var better: List<List<Text>> = if @trouble([], were_asked) < least { [[]] } else { [] }
+  for car in @places.keys().filter(it => not @away.has(it)) {
+    better.append(
+      better.map(gone => gone + [car]).filter(gone => @trouble(gone, were_asked) < least)
+    )
+  }
+
+  for gone in better {
+    expect @routes.any((plate, route) => route is not none and not @can_leave(plate, gone))
+  }
+}
+
+test "while people leave, refuse and fail to answer, no other cars would rank better" (seed: Int) {
+  var day = crowded_day(seed)
+  for _ in 0..10 {
+    parked = day.clients["desk"].places.keys()
+    if parked.is_empty() { break }
+    were_asked = day.to_clear.keys()
+    match day.rng.below(8) {
+      0..=3 => day.send("LEAVE {day.pick(parked)}")
+      4 => day.send("{day.pick(["CAN", "CANT", "OUT"])} {day.pick(parked)}")
+      else => day.broker.wait(2m)
+    }
+
+    day.listen()
+    day.clients["desk"].check_fewest(were_asked)
+  }
+}
