@@ -63,8 +63,10 @@ pub fn Car.spot(self, is_leaving: Bool, is_mover_silent: Bool) -> Spot {
 
 table spot_for(is_away: Bool, is_silent: Bool, is_asked: Bool, is_leaving: Bool) -> Spot {
   true | _    | _     | _     => :immovable
-  _    | true | true  | _     => :silent_and_asked
-  _    | true | false | _     => :silent
+  _    | true | true  | true  => :silent_leaving_and_asked
+  _    | true | false | true  => :silent_leaving
+  _    | true | true  | false => :silent_and_asked
+  _    | true | false | false => :silent
   _    | _    | true  | true  => :leaving_and_asked
   _    | _    | false | true  => :leaving
   _    | _    | true  | false => :asked

@@ -143,14 +143,10 @@ fn retrace(gatherings: [Gathering], group: Int, destination: Place, edit is_open
 // better. If it depends on silent drivers, a plan that starts without them is tried too.
 fn revise_plan(layout: Layout, spots: [Spot], leavers: [Place]) -> List<Bool> {
   kept = complete(layout, spots, leavers, spots.map(spot => spot.is_open()))
-  if not spots.has(:silent_and_asked) { return kept }
+  if not spots.any(spot => spot.is_unanswered()) { return kept }
 
-  other = complete(
-    layout,
-    spots,
-    leavers,
-    spots.map(spot => spot.is_open() and spot is not :silent_and_asked),
-  )
+  other =
+    complete(layout, spots, leavers, spots.map(spot => spot.is_open() and not spot.is_unanswered()))
   better(spots, kept, other)
 }
 

@@ -169,9 +169,9 @@ fn Puzzle.frees_as_many(self, routes: [Route?], gone: [Place]) -> Bool {
 // What moving these cars costs, with the most important thing first.
 fn Puzzle.trouble(self, gone: [Place]) -> List<Int> {
   [
-    gone.count(place => @spots[place] is :silent | :silent_and_asked),
-    gone.count(place => @spots[place] is not :leaving | :leaving_and_asked),
-    gone.count(place => @spots[place] is :parked | :leaving | :silent),
+    gone.count(place => @spots[place] is not :parked | :asked | :leaving | :leaving_and_asked),
+    gone.count(place => @spots[place] is :parked | :asked | :silent | :silent_and_asked),
+    gone.count(place => @spots[place] is :parked | :leaving | :silent | :silent_leaving),
     gone.size,
   ]
 }
@@ -211,13 +211,15 @@ test "in a batch of any size, none of the cars that move could have stayed" (see
 }
 
 table after_planning(spot: Spot, is_asked: Bool) -> Spot {
-  :parked or :asked              | true  => :asked
-  :parked or :asked              | false => :parked
-  :leaving or :leaving_and_asked | true  => :leaving_and_asked
-  :leaving or :leaving_and_asked | false => :leaving
-  :silent or :silent_and_asked   | true  => :silent_and_asked
-  :silent or :silent_and_asked   | false => :silent
-  _                              | _     => spot
+  :parked or :asked              | true                => :asked
+  :parked or :asked              | false               => :parked
+  :leaving or :leaving_and_asked | true                => :leaving_and_asked
+  :leaving or :leaving_and_asked | false               => :leaving
+  :silent or :silent_and_asked   | true                => :silent_and_asked
+  :silent or :silent_and_asked   | false               => :silent
+  :silent_leaving or :silent_leaving_and_asked | true  => :silent_leaving_and_asked
+  :silent_leaving or :silent_leaving_and_asked | false => :silent_leaving
+  _                              | _                   => spot
 }
 
 // The quick search may find something better on a second look, but mustn't change its mind idly.
@@ -250,7 +252,8 @@ test "a large batch doesn't swap one silent driver for another" {
 
 test "a large batch tries another route around a silent driver" {
   var lanes = "exit a1 hub b2 b1 exit", leavers = List<Text>()
-  var cars: List<(Text, Spot)> = [("a1", :silent_and_asked), ("b1", :parked), ("b2", :parked)]
+  silent: Spot = each(:silent_and_asked, :silent_leaving_and_asked)
+  var cars: List<(Text, Spot)> = [("a1", silent), ("b1", :parked), ("b2", :parked)]
   for i in 0..9 {
     lanes.add("\nhub s{i}")
     cars.push(("s{i}", :leaving))

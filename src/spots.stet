@@ -15,22 +15,27 @@ const disturbed = new_request * (max_places + 1)  // A car has to move that woul
 const unanswered = disturbed * (max_places + 1)  // Its driver was asked, and didn't answer in time.
 
 // A car that's `leaving` is in this batch, and one that's `asked` is in someone's request already.
-pub table Spot      | has_car: Bool | toll: Int? {
-  empty             | false         | 0
-  vacated           | false         | kept_out  // Its car is waiting outside to come back.
-  released          | false         | stopped   // Its car has been told that it may come back.
-  leaving_and_asked | true          | in_the_way
-  leaving           | true          | in_the_way + new_request
-  asked             | true          | in_the_way + disturbed
-  parked            | true          | in_the_way + disturbed + new_request
-  silent_and_asked  | true          | in_the_way + disturbed + unanswered
-  silent            | true          | in_the_way + disturbed + unanswered + new_request
-  immovable         | true          | none  // Nobody can come for this car.
+pub table Spot             | has_car: Bool | toll: Int? {
+  empty                    | false         | 0
+  vacated                  | false         | kept_out  // Its car is waiting outside to come back.
+  released                 | false         | stopped  // Its car has been told that it may come back.
+  leaving_and_asked        | true          | in_the_way
+  leaving                  | true          | in_the_way + new_request
+  asked                    | true          | in_the_way + disturbed
+  parked                   | true          | in_the_way + disturbed + new_request
+  silent_leaving_and_asked | true          | in_the_way + unanswered
+  silent_leaving           | true          | in_the_way + unanswered + new_request
+  silent_and_asked         | true          | in_the_way + unanswered + disturbed
+  silent                   | true          | in_the_way + unanswered + disturbed + new_request
+  immovable                | true          | none  // Nobody can come for this car.
 }
+
+// Whether the car is in the request of a driver who hasn't answered in time.
+pub fn Spot.is_unanswered(self) -> Bool { self is :silent_and_asked | :silent_leaving_and_asked }
 
 // Whether a car could be sent through here without asking another car to move.
 pub fn Spot.is_open(self) -> Bool {
-  self is :empty | :vacated | :released | :leaving_and_asked | :asked | :silent_and_asked
+  not @has_car or self is :leaving_and_asked | :asked or @is_unanswered()
 }
 
 // Returns the toll at each place, or none where it's closed.
