@@ -152,6 +152,14 @@ test "the broker won't start if someone has two roles, an unknown role or a bad 
   })
 }
 
+test "a token with an unknown role doesn't act in the role of its owner's other token" {
+  with_server(() => {
+    write_file("tokens.txt", "{tokens}\ndesk 2 another-secret-token\n")
+    start([])
+    expect send("other", "HELLO another-secret-token") == "ERR bad_token"
+  })
+}
+
 test "a driver follows only their own cars, and attendants follow all of them" {
   with_server(() => {
     sign_in("desk")
