@@ -57,5 +57,5 @@
   way and of the car that they're blocking, with the time to move by. A command that only attendants
   may send gets `not_allowed`, whatever its plate.
 - `PARK` refuses a driver who isn't in the tokens file. Each name there has one role, so an
-  attendant who drives needs a second name.
+  attendant who drives needs a second name. A token whose role isn't 0 or 1 never signs in.
 - The broker won't start if a parked car's place is missing from the layout.

@@ -154,9 +154,19 @@ test "the broker won't start if someone has two roles, an unknown role or a bad 
 
 test "a token with an unknown role doesn't act in the role of its owner's other token" {
   with_server(() => {
-    write_file("tokens.txt", "{tokens}\ndesk 2 another-secret-token\n")
+    write_file("tokens.txt", "{tokens}\n{each("desk", "ann")} {each(2, 99)} another-secret-token\n")
     start([])
     expect send("other", "HELLO another-secret-token") == "ERR bad_token"
+    for name in ["desk", "ann"] { sign_in(name) }
+  })
+}
+
+test "anyone whose name is allowed can sign in" {
+  with_server(() => {
+    name = each("-", "_", ".", "..", "0", "attendants", "anonymous", "a".repeat(32))
+    write_file("tokens.txt", "{name} {each(0, 1)} secret-token-of-{name}\n")
+    start([])
+    sign_in(name)
   })
 }
 

@@ -1,7 +1,9 @@
 // Who may sign in, and as what.
 import net
+import server/auth
 import server/auth_throttle
 import server/config
+import server/credentials
 import ./names { Name }
 import ./rejection { Rejection }
 
@@ -36,7 +38,7 @@ pub fn load(file: Path) -> People {
     name = Name.of(text)
       else fail config.exit_error(2, "a name in --tokens isn't 1 to 32 of a-z 0-9 - _ .")
 
-    // A token only yields a name, so with both roles a driver's token would act as an attendant's.
+    // A token acts as its name, so with both roles a driver's token would act as an attendant's.
     if drivers.has(name) == attendants.has(name) {
       fail config.exit_error(2, "in --tokens, {name} needs one role, either 0 or 1")
     }
@@ -50,9 +52,19 @@ pub fn load(file: Path) -> People {
 pub fn People.has_driver(self, name: Name) -> Bool { @by_name.get(name) is some(:driver(_)) }
 
 pub fn People.sign_in(self, socket: net.Conn, token: Str) -> Person {
-  match auth_throttle.verify_token_text(socket, token, @tokens) {
-    :valid(name) => @by_name.get(name) else panic("every token's name was given a role")
+  source = auth_throttle.from_conn(socket).unless_long_token_text(token)
+  match auth_throttle.attempt(source, () => @holder_of(token)) {
+    :valid(person) => person
     :invalid => fail Rejection.bad_token
     :try_later => fail Rejection.busy
   }
+}
+
+// Only call this through auth_throttle, since nothing here slows down guesses.
+fn People.holder_of(self, token: Str) -> Person? {
+  :known(caller) = auth.by_token(credentials.any_from_text(token), @tokens) else return none
+
+  // `load` can't see an unknown role if the same name also has a known one.
+  if caller.role != driver_role and caller.role != attendant_role { return none }
+  @by_name.get(caller.caller_id) else panic("every token's name was given a role")
 }
