@@ -300,6 +300,22 @@ test "a refusal that races with a departure leaves the request with the other ai
   })
 }
 
+test "a driver who subscribes again just as their departure is called off is still told of that" {
+  with_server(() => {
+    fill_garage()
+    _ = subscribe("ann")
+    expect send("ann", "LEAVE ANN1").starts_with("BLOCKED")
+    (reply, _) = simulate(
+      only: [],
+      () => tasks.all(
+        () => send("ann", "SUBSCRIBE\n".repeat(200) + "SUBSCRIBE"),
+        () => send("desk", "STAY ANN1"),
+      ),
+    )
+    expect (reply + receive("ann")).contains("STAYING ANN1")
+  })
+}
+
 // This runs many times, each with a different fault: a crash, a power loss, a full disk or a failed
 // sync, at each write and sync in turn.
 test "whatever fails, a departure and its requests are saved together, and kept once confirmed" {
