@@ -300,19 +300,29 @@ test "a refusal that races with a departure leaves the request with the other ai
   })
 }
 
-test "a driver who subscribes again just as their departure is called off is still told of that" {
+// These are all the notices that something has ended. SUBSCRIBE only repeats the last of them.
+const endings: List<(Text, Text)> = [
+  ("STAY ANN1", "STAYING ANN1"),
+  ("GONE CY1", "GONE CY1"),
+  ("CAN CY1", "BACK CY1"),
+  ("CANT BOB1", "DRIVER bob IDLE"),
+  ("CANT V", "RELEASE 1"),
+]
+
+test "someone who subscribes again just as something ends is still told of that" {
   with_server(() => {
     fill_garage()
-    _ = subscribe("ann")
-    expect send("ann", "LEAVE ANN1").starts_with("BLOCKED")
+    expect send("desk", "CANT CY1\nPARK V hub\nLEAVE ANN1") == "OK\nOK\nOK"
+    (name, (line, notice)) = each([("ann", endings[0])] + endings.map(ending => ("gate", ending)))
+    _ = subscribe(name)
     (reply, _) = simulate(
       only: [],
       () => tasks.all(
-        () => send("ann", "SUBSCRIBE\n".repeat(200) + "SUBSCRIBE"),
-        () => send("desk", "STAY ANN1"),
+        () => send(name, "SUBSCRIBE\n".repeat(200) + "SUBSCRIBE"),
+        () => send("desk", line),
       ),
     )
-    expect (reply + receive("ann")).contains("STAYING ANN1")
+    expect (reply + receive(name)).contains(notice)
   })
 }
 
