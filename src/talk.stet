@@ -87,12 +87,16 @@ fn Session.take_notices(edit self) -> Text {
 }
 
 fn Session.respond(edit self, site: Site, line: [u8]) -> Text {
+  var reply = ""
   match protocol.parse(line) {
-    :subscribe => @sent = View {}
+    :subscribe => {
+      reply = @take_notices()  // Starting afresh wouldn't tell of what has only just ended.
+      @sent = View {}
+    }
     :command(command) => run_command(site, @who, command)
   }
 
-  @take_notices() + "OK\n"
+  reply + @take_notices() + "OK\n"
 }
 
 fn run_command(site: Site, who: Person, command: Command) {
