@@ -1,6 +1,22 @@
 # Notes
 
 ## Open questions
+- **May a released driver be asked again in the same batch?** SPEC.md promises a single request, and
+  also a release as soon as a move isn't needed. When a later change needs the car again, they get a
+  second request, even if it's only to `stay out`. The alternative is to release nobody until the
+  batch is over.
+- **Should a `CANT` cover cars that the driver gets later?** It covers those whose keys they hold
+  when they say it. If another is then parked in their name, or its keys are handed back, they're
+  asked for that one, on the view that they must have been at the garage. Rule 5 could be read
+  otherwise.
+- **Should `CAN` or `LEAVE` ever run out?** A driver who says `CAN` and never turns up is waited for
+  until someone sends `CANT`, even for a car that's added to their request later. A driver who says
+  `LEAVE` and never comes keeps their blockers outside until someone sends `STAY`.
+- **Should the time to answer stop while the broker is down?** It doesn't, so after an outage of
+  over two minutes those who hadn't answered are silent, and other drivers may be asked instead.
+- **What should become of a car whose driver is taken out of the tokens file?** The broker starts,
+  and still addresses requests to that name. The attendants see only that the driver is silent. It
+  could ask them instead, or refuse to start, as it does for a missing place.
 - **May a driver know when the car that they're blocking leaves?** These notes used to allow "only
   the plates", but each move in README.md's protocol has always ended with that departure's time.
   It's kept, since it tells the driver when to move by.
@@ -44,9 +60,10 @@
   released if another empty way serves as well, or if a blocked departure takes a better route.
 - A released car is expected back at its place until it's parked or gone, another car is parked
   there, or the batch is over. If a route has to cross that place, the car gets a new request to
-  `stay out`. In the last count of the ranking, such a place counts as 100.
-- A driver's `CAN` or `CANT` covers every parked or outside car whose keys they hold. A change of
-  driver or keys ends a car's `CANT`, and a change of driver ends its departure.
+  `stay out`. In the last count of the ranking, such a place counts as 100. The place of any other
+  car that's outside is simply free.
+- A driver's `CAN` or `CANT` covers every parked or outside car whose keys they hold at the time. A
+  change of driver or keys ends a car's `CANT`, and a change of driver ends its departure.
 - A silent driver is avoided until they answer, one of their cars drives out or the batch is over,
   but is still asked if there's no other route. Attendants never count as silent, and nobody has to
   answer just to `stay out`.

@@ -119,9 +119,9 @@ tables.
 - **Nobody is held up for nothing.** If any one car on a list stayed, the departing car couldn't
   leave, so a car in the batch that has an empty way is `CLEAR`. A car is only `STUCK` if moving
   every car that someone can come for wouldn't free it. Every departure that's due is in the batch.
-- **A `CANT` is respected.** It's recorded for every car whose keys that driver has, and no list has
-  such a car. While the car stays with the same driver and keys, only `CAN` or another `CANT` can
-  end it early.
+- **A `CANT` is respected.** It's recorded for every car whose keys that driver has at the time, and
+  no list has such a car. While the car stays with the same driver and keys, only `CAN` or another
+  `CANT` can end it early.
 - **The right person is asked.** Each car on a list is in the request of whoever has its keys, just
   once, with the turn that it has in every list. A request has nothing else, apart from cars of
   theirs that are outside and are to stay out for a departure in the batch. Which of those have to
@@ -137,6 +137,7 @@ keep the same rules but may disturb more cars. The tests expect that to never ha
 - No change is saved that drops an open request without a release, which is also checked each time.
 - However far behind a client is, it's due one `MOVE` for an open request that it hasn't heard of, a
   `RELEASE` if the one that it knows of has ended, and no `RELEASE` for one that's still open.
+  That it's sent an `UPDATE` when the moves change is only tested.
 - A driver's command, with the plan that follows it, can't change where any car is or who has its
   keys, or someone else's time of departure or `CANT`.
 - A driver's view has their own cars and their own request, and nothing else. So the other cars that
