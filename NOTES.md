@@ -1,31 +1,13 @@
 # Notes
 
 ## Open questions
-- **May a released driver be asked again in the same batch?** SPEC.md promises a single request, and
-  also a release as soon as a move isn't needed. When a later change needs the car again, they get a
-  second request, even if it's only to `stay out`. The alternative is to release nobody until the
-  batch is over.
-- **Should a `CANT` cover cars that the driver gets later?** It covers those whose keys they hold
-  when they say it. If another is then parked in their name, or its keys are handed back, they're
-  asked for that one, on the view that they must have been at the garage. Rule 5 could be read
-  otherwise.
-- **Should `CAN` or `LEAVE` ever run out?** A driver who says `CAN` and never turns up is waited for
-  until someone sends `CANT`, even for a car that's added to their request later. A driver who says
-  `LEAVE` and never comes keeps their blockers outside until someone sends `STAY`.
+- **Should `CAN` ever run out?** A driver who says `CAN` and never turns up is waited for until
+  someone sends `CANT`, even for a car that's added to their request later.
 - **Should the time to answer stop while the broker is down?** It doesn't, so after an outage of
   over two minutes those who hadn't answered are silent, and other drivers may be asked instead.
 - **What should become of a car whose driver is taken out of the tokens file?** The broker starts,
   and still addresses requests to that name. The attendants see only that the driver is silent. It
   could ask them instead, or refuse to start, as it does for a missing place.
-- **May a driver know when the car that they're blocking leaves?** These notes used to allow "only
-  the plates", but each move in README.md's protocol has always ended with that departure's time.
-  It's kept, since it tells the driver when to move by.
-- **May a driver infer things from their own notices?** `STUCK` shows that somebody can't come, and
-  a `PLANNED` departure that joins the batch early shows that somebody else is about to leave.
-  Neither says who. They're allowed for now, since the rules call for both.
-- **Does the last tie in the ranking have to be exact?** When rules 7 and 8 rule out the cheapest
-  plan, the best that's left can be hard to find. The cars that move still rank as well, but now and
-  then an equal choice of them would have kept fewer cars outside, or left a released car alone.
 
 ## Rules that must always hold
 1. If the listed cars leave in the stated order, each of them can drive out, and then so can I.
@@ -33,11 +15,12 @@
    exact for up to eight blocked departures, and a larger batch gets a plan with no car to spare. If
    the attendants hold my keys, they're asked and I'm not.
 3. However many departures I block, I have one request open at a time. I'm only asked again after
-   being told that it's over.
+   being told that it's over, which may be in the same batch.
 4. If I was asked to move, I'm told when that's no longer needed, even if I was offline or the
    broker was restarted.
-5. If I've said that I can't come, no way out depends on my car. Nobody is told that they're stuck
-   while another route exists.
+5. If I've said that I can't come, no way out depends on a car whose keys I held when I said it. It
+   covers only those, and not one that's parked in my name or handed back to me later. Nobody is
+   told that they're stuck while another route exists.
 6. Only attendants say where a car is, and no other driver can follow my car or speak for it.
 7. If my departure is in the batch and there's an empty way from my car to the exit, I'm told
    `CLEAR`.
@@ -50,9 +33,11 @@
 - Departures are "close in time" within five minutes, unless a flag says otherwise.
 - Plans are ranked by the fewest cars of silent drivers, then the fewest cars that weren't leaving
   anyway, then the fewest cars that haven't been asked yet, then the fewest cars that move, and last
-  the fewest places that cars are kept out of. Rules 7 and 8 come before that last count.
+  the fewest places that cars are kept out of. Rules 7 and 8 come before that last count. It needn't
+  be exact, so long as no car is kept outside when every list would work with it back.
 - There's one batch at a time. A departure joins it at once when it's due, or within the window of
-  one that is, and stays until `GONE`, `STAY` or another `LEAVE`. It never expires.
+  one that is, and stays until `GONE`, `STAY` or another `LEAVE`. It never runs out, since only
+  people can see whether the car has gone.
 - A driver whose car is in the batch is still asked to move it if it blocks another, even a few
   minutes before they meant to leave.
 - Nobody is asked to move for a car that's stuck. It's tried again after every change.
@@ -73,6 +58,8 @@
 - A driver gets `no_such_car` for someone else's car, and is told only the plates of those in the
   way and of the car that they're blocking, with the time to move by. A command that only attendants
   may send gets `not_allowed`, whatever its plate.
+- A driver may know the time of a departure that they block, and may infer things from their own
+  notices, so long as no line says who. `STUCK`, for one, shows that somebody can't come.
 - `PARK` refuses a driver who isn't in the tokens file. Each name there has one role, so an
   attendant who drives needs a second name. A token whose role isn't 0 or 1 never signs in.
 - The broker won't start if a parked car's place is missing from the layout.

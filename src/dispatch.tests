@@ -35,6 +35,15 @@ test "a departure can be called off" {
   expect broker.heard("ann") == "STAYING A"
 }
 
+test "a departure never runs out" {
+  var broker = broker_with(aisle, ["A a2 ann", "B a1 bob"])
+  for line in ["LEAVE A", "OUT B"] { broker.run("desk", line) }
+  broker.wait(24h * 365)
+  broker.run("desk", "PARK V a4")
+  expect broker.heard("ann") == "CLEAR A 00:00:00"
+  expect broker.heard("bob") == "OUTSIDE B bob\nMOVE 1 B stay out for A at 00:00:00"
+}
+
 test "a driver can't speak for another car, or find out whether it's here" {
   var broker = broker_with(aisle, ["A a4 ann", "V a1"])
   expect broker.run("bob", "{each("LEAVE", "STAY")} {each("A", "V", "NOWHERE")}") fails :no_such_car
@@ -185,6 +194,15 @@ test "a driver's refusal covers all the cars whose keys they hold" {
   var broker = broker_with(aisle, ["B1 a1 bob", "B2 a2 bob", "B3 a3 bob KEYS"])
   broker.run(each("bob", "desk"), "CANT B1 5")
   expect broker.heard("bob") == "AWAY B1 00:05:00\nAWAY B2 00:05:00"
+}
+
+test "a driver's refusal doesn't cover a car whose keys they get later" {
+  var broker = broker_with(aisle, ["A a2 ann", "B1 a3 bob", "B2 a4 bob KEYS"])
+  broker.run("bob", "CANT B1")
+  plate = each("B2", "B3")
+  broker.run("desk", "PARK {plate} a1 bob")
+  broker.run("ann", "LEAVE A")
+  expect broker.heard("ann") == "BLOCKED A 00:00:00 {plate}"
 }
 
 test "only the attendants answer for a car whose keys they hold" {
