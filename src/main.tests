@@ -254,6 +254,19 @@ test "the broker asks ahead of a departure, and gives up on a silent driver, by 
   })
 }
 
+test "a driver who says CAN and never comes is given up on after ten minutes" {
+  with_server(() => {
+    fill_garage()
+    for name in ["ann", "bob"] { _ = subscribe(name) }
+    expect timeless(send("ann", "LEAVE ANN1")) == "BLOCKED ANN1 T BOB1\nOK"
+    expect timeless(send("bob", "CAN BOB1")) == "MOVE 1 BOB1 turn 1 for ANN1 at T\nOK"
+    wait(10m - 2s)
+    expect receive("ann") == ""
+    wait(3s)
+    expect timeless(receive("ann")) == "BLOCKED ANN1 T CY1 V"
+  })
+}
+
 test "a restart with new lanes brings the saved plan up to date" {
   with_server(() => {
     fill_garage()
