@@ -1,7 +1,8 @@
 // Plays random days in a small garage, and judges the broker just by the lines that people are
 // sent.
 import random
-import ./helpers { Broker, broker_with }
+import time
+import ./helpers { Broker, broker_with, grace, patience }
 
 const lanes = """
   exit a1 a2 a3 a4
@@ -28,6 +29,7 @@ data Client {
   routes: Map<Text, List<Text>?> = Map(),
   request: Int? = none,
   tasks: Map<Text, Text> = Map(),  // What the request says for each car, such as "turn 2 after C".
+  first_turns: List<Moment> = [],  // The time of each of its moves that has turn 1.
 }
 
 fn Client.hear(edit self, line: Str) {
@@ -60,15 +62,19 @@ fn Client.hear(edit self, line: Str) {
       expect @request == if words[0] == "MOVE" { none } else { subject.to_int() }
       @request = subject.to_int()
       @tasks.clear()
+      @first_turns.clear()
       for move in words[2..].join(" ").split(',') {
         (plate, task) = move.trim().cut_text(" for ").0.cut(' ')
         @tasks[plate] = task else panic("a move has a task")
+        at = time.parse("1970-01-01T{move.last_bytes(8)}Z") else panic("a move has a time")
+        if task == "turn 1" { @first_turns.push(at) }
       }
     }
     "RELEASE" => {
       expect (@request else 0) <= (subject.to_int() else panic("not a number"))
       @request = none
       @tasks.clear()
+      @first_turns.clear()
     }
     "DRIVER" => @answers[subject] = words[2]
     else => panic("an unknown notice")
@@ -139,9 +145,11 @@ data Day {
   to_clear: Map<Text, Text> = Map(),  // The place that each car in a request is at, or has left.
   released: Map<Text, Text> = Map(),  // The same, for those released in this batch but not back.
   willing: Set<Text> = Set(),  // Those who have said CAN or driven out, and not said CANT since.
+  waited: Map<Text, Duration> = Map(),  // What each driver has used of their patience or grace.
 }
 
 fn Day.listen(edit self) {
+  earlier_answers = @clients.get("desk")?.answers else Map()
   for name in everyone {
     edit client = @clients.get_or_insert(name, Client {})
     known = client.places.keys() + client.outside.keys()
@@ -150,6 +158,8 @@ fn Day.listen(edit self) {
     if name == "desk" { continue }
     for line in lines.lines() { expect @clients["desk"].may_tell(name, known, line) }
   }
+
+  for name in drivers { @check_clock(name, earlier_answers.get(name) else "IDLE") }
 
   desk = @clients["desk"]
   asked = @clients.values().flat_map(client => client.tasks.keys())
@@ -164,6 +174,36 @@ fn Day.listen(edit self) {
   if desk.routes.is_empty() { @released.clear() }
 }
 
+// Whether time is now counting against the driver.
+fn Day.is_timed(self, driver: Text) -> Bool {
+  match @clients.get("desk")?.answers.get(driver) {
+    some("ASKED") => true
+    some("COMING") => @clients[driver].first_turns.any(at => at <= @broker.now)
+    else => false
+  }
+}
+
+// A driver falls silent just when their time has run out. `was` is the last word on them.
+fn Day.check_clock(edit self, driver: Text, was: Text) {
+  answer = @clients["desk"].answers.get(driver) else "IDLE"
+  has_run_out = (@waited.get(driver) else 0s) >= if was == "COMING" { grace } else { patience }
+  expect (answer == "SILENT" and was != "SILENT") == has_run_out
+  if answer != was or not @is_timed(driver) { @waited.swap_remove(driver) }
+}
+
+// Everything in a day happens on a multiple of ten seconds.
+fn Day.wait(edit self, length: Duration) {
+  for _ in 0..length.seconds() by 10 {
+    for name in drivers {
+      if @is_timed(name) { @waited.get_or_insert(name, 0s) += 10s }
+    }
+
+    @broker.now += 10s
+  }
+
+  @broker.wait(0s)
+}
+
 fn Day.pick(edit self, words: [Text]) -> Text { words[@rng.below(words.size)] }
 
 fn Day.take_random_step(edit self) {
@@ -176,7 +216,7 @@ fn Day.take_random_step(edit self) {
     8..=11 => "LEAVE {plate} {@pick(["0", "0", "7", "10"])}"
     12 => "CANT {plate} 4"
     13 => "CAN {plate}"
-    else => return @broker.wait(70s)
+    else => return @wait(70s)
   }
 
   @send(line) catch reason { expect reason is :no_such_car | :place_taken }
@@ -185,7 +225,11 @@ fn Day.take_random_step(edit self) {
 fn Day.send(edit self, line: Str) {
   @broker.run("desk", line)
   match line.words().list() {
-    ["CAN" | "OUT", car] => @willing.add(@clients["desk"].movers[car])
+    [verb, car] if verb is "CAN" | "OUT" => {
+      desk = @clients["desk"]
+      @willing.add(desk.movers[car])
+      if verb == "CAN" or desk.places.has(car) { @waited.swap_remove(desk.movers[car]) }
+    }
     ["CANT", car, ..] => @willing.swap_remove(@clients["desk"].movers[car])
     else => {}
   }
@@ -222,7 +266,7 @@ fn Day.check_rules(self) {
     }
   }
 
-  // Nobody is waited for without a time limit, unless they've given reason to expect them.
+  // Nobody counts as coming unless they've given reason to expect them.
   for name, answer in desk.answers { expect answer != "COMING" or @willing.has(name) }
 
   expect @lists_work_with(@released.values())
@@ -328,6 +372,25 @@ test "in a long batch, every list would still work if all the released cars came
   }
 }
 
+// Those who are asked often say that they're coming, and seldom come. `listen` checks their clocks.
+test "a driver is waited for until their time has run out, and no longer" (seed: Int) {
+  var day = crowded_day(seed)
+  for _ in 0..40 {
+    desk = day.clients["desk"]
+    match day.rng.below(12) {
+      0..=1 if not desk.places.is_empty() =>
+        day.send("LEAVE {day.pick(desk.places.keys())} {day.pick(["0", "0", "1", "4"])}")
+      2..=4 => day.send_for_one("CAN", day.to_clear.keys())
+      5 => day.send_for_one("OUT", desk.first_blockers() + desk.outside.keys())
+      6 => day.take_random_step()
+      else => day.wait(10s * (1 + day.rng.below(12)))
+    }
+
+    day.listen()
+    day.check_rules()
+  }
+}
+
 // ## The fewest cars
 
 // The ranking in NOTES.md of a plan that moves these cars, with the most important count first.
@@ -366,7 +429,7 @@ test "while people leave, refuse and fail to answer, no other cars would rank be
     match day.rng.below(8) {
       0..=3 => day.send("LEAVE {day.pick(parked)}")
       4 => day.send("{day.pick(["CAN", "CANT", "OUT"])} {day.pick(parked)}")
-      else => day.broker.wait(2m)
+      else => day.wait(2m)
     }
 
     day.listen()

@@ -9,6 +9,9 @@ import ./people { Person }
 import ./protocol
 import ./state { State }
 
+pub const patience = 2m
+pub const grace = 3m
+
 pub data Broker {
   garage: Garage,
   state: State = State {},
@@ -22,9 +25,9 @@ fn person(name: Str) -> Person {
 }
 
 // Each of `cars` is the arguments of a PARK. Everyone has already heard about those.
-// Blockers get five minutes' notice and two to answer, and departures within three are combined.
+// Blockers get five minutes' notice, and departures within three are combined.
 pub fn broker_with(lanes: Str, cars: [Text]) -> Broker {
-  timing = Timing { notice: 5m, window: 3m, patience: 2m }
+  timing = Timing { notice: 5m, window: 3m, patience }
   var broker = Broker { garage: Garage { layout: layout.parse(lanes), timing } }
   for car in cars { broker.run("desk", "PARK {car}") }
   for name in ["desk", "ann", "bob", "cy", "dee", "eve"] { _ = broker.heard(name) }
