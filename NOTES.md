@@ -1,8 +1,9 @@
 # Notes
 
 ## Open questions
-- **Should `CAN` ever run out?** A driver who says `CAN` and never turns up is waited for until
-  someone sends `CANT`, even for a car that's added to their request later.
+- **Does a car "drive out" only by `OUT`?** That's how it's read, as it already was for a silent
+  driver. So `GONE`, or `PARK` at another place, doesn't start the grace again for the same driver's
+  next car, and nor does a second `OUT` for a car that's outside already.
 - **Should the time to answer stop while the broker is down?** It doesn't, so after an outage of
   over two minutes those who hadn't answered are silent, and other drivers may be asked instead.
 - **What should become of a car whose driver is taken out of the tokens file?** The broker starts,
@@ -26,6 +27,8 @@
    `CLEAR`.
 8. When I'm told `BLOCKED`, every listed car is really in my way: if all the others on my list drove
    out and that one stayed, I still couldn't leave.
+9. If another route exists, a single `CAN` never keeps me waiting without limit.
+10. Once I've said `CAN`, I'm never counted as silent for time when I couldn't or needn't yet move.
 
 ## Other rules
 - A car that moves drives out through the exit and waits there. If an attendant finds it a free
@@ -52,8 +55,12 @@
 - A silent driver is avoided until they answer, one of their cars drives out or the batch is over,
   but is still asked if there's no other route. Attendants never count as silent, and nobody has to
   answer just to `stay out`.
-- A driver who has said `CAN` or driven a car out counts as coming until their request ends or they
-  say `CANT`. If they're asked to move after that, they have to answer again.
+- A driver who has said `CAN` or driven a car out counts as coming until their request ends, they
+  say `CANT` or their grace runs out. After either of the first two, they have to answer again if
+  they're asked to move. After the last, they're silent.
+- A driver's grace runs only while their request has a `turn 1` move whose time has come. It starts
+  from nothing whenever it begins to run, at each `CAN` for them, and when a car whose keys they
+  hold drives out. No other change starts it again.
 - `SUBSCRIBE` repeats the person's last `RELEASE` and any open `MOVE`, with the same numbers.
 - A driver gets `no_such_car` for someone else's car, and is told only the plates of those in the
   way and of the car that they're blocking, with the time to move by. A command that only attendants

@@ -5,8 +5,8 @@ tells them in what order.
 Attendants publish each car's place over TCP. When a driver announces that they're leaving, the
 broker finds the way out that disturbs the fewest cars, and asks those drivers to move, or the
 attendants if they hold the keys. It plans departures that are close in time together, and tries
-another route when someone can't come or doesn't answer. Everything is saved, so a restart loses
-nothing.
+another route when someone can't come, doesn't answer or doesn't turn up. Everything is saved, so a
+restart loses nothing.
 
 A driver has one request open at a time, but may be asked again after a release, even in the same
 batch. A later change, such as a refusal on the other route, can make their car needed again.
@@ -37,6 +37,7 @@ that you trust. Both files are read at startup.
 | `--notice` | `5m` | How long before a departure its blockers are asked |
 | `--window` | `5m` | How much later a departure can be, and still share another's batch |
 | `--patience` | `2m` | How long a driver has to answer, before another route is tried |
+| `--grace` | `10m` | How long a driver who is `COMING` has to move a car, once it has turn 1 and its time has come |
 
 Connect with any line client, such as `nc 127.0.0.1 7000`. Here `>` is sent and `<` is received, and
 the times will be your own:
@@ -102,7 +103,7 @@ the latest state, so a client that's slow or was offline skips what has been ove
 | `UPDATE n move, move…` | The same request now has just these moves. A car that's no longer listed isn't needed. |
 | `RELEASE n` | Request n is over, and so is any before it. |
 | `AWAY plate time`, `BACK plate` | Nobody can move the car until then, or that has ended. |
-| `DRIVER name ASKED`, `COMING`, `SILENT` or `IDLE` | For attendants: whether a driver has answered. |
+| `DRIVER name ASKED`, `COMING`, `SILENT` or `IDLE` | For attendants: whether a driver has answered. `SILENT` means that their patience or grace has run out. |
 
 A plate is up to 16 letters, digits and hyphens, in either case. A name of a place or a person is up
 to 32 of `a-z 0-9 - _ .`. A layout may have 2,000 places and 10,000 links between them, the broker

@@ -1,26 +1,32 @@
-// Whether each driver who was asked to move has answered. The attendants are on site, so they don't
-// have to.
+// Whether each driver who was asked to move has answered, and how long they're waited for. The
+// attendants are on site, so they're never timed.
 import server/store
 import ./names { Name }
+import ./people { Person }
+import ./requests { Requests }
 
 pub type Answer =
   | awaited(until: Moment)
-  | coming
-  | silent  // Routes avoid this driver's cars if they can, until the batch is over.
+  | coming                  // They have no car whose turn it is, so they aren't being timed.
+  | expected(from: Moment)  // They're coming, and their grace counts from then, which may be ahead.
+  | silent                  // Routes avoid this driver's cars if they can, until the batch is over.
 
 pub type Answers = store.Table<Name, Answer>
 
-pub fn overdue(answers: Answers, now: Moment) -> List<Name> {
-  answers.all()
-    .to_map()
-    .filter_map((name, answer) => if answer is :awaited(until) and until <= now {
-      name
-    } else {
-      none
-    })
+fn Answer.has_run_out(self, grace: Duration, now: Moment) -> Bool {
+  match self {
+    :awaited(until) => until <= now
+    :expected(from) => from + grace <= now
+    :coming | :silent => false
+  }
 }
 
-// Records that a driver has shown signs of life. If nobody is waiting for that, it does nothing.
+pub fn overdue(answers: Answers, grace: Duration, now: Moment) -> List<Name> {
+  answers.all().to_map().filter((_, answer) => answer.has_run_out(grace, now)).keys()
+}
+
+// Records that a driver has shown signs of life, which starts their grace afresh. If nobody is
+// waiting for that, it does nothing.
 pub fn heard_from(edit answers: Answers, driver: Name) {
   if answers.has(driver) { answers.put(driver, :coming) }
 }
@@ -34,7 +40,7 @@ pub fn track(edit answers: Answers, asked: Asked, deadline: Moment, is_batch_ove
   for (name, answer) in answers.all().to_list() {
     still_matters = match answer {
       :awaited(_) => asked.to_move.has(name)
-      :coming => asked.to_move.has(name) or asked.to_stay_out.has(name)
+      :coming | :expected(_) => asked.to_move.has(name) or asked.to_stay_out.has(name)
       :silent => not is_batch_over
     }
 
@@ -44,4 +50,20 @@ pub fn track(edit answers: Answers, asked: Asked, deadline: Moment, is_batch_ove
   for name in asked.to_move {
     if not answers.has(name) { answers.put(name, :awaited(deadline)) }
   }
+}
+
+// Starts and stops the clocks of those who are coming, to suit their requests.
+pub fn time_arrivals(edit answers: Answers, requests: Requests, now: Moment) {
+  for name, answer in answers.all().to_map() {
+    if answer is not :coming | :expected(_) { continue }
+    revised = answer.timed(requests.get(Person.driver(name).key())?.first_turn(), now)
+    if revised != answer { answers.put(name, revised) }
+  }
+}
+
+// The clock only runs once the time of a first turn has come. A break in that starts it afresh.
+fn Answer.timed(self, first_turn: Moment?, now: Moment) -> Answer {
+  at = first_turn else return :coming
+  keeps_running = self is :expected(from) and from <= now and at <= now
+  if keeps_running { self } else { :expected(max(at, now)) }
 }

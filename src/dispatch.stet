@@ -22,7 +22,7 @@ import ./state { State }
 pub fn is_due(state: State, timing: Timing, now: Moment) -> Bool {
   cars = state.cars.all().to_map()
   cars.any((_, car) => car.is_back(now))
-    or not answers.overdue(state.answers, now).is_empty()
+    or not answers.overdue(state.answers, timing.grace, now).is_empty()
     or batch.members(cars, timing, now)
       .any(plate => cars[plate].departure?.outlook is some(:planned))
 }
@@ -34,7 +34,9 @@ pub fn refresh(edit state: State, garage: Garage, now: Moment) {
   claim requests_end_when_empty((old state).requests.contents(), state.requests.contents())
 
   cars = end_absences(edit state, now)
-  for name in answers.overdue(state.answers, now) { state.answers.put(name, :silent) }
+  for name in answers.overdue(state.answers, garage.timing.grace, now) {
+    state.answers.put(name, :silent)
+  }
 
   leaving = batch.members(cars, garage.timing, now)
   needed = needs.of_batch(cars, leaving, state.answers, garage.layout)
@@ -61,6 +63,7 @@ pub fn refresh(edit state: State, garage: Garage, now: Moment) {
 
   asked = drivers_of(cars, to_move)
   answers.track(edit state.answers, asked, now + garage.timing.patience, leaving.is_empty())
+  answers.time_arrivals(edit state.answers, state.requests, now)
 }
 
 fn drivers_of(cars: Map<Plate, Car>, to_move: Map<Plate, Move>) -> Asked {

@@ -1,4 +1,4 @@
-import ./helpers { Broker, broker_with }
+import ./helpers { Broker, broker_with, grace }
 
 const aisle = "exit a1 a2 a3 a4"
 
@@ -294,11 +294,12 @@ test "another route is tried after two minutes of silence, which is forgotten wi
   expect broker.heard("ann") == "BLOCKED A 00:02:00 B"
 }
 
-test "a driver who has answered, or has turned up, keeps their request" {
+test "a driver keeps their request for the grace if they've answered, and for good once they're out" {
   var broker = waiting_for_bob()
-  (name, line) = each(("bob", "CAN B"), ("desk", "CAN B"), ("desk", "OUT B"))
+  (name, line, time) =
+    each(("bob", "CAN B", grace - 1ms), ("desk", "CAN B", grace - 1ms), ("desk", "OUT B", 1h))
   broker.run(name, line)
-  broker.wait(1h)
+  broker.wait(time)
   expect broker.heard("desk").ends_with("DRIVER bob COMING")
   expect broker.heard("cy") == ""
 }

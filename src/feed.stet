@@ -74,16 +74,18 @@ pub fn changes(sent: View, latest: View) -> Text uses nothing {
   }
 
   for name, answer in latest.answers {
-    if sent.answers.get(name) != answer { lines.add("DRIVER {name} {answer_word(answer)}\n") }
+    word = answer_word(answer)
+    is_known = sent.answers.get(name) is some(known) and answer_word(known) == word
+    if not is_known { lines.add("DRIVER {name} {word}\n") }
   }
 
   lines
 }
 
 table answer_word(answer: Answer) -> Str {
-  :awaited(_) => "ASKED"
-  :coming     => "COMING"
-  :silent     => "SILENT"
+  :awaited(_)             => "ASKED"
+  :coming or :expected(_) => "COMING"
+  :silent                 => "SILENT"
 }
 
 fn position_line(plate: Plate, car: Car) -> Text {

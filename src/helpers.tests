@@ -27,7 +27,7 @@ fn person(name: Str) -> Person {
 // Each of `cars` is the arguments of a PARK. Everyone has already heard about those.
 // Blockers get five minutes' notice, and departures within three are combined.
 pub fn broker_with(lanes: Str, cars: [Text]) -> Broker {
-  timing = Timing { notice: 5m, window: 3m, patience }
+  timing = Timing { notice: 5m, window: 3m, patience, grace }
   var broker = Broker { garage: Garage { layout: layout.parse(lanes), timing } }
   for car in cars { broker.run("desk", "PARK {car}") }
   for name in ["desk", "ann", "bob", "cy", "dee", "eve"] { _ = broker.heard(name) }

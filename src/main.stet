@@ -29,6 +29,7 @@ data Options is cli.Cli {
   notice: Duration = 5m,    // how long before a departure its blockers are asked
   window: Duration = 5m,    // how much later a departure can be, and still share another's batch
   patience: Duration = 2m,  // how long a driver has to answer, before another route is tried
+  grace: Duration = 10m,    // how long a driver who is coming has to move a car, once it's due
 }
 
 fn read_layout(file: Path) -> Layout {
@@ -66,7 +67,12 @@ fn main() {
   options = cli.read<Options>("garage")
   garage = Garage {
     layout: read_layout(options.layout.path()),
-    timing: Timing { notice: options.notice, window: options.window, patience: options.patience },
+    timing: Timing {
+      notice: options.notice,
+      window: options.window,
+      patience: options.patience,
+      grace: options.grace,
+    },
   }
 
   site = Site { garage, people: people.load(options.tokens.path()) }

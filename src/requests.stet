@@ -24,6 +24,11 @@ pub fn Request.new() -> Request { Request {} }
 
 pub fn Request.is_open(self) -> Bool { not @moves.is_empty() }
 
+// Returns the earliest time of the moves that have turn 1, if there are any.
+pub fn Request.first_turn(self) -> Moment? {
+  @moves.filter_map(move => if move.task is :go_first { move.by } else { none }).min()
+}
+
 // Whether a request that was `earlier` can have become this one. An open one never just vanishes.
 pub fn Request.follows(self, earlier: Request) -> Bool {
   @ended > earlier.ended or (@ended == earlier.ended and (@is_open() or not earlier.is_open()))
