@@ -304,6 +304,51 @@ test "a driver keeps their request for the grace if they've answered, and for go
   expect broker.heard("cy") == ""
 }
 
+// Bob has two cars in Ann's only way, and a third elsewhere. He said CAN two minutes ago.
+fn bob_is_late() -> Broker {
+  var broker = broker_with(aisle, ["A a3 ann", "B1 a1 bob", "B2 a2 bob", "B3 a4 bob"])
+  for line in ["OUT B3", "LEAVE A", "CAN B1"] { broker.run("desk", line) }
+  broker.wait(2m)
+  broker
+}
+
+// Expects Bob to fall silent after exactly this long.
+fn Broker.expect_silence_in(edit self, time: Duration) {
+  @wait(time - 1ms)
+  expect not @heard("desk").contains("SILENT")
+  @wait(1ms)
+  expect @heard("desk") == "DRIVER bob SILENT"
+}
+
+test "a driver gets their grace again when one of their cars drives out, but not for other news" {
+  var broker = bob_is_late()
+  (line, time_left) = each(
+    ("OUT B1", grace),
+    ("OUT B2", grace),
+    ("OUT B3", grace - 2m),  // It was outside already.
+    ("GONE B1", grace - 2m),
+    ("PARK B1 a1 bob", grace - 2m),
+    ("LEAVE A", grace - 2m),
+    ("LEAVE B2", grace - 2m),
+  )
+  broker.run("desk", line)
+  broker.expect_silence_in(time_left)
+}
+
+test "the grace starts from nothing after a break in it" {
+  var broker = bob_is_late()
+  if each(true, false) {
+    broker.run("ann", "LEAVE A 4")
+    broker.wait(4m)
+  } else {
+    broker.run("desk", "PARK B1 a1 bob KEYS")  // The attendants go first, and aren't timed.
+    broker.wait(1h)
+    broker.run("desk", "OUT B1")
+  }
+
+  broker.expect_silence_in(grace)
+}
+
 test "a driver who refused while one car was outside has to answer again for the other" {
   var broker = broker_with("exit a1 s1\nexit b1 s2 c2 c1 exit", [
     "A s1 ann", "B1 a1 bob", "C s2 cy", "B2 b1 bob", "V1 c1", "V2 c2",

@@ -19,14 +19,17 @@ const tokens = """
   ann 0 secret-token-of-ann
   bob 0 secret-token-of-bob
   cy 0 secret-token-of-cy
+  di 0 secret-token-of-di
   """
 
 const command_line = "--listen 127.0.0.1:8090 --layout garage.txt --tokens tokens.txt"
 
-fn with_server(scenario: fn()) {
+fn with_server(scenario: fn()) { with_flags("", scenario) }
+
+fn with_flags(flags: Str, scenario: fn()) {
   scenarios.run(
     main,
-    settings: command_line.words().list(),
+    settings: "{command_line} {flags}".words().list(),
     files: [("garage.txt", lanes), ("tokens.txt", tokens)],
     scenario,
   )
@@ -402,5 +405,132 @@ test "a driver is sent the same bytes whatever has become of someone else's car"
     }
 
     expect send("ann", "SUBSCRIBE") == "PARKED ANN1 s1 ann\nOK"
+  })
+}
+
+// ## Drivers who never come
+
+const everyone: List<Text> = ["desk", "ann", "bob", "cy", "di"]
+
+// Ann is behind Bob on the short aisle, and behind Cy and Di on the long one. All have subscribed.
+fn with_four_drivers(patience: Duration, scenario: fn()) {
+  with_flags("--patience {patience} --grace 4s", () => {
+    sign_in("desk")
+    for car in ["ANN1 s1 ann", "BOB1 a1 bob", "CY1 b1 cy", "DI1 b2 di"] {
+      expect send("desk", "PARK {car}") == "OK"
+    }
+
+    close("desk")
+    for name in everyone { _ = subscribe(name) }
+    scenario()
+  })
+}
+
+fn server_time() -> Moment { Moment.from_ms(checkpoint().at) }
+
+// Sends a command that has to be accepted, and returns when it was sent.
+fn command(name: Str, line: Str) -> Moment {
+  sent_at = server_time()
+  expect send(name, line).lines().has("OK")
+  sent_at
+}
+
+// Returns what has reached a connection already, without waiting for more.
+fn unread(name: Str) -> Text { write_bytes(name, "", 1ms).bytes().utf8_lossy().trim_end() }
+
+fn skip_notices() {
+  for name in everyone { _ = unread(name) }
+}
+
+// Returns the desk's next notices, which have to come at this time or up to a second or so later.
+fn desk_hears_at(due: Moment) -> List<Text> {
+  wait(due - server_time() - 10ms)
+  expect unread("desk") == ""
+  write_bytes("desk", "", 1200ms).bytes().utf8_lossy().lines().map(line => Text(line))
+}
+
+// Ann announces her departure, and this returns its time as the notices have it.
+fn ann_leaves(minutes: Str) -> Text {
+  ["BLOCKED", "ANN1", at, ..] =
+    send("ann", "LEAVE ANN1 {minutes}").words().list() else panic("Ann should be blocked")
+  at
+}
+
+fn expect_long_aisle_at(due: Moment, departure: Str) {
+  skip_notices()
+  expect desk_hears_at(due).has("DRIVER bob SILENT")
+  expect unread("bob") == "RELEASE 1"
+  expect unread("ann") == "BLOCKED ANN1 {departure} CY1 DI1"
+  expect unread("cy") == "MOVE 1 CY1 turn 1 for ANN1 at {departure}"
+  expect unread("di") == "MOVE 1 DI1 turn 2 after CY1 for ANN1 at {departure}"
+}
+
+test "another route is tried when the grace runs out" {
+  with_four_drivers(1h, () => {
+    departure = ann_leaves("")
+    expect_long_aisle_at(command("bob", "CAN BOB1") + 4s, departure)
+  })
+}
+
+test "another CAN starts the grace again, without telling the desk anything new" {
+  with_four_drivers(1h, () => {
+    departure = ann_leaves("")
+    first = command("bob", "CAN BOB1")
+    skip_notices()
+    wait(first + 3s - server_time())
+    expect send(each("bob", "desk"), "CAN BOB1") == "OK"
+    expect unread("desk") == ""
+    expect_long_aisle_at(first + 7s, departure)
+  })
+}
+
+test "parking a car doesn't start the grace again" {
+  with_four_drivers(1h, () => {
+    departure = ann_leaves("")
+    first = command("bob", "CAN BOB1")
+    wait(first + 3s - server_time())
+    _ = command("desk", each("PARK BOB1 a1 bob", "PARK VAN s2"))
+    expect_long_aisle_at(first + 4s, departure)
+  })
+}
+
+test "a driver whose grace has run out is still asked if there's no other route" {
+  with_four_drivers(1h, () => {
+    _ = command("cy", "CANT CY1")
+    _ = ann_leaves("")
+    first = command("bob", "CAN BOB1")
+    skip_notices()
+    expect desk_hears_at(first + 4s) == ["DRIVER bob SILENT"]
+    expect unread("ann") == "" and unread("bob") == ""
+
+    second = command("bob", "CAN BOB1")
+    expect unread("desk") == "DRIVER bob COMING"
+    expect desk_hears_at(second + 4s) == ["DRIVER bob SILENT"]
+    expect timeless(send("bob", "SUBSCRIBE")).ends_with("MOVE 1 BOB1 turn 1 for ANN1 at T\nOK")
+  })
+}
+
+test "waiting for a turn and staying out don't count against a driver" {
+  with_four_drivers(1h, () => {
+    _ = command("bob", "CANT BOB1")
+    _ = ann_leaves("")
+    _ = command("di", "CAN DI1")
+    expect unread("desk").ends_with("DRIVER di COMING")
+    wait(8s)
+    expect unread("desk") == ""
+
+    expect desk_hears_at(command("desk", "OUT CY1") + 4s) == ["DRIVER di SILENT"]
+    wait(20m, jumps: 10)
+    expect unread("desk") == ""
+    expect send("desk", "SUBSCRIBE").contains("DRIVER cy COMING")
+  })
+}
+
+test "being asked early doesn't count against a driver" {
+  with_four_drivers(1h, () => {
+    announced = server_time()
+    departure = ann_leaves("1")
+    _ = command("bob", "CAN BOB1")
+    expect_long_aisle_at(announced + 64s, departure)
   })
 }
