@@ -1,7 +1,7 @@
 // These tests run the real main on a simulated network, disk and clock.
 import tasks
 import server/scenarios {
-  checkpoint, close, power_loss, run_command, send_sigterm, set_disk_fault, start, wait,
+  checkpoint, close, kill, power_loss, run_command, send_sigterm, set_disk_fault, start, wait,
   write_bytes, write_file,
 }
 
@@ -532,5 +532,43 @@ test "being asked early doesn't count against a driver" {
     departure = ann_leaves("1")
     _ = command("bob", "CAN BOB1")
     expect_long_aisle_at(announced + 64s, departure)
+  })
+}
+
+// ## Outages
+
+// Returns the time of the start. Everyone has to sign in again.
+fn start_again() -> Moment {
+  for name in everyone { close(name) }
+  started = server_time()
+  start([])
+  started
+}
+
+test "a driver who was asked just before an outage still has time to answer" {
+  with_four_drivers(4s, () => {
+    departure = ann_leaves("")
+    kill()
+    wait(8s)
+    started = start_again()
+    expect subscribe("ann") == "PARKED ANN1 s1 ann\nBLOCKED ANN1 {departure} BOB1\nOK"
+    expect subscribe("bob") == "PARKED BOB1 a1 bob\nMOVE 1 BOB1 turn 1 for ANN1 at {departure}\nOK"
+    expect subscribe("desk").ends_with("DRIVER bob ASKED\nOK")
+    expect desk_hears_at(started + 4s).has("DRIVER bob SILENT")
+
+    _ = start_again()
+    expect subscribe("desk").contains("DRIVER bob SILENT")
+  })
+}
+
+test "a driver who said CAN just before an outage still has time to come" {
+  with_four_drivers(4s, () => {
+    _ = ann_leaves("")
+    _ = command("bob", "CAN BOB1")
+    kill()
+    wait(8s)
+    started = start_again()
+    expect subscribe("desk").ends_with("DRIVER bob COMING\nOK")
+    expect desk_hears_at(started + 4s).has("DRIVER bob SILENT")
   })
 }
