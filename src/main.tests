@@ -572,3 +572,37 @@ test "a driver who said CAN just before an outage still has time to come" {
     expect desk_hears_at(started + 4s).has("DRIVER bob SILENT")
   })
 }
+
+type Stop = killed | unplugged | terminated
+
+// It comes after up to 2.55 seconds of running, and lasts for up to 25.5.
+data Outage { after_centiseconds: u8, stop: Stop, deciseconds: u8 }
+
+test "however the broker goes down, nothing changes but that a driver's time starts again" (
+  is_coming: Bool,
+  outages: [Outage; 2],
+) {
+  with_four_drivers(4s, () => {
+    _ = command("cy", "CANT CY1")
+    _ = ann_leaves("")
+    if is_coming { _ = command("bob", "CAN BOB1") }
+    _ = unread("desk")
+    before = send("desk", "SUBSCRIBE")
+
+    var started = server_time()
+    for outage in outages {
+      wait(10ms * outage.after_centiseconds)
+      match outage.stop {
+        :killed => kill()
+        :unplugged => power_loss()
+        :terminated => send_sigterm()
+      }
+
+      wait(100ms * outage.deciseconds)
+      started = start_again()
+      expect subscribe("desk") == before
+    }
+
+    expect desk_hears_at(started + 4s) == ["DRIVER bob SILENT"]
+  })
+}
