@@ -4,8 +4,9 @@
 - **Does a car "drive out" only by `OUT`?** That's how it's read, as it already was for a silent
   driver. So `GONE`, or `PARK` at another place, doesn't start the grace again for the same driver's
   next car, and nor does a second `OUT` for a car that's outside already.
-- **Should the time to answer stop while the broker is down?** It doesn't, so after an outage of
-  over two minutes those who hadn't answered are silent, and other drivers may be asked instead.
+- **Is the broker "down" while it runs but can't save?** Only a start gives drivers their time again.
+  So a driver whose `CAN` gets `ERR down` from a full disk may be silent once there's room, unless
+  the broker is restarted first.
 - **What should become of a car whose driver is taken out of the tokens file?** The broker starts,
   and still addresses requests to that name. The attendants see only that the driver is silent. It
   could ask them instead, or refuse to start, as it does for a missing place.
@@ -28,7 +29,8 @@
 8. When I'm told `BLOCKED`, every listed car is really in my way: if all the others on my list drove
    out and that one stayed, I still couldn't leave.
 9. If another route exists, a single `CAN` never keeps me waiting without limit.
-10. Once I've said `CAN`, I'm never counted as silent for time when I couldn't or needn't yet move.
+10. I'm never counted as silent for time when the broker was down, or, once I've said `CAN`, for
+    time when I couldn't or needn't yet move.
 
 ## Other rules
 - A car that moves drives out through the exit and waits there. If an attendant finds it a free
@@ -61,6 +63,8 @@
 - A driver's grace runs only while their request has a `turn 1` move whose time has come. It starts
   from nothing whenever it begins to run, at each `CAN` for them, and when a car whose keys they
   hold drives out. No other change starts it again.
+- At startup, everyone whose patience or grace was running gets the whole of it again. Someone who
+  was silent stays so, and the times of departures and of `CANT`s don't move.
 - `SUBSCRIBE` repeats the person's last `RELEASE` and any open `MOVE`, with the same numbers.
 - A driver gets `no_such_car` for someone else's car, and is told only the plates of those in the
   way and of the car that they're blocking, with the time to move by. A command that only attendants

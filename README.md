@@ -6,7 +6,7 @@ Attendants publish each car's place over TCP. When a driver announces that they'
 broker finds the way out that disturbs the fewest cars, and asks those drivers to move, or the
 attendants if they hold the keys. It plans departures that are close in time together, and tries
 another route when someone can't come, doesn't answer or doesn't turn up. Everything is saved, so a
-restart loses nothing.
+restart loses nothing, and drivers who were being waited for get all of their time again.
 
 A driver has one request open at a time, but may be asked again after a release, even in the same
 batch. A later change, such as a refusal on the other route, can make their car needed again.

@@ -31,6 +31,17 @@ pub fn heard_from(edit answers: Answers, driver: Name) {
   if answers.has(driver) { answers.put(driver, :coming) }
 }
 
+// Gives everyone who is being timed the whole of their patience or grace again.
+pub fn restart_clocks(edit answers: Answers, deadline: Moment) {
+  for name, answer in answers.all().to_map() {
+    match answer {
+      :awaited(_) => answers.put(name, :awaited(deadline))
+      :expected(_) => answers.put(name, :coming)  // `time_arrivals` starts it from the next plan.
+      :coming | :silent => {}
+    }
+  }
+}
+
 // The drivers who have a parked car to move, and those who have one to keep outside.
 pub data Asked { to_move: Set<Name> = Set(), to_stay_out: Set<Name> = Set() }
 

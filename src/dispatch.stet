@@ -66,6 +66,12 @@ pub fn refresh(edit state: State, garage: Garage, now: Moment) {
   answers.time_arrivals(edit state.answers, state.requests, now)
 }
 
+// The first refresh after startup. Nobody could answer while the broker was down.
+pub fn resume(edit state: State, garage: Garage, now: Moment) {
+  answers.restart_clocks(edit state.answers, now + garage.timing.patience)
+  refresh(edit state, garage, now)
+}
+
 fn drivers_of(cars: Map<Plate, Car>, to_move: Map<Plate, Move>) -> Asked {
   var asked = Asked {}
   for plate, move in to_move {

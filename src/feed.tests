@@ -204,6 +204,11 @@ fn Day.wait(edit self, length: Duration) {
   @broker.wait(0s)
 }
 
+fn Day.restart(edit self, outage: Duration) {
+  @broker.restart(outage)
+  @waited.clear()
+}
+
 fn Day.pick(edit self, words: [Text]) -> Text { words[@rng.below(words.size)] }
 
 fn Day.take_random_step(edit self) {
@@ -377,12 +382,13 @@ test "a driver is waited for until their time has run out, and no longer" (seed:
   var day = crowded_day(seed)
   for _ in 0..40 {
     desk = day.clients["desk"]
-    match day.rng.below(12) {
+    match day.rng.below(13) {
       0..=1 if not desk.places.is_empty() =>
         day.send("LEAVE {day.pick(desk.places.keys())} {day.pick(["0", "0", "1", "4"])}")
       2..=4 => day.send_for_one("CAN", day.to_clear.keys())
       5 => day.send_for_one("OUT", desk.first_blockers() + desk.outside.keys())
       6 => day.take_random_step()
+      7 => day.restart(10s * day.rng.below(30))
       else => day.wait(10s * (1 + day.rng.below(12)))
     }
 

@@ -47,6 +47,12 @@ pub fn Broker.wait(edit self, time: Duration) {
   if dispatch.is_due(@state, @garage.timing, @now) { dispatch.refresh(edit @state, @garage, @now) }
 }
 
+// The broker is down for this long, and then starts again.
+pub fn Broker.restart(edit self, outage: Duration) {
+  @now += outage
+  dispatch.resume(edit @state, @garage, @now)
+}
+
 // Returns what the person has been told since the last call, with times as in 00:05:00.
 pub fn Broker.heard(edit self, name: Str) -> Text {
   latest = feed.view_for(@state, person(name))

@@ -79,7 +79,7 @@ fn main() {
   data: Path = options.data?.path() else "data"
   with saved_state.Store = database.open_in(data) {
     check_saved_places(garage.layout)
-    timer.refresh(garage)  // The lanes may have changed since the plan was saved.
+    timer.refresh(garage, is_startup: true)  // The lanes may have changed since the plan was saved.
     database.upkeep().run(() => run_listener(options.listen, site))
   }
 }

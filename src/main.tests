@@ -537,12 +537,16 @@ test "being asked early doesn't count against a driver" {
 
 // ## Outages
 
-// Returns the time of the start. Everyone has to sign in again.
+// Returns the time of the start.
 fn start_again() -> Moment {
-  for name in everyone { close(name) }
   started = server_time()
   start([])
   started
+}
+
+fn reconnect(name: Str) -> Text {
+  close(name)
+  subscribe(name)
 }
 
 test "a driver who was asked just before an outage still has time to answer" {
@@ -551,13 +555,13 @@ test "a driver who was asked just before an outage still has time to answer" {
     kill()
     wait(8s)
     started = start_again()
-    expect subscribe("ann") == "PARKED ANN1 s1 ann\nBLOCKED ANN1 {departure} BOB1\nOK"
-    expect subscribe("bob") == "PARKED BOB1 a1 bob\nMOVE 1 BOB1 turn 1 for ANN1 at {departure}\nOK"
-    expect subscribe("desk").ends_with("DRIVER bob ASKED\nOK")
+    expect reconnect("ann") == "PARKED ANN1 s1 ann\nBLOCKED ANN1 {departure} BOB1\nOK"
+    expect reconnect("bob") == "PARKED BOB1 a1 bob\nMOVE 1 BOB1 turn 1 for ANN1 at {departure}\nOK"
+    expect reconnect("desk").ends_with("DRIVER bob ASKED\nOK")
     expect desk_hears_at(started + 4s).has("DRIVER bob SILENT")
 
     _ = start_again()
-    expect subscribe("desk").contains("DRIVER bob SILENT")
+    expect reconnect("desk").contains("DRIVER bob SILENT")
   })
 }
 
@@ -568,7 +572,7 @@ test "a driver who said CAN just before an outage still has time to come" {
     kill()
     wait(8s)
     started = start_again()
-    expect subscribe("desk").ends_with("DRIVER bob COMING\nOK")
+    expect reconnect("desk").ends_with("DRIVER bob COMING\nOK")
     expect desk_hears_at(started + 4s).has("DRIVER bob SILENT")
   })
 }
@@ -600,7 +604,7 @@ test "however the broker goes down, nothing changes but that a driver's time sta
 
       wait(100ms * outage.deciseconds)
       started = start_again()
-      expect subscribe("desk") == before
+      expect reconnect("desk") == before
     }
 
     expect desk_hears_at(started + 4s) == ["DRIVER bob SILENT"]

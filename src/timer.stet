@@ -14,6 +14,10 @@ pub fn run(garage: Garage) {
   }
 }
 
-pub fn refresh(garage: Garage) {
-  database.change(rules.no_caller(), (state, tx) => dispatch.refresh(edit state, garage, tx.now))
+pub fn refresh(garage: Garage, is_startup: Bool = false) {
+  database.change(rules.no_caller(), (state, tx) => if is_startup {
+    dispatch.resume(edit state, garage, tx.now)
+  } else {
+    dispatch.refresh(edit state, garage, tx.now)
+  })
 }
