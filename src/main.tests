@@ -610,3 +610,14 @@ test "however the broker goes down, nothing changes but that a driver's time sta
     expect desk_hears_at(started + 4s) == ["DRIVER bob SILENT"]
   })
 }
+
+test "a driver's time doesn't run out while the broker is shutting down" {
+  with_four_drivers(4s, () => {
+    _ = ann_leaves("")
+    wait(2s)
+    _ = write_bytes("cy", "STAY", 1ms)  // Half a line holds up the shutdown.
+    send_sigterm()
+    _ = start_again()
+    expect reconnect("desk").ends_with("DRIVER bob ASKED\nOK")
+  })
+}
