@@ -577,10 +577,18 @@ test "a driver who said CAN just before an outage still has time to come" {
   })
 }
 
-type Stop = killed | unplugged | terminated
+type Stop = killed | unplugged | terminated | held_up | busy
 
 // It comes after up to 2.55 seconds of running, and lasts for up to 25.5.
 data Outage { after_centiseconds: u8, stop: Stop, deciseconds: u8 }
+
+// The broker is still working through these commands, which change nothing in the end.
+fn shut_down_while_busy() {
+  set_disk_fault(:slow(600ms))
+  _ = write_bytes("desk", "PARK V s2\nGONE V\nPARK V s2\nGONE V\n", 1ms)
+  send_sigterm()
+  set_disk_fault(:ok)
+}
 
 test "however the broker goes down, nothing changes but that a driver's time starts again" (
   is_coming: Bool,
@@ -600,6 +608,11 @@ test "however the broker goes down, nothing changes but that a driver's time sta
         :killed => kill()
         :unplugged => power_loss()
         :terminated => send_sigterm()
+        :held_up => {
+          _ = write_bytes("desk", "STAY", 1ms)
+          send_sigterm()
+        }
+        :busy => shut_down_while_busy()
       }
 
       wait(100ms * outage.deciseconds)
