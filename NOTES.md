@@ -64,7 +64,8 @@
   from nothing whenever it begins to run, at each `CAN` for them, and when a car whose keys they
   hold drives out. No other change starts it again.
 - At startup, everyone whose patience or grace was running gets the whole of it again. Someone who
-  was silent stays so, and the times of departures and of `CANT`s don't move.
+  was silent stays so, and the times of departures and of `CANT`s don't move. The broker counts as
+  down from the moment that a shutdown begins.
 - `SUBSCRIBE` repeats the person's last `RELEASE` and any open `MOVE`, with the same numbers.
 - A driver gets `no_such_car` for someone else's car, and is told only the plates of those in the
   way and of the car that they're blocking, with the time to move by. A command that only attendants

@@ -5,6 +5,7 @@ import server/listener
 import server/rate
 import server/rules
 import server/saved_state
+import ./answers
 import ./commands
 import ./feed { View }
 import ./people { People, Person }
@@ -107,10 +108,15 @@ fn run_command(site: Site, who: Person, command: Command) {
     if who is :attendants and not site.people.has_driver(name) { fail Rejection.no_such_driver }
   }
 
-  database.change(
-    rules.no_caller(),
-    (state, tx) => commands.run(edit state, site.garage, tx.now, who, command),
-  )
+  // A shutdown finishes the commands that have arrived, but drivers can no longer answer.
+  is_closed = listener.is_draining()
+  database.change(rules.no_caller(), (state, tx) => {
+    if is_closed {
+      answers.restart_clocks(edit state.answers, tx.now + site.garage.timing.patience)
+    }
+
+    commands.run(edit state, site.garage, tx.now, who, command)
+  })
 }
 
 pub fn send_goodbye(socket: net.Conn, reason: listener.EndReason) {
