@@ -634,3 +634,26 @@ test "a driver's time doesn't run out while the broker is shutting down" {
     expect reconnect("desk").ends_with("DRIVER bob ASKED\nOK")
   })
 }
+
+// ## Drivers who no longer exist
+
+test "the broker won't start without the driver of a parked car, until the car is gone" {
+  with_four_drivers(1h, () => {
+    departure = ann_leaves("")
+    send_sigterm()
+    without_bob = tokens.replace("bob 0 secret-token-of-bob", each("", "bob 1 secret-token-of-bob"))
+    write_file("tokens.txt", without_bob)
+    outcome = run_command(command_line)
+    expect outcome.exit_code == 2
+    expect outcome.stderr.contains("BOB1") and outcome.stderr.contains("bob")
+
+    write_file("tokens.txt", tokens)
+    start([])
+    expect reconnect("bob") == "PARKED BOB1 a1 bob\nMOVE 1 BOB1 turn 1 for ANN1 at {departure}\nOK"
+    _ = reconnect("desk")
+    _ = command("desk", "GONE BOB1")
+    write_file("tokens.txt", without_bob)
+    start([])
+    expect reconnect("ann") == "PARKED ANN1 s1 ann\nCLEAR ANN1 {departure}\nOK"
+  })
+}
