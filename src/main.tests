@@ -1,8 +1,8 @@
 // These tests run the real main on a simulated network, disk and clock.
 import tasks
 import server/scenarios {
-  checkpoint, close, kill, power_loss, run_command, send_sigterm, set_disk_fault, start, wait,
-  write_bytes, write_file,
+  checkpoint, close, kill, power_loss, run_command, send_sigterm, set_disk_fault, start,
+  start_command, stored_rows, wait, write_bytes, write_file,
 }
 
 with scenarios
@@ -655,5 +655,55 @@ test "the broker won't start without the driver of a parked car, until the car i
     write_file("tokens.txt", without_bob)
     start([])
     expect reconnect("ann") == "PARKED ANN1 s1 ann\nCLEAR ANN1 {departure}\nOK"
+  })
+}
+
+type CarFate = parked | outside | gone | left_to_visitor
+type LineFate = kept | new_token | removed | made_attendant
+data Fate { car: CarFate, gave_keys: Bool, line: LineFate }
+
+test "the broker starts just if every car's driver can sign in, and otherwise saves nothing" (
+  fates: [Fate; 3],
+) {
+  with_server(() => {
+    sign_in("desk")
+    var file = "desk 1 secret-token-of-desk\n", lost = List<Str>()
+    for i, (name, place) in [("ann", "hub"), ("bob", "a1"), ("cy", "b1")] {
+      fate = fates[i]
+      _ = command("desk", "PARK {name}1 {place} {name} {if fate.gave_keys { "KEYS" } else { "" }}")
+      match fate.car {
+        :parked => {}
+        :outside => _ = command("desk", "OUT {name}1")
+        :gone => _ = command("desk", "GONE {name}1")
+        :left_to_visitor => _ = command("desk", "PARK {name}1 {place}")
+      }
+
+      match fate.line {
+        :kept => file.add("{name} 0 secret-token-of-{name}\n")
+        :new_token => file.add("{name} 0 another-token-of-{name}\n")
+        :removed => {}
+        :made_attendant => file.add("{name} 1 secret-token-of-{name}\n")
+      }
+
+      if fate.car is :parked | :outside and fate.line is :removed | :made_attendant {
+        lost.push(name)
+      }
+    }
+
+    // Whoever this asks to move would get their patience again from a start.
+    for line in ["PARK V s1", "LEAVE V"] { _ = command("desk", line) }
+    send_sigterm()
+    saved = stored_rows()
+    write_file("tokens.txt", file)
+    broker = start_command(command_line)
+    if lost.is_empty() {
+      expect broker.wait_for_exit(5s) is none
+      expect reconnect("desk").contains("PARKED V s1")
+    } else {
+      expect broker.wait_for_exit(5s) == 2
+      message = broker.stderr()
+      expect lost.any(name => message.contains("{name.upper_ascii()}1") and message.contains(name))
+      expect stored_rows() == saved
+    }
   })
 }
