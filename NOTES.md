@@ -7,9 +7,6 @@
 - **Is the broker "down" while it runs but can't save?** Only a start gives drivers their time again.
   So a driver whose `CAN` gets `ERR down` from a full disk may be silent once there's room, unless
   the broker is restarted first.
-- **What should become of a car whose driver is taken out of the tokens file?** The broker starts,
-  and still addresses requests to that name. The attendants see only that the driver is silent. It
-  could ask them instead, or refuse to start, as it does for a missing place.
 
 ## Rules that must always hold
 1. If the listed cars leave in the stated order, each of them can drive out, and then so can I.
@@ -31,6 +28,7 @@
 9. If another route exists, a single `CAN` never keeps me waiting without limit.
 10. I'm never counted as silent for time when the broker was down, or, once I've said `CAN`, for
     time when I couldn't or needn't yet move.
+11. No request goes to someone who can't sign in. The broker takes the tokens file's word for that.
 
 ## Other rules
 - A car that moves drives out through the exit and waits there. If an attendant finds it a free
@@ -74,4 +72,6 @@
   notices, so long as no line says who. `STUCK`, for one, shows that somebody can't come.
 - `PARK` refuses a driver who isn't in the tokens file. Each name there has one role, so an
   attendant who drives needs a second name. A token whose role isn't 0 or 1 never signs in.
-- The broker won't start if a parked car's place is missing from the layout.
+- The broker won't start if a parked car's place is missing from the layout, or if any car names a
+  driver who isn't a driver in the tokens file. That goes for parked and outside cars, with or
+  without `KEYS`, and nothing that's saved changes.

@@ -72,6 +72,17 @@ the times will be your own:
     bob< OK
     ann< BLOCKED ANN1 2027-01-09T17:00:00.000Z CY1 VAN
 
+### Removing a driver
+While any car names a driver who isn't a driver in the tokens file, the broker refuses to start. It
+exits with code 2, names one such plate and its driver, and leaves what's saved as it was. So:
+
+1. With their line still in the file, send `GONE` for each of their cars, parked or outside, or
+   `PARK` it again with another driver or with none. An attendant's `SUBSCRIBE` lists the cars.
+2. Take out their line, and restart the broker.
+
+To shut them out meanwhile, change the token on each of their lines and restart. The broker can't
+tell that they don't know the new one, so it asks them to move any car whose keys they still hold.
+
 ## The protocol
 Each command is a line, and is answered by `OK` once it's on disk, or by `ERR` and a word from
 src/rejection.stet. The connection is closed after a failed `HELLO`, a line that isn't a command,

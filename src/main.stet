@@ -10,7 +10,7 @@ import server/listener
 import server/saved_state
 import ./garage { Garage, Timing }
 import ./layout { Layout }
-import ./people
+import ./people { People }
 import ./site { Site }
 import ./state { database }
 import ./talk
@@ -47,6 +47,15 @@ fn check_saved_places(layout: Layout) {
   }
 }
 
+// A car's requests would go to someone who can't sign in.
+fn check_saved_drivers(known: People) {
+  for plate, car in database.state().cars.all().to_map() {
+    if car.custody.driver() is some(name) and not known.has_driver(name) {
+      fail config.exit_error(2, "{plate} belongs to {name}, who isn't a driver in --tokens")
+    }
+  }
+}
+
 fn run_listener(address: net.Address, site: Site) {
   has_listened = listener.serve(
     address.host,
@@ -79,6 +88,7 @@ fn main() {
   data: Path = options.data?.path() else "data"
   with saved_state.Store = database.open_in(data) {
     check_saved_places(garage.layout)
+    check_saved_drivers(site.people)
     timer.refresh(garage, is_startup: true)  // The lanes may have changed since the plan was saved.
     database.upkeep().run(() => run_listener(options.listen, site))
   }
