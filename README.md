@@ -31,6 +31,10 @@ Build it with `stet build`, describe a garage and its people, and start the brok
 For real use, make each token from 16 random bytes. There's no TLS, so keep the broker on a network
 that you trust. Both files are read at startup.
 
+A public address gets 30 wrong tokens and then one every two seconds, and `ERR busy` beyond that.
+Local and private addresses aren't limited, so behind a proxy nobody is. Nor is a token of 16 bytes
+or more, so that other people's guesses can't lock its owner out.
+
 | Flag | Default | Meaning |
 |-|-|-|
 | `--data` | `data` | The folder for the broker's state |

@@ -1,4 +1,7 @@
 // These tests run the real main on a simulated network, disk and clock.
+import fake_net
+import net
+import streams
 import tasks
 import server/scenarios {
   checkpoint, close, kill, power_loss, run_command, send_sigterm, set_disk_fault, start,
@@ -705,5 +708,40 @@ test "the broker starts just if every car's driver can sign in, and otherwise sa
       expect lost.any(name => message.contains("{name.upper_ascii()}1") and message.contains(name))
       expect stored_rows() == saved
     }
+  })
+}
+
+// ## Guessing tokens
+
+// Returns the answer to a HELLO on a new connection. `send` can only connect from this machine.
+fn hello_from(address: Str, token: Str) -> Text {
+  fake_net.at(address)
+  socket = net.connect("127.0.0.1", 8090)
+  socket.add("HELLO {token}\n".bytes)
+  var lines = streams.LineReader.new_fail_fast(100)
+  expect socket.next_line(edit lines)
+  lines.line().utf8_lossy()
+}
+
+test "a public address gets 30 wrong guesses at a token, and a local or private one isn't limited" {
+  with_server(() => {
+    (address, last_answer) = each(
+      ("93.184.216.34", "ERR busy"),
+      ("192.168.1.7", "ERR bad_token"),
+      ("127.0.0.1", "ERR bad_token"),
+    )
+    for _ in 0..30 { expect hello_from(address, "wrong") == "ERR bad_token" }
+    expect hello_from(address, "wrong") == last_answer
+  })
+}
+
+test "an address that is out of guesses can't try a short token, but a long one is still checked" {
+  with_server(() => {
+    write_file("tokens.txt", "{tokens}\ned 0 short\n")
+    start([])
+    for _ in 0..30 { _ = hello_from("93.184.216.34", "wrong") }
+    expect hello_from("93.184.216.34", "short") == "ERR busy"
+    expect hello_from("93.184.216.34", "secret-token-of-ann") == "OK"
+    expect hello_from("93.184.216.35", "short") == "OK"
   })
 }
