@@ -29,6 +29,7 @@
 10. I'm never counted as silent for time when the broker was down, or, once I've said `CAN`, for
     time when I couldn't or needn't yet move.
 11. No request goes to someone who can't sign in. The broker takes the tokens file's word for that.
+12. Wrong tokens from a public address are limited, if they're shorter than 16 bytes.
 
 ## Other rules
 - A car that moves drives out through the exit and waits there. If an attendant finds it a free

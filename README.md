@@ -163,6 +163,9 @@ keep the same rules but may disturb more cars. The tests expect that to never ha
 - Whether a driver's command is accepted, or gets `no_such_car` or `not_allowed`, depends only on
   the command and their own car. A bad line, `too_fast` and `down` come before or after that, and
   are only tested. Nothing checks how long an answer takes.
+- A client's token is only checked as a try that's put to the library's limit, for that client's own
+  address. No other code calls that check, or the library's other checks against the tokens file.
+  That the limit then refuses the 31st guess is only tested.
 
 **Checked on every change:** no two cars are at one place, and each parked car's place is in the
 layout. The proofs above rely on both.

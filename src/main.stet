@@ -5,6 +5,8 @@ import io
 import net
 import system
 import tasks
+import server/auth
+import server/auth_throttle
 import server/config
 import server/listener
 import server/saved_state
@@ -18,6 +20,14 @@ import ./timer
 
 // These two end each change with a new plan, which is what the claims on outlooks are about.
 claim never uses saved_state.Database.change except [talk.run_command, timer.refresh]
+
+// Only `holder_of` checks a token. Only `sign_in` calls that, once for each try that's counted.
+claim never uses auth.by_token except [People.holder_of]
+claim never uses auth.verify_token except [People.holder_of]
+claim never uses auth.verify_token_text
+claim never uses auth.by_basic_token
+claim never uses People.holder_of except [People.sign_in]
+claim before People.holder_of(_, _) inside auth_throttle.attempt { not People.holder_of called }
 
 const max_layout_bytes = 1 << 20
 

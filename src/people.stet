@@ -52,6 +52,15 @@ pub fn load(file: Path) -> People {
 pub fn People.has_driver(self, name: Name) -> Bool { @by_name.get(name) is some(:driver(_)) }
 
 pub fn People.sign_in(self, socket: net.Conn, token: Str) -> Person {
+  // The try counts against the client's own address, unless the token that's checked is a long one.
+  claim before People.holder_of(_, guess) { guess == token }
+  claim before auth_throttle.attempt(origin, _) {
+    any auth_throttle.from_conn(client) returned address {
+      client == socket
+        and auth_throttle.Source.unless_long_token_text(address, token) returned origin
+    }
+  }
+
   source = auth_throttle.from_conn(socket).unless_long_token_text(token)
   match auth_throttle.attempt(source, () => @holder_of(token)) {
     :valid(person) => person
@@ -60,7 +69,7 @@ pub fn People.sign_in(self, socket: net.Conn, token: Str) -> Person {
   }
 }
 
-// Only call this through auth_throttle, since nothing here slows down guesses.
+// Nothing here slows down guesses, so main's claims only let it be called through auth_throttle.
 fn People.holder_of(self, token: Str) -> Person? {
   :known(caller) = auth.by_token(credentials.any_from_text(token), @tokens) else return none
 
