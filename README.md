@@ -143,6 +143,9 @@ tables.
   theirs that are outside and are to stay out for a departure in the batch. Which of those have to
   stay out is only tested.
 - **A request ends.** It keeps its number while it has moves, and ends when it has none.
+- **A driver who is coming is timed just if they have a turn 1 move,** and their clock isn't running
+  unless the time of such a move has come. What starts it again, and that they fall silent when the
+  grace is over, are only tested.
 
 The search for the fewest cars isn't proved. It proposes a plan, and a proved review checks that on
 every call. If a proposal ever failed, each car would take its own best way out, which is proved to
@@ -150,6 +153,8 @@ keep the same rules but may disturb more cars. The tests expect that to never ha
 
 **Also proved**
 - Every lane can be driven both ways, and no two names stand for the same place.
+- The plan that's made at startup counts nobody as silent who wasn't already, if `--patience` is
+  more than zero.
 - No change is saved that drops an open request without a release, which is also checked each time.
 - However far behind a client is, it's due one `MOVE` for an open request that it hasn't heard of, a
   `RELEASE` if the one that it knows of has ended, and no `RELEASE` for one that's still open.
@@ -183,8 +188,11 @@ layout. The proofs above rely on both.
   people's secrets have to send a driver the same bytes.
 - Reading the layout, the tokens and the commands, signing in, and that a command other than `CANT`
   does what it says.
-- Which later departures share a batch, timers, silent drivers, and recovery from crashes and a full
-  disk.
+- That a driver falls silent just when their patience or grace has run out, against a stopwatch that
+  only reads the lines, and that a shutdown or an outage doesn't count against them.
+- That the broker starts just if every car's driver is in the tokens file.
+- Which later departures share a batch, timers, routes round silent drivers, and recovery from
+  crashes and a full disk.
 
 ## The code
 - **main**, **talk**, **protocol**, **people** and **timer** start the broker, serve connections and

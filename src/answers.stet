@@ -3,6 +3,7 @@
 import server/store
 import ./names { Name }
 import ./people { Person }
+import ./promises { are_timed_fairly, silences_nobody }
 import ./requests { Requests }
 
 pub type Answer =
@@ -13,7 +14,7 @@ pub type Answer =
 
 pub type Answers = store.Table<Name, Answer>
 
-fn Answer.has_run_out(self, grace: Duration, now: Moment) -> Bool {
+pub fn Answer.has_run_out(self, grace: Duration, now: Moment) -> Bool {
   match self {
     :awaited(until) => until <= now
     :expected(from) => from + grace <= now
@@ -22,6 +23,10 @@ fn Answer.has_run_out(self, grace: Duration, now: Moment) -> Bool {
 }
 
 pub fn overdue(answers: Answers, grace: Duration, now: Moment) -> List<Name> {
+  claim every name: Name {
+    result.has(name) == (answers.row(name) is some(answer) and answer.has_run_out(grace, now))
+  }
+
   answers.all().to_map().filter((_, answer) => answer.has_run_out(grace, now)).keys()
 }
 
@@ -33,6 +38,14 @@ pub fn heard_from(edit answers: Answers, driver: Name) {
 
 // Gives everyone who is being timed the whole of their patience or grace again.
 pub fn restart_clocks(edit answers: Answers, deadline: Moment) {
+  claim every name: Name {
+    answers.row(name) == match (old answers).row(name) {
+      some(:awaited(_)) => some(Answer.awaited(deadline))
+      some(:expected(_)) => some(Answer.coming)
+      other => other
+    }
+  }
+
   for name, answer in answers.all().to_map() {
     match answer {
       :awaited(_) => answers.put(name, :awaited(deadline))
@@ -48,6 +61,8 @@ pub data Asked { to_move: Set<Name> = Set(), to_stay_out: Set<Name> = Set() }
 // Starts waiting for the drivers who are newly asked to move, and forgets those who no longer
 // matter. Nobody has to answer just to stay out.
 pub fn track(edit answers: Answers, asked: Asked, deadline: Moment, is_batch_over: Bool) {
+  claim silences_nobody((old answers).contents(), answers.contents())
+
   for (name, answer) in answers.all().to_list() {
     still_matters = match answer {
       :awaited(_) => asked.to_move.has(name)
@@ -65,6 +80,9 @@ pub fn track(edit answers: Answers, asked: Asked, deadline: Moment, is_batch_ove
 
 // Starts and stops the clocks of those who are coming, to suit their requests.
 pub fn time_arrivals(edit answers: Answers, requests: Requests, now: Moment) {
+  claim are_timed_fairly(answers.contents(), requests.contents(), now)
+  claim silences_nobody((old answers).contents(), answers.contents())
+
   for name, answer in answers.all().to_map() {
     if answer is not :coming | :expected(_) { continue }
     revised = answer.timed(requests.get(Person.driver(name).key())?.first_turn(), now)

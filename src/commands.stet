@@ -7,8 +7,8 @@ import ./layout { Layout }
 import ./names { Name, Plate }
 import ./people { Person }
 import ./promises {
-  is_away, keeps_absences, leaves_others_alone, outlooks_are_true, own_car, requests_are_right,
-  requests_end_when_empty,
+  are_timed_fairly, is_away, keeps_absences, leaves_others_alone, outlooks_are_true, own_car,
+  requests_are_right, requests_end_when_empty,
 }
 import ./protocol { Action, Command }
 import ./rejection { Rejection }
@@ -22,6 +22,10 @@ pub fn run(edit state: State, garage: Garage, now: Moment, who: Person, command:
 
   claim if succeeds {
     requests_end_when_empty((old state).requests.contents(), state.requests.contents())
+  }
+
+  claim if succeeds {
+    are_timed_fairly(state.answers.contents(), state.requests.contents(), now)
   }
 
   // A driver is refused just as they would be if the garage had no cars but their own.

@@ -8,12 +8,13 @@ import ./cars { Car, Departure, Outlook }
 import ./garage { Garage, Timing }
 import ./layout { Layout, Place }
 import ./moves
-import ./names { Plate }
+import ./names { Name, Plate }
 import ./needs { Need }
 import ./people { Person }
 import ./promises {
-  Cars, can_be_moved, can_leave, has_keys, is_needed, is_right_request, is_true, is_way_out,
-  keeps_what_was_said, moves_in, outlooks_are_true, requests_are_right, requests_end_when_empty,
+  Cars, are_timed_fairly, silences_nobody, can_be_moved, can_leave, has_keys, is_needed,
+  is_right_request, is_true, is_way_out, keeps_what_was_said, moves_in, outlooks_are_true,
+  requests_are_right, requests_end_when_empty,
 }
 import ./requests { Move, Request }
 import ./state { State }
@@ -32,6 +33,15 @@ pub fn refresh(edit state: State, garage: Garage, now: Moment) {
   claim keeps_what_was_said((old state).cars.contents(), state.cars.contents(), now)
   claim requests_are_right(state.cars.contents(), state.requests.contents())
   claim requests_end_when_empty((old state).requests.contents(), state.requests.contents())
+  claim are_timed_fairly(state.answers.contents(), state.requests.contents(), now)
+
+  // Nobody falls silent before their time has run out.
+  claim every name: Name {
+    if state.answers.row(name) is some(:silent) {
+      (old state).answers.row(name) is some(was)
+        and (was is :silent or was.has_run_out(garage.timing.grace, now))
+    }
+  }
 
   cars = end_absences(edit state, now)
   for name in answers.overdue(state.answers, garage.timing.grace, now) {
@@ -68,6 +78,10 @@ pub fn refresh(edit state: State, garage: Garage, now: Moment) {
 
 // The first refresh after startup. Nobody could answer while the broker was down.
 pub fn resume(edit state: State, garage: Garage, now: Moment) {
+  claim if now + garage.timing.patience > now {
+    silences_nobody((old state).answers.contents(), state.answers.contents())
+  }
+
   answers.restart_clocks(edit state.answers, now + garage.timing.patience)
   refresh(edit state, garage, now)
 }

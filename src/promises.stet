@@ -1,5 +1,6 @@
 // What the broker promises people, in terms of their cars. Only claims use these definitions, and
 // the numbers are those of the rules in NOTES.md.
+import ./answers { Answer }
 import ./cars { Car, Outlook }
 import ./layout { Layout, Place, exit }
 import ./names { Name, Plate }
@@ -223,6 +224,42 @@ pub spec fn requests_end_when_empty(
         } else {
           0
         }
+  }
+}
+
+// ## Waiting for drivers
+
+pub type Replies = SpecMap<Name, Answer>
+
+// Rules 9 and 10: a driver who is coming is timed just if one of their moves has turn 1. That's
+// from the earliest such move's time if it's still ahead, and otherwise it has begun.
+pub spec fn is_timed_fairly(answer: Answer, moves: [Move], now: Moment) -> Bool {
+  match answer {
+    :coming => every move in moves { move.task is not :go_first }
+    :expected(from) => (any move in moves { move.task is :go_first and move.by <= max(from, now) })
+      and every move in moves {
+        if move.task is :go_first { from <= max(move.by, now) }
+      }
+    :awaited(_) | :silent => true
+  }
+}
+
+pub spec fn are_timed_fairly(
+  replies: Replies,
+  requests: SpecMap<Text, Request>,
+  now: Moment,
+) -> Bool {
+  every name: Name {
+    if replies.get(name) is some(answer) {
+      is_timed_fairly(answer, moves_in(requests, Person.driver(name).key()), now)
+    }
+  }
+}
+
+// Rule 10: whoever is silent now was silent before.
+pub spec fn silences_nobody(before: Replies, after: Replies) -> Bool {
+  every name: Name {
+    if after.get(name) is some(:silent) { before.get(name) is some(:silent) }
   }
 }
 

@@ -26,6 +26,14 @@ pub fn Request.is_open(self) -> Bool { not @moves.is_empty() }
 
 // Returns the earliest time of the moves that have turn 1, if there are any.
 pub fn Request.first_turn(self) -> Moment? {
+  claim every move in @moves {
+    if move.task is :go_first { result is some(at) and at <= move.by }
+  }
+
+  claim if result is some(at) {
+    any move in @moves { move.task is :go_first and move.by == at }
+  }
+
   @moves.filter_map(move => if move.task is :go_first { move.by } else { none }).min()
 }
 
