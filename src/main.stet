@@ -61,7 +61,7 @@ fn check_saved_places(layout: Layout) {
 fn check_saved_drivers(known: People) {
   for plate, car in database.state().cars.all().to_map() {
     if car.custody.driver() is some(name) and not known.has_driver(name) {
-      fail config.exit_error(2, "{plate} belongs to {name}, who isn't a driver in --tokens")
+      fail config.exit_error(2, "car {plate} belongs to {name}, who isn't a driver in --tokens")
     }
   }
 }
