@@ -4,9 +4,10 @@
 - **Does a car "drive out" only by `OUT`?** That's how it's read, as it already was for a silent
   driver. So `GONE`, or `PARK` at another place, doesn't start the grace again for the same driver's
   next car, and nor does a second `OUT` for a car that's outside already.
-- **Is the broker "down" while it runs but can't save?** Only a start gives drivers their time again.
-  So a driver whose `CAN` gets `ERR down` from a full disk may be silent once there's room, unless
-  the broker is restarted first.
+- **Is the broker "down" while it runs but can't save?** Only a start gives drivers their time
+  again. So a driver whose `CAN` gets `ERR down` from a full disk may be silent once there's room.
+- **Should long tokens be limited too?** One of 16 bytes or more is always checked, so that guesses
+  from a shared address can't lock its owner out. That's only safe if it's random.
 
 ## Rules that must always hold
 1. If the listed cars leave in the stated order, each of them can drive out, and then so can I.
@@ -64,7 +65,7 @@
   hold drives out. No other change starts it again.
 - At startup, everyone whose patience or grace was running gets the whole of it again. Someone who
   was silent stays so, and the times of departures and of `CANT`s don't move. The broker counts as
-  down from the moment that a shutdown begins.
+  down from the moment that a shutdown begins. If it can't save those new times, it exits with 1.
 - `SUBSCRIBE` repeats the person's last `RELEASE` and any open `MOVE`, with the same numbers.
 - A driver gets `no_such_car` for someone else's car, and is told only the plates of those in the
   way and of the car that they're blocking, with the time to move by. A command that only attendants

@@ -154,7 +154,7 @@ keep the same rules but may disturb more cars. The tests expect that to never ha
 **Also proved**
 - Every lane can be driven both ways, and no two names stand for the same place.
 - The plan that's made at startup counts nobody as silent who wasn't already, if `--patience` is
-  more than zero.
+  more than zero. That a start makes this plan before any other is only tested.
 - No change is saved that drops an open request without a release, which is also checked each time.
 - However far behind a client is, it's due one `MOVE` for an open request that it hasn't heard of, a
   `RELEASE` if the one that it knows of has ended, and no `RELEASE` for one that's still open.
@@ -190,7 +190,7 @@ layout. The proofs above rely on both.
   does what it says.
 - That a driver falls silent just when their patience or grace has run out, against a stopwatch that
   only reads the lines, and that a shutdown or an outage doesn't count against them.
-- That the broker starts just if every car's driver is in the tokens file.
+- That the broker starts just if every car's driver is a driver in the tokens file.
 - Which later departures share a batch, timers, routes round silent drivers, and recovery from
   crashes and a full disk.
 
