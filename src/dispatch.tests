@@ -294,7 +294,7 @@ test "another route is tried after two minutes of silence, which is forgotten wi
   expect broker.heard("ann") == "BLOCKED A 00:02:00 B"
 }
 
-test "a driver keeps their request for the grace if they've answered, and for good once they're out" {
+test "a driver who has answered keeps their request for the grace, and for good once out" {
   var broker = waiting_for_bob()
   (name, line, time) =
     each(("bob", "CAN B", grace - 1ms), ("desk", "CAN B", grace - 1ms), ("desk", "OUT B", 1h))
