@@ -1,13 +1,12 @@
 # Notes
 
 ## Open questions
-- **Does a car "drive out" only by `OUT`?** That's how it's read, as it already was for a silent
-  driver. So `GONE`, or `PARK` at another place, doesn't start the grace again for the same driver's
-  next car, and nor does a second `OUT` for a car that's outside already.
-- **Is the broker "down" while it runs but can't save?** Only a start gives drivers their time
-  again. So a driver whose `CAN` gets `ERR down` from a full disk may be silent once there's room.
-- **Should long tokens be limited too?** One of 16 bytes or more is always checked, so that guesses
-  from a shared address can't lock its owner out. That's only safe if it's random.
+- **Should `OUT` for a car that's already outside count as an answer?** It isn't driving out, so it
+  doesn't start the grace again. But it has always made a driver who is `ASKED` or `SILENT` count as
+  `COMING`, and that's kept, for an arrival too.
+- **May a car lose its place to another by its own `LEAVE` or `STAY`?** It's read as giving up the
+  place and choosing in its turn. So a car that's ahead of it and has `NOPLACE` chooses first, and
+  may leave it with none.
 
 ## Rules that must always hold
 1. If the listed cars leave in the stated order, each of them can drive out, and then so can I.
@@ -31,10 +30,16 @@
     time when I couldn't or needn't yet move.
 11. No request goes to someone who can't sign in. The broker takes the tokens file's word for that.
 12. Wrong tokens from a public address are limited, if they're shorter than 16 bytes.
+13. If we park where we're sent, in any order, each of us has an empty way in and a place of our
+    own.
+14. Parking where we're sent never spoils anyone's `CLEAR` or `BLOCKED` list.
+15. Unless I'm leaving, I'm never told `NOPLACE` while a place is allowed for me.
 
 ## Other rules
-- A car that moves drives out through the exit and waits there. If an attendant finds it a free
-  place instead, the broker plans again from that.
+- A car that moves drives out through the exit and waits there. If it's parked at a free place
+  instead, the broker plans again from that.
+- Only `OUT` of a parked car is driving out. `GONE`, `PARK` at another place, `ARRIVE` and `OUT` for
+  a car that's outside already don't start anyone's grace again.
 - Departures are "close in time" within five minutes, unless a flag says otherwise.
 - Plans are ranked by the fewest cars of silent drivers, then the fewest cars that weren't leaving
   anyway, then the fewest cars that haven't been asked yet, then the fewest cars that move, and last
@@ -66,14 +71,45 @@
 - At startup, everyone whose patience or grace was running gets the whole of it again. Someone who
   was silent stays so, and the times of departures and of `CANT`s don't move. The broker counts as
   down from the moment that a shutdown begins. If it can't save those new times, it exits with 1.
+- A full disk isn't an outage. So a driver whose `CAN` gets `ERR down` may be silent once there's
+  room.
+- A token of 16 bytes or more is always checked, however many wrong ones its address has sent.
 - `SUBSCRIBE` repeats the person's last `RELEASE` and any open `MOVE`, with the same numbers.
 - A driver gets `no_such_car` for someone else's car, and is told only the plates of those in the
   way and of the car that they're blocking, with the time to move by. A command that only attendants
   may send gets `not_allowed`, whatever its plate.
 - A driver may know the time of a departure that they block, and may infer things from their own
   notices, so long as no line says who. `STUCK`, for one, shows that somebody can't come.
-- `PARK` refuses a driver who isn't in the tokens file. Each name there has one role, so an
-  attendant who drives needs a second name. A token whose role isn't 0 or 1 never signs in.
+- `PARK` and `ARRIVE` refuse a driver who isn't in the tokens file. Each name there has one role, so
+  an attendant who drives needs a second name. A token whose role isn't 0 or 1 never signs in.
 - The broker won't start if a parked car's place is missing from the layout, or if any car names a
   driver who isn't a driver in the tokens file. That goes for parked and outside cars, with or
   without `KEYS`, and nothing that's saved changes.
+
+### Where outside cars park
+- Cars are only sent to places that have a `*` after some mention in the layout. With no stars,
+  there's no `GOTO` or `NOPLACE`. Otherwise each outside car has one of them, which is `NOPLACE` if
+  no place is allowed or its departure is in the batch.
+- A place is *allowed* for a car if all of these hold:
+  - It's starred, empty and given to no other car.
+  - No car is being kept out of it, and no other car is expected back there.
+  - With cars at it and at every other given place, each of those has an empty way from the street.
+  - With all those cars there, every `CLEAR` and `BLOCKED` list still works, even with every
+    released car's old place taken too. That includes this car's own.
+- A car chooses with the given places counted as taken. It picks the allowed place that gets in the
+  way of the fewest parked cars, then the one that takes away the empty way to the fewest other
+  empty starred places, and then the one that's named first in the layout.
+- A place gets in a car's way if it raises the fewest cars between that car and the exit, whoever
+  can come. If both cars have a `LEAVE`, one that leaves later than the chooser isn't counted.
+- A car keeps its place until that stops being allowed, or until a `LEAVE` or `STAY` for that car,
+  whoever sends it. Nothing times out.
+- After each change, given places are checked first, each against those kept before it, and then the
+  other cars choose. Both go in this order: cars that drove out, then arrivals, each with the
+  longest outside first. `OUT` for an outside car doesn't alter that. Cars that were outside before
+  the broker kept this order come first, by plate.
+- Places and order survive a restart. The order is kept even while the layout has no stars.
+- Lists and requests are planned as if no place were given. A car that's to `stay out` may go to its
+  `GOTO` place, and parking there ends its move. `PARK` takes any empty place, even an unstarred one
+  or one that's given to another car.
+- `ARRIVE` for a known plate gets `no_such_driver` if that applies, and otherwise `already_here`.
+- `GOTO` and `NOPLACE` come after the other notices of cars and requests from the same change.
