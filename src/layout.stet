@@ -1,7 +1,8 @@
 // The garage's places, and which of them are next to each other.
 //
 // Each line of a layout file is a lane: places that a car can drive along in either direction. The
-// name `exit` stands for the street, and `#` begins a comment.
+// name `exit` stands for the street, and `#` begins a comment. A `*` after any mention of a place
+// means that cars may be sent there.
 import graph { Graph }
 import ./names { Name }
 
@@ -15,6 +16,7 @@ pub const exit: Place = 0
 pub type Layout {
   pub readonly names: List<Name>,
   pub readonly lanes: Graph,  // Each link is an edge in both directions.
+  pub readonly starred: Set<Place>,
   places: Map<Text, Place>,
 }
   claim @names.size > 0 and @lanes.node_count == @names.size
@@ -38,7 +40,7 @@ pub type LayoutError =
 
 pub fn parse(text: Str) -> Layout {
   var names: List<Name> = ["exit"], places = Map<Text, Place>()
-  var links = Set<(Int, Int)>()
+  var links = Set<(Int, Int)>(), starred = Set<Place>()
   places["exit"] = exit
   for index, line in text.lines() {
     invariant goes_both_ways(links)
@@ -47,9 +49,14 @@ pub fn parse(text: Str) -> Layout {
     for word in line.cut('#').0.words() {
       invariant goes_both_ways(links)
 
-      name = Name.of(word) else fail LayoutError.bad_name(index + 1)
+      name = Name.of(word.trim_suffix("*")) else fail LayoutError.bad_name(index + 1)
       place = places.get_or_insert(name, names.size)
       if place == names.size { names.push(name) }
+      if word.ends_with("*") {
+        if place == exit { fail LayoutError.bad_name(index + 1) }
+        starred.add(place)
+      }
+
       if previous is some(other) and other != place {
         links.add((place, other))
         links.add((other, place))
@@ -66,7 +73,7 @@ pub fn parse(text: Str) -> Layout {
   lanes = Graph.from_edges(names.size, links.keys()) else panic("links only join known places")
   if lanes.reached([exit]).find(false) is some(place) { fail LayoutError.no_way_out(names[place]) }
   proof keeps_both_ways(lanes, links.keys())
-  Layout { names, lanes, places }
+  Layout { names, lanes, starred, places }
 }
 
 spec fn goes_both_ways(links: Set<(Int, Int)>) -> Bool {

@@ -14,6 +14,17 @@ test "a car can't be parked at the exit, or at a place that isn't in the layout"
   expect parse("exit a1").find(each("exit", "a2", "")) is none
 }
 
+test "a star after any mention of a place marks it, and isn't part of its name" {
+  longest = "x".repeat(32)
+  layout = parse("exit a1* a2 a3\na1 s1\na2* {longest}*# a3*")
+  expect layout.starred.map(place => layout.names[place]) == ["a1", "a2", longest]
+  expect neighbors(layout, "a1") == "a2 exit s1"
+}
+
+test "a star can't be on the exit, on its own, doubled or inside a name" {
+  expect parse("exit a1\n{each("exit*", "*", "a1**", "*a1", "a*1")} a1") fails :bad_name(2)
+}
+
 expect parse("exit a1\na1 B2") fails :bad_name(2)
 expect parse("# nothing") fails :no_places
 expect parse("exit a1\nb1 b2") fails :no_way_out("b1")
