@@ -57,7 +57,7 @@ pub fn run(edit state: State, garage: Garage, now: Moment, who: Person, command:
 
 // Why a driver may not do this with a plate, where `own` is their car with that plate, if any.
 spec fn refusal(own: Car?, action: Action) -> Rejection? {
-  if action is :park(_, _) | :pull_out | :forget { return :not_allowed }
+  if action is :park(_, _) | :arrive(_) | :pull_out | :forget { return :not_allowed }
   car = own else return :no_such_car
   is_answer = action is :can_come | :cannot_come(_)
   if is_answer and car.custody is not :driver_has_keys(_) { :not_allowed } else { none }
@@ -86,7 +86,9 @@ fn apply(edit state: State, layout: Layout, now: Moment, who: Person, command: C
 
   plate = command.plate
   if who is :driver(name) {
-    if command.action is :park(_, _) | :pull_out | :forget { fail Rejection.not_allowed }
+    if command.action is :park(_, _) | :arrive(_) | :pull_out | :forget {
+      fail Rejection.not_allowed
+    }
 
     // This doesn't give away whether someone else's car is here.
     if state.cars.get(plate)?.custody.driver() != name { fail Rejection.no_such_car }
@@ -94,6 +96,7 @@ fn apply(edit state: State, layout: Layout, now: Moment, who: Person, command: C
 
   match command.action {
     :park(place, custody) => park(edit state, layout, plate, place, custody)
+    :arrive(custody) => arrive(edit state, plate, custody)
     :pull_out => pull_out(edit state, plate)
     :forget => {
       if not state.cars.has(plate) { fail Rejection.no_such_car }
@@ -105,6 +108,12 @@ fn apply(edit state: State, layout: Layout, now: Moment, who: Person, command: C
     :can_come => answer(edit state, who, plate, none)
     :cannot_come(wait) => answer(edit state, who, plate, now + wait)
   }
+}
+
+fn arrive(edit state: State, plate: Plate, custody: Custody) {
+  if state.cars.has(plate) { fail Rejection.already_here }
+  if state.cars.size() >= max_cars { fail Rejection.full }
+  state.cars.put(plate, Car { custody, position: :outside })
 }
 
 fn pull_out(edit state: State, plate: Plate) {

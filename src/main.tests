@@ -131,6 +131,45 @@ test "a place is free again once its car is out or gone" {
   })
 }
 
+test "an arrival is recorded once, by an attendant, and with no stars it isn't sent anywhere" {
+  with_server(() => {
+    write_file("garage.txt", "exit a1 a2")
+    start([])
+    for name in ["desk", "ann", "bob"] { _ = subscribe(name) }
+    expect send("desk", "ARRIVE ANN1 ann") == "OUTSIDE ANN1 ann\nOK"
+    expect receive("ann") == "OUTSIDE ANN1 ann"
+    expect send("desk", "ARRIVE ANN1 ann") == "ERR already_here"
+    expect send("desk", "PARK ANN1 a2 ann") == "PARKED ANN1 a2 ann\nOK"
+    expect send("desk", "ARRIVE ANN1 ann") == "ERR already_here"
+    for line in ["ARRIVE X zed", "ARRIVE X gate KEYS", "ARRIVE ANN1 zed"] {
+      expect send("desk", line) == "ERR no_such_driver"
+    }
+
+    for line in [
+      "ARRIVE",
+      "ARRIVE A,B",
+      "ARRIVE X KEYS",
+      "ARRIVE X ann a1",
+      "ARRIVE X ann KEYS a1",
+    ] {
+      expect send("desk", line) == "ERR bad_arguments"
+    }
+
+    for line in ["ARRIVE BOB1 bob", "ARRIVE ANN1", "ARRIVE X zed"] {
+      expect send("bob", line) == "ERR not_allowed"
+    }
+  })
+}
+
+test "the broker won't start on a layout with a starred exit or a double star" {
+  with_server(() => {
+    send_sigterm()
+    write_file("garage.txt", each("exit* a1", "exit a1**"))
+    outcome = run_command(command_line)
+    expect outcome.exit_code == 2 and outcome.stderr.contains("line 1 of the layout has a name")
+  })
+}
+
 test "nothing can be done without a token" {
   with_server(() => {
     first_line = each("PARK ANN1 a1", "HELLO", "HELLO ann")

@@ -56,7 +56,7 @@ fn World.take_open_step(edit self) -> Text {
     7 => _ = @send("desk", "CANT C{car} 3")
     8 => @broker.wait(70s)
     else => {
-      verb = pick(edit @rng, ["LEAVE", "STAY", "CAN", "CANT", "OUT", "GONE", "PARK"])
+      verb = pick(edit @rng, ["LEAVE", "STAY", "CAN", "CANT", "OUT", "GONE", "PARK", "ARRIVE"])
       place = if verb == "PARK" { pick(edit @rng, ["a0", "w0", "roof"]) } else { "" }
       return @send("ann", "{verb} {pick(edit @rng, plates)} {place}")
     }

@@ -12,6 +12,7 @@ pub data Command { plate: Plate, action: Action }
 
 pub type Action =
   | park(place: Name, custody: Custody)
+  | arrive(custody: Custody)
   | pull_out
   | forget
   | leave(wait: Duration)
@@ -36,10 +37,8 @@ pub fn parse(line: [u8]) -> Message {
 
 fn parse_command(words: [Str]) -> Command {
   action: Action = match words {
-    ["PARK", _, place] => :park(parse_name(place), :visitor)
-    ["PARK", _, place, driver] => :park(parse_name(place), :driver_has_keys(parse_name(driver)))
-    ["PARK", _, place, driver, "KEYS"] =>
-      :park(parse_name(place), :attendants_have_keys(parse_name(driver)))
+    ["PARK", _, place, ..] => :park(parse_name(place), parse_custody(words[3..]))
+    ["ARRIVE", _, ..] => :arrive(parse_custody(words[2..]))
     ["OUT", _] => :pull_out
     ["GONE", _] => :forget
     ["LEAVE", _] => :leave(0s)
@@ -48,12 +47,21 @@ fn parse_command(words: [Str]) -> Command {
     ["CAN", _] => :can_come
     ["CANT", _] => :cannot_come(usual_time_away)
     ["CANT", _, minutes] => :cannot_come(parse_minutes(minutes, least: 1))
-    ["SUBSCRIBE" | "PARK" | "OUT" | "GONE" | "LEAVE" | "STAY" | "CAN" | "CANT", ..] =>
+    ["SUBSCRIBE" | "PARK" | "ARRIVE" | "OUT" | "GONE" | "LEAVE" | "STAY" | "CAN" | "CANT", ..] =>
       fail Rejection.bad_arguments
     else => fail Rejection.unknown_command
   }
 
   Command { plate: parse_plate(words[1]), action }
+}
+
+fn parse_custody(words: [Str]) -> Custody {
+  match words {
+    [] => :visitor
+    [driver] => :driver_has_keys(parse_name(driver))
+    [driver, "KEYS"] => :attendants_have_keys(parse_name(driver))
+    else => fail Rejection.bad_arguments
+  }
 }
 
 fn parse_plate(word: Str) -> Plate {

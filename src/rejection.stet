@@ -10,4 +10,5 @@ pub type Rejection =
   | no_such_driver
   | no_such_place
   | place_taken
-  | full  // The broker knows of as many cars as it can hold.
+  | already_here  // A car with this plate is parked or outside.
+  | full          // The broker knows of as many cars as it can hold.

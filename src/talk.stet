@@ -104,7 +104,7 @@ fn run_command(site: Site, who: Person, command: Command) {
   if who is :driver(name) and not rate.spend(driver_pace, name, 1) { fail Rejection.too_fast }
 
   // A misspelled name would send a car's requests to nobody.
-  if command.action is :park(_, custody) and custody.driver() is some(name) {
+  if command.action is :park(_, custody) | :arrive(custody) and custody.driver() is some(name) {
     if who is :attendants and not site.people.has_driver(name) { fail Rejection.no_such_driver }
   }
 
