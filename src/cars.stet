@@ -33,13 +33,19 @@ pub type Outlook =
 
 pub data Departure { at: Moment, outlook: Outlook = :planned }
 
+// Where an outside car has been told to park.
+pub type Directions = go_to(place: Name) | no_place
+
 pub data Car {
   custody: Custody,
   position: Position,
   departure: Departure? = none,
   asked_to_clear: Name? = none,  // The place that a request says to leave, or to stay away from.
-  released_to: Name? = none,     // Where it may come back to at any time, having been released.
-  away_until: Moment? = none,    // Nobody can come to move the car before this.
+  released_to: Name? = none,  // Where it may come back to at any time, having been released.
+  away_until: Moment? = none,  // Nobody can come to move the car before this.
+  directions: Directions? = none,  // This is none if it's parked, or if the layout has no stars.
+  is_arrival: Bool = false,  // It's outside, and hasn't been parked yet.
+  queue_number: Size = 0,  // Of two outside cars, the one that has been there longer has the lower.
 }
 
 pub fn Car.place(self) -> Name? {

@@ -5,7 +5,7 @@
 // batch of ordinary size.
 import ./detours
 import ./layout { Layout, Place, exit }
-import ./search
+import ./search { reachable }
 import ./spots { Spot }
 
 const max_exact_leavers = 8
@@ -51,12 +51,6 @@ fn cheapest_plan(layout: Layout, spots: [Spot], leavers: [Place]) -> List<Bool> 
 // Returns `kept` unless the other plan costs less.
 fn better(spots: [Spot], take kept: List<Bool>, take other: List<Bool>) -> List<Bool> {
   if total_toll(spots, other) < total_toll(spots, kept) { other } else { kept }
-}
-
-// Returns whether a car at each place could get to the exit through open places.
-fn reachable(layout: Layout, is_open: [Bool]) -> List<Bool> {
-  // allow(slow-guard): it checks a list of one start.
-  layout.lanes.reached_along([exit], (from, _) => is_open[from])
 }
 
 // ## The exact search, by Dreyfus and Wagner's method

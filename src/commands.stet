@@ -102,9 +102,8 @@ fn apply(edit state: State, layout: Layout, now: Moment, who: Person, command: C
       if not state.cars.has(plate) { fail Rejection.no_such_car }
       state.cars.remove(plate)
     }
-    :leave(wait) =>
-      update(edit state, plate, car => { car.departure = Departure { at: now + wait } })
-    :stay => update(edit state, plate, car => { car.departure = none })
+    :leave(wait) => announce(edit state, plate, Departure { at: now + wait })
+    :stay => announce(edit state, plate, none)
     :can_come => answer(edit state, who, plate, none)
     :cannot_come(wait) => answer(edit state, who, plate, now + wait)
   }
@@ -113,7 +112,8 @@ fn apply(edit state: State, layout: Layout, now: Moment, who: Person, command: C
 fn arrive(edit state: State, plate: Plate, custody: Custody) {
   if state.cars.has(plate) { fail Rejection.already_here }
   if state.cars.size() >= max_cars { fail Rejection.full }
-  state.cars.put(plate, Car { custody, position: :outside })
+  queue_number = end_of_queue(state)
+  state.cars.put(plate, Car { custody, position: :outside, is_arrival: true, queue_number })
 }
 
 fn pull_out(edit state: State, plate: Plate) {
@@ -124,7 +124,20 @@ fn pull_out(edit state: State, plate: Plate) {
     if not keeps_clock { answers.heard_from(edit state.answers, driver) }
   }
 
-  state.cars.put(plate, Car { ..car, position: :outside })
+  if car.position is :outside { return }
+  state.cars.put(plate, Car { ..car, position: :outside, queue_number: end_of_queue(state) })
+}
+
+fn end_of_queue(state: State) -> Size {
+  1 + (state.cars.all().map(row => row.read(car => car.queue_number)).max() else 0)
+}
+
+// The best place depends on when the car is leaving, so it gives up the one that it has.
+fn announce(edit state: State, plate: Plate, departure: Departure?) {
+  update(edit state, plate, car => {
+    car.departure = departure
+    car.directions = none
+  })
 }
 
 fn answer(edit state: State, who: Person, plate: Plate, away_until: Moment?) {

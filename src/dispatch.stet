@@ -4,12 +4,13 @@ part proofs/dispatch
 
 import ./answers { Asked }
 import ./batch
-import ./cars { Car, Departure, Outlook }
+import ./cars { Car, Departure, Directions, Outlook }
 import ./garage { Garage, Timing }
 import ./layout { Layout, Place }
 import ./moves
 import ./names { Name, Plate }
 import ./needs { Need }
+import ./parking
 import ./people { Person }
 import ./promises {
   Cars, are_timed_fairly, silences_nobody, can_be_moved, can_leave, has_keys, is_needed,
@@ -52,7 +53,9 @@ pub fn refresh(edit state: State, garage: Garage, now: Moment) {
   needed = needs.of_batch(cars, leaving, state.answers, garage.layout)
   proof needs_are_apart(garage.layout, SpecMap.of(cars), needed)
   to_move = moves.for_needs(needed)
-  save_cars(edit state, cars, needed, to_move)
+  planned = save_cars(edit state, cars, needed, to_move)
+  sent = parking.directions(planned, leaving, state.answers, garage.layout)
+  save_directions(edit state, planned, sent)
   proof saved_outlooks_are_true(
     garage.layout,
     cars,
@@ -111,17 +114,19 @@ fn end_absences(edit state: State, now: Moment) -> Map<Plate, Car> {
   cars
 }
 
+// Saves the plan with the cars, and returns them all.
 fn save_cars(
   edit state: State,
   cars: Map<Plate, Car>,
   needed: Map<Plate, Need>,
   to_move: Map<Plate, Move>,
-) {
+) -> Map<Plate, Car> {
   proved require every plate: Plate { state.cars.row(plate) == cars.get(plate) }
   claim has_plan(state.cars.contents(), cars, needed, to_move)
 
   // A released car keeps its place until another car is parked there, or the batch is over.
   taken = Set.of(cars.filter_map((_, car) => car.place()))
+  var planned = Map<Plate, Car>()
   for plate, car in cars {
     invariant every other: Plate {
       if _rest.has(other) or not cars.has(other) {
@@ -138,6 +143,16 @@ fn save_cars(
 
     // Writing a row wakes its subscribers, so leave it alone if nothing is new.
     if revised != car { state.cars.put(plate, revised) }
+    planned[plate] = revised
+  }
+
+  planned
+}
+
+fn save_directions(edit state: State, cars: Map<Plate, Car>, sent: Map<Plate, Directions>) {
+  for plate, car in cars {
+    directions = sent.get(plate)
+    if directions != car.directions { state.cars.put(plate, Car { ..car, directions }) }
   }
 }
 

@@ -4,7 +4,7 @@
 // whatever differs in the saved state. So a slow client skips ahead, and one that reconnects
 // catches up.
 import ./answers { Answer }
-import ./cars { Car, Departure }
+import ./cars { Car, Departure, Directions }
 import ./names { Name, Plate }
 import ./people { Person }
 import ./promises { own_car }
@@ -42,15 +42,18 @@ pub fn view_for(state: State, who: Person) -> View {
 
 // Returns the lines that bring a client from one view to another.
 pub fn changes(sent: View, latest: View) -> Text uses nothing {
-  var lines = ""
+  // Directions come after the request, which may be what frees a car to go there.
+  var lines = "", directions = ""
   for plate, _ in sent.cars {
     if not latest.cars.has(plate) { lines.add("GONE {plate}\n") }
   }
 
   for plate, car in latest.cars {
     known = sent.cars.get(plate)
-    if known?.position != car.position or known?.custody != car.custody {
-      lines.add(position_line(plate, car))
+    has_moved = known?.position != car.position or known?.custody != car.custody
+    if has_moved { lines.add(position_line(plate, car)) }
+    if car.directions is some(told) and (has_moved or known?.directions != told) {
+      directions.add(directions_line(plate, told))
     }
 
     if known?.departure != car.departure { lines.add(departure_line(plate, car.departure)) }
@@ -69,6 +72,7 @@ pub fn changes(sent: View, latest: View) -> Text uses nothing {
     })
   }
 
+  lines.add(directions)
   for name, _ in sent.answers {
     if not latest.answers.has(name) { lines.add("DRIVER {name} IDLE\n") }
   }
@@ -98,6 +102,13 @@ fn position_line(plate: Plate, car: Car) -> Text {
   match car.position {
     :parked(place) => "PARKED {plate} {place}{custody}\n"
     :outside => "OUTSIDE {plate}{custody}\n"
+  }
+}
+
+fn directions_line(plate: Plate, directions: Directions) -> Text {
+  match directions {
+    :go_to(place) => "GOTO {plate} {place}\n"
+    :no_place => "NOPLACE {plate}\n"
   }
 }
 

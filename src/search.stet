@@ -124,3 +124,9 @@ pub fn way_out(next_places: [Place?], car: Place) -> List<Place> {
   while next_places[way.last() else car] is some(next) { way.push(next) }
   way
 }
+
+// Returns whether a car at each place could get to the exit through open places.
+pub fn reachable(layout: Layout, is_open: [Bool]) -> List<Bool> {
+  // allow(slow-guard): it checks a list of one start.
+  layout.lanes.reached_along([exit], (from, _) => is_open[from])
+}

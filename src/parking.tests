@@ -1,0 +1,105 @@
+import ./helpers { Broker, broker_with }
+
+// Sends the desk's commands, and returns the directions that it hears.
+fn Broker.directs(edit self, lines: [Text]) -> List<Text> {
+  for line in lines { @run("desk", line) }
+  @heard("desk")
+    .lines()
+    .filter(line => line.cut(' ').0 is "GOTO" | "NOPLACE")
+    .map(line => Text(line))
+}
+
+test "an outside car's driver and the desk are told where it goes, until it's parked or gone" {
+  var broker = broker_with("exit a1 s1*", [])
+  custody = each("ann", "ann KEYS")
+  broker.run("desk", "ARRIVE A {custody}")
+  for name in ["ann", "desk"] {
+    for _ in 0..2 {
+      expect broker.heard(name) == "OUTSIDE A {custody}\nGOTO A s1"
+      broker.views.swap_remove(name)  // They subscribe again.
+    }
+  }
+
+  expect broker.heard("bob") == ""
+  _ = broker.heard("ann")
+  (line, notice) = each(("PARK A a1 ann", "PARKED A a1 ann"), ("GONE A", "GONE A"))
+  broker.run("desk", line)
+  expect broker.heard("ann") == notice
+}
+
+test "a client that missed a car's parking gets its directions after the next OUTSIDE" {
+  var broker = broker_with("exit s1*", [])
+  expect broker.directs(["ARRIVE A ann"]) == ["GOTO A s1"]
+  expect broker.directs(["PARK A s1 bob", "OUT A"]) == ["GOTO A s1"]
+}
+
+test "nobody is sent where they'd shut out another car that has been sent" {
+  var broker = broker_with("s1* a1* exit", [])
+  expect broker.directs(["ARRIVE A", "ARRIVE B"]) == ["GOTO A s1", "NOPLACE B"]
+  expect broker.directs(["PARK A s1"]) == ["GOTO B a1"]
+}
+
+test "nobody is sent into the way of a departure, until it's over" {
+  var broker = broker_with("exit a1* a2 a3 a4", ["A a4 ann"] + each([], ["B a2 bob"]))
+  expect broker.directs(["LEAVE A 10", "ARRIVE V"]) == ["GOTO V a1"]
+  broker.wait(5m)
+  expect broker.directs([]) == ["NOPLACE V"]
+  expect broker.directs(["STAY A"]) == ["GOTO V a1"]
+}
+
+test "a departure that's stuck has no list to spoil" {
+  var broker = broker_with("exit a1* a2 a3", ["A a3 ann", "B a2 bob"])
+  expect broker.directs(["CANT B", "LEAVE A", "ARRIVE V"]) == ["GOTO V a1"]
+  expect broker.directs(["CAN B"]) == ["NOPLACE V"]
+}
+
+test "cars that drove out choose before arrivals, and each kind by how long it has been outside" {
+  var broker = broker_with("exit s*\nexit a\nexit b", ["V s", "Y a", "X b"])
+  _ = broker.directs(["ARRIVE B", "OUT Y", "ARRIVE A", "OUT X", "OUT Y", "OUT B"])
+  expect broker.directs(["GONE V"]) == ["GOTO Y s"]
+  for (gone, next) in [("Y", "X"), ("X", "B"), ("B", "A")] {
+    expect broker.directs(["GONE {gone}"]) == ["GOTO {next} s"]
+  }
+}
+
+test "cars that were saved as outside before there was an order come first, by plate" {
+  var broker = broker_with("exit s*\nexit a", ["V s", "A a"])
+  for plate in ["Z", "Y"] {
+    broker.state.cars.put(plate, Car { custody: :visitor, position: :outside })
+  }
+
+  broker.restart(1h)
+  expect broker.directs(["OUT A", "OUT Y", "GONE V"]) == ["NOPLACE A", "GOTO Y s", "NOPLACE Z"]
+  expect broker.directs(["GONE Y"]) == ["GOTO Z s"]
+}
+
+test "a car keeps its place however long it takes, until its own LEAVE or STAY" {
+  var broker = broker_with("exit s1*\nexit s2*", ["V s1"])
+  expect broker.directs(["ARRIVE A ann"]) == ["GOTO A s2"]
+  broker.wait(24h * 365)
+  expect broker.directs(["GONE V", "OUT A", "CANT A", "CAN A"]) == []
+  broker.run(each("ann", "desk"), each("LEAVE A 60", "STAY A"))
+  expect broker.directs([]) == ["GOTO A s1"]
+}
+
+test "a car gives up its place when its departure joins the batch" {
+  var broker = broker_with("exit s*", [])
+  expect broker.directs(["ARRIVE A ann", "LEAVE A 6", "ARRIVE B"]) == ["GOTO A s", "NOPLACE B"]
+  broker.wait(1m)
+  expect broker.directs([]) == ["NOPLACE A", "GOTO B s"]
+}
+
+test "a new layout takes back a place that has gone or lost its star" {
+  var broker = broker_with("exit s1*\nexit s2*", [])
+  expect broker.directs(["ARRIVE A"]) == ["GOTO A s1"]
+  (lanes, notices) = each(
+    ("exit s2*\nexit s1*", "OUTSIDE A\nGOTO A s1"),
+    ("exit s2*\nexit s1", "OUTSIDE A\nGOTO A s2"),
+    ("exit s2*", "OUTSIDE A\nGOTO A s2"),
+    ("exit s1 s2", "OUTSIDE A"),
+  )
+  broker.garage.layout = layout.parse(lanes)
+  broker.restart(1m)
+  broker.views.clear()
+  expect broker.heard("desk") == notices
+}
