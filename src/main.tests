@@ -784,3 +784,130 @@ test "an address that is out of guesses can't try a short token, but a long one 
     expect hello_from("93.184.216.35", "short") == "OK"
   })
 }
+
+// ## Where outside cars park
+
+const starred_aisle = "exit a1* a2* a3*\na1 s1*\na2 s2*"
+
+// Everyone has subscribed, after the desk has sent these commands.
+fn with_lanes(garage: Str, commands: [Text], scenario: fn()) {
+  scenarios.run(
+    main,
+    settings: command_line.words().list(),
+    files: [("garage.txt", garage), ("tokens.txt", tokens)],
+    () => {
+      for name in everyone { _ = subscribe(name) }
+      for line in commands { _ = command("desk", line) }
+      skip_notices()
+      scenario()
+    },
+  )
+}
+
+// Sends a command, and returns all that each person hears of it, with times as T.
+fn heard_after(sender: Str, line: Str) -> Map<Text, Text> {
+  reply = send(sender, line).strip_suffix("OK") else panic("a command wasn't accepted")
+  Map.of(everyone, name => (name, timeless(if name == sender { reply } else { unread(name) })))
+}
+
+fn directions_in(lines: Str) -> List<Text> {
+  lines.lines().filter(line => line.cut(' ').0 is "GOTO" | "NOPLACE").map(line => Text(line))
+}
+
+// Expects the desk to have heard just these directions, and each driver just those for their car.
+fn expect_directions(heard: Map<Text, Text>, expected: [Text]) {
+  for name, lines in heard {
+    expect directions_in(lines)
+      == expected.filter(line => name == "desk" or line.contains(" {name.upper_ascii()}1"))
+  }
+}
+
+// Returns all that each person heard.
+fn directs(sender: Str, line: Str, expected: [Text]) -> Map<Text, Text> {
+  heard = heard_after(sender, line)
+  expect_directions(heard, expected)
+  heard
+}
+
+fn expect_after_restart(expected: [Text]) {
+  if each(true, false) { kill() } else { power_loss() }
+  start([])
+  expect_directions(Map.of(everyone, name => (name, reconnect(name))), expected)
+}
+
+test "arrivals are sent to the stalls, and to the aisle only once that shuts nobody out" {
+  with_lanes(starred_aisle, [], () => {
+    heard = directs("desk", "ARRIVE ANN1 ann", ["GOTO ANN1 a3"])
+    for name in ["desk", "ann"] { expect heard[name] == "OUTSIDE ANN1 ann\nGOTO ANN1 a3" }
+    _ = directs("desk", "ARRIVE BOB1 bob KEYS", ["GOTO BOB1 s1"])
+    _ = directs("desk", "ARRIVE VAN", ["GOTO VAN s2"])
+    _ = directs("desk", "ARRIVE CY1 cy", ["NOPLACE CY1"])
+    _ = directs("desk", "PARK ANN1 a3 ann", [])
+    _ = directs("desk", "PARK VAN s2", ["GOTO CY1 a2"])
+  })
+}
+
+test "a car that's to stay out is sent to another place, and parking there ends its move" {
+  with_lanes(starred_aisle, ["PARK ANN1 s2 ann", "PARK BOB1 a2 bob", "LEAVE ANN1"], () => {
+    moved = directs("desk", "OUT BOB1", ["GOTO BOB1 a3"])
+    expect moved["ann"] == "CLEAR ANN1 T"
+    expect moved["bob"] == "OUTSIDE BOB1 bob\nUPDATE 1 BOB1 stay out for ANN1 at T\nGOTO BOB1 a3"
+    parked = directs("desk", "PARK BOB1 a3 bob", [])
+    expect parked["bob"] == "PARKED BOB1 a3 bob\nRELEASE 1" and parked["ann"] == ""
+  })
+}
+
+const ann_and_visitors: List<Text> = ["PARK ANN1 s2 ann", "PARK V1 a3", "PARK V2 s1"]
+
+test "a car that drove out chooses before an earlier arrival, even after a restart" {
+  with_lanes(starred_aisle, ann_and_visitors + ["PARK BOB1 a2 bob", "LEAVE ANN1"], () => {
+    _ = directs("desk", "ARRIVE CY1 cy", ["NOPLACE CY1"])
+    _ = directs("desk", "OUT BOB1", ["NOPLACE BOB1"])
+    expect_after_restart(["NOPLACE BOB1", "NOPLACE CY1"])
+    expect directs("desk", "GONE ANN1", ["GOTO BOB1 s2"])["bob"] == "RELEASE 1\nGOTO BOB1 s2"
+    _ = directs("desk", "PARK BOB1 s2 bob", ["GOTO CY1 a2"])
+  })
+}
+
+test "a car keeps its place through a restart, until that's needed or taken" {
+  with_lanes(starred_aisle, ann_and_visitors, () => {
+    _ = directs("desk", "ARRIVE BOB1 bob", ["GOTO BOB1 a2"])
+    _ = directs("desk", "GONE V2", [])
+    expect_after_restart(["GOTO BOB1 a2"])
+    expect directs("ann", "LEAVE ANN1", ["GOTO BOB1 s1"])["ann"] == "CLEAR ANN1 T"
+    _ = directs("desk", "PARK V3 s1", ["NOPLACE BOB1"])
+    _ = directs("ann", "STAY ANN1", ["GOTO BOB1 a2"])
+  })
+}
+
+test "a car is sent in front of one that leaves later" {
+  commands: List<Text> = ["PARK ANN1 s1 ann", "PARK CY1 s2 cy", "LEAVE ANN1 120", "LEAVE CY1 480"]
+  with_lanes("exit a1* s1*\nexit b1* s2*", commands, () => {
+    _ = directs("desk", "ARRIVE BOB1 bob", ["GOTO BOB1 a1"])
+    _ = directs("bob", "LEAVE BOB1 240", ["GOTO BOB1 b1"])
+    _ = directs("bob", "STAY BOB1", ["GOTO BOB1 a1"])
+    expect directs("bob", "LEAVE BOB1", ["NOPLACE BOB1"])["bob"] == "CLEAR BOB1 T\nNOPLACE BOB1"
+  })
+}
+
+test "a released car's old place is kept for it, and counts as taken" {
+  star = each("*", "")
+  commands: List<Text> = [
+    "PARK ANN1 s1 ann", "PARK BOB1 a1 bob", "PARK CY1 b1 cy", "CANT CY1", "LEAVE ANN1",
+  ]
+  with_lanes("exit a1{star} hub b1* exit\nhub s1*", commands, () => {
+    _ = directs("desk", "ARRIVE VAN", ["NOPLACE VAN"])
+    _ = directs("desk", "OUT BOB1", ["NOPLACE BOB1"])
+    heard = directs("desk", "GONE CY1", if star == "*" { ["GOTO BOB1 a1"] } else { [] })
+    expect heard["bob"].starts_with("RELEASE 1")
+  })
+}
+
+test "a car may be parked at another's place, which sends that one elsewhere" {
+  with_lanes("exit a1* a2*\nexit b1*", [], () => {
+    _ = directs("desk", "ARRIVE ANN1 ann", ["GOTO ANN1 a2"])
+    _ = directs("desk", "ARRIVE BOB1 bob", ["GOTO BOB1 b1"])
+    _ = directs("desk", "ARRIVE CY1 cy", ["NOPLACE CY1"])
+    _ = directs("desk", "PARK BOB1 a2 bob", ["GOTO ANN1 b1", "GOTO CY1 a1"])
+  })
+}

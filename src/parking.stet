@@ -5,6 +5,7 @@ import ./cars { Car, Directions }
 import ./floor { Floor, survey }
 import ./layout { Layout, Place }
 import ./names { Plate }
+import ./ranking
 import ./room { Room, is_on_offer }
 
 // Returns directions for each outside car, unless the layout has no stars.
@@ -24,7 +25,7 @@ pub fn directions(
   ground = survey(cars, leaving, answers, layout)
   space = room.measure(cars, ground, layout)
   var given = kept_places(cars, queue, ground, space, layout)
-  choose_places(edit given, queue, ground, space, layout)
+  choose_places(edit given, cars, queue, ground, space, layout)
 
   Map.of(
     outside,
@@ -61,6 +62,7 @@ fn kept_places(
 // Lets each car that has no place choose one, in turn.
 fn choose_places(
   edit given: Map<Plate, Place>,
+  cars: Map<Plate, Car>,
   queue: [Plate],
   ground: Floor,
   space: Room,
@@ -71,7 +73,8 @@ fn choose_places(
   for plate in queue {
     if given.has(plate) { continue }
     offers = untried.keys().filter(place => is_on_offer(layout, ground, plate, place))
-    for place in offers.sorted() {
+    if offers.is_empty() { continue }
+    for place in ranking.best_first(offers, cars[plate], cars, ground, given.values(), layout) {
       untried.swap_remove(place)
       if has_room(space, layout, given, place) {
         given[plate] = place

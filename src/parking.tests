@@ -103,3 +103,25 @@ test "a new layout takes back a place that has gone or lost its star" {
   broker.views.clear()
   expect broker.heard("desk") == notices
 }
+
+// ## Choosing
+
+test "a car is in the way of those that are blocked already, unless they have as good a way round" {
+  (way_round, place) = each(("", "b1"), ("c1 exit", "a1"), ("c1 c2 exit", "b1"))
+  parked: List<Text> =
+    ["A1 a2", "A2 a3", "B b2"] + way_round.words().filter(it => it != "exit").map(it => "{it} {it}")
+  var broker = broker_with("exit a1* a2 a3 {way_round}\nexit b1* b2", parked)
+  if way_round != "" and each(true, false) { broker.run("desk", "CANT C1") }
+  expect broker.directs(["ARRIVE V"]) == ["GOTO V {place}"]
+}
+
+test "a place that shuts off no starred place is best, and then the one that's named first" {
+  var broker = broker_with("exit a1* a2 a3*\nexit b1* b2\nexit c1*", [])
+  expect broker.directs(["ARRIVE A", "ARRIVE B"]) == ["GOTO A a3", "GOTO B b1"]
+}
+
+test "only a car that leaves later isn't counted, so one that leaves at the same time is" {
+  var broker = broker_with("exit a1* s1\nexit b1* s2", ["A s1 ann", "C s2 cy"])
+  (minutes, place) = each((119, "b1"), (120, "a1"))
+  expect broker.directs(["LEAVE C 120", "ARRIVE B", "LEAVE B {minutes}"]) == ["GOTO B {place}"]
+}
