@@ -3,6 +3,8 @@
 import random
 import time
 import ./helpers { Broker, broker_with, grace, patience }
+import ./parking_model { Scene }
+import ./layout
 
 const lanes = """
   exit a1 a2 a3 a4
@@ -19,6 +21,7 @@ const everyone: List<Text> = ["desk"] + drivers  // What the desk hears comes fi
 // ## What clients know
 
 data Client {
+  lanes: Text,
   places: Map<Text, Text> = Map(),
   movers: Map<Text, Text> = Map(),
   owners: Map<Text, Text> = Map(),
@@ -30,11 +33,16 @@ data Client {
   request: Int? = none,
   tasks: Map<Text, Text> = Map(),  // What the request says for each car, such as "turn 2 after C".
   first_turns: List<Moment> = [],  // The time of each of its moves that has turn 1.
+  leave_times: Map<Text, Text> = Map(),
+  directions: Map<Text, Text?> = Map(),  // Where each outside car is sent, or none for NOPLACE.
+  arrivals: Set<Text> = Set(),           // The cars that have never been parked.
+  queue: List<Text> = [],                // The outside cars, with the longest outside first.
 }
 
 fn Client.hear(edit self, line: Str) {
   words = line.words().map(word => Text(word))
   subject = words[1]
+  @follow_parking(words)
   match words[0] {
     "PARKED" => {
       @places[subject] = words[2]
@@ -45,6 +53,8 @@ fn Client.hear(edit self, line: Str) {
     "OUTSIDE" => {
       @places.swap_remove(subject)
       @outside.add(subject)
+      @owners[subject] = words.get(2) else ""
+      @movers[subject] = if words.size == 3 { words[2] } else { "desk" }
     }
     "GONE" => {
       @places.swap_remove(subject)
@@ -77,7 +87,31 @@ fn Client.hear(edit self, line: Str) {
       @first_turns.clear()
     }
     "DRIVER" => @answers[subject] = words[2]
+    "GOTO" | "NOPLACE" => expect @outside.has(subject)
     else => panic("an unknown notice")
+  }
+}
+
+fn Client.follow_parking(edit self, words: [Text]) {
+  car = words[1]
+  match words[0] {
+    "OUTSIDE" => {
+      if not @places.has(car) { @arrivals.add(car) }
+      @queue.push(car)
+    }
+    "PARKED" | "GONE" => {
+      @directions.swap_remove(car)
+      @arrivals.swap_remove(car)
+      @queue.retain(other => other != car)
+      if words[0] == "GONE" { @leave_times.swap_remove(car) }
+    }
+    "GOTO" | "NOPLACE" => {
+      expect @directions.get(car) != some(words.get(2))  // It's only sent when it changes.
+      @directions[car] = words.get(2)
+    }
+    "PLANNED" | "CLEAR" | "BLOCKED" | "STUCK" => @leave_times[car] = words[2]
+    "STAYING" => @leave_times.swap_remove(car)
+    else => {}
   }
 }
 
@@ -87,7 +121,7 @@ fn Client.is_silent(self, car: Text) -> Bool { @answers.get(@movers[car]) == "SI
 fn Client.can_leave(self, plate: Text, gone: [Text]) -> Bool {
   var reached: List<Text> = [@places.get(plate) else return true], done = 0
   while done < reached.size {
-    for line in lanes.lines() {
+    for line in @lanes.lines() {
       lane = line.words().list()
       at = lane.find_where(name => name == reached[done]) else continue
       for next in lane[max(at - 1, 0)..min(at + 2, lane.size)] {
@@ -117,8 +151,8 @@ fn Client.may_tell(self, driver: Text, known: [Text], line: Str) -> Bool {
       | ["PARKED", plate, _, name, "KEYS"]
       | ["OUTSIDE", plate, name]
       | ["OUTSIDE", plate, name, "KEYS"] => @owners.get(plate) == driver and name == driver
-    ["STAYING" | "BACK", plate] | ["PLANNED" | "CLEAR" | "STUCK" | "AWAY", plate, _] =>
-      @owners.get(plate) == driver
+    ["STAYING" | "BACK" | "NOPLACE", plate]
+      | ["PLANNED" | "CLEAR" | "STUCK" | "AWAY" | "GOTO", plate, _] => @owners.get(plate) == driver
     else => false
   }
 }
@@ -141,17 +175,19 @@ fn Client.may_ask(self, driver: Text, move: Str) -> Bool {
 data Day {
   broker: Broker,
   rng: random.Rng,
+  lanes: Text = lanes,
   clients: Map<Text, Client> = Map(),
   to_clear: Map<Text, Text> = Map(),  // The place that each car in a request is at, or has left.
   released: Map<Text, Text> = Map(),  // The same, for those released in this batch but not back.
   willing: Set<Text> = Set(),  // Those who have said CAN or driven out, and not said CANT since.
   waited: Map<Text, Duration> = Map(),  // What each driver has used of their patience or grace.
+  held: Map<Text, Text?> = Map(),  // The directions that cars may keep through the next change.
 }
 
 fn Day.listen(edit self) {
   earlier_answers = @clients.get("desk")?.answers else Map()
   for name in everyone {
-    edit client = @clients.get_or_insert(name, Client {})
+    edit client = @clients.get_or_insert(name, Client { lanes: @lanes.replace("*", "") })
     known = client.places.keys() + client.outside.keys()
     lines = @broker.heard(name)
     for line in lines.lines() { client.hear(line) }
@@ -172,6 +208,7 @@ fn Day.listen(edit self) {
   })
 
   if desk.routes.is_empty() { @released.clear() }
+  @check_directions()
 }
 
 // Whether time is now counting against the driver.
@@ -236,6 +273,7 @@ fn Day.send(edit self, line: Str) {
       if verb == "CAN" or desk.places.has(car) { @waited.swap_remove(desk.movers[car]) }
     }
     ["CANT", car, ..] => @willing.swap_remove(@clients["desk"].movers[car])
+    ["LEAVE" | "STAY", car, ..] => @held.swap_remove(car)
     else => {}
   }
 }
@@ -440,5 +478,113 @@ test "while people leave, refuse and fail to answer, no other cars would rank be
 
     day.listen()
     day.clients["desk"].check_fewest(were_asked)
+  }
+}
+
+// ## Where outside cars park
+
+fn Day.scene(self) -> Scene {
+  desk = @clients["desk"]
+  Scene {
+    lanes: @lanes,
+    parked: desk.places,
+    lists: desk.routes,
+    leave_times: desk.leave_times,
+    kept_out_of: @to_clear.filter((car, _) => desk.outside.has(car)).values(),
+    released: @released,
+  }
+}
+
+fn Day.check_directions(edit self) {
+  desk = @clients["desk"]
+  queue = desk.queue.sorted_by(car => desk.arrivals.has(car))
+  expect desk.directions == @scene().directions(queue, @held)
+  for name in drivers {
+    expect @clients[name].directions == desk.directions.filter((car, _) => desk.owners[car] == name)
+  }
+
+  @held = desk.directions
+}
+
+// The places are joined at random, with some loops. Most have a star, and about half have a car.
+fn starred_day(seed: Int) -> Day {
+  var rng = random.new(seed), links = ""
+  for i, place in places {
+    for _ in 0..=rng.below(3) / 2 {
+      link = (["exit"] + places[..i])[rng.below(i + 1)]
+      links.add("{link} {place}{if rng.below(4) > 0 { "*" } else { "" }}\n")
+    }
+  }
+
+  var day = Day { broker: broker_with(links, []), rng, lanes: links }
+  for place in places {
+    if day.rng.below(5) < 3 {
+      day.broker.run("desk", "PARK {place} {place} {day.pick(drivers)}")
+    }
+  }
+
+  day.listen()
+  day
+}
+
+// Blockers are often released while they're still outside.
+fn Day.take_parking_step(edit self) {
+  desk = @clients["desk"]
+  cars = desk.places.keys() + desk.queue
+  match @rng.below(16) {
+    0..=1 => @send(
+      "ARRIVE N{@rng.below(5)} {@pick(["", "ann", "bob KEYS"])}"
+    ) catch :already_here {}
+    2..=4 => @send_for_one("LEAVE", desk.places.keys().filter(car => not desk.can_leave(car, [])))
+    5..=7 => @send_for_one("OUT", desk.first_blockers())
+    8..=9 if not cars.is_empty() => @send("LEAVE {@pick(cars)} {@pick(["7", "60", "90"])}")
+    10..=11 => @send_for_one(@pick(["OUT", "GONE", "STAY", "CAN", "CANT"]), cars)
+    12 => @send_for_one("GONE", desk.routes.keys())
+    13 if not desk.queue.is_empty() => @send(
+      "PARK {@pick(desk.queue)} {@pick(places)}"
+    ) catch :place_taken {}
+    14 => @restart(10s)
+    else => @take_random_step()
+  }
+
+  @listen()
+  @check_rules()
+}
+
+// `listen` compares the directions with the model's.
+test "each outside car is sent just where a plain version of the rules would send it" (seed: Int) {
+  var day = starred_day(seed)
+  for _ in 0..40 { day.take_parking_step() }
+}
+
+test "if we all park where we're sent, in any order, we get in and spoil nobody's list" (
+  seed: Int,
+) {
+  var day = starred_day(seed)
+  for _ in 0..10 + day.rng.below(20) { day.take_parking_step() }
+
+  var sent = day.clients["desk"].directions.entry_list(), filled = List<Text>()
+  day.rng.shuffle(edit sent)
+  first = day.scene()
+  for entry in sent {
+    place = entry.value else continue
+    expect day.scene().has_empty_way(place, [])
+    day.send("PARK {entry.key} {place}")
+    day.listen()
+    filled.push(place)
+    expect first.lists_work(filled)
+    expect not day.to_clear.has(entry.key)
+  }
+}
+
+test "stars change no notice but GOTO and NOPLACE" (seed: Int) {
+  var days = [starred_day(seed), starred_day(seed)]
+  days[1].lanes = days[1].lanes.replace("*", "")
+  days[1].broker.garage.layout = layout.parse(days[1].lanes)
+  for _ in 0..20 {
+    for edit day in days { day.take_parking_step() }
+    for name in everyone {
+      expect Client { ..days[0].clients[name], directions: Map() } == days[1].clients[name]
+    }
   }
 }
