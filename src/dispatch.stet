@@ -53,28 +53,29 @@ pub fn refresh(edit state: State, garage: Garage, now: Moment) {
   needed = needs.of_batch(cars, leaving, state.answers, garage.layout)
   proof needs_are_apart(garage.layout, SpecMap.of(cars), needed)
   to_move = moves.for_needs(needed)
+  moves.hand_out(edit state.requests, cars, to_move)
+  asked = drivers_of(cars, to_move)
+  spec before = cars
   planned = save_cars(edit state, cars, needed, to_move)
   sent = parking.directions(planned, leaving, state.answers, garage.layout)
   save_directions(edit state, planned, sent)
   proof saved_outlooks_are_true(
     garage.layout,
-    cars,
+    before,
     needed,
     to_move,
     state.cars.contents(),
     now + garage.timing.notice,
   )
-  moves.hand_out(edit state.requests, cars, to_move)
   proof saved_requests_are_right(
     garage.layout,
-    cars,
+    before,
     needed,
     to_move,
     state.cars.contents(),
     state.requests.contents(),
   )
 
-  asked = drivers_of(cars, to_move)
   answers.track(edit state.answers, asked, now + garage.timing.patience, leaving.is_empty())
   answers.time_arrivals(edit state.answers, state.requests, now)
 }
@@ -117,23 +118,22 @@ fn end_absences(edit state: State, now: Moment) -> Map<Plate, Car> {
 // Saves the plan with the cars, and returns them all.
 fn save_cars(
   edit state: State,
-  cars: Map<Plate, Car>,
+  take cars: Map<Plate, Car>,
   needed: Map<Plate, Need>,
   to_move: Map<Plate, Move>,
 ) -> Map<Plate, Car> {
   proved require every plate: Plate { state.cars.row(plate) == cars.get(plate) }
-  claim has_plan(state.cars.contents(), cars, needed, to_move)
+  claim has_plan(state.cars.contents(), old cars, needed, to_move)
 
   // A released car keeps its place until another car is parked there, or the batch is over.
   taken = Set.of(cars.filter_map((_, car) => car.place()))
-  var planned = Map<Plate, Car>()
-  for plate, car in cars {
+  for plate, edit car in cars {
     invariant every other: Plate {
-      if _rest.has(other) or not cars.has(other) {
-        state.cars.row(other) == cars.get(other)
+      if _rest.has(other) or not (old cars).has(other) {
+        state.cars.row(other) == (old cars).get(other)
       } else {
         state.cars.row(other) is some(saved)
-          and is_revised(saved, cars[other], needed.get(other), to_move.has(other))
+          and is_revised(saved, (old cars)[other], needed.get(other), to_move.has(other))
       }
     }
 
@@ -143,10 +143,10 @@ fn save_cars(
 
     // Writing a row wakes its subscribers, so leave it alone if nothing is new.
     if revised != car { state.cars.put(plate, revised) }
-    planned[plate] = revised
+    car = revised
   }
 
-  planned
+  cars
 }
 
 fn save_directions(edit state: State, cars: Map<Plate, Car>, sent: Map<Plate, Directions>) {
