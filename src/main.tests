@@ -911,3 +911,25 @@ test "a car may be parked at another's place, which sends that one elsewhere" {
     _ = directs("desk", "PARK BOB1 a2 bob", ["GOTO ANN1 b1", "GOTO CY1 a1"])
   })
 }
+
+test "when two cars arrive at once, just one is sent to the last place" {
+  with_lanes("exit s1*", [], () => {
+    sign_in("gate")
+    _ = simulate(
+      only: [],
+      () => tasks.all(() => send("desk", "ARRIVE ANN1 ann"), () => send("gate", "ARRIVE BOB1 bob")),
+    )
+    heard = directions_in(receive("ann")) + directions_in(receive("bob"))
+    expect heard == ["GOTO ANN1 s1", "NOPLACE BOB1"] or heard == ["NOPLACE ANN1", "GOTO BOB1 s1"]
+  })
+}
+
+test "whatever fails, an arrival is saved with its place, and kept once confirmed" {
+  with_lanes("exit s1*", [], () => {
+    reply = simulate(() => send("desk", "ARRIVE ANN1 ann"))
+    wait(10s)  // A slow save can outlast its connection.
+    saved = reconnect("ann")
+    expect saved == "OUTSIDE ANN1 ann\nGOTO ANN1 s1\nOK"
+      or (saved == "OK" and not reply.contains("ANN1"))
+  })
+}

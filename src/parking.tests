@@ -125,3 +125,8 @@ test "only a car that leaves later isn't counted, so one that leaves at the same
   (minutes, place) = each((119, "b1"), (120, "a1"))
   expect broker.directs(["LEAVE C 120", "ARRIVE B", "LEAVE B {minutes}"]) == ["GOTO B {place}"]
 }
+
+test "a starred place that has no empty way already isn't shut off" {
+  var broker = broker_with("exit a1* a2 a3*\nexit b1* b2", ["A a2", "B b2"])
+  expect broker.directs(["ARRIVE V"]) == ["GOTO V a1"]
+}

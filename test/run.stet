@@ -110,6 +110,31 @@ fn offer_detours(port: net.Port) {
   check(exec.stop(server, :term, 20s) is :exited(0), "the broker didn't stop cleanly")
 }
 
+// A command has to take under a second with 50 cars outside.
+fn Client.send_quickly(edit self, command: Str) -> List<Text> {
+  started = Clock.monotonic()
+  notices = @send(command)
+  check(Clock.monotonic() - started < 1s, "a command took a second or more")
+  notices
+}
+
+// Every place has a star, and the last has a car. The only way in is through p0. `room` is
+// how many of 50 arrivals can be sent somewhere.
+fn send_arrivals(name: Literal, port: net.Port, lanes: Str, room: Int) {
+  stars = List.filled_by(car_count, place => "p{place}*\n").join("")
+  server = start_broker(name, port, "{lanes}\n{stars}")
+  var desk = sign_in(port, "desk")
+  for line in ["PARK DEEP p{car_count - 1}", "SUBSCRIBE"] { _ = desk.send(line) }
+  for car in 0..50 { _ = desk.send_quickly("ARRIVE {plate(car)} d{car}") }
+
+  // Every car loses its place, and then they all choose at once.
+  _ = desk.send_quickly("PARK GATE p0")
+  sent = desk.send_quickly("GONE GATE").filter(line => line.starts_with("GOTO"))
+  check(sent.size == room, "the wrong number of cars have a place")
+  _ = desk.send_quickly("LEAVE DEEP")
+  check(exec.stop(server, :term, 20s) is :exited(0), "the broker didn't stop cleanly")
+}
+
 fn main() {
   port = settings.port("PORT") else panic("PORT isn't set")
   driver_tokens = List.filled_by(car_count, car => "d{car} 0 secret-token-of-d{car}\n")
@@ -129,4 +154,15 @@ fn main() {
 
   empty_the_garage("floor", port, floor, deepest: 49)
   offer_detours(port)
+
+  send_arrivals("starred-floor", port, floor, room: 50)
+
+  // Each place in an aisle is tried and refused, and each try searches this knot of links first.
+  var knot = aisle + "\n"
+  for place in 0..125 {
+    for other in 0..place { knot.add("p{place} p{other}\n") }
+  }
+
+  send_arrivals("starred-aisle", port, aisle, room: 1)
+  send_arrivals("starred-knot", port, knot, room: 50)
 }
