@@ -124,6 +124,7 @@ fn save_cars(
 ) -> Map<Plate, Car> {
   proved require every plate: Plate { state.cars.row(plate) == cars.get(plate) }
   claim has_plan(state.cars.contents(), old cars, needed, to_move)
+  claim every plate: Plate { state.cars.row(plate) == result.get(plate) }
 
   // A released car keeps its place until another car is parked there, or the batch is over.
   taken = Set.of(cars.filter_map((_, car) => car.place()))
@@ -136,6 +137,8 @@ fn save_cars(
           and is_revised(saved, (old cars)[other], needed.get(other), to_move.has(other))
       }
     }
+
+    invariant every other: Plate { state.cars.row(other) == cars.get(other) }
 
     keeps_place =
       not needed.is_empty() and car.vacated_place() is some(name) and not taken.has(name)
@@ -150,7 +153,21 @@ fn save_cars(
 }
 
 fn save_directions(edit state: State, cars: Map<Plate, Car>, sent: Map<Plate, Directions>) {
+  proved require every plate: Plate { state.cars.row(plate) == cars.get(plate) }
+  claim every plate: Plate {
+    state.cars.row(plate) == directed(cars.get(plate), sent.get(plate))
+  }
+
   for plate, car in cars {
+    invariant every other: Plate {
+      state.cars.row(other)
+        == if _rest.has(other) {
+          cars.get(other)
+        } else {
+          directed(cars.get(other), sent.get(other))
+        }
+    }
+
     directions = sent.get(plate)
     if directions != car.directions { state.cars.put(plate, Car { ..car, directions }) }
   }

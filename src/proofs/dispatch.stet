@@ -14,6 +14,10 @@ spec fn is_revised(saved: Car, car: Car, needed: Need?, is_asked: Bool) -> Bool 
     }
 }
 
+spec fn directed(found: Car?, directions: Directions?) -> Car? {
+  if found is some(car) { Car { ..car, directions } } else { none }
+}
+
 spec fn has_plan(
   saved: Cars,
   cars: Map<Plate, Car>,
