@@ -1,5 +1,8 @@
 // Dijkstra's search, where the cost is in driving through a place and not along a link.
+part proofs/search
+
 import ./layout { Layout, Place, exit }
+import ./ways { exit_has_way, has_open_way, is_open_way, way_goes_on }
 
 // Whether a car can drive on from a place to one of its neighbors. A place with no toll is closed.
 pub spec fn can_drive(layout: Layout, tolls: [Int?], from: Place, to: Place) -> Bool {
@@ -127,6 +130,37 @@ pub fn way_out(next_places: [Place?], car: Place) -> List<Place> {
 
 // Returns whether a car at each place could get to the exit through open places.
 pub fn reachable(layout: Layout, is_open: [Bool]) -> List<Bool> {
-  // allow(slow-guard): it checks a list of one start.
-  layout.lanes.reached_along([exit], (from, _) => is_open[from])
+  claim result.size == layout.names.size
+  claim every place: Place {
+    (result.get(place) == true) == has_open_way(layout, is_open, place)
+  }
+
+  var is_reached = List.filled(layout.names.size, false), pending: List<Place> = [exit]
+  is_reached[exit] = true
+  proof exit_has_way(layout, is_open)
+  while pending.pop() is some(from) {
+    invariant is_progress(layout, is_open, is_reached, pending)
+    invariant every place in 0..is_reached.size {
+      pending.has(place) or is_passed_on(layout, is_open, is_reached, place)
+    }
+
+    if not is_open[from] { continue }
+    neighbors = layout.lanes.successors(from)
+    for done, to in neighbors {
+      invariant is_progress(layout, is_open, is_reached, pending) and is_reached[from]
+      invariant every place in 0..is_reached.size {
+        place == from or pending.has(place) or is_passed_on(layout, is_open, is_reached, place)
+      }
+
+      invariant every i in 0..done { is_reached.get(neighbors[i]) == true }
+
+      if is_reached[to] { continue }
+      proof way_goes_on(layout, is_open, from, to)
+      is_reached[to] = true
+      pending.push(to)
+    }
+  }
+
+  proof reaches_every_way(layout, is_open, is_reached)
+  is_reached
 }

@@ -1,4 +1,6 @@
 // What the planner promises of its routes. Only claims use these definitions.
+part proofs/ways
+
 import ./layout { Layout, Place, exit }
 import ./routes { Route }
 import ./spots { Spot }
@@ -21,6 +23,16 @@ pub spec fn is_clear(
 ) -> Bool {
   leads_to(layout, way, car)
     and every i in 0..way.size - 1 { spots.get(way[i])?.has_car == false or gone.has(way[i]) }
+}
+
+// Whether `way` leads to `place`, and only goes through open places before that.
+pub spec fn is_open_way(layout: Layout, is_open: [Bool], way: [Place], place: Place) -> Bool {
+  leads_to(layout, way, place) and every i in 0..way.size - 1 { is_open.get(way[i]) == true }
+}
+
+pub spec fn has_open_way(layout: Layout, is_open: [Bool], place: Place) -> Bool {
+  opaque
+  any way: List<Place> { is_open_way(layout, is_open, way, place) }
 }
 
 // Whether each blocker can drive out when its turn comes, and the departing car after the last.
