@@ -7,8 +7,8 @@ import ./layout { Layout }
 import ./names { Name, Plate }
 import ./people { Person }
 import ./promises {
-  are_timed_fairly, is_away, keeps_absences, leaves_others_alone, outlooks_are_true, own_car,
-  requests_are_right, requests_end_when_empty,
+  are_timed_fairly, directions_are_right, is_away, keeps_absences, leaves_others_alone,
+  outlooks_are_true, own_car, requests_are_right, requests_end_when_empty,
 }
 import ./protocol { Action, Command }
 import ./rejection { Rejection }
@@ -27,6 +27,8 @@ pub fn run(edit state: State, garage: Garage, now: Moment, who: Person, command:
   claim if succeeds {
     are_timed_fairly(state.answers.contents(), state.requests.contents(), now)
   }
+
+  claim if succeeds { directions_are_right(garage.layout, state.cars.contents()) }
 
   // A driver is refused just as they would be if the garage had no cars but their own.
   claim if who is :driver(name) {

@@ -13,9 +13,9 @@ import ./needs { Need }
 import ./parking
 import ./people { Person }
 import ./promises {
-  Cars, are_timed_fairly, silences_nobody, can_be_moved, can_leave, has_keys, is_needed,
-  is_right_request, is_true, is_way_out, keeps_what_was_said, moves_in, outlooks_are_true,
-  requests_are_right, requests_end_when_empty,
+  Cars, are_timed_fairly, silences_nobody, can_be_moved, can_leave, directions_are_right, has_keys,
+  is_needed, is_right_request, is_true, is_way_out, keeps_what_was_said, moves_in,
+  outlooks_are_true, requests_are_right, requests_end_when_empty,
 }
 import ./requests { Move, Request }
 import ./state { State }
@@ -35,6 +35,7 @@ pub fn refresh(edit state: State, garage: Garage, now: Moment) {
   claim requests_are_right(state.cars.contents(), state.requests.contents())
   claim requests_end_when_empty((old state).requests.contents(), state.requests.contents())
   claim are_timed_fairly(state.answers.contents(), state.requests.contents(), now)
+  claim directions_are_right(garage.layout, state.cars.contents())
 
   // Nobody falls silent before their time has run out.
   claim every name: Name {
@@ -64,6 +65,13 @@ pub fn refresh(edit state: State, garage: Garage, now: Moment) {
     before,
     needed,
     to_move,
+    state.cars.contents(),
+    now + garage.timing.notice,
+  )
+  proof parking.saved_directions_are_right(
+    garage.layout,
+    SpecMap.of(planned),
+    sent,
     state.cars.contents(),
     now + garage.timing.notice,
   )

@@ -6,8 +6,8 @@ import ./cars { Car, Outlook }
 import ./layout { Layout, Place }
 import ./names { Name, Plate }
 import ./promises {
-  Cars, blockers_in, can_be_moved, can_leave, has_no_route, is_at, is_true, is_waiting, is_way_out,
-  needs_them_all, order_works,
+  Cars, blockers_in, can_be_moved, can_leave, has_no_route, is_at, is_owed, is_released_to, is_true,
+  is_waiting, is_way_out, needs_them_all, order_works,
 }
 import ./routes { Route }
 import ./spots { Spot }
@@ -43,6 +43,35 @@ spec fn spots_match(cars: Cars, spots: [Spot], plates: Map<Place, Plate>) -> Boo
   }
 }
 
+// Whether the floor says just which cars each empty place is owed to, and if any is released.
+pub spec fn Floor.shows_owed(self, layout: Layout, cars: Cars) -> Bool {
+  are_owed(layout, cars, @plates, @owed_to)
+    and every place, spot in @spots { spot.has_car or is_owed_spot(layout, cars, place, spot) }
+}
+
+spec fn are_owed(
+  layout: Layout,
+  cars: Cars,
+  plates: Map<Place, Plate>,
+  owed_to: Map<Place, List<Plate>>,
+) -> Bool {
+  (every place, owners in owed_to {
+    not owners.is_empty() and every plate in owners { is_owed(layout, cars, plate, place) }
+  })
+    and every plate: Plate {
+      every place: Place {
+        if is_owed(layout, cars, plate, place) and not plates.has(place) {
+          owed_to.get(place) is some(owners) and owners.has(plate)
+        }
+      }
+    }
+}
+
+spec fn is_owed_spot(layout: Layout, cars: Cars, place: Place, spot: Spot) -> Bool {
+  (spot is :empty) == (not any plate: Plate { is_owed(layout, cars, plate, place) })
+    and (spot is :released) == any plate: Plate { is_released_to(layout, cars, plate, place) }
+}
+
 pub fn place_of(layout: Layout, name: Name) -> Place {
   layout.find(name) else panic("places are checked by PARK, and again at startup")
 }
@@ -54,10 +83,12 @@ pub fn survey(
   layout: Layout,
 ) -> Floor {
   claim result.shows(layout, SpecMap.of(cars))
+  claim result.shows_owed(layout, SpecMap.of(cars))
 
   var spots = List.filled(layout.names.size, Spot.empty), plates = Map<Place, Plate>()
   for plate, car in cars {
     invariant spots.size == layout.names.size and spots_match(SpecMap.of(cars), spots, plates)
+    invariant every spot in spots { spot.has_car or spot is :empty }
     invariant every place, other in plates { is_at(layout, SpecMap.of(cars), other, place) }
     invariant every other: Plate {
       every place: Place {
@@ -78,6 +109,14 @@ pub fn survey(
   owed_to = owed_places(cars, plates, layout)
   for place, owners in owed_to {
     invariant spots.size == layout.names.size and spots_match(SpecMap.of(cars), spots, plates)
+    invariant every other, spot in spots {
+      spot.has_car
+        or if _rest.has(other) {
+          spot is :empty
+        } else {
+          is_owed_spot(layout, SpecMap.of(cars), other, spot)
+        }
+    }
 
     is_released = owners.any(plate => cars[plate].released_to is not none)
     spots[place] = if is_released { :released } else { :vacated }
@@ -92,12 +131,27 @@ fn owed_places(
   layout: Layout,
 ) -> Map<Place, List<Plate>> {
   claim every place, _ in result { not plates.has(place) }
+  claim are_owed(layout, SpecMap.of(cars), plates, result)
   claim every _, owners in result {
     every plate in owners { is_waiting(SpecMap.of(cars), plate) }
   }
 
   var owed_to = Map<Place, List<Plate>>()
   for plate, car in cars {
+    invariant every place, owners in owed_to {
+      every owner in owners { is_owed(layout, SpecMap.of(cars), owner, place) }
+    }
+
+    invariant every done: Plate {
+      every place: Place {
+        if not _rest.has(done)
+            and is_owed(layout, SpecMap.of(cars), done, place)
+            and not plates.has(place) {
+          owed_to.get(place) is some(owners) and owners.has(done)
+        }
+      }
+    }
+
     place = layout.find(car.vacated_place() else continue) else continue  // The layout may be new.
     if not plates.has(place) { owed_to.get_or_insert(place, []).push(plate) }
   }

@@ -31,6 +31,11 @@ pub type Layout {
   // No two names stand for the same place.
   claim every name, place in @places { place < @names.size and @names[place] == name }
 
+  // A car can be parked at each starred place.
+  claim every place in @starred {
+    place != exit and @names.get(place) is some(name) and @places.get(name) == place
+  }
+
 pub type LayoutError =
   | bad_name(line: Int)
   | too_many_places

@@ -1,12 +1,18 @@
 // Gives each outside car a place to park. The plan for the departures is made first, and takes no
 // notice of these places.
+part proofs/parking
+
 import ./answers { Answers }
 import ./cars { Car, Directions }
-import ./floor { Floor, survey }
+import ./floor { survey }
 import ./layout { Layout, Place }
 import ./names { Plate }
+import ./promises {
+  Cars, all_can_park, are_all_directed, can_add, directions_are_right, given_places, is_given,
+  is_in_batch, is_outside, is_spare, nobody_waits_needlessly, outlooks_are_true,
+}
 import ./ranking
-import ./room { Room, is_on_offer }
+import ./room { Room, all_fit, are_alike, fewer_fit, is_no_harder, lists_survive, spare_alike }
 
 // Returns directions for each outside car, unless the layout has no stars.
 pub fn directions(
@@ -15,45 +21,63 @@ pub fn directions(
   answers: Answers,
   layout: Layout,
 ) -> Map<Plate, Directions> {
+  claim are_good(layout, SpecMap.of(cars), result)
+
   if layout.starred.is_empty() { return Map() }
   outside = cars.filter((_, car) => car.position is :outside).keys()
   if outside.is_empty() { return Map() }
 
   queue = outside
-    .filter(plate => not leaving.has(plate))
+    .filter(plate => cars[plate].departure?.outlook is none | some(:planned))
     .sorted_by(plate => (cars[plate].is_arrival, cars[plate].queue_number, plate))
-  ground = survey(cars, leaving, answers, layout)
-  space = room.measure(cars, ground, layout)
-  var given = kept_places(cars, queue, ground, space, layout)
-  choose_places(edit given, cars, queue, ground, space, layout)
+  space = room.measure(cars, survey(cars, leaving, answers, layout), layout)
+  var given = kept_places(cars, queue, space, layout)
+  choose_places(edit given, cars, queue, space, layout)
 
-  Map.of(
-    outside,
-    plate => (
-      plate,
-      match given.get(plate) {
-        some(place) => Directions.go_to(layout.names[place])
-        none => Directions.no_place
-      },
-    ),
-  )
+  sent = Map.of(outside, plate => (plate, to_directions(layout, given.get(plate))))
+  prove every plate: Plate {
+    sent.get(plate)
+      == if is_outside(SpecMap.of(cars), plate) {
+        some(to_directions(layout, given.get(plate)))
+      } else {
+        none
+      }
+  }
+
+  prove every plate: Plate {
+    queue.has(plate)
+      == (is_outside(SpecMap.of(cars), plate) and not is_in_batch(SpecMap.of(cars), plate))
+  }
+
+  prove every _, place in given { layout.starred.has(place) }
+  prove tells_of(layout, SpecMap.of(cars), given, sent)
+  sent
+}
+
+fn to_directions(layout: Layout, found: Place?) -> Directions {
+  if found is some(place) { :go_to(layout.names[place]) } else { :no_place }
 }
 
 // Returns the places that are still allowed, checking each against those that were kept before it.
 fn kept_places(
   cars: Map<Plate, Car>,
   queue: [Plate],
-  ground: Floor,
   space: Room,
   layout: Layout,
 ) -> Map<Plate, Place> {
+  proved require space.is_right(layout)
+  claim are_allowed(layout, space.cars, result)
+  claim every plate, _ in result { queue.has(plate) }
+
   var kept = Map<Plate, Place>()
+  proof none_are_allowed(layout, space.cars, kept)
   for plate in queue {
+    invariant are_allowed(layout, space.cars, kept)
+    invariant every other, _ in kept { queue.has(other) }
+
     some(:go_to(name)) = cars[plate].directions else continue
     place = layout.find(name) else continue  // The layout may be new.
-    if is_on_offer(layout, ground, plate, place) and has_room(space, layout, kept, place) {
-      kept[plate] = place
-    }
+    if space.offers(layout, plate, place) { _ = give(edit kept, plate, place, space, layout) }
   }
 
   kept
@@ -64,27 +88,87 @@ fn choose_places(
   edit given: Map<Plate, Place>,
   cars: Map<Plate, Car>,
   queue: [Plate],
-  ground: Floor,
   space: Room,
   layout: Layout,
 ) {
+  proved require space.is_right(layout) and are_allowed(layout, space.cars, given)
+  proved require every plate, _ in given { queue.has(plate) }
+  claim are_allowed(layout, space.cars, given)
+  claim every plate, _ in given { queue.has(plate) }
+  claim every plate in queue {
+    given.has(plate) or has_no_choice(layout, space.cars, given, plate)
+  }
+
   // Giving out a place never makes room at another, so each only has to be tried once.
-  var untried = layout.starred.filter(place => not ground.spots[place].has_car)
-  for plate in queue {
-    if given.has(plate) { continue }
-    offers = untried.keys().filter(place => is_on_offer(layout, ground, plate, place))
-    if offers.is_empty() { continue }
-    for place in ranking.best_first(offers, cars[plate], cars, ground, given.values(), layout) {
-      untried.swap_remove(place)
-      if has_room(space, layout, given, place) {
-        given[plate] = place
-        break
-      }
+  var untried = copy layout.starred
+  for done, plate in queue {
+    invariant are_allowed(layout, space.cars, given)
+      and are_ruled_out(layout, space.cars, given, untried)
+    invariant every other, _ in given { queue.has(other) }
+    invariant every i in 0..done {
+      given.has(queue[i]) or has_tried_all(layout, space.cars, untried, queue[i])
+    }
+
+    if not given.has(plate) { choose(edit given, edit untried, cars, plate, space, layout) }
+  }
+}
+
+fn choose(
+  edit given: Map<Plate, Place>,
+  edit untried: Set<Place>,
+  cars: Map<Plate, Car>,
+  plate: Plate,
+  space: Room,
+  layout: Layout,
+) {
+  proved require space.is_right(layout) and not given.has(plate)
+  proved require are_allowed(layout, space.cars, given)
+    and are_ruled_out(layout, space.cars, given, untried)
+  claim are_allowed(layout, space.cars, given) and are_ruled_out(layout, space.cars, given, untried)
+  claim given.has(plate) or has_tried_all(layout, space.cars, untried, plate)
+  claim every other: Plate { other == plate or given.has(other) == (old given).has(other) }
+  claim every place in untried { (old untried).has(place) }
+
+  offers = untried.keys().filter(place => space.offers(layout, plate, place))
+  prove every place in untried {
+    if is_spare(layout, space.cars, plate, place) { offers.has(place) }
+  }
+
+  if offers.is_empty() { return }
+  ranked = ranking.best_first(offers, cars[plate], cars, space.ground, given.values(), layout)
+  for done, place in ranked {
+    invariant identical(given, old given) and are_ruled_out(layout, space.cars, given, untried)
+    invariant every other: Place {
+      untried.has(other) == ((old untried).has(other) and not ranked[..done].has(other))
+    }
+
+    untried.swap_remove(place)
+    if give(edit given, plate, place, space, layout) {
+      proof still_ruled_out(layout, space.cars, old given, given, plate, place)
+      return
     }
   }
 }
 
-fn has_room(space: Room, layout: Layout, given: Map<Plate, Place>, place: Place) -> Bool {
-  others = given.values()
-  not others.has(place) and space.fits(layout, others + [place])
+// Gives the car this place if there's room, and returns whether it did.
+fn give(
+  edit given: Map<Plate, Place>,
+  plate: Plate,
+  place: Place,
+  space: Room,
+  layout: Layout,
+) -> Bool {
+  proved require space.is_right(layout) and is_spare(layout, space.cars, plate, place)
+  proved require are_allowed(layout, space.cars, given)
+  claim are_allowed(layout, space.cars, given)
+  claim if result {
+    adds(old given, given, plate, place)
+  } else {
+    identical(given, old given) and not can_add(layout, space.cars, given.values(), place)
+  }
+
+  if not space.has_room(layout, given.values(), place) { return false }
+  given[plate] = place
+  proof fewer_fit(layout, space.cars, space.cars, (old given).values() + [place], given.values())
+  true
 }

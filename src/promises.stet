@@ -6,6 +6,7 @@ import ./layout { Layout, Place, exit }
 import ./names { Name, Plate }
 import ./people { Person }
 import ./requests { Move, Request, Task }
+import ./ways { has_open_way }
 
 pub type Cars = SpecMap<Plate, Car>
 
@@ -261,6 +262,182 @@ pub spec fn silences_nobody(before: Replies, after: Replies) -> Bool {
   every name: Name {
     if after.get(name) is some(:silent) { before.get(name) is some(:silent) }
   }
+}
+
+// ## Where outside cars park
+
+pub spec fn is_given(layout: Layout, cars: Cars, plate: Plate, place: Place) -> Bool {
+  cars.get(plate)?.directions is some(:go_to(name)) and layout.find(name) == place
+}
+
+// Whether the car is being kept out of this place, or is expected back there.
+pub spec fn is_owed(layout: Layout, cars: Cars, plate: Plate, place: Place) -> Bool {
+  cars.get(plate)?.vacated_place() is some(name) and layout.find(name) == place
+}
+
+pub spec fn is_released_to(layout: Layout, cars: Cars, plate: Plate, place: Place) -> Bool {
+  is_owed(layout, cars, plate, place) and cars.get(plate)?.released_to is not none
+}
+
+pub spec fn given_places(layout: Layout, cars: Cars) -> [Place] {
+  opaque
+
+  claim every place: Place {
+    result.has(place) == any plate: Plate { is_given(layout, cars, plate, place) }
+  }
+
+  all_places(layout).filter(place => any plate: Plate { is_given(layout, cars, plate, place) })
+}
+
+pub spec fn released_places(layout: Layout, cars: Cars) -> [Place] {
+  opaque
+
+  claim every place: Place {
+    result.has(place) == any plate: Plate { is_released_to(layout, cars, plate, place) }
+  }
+
+  all_places(layout)
+    .filter(place => any plate: Plate { is_released_to(layout, cars, plate, place) })
+}
+
+spec fn all_places(layout: Layout) -> [Place] {
+  claim result.size == layout.names.size
+    and every place in 0..layout.names.size { result[place] == place }
+
+  range_list(0, layout.names.size).map(place => Place.of(place) else exit)
+}
+
+// Whether the place would be empty if the cars in `gone` had left, and others had come to `taken`.
+pub spec fn is_free(
+  layout: Layout,
+  cars: Cars,
+  gone: [Plate],
+  taken: [Place],
+  place: Place,
+) -> Bool {
+  not taken.has(place) and every other: Plate {
+    if is_at(layout, cars, other, place) { gone.has(other) }
+  }
+}
+
+pub spec fn free_places(layout: Layout, cars: Cars, gone: [Plate], taken: [Place]) -> [Bool] {
+  opaque
+
+  claim result.size == layout.names.size
+  claim every place in 0..layout.names.size {
+    result[place] == is_free(layout, cars, gone, taken, place)
+  }
+
+  all_places(layout).map(place => is_free(layout, cars, gone, taken, place))
+}
+
+// Whether, with a car at each of `taken`, they all have an empty way from the street.
+pub spec fn all_get_in(layout: Layout, cars: Cars, taken: [Place]) -> Bool {
+  every place in taken {
+    has_open_way(layout, free_places(layout, cars, [], taken), place)
+  }
+}
+
+pub spec fn gets_out(
+  layout: Layout,
+  cars: Cars,
+  gone: [Plate],
+  taken: [Place],
+  plate: Plate,
+) -> Bool {
+  every place: Place {
+    if is_at(layout, cars, plate, place) {
+      has_open_way(layout, free_places(layout, cars, gone, taken), place)
+    }
+  }
+}
+
+pub spec fn has_list(cars: Cars, plate: Plate) -> Bool {
+  cars.get(plate)?.departure?.outlook is some(:clear | :blocked(_))
+}
+
+pub spec fn list_works(layout: Layout, cars: Cars, taken: [Place], leaver: Plate) -> Bool {
+  blockers = blockers_of(cars, leaver)
+  gets_out(layout, cars, blockers, taken, leaver)
+    and every turn, blocker in blockers { gets_out(layout, cars, blockers[..turn], taken, blocker) }
+}
+
+// Rule 14: with a car at each of `taken`, every CLEAR and BLOCKED list still works in its order.
+pub spec fn lists_work(layout: Layout, cars: Cars, taken: [Place]) -> Bool {
+  opaque
+  every leaver: Plate {
+    if has_list(cars, leaver) { list_works(layout, cars, taken, leaver) }
+  }
+}
+
+// Whether the place is starred and empty, and is owed to no car but this one, once it's released.
+pub spec fn is_spare(layout: Layout, cars: Cars, plate: Plate, place: Place) -> Bool {
+  layout.starred.has(place) and is_free(layout, cars, [], [], place) and every other: Plate {
+    if is_owed(layout, cars, other, place) {
+      other == plate and is_released_to(layout, cars, other, place)
+    }
+  }
+}
+
+// Whether there's room for a car at `place`, as well as those that have been `given` theirs.
+pub spec fn can_add(layout: Layout, cars: Cars, given: [Place], place: Place) -> Bool {
+  opaque
+  not given.has(place)
+    and all_get_in(layout, cars, given + [place])
+    and lists_work(layout, cars, given + [place] + released_places(layout, cars))
+}
+
+pub spec fn is_in_batch(cars: Cars, plate: Plate) -> Bool {
+  cars.get(plate)?.departure is some(departure) and departure.outlook is not :planned
+}
+
+// If the layout has stars, just the outside cars have directions, and none that's leaving has a
+// place.
+pub spec fn are_all_directed(layout: Layout, cars: Cars) -> Bool {
+  every plate: Plate {
+    match cars.get(plate)?.directions {
+      none => not is_outside(cars, plate) or layout.starred.is_empty()
+      some(told) => is_outside(cars, plate)
+        and not layout.starred.is_empty()
+        and if told is :go_to(name) {
+          layout.find(name) is not none and not is_in_batch(cars, plate)
+        }
+    }
+  }
+}
+
+// Rule 13: each car has a place of its own, and can get there even if it's the last to park.
+pub spec fn all_can_park(layout: Layout, cars: Cars) -> Bool {
+  all_get_in(layout, cars, given_places(layout, cars)) and every plate: Plate {
+    every place: Place {
+      if is_given(layout, cars, plate, place) {
+        is_spare(layout, cars, plate, place) and every other: Plate {
+          if is_given(layout, cars, other, place) { other == plate }
+        }
+      }
+    }
+  }
+}
+
+// Rule 15: no place is allowed for a car that's told NOPLACE, unless it's leaving.
+pub spec fn nobody_waits_needlessly(layout: Layout, cars: Cars) -> Bool {
+  every plate: Plate {
+    if cars.get(plate)?.directions is some(:no_place) and not is_in_batch(cars, plate) {
+      every place: Place {
+        not (is_spare(layout, cars, plate, place)
+          and can_add(layout, cars, given_places(layout, cars), place))
+      }
+    }
+  }
+}
+
+// Rules 13 to 15.
+pub spec fn directions_are_right(layout: Layout, cars: Cars) -> Bool {
+  opaque
+  are_all_directed(layout, cars)
+    and all_can_park(layout, cars)
+    and lists_work(layout, cars, given_places(layout, cars))
+    and nobody_waits_needlessly(layout, cars)
 }
 
 // ## Privacy

@@ -17,6 +17,8 @@ pub fn best_first(
   given: [Place],
   layout: Layout,
 ) -> List<Place> {
+  claim every place: Place { result.has(place) == offers.has(place) }
+
   var is_taken = ground.spots.map(spot => spot.has_car)
   for place in given { is_taken[place] = true }
   depths = depths_of(layout, is_taken)

@@ -22,6 +22,22 @@ proof fn cut_loops(layout: Layout, is_open: [Bool], way: [Place], place: Place) 
   }
 }
 
+pub proof fn stays_open(layout: Layout, fewer: [Bool], more: [Bool]) {
+  require every place, is_open in fewer {
+    if is_open { more.get(place) == true }
+  }
+
+  claim every place: Place {
+    if has_open_way(layout, fewer, place) { has_open_way(layout, more, place) }
+  }
+
+  prove every place: Place {
+    every way: List<Place> {
+      if is_open_way(layout, fewer, way, place) { is_open_way(layout, more, way, place) }
+    }
+  }
+}
+
 pub proof fn exit_has_way(layout: Layout, is_open: [Bool]) {
   claim has_open_way(layout, is_open, exit)
 

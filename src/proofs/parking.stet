@@ -1,0 +1,157 @@
+// Why the places that are given keep rules 13 to 15, once they've been saved with the cars.
+part of parking
+
+spec fn are_allowed(layout: Layout, cars: Cars, given: Map<Plate, Place>) -> Bool {
+  opaque
+  all_fit(layout, cars, given.values()) and every plate, place in given {
+    is_spare(layout, cars, plate, place) and every other, its in given {
+      if its == place { other == plate }
+    }
+  }
+}
+
+spec fn adds(
+  before: Map<Plate, Place>,
+  after: Map<Plate, Place>,
+  plate: Plate,
+  place: Place,
+) -> Bool {
+  every other: Plate {
+    after.get(other) == if other == plate { some(place) } else { before.get(other) }
+  }
+}
+
+// Whether there's no room at any starred place but those that are `untried`.
+spec fn are_ruled_out(
+  layout: Layout,
+  cars: Cars,
+  given: Map<Plate, Place>,
+  untried: Set<Place>,
+) -> Bool {
+  every place in layout.starred {
+    untried.has(place) or not can_add(layout, cars, given.values(), place)
+  }
+}
+
+spec fn has_tried_all(layout: Layout, cars: Cars, untried: Set<Place>, plate: Plate) -> Bool {
+  every place in untried { not is_spare(layout, cars, plate, place) }
+}
+
+spec fn has_no_choice(layout: Layout, cars: Cars, given: Map<Plate, Place>, plate: Plate) -> Bool {
+  every place: Place {
+    not (is_spare(layout, cars, plate, place) and can_add(layout, cars, given.values(), place))
+  }
+}
+
+// Whether `sent` tells each outside car of its place in `given`, and those places keep the rules.
+spec fn tells_of(
+  layout: Layout,
+  cars: Cars,
+  given: Map<Plate, Place>,
+  sent: Map<Plate, Directions>,
+) -> Bool {
+  are_allowed(layout, cars, given) and every plate: Plate {
+    match sent.get(plate) {
+      none => not given.has(plate) and not is_outside(cars, plate)
+      some(:go_to(name)) => is_outside(cars, plate)
+        and not is_in_batch(cars, plate)
+        and given.get(plate) is some(place)
+        and layout.find(name) == place
+      some(:no_place) => is_outside(cars, plate)
+        and not given.has(plate)
+        and (is_in_batch(cars, plate) or has_no_choice(layout, cars, given, plate))
+    }
+  }
+}
+
+pub spec fn are_good(layout: Layout, cars: Cars, sent: Map<Plate, Directions>) -> Bool {
+  opaque
+  if sent.is_empty() {
+    layout.starred.is_empty() or every plate: Plate { not is_outside(cars, plate) }
+  } else {
+    not layout.starred.is_empty()
+      and any given: Map<Plate, Place> { tells_of(layout, cars, given, sent) }
+  }
+}
+
+proof fn none_are_allowed(layout: Layout, cars: Cars, given: Map<Plate, Place>) {
+  require given.is_empty()
+  claim are_allowed(layout, cars, given)
+}
+
+proof fn still_ruled_out(
+  layout: Layout,
+  cars: Cars,
+  before: Map<Plate, Place>,
+  after: Map<Plate, Place>,
+  plate: Plate,
+  place: Place,
+) {
+  require adds(before, after, plate, place), not before.has(plate)
+  claim every other: Place {
+    if can_add(layout, cars, after.values(), other) {
+      other != place and can_add(layout, cars, before.values(), other)
+    }
+  }
+
+  prove after.values().has(place) and every kept in before.values() { after.values().has(kept) }
+
+  is_no_harder(layout, cars, cars, after.values(), before.values())
+}
+
+proof fn given_places_are_right(
+  layout: Layout,
+  cars: Cars,
+  given: Map<Plate, Place>,
+  sent: Map<Plate, Directions>,
+  saved: Cars,
+  horizon: Moment,
+) {
+  require tells_of(layout, cars, given, sent), not layout.starred.is_empty()
+  require are_alike(cars, saved),
+    every plate: Plate { saved.get(plate)?.directions == sent.get(plate) }
+  require outlooks_are_true(layout, saved, horizon)
+  claim directions_are_right(layout, saved)
+
+  taken = given_places(layout, saved)
+  prove every plate: Plate {
+    every place: Place {
+      is_given(layout, saved, plate, place) == (given.get(plate) == place)
+    }
+  }
+
+  prove every place in taken { given.values().has(place) }
+  prove every place in given.values() { taken.has(place) }
+  spare_alike(layout, cars, saved)
+  fewer_fit(layout, cars, saved, given.values(), taken)
+  lists_survive(layout, saved, taken, horizon)
+  is_no_harder(layout, saved, cars, taken, given.values())
+  prove are_all_directed(layout, saved)
+  prove all_can_park(layout, saved)
+  prove nobody_waits_needlessly(layout, saved)
+}
+
+pub proof fn saved_directions_are_right(
+  layout: Layout,
+  cars: Cars,
+  sent: Map<Plate, Directions>,
+  saved: Cars,
+  horizon: Moment,
+) {
+  require are_good(layout, cars, sent), outlooks_are_true(layout, saved, horizon)
+  require are_alike(cars, saved),
+    every plate: Plate { saved.get(plate)?.directions == sent.get(plate) }
+  claim directions_are_right(layout, saved)
+
+  if sent.is_empty() {
+    prove every place: Place { not given_places(layout, saved).has(place) }
+    prove given_places(layout, saved).is_empty()
+    lists_survive(layout, saved, given_places(layout, saved), horizon)
+  } else {
+    prove every given: Map<Plate, Place> {
+      if tells_of(layout, cars, given, sent) { directions_are_right(layout, saved) }
+    } by {
+      given_places_are_right(layout, cars, given, sent, saved, horizon)
+    }
+  }
+}
