@@ -70,9 +70,7 @@ fn kept_places(
   claim every plate, _ in result { queue.has(plate) }
 
   var kept = Map<Plate, Place>()
-  proof none_are_allowed(layout, space.cars, kept)
   for plate in queue {
-    invariant are_allowed(layout, space.cars, kept)
     invariant every other, _ in kept { queue.has(other) }
 
     some(:go_to(name)) = cars[plate].directions else continue
@@ -104,7 +102,6 @@ fn choose_places(
   for done, plate in queue {
     invariant are_allowed(layout, space.cars, given)
       and are_ruled_out(layout, space.cars, given, untried)
-    invariant every other, _ in given { queue.has(other) }
     invariant every i in 0..done {
       given.has(queue[i]) or has_tried_all(layout, space.cars, untried, queue[i])
     }

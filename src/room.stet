@@ -13,8 +13,9 @@ import ./promises {
 import ./search
 import ./ways { exit_has_way, has_open_way, is_open_way, stays_open, way_goes_on }
 
-// A list only needs the street's empty places to get its first car out. If a later car could use
-// them it could skip the first, which rule 8 forbids. So just the `first_cars` have to be checked.
+// Cars are only sent to places with an empty way from the street, and a list only needs those to
+// get its first car out. If a later car could use them, the list would have a car to spare, which
+// rule 8 forbids. So just the `first_cars` have to be checked.
 pub type Room {
   pub readonly ground: Floor,
   pub readonly cars: ProofOnly<Cars>,

@@ -137,7 +137,6 @@ pub fn reachable(layout: Layout, is_open: [Bool]) -> List<Bool> {
 
   var is_reached = List.filled(layout.names.size, false), pending: List<Place> = [exit]
   is_reached[exit] = true
-  proof exit_has_way(layout, is_open)
   while pending.pop() is some(from) {
     invariant is_progress(layout, is_open, is_reached, pending)
     invariant every place in 0..is_reached.size {

@@ -46,16 +46,6 @@ proof fn keeps_to_either(layout: Layout, all: [Bool], one: [Bool], other: [Bool]
     way_goes_on(layout, one, from, to)
   }
 
-  prove every from: Place {
-    every to: Place {
-      if can_pass(layout, other, from) and layout.links(from, to) {
-        has_open_way(layout, other, to)
-      }
-    }
-  } by {
-    way_goes_on(layout, other, from, to)
-  }
-
   prove every way: List<Place> {
     if is_open_way(layout, all, way, goal) {
       has_open_way(layout, one, goal) or has_open_way(layout, other, goal)
@@ -130,7 +120,6 @@ proof fn only_one_is_near(
   stays_open(layout, free_places(layout, cars, [], []), without_other)
   frees_the_rest(layout, cars, blockers, but_one, one, one_at)
   frees_the_rest(layout, cars, blockers, but_other, other, other_at)
-  leaving_is_getting_out(layout, cars, blockers, leaver, goal)
   keeps_to_either(layout, free_places(layout, cars, blockers, []), without_one, without_other, goal)
   leaving_is_getting_out(layout, cars, but_one, leaver, goal)
   leaving_is_getting_out(layout, cars, but_other, leaver, goal)
@@ -191,7 +180,6 @@ proof fn list_survives(
   claim gets_out(layout, cars, blockers, taken, leaver)
   claim every turn, blocker in blockers { gets_out(layout, cars, blockers[..turn], taken, blocker) }
 
-  stays_open(layout, free_places(layout, cars, [], taken), free_places(layout, cars, [], []))
   prove every car in blockers {
     every place: Place {
       if is_at(layout, cars, car, place) and is_near(layout, cars, place) { place == first }
@@ -211,8 +199,8 @@ proof fn list_survives(
     follows_the_first(layout, cars, blockers[..turn], taken, first, place)
   }
 
+  // The departing car isn't near either, or it would be clear.
   leaving_is_getting_out(layout, cars, [], leaver, goal)
-  leaving_is_getting_out(layout, cars, blockers, leaver, goal)
   follows_the_first(layout, cars, blockers, taken, first, goal)
 }
 
@@ -236,7 +224,6 @@ proof fn outlook_survives(
     and can_leave(layout, cars, blockers[..0], blockers[0])
   if place_in(layout, cars, leaver) is some(goal)
       and place_in(layout, cars, blockers[0]) is some(first) {
-    prove starts_at(layout, cars, leaver, first)
     list_survives(layout, cars, taken, blockers, leaver, goal, first)
   }
 }
@@ -250,18 +237,6 @@ pub proof fn lists_survive(layout: Layout, cars: Cars, taken: [Place], horizon: 
   require every place in taken { is_free(layout, cars, [], [], place) }
   claim all_get_in(layout, cars, taken) and lists_work(layout, cars, taken)
 
-  if taken.is_empty() {
-    prove taken == []
-    prove every leaver: Plate {
-      every place: Place {
-        if starts_at(layout, cars, leaver, place) { is_near(layout, cars, place) }
-      }
-    } by {
-      first_is_near(layout, cars, leaver, place, horizon)
-    }
-  }
-
-  prove lists_can_start(layout, cars, taken)
   stays_open(layout, free_places(layout, cars, [], taken), free_places(layout, cars, [], []))
   prove every leaver: Plate {
     if has_list(cars, leaver) { list_works(layout, cars, taken, leaver) }
@@ -270,13 +245,4 @@ pub proof fn lists_survive(layout: Layout, cars: Cars, taken: [Place], horizon: 
       outlook_survives(layout, cars, taken, leaver, departure.outlook)
     }
   }
-}
-
-proof fn first_is_near(layout: Layout, cars: Cars, leaver: Plate, place: Place, horizon: Moment) {
-  require outlooks_are_true(layout, cars, horizon), starts_at(layout, cars, leaver, place)
-  claim is_near(layout, cars, place)
-
-  blockers = blockers_of(cars, leaver)
-  prove blockers[..0] == []
-  leaving_is_getting_out(layout, cars, [], blockers.first() else leaver, place)
 }

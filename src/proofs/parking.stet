@@ -74,11 +74,6 @@ pub spec fn are_good(layout: Layout, cars: Cars, sent: Map<Plate, Directions>) -
   }
 }
 
-proof fn none_are_allowed(layout: Layout, cars: Cars, given: Map<Plate, Place>) {
-  require given.is_empty()
-  claim are_allowed(layout, cars, given)
-}
-
 proof fn still_ruled_out(
   layout: Layout,
   cars: Cars,
@@ -93,8 +88,6 @@ proof fn still_ruled_out(
       other != place and can_add(layout, cars, before.values(), other)
     }
   }
-
-  prove after.values().has(place) and every kept in before.values() { after.values().has(kept) }
 
   is_no_harder(layout, cars, cars, after.values(), before.values())
 }
@@ -121,12 +114,10 @@ proof fn given_places_are_right(
   }
 
   prove every place in taken { given.values().has(place) }
-  prove every place in given.values() { taken.has(place) }
   spare_alike(layout, cars, saved)
   fewer_fit(layout, cars, saved, given.values(), taken)
   lists_survive(layout, saved, taken, horizon)
   is_no_harder(layout, saved, cars, taken, given.values())
-  prove are_all_directed(layout, saved)
   prove all_can_park(layout, saved)
   prove nobody_waits_needlessly(layout, saved)
 }
@@ -144,7 +135,6 @@ pub proof fn saved_directions_are_right(
   claim directions_are_right(layout, saved)
 
   if sent.is_empty() {
-    prove every place: Place { not given_places(layout, saved).has(place) }
     prove given_places(layout, saved).is_empty()
     lists_survive(layout, saved, given_places(layout, saved), horizon)
   } else {

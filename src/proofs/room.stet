@@ -51,8 +51,6 @@ pub spec fn all_fit(layout: Layout, cars: Cars, taken: [Place]) -> Bool {
 
 proof fn working_lists_can_start(layout: Layout, cars: Cars, taken: [Place]) {
   claim if lists_work(layout, cars, taken) { lists_can_start(layout, cars, taken) }
-
-  prove every leaver: Plate { blockers_of(cars, leaver)[..0] == [] }
 }
 
 proof fn checks_are_exact(layout: Layout, cars: Cars, space: Room, taken: [Place]) {
@@ -144,7 +142,6 @@ proof fn list_stays(
   claim list_works(layout, other, fewer, leaver)
 
   blockers = blockers_of(one, leaver)
-  prove blockers == blockers_of(other, leaver)
   ways_stay(layout, one, other, blockers, more, fewer)
   prove every turn, blocker in blockers {
     gets_out(layout, other, blockers[..turn], fewer, blocker)

@@ -30,12 +30,6 @@ pub proof fn stays_open(layout: Layout, fewer: [Bool], more: [Bool]) {
   claim every place: Place {
     if has_open_way(layout, fewer, place) { has_open_way(layout, more, place) }
   }
-
-  prove every place: Place {
-    every way: List<Place> {
-      if is_open_way(layout, fewer, way, place) { is_open_way(layout, more, way, place) }
-    }
-  }
 }
 
 pub proof fn exit_has_way(layout: Layout, is_open: [Bool]) {
