@@ -8,6 +8,9 @@ attendants if they hold the keys. It plans departures that are close in time tog
 another route when someone can't come, doesn't answer or doesn't turn up. Everything is saved, so a
 restart loses nothing, and drivers who were being waited for get all of their time again.
 
+If the layout marks where cars may be sent, the broker also tells each car that's outside where to
+park, whether it has moved for someone or has just arrived.
+
 A driver has one request open at a time, but may be asked again after a release, even in the same
 batch. A later change, such as a refusal on the other route, can make their car needed again.
 
@@ -76,6 +79,26 @@ the times will be your own:
     bob< OK
     ann< BLOCKED ANN1 2027-01-09T17:00:00.000Z CY1 VAN
 
+### Sending cars to places
+Put a `*` after any mention of a place in the layout, other than `exit`, to let cars be sent there:
+
+    exit a1* a2* a3*
+    a1 s1*
+    a2 s2*
+
+Each outside car then has a `GOTO` or a `NOPLACE`. A layout with no stars gets neither.
+
+    desk> ARRIVE ANN1 ann
+    desk< OK
+    ann< OUTSIDE ANN1 ann
+    ann< GOTO ANN1 a3
+
+A car is sent to the place that's in the way of the fewest parked cars, not counting those that have
+said they'll leave after it. So it helps to send `LEAVE` with a rough time on arrival. It keeps that
+place until it's no longer allowed, or until the car's own `LEAVE` or `STAY`. Leaving comes first:
+lists and requests take no notice of the places that are given, and `PARK` takes any empty place.
+NOTES.md has the exact rules.
+
 ### Removing a driver
 While any car names a driver who isn't a driver in the tokens file, the broker refuses to start. It
 exits with code 2, names one such plate and its driver, and leaves what's saved as it was. So:
@@ -98,6 +121,7 @@ been saved.
 | `HELLO token` | anyone | Signs in. It has to come first. |
 | `SUBSCRIBE` | anyone | Sends how things stand, then `OK`, and from then on each change. Drivers follow their own cars, and attendants all of them. |
 | `PARK plate place [driver [KEYS]]` | attendants | The car is here. `KEYS` says that the attendants have its keys. With no driver it's a visitor's, and the attendants see to it. |
+| `ARRIVE plate [driver [KEYS]]` | attendants | A new car is outside. A known plate gets `ERR already_here`. |
 | `OUT plate` | attendants | It has driven out, and may come back. |
 | `GONE plate` | attendants | It has left, which ends its departure. |
 | `LEAVE plate [minutes]` | its driver, or attendants | It's leaving now, or in up to 1,440 minutes. |
@@ -111,6 +135,7 @@ the latest state, so a client that's slow or was offline skips what has been ove
 | Notice | Meaning |
 |-|-|
 | `PARKED plate place [driver [KEYS]]`, `OUTSIDE plate [driver [KEYS]]`, `GONE plate` | Where the car is. |
+| `GOTO plate place`, `NOPLACE plate` | Where an outside car should park, even if it's to `stay out` of its old place. It has none if no place is allowed or its departure is in the batch. `PARKED` or `GONE` ends this. |
 | `PLANNED plate time`, `STAYING plate` | Its departure is too far off to ask anyone yet, or was called off. |
 | `BLOCKED plate time plate…` | It can leave once these cars have driven out, in this order. None of them could be left off the list. |
 | `CLEAR plate time`, `STUCK plate time` | It has an empty way out, or every route has a car that nobody can come for. |
@@ -146,6 +171,14 @@ tables.
 - **A driver who is coming is timed just if they have a turn 1 move,** and their clock isn't running
   unless the time of such a move has come. What starts it again, and that they fall silent when the
   grace is over, are only tested.
+- **Each car that's sent somewhere can park there.** Its place is starred, empty, given to no other
+  car and not being kept for a departure or another car. It has an empty way in even if all the
+  others have parked first.
+- **That spoils no list.** With a car at every given place, each `CLEAR` and `BLOCKED` list still
+  works in its order. That it would with the released cars back as well is only tested.
+- **Nobody has `NOPLACE` while a place is allowed for them,** unless their departure is in the
+  batch, and then they're given no place. If the layout has stars, every outside car has `GOTO` or
+  `NOPLACE`, and no other car ever does.
 
 The search for the fewest cars isn't proved. It proposes a plan, and a proved review checks that on
 every call. If a proposal ever failed, each car would take its own best way out, which is proved to
@@ -182,10 +215,15 @@ layout. The proofs above rely on both.
 - That the lists still work if every car that was released in this batch comes back, and that no car
   is kept outside if every list would work with it back. They aren't always the fewest that could
   be.
+- Which allowed place a car picks, when it keeps it, and the order in which cars choose, against a
+  plain version of the rules that only reads the lines. That stars change no other notice, and that
+  parking at a `GOTO` place ends a move.
+- That a command takes under a second with 2,000 places and 50 cars outside.
 - That a move names the earliest departure that needs it.
 - Turning a view into lines, and delivering them. Random days are judged by the lines alone, and
   each line to a driver is checked against what they may know. Two garages that differ only in other
-  people's secrets have to send a driver the same bytes.
+  people's secrets have to send a driver the same bytes, if they have no stars. With stars, a driver
+  can infer from their own `GOTO` which places are empty, and when the cars near them are leaving.
 - Reading the layout, the tokens and the commands, signing in, and that a command other than `CANT`
   does what it says.
 - That a driver falls silent just when their patience or grace has run out, against a stopwatch that
@@ -203,5 +241,7 @@ layout. The proofs above rely on both.
 - **routes** is the planner. It uses **choice** to pick the cars, by the tolls in **spots**,
   **detours** to keep needless cars off each list, **search** to find ways through the **layout**,
   and **review** to check the result.
+- **parking** then gives each outside car a place. **room** says which are allowed, and **ranking**
+  which is best.
 - **promises** states the rules in terms of cars, and **ways** in terms of the planner's routes. The
   lemmas are in src/proofs/.
