@@ -8,8 +8,8 @@ import ./floor { survey }
 import ./layout { Layout, Place }
 import ./names { Plate }
 import ./promises {
-  Cars, all_can_park, are_all_directed, can_add, directions_are_right, given_places, is_given,
-  is_in_batch, is_outside, is_spare, nobody_waits_needlessly, outlooks_are_true,
+  Cars, all_can_park, are_all_directed, can_add, directions_are_right, given_places, is_free,
+  is_given, is_in_batch, is_outside, is_spare, nobody_waits_needlessly, outlooks_are_true,
 }
 import ./ranking
 import ./room { Room, all_fit, are_alike, fewer_fit, is_no_harder, lists_survive, spare_alike }
@@ -98,7 +98,7 @@ fn choose_places(
   }
 
   // Giving out a place never makes room at another, so each only has to be tried once.
-  var untried = copy layout.starred
+  var untried = layout.starred.filter(place => not space.ground.spots[place].has_car)
   for done, plate in queue {
     invariant are_allowed(layout, space.cars, given)
       and are_ruled_out(layout, space.cars, given, untried)

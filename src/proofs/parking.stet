@@ -21,7 +21,7 @@ spec fn adds(
   }
 }
 
-// Whether there's no room at any starred place but those that are `untried`.
+// Whether there's no room at any empty starred place but those that are `untried`.
 spec fn are_ruled_out(
   layout: Layout,
   cars: Cars,
@@ -29,7 +29,9 @@ spec fn are_ruled_out(
   untried: Set<Place>,
 ) -> Bool {
   every place in layout.starred {
-    untried.has(place) or not can_add(layout, cars, given.values(), place)
+    untried.has(place)
+      or not is_free(layout, cars, [], [], place)
+      or not can_add(layout, cars, given.values(), place)
   }
 }
 
