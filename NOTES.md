@@ -1,12 +1,11 @@
 # Notes
 
 ## Open questions
-- **Should `OUT` for a car that's already outside count as an answer?** It isn't driving out, so it
-  doesn't start the grace again. But it has always made a driver who is `ASKED` or `SILENT` count as
-  `COMING`, and that's kept, for an arrival too.
-- **May a car lose its place to another by its own `LEAVE` or `STAY`?** It's read as giving up the
-  place and choosing in its turn. So a car that's ahead of it and has `NOPLACE` chooses first, and
-  may leave it with none.
+- **Should a wish get a place that's empty and given to nobody, but isn't allowed?** The ticket for
+  `WANT` reads that way, but rules 13 and 14 outrank it. So a car isn't sent to the place that it
+  wants if it couldn't get there, would shut out a car that has been sent, or would spoil a list. A
+  released car may come back at any time, so its old place isn't another's own, and counts as taken
+  for the lists. The `WANT` is still accepted and kept, and the car chooses as if it had no wish.
 
 ## Rules that must always hold
 1. If the listed cars leave in the stated order, each of them can drive out, and then so can I.
@@ -34,12 +33,16 @@
     own.
 14. Parking where we're sent never spoils anyone's `CLEAR` or `BLOCKED` list.
 15. Unless I'm leaving, I'm never told `NOPLACE` while a place is allowed for me.
+16. Only I and the attendants can say which place my car wants.
+17. Someone else's wish never takes away a place that I've been sent to.
 
 ## Other rules
 - A car that moves drives out through the exit and waits there. If it's parked at a free place
   instead, the broker plans again from that.
 - Only `OUT` of a parked car is driving out. `GONE`, `PARK` at another place, `ARRIVE` and `OUT` for
   a car that's outside already don't start anyone's grace again.
+- `OUT` for a car that's outside already, even an arrival, still makes a driver who is `ASKED` or
+  `SILENT` count as `COMING`.
 - Departures are "close in time" within five minutes, unless a flag says otherwise.
 - Plans are ranked by the fewest cars of silent drivers, then the fewest cars that weren't leaving
   anyway, then the fewest cars that haven't been asked yet, then the fewest cars that move, and last
@@ -96,13 +99,17 @@
   - With cars at it and at every other given place, each of those has an empty way from the street.
   - With all those cars there, every `CLEAR` and `BLOCKED` list still works, even with every
     released car's old place taken too. That includes this car's own.
-- A car chooses with the given places counted as taken. It picks the allowed place that gets in the
-  way of the fewest parked cars, then the one that takes away the empty way to the fewest other
-  empty starred places, and then the one that's named first in the layout.
+- A car chooses with the given places counted as taken. It picks the place that it wants if that's
+  allowed, however many parked cars it's in the way of. Otherwise it picks the allowed place that
+  gets in the way of the fewest parked cars, then the one that takes away the empty way to the
+  fewest other empty starred places, and then the one that's named first in the layout.
 - A place gets in a car's way if it raises the fewest cars between that car and the exit, whoever
   can come. If both cars have a `LEAVE`, one that leaves later than the chooser isn't counted.
-- A car keeps its place until that stops being allowed, or until a `LEAVE` or `STAY` for that car,
-  whoever sends it. Nothing times out.
+- A car keeps its place until that stops being allowed, or until a `LEAVE`, `STAY` or `WANT` for
+  that car, whoever sends it. Nothing times out, and it makes no difference if the place that it
+  wants comes free.
+- A car that gives up its place chooses in its turn, so it may lose the place to one that's ahead of
+  it. If it ends up with the same place, nothing is sent.
 - After each change, given places are checked first, each against those kept before it, and then the
   other cars choose. Both go in this order: cars that drove out, then arrivals, each with the
   longest outside first. `OUT` for an outside car doesn't alter that. Cars that were outside before
@@ -113,3 +120,14 @@
   or one that's given to another car.
 - `ARRIVE` for a known plate gets `no_such_driver` if that applies, and otherwise `already_here`.
 - `GOTO` and `NOPLACE` come after the other notices of cars and requests from the same change.
+
+### Wishes
+- `WANT` records the place that a parked or outside car wants, or withdraws that. It's from the
+  car's driver, whoever has the keys, or from the attendants. A wish reserves nothing, and no notice
+  tells of it.
+- A wish lasts through parking, driving out and restarts, until another `WANT`, `GONE` or a change
+  of driver. It's ignored while the layout has no such starred place, and never stops the broker
+  from starting.
+- `WANT` gets `no_such_car` for an unknown plate or someone else's car, and otherwise
+  `no_such_place` for a place that's unknown or has no star. A word that can't be a name gets
+  `bad_arguments` before either, as in `PARK`. A refused `WANT` changes nothing.
