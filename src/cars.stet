@@ -46,6 +46,7 @@ pub data Car {
   directions: Directions? = none,  // This is none if it's parked, or if the layout has no stars.
   is_arrival: Bool = false,  // It's outside, and hasn't been parked yet.
   queue_number: Size = 0,  // Of two outside cars, the one that has been there longer has the lower.
+  wanted: Name? = none,  // The place that it would like. A new layout may not have it.
 }
 
 pub fn Car.place(self) -> Name? {

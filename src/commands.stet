@@ -32,7 +32,8 @@ pub fn run(edit state: State, garage: Garage, now: Moment, who: Person, command:
 
   // A driver is refused just as they would be if the garage had no cars but their own.
   claim if who is :driver(name) {
-    match refusal(own_car((old state).cars.contents(), name, command.plate), command.action) {
+    own = own_car((old state).cars.contents(), name, command.plate)
+    match refusal(garage.layout, own, command.action) {
       some(reason) => fails reason
       none => succeeds
     }
@@ -58,9 +59,10 @@ pub fn run(edit state: State, garage: Garage, now: Moment, who: Person, command:
 }
 
 // Why a driver may not do this with a plate, where `own` is their car with that plate, if any.
-spec fn refusal(own: Car?, action: Action) -> Rejection? {
+spec fn refusal(layout: Layout, own: Car?, action: Action) -> Rejection? {
   if action is :park(_, _) | :arrive(_) | :pull_out | :forget { return :not_allowed }
   car = own else return :no_such_car
+  if action is :want(some(place)) and not layout.has_star(place) { return :no_such_place }
   is_answer = action is :can_come | :cannot_come(_)
   if is_answer and car.custody is not :driver_has_keys(_) { :not_allowed } else { none }
 }
@@ -106,6 +108,7 @@ fn apply(edit state: State, layout: Layout, now: Moment, who: Person, command: C
     }
     :leave(wait) => announce(edit state, plate, Departure { at: now + wait })
     :stay => announce(edit state, plate, none)
+    :want(place) => want(edit state, layout, plate, place)
     :can_come => answer(edit state, who, plate, none)
     :cannot_come(wait) => answer(edit state, who, plate, now + wait)
   }
@@ -140,6 +143,13 @@ fn announce(edit state: State, plate: Plate, departure: Departure?) {
     car.departure = departure
     car.directions = none
   })
+}
+
+// An outside car gives up the place that it has, so that it chooses again.
+fn want(edit state: State, layout: Layout, plate: Plate, wanted: Name?) {
+  car = state.cars.get(plate) else fail Rejection.no_such_car
+  if wanted is some(place) and not layout.has_star(place) { fail Rejection.no_such_place }
+  state.cars.put(plate, Car { ..car, wanted, directions: none })
 }
 
 fn answer(edit state: State, who: Person, plate: Plate, away_until: Moment?) {
@@ -190,7 +200,11 @@ fn park(edit state: State, layout: Layout, plate: Plate, place: Name, custody: C
 
   var car = Car { custody, position: :parked(place) }
   if state.cars.get(plate) is some(known) {
-    if known.custody.driver() == custody.driver() { car.departure = known.departure }
+    if known.custody.driver() == custody.driver() {
+      car.departure = known.departure
+      car.wanted = known.wanted
+    }
+
     if known.custody == custody { car.away_until = known.away_until }
     car.asked_to_clear = known.asked_to_clear
   } else if state.cars.size() >= max_cars {

@@ -104,6 +104,10 @@ pub fn Layout.find(self, name: Str) -> Place? {
   if place == exit { none } else { place }
 }
 
+pub fn Layout.has_star(self, name: Str) -> Bool {
+  @find(name) is some(place) and @starred.has(place)
+}
+
 pub spec fn Layout.links(self, from: Place, to: Place) -> Bool {
   from < @lanes.node_count and any next in @lanes.successors(from) { next == to }
 }

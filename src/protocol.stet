@@ -17,6 +17,7 @@ pub type Action =
   | forget
   | leave(wait: Duration)
   | stay
+  | want(place: Name?)
   | can_come
   | cannot_come(wait: Duration)
 
@@ -44,11 +45,13 @@ fn parse_command(words: [Str]) -> Command {
     ["LEAVE", _] => :leave(0s)
     ["LEAVE", _, minutes] => :leave(parse_minutes(minutes, least: 0))
     ["STAY", _] => :stay
+    ["WANT", _] => :want(none)
+    ["WANT", _, place] => :want(parse_name(place))
     ["CAN", _] => :can_come
     ["CANT", _] => :cannot_come(usual_time_away)
     ["CANT", _, minutes] => :cannot_come(parse_minutes(minutes, least: 1))
-    ["SUBSCRIBE" | "PARK" | "ARRIVE" | "OUT" | "GONE" | "LEAVE" | "STAY" | "CAN" | "CANT", ..] =>
-      fail Rejection.bad_arguments
+    ["SUBSCRIBE" | "PARK" | "ARRIVE" | "OUT" | "GONE", ..]
+      | ["LEAVE" | "STAY" | "WANT" | "CAN" | "CANT", ..] => fail Rejection.bad_arguments
     else => fail Rejection.unknown_command
   }
 
