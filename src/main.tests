@@ -933,3 +933,96 @@ test "whatever fails, an arrival is saved with its place, and kept once confirme
       or (saved == "OK" and not reply.contains("ANN1"))
   })
 }
+
+// ## Wishes
+
+// Expects the command to be accepted, and nobody to hear of it.
+fn goes_unheard(sender: Str, line: Str) {
+  for _, lines in heard_after(sender, line) { expect lines == "" }
+}
+
+test "a car is sent to the place that it wants, until the wish is withdrawn" {
+  with_lanes(starred_aisle, [], () => {
+    _ = directs("desk", "ARRIVE ANN1 ann", ["GOTO ANN1 a3"])
+    heard = directs("ann", "WANT ANN1 s1", ["GOTO ANN1 s1"])
+    expect heard["ann"] == "GOTO ANN1 s1" and heard["desk"] == "GOTO ANN1 s1" and heard["bob"] == ""
+    _ = directs("desk", "WANT ANN1 s2", ["GOTO ANN1 s2"])
+    _ = directs("ann", "WANT ANN1", ["GOTO ANN1 a3"])
+  })
+}
+
+test "a car may want a place that's in a parked car's way, but doesn't get one that's taken" {
+  with_lanes(starred_aisle, ["PARK V1 s2"], () => {
+    _ = directs("desk", "ARRIVE ANN1 ann", ["GOTO ANN1 a3"])
+    goes_unheard("ann", "WANT ANN1 s2")
+    _ = directs("ann", "WANT ANN1 a2", ["GOTO ANN1 a2"])
+    expect directs("ann", "LEAVE ANN1 240", [])["ann"] == "PLANNED ANN1 T"
+  })
+}
+
+test "a wish doesn't take another car's place, and isn't acted on when that comes free" {
+  with_lanes(starred_aisle, [], () => {
+    _ = directs("desk", "ARRIVE BOB1 bob", ["GOTO BOB1 a3"])
+    _ = directs("desk", "ARRIVE ANN1 ann", ["GOTO ANN1 s1"])
+    goes_unheard("ann", "WANT ANN1 a3")
+    _ = directs("desk", "PARK BOB1 s2 bob", [])
+    _ = directs("ann", "WANT ANN1 a3", ["GOTO ANN1 a3"])
+  })
+}
+
+test "a wish lasts through a restart and a change of keys, but not a change of driver" {
+  with_lanes(starred_aisle, ["PARK ANN1 s1 ann"], () => {
+    goes_unheard("ann", "WANT ANN1 s2")
+    expect_after_restart([])
+    _ = directs("desk", "OUT ANN1", ["GOTO ANN1 s2"])
+    _ = directs("desk", "PARK ANN1 s1 ann KEYS", [])
+    _ = directs("desk", "OUT ANN1", ["GOTO ANN1 s2"])
+    _ = directs("desk", "PARK ANN1 s1 bob", [])
+    heard = heard_after("desk", "OUT ANN1")
+    for name in ["desk", "bob"] { expect heard[name] == "OUTSIDE ANN1 bob\nGOTO ANN1 a3" }
+    expect heard["ann"] == ""
+  })
+}
+
+test "a wish reserves nothing" {
+  with_lanes(starred_aisle, ["PARK ANN1 s2 ann"], () => {
+    goes_unheard("ann", "WANT ANN1 a3")
+    _ = directs("desk", "ARRIVE BOB1 bob", ["GOTO BOB1 a3"])
+    _ = directs("desk", "OUT ANN1", ["GOTO ANN1 s1"])
+  })
+}
+
+test "a car that's leaving has no place whatever it wants, and its wish ends when it's gone" {
+  with_lanes(starred_aisle, [], () => {
+    _ = directs("desk", "ARRIVE ANN1 ann", ["GOTO ANN1 a3"])
+    expect directs("ann", "LEAVE ANN1", ["NOPLACE ANN1"])["ann"] == "CLEAR ANN1 T\nNOPLACE ANN1"
+    goes_unheard("ann", "WANT ANN1 s2")
+    _ = directs("ann", "STAY ANN1", ["GOTO ANN1 s2"])
+    _ = directs("desk", "GONE ANN1", [])
+    _ = directs("desk", "ARRIVE ANN1 ann", ["GOTO ANN1 a3"])
+  })
+}
+
+test "a refused WANT changes nothing, and a wish is ignored while its place has no star" {
+  with_lanes("exit a1 s1*\na1 s2*", [], () => {
+    _ = directs("desk", "ARRIVE ANN1 ann", ["GOTO ANN1 s1"])
+    _ = directs("ann", "WANT ANN1 s2", ["GOTO ANN1 s2"])
+    for (sender, reason, lines) in [
+      ("ann", "no_such_place", "WANT ANN1 a1, WANT ANN1 exit, WANT ANN1 zz"),
+      ("bob", "no_such_car", "WANT ANN1 s1, WANT ANN1 zz, WANT ANN1"),
+      ("desk", "no_such_car", "WANT X zz, WANT X"),
+      ("desk", "bad_arguments", "WANT, WANT ANN1 s1 s2, WANT ANN1 s1*"),
+    ] {
+      for line in lines.split(',') { expect send(sender, line.trim()) == "ERR {reason}" }
+    }
+
+    for name in everyone { expect unread(name) == "" }
+    goes_unheard("ann", "STAY ANN1")
+
+    write_file("garage.txt", each("exit a1 s1*\na1 s2", "exit a1 s1*"))
+    expect_after_restart(["GOTO ANN1 s1"])
+    write_file("garage.txt", "exit a1 s1*\na1 s2*")
+    expect_after_restart(["GOTO ANN1 s1"])
+    _ = directs("ann", "STAY ANN1", ["GOTO ANN1 s2"])
+  })
+}

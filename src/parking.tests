@@ -130,3 +130,48 @@ test "a starred place that has no empty way already isn't shut off" {
   var broker = broker_with("exit a1* a2 a3*\nexit b1* b2", ["A a2", "B b2"])
   expect broker.directs(["ARRIVE V"]) == ["GOTO V a1"]
 }
+
+// ## Wishes
+
+test "a car isn't sent to a place that it wants but can't get to" {
+  var broker = broker_with("exit a1 s1*\nexit b1*", ["V a1"])
+  expect broker.directs(["ARRIVE A", "WANT A s1"]) == ["GOTO A b1"]
+  expect broker.directs(["GONE V"]) == []
+  expect broker.directs(["STAY A"]) == ["GOTO A s1"]
+}
+
+test "a wish doesn't shut out a car that has been sent, even one that's later in the queue" {
+  var broker = broker_with("exit b1*\nexit a1* s1*", [])
+  expect broker.directs(["ARRIVE A", "ARRIVE B"]) == ["GOTO A b1", "GOTO B s1"]
+  expect broker.directs(["WANT A {each("a1", "s1")}"]) == []
+}
+
+test "a car isn't sent to a place that it wants if another's place is in the way" {
+  var broker = broker_with("exit b1*\nexit a1* s1*", [])
+  expect broker.directs(["ARRIVE A", "WANT A a1", "ARRIVE B"]) == ["GOTO A a1", "GOTO B b1"]
+  expect broker.directs(["WANT B s1"]) == []
+}
+
+test "a wish doesn't put a car in the way of a departure that's in the batch" {
+  var broker = broker_with("exit a1* a2 a3\nexit b1*", ["A a3 ann"] + each([], ["B a2 bob"]))
+  expect broker.directs(["LEAVE A 10", "ARRIVE V", "WANT V a1"]) == ["GOTO V a1"]
+  broker.wait(5m)
+  expect broker.directs([]) == ["GOTO V b1"]
+  expect broker.directs(["WANT V a1"]) == []
+}
+
+test "nobody's wish gets a place that a car is kept out of, and just its own once it's released" {
+  var broker = broker_with("exit a1* s1\nexit b1*\nexit c1*\nexit d1", ["A s1", "B a1", "D d1"])
+  lines: List<Text> = ["LEAVE D", "LEAVE A", "OUT B", "ARRIVE V"]
+  expect broker.directs(lines) == ["GOTO B b1", "GOTO V c1"]
+  expect broker.directs(["WANT V a1", "WANT B a1"]) == []
+  expect broker.directs(["STAY A", "WANT V a1"]) == []
+  expect broker.directs(["WANT B a1"]) == ["GOTO B a1"]
+}
+
+test "a car that gives up its place may lose it to one that's ahead of it" {
+  var broker = broker_with("exit s*\nexit a", ["B a"])
+  expect broker.directs(["ARRIVE A", "OUT B", "WANT B s"]) == ["GOTO A s", "NOPLACE B"]
+  line = each("WANT A s", "WANT A", "STAY A", "LEAVE A 60")
+  expect broker.directs([line]) == ["NOPLACE A", "GOTO B s"]
+}

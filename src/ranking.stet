@@ -1,4 +1,5 @@
-// Ranks the places that an outside car could be sent to, by the trouble that it would be there.
+// Ranks the places that an outside car could be sent to, by its wish and then by the trouble that
+// it would be there.
 import ./cars { Car }
 import ./floor { Floor }
 import ./layout { Layout, Place, exit }
@@ -41,7 +42,8 @@ pub fn best_first(
     }
   }
 
-  offers.sorted_by(place => (troubles[place].cars, troubles[place].places, place))
+  wanted = if chooser.wanted is some(name) { layout.find(name) } else { none }
+  offers.sorted_by(place => (place != wanted, troubles[place].cars, troubles[place].places, place))
 }
 
 // Returns the fewest cars between each place and the exit.
