@@ -304,6 +304,18 @@ test "a driver who has answered keeps their request for the grace, and for good 
   expect broker.heard("cy") == ""
 }
 
+test "OUT for a car that's outside already makes a driver who is asked or silent count as coming" {
+  var broker = broker_with(aisle, ["A a3 ann", "B1 a1 bob", "B2 a4 bob"])
+  (outside, again) = each(("OUT B2", "OUT B2"), ("ARRIVE B3 bob", "OUT B3"))
+  for line in [outside, "CANT B1 1", "LEAVE A"] { broker.run("desk", line) }
+  broker.wait(1m)
+  (time, answer) = each((0s, "ASKED"), (helpers.patience, "SILENT"))
+  broker.wait(time)
+  expect broker.heard("desk").ends_with("DRIVER bob {answer}")
+  broker.run("desk", again)
+  expect broker.heard("desk") == "DRIVER bob COMING"
+}
+
 // Bob has two cars in Ann's only way, and a third elsewhere. He said CAN two minutes ago.
 fn bob_is_late() -> Broker {
   var broker = broker_with(aisle, ["A a3 ann", "B1 a1 bob", "B2 a2 bob", "B3 a4 bob"])

@@ -2,6 +2,7 @@
 // sent.
 import random
 import time
+import ./dispatch
 import ./helpers { Broker, broker_with, grace, patience }
 import ./parking_model { Scene }
 import ./layout
@@ -182,6 +183,7 @@ data Day {
   willing: Set<Text> = Set(),  // Those who have said CAN or driven out, and not said CANT since.
   waited: Map<Text, Duration> = Map(),  // What each driver has used of their patience or grace.
   held: Map<Text, Text?> = Map(),  // The directions that cars may keep through the next change.
+  wishes: Map<Text, Text> = Map(),
 }
 
 fn Day.listen(edit self) {
@@ -274,6 +276,18 @@ fn Day.send(edit self, line: Str) {
     }
     ["CANT", car, ..] => @willing.swap_remove(@clients["desk"].movers[car])
     ["LEAVE" | "STAY", car, ..] => @held.swap_remove(car)
+    ["WANT", car] => {
+      @held.swap_remove(car)
+      @wishes.swap_remove(car)
+    }
+    ["WANT", car, place] => {
+      @held.swap_remove(car)
+      @wishes[car] = place
+    }
+    ["GONE", car] => @wishes.swap_remove(car)
+    ["PARK", car, _, ..]
+      if @clients.get("desk")?.owners.get(car) != (line.words().get(3) else "") =>
+        @wishes.swap_remove(car)
     else => {}
   }
 }
@@ -492,6 +506,7 @@ fn Day.scene(self) -> Scene {
     leave_times: desk.leave_times,
     kept_out_of: @to_clear.filter((car, _) => desk.outside.has(car)).values(),
     released: @released,
+    wishes: @wishes,
   }
 }
 
@@ -551,17 +566,55 @@ fn Day.take_parking_step(edit self) {
   @check_rules()
 }
 
+// Makes or withdraws a wish, mostly for an outside car, and expects nobody else to lose their
+// place.
+fn Day.make_wish(edit self) {
+  desk = @clients["desk"]
+  cars = desk.queue + if @rng.below(3) == 0 { desk.places.keys() } else { [] }
+  if cars.is_empty() { return }
+  car = @pick(cars)
+  place = @pick(places + ["", ""])
+  var replanned = copy @broker
+  dispatch.refresh(edit replanned.state, replanned.garage, replanned.now)
+  before = desk.directions
+  @send("WANT {car} {place}") catch :no_such_place {
+    expect place != "" and not @lanes.words().has("{place}*")
+    return
+  }
+
+  // Any new plan may break a tie between lists the other way, but a wish makes no other news.
+  expect news_but_directions(copy @broker) == news_but_directions(replanned)
+  @listen()
+  @check_rules()
+  for other, sent in before {
+    expect other == car or sent is none or @clients["desk"].directions[other] == sent
+  }
+}
+
+fn news_but_directions(take broker: Broker) -> List<Text> {
+  everyone
+    .flat_map(name => broker.heard(name).lines().map(line => "{name} {line}"))
+    .filter(line => line.words().get(1) is not some("GOTO" | "NOPLACE"))
+}
+
+fn Day.take_step(edit self, has_wishes: Bool) {
+  @take_parking_step()
+  if has_wishes and @rng.below(2) == 0 { @make_wish() }
+}
+
 // `listen` compares the directions with the model's.
 test "each outside car is sent just where a plain version of the rules would send it" (seed: Int) {
   var day = starred_day(seed)
-  for _ in 0..40 { day.take_parking_step() }
+  has_wishes = each(false, true)
+  for _ in 0..40 { day.take_step(has_wishes) }
 }
 
 test "if we all park where we're sent, in any order, we get in and spoil nobody's list" (
   seed: Int,
 ) {
   var day = starred_day(seed)
-  for _ in 0..10 + day.rng.below(20) { day.take_parking_step() }
+  has_wishes = each(false, true)
+  for _ in 0..10 + day.rng.below(20) { day.take_step(has_wishes) }
 
   var sent = day.clients["desk"].directions.entry_list(), filled = List<Text>()
   day.rng.shuffle(edit sent)

@@ -8,6 +8,7 @@ pub data Scene {
   leave_times: Map<Text, Text>,
   kept_out_of: List<Text>,
   released: Map<Text, Text>,  // Each released car's old place.
+  wishes: Map<Text, Text>,
 }
 
 fn Scene.starred(self) -> List<Text> {
@@ -97,7 +98,11 @@ pub fn Scene.directions(self, queue: [Text], held: Map<Text, Text?>) -> Map<Text
     if given.has(car) { continue }
     others = given.values()
     allowed = @starred().filter(place => @is_allowed(car, place, others))
-    given[car] = allowed.sorted_by(place => @trouble(car, place, others)).first() else continue
+    if @wishes.get(car) is some(wanted) and allowed.has(wanted) {
+      given[car] = wanted
+    } else {
+      given[car] = allowed.sorted_by(place => @trouble(car, place, others)).first() else continue
+    }
   }
 
   Map.of(queue, car => (car, given.get(car)))

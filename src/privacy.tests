@@ -38,7 +38,7 @@ fn World.take_secret_step(edit self) {
   _ = @send("desk", match @secrets.below(6) {
     0..=2 => "PARK {wing} w{@secrets.below(4)} {pick(edit @secrets, ["bob", "cy KEYS", ""])}"
     3 => "LEAVE {wing} {@secrets.below(9)}"
-    else => "{pick(edit @secrets, ["OUT", "GONE", "STAY", "CAN", "CANT"])} {wing}"
+    else => "{pick(edit @secrets, ["OUT", "GONE", "STAY", "CAN", "CANT", "WANT"])} {wing}"
   })
 }
 
@@ -56,8 +56,14 @@ fn World.take_open_step(edit self) -> Text {
     7 => _ = @send("desk", "CANT C{car} 3")
     8 => @broker.wait(70s)
     else => {
-      verb = pick(edit @rng, ["LEAVE", "STAY", "CAN", "CANT", "OUT", "GONE", "PARK", "ARRIVE"])
-      place = if verb == "PARK" { pick(edit @rng, ["a0", "w0", "roof"]) } else { "" }
+      verb =
+        pick(edit @rng, ["LEAVE", "STAY", "CAN", "CANT", "OUT", "GONE", "PARK", "ARRIVE", "WANT"])
+      place: Text = match verb {
+        "PARK" => pick(edit @rng, ["a0", "w0", "roof"])
+        "WANT" => pick(edit @rng, ["a0", "w0", "roof", ""])
+        else => ""
+      }
+
       return @send("ann", "{verb} {pick(edit @rng, plates)} {place}")
     }
   }
