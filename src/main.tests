@@ -1026,3 +1026,37 @@ test "a refused WANT changes nothing, and a wish is ignored while its place has 
     _ = directs("ann", "STAY ANN1", ["GOTO ANN1 s2"])
   })
 }
+
+test "when two drivers want the same place at once, just one is sent there" {
+  with_lanes("exit s1*\nexit s2*\nexit s3*", ["ARRIVE ANN1 ann", "ARRIVE BOB1 bob"], () => {
+    replies =
+      simulate(only: [], () => tasks.map(["ann", "bob"], name => send(name, "WANT {name}1 s3")))
+
+    // If Ann is first, Bob chooses after she has given up s1.
+    expect replies == ["GOTO ANN1 s3\nOK", "GOTO BOB1 s1\nOK"]
+      or replies == ["OK", "GOTO BOB1 s3\nOK"]
+  })
+}
+
+test "a wish that races with a change of driver never passes to the new one" {
+  with_lanes("exit s1*\nexit s2*", ["PARK CAR s1 ann"], () => {
+    _ = simulate(
+      only: [],
+      () => tasks.all(() => send("ann", "WANT CAR s2"), () => send("desk", "PARK CAR s1 bob")),
+    )
+    expect directions_in(send("desk", "OUT CAR")) == ["GOTO CAR s1"]
+  })
+}
+
+test "whatever fails, a wish is saved with its place, and kept once confirmed" {
+  with_lanes("exit s1*\nexit s2*", ["ARRIVE ANN1 ann"], () => {
+    reply = simulate(() => send("ann", "WANT ANN1 s2"))
+    wait(10s)  // A slow save can outlast its connection.
+    saved = directions_in(reconnect("ann"))
+    expect saved == ["GOTO ANN1 s2"]
+      or (saved == ["GOTO ANN1 s1"] and not reply.contains("GOTO") and not reply.contains("OK"))
+
+    // Choosing again makes no difference, so the wish and the place agree.
+    expect send("ann", "STAY ANN1") == "OK"
+  })
+}

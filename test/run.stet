@@ -132,6 +132,14 @@ fn send_arrivals(name: Literal, port: net.Port, lanes: Str, room: Int) {
   sent = desk.send_quickly("GONE GATE").filter(line => line.starts_with("GOTO"))
   check(sent.size == room, "the wrong number of cars have a place")
   _ = desk.send_quickly("LEAVE DEEP")
+
+  // They all want the only way in, which would shut in the car that's leaving.
+  for car in 0..50 {
+    notices = desk.send_quickly("WANT {plate(car)} p0")
+    check(not notices.any(line => line.ends_with(" p0")), "a car was sent into the way in")
+  }
+
+  for line in ["PARK GATE p0", "GONE GATE", "STAY DEEP"] { _ = desk.send_quickly(line) }
   check(exec.stop(server, :term, 20s) is :exited(0), "the broker didn't stop cleanly")
 }
 
