@@ -7,7 +7,7 @@ import ./layout { Layout }
 import ./names { Name, Plate }
 import ./people { Person }
 import ./promises {
-  are_timed_fairly, directions_are_right, is_away, keeps_absences, leaves_others_alone,
+  Cars, are_timed_fairly, directions_are_right, is_away, keeps_absences, leaves_others_alone,
   outlooks_are_true, own_car, requests_are_right, requests_end_when_empty,
 }
 import ./protocol { Action, Command }
@@ -54,6 +54,10 @@ pub fn run(edit state: State, garage: Garage, now: Moment, who: Person, command:
     is_away(state.cars.contents(), command.plate, now + wait)
   }
 
+  claim if succeeds {
+    wishes_follow((old state).cars.contents(), state.cars.contents(), command)
+  }
+
   apply(edit state, garage.layout, now, who, command)
   dispatch.refresh(edit state, garage, now)
 }
@@ -65,6 +69,20 @@ spec fn refusal(layout: Layout, own: Car?, action: Action) -> Rejection? {
   if action is :want(some(place)) and not layout.has_star(place) { return :no_such_place }
   is_answer = action is :can_come | :cannot_come(_)
   if is_answer and car.custody is not :driver_has_keys(_) { :not_allowed } else { none }
+}
+
+// Rule 16: only WANT gives a car a wish, which lasts until another WANT, GONE or a change of
+// driver.
+spec fn wishes_follow(before: Cars, after: Cars, command: Command) -> Bool {
+  every plate: Plate {
+    if after.get(plate) is some(car) {
+      car.wanted == match (command.action, before.get(plate)) {
+        (:want(place), _) if plate == command.plate => place
+        (_, some(was)) if was.custody.driver() == car.custody.driver() => was.wanted
+        else => none
+      }
+    }
+  }
 }
 
 // Whether every car is still where it was and with the same keys, and only this driver's cars have

@@ -100,6 +100,7 @@ pub spec fn stands(was: Car, car: Car, now: Moment) -> Bool {
   car.position == was.position
     and car.custody == was.custody
     and car.departure?.at == was.departure?.at
+    and car.wanted == was.wanted
     and car.away_until
       == if was.away_until is some(until) and until > now { some(until) } else { none }
 }
@@ -451,7 +452,8 @@ pub spec fn own_car(cars: Cars, driver: Name, plate: Plate) -> Car? {
   }
 }
 
-// Rule 6: every car is where it was with the same keys, and what was said of other people's stands.
+// Rules 6 and 16: every car is where it was with the same keys, and what was said of other people's
+// stands.
 pub spec fn leaves_others_alone(before: Cars, after: Cars, driver: Name, now: Moment) -> Bool {
   every plate: Plate {
     match (before.get(plate), after.get(plate)) {

@@ -5,6 +5,7 @@ spec fn is_revised(saved: Car, car: Car, needed: Need?, is_asked: Bool) -> Bool 
   saved.position == car.position
     and saved.custody == car.custody
     and saved.away_until == car.away_until
+    and saved.wanted == car.wanted
     and (is_asked or saved.asked_to_clear is none)
     and match needed {
       some(need) => saved.departure is some(departure)
