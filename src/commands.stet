@@ -5,10 +5,12 @@ import ./dispatch
 import ./garage { Garage }
 import ./layout { Layout }
 import ./names { Name, Plate }
+import ./parking
 import ./people { Person }
 import ./promises {
-  Cars, are_timed_fairly, directions_are_right, is_away, keeps_absences, leaves_others_alone,
-  outlooks_are_true, own_car, requests_are_right, requests_end_when_empty,
+  Cars, are_timed_fairly, directions_are_right, is_away, is_outside, keeps_absences,
+  keeps_its_place, leaves_others_alone, outlooks_are_true, own_car, requests_are_right,
+  requests_end_when_empty,
 }
 import ./protocol { Action, Command }
 import ./rejection { Rejection }
@@ -58,8 +60,42 @@ pub fn run(edit state: State, garage: Garage, now: Moment, who: Person, command:
     wishes_follow((old state).cars.contents(), state.cars.contents(), command)
   }
 
+  claim if succeeds {
+    every plate: Plate {
+      gives_up_place(command, plate)
+        or keeps_its_place(garage.layout, (old state).cars.contents(), state.cars.contents(), plate)
+    }
+  }
+
   apply(edit state, garage.layout, now, who, command)
+  spec edited = state.cars.contents()
   dispatch.refresh(edit state, garage, now)
+  prove every plate: Plate {
+    if not gives_up_place(command, plate) {
+      keeps_its_place(garage.layout, (old state).cars.contents(), state.cars.contents(), plate)
+    }
+  } by {
+    parking.place_is_still_kept(
+      garage.layout,
+      (old state).cars.contents(),
+      edited,
+      state.cars.contents(),
+      plate,
+    )
+  }
+}
+
+spec fn gives_up_place(command: Command, plate: Plate) -> Bool {
+  plate == command.plate and command.action is :leave(_) | :stay | :want(_)
+}
+
+// Whether the command gives out no directions, and takes away no others from an outside car.
+spec fn leaves_directions(before: Cars, after: Cars, command: Command) -> Bool {
+  every plate: Plate {
+    after.get(plate)?.directions == before.get(plate)?.directions
+      or (after.get(plate)?.directions is none
+        and (gives_up_place(command, plate) or not is_outside(after, plate)))
+  }
 }
 
 // Why a driver may not do this with a plate, where `own` is their car with that plate, if any.
@@ -104,6 +140,14 @@ fn apply(edit state: State, layout: Layout, now: Moment, who: Person, command: C
 
   claim if succeeds and command.action is :cannot_come(wait) {
     is_away(state.cars.contents(), command.plate, now + wait)
+  }
+
+  claim if succeeds {
+    wishes_follow((old state).cars.contents(), state.cars.contents(), command)
+  }
+
+  claim if succeeds {
+    leaves_directions((old state).cars.contents(), state.cars.contents(), command)
   }
 
   plate = command.plate

@@ -14,7 +14,7 @@ import ./parking
 import ./people { Person }
 import ./promises {
   Cars, are_timed_fairly, silences_nobody, can_be_moved, can_leave, directions_are_right, has_keys,
-  is_needed, is_right_request, is_true, is_way_out, keeps_what_was_said, moves_in,
+  is_needed, is_right_request, is_true, is_way_out, keeps_its_place, keeps_what_was_said, moves_in,
   outlooks_are_true, requests_are_right, requests_end_when_empty,
 }
 import ./requests { Move, Request }
@@ -36,6 +36,9 @@ pub fn refresh(edit state: State, garage: Garage, now: Moment) {
   claim requests_end_when_empty((old state).requests.contents(), state.requests.contents())
   claim are_timed_fairly(state.answers.contents(), state.requests.contents(), now)
   claim directions_are_right(garage.layout, state.cars.contents())
+  claim every plate: Plate {
+    keeps_its_place(garage.layout, (old state).cars.contents(), state.cars.contents(), plate)
+  }
 
   // Nobody falls silent before their time has run out.
   claim every name: Name {
@@ -75,6 +78,19 @@ pub fn refresh(edit state: State, garage: Garage, now: Moment) {
     state.cars.contents(),
     now + garage.timing.notice,
   )
+  prove every plate: Plate {
+    keeps_its_place(garage.layout, (old state).cars.contents(), state.cars.contents(), plate)
+  } by {
+    parking.saved_place_is_kept(
+      garage.layout,
+      (old state).cars.contents(),
+      SpecMap.of(planned),
+      sent,
+      state.cars.contents(),
+      plate,
+    )
+  }
+
   proof saved_requests_are_right(
     garage.layout,
     before,
@@ -112,6 +128,9 @@ fn drivers_of(cars: Map<Plate, Car>, to_move: Map<Plate, Move>) -> Asked {
 fn end_absences(edit state: State, now: Moment) -> Map<Plate, Car> {
   claim keeps_what_was_said((old state).cars.contents(), SpecMap.of(result), now)
   claim every plate: Plate { state.cars.row(plate) == result.get(plate) }
+  claim every plate: Plate {
+    result.get(plate)?.directions == (old state).cars.row(plate)?.directions
+  }
 
   var cars = state.cars.all().to_map()
   for plate, edit car in cars {
@@ -132,6 +151,10 @@ fn save_cars(
 ) -> Map<Plate, Car> {
   proved require every plate: Plate { state.cars.row(plate) == cars.get(plate) }
   claim has_plan(state.cars.contents(), old cars, needed, to_move)
+  claim every plate: Plate {
+    result.get(plate)?.directions == (old cars).get(plate)?.directions
+  }
+
   claim every plate: Plate { state.cars.row(plate) == result.get(plate) }
 
   // A released car keeps its place until another car is parked there, or the batch is over.
@@ -147,6 +170,9 @@ fn save_cars(
     }
 
     invariant every other: Plate { state.cars.row(other) == cars.get(other) }
+    invariant every other: Plate {
+      cars.get(other)?.directions == (old cars).get(other)?.directions
+    }
 
     keeps_place =
       not needed.is_empty() and car.vacated_place() is some(name) and not taken.has(name)

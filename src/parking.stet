@@ -8,8 +8,9 @@ import ./floor { survey }
 import ./layout { Layout, Place }
 import ./names { Plate }
 import ./promises {
-  Cars, all_can_park, are_all_directed, can_add, directions_are_right, given_places, is_free,
-  is_given, is_in_batch, is_outside, is_spare, nobody_waits_needlessly, outlooks_are_true,
+  Cars, all_can_park, are_all_directed, can_add, directions_are_right, given_places,
+  given_to_others, keeps_its_place, is_free, is_given, is_in_batch, is_outside, is_spare,
+  nobody_waits_needlessly, outlooks_are_true,
 }
 import ./ranking
 import ./room { Room, all_fit, are_alike, fewer_fit, is_no_harder, lists_survive, spare_alike }
@@ -22,6 +23,7 @@ pub fn directions(
   layout: Layout,
 ) -> Map<Plate, Directions> {
   claim are_good(layout, SpecMap.of(cars), result)
+  claim repeats_places(layout, SpecMap.of(cars), result)
 
   if layout.starred.is_empty() { return Map() }
   outside = cars.filter((_, car) => car.position is :outside).keys()
@@ -65,16 +67,20 @@ fn kept_places(
   space: Room,
   layout: Layout,
 ) -> Map<Plate, Place> {
-  proved require space.is_right(layout)
+  proved require space.is_right(layout) and identical(space.cars, SpecMap.of(cars))
   claim are_allowed(layout, space.cars, result)
   claim every plate, _ in result { queue.has(plate) }
+  claim every plate in queue { is_kept(layout, space.cars, result, plate) }
 
   var kept = Map<Plate, Place>()
-  for plate in queue {
+  for done, plate in queue {
     invariant every other, _ in kept { queue.has(other) }
+    invariant every other, its in kept { is_given(layout, space.cars, other, its) }
+    invariant every i in 0..done { is_kept(layout, space.cars, kept, queue[i]) }
 
     some(:go_to(name)) = cars[plate].directions else continue
     place = layout.find(name) else continue  // The layout may be new.
+    proof has_room_to_keep(layout, space.cars, kept, plate)
     if space.offers(layout, plate, place) { _ = give(edit kept, plate, place, space, layout) }
   }
 
@@ -93,6 +99,7 @@ fn choose_places(
   proved require every plate, _ in given { queue.has(plate) }
   claim are_allowed(layout, space.cars, given)
   claim every plate, _ in given { queue.has(plate) }
+  claim every plate, place in old given { given.get(plate) == place }
   claim every plate in queue {
     given.has(plate) or has_no_choice(layout, space.cars, given, plate)
   }
@@ -102,6 +109,7 @@ fn choose_places(
   for done, plate in queue {
     invariant are_allowed(layout, space.cars, given)
       and are_ruled_out(layout, space.cars, given, untried)
+    invariant every other, place in old given { given.get(other) == place }
     invariant every i in 0..done {
       given.has(queue[i]) or has_tried_all(layout, space.cars, untried, queue[i])
     }
@@ -123,7 +131,7 @@ fn choose(
     and are_ruled_out(layout, space.cars, given, untried)
   claim are_allowed(layout, space.cars, given) and are_ruled_out(layout, space.cars, given, untried)
   claim given.has(plate) or has_tried_all(layout, space.cars, untried, plate)
-  claim every other: Plate { other == plate or given.has(other) == (old given).has(other) }
+  claim every other: Plate { other == plate or given.get(other) == (old given).get(other) }
   claim every place in untried { (old untried).has(place) }
 
   offers = untried.keys().filter(place => space.offers(layout, plate, place))

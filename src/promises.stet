@@ -441,6 +441,33 @@ pub spec fn directions_are_right(layout: Layout, cars: Cars) -> Bool {
     and nobody_waits_needlessly(layout, cars)
 }
 
+pub spec fn given_to_others(layout: Layout, cars: Cars, plate: Plate) -> [Place] {
+  opaque
+
+  claim every place: Place {
+    result.has(place)
+      == any other: Plate { other != plate and is_given(layout, cars, other, place) }
+  }
+
+  all_places(layout)
+    .filter(place => any other: Plate { other != plate and is_given(layout, cars, other, place) })
+}
+
+// Rule 17: a car keeps its place if that's still allowed beside those that the others had `before`.
+// So it's never lost to a place that's newly given, whoever wants that.
+pub spec fn keeps_its_place(layout: Layout, before: Cars, after: Cars, plate: Plate) -> Bool {
+  opaque
+  every place: Place {
+    if is_given(layout, before, plate, place)
+        and is_outside(after, plate)
+        and not is_in_batch(after, plate)
+        and is_spare(layout, after, plate, place)
+        and can_add(layout, after, given_to_others(layout, before, plate), place) {
+      is_given(layout, after, plate, place)
+    }
+  }
+}
+
 // ## Privacy
 
 // Rule 6: to a driver, someone else's car is the same as no car at all.

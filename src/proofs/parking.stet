@@ -1,4 +1,4 @@
-// Why the places that are given keep rules 13 to 15, once they've been saved with the cars.
+// Why the places that are given keep rules 13 to 15 and 17, once they've been saved with the cars.
 part of parking
 
 spec fn are_allowed(layout: Layout, cars: Cars, given: Map<Plate, Place>) -> Bool {
@@ -146,4 +146,98 @@ pub proof fn saved_directions_are_right(
       given_places_are_right(layout, cars, given, sent, saved, horizon)
     }
   }
+}
+
+// ## A car keeps its place, whatever the others choose
+
+spec fn may_keep(layout: Layout, cars: Cars, plate: Plate, place: Place) -> Bool {
+  is_given(layout, cars, plate, place)
+    and is_spare(layout, cars, plate, place)
+    and can_add(layout, cars, given_to_others(layout, cars, plate), place)
+}
+
+spec fn is_kept(layout: Layout, cars: Cars, kept: Map<Plate, Place>, plate: Plate) -> Bool {
+  every place: Place {
+    if may_keep(layout, cars, plate, place) { kept.get(plate) == place }
+  }
+}
+
+pub spec fn repeats_places(layout: Layout, cars: Cars, sent: Map<Plate, Directions>) -> Bool {
+  opaque
+  every plate: Plate {
+    every place: Place {
+      if is_outside(cars, plate)
+          and not is_in_batch(cars, plate)
+          and may_keep(layout, cars, plate, place) {
+        sent.get(plate) is some(:go_to(name)) and layout.find(name) == place
+      }
+    }
+  }
+}
+
+proof fn has_room_to_keep(layout: Layout, cars: Cars, kept: Map<Plate, Place>, plate: Plate) {
+  require every other, its in kept { is_given(layout, cars, other, its) }
+  claim kept.has(plate) or every place: Place {
+    if may_keep(layout, cars, plate, place) { can_add(layout, cars, kept.values(), place) }
+  }
+
+  if not kept.has(plate) {
+    is_no_harder(layout, cars, cars, given_to_others(layout, cars, plate), kept.values())
+  }
+}
+
+// Whether every car that has directions in `later` had the same in `earlier`.
+pub spec fn adds_no_directions(earlier: Cars, later: Cars) -> Bool {
+  every plate: Plate {
+    later.get(plate)?.directions is none
+      or later.get(plate)?.directions == earlier.get(plate)?.directions
+  }
+}
+
+pub proof fn saved_place_is_kept(
+  layout: Layout,
+  before: Cars,
+  cars: Cars,
+  sent: Map<Plate, Directions>,
+  saved: Cars,
+  plate: Plate,
+) {
+  require repeats_places(layout, cars, sent), are_alike(cars, saved)
+  require every other: Plate {
+    before.get(other)?.directions == cars.get(other)?.directions
+      and saved.get(other)?.directions == sent.get(other)
+  }
+
+  claim keeps_its_place(layout, before, saved, plate)
+
+  spare_alike(layout, cars, saved)
+  is_no_harder(
+    layout,
+    saved,
+    cars,
+    given_to_others(layout, before, plate),
+    given_to_others(layout, cars, plate),
+  )
+}
+
+// It does a car no harm if others give up their places first.
+pub proof fn place_is_still_kept(
+  layout: Layout,
+  before: Cars,
+  edited: Cars,
+  after: Cars,
+  plate: Plate,
+) {
+  require adds_no_directions(before, edited), keeps_its_place(layout, edited, after, plate)
+  require not is_outside(after, plate)
+    or edited.get(plate)?.directions == before.get(plate)?.directions
+  claim keeps_its_place(layout, before, after, plate)
+
+  is_no_harder(
+    layout,
+    after,
+    after,
+    given_to_others(layout, before, plate),
+    given_to_others(layout, edited, plate),
+  )
 }
