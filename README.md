@@ -9,7 +9,8 @@ another route when someone can't come, doesn't answer or doesn't turn up. Everyt
 restart loses nothing, and drivers who were being waited for get all of their time again.
 
 If the layout marks where cars may be sent, the broker also tells each car that's outside where to
-park, whether it has moved for someone or has just arrived.
+park, whether it has moved for someone or has just arrived. A driver can ask for a particular
+place.
 
 A driver has one request open at a time, but may be asked again after a release, even in the same
 batch. A later change, such as a refusal on the other route, can make their car needed again.
@@ -95,9 +96,20 @@ Each outside car then has a `GOTO` or a `NOPLACE`. A layout with no stars gets n
 
 A car is sent to the place that's in the way of the fewest parked cars, not counting those that have
 said they'll leave after it. So it helps to send `LEAVE` with a rough time on arrival. It keeps that
-place until it's no longer allowed, or until the car's own `LEAVE` or `STAY`. Leaving comes first:
-lists and requests take no notice of the places that are given, and `PARK` takes any empty place.
-NOTES.md has the exact rules.
+place until it's no longer allowed, or until the car's own `LEAVE`, `STAY` or `WANT`. Leaving comes
+first: lists and requests take no notice of the places that are given, and `PARK` takes any empty
+place.
+
+A driver who needs a particular place, such as the one with the charger, can say so:
+
+    ann> WANT ANN1 s1
+    ann< GOTO ANN1 s1
+    ann< OK
+
+From then on the car takes that place whenever it chooses one, however many parked cars it's in the
+way of. It chooses as usual if the place is taken, given or kept for another car, has no empty way
+in, or would shut out a car that has been sent somewhere or is leaving. A wish reserves nothing, so
+send `WANT` again to try for a place that has come free. NOTES.md has the exact rules.
 
 ### Removing a driver
 While any car names a driver who isn't a driver in the tokens file, the broker refuses to start. It
@@ -126,6 +138,7 @@ been saved.
 | `GONE plate` | attendants | It has left, which ends its departure. |
 | `LEAVE plate [minutes]` | its driver, or attendants | It's leaving now, or in up to 1,440 minutes. |
 | `STAY plate` | its driver, or attendants | It isn't leaving after all. |
+| `WANT plate [place]` | its driver, or attendants | It wants this starred place, until another `WANT`, `GONE` or a change of driver. With no place, that's withdrawn. An outside car chooses again. |
 | `CAN plate` | whoever has its keys, or attendants | I'm coming, or I take back my `CANT`. |
 | `CANT plate [minutes]` | whoever has its keys, or attendants | Nobody can move it for 30 minutes, or for 1 to 1,440. |
 
@@ -179,6 +192,10 @@ tables.
 - **Nobody has `NOPLACE` while a place is allowed for them,** unless their departure is in the
   batch, and then they're given no place. If the layout has stars, every outside car has `GOTO` or
   `NOPLACE`, and no other car ever does.
+- **A place is never lost to one that's newly given,** whoever wants that. Apart from its own
+  `LEAVE`, `STAY` or `WANT`, an outside car that isn't in the batch keeps its place if that's still
+  allowed beside those that the others had before. That the plan which follows someone else's `WANT`
+  leaves it allowed is only tested.
 
 The search for the fewest cars isn't proved. It proposes a plan, and a proved review checks that on
 every call. If a proposal ever failed, each car would take its own best way out, which is proved to
@@ -193,14 +210,16 @@ keep the same rules but may disturb more cars. The tests expect that to never ha
   `RELEASE` if the one that it knows of has ended, and no `RELEASE` for one that's still open.
   That it's sent an `UPDATE` when the moves change is only tested.
 - A driver's command, with the plan that follows it, can't change where any car is or who has its
-  keys, or someone else's time of departure or `CANT`.
+  keys, or someone else's time of departure, `CANT` or wish.
+- A car's wish is just what its last accepted `WANT` said, until it's gone or has another driver.
+  No other command or plan changes it.
 - A driver's view has their own cars and their own request, and nothing else. So the other cars that
   it names are those on their own lists, the one that each of their moves is for, and the one that
   goes just before theirs. A connection only views and acts as the person who signed in, and has no
   other way to read what's saved.
-- Whether a driver's command is accepted, or gets `no_such_car` or `not_allowed`, depends only on
-  the command and their own car. A bad line, `too_fast` and `down` come before or after that, and
-  are only tested. Nothing checks how long an answer takes.
+- Whether a driver's command is accepted, or gets `no_such_car`, `no_such_place` or `not_allowed`,
+  depends only on the command, their own car and the layout. A bad line, `too_fast` and `down` come
+  before or after that, and are only tested. Nothing checks how long an answer takes.
 - A client's token is only checked as a try that's put to the library's limit, for that client's own
   address. No other code calls that check, or the library's other checks against the tokens file.
   That the limit then refuses the 31st guess is only tested.
@@ -215,17 +234,18 @@ layout. The proofs above rely on both.
 - That the lists still work if every car that was released in this batch comes back, and that no car
   is kept outside if every list would work with it back. They aren't always the fewest that could
   be.
-- Which allowed place a car picks, when it keeps it, and the order in which cars choose, against a
-  plain version of the rules that only reads the lines. That stars change no other notice, and that
-  parking at a `GOTO` place ends a move.
+- Which allowed place a car picks, including the one that it wants, when it gives that up, and the
+  order in which cars choose, against a plain version of the rules that only reads the lines. That
+  stars and wishes change no other notice, and that parking at a `GOTO` place ends a move.
 - That a command takes under a second with 2,000 places and 50 cars outside.
 - That a move names the earliest departure that needs it.
 - Turning a view into lines, and delivering them. Random days are judged by the lines alone, and
   each line to a driver is checked against what they may know. Two garages that differ only in other
   people's secrets have to send a driver the same bytes, if they have no stars. With stars, a driver
   can infer from their own `GOTO` which places are empty, and when the cars near them are leaving.
-- Reading the layout, the tokens and the commands, signing in, and that a command other than `CANT`
-  does what it says.
+  `WANT` lets them try any starred place.
+- Reading the layout, the tokens and the commands, signing in, and that a command other than `CANT` or
+  `WANT` does what it says.
 - That a driver falls silent just when their patience or grace has run out, against a stopwatch that
   only reads the lines, and that a shutdown or an outage doesn't count against them.
 - That the broker starts just if every car's driver is a driver in the tokens file.
