@@ -244,8 +244,8 @@ layout. The proofs above rely on both.
   people's secrets have to send a driver the same bytes, if they have no stars. With stars, a driver
   can infer from their own `GOTO` which places are empty, and when the cars near them are leaving.
   `WANT` lets them try any starred place.
-- Reading the layout, the tokens and the commands, signing in, and that a command other than `CANT` or
-  `WANT` does what it says.
+- Reading the layout, the tokens and the commands, signing in, and that a command other than `CANT`
+  or `WANT` does what it says.
 - That a driver falls silent just when their patience or grace has run out, against a stopwatch that
   only reads the lines, and that a shutdown or an outage doesn't count against them.
 - That the broker starts just if every car's driver is a driver in the tokens file.
