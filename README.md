@@ -170,9 +170,10 @@ tables.
 **Proved, after every command and each time that the broker plans again**
 - **The order works.** Each car on a `BLOCKED` list can drive to the exit when its turn comes, and
   then so can the departing car. A `CLEAR` car has an empty way, or is outside already.
-- **Nobody is held up for nothing.** If any one car on a list stayed, the departing car couldn't
-  leave, so a car in the batch that has an empty way is `CLEAR`. A car is only `STUCK` if moving
-  every car that someone can come for wouldn't free it. Every departure that's due is in the batch.
+- **Every listed car is really in the way.** If any one car on a list stayed, the departing car
+  couldn't leave, so a car in the batch that has an empty way is `CLEAR`. A car is only `STUCK` if
+  moving every car that someone can come for wouldn't free it. Every departure that's due is in the
+  batch.
 - **A `CANT` is respected.** It's recorded for every car whose keys that driver has at the time, and
   no list has such a car. While the car stays with the same driver and keys, only `CAN` or another
   `CANT` can end it early.
@@ -181,21 +182,27 @@ tables.
   theirs that are outside and are to stay out for a departure in the batch. Which of those have to
   stay out is only tested.
 - **A request ends.** It keeps its number while it has moves, and ends when it has none.
-- **A driver who is coming is timed just if they have a turn 1 move,** and their clock isn't running
-  unless the time of such a move has come. What starts it again, and that they fall silent when the
-  grace is over, are only tested.
+- **A driver who is coming is only timed when it's their turn.** Their clock runs while they have a
+  turn 1 move whose time has come. What starts it again, and that they fall silent when the grace is
+  over, are only tested. That another route is then tried isn't proved, and doesn't always happen
+  (bug 1 in REVIEWS.md).
 - **Each car that's sent somewhere can park there.** Its place is starred, empty, given to no other
   car and not being kept for a departure or another car. It has an empty way in even if all the
-  others have parked first.
+  others have parked first, where they were sent. A car that parks anywhere else may shut it out,
+  even a released one that goes back to its old place.
 - **That spoils no list.** With a car at every given place, each `CLEAR` and `BLOCKED` list still
   works in its order. That it would with the released cars back as well is only tested.
 - **Nobody has `NOPLACE` while a place is allowed for them,** unless their departure is in the
   batch, and then they're given no place. If the layout has stars, every outside car has `GOTO` or
   `NOPLACE`, and no other car ever does.
-- **A place is never lost to one that's newly given,** whoever wants that. Apart from its own
-  `LEAVE`, `STAY` or `WANT`, an outside car that isn't in the batch keeps its place if that's still
-  allowed beside those that the others had before. That the plan which follows someone else's `WANT`
-  leaves it allowed is only tested.
+- **A car never loses its place to make room for another outside car's new place,** whoever wants
+  that. It only loses it at its own `LEAVE`, `STAY` or `WANT`, when it parks, goes or joins the
+  batch, or when the place is no longer allowed beside those that were already given. It isn't
+  proved that the place stays allowed after someone else's `WANT`. Rarely, that changes a
+  departure's route, and the place is lost (bug 2 in REVIEWS.md).
+
+These rules on places rely on the broker's record of which places are being kept, for a departure or
+for a car that's expected back. That this record is right is only tested.
 
 The search for the fewest cars isn't proved. It proposes a plan, and a proved review checks that on
 every call. If a proposal ever failed, each car would take its own best way out, which is proved to
@@ -249,8 +256,8 @@ layout. The proofs above rely on both.
 - That a driver falls silent just when their patience or grace has run out, against a stopwatch that
   only reads the lines, and that a shutdown or an outage doesn't count against them.
 - That the broker starts just if every car's driver is a driver in the tokens file.
-- Which later departures share a batch, timers, routes round silent drivers, and recovery from
-  crashes and a full disk.
+- Which later departures share a batch, timers, routes round silent drivers (but see bug 1 in
+  REVIEWS.md), and recovery from crashes and a full disk.
 
 ## The code
 - **main**, **talk**, **protocol**, **people** and **timer** start the broker, serve connections and
