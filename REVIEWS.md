@@ -75,3 +75,96 @@ These follow the rules as they're written, but could hurt someone.
   is refused with code 4.
 
 I didn't try a full disk or a public address.
+
+## 2027-01-09, at 8ac93b5
+A second review of the same code, looking where the first didn't. Three more bugs, all seen in the
+built broker. They're numbered on from the two above, which are still open.
+
+### Bugs
+**3. A driver waits without limit after one `CAN`, because the driver on her other route once missed
+somebody else's request.** Unlike bug 1, hers is the only blocked departure, and no route is shared.
+Start with `--patience 2s --grace 2s`, and:
+
+    exit a1 s1 b1 exit
+    b1 t1
+    exit z
+
+The desk sends:
+1. `PARK BOB1 a1 bob`, `PARK CY1 b1 cy`, `PARK ANN1 s1 ann`, `PARK DEE1 t1 dee` and `PARK EVE1 z eve`.
+2. `LEAVE EVE1`, which keeps the batch open, and `LEAVE DEE1`. Wait for `DRIVER cy SILENT`.
+3. `STAY DEE1`, which releases Cy. He drives off and comes back: `GONE CY1` and `PARK CY1 b1 cy`.
+4. `LEAVE ANN1`, which gives `BLOCKED ANN1 BOB1`. Bob sends `CAN BOB1` once, and never comes.
+5. After `DRIVER bob SILENT`, `GONE EVE1`.
+
+- *Right:* once Bob is `SILENT`, Ann gets `BLOCKED ANN1 CY1`, and Cy is asked. Rule 9 says "If another
+  route exists, a single `CAN` never keeps me waiting without limit". Cy hasn't said `CANT`, and has
+  never been asked to move for Ann. The ranking in NOTES.md keeps Bob, but rule 9 must always hold.
+- *Seen:* a minute later, and after a restart, Ann still has `BLOCKED ANN1 BOB1`, and Cy has no
+  request. Her own departure keeps the batch open, so his silence doesn't run out. `CANT BOB1` gives
+  her the route past Cy at once.
+
+**4. A car that parks just where it was sent takes away another car's place.** It needs no silent
+driver, refusal or wish. With the default flags, and:
+
+    exit a1 s1 c1 g* exit
+    a1 t1
+    c1 t2
+    exit y*
+    exit z*
+
+The desk sends:
+1. `PARK BOB1 a1 bob`, `PARK CY1 c1 cy`, `PARK ANN1 s1 ann`, `PARK V1 t1` and `PARK V2 t2`.
+2. `LEAVE V1`, `LEAVE V2`, `LEAVE ANN1`, `OUT BOB1`, `OUT CY1`, `GONE V2`, `GONE V1` and
+   `ARRIVE DEE1 dee`. Ann is now `CLEAR`, with `GOTO BOB1 y`, `GOTO CY1 z` and `GOTO DEE1 g`.
+3. `PARK CY1 z cy`.
+
+- *Right:* Dee still has a place. Rule 13 says "If we park where we're sent, in any order, each of us
+  has an empty way in and a place of our own". If Dee parks first, all three do, and Ann stays
+  `CLEAR`. The broker follows "lists and requests are planned as if no place were given", which is
+  the owner's too, but rule 13 must always hold.
+- *Seen:* `NOPLACE DEE1`, though g is empty and she may be on her way to it, and Bob is released.
+- A `PARK` at a `GOTO` place changed another's `GOTO` 72 times in the random evenings below.
+
+**5. With no attendant in the tokens file, the broker starts and sends requests to nobody.** This is
+minor, since the desk would soon notice. With the lane `exit a1 s1 b1 exit`, send `PARK VAN a1`,
+`PARK CY1 b1 cy` and `PARK ANN1 s1 ann`. Take out the desk's line, restart, and have Ann send
+`LEAVE ANN1`.
+
+- *Right:* it refuses to start, as it does for a missing driver, or else asks Cy. Rule 11 says "No
+  request goes to someone who can't sign in", and the file says that no attendant can.
+- *Seen:* it starts with no word of that. Ann gets `BLOCKED ANN1 VAN`, which nobody can be told to
+  move, and Cy isn't asked.
+
+### For the owner to decide
+These follow the rules as they're written, but could hurt someone.
+- **`OUT` where `GONE` was meant leaves a departure standing for ever.** With the lane `exit a1* s1*`,
+  Ann at s1 sends `LEAVE ANN1` to go to lunch, and the desk sends `OUT ANN1` ("may come back"). She
+  has `NOPLACE` in an empty garage. After `PARK ANN1 s1 ann`, Bob arrives and gets `NOPLACE`, and if
+  he parks at a1, he's asked to move for the trip that she has already made.
+- **One missed request can count against a driver for days.** Silence lasts as long as the batch, and
+  one departure like that keeps the batch open. It outlasted the driver's `GONE`, his return and his
+  own `LEAVE CY1 480`. Three cars were then moved for Ann, where his alone would have done.
+- **A car that leaves can cost another its `GOTO`.** A route moves to the way that has just opened, a
+  car is released, and a place that was given is no longer allowed. An expected `GONE` or `OUT`
+  changed somebody's `GOTO` about once in 40 of the random evenings.
+- **A layout whose lines end in a bare CR is read as one lane, with no warning.** With `exit a1 s1`
+  and `exit b1`, a car at s1 is told `CLEAR` though a1 is taken. CRLF, tabs and a BOM are fine.
+
+### What I tried, and found nothing else in
+- About 129,000 random evenings of visitors' cars on 6 to 70 places, in which cars drove out, left and
+  parked just as they were told, a third of them with refusals and changes of mind mixed in. Doing as
+  told never undid a `CLEAR`, parking at a `GOTO` place always ended the move, no plan had a car to
+  spare, and the fewest cars were disturbed (checked with up to 14 that could be).
+- On bug 2: with no silent driver, a `WANT` for a parked car took no place away, and had no car asked
+  that wasn't leaving. It did sometimes swap a list for another, even with just seven cars.
+- Data saved by the builds of 8dd27c0, 9138dc5, 119ad97 and 9429f4a in the middle of a batch, and then
+  a new layout without the place that a car was staying out of.
+- Writes that fail, by a limit on file size, for commands and for the timer, and then work again. I
+  didn't fill a real disk.
+- 60 kills and shutdowns during two million `PARK`s from four attendants, which lost none that had
+  been answered, and a broker that was frozen for longer than `--patience` with a `CAN` waiting.
+- 9,935 subscribed drivers, 2,000 of them with a notice due, and then 150 seconds of quiet. And 2,000
+  arrivals who all choose at once, on about 10,000 links, which took 0.9 s.
+- Tokens that are repeated, hashed or not ASCII, and flags that are zero or negative.
+
+I didn't try a public address, or setting the clock.
