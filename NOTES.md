@@ -1,12 +1,5 @@
 # Notes
 
-## Open questions
-- **Should a wish get a place that's empty and given to nobody, but isn't allowed?** The ticket for
-  `WANT` reads that way, but rules 13 and 14 outrank it. So a car isn't sent to the place that it
-  wants if it couldn't get there, would shut out a car that has been sent, or would spoil a list. A
-  released car may come back at any time, so its old place isn't another's own, and counts as taken
-  for the lists. The `WANT` is still accepted and kept, and the car chooses as if it had no wish.
-
 ## Rules that must always hold
 1. If the listed cars leave in the stated order, each of them can drive out, and then so can I.
 2. I'm asked to move only if my car has to, on the way out that disturbs the fewest cars. That's
@@ -125,6 +118,8 @@
 - `WANT` records the place that a parked or outside car wants, or withdraws that. It's from the
   car's driver, whoever has the keys, or from the attendants. A wish reserves nothing, and no notice
   tells of it.
+- A wish only gets a place that's allowed, and a released car's old place counts in that. Otherwise
+  the `WANT` is still accepted and kept, and the car chooses as if it had no wish.
 - A wish lasts through parking, driving out and restarts, until another `WANT`, `GONE` or a change
   of driver. It's ignored while the layout has no such starred place, and never stops the broker
   from starting.
