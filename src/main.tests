@@ -23,6 +23,8 @@ const tokens = """
   bob 0 secret-token-of-bob
   cy 0 secret-token-of-cy
   di 0 secret-token-of-di
+  dee 0 secret-token-of-dee
+  eve 0 secret-token-of-eve
   """
 
 const command_line = "--listen 127.0.0.1:8090 --layout garage.txt --tokens tokens.txt"
@@ -192,7 +194,7 @@ test "only attendants say where a car is" {
 test "the broker won't start if someone has two roles, an unknown role or a bad name" {
   with_server(() => {
     send_sigterm()
-    write_file("tokens.txt", "{tokens}\n{each("ann 1", "dee 2", "Dee 0")} another-secret-token\n")
+    write_file("tokens.txt", "{tokens}\n{each("ann 1", "zed 2", "Zed 0")} another-secret-token\n")
     expect run_command(command_line).exit_code == 2
   })
 }
@@ -452,7 +454,7 @@ test "a driver is sent the same bytes whatever has become of someone else's car"
 
 // ## Drivers who never come
 
-const everyone: List<Text> = ["desk", "ann", "bob", "cy", "di"]
+const everyone: List<Text> = ["desk", "ann", "bob", "cy", "di", "dee", "eve"]
 
 // Ann is behind Bob on the short aisle, and behind Cy and Di on the long one. All have subscribed.
 fn with_four_drivers(patience: Duration, scenario: fn()) {
@@ -791,9 +793,13 @@ const starred_aisle = "exit a1* a2* a3*\na1 s1*\na2 s2*"
 
 // Everyone has subscribed, after the desk has sent these commands.
 fn with_lanes(garage: Str, commands: [Text], scenario: fn()) {
+  with_garage("", garage, commands, scenario)
+}
+
+fn with_garage(flags: Str, garage: Str, commands: [Text], scenario: fn()) {
   scenarios.run(
     main,
-    settings: command_line.words().list(),
+    settings: "{command_line} {flags}".words().list(),
     files: [("garage.txt", garage), ("tokens.txt", tokens)],
     () => {
       for name in everyone { _ = subscribe(name) }
@@ -1058,5 +1064,58 @@ test "whatever fails, a wish is saved with its place, and kept once confirmed" {
 
     // Choosing again makes no difference, so the wish and the place agree.
     expect send("ann", "STAY ANN1") == "OK"
+  })
+}
+
+// ## Routes round silent drivers
+
+// Ann can leave past Bob or past Cy.
+const ring = "exit a1 s1 b1 exit"
+const on_the_ring: List<Text> = ["PARK BOB1 a1 bob", "PARK CY1 b1 cy", "PARK ANN1 s1 ann"]
+
+// Returns what has reached the person, with times as T.
+fn news(name: Str) -> Text { timeless(unread(name)) }
+
+// Ann and Dee are both leaving, and Dee's only way out is past Bob.
+fn with_both_behind_bob(flags: Str, scenario: fn()) {
+  with_garage(flags, "{ring}\na1 t1", on_the_ring + ["PARK DEE1 t1 dee"], () => {
+    expect heard_after("desk", "LEAVE ANN1")["ann"] == "BLOCKED ANN1 T BOB1"
+    expect heard_after("desk", "LEAVE DEE1")["dee"] == "BLOCKED DEE1 T BOB1"
+    scenario()
+  })
+}
+
+test "a driver goes round one who never comes, even if somebody else has to wait for him" {
+  with_both_behind_bob("--patience 1h --grace 2s", () => {
+    answered = command("bob", "CAN BOB1")
+    skip_notices()
+    expect desk_hears_at(answered + 2s).has("DRIVER bob SILENT")
+    expect news("ann") == "BLOCKED ANN1 T CY1"
+    expect news("cy") == "MOVE 1 CY1 turn 1 for ANN1 at T"
+    expect news("dee") == ""
+    expect news("bob") == "UPDATE 1 BOB1 turn 1 for DEE1 at T"
+
+    before = send("desk", "SUBSCRIBE")
+    start([])
+    expect reconnect("desk") == before
+    expect timeless(reconnect("cy")).ends_with("MOVE 1 CY1 turn 1 for ANN1 at T\nOK")
+    expect timeless(reconnect("bob")).ends_with("MOVE 1 BOB1 turn 1 for DEE1 at T\nOK")
+  })
+}
+
+test "another's departure doesn't put a driver back behind one who is silent" {
+  with_both_behind_bob("--patience 2s", () => {
+    wait(3s)
+    expect news("ann") == "BLOCKED ANN1 T CY1"
+    _ = command("cy", "CAN CY1")
+    skip_notices()
+    stayed = heard_after("desk", "STAY DEE1")
+    expect stayed["bob"] == "RELEASE 1"
+    left = heard_after("desk", "LEAVE DEE1")
+    expect left["dee"] == "BLOCKED DEE1 T BOB1"
+      and left["bob"] == "MOVE 2 BOB1 turn 1 for DEE1 at T"
+    wait(5s)
+    for name in ["ann", "cy"] { expect stayed[name] + left[name] + news(name) == "" }
+    expect heard_after("desk", "OUT CY1")["ann"] == "CLEAR ANN1 T"
   })
 }
