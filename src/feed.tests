@@ -138,6 +138,11 @@ fn Client.can_leave(self, plate: Text, gone: [Text]) -> Bool {
   reached.has("exit")
 }
 
+// Whether the car could leave past some of `cars`, without waiting for any that's `unwanted`.
+fn Client.can_go_round(self, plate: Text, cars: [Text], unwanted: fn(Text) -> Bool) -> Bool {
+  @can_leave(plate, cars.filter(car => not @away.has(car) and not unwanted(car)))
+}
+
 // Whether a driver, who knew of the cars in `known`, may be sent this line. It's judged by what the
 // attendants know. Rule 8 is checked for each list, so a car that's on one is really in the way.
 fn Client.may_tell(self, driver: Text, known: [Text], line: Str) -> Bool {
@@ -302,6 +307,10 @@ fn Day.check_rules(self) {
     }
 
     expect desk.can_leave(plate, blockers)
+    if blockers.any(car => desk.is_silent(car)) {
+      expect not desk.can_go_round(plate, desk.places.keys(), car => desk.is_silent(car))
+    }
+
     for i, car in blockers {
       expect desk.can_leave(car, blockers[..i]) and not desk.away.has(car)
       expect not desk.can_leave(plate, blockers.filter(other => other != car))
@@ -442,6 +451,24 @@ test "a driver is waited for until their time has run out, and no longer" (seed:
       6 => day.take_random_step()
       7 => day.restart(10s * day.rng.below(30))
       else => day.wait(10s * (1 + day.rng.below(12)))
+    }
+
+    day.listen()
+    day.check_rules()
+  }
+}
+
+// Departures keep joining the batch, and few drivers answer. `check_rules` judges each list.
+test "nobody is left waiting for a silent driver while there's a better route to try" (seed: Int) {
+  var day = crowded_day(seed)
+  for _ in 0..30 {
+    desk = day.clients["desk"]
+    match day.rng.below(12) {
+      0..=3 => day.send_for_one("LEAVE", desk.places.keys())
+      4 => day.send_for_one("STAY", desk.routes.keys())
+      5 => day.send_for_one(day.pick(["CAN", "CANT", "OUT"]), desk.first_blockers())
+      6 => day.restart(10s * day.rng.below(30))
+      else => day.wait(1m * (1 + day.rng.below(2)))
     }
 
     day.listen()

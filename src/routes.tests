@@ -263,6 +263,26 @@ test "a large batch tries another route around a silent driver" {
   expect blockers(lanes, cars, leavers) == List<Text>.filled(9, "b1 b2").join(", ")
 }
 
+// ## Silent drivers
+
+fn Puzzle.is_silent(self, place: Place) -> Bool {
+  @spots[place] is :silent | :silent_and_asked | :silent_leaving | :silent_leaving_and_asked
+}
+
+// Whether `car` can leave past `gone`, with no silent driver if it has a route that has none.
+fn Puzzle.serves(self, car: Place, gone: [Place]) -> Bool {
+  willing = @movable_cars().filter(place => not @is_silent(place))
+  @can_leave(car, if @can_leave(car, willing) { gone.filter(it => willing.has(it)) } else { gone })
+}
+
+test "in a batch of any size, each car goes round the silent drivers that it can" (seed: Int) {
+  for puzzle in half_cleared_garages(seed) + [random_puzzle(seed, size: 40, max_leavers: 20)] {
+    for i, found in puzzle.solve() {
+      if found is some(route) { expect puzzle.serves(puzzle.leavers[i], route.blockers) }
+    }
+  }
+}
+
 // ## Ways that have been cleared
 
 test "a blocked car changes its list to let a car back in, if it couldn't skip any on the new one" {
