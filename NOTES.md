@@ -3,8 +3,8 @@
 ## Rules that must always hold
 1. If the listed cars leave in the stated order, each of them can drive out, and then so can I.
 2. I'm asked to move only if my car has to, on the way out that disturbs the fewest cars. That's
-   exact for up to eight blocked departures, and a larger batch gets a plan with no car to spare. If
-   the attendants hold my keys, they're asked and I'm not.
+   exact for up to eight blocked departures, and a larger batch gets a plan with no car to spare.
+   Going round silent drivers comes first. If the attendants hold my keys, they're asked and I'm not.
 3. However many departures I block, I have one request open at a time. I'm only asked again after
    being told that it's over, which may be in the same batch.
 4. If I was asked to move, I'm told when that's no longer needed, even if I was offline or the
@@ -37,6 +37,8 @@
 - `OUT` for a car that's outside already, even an arrival, still makes a driver who is `ASKED` or
   `SILENT` count as `COMING`.
 - Departures are "close in time" within five minutes, unless a flag says otherwise.
+- My list never has a silent driver's car if I have a route without one, whatever the other
+  departures need, and even if more cars are disturbed. That outranks rule 2 and the ranking.
 - Plans are ranked by the fewest cars of silent drivers, then the fewest cars that weren't leaving
   anyway, then the fewest cars that haven't been asked yet, then the fewest cars that move, and last
   the fewest places that cars are kept out of. Rules 7 and 8 come before that last count. It needn't

@@ -6,46 +6,52 @@
 import ./detours
 import ./layout { Layout, Place, exit }
 import ./search { reachable }
+import ./silence { Limits }
 import ./spots { Spot }
 
 const max_exact_leavers = 8
 
 // Returns whether departing cars are to drive through each place. Every one of `leavers` that can
-// get out at all can do so through these, with no detour, and no car could be left out of them.
-pub fn open_places(layout: Layout, spots: [Spot], leavers: [Place]) -> List<Bool> {
+// get out at all can do so through these, within its limit and with no detour, and no car could be
+// left out of them.
+pub fn open_places(layout: Layout, spots: [Spot], leavers: [Place], limits: Limits) -> List<Bool> {
   is_free = reachable(layout, spots.map(spot => spot.toll == 0))
   can_be_freed = reachable(layout, spots.map(spot => spot.toll is not none))
 
   // These need a car to move, or to stay outside.
   dependent = leavers.filter(car => can_be_freed[car] and not is_free[car])
-  cheapest = cheapest_plan(layout, spots, dependent)
-  if detours.is_direct(layout, spots, dependent, cheapest) { return cheapest }
+  cheapest = cheapest_plan(layout, spots, dependent, limits)
+  if detours.is_direct(layout, spots, dependent, limits, cheapest) { return cheapest }
 
   // The shortcuts' places have to be kept anyway, which may break a tie between cars the other way.
-  direct = detours.straighten(layout, spots, dependent, cheapest)
+  direct = detours.straighten(layout, spots, dependent, limits, cheapest)
   with_shortcuts = List<Spot>.filled_by(
     spots.size,
     place => if direct[place] and not cheapest[place] { :empty } else { spots[place] },
   )
-  other = cheapest_plan(layout, with_shortcuts, dependent)
-  best = better(spots, direct, detours.straighten(layout, spots, dependent, other))
+  other = cheapest_plan(layout, with_shortcuts, dependent, limits)
+  best = better(spots, direct, detours.straighten(layout, spots, dependent, limits, other))
   if not (any place, spot in spots { spot is :released and best[place] }) { return best }
 
   // Before a released car is stopped, see whether the places that are being kept open would do.
   with_vacated = List.filled_by(spots.size, place => cheapest[place] or spots[place] is :vacated)
-  better(spots, best, detours.straighten(layout, spots, dependent, with_vacated))
+  better(spots, best, detours.straighten(layout, spots, dependent, limits, with_vacated))
 }
 
-fn cheapest_plan(layout: Layout, spots: [Spot], leavers: [Place]) -> List<Bool> {
-  if leavers.size <= max_exact_leavers { return exact_plan(layout, spots, leavers) }
+fn cheapest_plan(layout: Layout, spots: [Spot], leavers: [Place], limits: Limits) -> List<Bool> {
+  if leavers.size <= max_exact_leavers { return exact_plan(layout, spots, leavers, limits) }
 
-  revised = revise_plan(layout, spots, leavers)
+  revised = revise_plan(layout, spots, leavers, limits)
   is_clear = reachable(layout, spots.map(spot => not spot.has_car))
   blocked = leavers.filter(car => not is_clear[car])
   if blocked.is_empty() or blocked.size > max_exact_leavers { return revised }
 
   // The others have empty ways, so they make no difference to which cars have to move.
-  better(spots, revised, complete(layout, spots, leavers, exact_plan(layout, spots, blocked)))
+  better(
+    spots,
+    revised,
+    complete(layout, spots, leavers, limits, exact_plan(layout, spots, blocked, limits)),
+  )
 }
 
 // Returns `kept` unless the other plan costs less.
@@ -60,7 +66,7 @@ fn better(spots: [Spot], take kept: List<Bool>, take other: List<Bool>) -> List<
 // that they'd all come from. That's none where they start or meet.
 data Gathering { costs: List<Int?>, previous: List<Place?> }
 
-fn exact_plan(layout: Layout, spots: [Spot], leavers: [Place]) -> List<Bool> {
+fn exact_plan(layout: Layout, spots: [Spot], leavers: [Place], limits: Limits) -> List<Bool> {
   tolls = spots.map(spot => spot.toll)
   var is_open = tolls.map(toll => toll == 0)
   if leavers.is_empty() { return is_open }
@@ -69,15 +75,18 @@ fn exact_plan(layout: Layout, spots: [Spot], leavers: [Place]) -> List<Bool> {
   var gatherings: List<Gathering> = [Gathering { costs: [], previous: [] }]  // for the empty group
   for group in 1..=everyone {
     var costs = meeting_costs(gatherings, group, tolls.size)
+    var members = List<Place>()
     for bit, car in leavers {
-      if group != 1 << bit { continue }
+      if group & (1 << bit) != 0 { members.push(car) }
+    }
 
+    if members is [car] {
       // A car doesn't pay to drive out of its own place.
       costs[car] = 0
       for neighbor in layout.lanes.successors(car) { costs[neighbor] = 0 }
     }
 
-    previous = search.spread(layout, tolls, edit costs)
+    previous = search.spread(layout, limits.restrict(tolls, members), edit costs)
     gatherings.push(Gathering { costs, previous })
   }
 
@@ -135,12 +144,17 @@ fn retrace(gatherings: [Gathering], group: Int, destination: Place, edit is_open
 
 // Builds on the plan that people are following, so that they aren't sent back for one that's no
 // better. If it depends on silent drivers, a plan that starts without them is tried too.
-fn revise_plan(layout: Layout, spots: [Spot], leavers: [Place]) -> List<Bool> {
-  kept = complete(layout, spots, leavers, spots.map(spot => spot.is_open()))
+fn revise_plan(layout: Layout, spots: [Spot], leavers: [Place], limits: Limits) -> List<Bool> {
+  kept = complete(layout, spots, leavers, limits, spots.map(spot => spot.is_open()))
   if not spots.any(spot => spot.is_unanswered()) { return kept }
 
-  other =
-    complete(layout, spots, leavers, spots.map(spot => spot.is_open() and not spot.is_unanswered()))
+  other = complete(
+    layout,
+    spots,
+    leavers,
+    limits,
+    spots.map(spot => spot.is_open() and not spot.is_unanswered()),
+  )
   better(spots, kept, other)
 }
 
@@ -148,10 +162,11 @@ fn complete(
   layout: Layout,
   spots: [Spot],
   leavers: [Place],
+  limits: Limits,
   take is_open: List<Bool>,
 ) -> List<Bool> {
-  open_one_by_one(layout, spots.map(spot => spot.toll), leavers, edit is_open)
-  close_needless(layout, spots, leavers, edit is_open)
+  open_one_by_one(layout, spots.map(spot => spot.toll), leavers, limits, edit is_open)
+  close_needless(layout, spots, leavers, limits, edit is_open)
   is_open
 }
 
@@ -167,19 +182,31 @@ fn total_toll(spots: [Spot], is_open: [Bool]) -> Int {
 }
 
 // Gives each car in turn its cheapest way out, on which the places that are open already are free.
-fn open_one_by_one(layout: Layout, tolls: [Int?], leavers: [Place], edit is_open: [Bool]) {
-  var is_free = reachable(layout, is_open)
-  for car in leavers {
-    if is_free[car] { continue }
+fn open_one_by_one(
+  layout: Layout,
+  tolls: [Int?],
+  leavers: [Place],
+  limits: Limits,
+  edit is_open: [Bool],
+) {
+  var waiting = limits.held_up(layout, is_open, leavers)
+  while waiting.first() is some(car) {
     unpaid =
       List<Int?>.filled_by(tolls.size, place => if is_open[place] { 0 } else { tolls[place] })
-    for place in search.way_out(search.toward_exit(layout, unpaid), car) { is_open[place] = true }
-    is_free = reachable(layout, is_open)
+    next_places = search.toward_exit(layout, limits.restrict(unpaid, [car]))
+    for place in search.way_out(next_places, car) { is_open[place] = true }
+    waiting = limits.held_up(layout, is_open, waiting[1..])
   }
 }
 
 // Closes each place that the departing cars can do without, starting with the most costly.
-fn close_needless(layout: Layout, spots: [Spot], leavers: [Place], edit is_open: [Bool]) {
+fn close_needless(
+  layout: Layout,
+  spots: [Spot],
+  leavers: [Place],
+  limits: Limits,
+  edit is_open: [Bool],
+) {
   var costly = List<(Int, Place)>()
   for place, spot in spots {
     if is_open[place] and spot.toll is some(toll) and toll > 0 { costly.push((toll, place)) }
@@ -188,7 +215,6 @@ fn close_needless(layout: Layout, spots: [Spot], leavers: [Place], edit is_open:
   costly.sort()
   for (_, place) in reverse costly {
     is_open[place] = false
-    is_free = reachable(layout, is_open)
-    is_open[place] = leavers.any(car => not is_free[car])
+    is_open[place] = not limits.held_up(layout, is_open, leavers).is_empty()
   }
 }

@@ -5,13 +5,21 @@
 // could skip one of the cars on its list by driving through places that are empty now.
 import ./layout { Layout, Place, exit }
 import ./search
+import ./silence { Limits }
 import ./spots { Spot, open_tolls }
 
-// Whether all of `leavers` can get out through the open places, and none of them by a detour.
-pub fn is_direct(layout: Layout, spots: [Spot], leavers: [Place], is_open: [Bool]) -> Bool {
+// Whether all of `leavers` can get out through the open places, within their limits, and none of
+// them by a detour.
+pub fn is_direct(
+  layout: Layout,
+  spots: [Spot],
+  leavers: [Place],
+  limits: Limits,
+  is_open: [Bool],
+) -> Bool {
+  if not limits.held_up(layout, is_open, leavers).is_empty() { return false }
   next_places = search.toward_exit(layout, open_tolls(spots, is_open))
-  leavers.all(car => next_places[car] is not none)
-    and find_detour(layout, spots, leavers, next_places) is none
+  find_detour(layout, spots, leavers, next_places) is none
 }
 
 // Makes a plan direct by changing which places with no car are open. The same cars have to move.
@@ -19,6 +27,7 @@ pub fn straighten(
   layout: Layout,
   spots: [Spot],
   leavers: [Place],
+  limits: Limits,
   take is_open: List<Bool>,
 ) -> List<Bool> {
   // Each shortcut opens a place with no car, and there can't be a detour once they're all open.
@@ -32,7 +41,7 @@ pub fn straighten(
     for place, spot in spots {
       if spot != kind or not is_open[place] { continue }
       is_open[place] = false
-      is_open[place] = not is_direct(layout, spots, leavers, is_open)
+      is_open[place] = not is_direct(layout, spots, leavers, limits, is_open)
     }
   }
 

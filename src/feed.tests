@@ -138,9 +138,11 @@ fn Client.can_leave(self, plate: Text, gone: [Text]) -> Bool {
   reached.has("exit")
 }
 
-// Whether the car could leave past some of `cars`, without waiting for any that's `unwanted`.
-fn Client.can_go_round(self, plate: Text, cars: [Text], unwanted: fn(Text) -> Bool) -> Bool {
-  @can_leave(plate, cars.filter(car => not @away.has(car) and not unwanted(car)))
+// Whether the car can leave past `gone`, with no silent driver if it has a route that has none.
+fn Client.serves(self, plate: Text, gone: [Text]) -> Bool {
+  willing = @places.keys().filter(car => not @away.has(car) and not @is_silent(car))
+  if not @can_leave(plate, willing) { return @can_leave(plate, gone) }
+  @can_leave(plate, gone.filter(car => willing.has(car)))
 }
 
 // Whether a driver, who knew of the cars in `known`, may be sent this line. It's judged by what the
@@ -307,10 +309,7 @@ fn Day.check_rules(self) {
     }
 
     expect desk.can_leave(plate, blockers)
-    if blockers.any(car => desk.is_silent(car)) {
-      expect not desk.can_go_round(plate, desk.places.keys(), car => desk.is_silent(car))
-    }
-
+    if blockers.any(car => desk.is_silent(car)) { expect desk.serves(plate, blockers) }
     for i, car in blockers {
       expect desk.can_leave(car, blockers[..i]) and not desk.away.has(car)
       expect not desk.can_leave(plate, blockers.filter(other => other != car))
@@ -501,7 +500,7 @@ fn Client.check_fewest(self, were_asked: [Text]) {
   }
 
   for gone in better {
-    expect @routes.any((plate, route) => route is not none and not @can_leave(plate, gone))
+    expect @routes.any((plate, route) => route is not none and not @serves(plate, gone))
   }
 }
 

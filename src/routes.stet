@@ -5,6 +5,7 @@ import ./choice
 import ./layout { Layout, Place, exit }
 import ./review
 import ./search { Cheapest, is_settled, pays_for }
+import ./silence
 import ./spots { Spot, are_car_tolls, car_tolls, open_tolls }
 import ./ways { agree, all_agree, is_clear, is_fair, is_good_plan, is_in_the_way, is_sound }
 
@@ -19,7 +20,8 @@ pub fn plan(layout: Layout, spots: [Spot], leavers: [Place]) -> List<Route?> {
   proved require spots.size == layout.names.size
   claim is_good_plan(layout, spots, leavers, result)
 
-  plan_through(layout, spots, leavers, choice.open_places(layout, spots, leavers))
+  limits = silence.limits(layout, spots, leavers)
+  plan_through(layout, spots, leavers, choice.open_places(layout, spots, leavers, limits))
 }
 
 // The choice of open places is only tested, so it's taken as a proposal. If it would hold someone

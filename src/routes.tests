@@ -108,7 +108,8 @@ fn Puzzle.routes_through(self, is_open: [Bool]) -> List<Route?> {
 fn Puzzle.solve(self) -> List<Route?> {
   garage = @garage()
   routes = plan(garage, @spots, @leavers)
-  expect routes == @routes_through(choice.open_places(garage, @spots, @leavers))
+  limits = silence.limits(garage, @spots, @leavers)
+  expect routes == @routes_through(choice.open_places(garage, @spots, @leavers, limits))
   routes
 }
 
@@ -163,7 +164,7 @@ fn moved_cars(routes: [Route?]) -> List<Place> {
 }
 
 fn Puzzle.frees_as_many(self, routes: [Route?], gone: [Place]) -> Bool {
-  every i, found in routes { found is none or @can_leave(@leavers[i], gone) }
+  every i, found in routes { found is none or @serves(@leavers[i], gone) }
 }
 
 // What moving these cars costs, with the most important thing first.
