@@ -1119,3 +1119,41 @@ test "another's departure doesn't put a driver back behind one who is silent" {
     expect heard_after("desk", "OUT CY1")["ann"] == "CLEAR ANN1 T"
   })
 }
+
+// Eve's departure keeps the batch open, and with it the drivers' silence.
+const eve_leaves: List<Text> = ["PARK EVE1 z eve", "LEAVE EVE1"]
+
+test "a driver who missed somebody else's request is tried when mine falls silent" {
+  commands = on_the_ring + ["PARK DEE1 t1 dee"] + eve_leaves
+  with_garage("--patience 2s --grace 2s", "{ring}\nb1 t1\nexit z", commands, () => {
+    _ = command("desk", "LEAVE DEE1")
+    wait(3s)
+    expect news("desk") == "DRIVER cy SILENT"
+    for line in ["STAY DEE1", "GONE CY1", "PARK CY1 b1 cy"] { _ = command("desk", line) }
+    expect heard_after("desk", "LEAVE ANN1")["ann"] == "BLOCKED ANN1 T BOB1"
+    answered = command("bob", "CAN BOB1")
+    skip_notices()
+    expect desk_hears_at(answered + 2s).has("DRIVER bob SILENT")
+    expect news("ann") == "BLOCKED ANN1 T CY1"
+    expect news("cy") == "MOVE 2 CY1 turn 1 for ANN1 at T"
+    expect news("bob") == "RELEASE 1"
+  })
+}
+
+test "a new departure tries each of two silent drivers once, and then the list stays as it is" {
+  with_garage("--patience 2s", "{ring}\nexit z", on_the_ring + eve_leaves, () => {
+    _ = command("desk", "LEAVE ANN1")
+    wait(7s)
+    expect ["bob", "cy"].all(name => send("desk", "SUBSCRIBE").contains("DRIVER {name} SILENT"))
+    _ = command("desk", "STAY ANN1")
+    skip_notices()
+    left = server_time()
+    expect heard_after("desk", "LEAVE ANN1")["ann"] == "BLOCKED ANN1 T BOB1"
+    expect desk_hears_at(left + 2s).map(line => timeless(line)) == ["BLOCKED ANN1 T CY1"]
+    expect news("ann") == "BLOCKED ANN1 T CY1"
+    expect news("cy") == "MOVE 2 CY1 turn 1 for ANN1 at T"
+    skip_notices()
+    wait(10s)
+    for name in everyone { expect news(name) == "" }
+  })
+}
