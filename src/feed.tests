@@ -138,13 +138,6 @@ fn Client.can_leave(self, plate: Text, gone: [Text]) -> Bool {
   reached.has("exit")
 }
 
-// Whether the car can leave past `gone`, with no silent driver if it has a route that has none.
-fn Client.serves(self, plate: Text, gone: [Text]) -> Bool {
-  willing = @places.keys().filter(car => not @away.has(car) and not @is_silent(car))
-  if not @can_leave(plate, willing) { return @can_leave(plate, gone) }
-  @can_leave(plate, gone.filter(car => willing.has(car)))
-}
-
 // Whether a driver, who knew of the cars in `known`, may be sent this line. It's judged by what the
 // attendants know. Rule 8 is checked for each list, so a car that's on one is really in the way.
 fn Client.may_tell(self, driver: Text, known: [Text], line: Str) -> Bool {
@@ -189,6 +182,8 @@ data Day {
   released: Map<Text, Text> = Map(),  // The same, for those released in this batch but not back.
   willing: Set<Text> = Set(),  // Those who have said CAN or driven out, and not said CANT since.
   waited: Map<Text, Duration> = Map(),  // What each driver has used of their patience or grace.
+  // For each car in the batch, the drivers who have run out of time since it joined.
+  missed: Map<Text, Set<Text>> = Map(),
   held: Map<Text, Text?> = Map(),  // The directions that cars may keep through the next change.
   wishes: Map<Text, Text> = Map(),
 }
@@ -207,6 +202,7 @@ fn Day.listen(edit self) {
   for name in drivers { @check_clock(name, earlier_answers.get(name) else "IDLE") }
 
   desk = @clients["desk"]
+  @missed = Map.of(desk.routes.keys(), plate => (plate, @missed.get(plate) else Set()))
   asked = @clients.values().flat_map(client => client.tasks.keys())
   for car, place in @to_clear { @released[car] = place }
   @to_clear = Map.of(asked, car => (car, desk.places.get(car) else @released[car]))
@@ -225,6 +221,10 @@ fn Day.is_timed(self, driver: Text) -> Bool {
   match @clients.get("desk")?.answers.get(driver) {
     some("ASKED") => true
     some("COMING") => @clients[driver].first_turns.any(at => at <= @broker.now)
+    some("SILENT") => @clients["desk"].routes.any((plate, route) => {
+      @missed.get(plate)?.has(driver) != true
+        and (route else []).any(car => @clients["desk"].movers[car] == driver)
+    })
     else => false
   }
 }
@@ -233,8 +233,12 @@ fn Day.is_timed(self, driver: Text) -> Bool {
 fn Day.check_clock(edit self, driver: Text, was: Text) {
   answer = @clients["desk"].answers.get(driver) else "IDLE"
   has_run_out = (@waited.get(driver) else 0s) >= if was == "COMING" { grace } else { patience }
-  expect (answer == "SILENT" and was != "SILENT") == has_run_out
-  if answer != was or not @is_timed(driver) { @waited.swap_remove(driver) }
+  if was != "SILENT" { expect (answer == "SILENT") == has_run_out }
+  if has_run_out {
+    for _, edit names in @missed { names.add(driver) }
+  }
+
+  if has_run_out or answer != was or not @is_timed(driver) { @waited.swap_remove(driver) }
 }
 
 // Everything in a day happens on a multiple of ten seconds.
@@ -282,7 +286,10 @@ fn Day.send(edit self, line: Str) {
       if verb == "CAN" or desk.places.has(car) { @waited.swap_remove(desk.movers[car]) }
     }
     ["CANT", car, ..] => @willing.swap_remove(@clients["desk"].movers[car])
-    ["LEAVE" | "STAY", car, ..] => @held.swap_remove(car)
+    ["LEAVE" | "STAY", car, ..] => {
+      @held.swap_remove(car)
+      @missed.swap_remove(car)
+    }
     ["WANT", car] => {
       @held.swap_remove(car)
       @wishes.swap_remove(car)
@@ -299,6 +306,17 @@ fn Day.send(edit self, line: Str) {
   }
 }
 
+// The cars that a departure may be told to wait for. They have no silent driver if that leaves it a
+// route, and otherwise none who has run out of time since it joined, if that does.
+fn Day.may_wait_for(self, plate: Text) -> List<Text> {
+  desk = @clients["desk"]
+  movable = desk.places.keys().filter(car => not desk.away.has(car))
+  willing = movable.filter(car => not desk.is_silent(car))
+  if desk.can_leave(plate, willing) { return willing }
+  untried = movable.filter(car => willing.has(car) or not @missed[plate].has(desk.movers[car]))
+  if desk.can_leave(plate, untried) { untried } else { movable }
+}
+
 fn Day.check_rules(self) {
   desk = @clients["desk"]
   var needed = Set<Text>()
@@ -309,7 +327,10 @@ fn Day.check_rules(self) {
     }
 
     expect desk.can_leave(plate, blockers)
-    if blockers.any(car => desk.is_silent(car)) { expect desk.serves(plate, blockers) }
+    if blockers.any(car => desk.is_silent(car)) {
+      expect Set.of(@may_wait_for(plate)).has_all(Set.of(blockers))
+    }
+
     for i, car in blockers {
       expect desk.can_leave(car, blockers[..i]) and not desk.away.has(car)
       expect not desk.can_leave(plate, blockers.filter(other => other != car))
@@ -473,6 +494,15 @@ test "nobody is left waiting for a silent driver while there's a better route to
     day.listen()
     day.check_rules()
   }
+
+  // Once each driver has had their time, nothing more happens.
+  for _ in 0..drivers.size + 3 {
+    day.wait(30m)
+    day.listen()
+    day.check_rules()
+  }
+
+  expect not dispatch.is_due(day.broker.state, day.broker.garage.timing, day.broker.now + 24h)
 }
 
 // ## The fewest cars
@@ -487,7 +517,7 @@ fn Client.trouble(self, gone: [Text], were_asked: [Text]) -> List<Int> {
   ]
 }
 
-fn Client.check_fewest(self, were_asked: [Text]) {
+fn Client.check_fewest(self, were_asked: [Text], may_wait_for: Map<Text, List<Text>>) {
   lists = @routes.values().filter_map(route => route)
   if lists.count(list => not list.is_empty()) > 8 { return }
 
@@ -500,7 +530,9 @@ fn Client.check_fewest(self, were_asked: [Text]) {
   }
 
   for gone in better {
-    expect @routes.any((plate, route) => route is not none and not @serves(plate, gone))
+    expect @routes.any((plate, route) => {
+      route is not none and not @can_leave(plate, gone.filter(car => may_wait_for[plate].has(car)))
+    })
   }
 }
 
@@ -517,7 +549,8 @@ test "while people leave, refuse and fail to answer, no other cars would rank be
     }
 
     day.listen()
-    day.clients["desk"].check_fewest(were_asked)
+    desk = day.clients["desk"]
+    desk.check_fewest(were_asked, Map.of(desk.routes.keys(), car => (car, day.may_wait_for(car))))
   }
 }
 
