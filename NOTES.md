@@ -17,7 +17,8 @@
    `CLEAR`.
 8. When I'm told `BLOCKED`, every listed car is really in my way: if all the others on my list drove
    out and that one stayed, I still couldn't leave.
-9. If another route exists, a single `CAN` never keeps me waiting without limit.
+9. If another route exists, a single `CAN` never keeps me waiting without limit. I'm never kept
+   waiting without limit for a silent driver while I have a route whose drivers haven't been tried.
 10. I'm never counted as silent for time when the broker was down, or, once I've said `CAN`, for
     time when I couldn't or needn't yet move.
 11. No request goes to someone who can't sign in. The broker takes the tokens file's word for that.
@@ -39,6 +40,12 @@
 - Departures are "close in time" within five minutes, unless a flag says otherwise.
 - My list never has a silent driver's car if I have a route without one, whatever the other
   departures need, and even if more cars are disturbed. That outranks rule 2 and the ranking.
+- If all my routes have silent drivers, my list has none who has run out of time since my departure
+  joined the batch, while I have a route without one. That too outranks rule 2 and the ranking. Once
+  each route has such a driver, the trying stops and the ranking decides. Another `LEAVE` joins anew.
+- A silent driver is *tried again* while they're on the list of a departure that joined after they
+  last ran out of time. They have their whole patience from when that begins, and stay `SILENT`
+  meanwhile, so anyone who has a route with nobody silent still avoids them.
 - Plans are ranked by the fewest cars of silent drivers, then the fewest cars that weren't leaving
   anyway, then the fewest cars that haven't been asked yet, then the fewest cars that move, and last
   the fewest places that cars are kept out of. Rules 7 and 8 come before that last count. It needn't

@@ -8,17 +8,28 @@ import ./requests { Requests }
 
 pub type Answer =
   | awaited(until: Moment)
-  | coming                  // They have no car whose turn it is, so they aren't being timed.
+  | coming  // They have no car whose turn it is, so they aren't being timed.
   | expected(from: Moment)  // They're coming, and their grace counts from then, which may be ahead.
-  | silent                  // Routes avoid this driver's cars if they can, until the batch is over.
+  | ran_out(at: Moment)  // They're silent, until they answer or the batch is over.
+  | retried(ran_out: Moment, until: Moment)  // They're still silent, but have another chance.
+  | silent  // An older broker saved this, without the time.
 
 pub type Answers = store.Table<Name, Answer>
 
+// Returns when the driver last ran out of time, if they're silent.
+pub fn Answer.silent_since(self) -> Moment? {
+  match self {
+    :ran_out(at) | :retried(at, _) => at
+    :silent => Moment.epoch()
+    :awaited(_) | :coming | :expected(_) => none
+  }
+}
+
 pub fn Answer.has_run_out(self, grace: Duration, now: Moment) -> Bool {
   match self {
-    :awaited(until) => until <= now
+    :awaited(until) | :retried(_, until) => until <= now
     :expected(from) => from + grace <= now
-    :coming | :silent => false
+    :coming | :ran_out(_) | :silent => false
   }
 }
 
@@ -41,6 +52,7 @@ pub fn restart_clocks(edit answers: Answers, deadline: Moment) {
   claim every name: Name {
     answers.row(name) == match (old answers).row(name) {
       some(:awaited(_)) => some(Answer.awaited(deadline))
+      some(:retried(since, _)) => some(Answer.retried(since, deadline))
       some(:expected(_)) => some(Answer.coming)
       other => other
     }
@@ -49,17 +61,21 @@ pub fn restart_clocks(edit answers: Answers, deadline: Moment) {
   for name, answer in answers.all().to_map() {
     match answer {
       :awaited(_) => answers.put(name, :awaited(deadline))
+      :retried(since, _) => answers.put(name, :retried(since, deadline))
       :expected(_) => answers.put(name, :coming)  // `time_arrivals` starts it from the next plan.
-      :coming | :silent => {}
+      :coming | :ran_out(_) | :silent => {}
     }
   }
 }
 
-// The drivers who have a parked car to move, and those who have one to keep outside.
-pub data Asked { to_move: Set<Name> = Set(), to_stay_out: Set<Name> = Set() }
+pub data Asked {
+  to_move: Set<Name> = Set(),  // These drivers have a parked car to move.
+  to_stay_out: Set<Name> = Set(),  // These have one to keep outside.
+  to_retry: Set<Name> = Set(),  // These last ran out of time before someone who needs them joined.
+}
 
-// Starts waiting for the drivers who are newly asked to move, and forgets those who no longer
-// matter. Nobody has to answer just to stay out.
+// Starts waiting for the drivers who are newly asked to move or tried again, and forgets those who
+// no longer matter. Nobody has to answer just to stay out.
 pub fn track(edit answers: Answers, asked: Asked, deadline: Moment, is_batch_over: Bool) {
   claim silences_nobody((old answers).contents(), answers.contents())
 
@@ -67,10 +83,16 @@ pub fn track(edit answers: Answers, asked: Asked, deadline: Moment, is_batch_ove
     still_matters = match answer {
       :awaited(_) => asked.to_move.has(name)
       :coming | :expected(_) => asked.to_move.has(name) or asked.to_stay_out.has(name)
-      :silent => not is_batch_over
+      :ran_out(_) | :retried(_, _) | :silent => not is_batch_over
     }
 
-    if not still_matters { answers.remove(name) }
+    if not still_matters {
+      answers.remove(name)
+    } else if answer.silent_since() is some(since) {
+      is_wanted = asked.to_retry.has(name)
+      if is_wanted == (answer is :retried(_, _)) { continue }
+      answers.put(name, if is_wanted { :retried(since, deadline) } else { :ran_out(since) })
+    }
   }
 
   for name in asked.to_move {

@@ -1,4 +1,5 @@
 // What the broker knows about one car.
+import ./answers { Answers }
 import ./names { Name, Plate }
 import ./people { Person }
 import ./spots { Spot }
@@ -31,7 +32,11 @@ pub type Outlook =
   | blocked(List<Plate>)  // It can drive out once these have, in this order.
   | stuck                 // Every way out has a car that nobody can come for.
 
-pub data Departure { at: Moment, outlook: Outlook = :planned }
+pub data Departure {
+  at: Moment,
+  outlook: Outlook = :planned,
+  joined: Moment? = none,  // When it joined the batch.
+}
 
 // Where an outside car has been told to park.
 pub type Directions = go_to(place: Name) | no_place
@@ -59,6 +64,11 @@ pub fn Car.vacated_place(self) -> Name? {
 }
 
 pub fn Car.is_back(self, now: Moment) -> Bool { @away_until is some(until) and until <= now }
+
+// Returns when the driver who has the keys last ran out of time, if they're silent.
+pub fn Car.silent_since(self, answers: Answers) -> Moment? {
+  answers.get(try @custody.key_holder())?.silent_since()
+}
 
 // How a plan should treat the place where the car is parked.
 pub fn Car.spot(self, is_leaving: Bool, is_mover_silent: Bool) -> Spot {

@@ -18,7 +18,7 @@ pub fn is_direct(
   is_open: [Bool],
 ) -> Bool {
   if not limits.held_up(layout, is_open, leavers).is_empty() { return false }
-  next_places = search.toward_exit(layout, open_tolls(spots, is_open))
+  next_places = limits.toward_exit(layout, open_tolls(spots, is_open))
   find_detour(layout, spots, leavers, next_places) is none
 }
 
@@ -32,7 +32,7 @@ pub fn straighten(
 ) -> List<Bool> {
   // Each shortcut opens a place with no car, and there can't be a detour once they're all open.
   loop {
-    next_places = search.toward_exit(layout, open_tolls(spots, is_open))
+    next_places = limits.toward_exit(layout, open_tolls(spots, is_open))
     car = find_detour(layout, spots, leavers, next_places) else break
     open_shortcut(layout, spots, next_places, car, edit is_open)
   }

@@ -2,7 +2,7 @@
 // part of every change, so the saved plan is never out of date.
 part proofs/dispatch
 
-import ./answers { Asked }
+import ./answers { Answers, Asked }
 import ./batch
 import ./cars { Car, Departure, Directions, Outlook }
 import ./garage { Garage, Timing }
@@ -40,25 +40,25 @@ pub fn refresh(edit state: State, garage: Garage, now: Moment) {
     keeps_its_place(garage.layout, (old state).cars.contents(), state.cars.contents(), plate)
   }
 
-  // Nobody falls silent before their time has run out.
+  // Nobody falls silent, or loses another chance, before their time has run out.
   claim every name: Name {
-    if state.answers.row(name) is some(:silent) {
+    if state.answers.row(name)?.silent_since() is some(since) {
       (old state).answers.row(name) is some(was)
-        and (was is :silent or was.has_run_out(garage.timing.grace, now))
+        and (was.silent_since() == since or was.has_run_out(garage.timing.grace, now))
     }
   }
 
   cars = end_absences(edit state, now)
   for name in answers.overdue(state.answers, garage.timing.grace, now) {
-    state.answers.put(name, :silent)
+    state.answers.put(name, :ran_out(now))
   }
 
   leaving = batch.members(cars, garage.timing, now)
-  needed = needs.of_batch(cars, leaving, state.answers, garage.layout)
+  needed = needs.of_batch(cars, leaving, state.answers, garage.layout, now)
   proof needs_are_apart(garage.layout, SpecMap.of(cars), needed)
   to_move = moves.for_needs(needed)
   moves.hand_out(edit state.requests, cars, to_move)
-  asked = drivers_of(cars, to_move)
+  asked = drivers_of(cars, needed, to_move, state.answers)
   spec before = cars
   planned = save_cars(edit state, cars, needed, to_move)
   sent = parking.directions(planned, leaving, state.answers, garage.layout)
@@ -114,11 +114,20 @@ pub fn resume(edit state: State, garage: Garage, now: Moment) {
   refresh(edit state, garage, now)
 }
 
-fn drivers_of(cars: Map<Plate, Car>, to_move: Map<Plate, Move>) -> Asked {
+fn drivers_of(
+  cars: Map<Plate, Car>,
+  needed: Map<Plate, Need>,
+  to_move: Map<Plate, Move>,
+  replies: Answers,
+) -> Asked {
   var asked = Asked {}
+  joined = needs.last_joined(needed)
   for plate, move in to_move {
     driver = cars[plate].custody.key_holder() else continue
     if move.task is :stay_out { asked.to_stay_out.add(driver) } else { asked.to_move.add(driver) }
+    if cars[plate].silent_since(replies) is some(since) and joined.get(plate) is some(at) {
+      if since <= at { asked.to_retry.add(driver) }
+    }
   }
 
   asked
@@ -213,7 +222,7 @@ fn with_plan(car: Car, needed: read Need?, is_asked: Bool, keeps_place: Bool) ->
   Car {
     ..car,
     departure: if needed is some(need) {
-      Departure { at: need.at, outlook: need.outlook }
+      Departure { at: need.at, outlook: need.outlook, joined: need.joined }
     } else {
       car.departure
     },

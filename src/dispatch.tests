@@ -397,6 +397,48 @@ test "of two silent drivers, the one who is leaving anyway is asked" {
   expect broker.heard("ann") == "BLOCKED A 00:00:00 B"
 }
 
+// Ann has just left again, behind Bob. He and Cy both fell silent in a batch that's still open.
+fn trying_bob_again() -> Broker {
+  var broker = broker_with("exit a1 s b1 exit\nexit z", ["A s ann", "B a1 bob", "C b1 cy", "E z"])
+  for line in ["LEAVE E", "LEAVE A"] { broker.run("desk", line) }
+  for _ in 0..2 { broker.wait(2m) }
+  for line in ["STAY A", "LEAVE A"] { broker.run("ann", line) }
+  expect broker.heard("ann") == "BLOCKED A 00:04:00 B"
+  broker
+}
+
+test "a silent driver who is tried again has their whole patience, and all of it after an outage" {
+  var broker = trying_bob_again()
+  if each(true, false) {
+    broker.wait(1m)
+    broker.restart(1h)
+  }
+
+  broker.wait(1m)
+  broker.run("desk", "STAY B")
+  broker.wait(1m - 1ms)
+  expect broker.heard("ann") == ""
+  broker.wait(1ms)
+  expect broker.heard("ann") == "BLOCKED A 00:04:00 C"
+}
+
+test "drivers who were saved as silent before there were times are each tried once more" {
+  var broker = trying_bob_again()
+  names: List<Name> = ["bob", "cy"]
+  for name in names { broker.state.answers.put(name, :silent) }
+  _ = broker.state.cars.update("A", car => {
+    if edit car.departure is some(departure) { departure.joined = none }
+  })
+
+  broker.restart(1h)
+  expect broker.heard("ann") == ""
+  broker.wait(2m)
+  expect broker.heard("ann") == "BLOCKED A 00:04:00 C"
+  broker.wait(2m)
+  expect broker.heard("ann") == ""
+  expect not is_due(broker.state, broker.garage.timing, broker.now + 24h)
+}
+
 test "a silent driver who turns up is preferred to one who is still silent" {
   var broker =
     broker_with("exit gate a1 s b1 gate", ["A s ann", "B a1 bob", "E1 gate eve", "E2 b1 eve"])

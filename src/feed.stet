@@ -56,7 +56,11 @@ pub fn changes(sent: View, latest: View) -> Text uses nothing {
       directions.add(directions_line(plate, told))
     }
 
-    if known?.departure != car.departure { lines.add(departure_line(plate, car.departure)) }
+    was = known?.departure
+    if was?.at != car.departure?.at or was?.outlook != car.departure?.outlook {
+      lines.add(departure_line(plate, car.departure))
+    }
+
     if known?.away_until != car.away_until {
       lines.add(
         if car.away_until is some(until) { "AWAY {plate} {until}\n" } else { "BACK {plate}\n" }
@@ -87,9 +91,9 @@ pub fn changes(sent: View, latest: View) -> Text uses nothing {
 }
 
 table answer_word(answer: Answer) -> Str {
-  :awaited(_)             => "ASKED"
-  :coming or :expected(_) => "COMING"
-  :silent                 => "SILENT"
+  :awaited(_)                              => "ASKED"
+  :coming or :expected(_)                  => "COMING"
+  :ran_out(_) or :retried(_, _) or :silent => "SILENT"
 }
 
 fn position_line(plate: Plate, car: Car) -> Text {

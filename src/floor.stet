@@ -101,8 +101,7 @@ pub fn survey(
     :parked(name) = car.position else continue
     place = place_of(layout, name)
     if plates.has(place) { panic("the store's index allows one car at a place") }
-    is_silent = car.custody.key_holder() is some(driver) and answers.get(driver) is some(:silent)
-    spots[place] = car.spot(leaving.has(plate), is_silent)
+    spots[place] = car.spot(leaving.has(plate), car.silent_since(answers) is not none)
     plates[place] = plate
   }
 

@@ -8,9 +8,10 @@ import ./layout { Layout, Place }
 import ./names { Plate }
 import ./promises { Cars, blockers_in, is_at, is_true, is_waiting }
 import ./routes { Route }
+import ./silence { Limits }
 import ./ways { agree }
 
-pub data Need { at: Moment, outlook: Outlook, kept_out: List<Plate> = [] }
+pub data Need { at: Moment, joined: Moment, outlook: Outlook, kept_out: List<Plate> = [] }
 
 pub spec fn Need.is_right(self, layout: Layout, cars: Cars, plate: Plate) -> Bool {
   cars.get(plate)?.departure?.at == @at
@@ -26,7 +27,7 @@ pub spec fn all_agree(needs: Map<Plate, Need>) -> Bool {
   }
 }
 
-data Leaver { plate: Plate, place: Place, at: Moment }
+data Leaver { plate: Plate, place: Place, at: Moment, joined: Moment }
 
 spec fn Leaver.is_right(self, layout: Layout, cars: Cars) -> Bool {
   is_at(layout, cars, @plate, @place) and cars.get(@plate)?.departure?.at == @at
@@ -38,6 +39,7 @@ pub fn of_batch(
   leaving: Set<Plate>,
   answers: Answers,
   layout: Layout,
+  now: Moment,
 ) -> Map<Plate, Need> {
   claim every plate in leaving { result.has(plate) }
   claim all_agree(result)
@@ -53,21 +55,43 @@ pub fn of_batch(
 
     car = cars[plate]
     at = car.departure?.at else panic("a leaver has a departure")
+    joined = car.departure?.joined else now
     match car.position {
-      :parked(name) => leavers.push(Leaver { plate, place: place_of(layout, name), at })
-      :outside => needs[plate] = Need { at, outlook: :clear }
+      :parked(name) => leavers.push(Leaver { plate, place: place_of(layout, name), at, joined })
+      :outside => needs[plate] = Need { at, joined, outlook: :clear }
     }
   }
 
   leavers.sort_by(leaver => leaver.at)
-  add_parked(
-    edit needs,
-    proof_only(SpecMap.of(cars)),
-    survey(cars, leaving, answers, layout),
-    leavers,
+  ground = survey(cars, leaving, answers, layout)
+  limits = silence.limits(
     layout,
+    ground.spots,
+    List.filled_by(
+      ground.spots.size,
+      place => cars[try ground.plates.get(place)].silent_since(answers),
+    ),
+    Map.of(leavers, leaver => (leaver.place, leaver.joined)),
   )
+  add_parked(edit needs, proof_only(SpecMap.of(cars)), ground, leavers, limits, layout)
   needs
+}
+
+// Returns, for each car that's on a list, when the last of the departures that it blocks joined.
+pub fn last_joined(needs: Map<Plate, Need>) -> Map<Plate, Moment> {
+  var joined = Map<Plate, Moment>()
+  for leaver in needs.keys().sorted_by(plate => needs[plate].joined).reversed() {
+    need = needs[leaver]
+    :blocked(blockers) = need.outlook else continue
+
+    // The lists agree, so if a car has been seen, so have all those that are ahead of it.
+    for _, plate in reverse blockers {
+      if joined.has(plate) { break }
+      joined[plate] = need.joined
+    }
+  }
+
+  joined
 }
 
 fn add_parked(
@@ -75,6 +99,7 @@ fn add_parked(
   cars: ProofOnly<Cars>,
   ground: Floor,
   leavers: [Leaver],
+  limits: Limits,
   layout: Layout,
 ) {
   proved require ground.shows(layout, cars)
@@ -86,12 +111,17 @@ fn add_parked(
   claim every plate, _ in old needs { needs.has(plate) }
   claim every leaver in leavers { needs.has(leaver.plate) }
 
-  plan = routes.plan(layout, ground.spots, leavers.map(leaver => leaver.place))
+  plan = routes.plan(layout, ground.spots, leavers.map(leaver => leaver.place), limits)
   for i, found in plan {
     leaver = leavers[i]
     outlook = ground.outlook(found)
     proof outlook_is_true(layout, cars, ground, found, outlook, leaver.plate, leaver.place)
-    needs[leaver.plate] = Need { at: leaver.at, outlook, kept_out: ground.kept_out(found) }
+    needs[leaver.plate] = Need {
+      at: leaver.at,
+      joined: leaver.joined,
+      outlook,
+      kept_out: ground.kept_out(found),
+    }
   }
 
   proof needs_agree(layout, cars, ground, plan, needs)

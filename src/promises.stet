@@ -242,7 +242,7 @@ pub spec fn is_timed_fairly(answer: Answer, moves: [Move], now: Moment) -> Bool 
       and every move in moves {
         if move.task is :go_first { from <= max(move.by, now) }
       }
-    :awaited(_) | :silent => true
+    :awaited(_) | :ran_out(_) | :retried(_, _) | :silent => true
   }
 }
 
@@ -258,10 +258,10 @@ pub spec fn are_timed_fairly(
   }
 }
 
-// Rule 10: whoever is silent now was silent before.
+// Rule 10: whoever is silent now was silent before, and hasn't run out of time again.
 pub spec fn silences_nobody(before: Replies, after: Replies) -> Bool {
   every name: Name {
-    if after.get(name) is some(:silent) { before.get(name) is some(:silent) }
+    if after.get(name)?.silent_since() is some(since) { before.get(name)?.silent_since() == since }
   }
 }
 

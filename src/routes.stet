@@ -5,7 +5,7 @@ import ./choice
 import ./layout { Layout, Place, exit }
 import ./review
 import ./search { Cheapest, is_settled, pays_for }
-import ./silence
+import ./silence { Limits }
 import ./spots { Spot, are_car_tolls, car_tolls, open_tolls }
 import ./ways { agree, all_agree, is_clear, is_fair, is_good_plan, is_in_the_way, is_sound }
 
@@ -16,22 +16,27 @@ pub data Route {
 
 // Returns a route for each of `leavers`, or none for a car that has no way out. Once two routes
 // meet, they go on together to the exit, so they never disagree about which car goes first.
-pub fn plan(layout: Layout, spots: [Spot], leavers: [Place]) -> List<Route?> {
+pub fn plan(layout: Layout, spots: [Spot], leavers: [Place], limits: Limits) -> List<Route?> {
   proved require spots.size == layout.names.size
   claim is_good_plan(layout, spots, leavers, result)
 
-  limits = silence.limits(layout, spots, leavers)
-  plan_through(layout, spots, leavers, choice.open_places(layout, spots, leavers, limits))
+  plan_through(layout, spots, leavers, limits, choice.open_places(layout, spots, leavers, limits))
 }
 
 // The choice of open places is only tested, so it's taken as a proposal. If it would hold someone
 // up for nothing, each car takes its own best way instead, which may disturb more cars in all.
-fn plan_through(layout: Layout, spots: [Spot], leavers: [Place], is_open: [Bool]) -> List<Route?> {
+fn plan_through(
+  layout: Layout,
+  spots: [Spot],
+  leavers: [Place],
+  limits: Limits,
+  is_open: [Bool],
+) -> List<Route?> {
   proved require spots.size == layout.names.size
   claim is_good_plan(layout, spots, leavers, result)
 
   proposed =
-    routes_by(layout, spots, search.toward_exit(layout, open_tolls(spots, is_open)), leavers)
+    routes_by(layout, spots, limits.toward_exit(layout, open_tolls(spots, is_open)), leavers)
   if review.passes(layout, spots, leavers, proposed) { return proposed }
 
   tolls = car_tolls(spots)

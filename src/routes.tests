@@ -1,6 +1,25 @@
 // The plans are compared with a slow model, which tries every set of cars that could be moved.
 import random
 
+fn is_silent(spot: Spot) -> Bool {
+  spot is :silent | :silent_and_asked | :silent_leaving | :silent_leaving_and_asked
+}
+
+// `times` has, for each place, when its driver ran out of time and when its departure joined the
+// batch, in seconds. If it's left empty, every silent driver ran out after all of them joined.
+fn limits_for(garage: Layout, spots: [Spot], leavers: [Place], times: [(Int, Int)]) -> Limits {
+  silence.limits(
+    garage,
+    spots,
+    List.filled_by(spots.size, at => if is_silent(spots[at]) {
+      some(Moment.from_seconds(times.get(at)?.0 else 1))
+    } else {
+      none
+    }),
+    Map.of(leavers, car => (car, Moment.from_seconds(times.get(car)?.1 else 0))),
+  )
+}
+
 // Returns the blockers of each departing car, as in "a1 a2, stuck".
 fn blockers(lanes: Str, cars: [(Text, Spot)], leavers: [Text]) -> Text {
   garage = layout.parse(lanes)
@@ -8,7 +27,7 @@ fn blockers(lanes: Str, cars: [(Text, Spot)], leavers: [Text]) -> Text {
   for (name, spot) in cars { spots[garage.find(name) else panic("no such place")] = spot }
 
   places = leavers.map(name => garage.find(name) else panic("no such place"))
-  plan(garage, spots, places)
+  plan(garage, spots, places, limits_for(garage, spots, places, []))
     .map(
       found => found.map(route => route.blockers.map(at => garage.names[at]).join(" ")) else "stuck"
     )
@@ -73,7 +92,12 @@ test "the tolls of a full garage can be added up, even if every driver is silent
 // ## The model
 
 // Place 0 is the exit.
-data Puzzle { links: List<(Int, Int)>, spots: List<Spot>, leavers: List<Place> }
+data Puzzle {
+  links: List<(Int, Int)>,
+  spots: List<Spot>,
+  leavers: List<Place>,
+  times: List<(Int, Int)> = [],
+}
 
 fn random_puzzle(seed: Int, size: Size, max_leavers: Size, kinds: [Spot] = Spot.all) -> Puzzle {
   var rng = random.new(seed), links = List<(Int, Int)>(), spots: List<Spot> = [:empty]
@@ -89,7 +113,7 @@ fn random_puzzle(seed: Int, size: Size, max_leavers: Size, kinds: [Spot] = Spot.
     }
   }
 
-  Puzzle { links, spots, leavers }
+  Puzzle { links, spots, leavers, times: spots.map(_ => (rng.below(4), rng.below(4))) }
 }
 
 fn Puzzle.garage(self) -> Layout {
@@ -99,16 +123,18 @@ fn Puzzle.garage(self) -> Layout {
   layout.parse(lanes)
 }
 
+fn Puzzle.limits(self) -> Limits { limits_for(@garage(), @spots, @leavers, @times) }
+
 fn Puzzle.routes_through(self, is_open: [Bool]) -> List<Route?> {
   garage = @garage()
-  routes_by(garage, @spots, search.toward_exit(garage, open_tolls(@spots, is_open)), @leavers)
+  routes_by(garage, @spots, @limits().toward_exit(garage, open_tolls(@spots, is_open)), @leavers)
 }
 
 // The review would hide a bad choice of places, so this also expects that it never has to step in.
 fn Puzzle.solve(self) -> List<Route?> {
   garage = @garage()
-  routes = plan(garage, @spots, @leavers)
-  limits = silence.limits(garage, @spots, @leavers)
+  limits = @limits()
+  routes = plan(garage, @spots, @leavers, limits)
   expect routes == @routes_through(choice.open_places(garage, @spots, @leavers, limits))
   routes
 }
@@ -248,7 +274,8 @@ test "a large batch doesn't swap one silent driver for another" {
     :silent,
     :immovable,
   ]
-  check_second_plan(random_puzzle(-1143842075079385, size: 40, max_leavers: 20, kinds))
+  puzzle = random_puzzle(-1143842075079385, size: 40, max_leavers: 20, kinds)
+  check_second_plan(Puzzle { ..puzzle, times: [] })
 }
 
 test "a large batch tries another route around a silent driver" {
@@ -266,14 +293,19 @@ test "a large batch tries another route around a silent driver" {
 
 // ## Silent drivers
 
-fn Puzzle.is_silent(self, place: Place) -> Bool {
-  @spots[place] is :silent | :silent_and_asked | :silent_leaving | :silent_leaving_and_asked
-}
-
-// Whether `car` can leave past `gone`, with no silent driver if it has a route that has none.
+// Whether `car` can leave past `gone`, with no silent driver if it has a route that has none, and
+// otherwise with none who has run out of time since it joined, if it has such a route.
 fn Puzzle.serves(self, car: Place, gone: [Place]) -> Bool {
-  willing = @movable_cars().filter(place => not @is_silent(place))
-  @can_leave(car, if @can_leave(car, willing) { gone.filter(it => willing.has(it)) } else { gone })
+  willing = @movable_cars().filter(place => not is_silent(@spots[place]))
+  untried = @movable_cars().filter(place => {
+    willing.has(place) or (@times.get(place)?.0 else 1) <= (@times.get(car)?.1 else 0)
+  })
+
+  for cars in [willing, untried] {
+    if @can_leave(car, cars) { return @can_leave(car, gone.filter(it => cars.has(it))) }
+  }
+
+  @can_leave(car, gone)
 }
 
 test "in a batch of any size, each car goes round the silent drivers that it can" (seed: Int) {
@@ -398,7 +430,7 @@ test "a proposal is kept if it's fair, and otherwise replaced by a plan that is"
     puzzle = half_cleared(seed, size, max_leavers)
     is_open = List.filled_by(size + 1, place => place == exit or rng.below(5) > 0)
     proposed = puzzle.routes_through(is_open)
-    routes = plan_through(puzzle.garage(), puzzle.spots, puzzle.leavers, is_open)
+    routes = plan_through(puzzle.garage(), puzzle.spots, puzzle.leavers, puzzle.limits(), is_open)
     expect puzzle.is_fair(routes)
     expect (routes == proposed) == puzzle.is_fair(proposed)
   }
@@ -414,5 +446,7 @@ test "a proposal that sends a car past a blocker that it could skip is replaced"
 
   is_open = [true, true, true, false, true]
   expect moved_cars(puzzle.routes_through(is_open)) == [1, 2]
-  expect moved_cars(plan_through(puzzle.garage(), puzzle.spots, puzzle.leavers, is_open)) == [1]
+  expect moved_cars(
+    plan_through(puzzle.garage(), puzzle.spots, puzzle.leavers, puzzle.limits(), is_open)
+  ) == [1]
 }

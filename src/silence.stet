@@ -1,17 +1,74 @@
 // Decides which silent drivers each departure may be made to wait for. That's settled for each one
 // alone, before any routes are shared.
 //
-// Each place has a *level*, which is 0 unless a silent driver's car is there. Each departure has a
-// *limit*, and its way may only go through places up to that level.
+// Each place has a *level*, which is 0 unless a silent driver's car is there, and is higher the
+// more recently they ran out of time. Each departure has a *limit*, and its way may only go through
+// places up to that level. That rules out all silent drivers if it has a route without them, or
+// else those who have run out of time since it joined the batch, if it has a route without those.
 import ./layout { Layout, Place, exit }
+import ./search { can_drive }
 import ./spots { Spot }
 
-pub type Limits { levels: List<Size>, by_leaver: Map<Place, Size>, top: Size }
+pub type Limits { levels: List<Int>, by_leaver: Map<Place, Int>, top: Int }
 
-pub fn limits(layout: Layout, spots: [Spot], leavers: [Place]) -> Limits {
-  levels: List<Size> = spots.map(spot => if spot.is_silent() { 1 } else { 0 })
-  least = least_levels(layout, levels, 1, spots.map(spot => spot is not :immovable))
-  Limits { levels, by_leaver: Map.of(leavers, car => (car, least[car] else 1)), top: 1 }
+// `silent_since` says when the driver of the car at each place ran out of time, and `joined` when
+// the departure from each place joined the batch.
+pub fn limits(
+  layout: Layout,
+  spots: [Spot],
+  silent_since: [Moment?],
+  joined: Map<Place, Moment>,
+) -> Limits {
+  // Each silent driver's rank is above those of the drivers who ran out of time before them.
+  times = Set.of(silent_since.filter_map(since => since)).keys().sorted()
+  ranks = silent_since.map(since => if since is some(at) { count_up_to(times, at) } else { 0 })
+  least = least_levels(layout, ranks, times.size, spots.map(spot => spot is not :immovable))
+
+  var highest = Map<Place, Int>()
+  for car, at in joined {
+    untried = count_up_to(times, at)
+    highest[car] = match least[car] {
+      some(0) => 0
+      some(rank) if rank <= untried => untried
+      else => times.size  // It has tried all of its routes.
+    }
+  }
+
+  // Ranks that no departure tells apart share a level, so that the tolls decide between them.
+  steps = Set.of(highest.values()).keys().sorted()
+  Limits {
+    levels: ranks.map(rank => count_up_to(steps, rank - 1)),
+    by_leaver: Map.of(highest.keys(), car => (car, count_up_to(steps, highest[car] - 1))),
+    top: steps.size,
+  }
+}
+
+fn count_up_to<T: Ordered>(sorted: [T], last: T) -> Int { sorted.partition_point(it => it <= last) }
+
+// Returns the next place on the way from each place to the exit. Of the ways that need the lowest
+// limit, it's the cheapest, so one tree of ways suits every departure.
+pub fn Limits.toward_exit(self, layout: Layout, tolls: [Int?]) -> List<Place?> {
+  claim every to, step in result {
+    if step is some(from) { can_drive(layout, tolls, from, to) }
+  }
+
+  var next_places = List<Place?>.filled(tolls.size, none)
+  var best = List<(Int, Int)?>.filled(tolls.size, none), frontier = Heap<((Int, Int), Place)>()
+  best[exit] = (0, 0)
+  frontier.push(((0, 0), exit), (a, b) => a < b)
+  while frontier.pop((a, b) => a < b) is some(((level, cost), from)) {
+    // A better way was found after this one was queued.
+    if best[from] != (level, cost) { continue }
+    onward = (max(level, @levels[from]), cost + (tolls[from] else continue))
+    for to in layout.lanes.successors(from) {
+      if best[to] is some(known) and known <= onward { continue }
+      best[to] = onward
+      next_places[to] = from
+      frontier.push((onward, to), (a, b) => a < b)
+    }
+  }
+
+  next_places
 }
 
 // Closes the places that any of `leavers` may not go through.
@@ -27,8 +84,8 @@ pub fn Limits.held_up(self, layout: Layout, is_open: [Bool], leavers: [Place]) -
 }
 
 // Returns the lowest limit with which a car at each place could get out through the open places.
-fn least_levels(layout: Layout, levels: [Size], top: Size, is_open: [Bool]) -> List<Size?> {
-  var least = List<Size?>.filled(levels.size, none), pending = List.filled(top + 1, List<Place>())
+fn least_levels(layout: Layout, levels: [Int], top: Int, is_open: [Bool]) -> List<Int?> {
+  var least = List<Int?>.filled(levels.size, none), pending = List.filled(top + 1, List<Place>())
   least[exit] = 0
   pending[0].push(exit)
   for level in 0..=top {

@@ -30,8 +30,6 @@ pub table Spot             | has_car: Bool | toll: Int? {
   immovable                | true          | none  // Nobody can come for this car.
 }
 
-pub fn Spot.is_silent(self) -> Bool { self is :silent | :silent_leaving or @is_unanswered() }
-
 // Whether the car is in the request of a driver who hasn't answered in time.
 pub fn Spot.is_unanswered(self) -> Bool { self is :silent_and_asked | :silent_leaving_and_asked }
 
