@@ -680,6 +680,7 @@ test "if we all park where we're sent, in any order, we get in and spoil nobody'
   first = day.scene()
   for entry in sent {
     place = entry.value else continue
+    expect day.clients["desk"].directions[entry.key] == place
     expect day.scene().has_empty_way(place, [])
     day.send("PARK {entry.key} {place}")
     day.listen()
@@ -697,6 +698,84 @@ test "stars change no notice but GOTO and NOPLACE" (seed: Int) {
     for edit day in days { day.take_parking_step() }
     for name in everyone {
       expect Client { ..days[0].clients[name], directions: Map() } == days[1].clients[name]
+    }
+  }
+}
+
+// Three lanes lead to a hub, whose car is leaving. Each place on them has a star and a bay beside
+// it, and there are a few more places by the street. So a way out often has another that's as good.
+fn hub_day(seed: Int) -> Day {
+  var rng = random.new(seed), links = "exit x*\nexit y*\nexit z*\n", cars: List<Text> = ["hub"]
+  for lane in ["a", "b", "c"] {
+    var last = "exit"
+    for i in 0..2 + rng.below(2) {
+      links.add("{last} {lane}{i}* {lane}{i}-bay\n")
+      last = "{lane}{i}"
+      if rng.below(3) < i + Int(i > 0) { cars.extend([last, "{last}-bay"]) }
+    }
+
+    links.add("{last} hub\n")
+  }
+
+  var day = Day { broker: broker_with(links, []), rng, lanes: links }
+  for car in cars {
+    day.broker.run("desk", "PARK {car} {car} {day.pick(drivers)}")
+  }
+
+  for car in cars.filter(it => it == "hub" or it.ends_with("-bay")) {
+    day.broker.run("desk", "LEAVE {car}")
+  }
+
+  day.listen()
+  day
+}
+
+// People mostly do as they're told, but the hub's car takes its time.
+fn Day.take_evening_step(edit self) {
+  desk = @clients["desk"]
+  clear = desk.routes.filter((car, list) => car != "HUB" and list?.is_empty() == true).keys()
+  match @rng.below(12) {
+    0..=3 => @send_for_one("OUT", desk.first_blockers())
+    4..=6 => @send_for_one("GONE", clear)
+    7..=9 => @send("ARRIVE N{@rng.below(9)}") catch :already_here {}
+    10 => @wait(2m)
+    else => @send_for_one(@pick(["LEAVE", "STAY", "CAN", "CANT"]), desk.places.keys())
+  }
+
+  @listen()
+  @check_rules()
+}
+
+// Each car that has been sent somewhere parks there, in a random order.
+fn Day.park_as_sent(edit self) {
+  loop {
+    desk = @clients["desk"]
+    sent = desk.directions.filter((_, place) => place is not none)
+    if sent.is_empty() { return }
+    car = @pick(sent.keys())
+    @send("PARK {car} {sent[car] else panic("it has a place")}")
+    @listen()
+    @check_rules()
+    now = @clients["desk"]
+    expect sent.all((other, place) => other == car or now.directions[other] == place)
+
+    // Nobody who was clear has to wait, and nobody else is asked to move. Only a large batch may
+    // find a better plan at a second look.
+    expect now.routes.all((plate, list) => list?.is_empty() == desk.routes[plate]?.is_empty())
+    is_large = desk.routes.count((_, list) => list?.is_empty() == false) > 8
+    expect is_large or desk.blockers().has_all(now.blockers())
+  }
+}
+
+fn Client.blockers(self) -> Set<Text> { Set.of(@routes.values().flat_map(list => list else [])) }
+
+test "if we park where we're sent, in any order, none of us loses our place" (seed: Int) {
+  var day = hub_day(seed)
+  for step in 1..=30 {
+    day.take_evening_step()
+    if step % 5 == 0 {
+      var fork = copy day
+      fork.park_as_sent()
     }
   }
 }
