@@ -24,7 +24,7 @@
 11. No request goes to someone who can't sign in. The broker takes the tokens file's word for that.
 12. Wrong tokens from a public address are limited, if they're shorter than 16 bytes.
 13. If we park where we're sent, in any order, each of us has an empty way in and a place of our
-    own.
+    own, and none of us loses our place.
 14. Parking where we're sent never spoils anyone's `CLEAR` or `BLOCKED` list.
 15. Unless I'm leaving, I'm never told `NOPLACE` while a place is allowed for me.
 16. Only I and the attendants can say which place my car wants.
@@ -117,9 +117,14 @@
   longest outside first. `OUT` for an outside car doesn't alter that. Cars that were outside before
   the broker kept this order come first, by plate.
 - Places and order survive a restart. The order is kept even while the layout has no stars.
-- Lists and requests are planned as if no place were given. A car that's to `stay out` may go to its
-  `GOTO` place, and parking there ends its move. `PARK` takes any empty place, even an unstarred one
-  or one that's given to another car.
+- Lists and requests are planned as if no place were given, unless places are being spared. A car
+  that's to `stay out` may go to its `GOTO` place, and parking there ends its move. `PARK` takes any
+  empty place, even an unstarred one or one that's given to another car.
+- A `PARK` at the car's `GOTO` place never changes or takes away another car's place. If the usual
+  plan would, the given places are *spared*: a tie between routes may go the other way, and a car
+  that has driven out may stay out longer. No extra car is asked to move for it.
+- Sparing goes on through later changes and restarts, until the usual plan would cost no place that
+  can be spared. If those changes mean that only some can be, they go in the order above.
 - `ARRIVE` for a known plate gets `no_such_driver` if that applies, and otherwise `already_here`.
 - `GOTO` and `NOPLACE` come after the other notices of cars and requests from the same change.
 

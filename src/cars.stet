@@ -58,6 +58,10 @@ pub fn Car.place(self) -> Name? {
   if @position is :parked(place) { place } else { none }
 }
 
+pub fn Car.given_place(self) -> Name? {
+  if @directions is some(:go_to(place)) { place } else { none }
+}
+
 // The place that a car has left because it was asked to, and means to come back to.
 pub fn Car.vacated_place(self) -> Name? {
   if @position is :outside { @asked_to_clear else @released_to } else { none }

@@ -42,8 +42,7 @@ fn cheapest_plan(layout: Layout, spots: [Spot], leavers: [Place], limits: Limits
   if leavers.size <= max_exact_leavers { return exact_plan(layout, spots, leavers, limits) }
 
   revised = revise_plan(layout, spots, leavers, limits)
-  is_clear = reachable(layout, spots.map(spot => not spot.has_car))
-  blocked = leavers.filter(car => not is_clear[car])
+  blocked = blocked_among(layout, spots, leavers)
   if blocked.is_empty() or blocked.size > max_exact_leavers { return revised }
 
   // The others have empty ways, so they make no difference to which cars have to move.
@@ -52,6 +51,11 @@ fn cheapest_plan(layout: Layout, spots: [Spot], leavers: [Place], limits: Limits
     revised,
     complete(layout, spots, leavers, limits, exact_plan(layout, spots, blocked, limits)),
   )
+}
+
+fn blocked_among(layout: Layout, spots: [Spot], leavers: [Place]) -> List<Place> {
+  is_clear = reachable(layout, spots.map(spot => not spot.has_car))
+  leavers.filter(car => not is_clear[car])
 }
 
 // Returns `kept` unless the other plan costs less.
@@ -156,6 +160,18 @@ fn revise_plan(layout: Layout, spots: [Spot], leavers: [Place], limits: Limits) 
     spots.map(spot => spot.is_open() and not spot.is_unanswered()),
   )
   better(spots, kept, other)
+}
+
+// Returns the plan that people are following, brought up to date, if the batch is so large that it
+// needn't be the best. A second look at such a batch may find other cars to move.
+pub fn present_plan(
+  layout: Layout,
+  spots: [Spot],
+  leavers: [Place],
+  limits: Limits,
+) -> List<Bool>? {
+  if blocked_among(layout, spots, leavers).size <= max_exact_leavers { return none }
+  complete(layout, spots, leavers, limits, spots.map(spot => spot.is_open()))
 }
 
 fn complete(

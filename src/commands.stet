@@ -67,9 +67,11 @@ pub fn run(edit state: State, garage: Garage, now: Moment, who: Person, command:
     }
   }
 
+  is_as_sent =
+    command.action is :park(place, _) and state.cars.get(command.plate)?.given_place() == place
   apply(edit state, garage.layout, now, who, command)
   spec edited = state.cars.contents()
-  dispatch.refresh(edit state, garage, now)
+  dispatch.refresh(edit state, garage, now, has_parked_as_sent: is_as_sent)
   prove every plate: Plate {
     if not gives_up_place(command, plate) {
       keeps_its_place(garage.layout, (old state).cars.contents(), state.cars.contents(), plate)

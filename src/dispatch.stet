@@ -29,7 +29,9 @@ pub fn is_due(state: State, timing: Timing, now: Moment) -> Bool {
       .any(plate => cars[plate].departure?.outlook is some(:planned))
 }
 
-pub fn refresh(edit state: State, garage: Garage, now: Moment) {
+// If a car has just parked where it was sent, the plan spares the places that the others have been
+// given. It goes on doing so for as long as that makes a difference.
+pub fn refresh(edit state: State, garage: Garage, now: Moment, has_parked_as_sent: Bool = false) {
   claim outlooks_are_true(garage.layout, state.cars.contents(), now + garage.timing.notice)
   claim keeps_what_was_said((old state).cars.contents(), state.cars.contents(), now)
   claim requests_are_right(state.cars.contents(), state.requests.contents())
@@ -54,7 +56,15 @@ pub fn refresh(edit state: State, garage: Garage, now: Moment) {
   }
 
   leaving = batch.members(cars, garage.timing, now)
-  needed = needs.of_batch(cars, leaving, state.answers, garage.layout, now)
+  to_spare: List<Place> = if has_parked_as_sent or state.is_sparing_places {
+    parking.given_in_turn(cars, leaving, garage.layout)
+  } else {
+    []
+  }
+
+  plan = needs.of_batch(cars, leaving, state.answers, garage.layout, to_spare, now)
+  state.is_sparing_places = plan.is_bent
+  needed = plan.by_car
   proof needs_are_apart(garage.layout, SpecMap.of(cars), needed)
   to_move = moves.for_needs(needed)
   moves.hand_out(edit state.requests, cars, to_move)

@@ -4,6 +4,7 @@ import random
 import time
 import ./dispatch
 import ./helpers { Broker, broker_with, grace, patience }
+import ./names { Plate }
 import ./parking_model { Scene }
 import ./layout
 
@@ -186,6 +187,7 @@ data Day {
   missed: Map<Text, Set<Text>> = Map(),
   held: Map<Text, Text?> = Map(),  // The directions that cars may keep through the next change.
   wishes: Map<Text, Text> = Map(),
+  may_spare: Bool = false,  // A car has parked where it was sent, during this batch.
 }
 
 fn Day.listen(edit self) {
@@ -212,7 +214,11 @@ fn Day.listen(edit self) {
     not asked.has(car) and desk.outside.has(car) and not desk.places.values().has(place)
   })
 
-  if desk.routes.is_empty() { @released.clear() }
+  if desk.routes.is_empty() {
+    @released.clear()
+    @may_spare = false
+  }
+
   @check_directions()
 }
 
@@ -279,6 +285,10 @@ fn Day.take_random_step(edit self) {
 
 fn Day.send(edit self, line: Str) {
   @broker.run("desk", line)
+  if line.words().list() is ["PARK", car, place, ..] and @held.get(car) == some(some(Text(place))) {
+    @may_spare = true
+  }
+
   match line.words().list() {
     [verb, car] if verb is "CAN" | "OUT" => {
       desk = @clients["desk"]
@@ -344,7 +354,8 @@ fn Day.check_rules(self) {
     for car, task in client.tasks {
       if task == "stay out" {
         expect not desk.places.has(car) and not desk.routes.is_empty()
-        expect not @lists_work_with(@released.values() + [@to_clear[car]])
+        spared = if @may_spare { desk.directions.values().filter_map(it => it) } else { [] }
+        expect not @lists_work_with(@released.values() + spared + [@to_clear[car]])
       } else {
         expect needed.has(car) and desk.movers[car] == name
         expect name == "desk" or desk.answers.get(name) is some("ASKED" | "COMING" | "SILENT")
@@ -650,10 +661,12 @@ fn Day.make_wish(edit self) {
   }
 }
 
+fn news(take broker: Broker) -> List<Text> {
+  everyone.flat_map(name => broker.heard(name).lines().map(line => "{name} {line}"))
+}
+
 fn news_but_directions(take broker: Broker) -> List<Text> {
-  everyone
-    .flat_map(name => broker.heard(name).lines().map(line => "{name} {line}"))
-    .filter(line => line.words().get(1) is not some("GOTO" | "NOPLACE"))
+  news(broker).filter(line => line.words().get(1) is not some("GOTO" | "NOPLACE"))
 }
 
 fn Day.take_step(edit self, has_wishes: Bool) {
@@ -690,12 +703,17 @@ test "if we all park where we're sent, in any order, we get in and spoil nobody'
   }
 }
 
-test "stars change no notice but GOTO and NOPLACE" (seed: Int) {
+test "stars change no notice but GOTO and NOPLACE, unless a place has to be spared" (seed: Int) {
   var days = [starred_day(seed), starred_day(seed)]
   days[1].lanes = days[1].lanes.replace("*", "")
   days[1].broker.garage.layout = layout.parse(days[1].lanes)
   for _ in 0..20 {
     for edit day in days { day.take_parking_step() }
+    if days[0].broker.state.is_sparing_places {
+      expect days[0].may_spare
+      return
+    }
+
     for name in everyone {
       expect Client { ..days[0].clients[name], directions: Map() } == days[1].clients[name]
     }
@@ -753,7 +771,23 @@ fn Day.park_as_sent(edit self) {
     sent = desk.directions.filter((_, place) => place is not none)
     if sent.is_empty() { return }
     car = @pick(sent.keys())
-    @send("PARK {car} {sent[car] else panic("it has a place")}")
+    line = "PARK {car} {sent[car] else panic("it has a place")}"
+
+    // The plan is only bent if the one that takes no notice of places would lose one.
+    var unbent = copy @broker
+    unbent.state.is_sparing_places = false
+    _ = unbent.state.cars.update(Plate.of(car) else panic("not a plate"), it => {
+      it.directions = none
+    })
+
+    unbent.run("desk", line)
+    @send(line)
+    if not unbent.state.cars.all()
+        .to_map()
+        .any((other, it) => sent.has(other) and other != car and it.given_place() != sent[other]) {
+      expect news(copy @broker) == news(unbent)
+    }
+
     @listen()
     @check_rules()
     now = @clients["desk"]

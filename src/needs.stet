@@ -8,8 +8,8 @@ import ./layout { Layout, Place }
 import ./names { Plate }
 import ./promises { Cars, blockers_in, is_at, is_true, is_waiting }
 import ./routes { Route }
-import ./silence { Limits }
-import ./ways { agree }
+import ./silence
+import ./ways { agree, is_good_plan }
 
 pub data Need { at: Moment, joined: Moment, outlook: Outlook, kept_out: List<Plate> = [] }
 
@@ -33,17 +33,21 @@ spec fn Leaver.is_right(self, layout: Layout, cars: Cars) -> Bool {
   is_at(layout, cars, @plate, @place) and cars.get(@plate)?.departure?.at == @at
 }
 
-// Returns a need for each of `leaving`. Those of parked cars are in the order of their times.
+// `is_bent` says that they would be different if no places had to be spared.
+pub data Needs { by_car: Map<Plate, Need>, is_bent: Bool }
+
+// Finds a need for each of `leaving`. Those of parked cars are in the order of their times.
 pub fn of_batch(
   cars: Map<Plate, Car>,
   leaving: Set<Plate>,
   answers: Answers,
   layout: Layout,
+  to_spare: [Place],
   now: Moment,
-) -> Map<Plate, Need> {
-  claim every plate in leaving { result.has(plate) }
-  claim all_agree(result)
-  claim every plate, need in result { need.is_right(layout, SpecMap.of(cars), plate) }
+) -> Needs {
+  claim every plate in leaving { result.by_car.has(plate) }
+  claim all_agree(result.by_car)
+  claim every plate, need in result.by_car { need.is_right(layout, SpecMap.of(cars), plate) }
 
   var needs = Map<Plate, Need>(), leavers = List<Leaver>()
   for plate in leaving {
@@ -73,8 +77,9 @@ pub fn of_batch(
     ),
     Map.of(leavers, leaver => (leaver.place, leaver.joined)),
   )
-  add_parked(edit needs, proof_only(SpecMap.of(cars)), ground, leavers, limits, layout)
-  needs
+  plan = routes.plan(layout, ground.spots, leavers.map(leaver => leaver.place), limits, to_spare)
+  add_parked(edit needs, proof_only(SpecMap.of(cars)), ground, leavers, plan.routes, layout)
+  Needs { by_car: needs, is_bent: plan.is_bent }
 }
 
 // Returns, for each car that's on a list, when the last of the departures that it blocks joined.
@@ -99,10 +104,11 @@ fn add_parked(
   cars: ProofOnly<Cars>,
   ground: Floor,
   leavers: [Leaver],
-  limits: Limits,
+  plan: [Route?],
   layout: Layout,
 ) {
   proved require ground.shows(layout, cars)
+  proved require is_good_plan(layout, ground.spots, leavers.map(leaver => leaver.place), plan)
   proved require every _, need in needs { need.outlook is :clear }
   proved require every leaver in leavers { leaver.is_right(layout, cars) }
   proved require every plate, need in needs { need.is_right(layout, cars, plate) }
@@ -111,7 +117,6 @@ fn add_parked(
   claim every plate, _ in old needs { needs.has(plate) }
   claim every leaver in leavers { needs.has(leaver.plate) }
 
-  plan = routes.plan(layout, ground.spots, leavers.map(leaver => leaver.place), limits)
   for i, found in plan {
     leaver = leavers[i]
     outlook = ground.outlook(found)

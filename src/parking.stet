@@ -1,5 +1,5 @@
 // Gives each outside car a place to park. The plan for the departures is made first, and takes no
-// notice of these places.
+// notice of these places unless it's sparing them.
 part proofs/parking
 
 import ./answers { Answers }
@@ -31,7 +31,7 @@ pub fn directions(
 
   queue = outside
     .filter(plate => cars[plate].departure?.outlook is none | some(:planned))
-    .sorted_by(plate => (cars[plate].is_arrival, cars[plate].queue_number, plate))
+    .sorted_by(plate => turn_of(plate, cars[plate]))
   space = room.measure(cars, survey(cars, leaving, answers, layout), layout)
   var given = kept_places(cars, queue, space, layout)
   choose_places(edit given, cars, queue, space, layout)
@@ -54,6 +54,20 @@ pub fn directions(
   prove every _, place in given { layout.starred.has(place) }
   prove tells_of(layout, SpecMap.of(cars), given, sent)
   sent
+}
+
+fn turn_of(plate: Plate, car: Car) -> (Bool, Size, Plate) {
+  (car.is_arrival, car.queue_number, plate)
+}
+
+// Returns the starred places that have been given to cars that aren't `leaving`, in their turns.
+pub fn given_in_turn(cars: Map<Plate, Car>, leaving: Set<Plate>, layout: Layout) -> List<Place> {
+  cars
+    .filter((plate, car) => car.given_place() is not none and not leaving.has(plate))
+    .keys()
+    .sorted_by(plate => turn_of(plate, cars[plate]))
+    .filter_map(plate => layout.find(try cars[plate].given_place()))
+    .filter(place => layout.starred.has(place))
 }
 
 fn to_directions(layout: Layout, found: Place?) -> Directions {

@@ -6,6 +6,7 @@ import ./layout { Layout, Place, exit }
 import ./review
 import ./search { Cheapest, is_settled, pays_for }
 import ./silence { Limits }
+import ./sparing
 import ./spots { Spot, are_car_tolls, car_tolls, open_tolls }
 import ./ways { agree, all_agree, is_clear, is_fair, is_good_plan, is_in_the_way, is_sound }
 
@@ -14,13 +15,25 @@ pub data Route {
   blockers: List<Place>,  // The cars that have to drive out, in the order that they have to go.
 }
 
-// Returns a route for each of `leavers`, or none for a car that has no way out. Once two routes
-// meet, they go on together to the exit, so they never disagree about which car goes first.
-pub fn plan(layout: Layout, spots: [Spot], leavers: [Place], limits: Limits) -> List<Route?> {
-  proved require spots.size == layout.names.size
-  claim is_good_plan(layout, spots, leavers, result)
+// `is_bent` says that it would be different if no places had to be spared.
+pub data Plan { routes: List<Route?>, is_bent: Bool }
 
-  plan_through(layout, spots, leavers, limits, choice.open_places(layout, spots, leavers, limits))
+// Finds a route for each of `leavers`, or none for a car that has no way out. Once two routes meet,
+// they go on together to the exit, so they never disagree about which car goes first.
+pub fn plan(
+  layout: Layout,
+  spots: [Spot],
+  leavers: [Place],
+  limits: Limits,
+  to_spare: [Place],
+) -> Plan {
+  proved require spots.size == layout.names.size
+  claim is_good_plan(layout, spots, leavers, result.routes)
+
+  usual = choice.open_places(layout, spots, leavers, limits)
+  bent = sparing.open_places(layout, spots, leavers, limits, usual, to_spare)
+  is_bent = bent is not none
+  Plan { routes: plan_through(layout, spots, leavers, limits, bent else usual), is_bent }
 }
 
 // The choice of open places is only tested, so it's taken as a proposal. If it would hold someone

@@ -27,7 +27,7 @@ fn blockers(lanes: Str, cars: [(Text, Spot)], leavers: [Text]) -> Text {
   for (name, spot) in cars { spots[garage.find(name) else panic("no such place")] = spot }
 
   places = leavers.map(name => garage.find(name) else panic("no such place"))
-  plan(garage, spots, places, limits_for(garage, spots, places, []))
+  plan(garage, spots, places, limits_for(garage, spots, places, []), []).routes
     .map(
       found => found.map(route => route.blockers.map(at => garage.names[at]).join(" ")) else "stuck"
     )
@@ -134,7 +134,7 @@ fn Puzzle.routes_through(self, is_open: [Bool]) -> List<Route?> {
 fn Puzzle.solve(self) -> List<Route?> {
   garage = @garage()
   limits = @limits()
-  routes = plan(garage, @spots, @leavers, limits)
+  routes = plan(garage, @spots, @leavers, limits, []).routes
   expect routes == @routes_through(choice.open_places(garage, @spots, @leavers, limits))
   routes
 }
@@ -409,6 +409,96 @@ test "no car is kept outside if every list would work with it back" (seed: Int) 
       }
     }
   }
+}
+
+// ## Sparing places
+
+// Whether cars could be sent to all of `given`, while these routes are being followed.
+fn Puzzle.allows(self, routes: [Route?], given: [Place]) -> Bool {
+  kept_out = @kept_out(routes)
+  var filled = copy self
+  for place in given {
+    if @spots[place].has_car or kept_out.has(place) { return false }
+    filled.spots[place] = :parked
+  }
+
+  if not given.all(place => filled.can_leave(place, [])) { return false }
+  for place, edit spot in filled.spots {
+    if spot is :vacated | :released and not kept_out.has(place) { spot = :parked }
+  }
+
+  every i, found in routes {
+    found is none or filled.can_leave(@leavers[i], found?.blockers else [])
+  }
+}
+
+// Everyone is told of these routes.
+fn Puzzle.follow(edit self, routes: [Route?]) {
+  moved = moved_cars(routes)
+  kept_out = @kept_out(routes)
+  for place, edit spot in @spots {
+    spot = after_planning(spot, moved.has(place))
+    if spot is :vacated | :released {
+      spot = if kept_out.has(place) { :vacated } else { :released }
+    }
+  }
+}
+
+// Cars are sent to random places. Each then parks there, and may no longer need its old place.
+fn check_sparing(take puzzle: Puzzle, seed: Int) {
+  var rng = random.new(seed), routes = puzzle.solve(), given = List<Place>()
+  puzzle.follow(routes)
+  for _ in puzzle.spots {
+    place = Place(1 + rng.below(puzzle.spots.size - 1))
+    if not given.has(place) and puzzle.allows(routes, given + [place]) { given.push(place) }
+  }
+
+  while given.pop() is some(filled) {
+    for edit spot in puzzle.spots {
+      if spot is :vacated | :released and rng.below(4) == 0 { spot = :empty }
+    }
+
+    puzzle.spots[filled] = :parked
+    usual = puzzle.solve()
+    spared = plan(puzzle.garage(), puzzle.spots, puzzle.leavers, puzzle.limits(), given)
+    expect puzzle.allows(spared.routes, given) and puzzle.is_fair(spared.routes)
+    expect spared.is_bent != puzzle.allows(usual, given)
+    expect spared.is_bent or spared.routes == usual
+    moved = moved_cars(spared.routes).sorted()
+    expect moved == moved_cars(routes).sorted() or moved == moved_cars(usual).sorted()
+    for i, found in spared.routes {
+      if found is some(route) { expect puzzle.serves(puzzle.leavers[i], route.blockers) }
+    }
+
+    routes = spared.routes
+    puzzle.follow(routes)
+  }
+}
+
+// There are many ways in from the street, and many of those are empty, so routes often tie.
+fn with_driveways(seed: Int, size: Size, max_leavers: Size) -> Puzzle {
+  var puzzle = random_puzzle(seed, size, max_leavers), rng = random.new(~seed)
+  for _ in 0..size / 5 {
+    first = puzzle.spots.size
+    inner: [Spot] = [:vacated, :released, :parked, :silent]
+    puzzle.spots.extend([if rng.below(2) == 0 { :empty } else { :vacated }, inner[rng.below(4)]])
+    puzzle.links.extend([(first, exit), (first + 1, first), (first + 1, 1 + rng.below(size))])
+  }
+
+  puzzle
+}
+
+test "in a batch of any size, the other places are spared when a car parks, and no more cars move" (
+  seed: Int,
+) {
+  for (size, max_leavers) in [(15, 4), (25, 8), (60, 30)] {
+    check_sparing(with_driveways(seed, size, max_leavers), seed)
+  }
+}
+
+test "a place is spared by breaking a tie between lists, or by keeping a large batch's cars" {
+  seed = each(3_792, 6_700)  // These draw one garage of each kind, which is rare.
+  check_sparing(with_driveways(seed, size: 60, max_leavers: 30), seed)
 }
 
 // ## Bad proposals

@@ -22,6 +22,8 @@ pub data State {
   cars: store.Table<Plate, Car, store.InMemory, CarIndexes> = store.Table(max_rows: max_cars),
   requests: store.Table<Text, Request> = store.Table(),  // by Person.key
   answers: Answers = store.Table(),
+  // The plan has been bent, so that outside cars keep their places.
+  is_sparing_places: Bool = false,
 }
 
 pub State is store.Tables
