@@ -1192,3 +1192,38 @@ test "a car that parks where it was sent doesn't take away another's place" {
     expect last["ann"] == "" and last["bob"] == "PARKED BOB1 y bob\nRELEASE 1"
   })
 }
+
+// ## Bystanders' wishes
+
+test "a parked car's wish doesn't swap anyone's list for another that's as good" {
+  commands = on_the_ring + ["PARK V1 t1", "PARK V2 t2", "LEAVE V2", "LEAVE ANN1", "LEAVE V1"]
+  with_lanes("{ring}\na1 t1\nb1 t2", commands, () => goes_unheard("bob", "WANT BOB1"))
+}
+
+test "a parked car's wish changes nothing in a large batch with silent drivers" {
+  garage = """
+    exit a1 a2 a3 a4 a5 a6
+    a1 s1
+    a2 s2
+    a3 s3
+    exit b1 b2 a4
+    exit g* c1 t1 b1
+    exit z*
+    """
+  commands = ["PARK BOB1 a1 bob", "PARK CY1 b1 cy", "PARK EVE1 z eve"]
+    + "a2 a3 a4 a5 a6 s1 s2 s3 b2 c1 t1".words().map(place => "PARK {place} {place}")
+  with_garage("--patience 2s", garage, commands, () => {
+    _ = directs("desk", "ARRIVE ANN1 ann", ["GOTO ANN1 g"])
+    _ = command("desk", "LEAVE A3")
+    wait(3s)
+    expect news("desk").contains("DRIVER bob SILENT")
+    for car in ["A5", "A2", "A4", "T1"] { _ = command("desk", "LEAVE {car}") }
+    wait(3s)
+    heard = news("desk").lines().map(line => Text(line))
+    expect ["DRIVER cy SILENT", "BLOCKED T1 T C1", "NOPLACE ANN1"].all(line => heard.has(line))
+    for car in ["S2", "A6", "S3", "S1"] { _ = command("desk", "LEAVE {car}") }
+    wait(10s)
+    skip_notices()
+    goes_unheard("eve", "WANT EVE1 z")
+  })
+}
