@@ -14,7 +14,7 @@ import ./promises {
 }
 import ./protocol { Action, Command }
 import ./rejection { Rejection }
-import ./state { State, max_cars }
+import ./state { State, has_same_plan, max_cars }
 
 pub fn run(edit state: State, garage: Garage, now: Moment, who: Person, command: Command) {
   claim if succeeds {
@@ -64,6 +64,14 @@ pub fn run(edit state: State, garage: Garage, now: Moment, who: Person, command:
     every plate: Plate {
       gives_up_place(command, plate)
         or keeps_its_place(garage.layout, (old state).cars.contents(), state.cars.contents(), plate)
+    }
+  }
+
+  // A wish changes no list, request or clock, and a parked car's changes nobody's place either.
+  claim if succeeds and command.action is :want(_) {
+    has_same_plan(old state, state) and every plate: Plate {
+      is_outside(state.cars.contents(), command.plate)
+        or state.cars.row(plate)?.directions == (old state).cars.row(plate)?.directions
     }
   }
 

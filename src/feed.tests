@@ -638,22 +638,22 @@ fn Day.take_parking_step(edit self) {
 
 // Makes or withdraws a wish, mostly for an outside car, and expects nobody else to lose their
 // place.
-fn Day.make_wish(edit self) {
+fn Day.make_wish(edit self, choices: [Text]) {
   desk = @clients["desk"]
   cars = desk.queue + if @rng.below(3) == 0 { desk.places.keys() } else { [] }
   if cars.is_empty() { return }
   car = @pick(cars)
-  place = @pick(places + ["", ""])
-  var replanned = copy @broker
-  dispatch.refresh(edit replanned.state, replanned.garage, replanned.now)
+  place = @pick(choices + ["", ""])
   before = desk.directions
   @send("WANT {car} {place}") catch :no_such_place {
     expect place != "" and not @lanes.words().has("{place}*")
     return
   }
 
-  // Any new plan may break a tie between lists the other way, but a wish makes no other news.
-  expect news_but_directions(copy @broker) == news_but_directions(replanned)
+  for line in news(copy @broker) {
+    expect desk.outside.has(car) and line.words().get(1) is some("GOTO" | "NOPLACE")
+  }
+
   @listen()
   @check_rules()
   for other, sent in before {
@@ -665,13 +665,9 @@ fn news(take broker: Broker) -> List<Text> {
   everyone.flat_map(name => broker.heard(name).lines().map(line => "{name} {line}"))
 }
 
-fn news_but_directions(take broker: Broker) -> List<Text> {
-  news(broker).filter(line => line.words().get(1) is not some("GOTO" | "NOPLACE"))
-}
-
 fn Day.take_step(edit self, has_wishes: Bool) {
   @take_parking_step()
-  if has_wishes and @rng.below(2) == 0 { @make_wish() }
+  if has_wishes and @rng.below(2) == 0 { @make_wish(places) }
 }
 
 // `listen` compares the directions with the model's.
@@ -762,6 +758,21 @@ fn Day.take_evening_step(edit self) {
 
   @listen()
   @check_rules()
+}
+
+test "however the routes tie, a wish only changes directions, and takes nobody else's place" (
+  seed: Int,
+) {
+  var day = hub_day(seed)
+  for _ in 0..20 {
+    match day.rng.below(3) {
+      0 => day.send_for_one("STAY", day.clients["desk"].routes.keys().filter(car => car != "HUB"))
+      1 => day.send_for_one("LEAVE", day.clients["desk"].places.keys())
+      else => day.take_evening_step()
+    }
+
+    day.make_wish(["a0", "a1", "b0", "b1", "c0", "c1", "x"])
+  }
 }
 
 // Each car that has been sent somewhere parks there, in a random order.

@@ -26,6 +26,20 @@ pub data State {
   is_sparing_places: Bool = false,
 }
 
+// Whether all that the tables say is the same, apart from wishes and where outside cars are sent.
+pub spec fn has_same_plan(before: State, after: State) -> Bool {
+  identical(after.requests, before.requests)
+    and identical(after.answers, before.answers)
+    and every plate: Plate {
+      match (before.cars.row(plate), after.cars.row(plate)) {
+        (none, none) => true
+        (some(was), some(car)) => car
+          == Car { ..was, wanted: car.wanted, directions: car.directions }
+        else => false
+      }
+    }
+}
+
 pub State is store.Tables
 
 pub State is saved_state.Stored {
