@@ -132,6 +132,9 @@
 - `WANT` records the place that a parked or outside car wants, or withdraws that. It's from the
   car's driver, whoever has the keys, or from the attendants. A wish reserves nothing, and no notice
   tells of it.
+- `WANT` makes no new plan, so it changes no list or request. For a parked car, it causes no notice
+  to anybody. If an outside car gives up a place that was being spared, there's a new plan within a
+  second, which spares the places that are given then.
 - A wish only gets a place that's allowed, and a released car's old place counts in that. Otherwise
   the `WANT` is still accepted and kept, and the car chooses as if it had no wish.
 - A wish lasts through parking, driving out and restarts, until another `WANT`, `GONE` or a change

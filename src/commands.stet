@@ -8,16 +8,17 @@ import ./names { Name, Plate }
 import ./parking
 import ./people { Person }
 import ./promises {
-  Cars, are_timed_fairly, directions_are_right, is_away, is_outside, keeps_absences,
-  keeps_its_place, leaves_others_alone, outlooks_are_true, own_car, requests_are_right,
-  requests_end_when_empty,
+  Cars, are_timed_fairly, directions_are_right, has_same_directions, is_away, is_outside,
+  keeps_absences, keeps_its_place, leaves_others_alone, outlooks_are_true, own_car,
+  requests_are_right, requests_end_when_empty,
 }
 import ./protocol { Action, Command }
 import ./rejection { Rejection }
-import ./state { State, has_same_plan, max_cars }
+import ./state { State, has_same_plan, max_cars, stays_right }
 
 pub fn run(edit state: State, garage: Garage, now: Moment, who: Person, command: Command) {
-  claim if succeeds {
+  spec plans_again = command.action is not :want(_)
+  claim if succeeds and plans_again {
     outlooks_are_true(garage.layout, state.cars.contents(), now + garage.timing.notice)
       and requests_are_right(state.cars.contents(), state.requests.contents())
   }
@@ -26,11 +27,14 @@ pub fn run(edit state: State, garage: Garage, now: Moment, who: Person, command:
     requests_end_when_empty((old state).requests.contents(), state.requests.contents())
   }
 
-  claim if succeeds {
+  claim if succeeds and plans_again {
     are_timed_fairly(state.answers.contents(), state.requests.contents(), now)
   }
 
-  claim if succeeds { directions_are_right(garage.layout, state.cars.contents()) }
+  claim if succeeds and plans_again { directions_are_right(garage.layout, state.cars.contents()) }
+
+  // WANT keeps the plan, so all that was right about that still is.
+  claim if succeeds and not plans_again { stays_right(garage.layout, old state, state) }
 
   // A driver is refused just as they would be if the garage had no cars but their own.
   claim if who is :driver(name) {
@@ -42,7 +46,7 @@ pub fn run(edit state: State, garage: Garage, now: Moment, who: Person, command:
   }
 
   // Nor does the new plan let a driver speak for someone else's car.
-  claim if succeeds and who is :driver(name) {
+  claim if succeeds and plans_again and who is :driver(name) {
     leaves_others_alone((old state).cars.contents(), state.cars.contents(), name, now)
   }
 
@@ -69,17 +73,23 @@ pub fn run(edit state: State, garage: Garage, now: Moment, who: Person, command:
 
   // A wish changes no list, request or clock, and a parked car's changes nobody's place either.
   claim if succeeds and command.action is :want(_) {
-    has_same_plan(old state, state) and every plate: Plate {
-      is_outside(state.cars.contents(), command.plate)
-        or state.cars.row(plate)?.directions == (old state).cars.row(plate)?.directions
-    }
+    has_same_plan(old state, state)
+      and (is_outside(state.cars.contents(), command.plate)
+        or has_same_directions((old state).cars.contents(), state.cars.contents()))
   }
 
-  is_as_sent =
-    command.action is :park(place, _) and state.cars.get(command.plate)?.given_place() == place
+  given = state.cars.get(command.plate)?.given_place()
   apply(edit state, garage.layout, now, who, command)
   spec edited = state.cars.contents()
-  dispatch.refresh(edit state, garage, now, has_parked_as_sent: is_as_sent)
+  match command.action {
+    :want(_) => {
+      dispatch.follow_wish(edit state, garage, now, command.plate, given)
+      proof dispatch.kept_plan_stays_right(garage.layout, old state, state)
+    }
+    :park(place, _) => dispatch.refresh(edit state, garage, now, has_parked_as_sent: given == place)
+    else => dispatch.refresh(edit state, garage, now)
+  }
+
   prove every plate: Plate {
     if not gives_up_place(command, plate) {
       keeps_its_place(garage.layout, (old state).cars.contents(), state.cars.contents(), plate)
@@ -160,6 +170,12 @@ fn apply(edit state: State, layout: Layout, now: Moment, who: Person, command: C
     leaves_directions((old state).cars.contents(), state.cars.contents(), command)
   }
 
+  claim if succeeds and command.action is :want(_) {
+    has_same_plan(old state, state)
+      and (is_outside(state.cars.contents(), command.plate)
+        or has_same_directions((old state).cars.contents(), state.cars.contents()))
+  }
+
   plate = command.plate
   if who is :driver(name) {
     if command.action is :park(_, _) | :arrive(_) | :pull_out | :forget {
@@ -221,7 +237,8 @@ fn announce(edit state: State, plate: Plate, departure: Departure?) {
 fn want(edit state: State, layout: Layout, plate: Plate, wanted: Name?) {
   car = state.cars.get(plate) else fail Rejection.no_such_car
   if wanted is some(place) and not layout.has_star(place) { fail Rejection.no_such_place }
-  state.cars.put(plate, Car { ..car, wanted, directions: none })
+  directions = if car.position is :outside { none } else { car.directions }
+  state.cars.put(plate, Car { ..car, wanted, directions })
 }
 
 fn answer(edit state: State, who: Person, plate: Plate, away_until: Moment?) {

@@ -1,5 +1,5 @@
 // Works out what everyone should be told, from where the cars are and who is leaving. It runs as
-// part of every change, so the saved plan is never out of date.
+// part of every change but a wish, so the saved plan is never out of date.
 part proofs/dispatch
 
 import ./answers { Answers, Asked }
@@ -14,16 +14,19 @@ import ./parking
 import ./people { Person }
 import ./promises {
   Cars, are_timed_fairly, silences_nobody, can_be_moved, can_leave, directions_are_right, has_keys,
-  is_needed, is_right_request, is_true, is_way_out, keeps_its_place, keeps_what_was_said, moves_in,
-  outlooks_are_true, requests_are_right, requests_end_when_empty,
+  has_same_directions, has_same_lists, is_outside, is_needed, is_right_request, is_true, is_way_out,
+  keeps_its_place, keeps_what_was_said, moves_in, outlooks_are_true, requests_are_right,
+  requests_end_when_empty,
 }
 import ./requests { Move, Request }
-import ./state { State }
+import ./room { are_alike }
+import ./state { State, has_same_plan, stays_right }
 
-// Whether a refresh is needed just because time has passed.
+// Whether a refresh is needed though no command has called for one.
 pub fn is_due(state: State, timing: Timing, now: Moment) -> Bool {
   cars = state.cars.all().to_map()
-  cars.any((_, car) => car.is_back(now))
+  state.has_lost_spared_place
+    or cars.any((_, car) => car.is_back(now))
     or not answers.overdue(state.answers, timing.grace, now).is_empty()
     or batch.members(cars, timing, now)
       .any(plate => cars[plate].departure?.outlook is some(:planned))
@@ -64,6 +67,7 @@ pub fn refresh(edit state: State, garage: Garage, now: Moment, has_parked_as_sen
 
   plan = needs.of_batch(cars, leaving, state.answers, garage.layout, to_spare, now)
   state.is_sparing_places = plan.is_bent
+  state.has_lost_spared_place = false
   needed = plan.by_car
   proof needs_are_apart(garage.layout, SpecMap.of(cars), needed)
   to_move = moves.for_needs(needed)
@@ -112,6 +116,41 @@ pub fn refresh(edit state: State, garage: Garage, now: Moment, has_parked_as_sen
 
   answers.track(edit state.answers, asked, now + garage.timing.patience, leaving.is_empty())
   answers.time_arrivals(edit state.answers, state.requests, now)
+}
+
+// Lets a car that has made a wish choose again, if it's outside. It had been `given` a place, or
+// none. There's no new plan, as that might break a tie the other way.
+pub fn follow_wish(edit state: State, garage: Garage, now: Moment, plate: Plate, given: Name?) {
+  claim has_same_plan(old state, state)
+  claim every other: Plate {
+    state.cars.row(other)?.wanted == (old state).cars.row(other)?.wanted
+  }
+
+  claim if is_outside(state.cars.contents(), plate) {
+    directions_suit_lists(garage.layout, state.cars.contents())
+  } else {
+    has_same_directions((old state).cars.contents(), state.cars.contents())
+  }
+
+  claim every other: Plate {
+    keeps_its_place(garage.layout, (old state).cars.contents(), state.cars.contents(), other)
+  }
+
+  if state.cars.get(plate)?.position is not some(:outside) { return }
+  cars = state.cars.all().to_map()
+  leaving = batch.members(cars, garage.timing, now)
+  sent = parking.directions(cars, leaving, state.answers, garage.layout)
+  save_directions(edit state, cars, sent)
+  proof redirected_cars_are_right(
+    garage.layout,
+    (old state).cars.contents(),
+    SpecMap.of(cars),
+    sent,
+    state.cars.contents(),
+  )
+  if state.is_sparing_places and given is some(place) and not sent.values().has(:go_to(place)) {
+    state.has_lost_spared_place = true
+  }
 }
 
 // The first refresh after startup. Nobody could answer while the broker was down.

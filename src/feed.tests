@@ -655,6 +655,8 @@ fn Day.make_wish(edit self, choices: [Text]) {
   }
 
   @listen()
+  @wait(0s)  // The timer may release a car that was staying out for the place that was given up.
+  @listen()
   @check_rules()
   for other, sent in before {
     expect other == car or sent is none or @clients["desk"].directions[other] == sent

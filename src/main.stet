@@ -18,7 +18,8 @@ import ./state { database }
 import ./talk
 import ./timer
 
-// These two end each change with a new plan, which is what the claims on outlooks are about.
+// These two end each change with a plan that's right, which is what the claims on outlooks are
+// about.
 claim never uses saved_state.Database.change except [talk.run_command, timer.refresh]
 
 // Only `holder_of` checks a token. Only `sign_in` calls that, once for each try that's counted.

@@ -1193,6 +1193,21 @@ test "a car that parks where it was sent doesn't take away another's place" {
   })
 }
 
+test "a car that's staying out for another's place is released once she wants a different one" {
+  with_three_sent(() => {
+    _ = directs("desk", "PARK CY1 z cy", [])
+    goes_unheard("dee", "WANT DEE1 g")
+    wait(2s)
+    for name in everyone { expect news(name) == "" }
+
+    _ = directs("desk", "GONE CY1", [])
+    _ = directs("dee", "WANT DEE1 z", ["GOTO DEE1 z"])
+    wait(2s)
+    expect news("bob") == "RELEASE 1"
+    for name in ["ann", "dee"] { expect news(name) == "" }
+  })
+}
+
 // ## Bystanders' wishes
 
 test "a parked car's wish doesn't swap anyone's list for another that's as good" {

@@ -9,8 +9,8 @@ import ./layout { Layout, Place }
 import ./names { Plate }
 import ./promises {
   Cars, all_can_park, are_all_directed, can_add, directions_are_right, given_places,
-  given_to_others, keeps_its_place, is_free, is_given, is_in_batch, is_outside, is_spare,
-  nobody_waits_needlessly, outlooks_are_true,
+  given_to_others, has_same_directions, keeps_its_place, is_free, is_given, is_in_batch, is_outside,
+  is_spare, nobody_waits_needlessly, outlooks_are_true,
 }
 import ./ranking
 import ./room { Room, all_fit, are_alike, fewer_fit, is_no_harder, lists_survive, spare_alike }

@@ -468,6 +468,23 @@ pub spec fn keeps_its_place(layout: Layout, before: Cars, after: Cars, plate: Pl
   }
 }
 
+// Whether the cars only differ in their wishes and directions.
+pub spec fn has_same_lists(before: Cars, after: Cars) -> Bool {
+  every plate: Plate {
+    match (before.get(plate), after.get(plate)) {
+      (none, none) => true
+      (some(was), some(car)) => car == Car { ..was, wanted: car.wanted, directions: car.directions }
+      else => false
+    }
+  }
+}
+
+pub spec fn has_same_directions(before: Cars, after: Cars) -> Bool {
+  every plate: Plate {
+    after.get(plate)?.directions == before.get(plate)?.directions
+  }
+}
+
 // ## Privacy
 
 // Rule 6: to a driver, someone else's car is the same as no car at all.

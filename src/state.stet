@@ -3,8 +3,9 @@ import server/saved_state
 import server/store
 import ./answers { Answers }
 import ./cars { Car }
+import ./layout { Layout }
 import ./names { Plate }
-import ./promises { requests_are_right }
+import ./promises { directions_are_right, has_same_lists, outlooks_are_true, requests_are_right }
 import ./requests { Request }
 
 pub const max_cars = 10_000
@@ -24,20 +25,33 @@ pub data State {
   answers: Answers = store.Table(),
   // The plan has been bent, so that outside cars keep their places.
   is_sparing_places: Bool = false,
+  // A wish has since made a car give up one of those, so another may be staying out for nothing.
+  has_lost_spared_place: Bool = false,
 }
 
 // Whether all that the tables say is the same, apart from wishes and where outside cars are sent.
 pub spec fn has_same_plan(before: State, after: State) -> Bool {
   identical(after.requests, before.requests)
     and identical(after.answers, before.answers)
-    and every plate: Plate {
-      match (before.cars.row(plate), after.cars.row(plate)) {
-        (none, none) => true
-        (some(was), some(car)) => car
-          == Car { ..was, wanted: car.wanted, directions: car.directions }
-        else => false
-      }
+    and has_same_lists(before.cars.contents(), after.cars.contents())
+}
+
+// Whether the lists, the requests and the directions are right, if they were before.
+pub spec fn stays_right(layout: Layout, before: State, after: State) -> Bool {
+  (every horizon: Moment {
+    if outlooks_are_true(layout, before.cars.contents(), horizon) {
+      outlooks_are_true(layout, after.cars.contents(), horizon)
+        and if directions_are_right(layout, before.cars.contents()) {
+          directions_are_right(layout, after.cars.contents())
+        }
     }
+  }) and keeps_requests_right(before, after)
+}
+
+spec fn keeps_requests_right(before: State, after: State) -> Bool {
+  if requests_are_right(before.cars.contents(), before.requests.contents()) {
+    requests_are_right(after.cars.contents(), after.requests.contents())
+  }
 }
 
 pub State is store.Tables
@@ -53,9 +67,10 @@ pub State is saved_state.Stored {
       tx.keeps_rule("a request to move only ends with a release", requests_follow)
     proved require kept_requests_follow
 
-    // This is too slow to test at each change, but every change has to prove it.
+    // This is too slow to test at each change, but every change has to prove it. The plan that's
+    // made at startup makes the requests right, whatever they were.
     if not tx.skips_proof {
-      proved require requests_are_right(after.cars.contents(), after.requests.contents())
+      proved require keeps_requests_right(before, after)
     }
   }
 }

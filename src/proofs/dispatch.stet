@@ -160,3 +160,87 @@ proof fn saved_requests_are_right(
     )
   }
 }
+
+// ## A wish keeps the plan
+
+// Whether the directions are right, so long as the lists are.
+pub spec fn directions_suit_lists(layout: Layout, cars: Cars) -> Bool {
+  every horizon: Moment {
+    if outlooks_are_true(layout, cars, horizon) { directions_are_right(layout, cars) }
+  }
+}
+
+proof fn redirected_cars_are_right(
+  layout: Layout,
+  before: Cars,
+  cars: Cars,
+  sent: Map<Plate, Directions>,
+  saved: Cars,
+) {
+  require parking.are_good(layout, cars, sent), parking.repeats_places(layout, cars, sent)
+  require every plate: Plate {
+    before.get(plate) == cars.get(plate)
+      and saved.get(plate) == directed(cars.get(plate), sent.get(plate))
+  }
+
+  claim directions_suit_lists(layout, saved)
+  claim every plate: Plate { keeps_its_place(layout, before, saved, plate) }
+
+  prove are_alike(cars, saved)
+  prove every plate: Plate { saved.get(plate)?.directions == sent.get(plate) }
+  prove every horizon: Moment {
+    if outlooks_are_true(layout, saved, horizon) { directions_are_right(layout, saved) }
+  } by {
+    parking.saved_directions_are_right(layout, cars, sent, saved, horizon)
+  }
+
+  prove every plate: Plate { keeps_its_place(layout, before, saved, plate) } by {
+    parking.saved_place_is_kept(layout, before, cars, sent, saved, plate)
+  }
+}
+
+proof fn outlooks_stay_true(layout: Layout, one: Cars, other: Cars, horizon: Moment) {
+  require has_same_lists(one, other), outlooks_are_true(layout, one, horizon)
+  claim outlooks_are_true(layout, other, horizon)
+
+  prove every plate: Plate {
+    if other.get(plate)?.departure is some(departure) {
+      is_true(layout, other, plate, departure.outlook)
+    }
+  } by {
+    if one.get(plate)?.departure is some(was) {
+      is_still_true(layout, one, other, plate, was.outlook)
+    }
+  }
+}
+
+proof fn requests_stay_right(one: Cars, other: Cars, asked: SpecMap<Text, Request>) {
+  require has_same_lists(one, other)
+  claim if requests_are_right(one, asked) { requests_are_right(other, asked) }
+
+  prove every person: Person {
+    if is_right_request(one, person, moves_in(asked, person.key())) {
+      is_right_request(other, person, moves_in(asked, person.key()))
+    }
+  }
+}
+
+pub proof fn kept_plan_stays_right(layout: Layout, before: State, after: State) {
+  require has_same_plan(before, after)
+  require has_same_directions(before.cars.contents(), after.cars.contents())
+    or directions_suit_lists(layout, after.cars.contents())
+  claim stays_right(layout, before, after)
+
+  one = before.cars.contents()
+  other = after.cars.contents()
+  prove every horizon: Moment {
+    if outlooks_are_true(layout, one, horizon) { outlooks_are_true(layout, other, horizon) }
+  } by {
+    outlooks_stay_true(layout, one, other, horizon)
+  }
+
+  requests_stay_right(one, other, before.requests.contents())
+  if has_same_directions(one, other) and directions_are_right(layout, one) {
+    parking.directions_stay_right(layout, one, other)
+  }
+}

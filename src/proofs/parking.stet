@@ -148,6 +148,27 @@ pub proof fn saved_directions_are_right(
   }
 }
 
+pub proof fn directions_stay_right(layout: Layout, one: Cars, other: Cars) {
+  require are_alike(one, other), has_same_directions(one, other), directions_are_right(layout, one)
+  claim directions_are_right(layout, other)
+
+  given = given_places(layout, one)
+  same = given_places(layout, other)
+  prove every plate: Plate {
+    every place: Place {
+      is_given(layout, one, plate, place) == is_given(layout, other, plate, place)
+    }
+  }
+
+  prove every place: Place { given.has(place) == same.has(place) }
+  spare_alike(layout, one, other)
+  room.ways_stay(layout, one, other, [], given, same)
+  room.lists_stay(layout, one, other, given, same)
+  is_no_harder(layout, other, one, same, given)
+  prove all_can_park(layout, other)
+  prove nobody_waits_needlessly(layout, other)
+}
+
 // ## A car keeps its place, whatever the others choose
 
 spec fn may_keep(layout: Layout, cars: Cars, plate: Plate, place: Place) -> Bool {

@@ -96,7 +96,7 @@ pub proof fn spare_alike(layout: Layout, one: Cars, other: Cars) {
   }
 }
 
-proof fn ways_stay(
+pub proof fn ways_stay(
   layout: Layout,
   one: Cars,
   other: Cars,
@@ -150,7 +150,7 @@ proof fn list_stays(
   }
 }
 
-proof fn lists_stay(layout: Layout, one: Cars, other: Cars, more: [Place], fewer: [Place]) {
+pub proof fn lists_stay(layout: Layout, one: Cars, other: Cars, more: [Place], fewer: [Place]) {
   require are_alike(one, other),
     lists_work(layout, one, more),
     every place in fewer { more.has(place) }
