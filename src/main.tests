@@ -702,6 +702,23 @@ test "the broker won't start without the driver of a parked car, until the car i
   })
 }
 
+test "the broker won't start with no attendant, even for an empty garage" {
+  cars: List<Text> = each(["VAN a1", "CY1 b1 cy", "ANN1 s1 ann"], [])
+  with_lanes(ring, cars.map(car => "PARK {car}"), () => {
+    send_sigterm()
+    saved = stored_rows()
+    write_file("tokens.txt", "ann 0 secret-token-of-ann\ncy 0 secret-token-of-cy\n")
+    broker = start_command(command_line)
+    expect broker.wait_for_exit(5s) == 2
+    expect broker.stderr().contains("the tokens file has no attendant")
+    expect stored_rows() == saved
+
+    write_file("tokens.txt", tokens)
+    start([])
+    expect reconnect("desk") == cars.sorted().map(car => "PARKED {car}\n").join("") + "OK"
+  })
+}
+
 type CarFate = parked | outside | gone | left_to_visitor
 type LineFate = kept | new_token | removed | made_attendant
 data Fate { car: CarFate, gave_keys: Bool, line: LineFate }
