@@ -720,15 +720,25 @@ test "the broker won't start with no attendant, even for an empty garage" {
 }
 
 type CarFate = parked | outside | gone | left_to_visitor
-type LineFate = kept | new_token | removed | made_attendant
+type LineFate = kept | new_token | removed | other_role
 data Fate { car: CarFate, gave_keys: Bool, line: LineFate }
 
-test "the broker starts just if every car's driver can sign in, and otherwise saves nothing" (
+fn token_line(name: Str, role: Int, fate: LineFate) -> Text {
+  match fate {
+    :kept => "{name} {role} secret-token-of-{name}\n"
+    :new_token => "{name} {role} another-token-of-{name}\n"
+    :removed => "# {name} {role} secret-token-of-{name}\n"
+    :other_role => "{name} {1 - role} secret-token-of-{name}\n"
+  }
+}
+
+test "the broker starts just if all who may be asked can sign in, and otherwise saves nothing" (
   fates: [Fate; 3],
+  desk_fate: LineFate,
 ) {
   with_server(() => {
     sign_in("desk")
-    var file = "desk 1 secret-token-of-desk\n", lost = List<Str>()
+    var file = token_line("desk", 1, desk_fate), lost = List<Str>()
     for i, (name, place) in [("ann", "hub"), ("bob", "a1"), ("cy", "b1")] {
       fate = fates[i]
       _ = command("desk", "PARK {name}1 {place} {name} {if fate.gave_keys { "KEYS" } else { "" }}")
@@ -739,16 +749,8 @@ test "the broker starts just if every car's driver can sign in, and otherwise sa
         :left_to_visitor => _ = command("desk", "PARK {name}1 {place}")
       }
 
-      match fate.line {
-        :kept => file.add("{name} 0 secret-token-of-{name}\n")
-        :new_token => file.add("{name} 0 another-token-of-{name}\n")
-        :removed => {}
-        :made_attendant => file.add("{name} 1 secret-token-of-{name}\n")
-      }
-
-      if fate.car is :parked | :outside and fate.line is :removed | :made_attendant {
-        lost.push(name)
-      }
+      file.add(token_line(name, 0, fate.line))
+      if fate.car is :parked | :outside and fate.line is :removed | :other_role { lost.push(name) }
     }
 
     // Whoever this asks to move would get their patience again from a start.
@@ -757,13 +759,24 @@ test "the broker starts just if every car's driver can sign in, and otherwise sa
     saved = stored_rows()
     write_file("tokens.txt", file)
     broker = start_command(command_line)
-    if lost.is_empty() {
+    attendant = file.lines()
+      .filter_map(line => if line.words().list() is [_, "1", token] { token } else { none })
+      .first()
+    if lost.is_empty() and attendant is some(token) {
       expect broker.wait_for_exit(5s) is none
-      expect reconnect("desk").contains("PARKED V s1")
+      expect send("attendant", "HELLO {token}") == "OK"
+      expect send("attendant", "SUBSCRIBE").contains("PARKED V s1")
     } else {
       expect broker.wait_for_exit(5s) == 2
       message = broker.stderr()
-      expect lost.any(name => message.contains("{name.upper_ascii()}1") and message.contains(name))
+      if attendant is none {
+        expect message.contains("no attendant")
+      } else {
+        expect lost.any(
+          name => message.contains("{name.upper_ascii()}1") and message.contains(name)
+        )
+      }
+
       expect stored_rows() == saved
     }
   })
