@@ -87,6 +87,7 @@
   notices, so long as no line says who. `STUCK`, for one, shows that somebody can't come.
 - `PARK` and `ARRIVE` refuse a driver who isn't in the tokens file. Each name there has one role, so
   an attendant who drives needs a second name. A token whose role isn't 0 or 1 never signs in.
+- The broker won't start if the tokens file has no attendant, even for an empty garage.
 - The broker won't start if a parked car's place is missing from the layout, or if any car names a
   driver who isn't a driver in the tokens file. That goes for parked and outside cars, with or
   without `KEYS`, and nothing that's saved changes.

@@ -211,7 +211,7 @@ test "a token with an unknown role doesn't act in the role of its owner's other 
 test "anyone whose name is allowed can sign in" {
   with_server(() => {
     name = each("-", "_", ".", "..", "0", "attendants", "anonymous", "a".repeat(32))
-    write_file("tokens.txt", "{name} {each(0, 1)} secret-token-of-{name}\n")
+    write_file("tokens.txt", "{tokens}\n{name} {each(0, 1)} secret-token-of-{name}\n")
     start([])
     sign_in(name)
   })
@@ -707,7 +707,7 @@ test "the broker won't start with no attendant, even for an empty garage" {
   with_lanes(ring, cars.map(car => "PARK {car}"), () => {
     send_sigterm()
     saved = stored_rows()
-    write_file("tokens.txt", "ann 0 secret-token-of-ann\ncy 0 secret-token-of-cy\n")
+    write_file("tokens.txt", each("ann 0 secret-token-of-ann\ncy 0 secret-token-of-cy\n", "\n", ""))
     broker = start_command(command_line)
     expect broker.wait_for_exit(5s) == 2
     expect broker.stderr().contains("the tokens file has no attendant")

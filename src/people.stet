@@ -1,4 +1,5 @@
 // Who may sign in, and as what.
+import io
 import net
 import server/auth
 import server/auth_throttle
@@ -29,8 +30,18 @@ pub proof fn keys_differ(one: Person, other: Person) {
 
 pub type People { tokens: config.Tokens, by_name: Map<Text, Person> }
 
+// Any car may be left to the attendants, so one of them has to be able to sign in.
+const no_attendant: LogLine =
+  "the tokens file has no attendant, so --tokens needs a line with role 1"
+
 pub fn load(file: Path) -> People {
-  tokens = config.tokens_from_file(file)
+  tokens = config.tokens_from_file(file) catch e {
+    // For an empty file, the library's own advice is to add a comment.
+    is_empty =
+      (io.stat(file) catch _ { none }) is some(found) and found.kind is :file and found.size == 0
+    fail if is_empty { config.exit_error(2, no_attendant) } else { e }
+  }
+
   drivers = Set.of(tokens.names_with(driver_role))
   attendants = Set.of(tokens.names_with(attendant_role))
   var by_name = Map<Text, Person>()
@@ -46,6 +57,7 @@ pub fn load(file: Path) -> People {
     by_name[name] = if drivers.has(name) { :driver(name) } else { :attendants }
   }
 
+  if attendants.is_empty() { fail config.exit_error(2, no_attendant) }
   People { tokens, by_name }
 }
 
