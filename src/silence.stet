@@ -9,7 +9,11 @@ import ./layout { Layout, Place, exit }
 import ./search { can_drive }
 import ./spots { Spot }
 
-pub type Limits { levels: List<Int>, by_leaver: Map<Place, Int>, top: Int }
+pub type Limits {
+  levels: List<Int>,
+  limit_at: List<Int>,  // The limit of the departure from each place, if it has one.
+  top: Int,             // No level or limit is higher.
+}
 
 // `silent_since` says when the driver of the car at each place ran out of time, and `joined` when
 // the departure from each place joined the batch.
@@ -36,11 +40,10 @@ pub fn limits(
 
   // Ranks that no departure tells apart share a level, so that the tolls decide between them.
   steps = Set.of(highest.values()).keys().sorted()
-  Limits {
-    levels: ranks.map(rank => count_up_to(steps, rank - 1)),
-    by_leaver: Map.of(highest.keys(), car => (car, count_up_to(steps, highest[car] - 1))),
-    top: steps.size,
-  }
+  var limit_at = List<Int>.filled(spots.size, 0)
+  for car, rank in highest { limit_at[car] = count_up_to(steps, rank - 1) }
+
+  Limits { levels: ranks.map(rank => count_up_to(steps, rank - 1)), limit_at, top: steps.size }
 }
 
 fn count_up_to<T: Ordered>(sorted: [T], last: T) -> Int { sorted.partition_point(it => it <= last) }
@@ -51,6 +54,8 @@ pub fn Limits.toward_exit(self, layout: Layout, tolls: [Int?]) -> List<Place?> {
   claim every to, step in result {
     if step is some(from) { can_drive(layout, tolls, from, to) }
   }
+
+  if @levels.all(level => level == 0) { return search.toward_exit(layout, tolls) }  // It's faster.
 
   var next_places = List<Place?>.filled(tolls.size, none)
   var best = List<(Int, Int)?>.filled(tolls.size, none), frontier = Heap<((Int, Int), Place)>()
@@ -73,14 +78,14 @@ pub fn Limits.toward_exit(self, layout: Layout, tolls: [Int?]) -> List<Place?> {
 
 // Closes the places that any of `leavers` may not go through.
 pub fn Limits.restrict(self, tolls: [Int?], leavers: [Place]) -> List<Int?> {
-  limit = leavers.map(car => @by_leaver[car]).min() else @top
+  limit = leavers.map(car => @limit_at[car]).min() else @top
   List<Int?>.filled_by(tolls.size, at => if @levels[at] <= limit { tolls[at] } else { none })
 }
 
 // Returns those of `leavers` that have no way through the open places that's within their limit.
 pub fn Limits.held_up(self, layout: Layout, is_open: [Bool], leavers: [Place]) -> List<Place> {
   least = least_levels(layout, @levels, @top, is_open)
-  leavers.filter(car => not (least[car] is some(level) and level <= @by_leaver[car]))
+  leavers.filter(car => not (least[car] is some(level) and level <= @limit_at[car]))
 }
 
 // Returns the lowest limit with which a car at each place could get out through the open places.
