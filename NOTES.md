@@ -4,7 +4,8 @@
 1. If the listed cars leave in the stated order, each of them can drive out, and then so can I.
 2. I'm asked to move only if my car has to, on the way out that disturbs the fewest cars. That's
    exact for up to eight blocked departures, and a larger batch gets a plan with no car to spare.
-   Going round silent drivers comes first. If the attendants hold my keys, they're asked and I'm not.
+   Going round silent drivers comes first. If the attendants hold my keys, they're asked and I'm
+   not.
 3. However many departures I block, I have one request open at a time. I'm only asked again after
    being told that it's over, which may be in the same batch.
 4. If I was asked to move, I'm told when that's no longer needed, even if I was offline or the
@@ -42,14 +43,16 @@
   departures need, and even if more cars are disturbed. That outranks rule 2 and the ranking.
 - If all my routes have silent drivers, my list has none who has run out of time since my departure
   joined the batch, while I have a route without one. That too outranks rule 2 and the ranking. Once
-  each route has such a driver, the trying stops and the ranking decides. Another `LEAVE` joins anew.
+  each route has such a driver, the trying stops and the ranking decides. Another `LEAVE` joins
+  anew.
 - A silent driver is *tried again* while they're on the list of a departure that joined after they
   last ran out of time. They have their whole patience from when that begins, and stay `SILENT`
   meanwhile, so anyone who has a route with nobody silent still avoids them.
 - Plans are ranked by the fewest cars of silent drivers, then the fewest cars that weren't leaving
   anyway, then the fewest cars that haven't been asked yet, then the fewest cars that move, and last
   the fewest places that cars are kept out of. Rules 7 and 8 come before that last count. It needn't
-  be exact, so long as no car is kept outside when every list would work with it back.
+  be exact, so long as no car is kept outside when every list would work with it back, unless that
+  spares a given place.
 - There's one batch at a time. A departure joins it at once when it's due, or within the window of
   one that is, and stays until `GONE`, `STAY` or another `LEAVE`. It never runs out, since only
   people can see whether the car has gone.
@@ -57,7 +60,8 @@
   minutes before they meant to leave.
 - Nobody is asked to move for a car that's stuck. It's tried again after every change.
 - A car that has moved stays in its request, as `stay out`, until no route crosses its place. It's
-  released if another empty way serves as well, or if a blocked departure takes a better route.
+  released if another empty way serves as well, or if a blocked departure takes a better route,
+  unless that would cost a place that's being spared.
 - A released car is expected back at its place until it's parked or gone, another car is parked
   there, or the batch is over. If a route has to cross that place, the car gets a new request to
   `stay out`. In the last count of the ranking, such a place counts as 100. The place of any other
@@ -65,8 +69,8 @@
 - A driver's `CAN` or `CANT` covers every parked or outside car whose keys they hold at the time. A
   change of driver or keys ends a car's `CANT`, and a change of driver ends its departure.
 - A silent driver is avoided until they answer, one of their cars drives out or the batch is over,
-  but is still asked if there's no other route. Attendants never count as silent, and nobody has to
-  answer just to `stay out`.
+  but is still asked for a departure that has no route without one. Attendants never count as
+  silent, and nobody has to answer just to `stay out`.
 - A driver who has said `CAN` or driven a car out counts as coming until their request ends, they
   say `CANT` or their grace runs out. After either of the first two, they have to answer again if
   they're asked to move. After the last, they're silent.
@@ -123,7 +127,8 @@
   empty place, even an unstarred one or one that's given to another car.
 - A `PARK` at the car's `GOTO` place never changes or takes away another car's place. If the usual
   plan would, the given places are *spared*: a tie between routes may go the other way, and a car
-  that has driven out may stay out longer. No extra car is asked to move for it.
+  that has driven out may stay out longer. No extra car is asked to move for it. A place may still
+  be lost to something that falls due in the same second, such as a departure joining the batch.
 - Sparing goes on through later changes and restarts, until the usual plan would cost no place that
   can be spared. If those changes mean that only some can be, they go in the order above.
 - `ARRIVE` for a known plate gets `no_such_driver` if that applies, and otherwise `already_here`.

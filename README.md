@@ -33,7 +33,8 @@ Build it with `stet build`, describe a garage and its people, and start the brok
     tmp/main --listen 127.0.0.1:7000 --layout garage.txt --tokens tokens.txt
 
 For real use, make each token from 16 random bytes. There's no TLS, so keep the broker on a network
-that you trust. Both files are read at startup.
+that you trust. Both files are read at startup. If the tokens file has no attendant, the broker says
+so and exits with code 2, leaving what's saved as it was.
 
 A public address gets 30 wrong tokens and then one every two seconds, and `ERR busy` beyond that.
 Local and private addresses aren't limited, so behind a proxy nobody is. Nor is a token of 16 bytes
@@ -80,6 +81,17 @@ the times will be your own:
     bob< OK
     ann< BLOCKED ANN1 2027-01-09T17:00:00.000Z CY1 VAN
 
+### Drivers who don't answer or don't come
+A driver whose patience or grace runs out is *silent*, until they answer, one of their cars drives
+out or the batch is over. Nobody waits for a silent driver if they have a route without one, even if
+that disturbs more cars.
+
+If all your routes have silent drivers, you get one whose drivers haven't run out of time since your
+departure joined the batch. They're asked, and have their whole patience again. **Once each of your
+routes has a driver who has run out of time since you joined, the trying stops.** You keep the route
+that ranks best, and its requests stay open, until something else changes. Send `LEAVE` again to
+have them all tried afresh.
+
 ### Sending cars to places
 Put a `*` after any mention of a place in the layout, other than `exit`, to let cars be sent there:
 
@@ -98,7 +110,8 @@ A car is sent to the place that's in the way of the fewest parked cars, not coun
 said they'll leave after it. So it helps to send `LEAVE` with a rough time on arrival. It keeps that
 place until it's no longer allowed, or until the car's own `LEAVE`, `STAY` or `WANT`. Leaving comes
 first: lists and requests take no notice of the places that are given, and `PARK` takes any empty
-place.
+place. But a car that parks where it was sent never costs another its place. To save that, a tie
+between routes may go the other way, and a car that has driven out may stay out longer.
 
 A driver who needs a particular place, such as the one with the charger, can say so:
 
@@ -138,7 +151,7 @@ been saved.
 | `GONE plate` | attendants | It has left, which ends its departure. |
 | `LEAVE plate [minutes]` | its driver, or attendants | It's leaving now, or in up to 1,440 minutes. |
 | `STAY plate` | its driver, or attendants | It isn't leaving after all. |
-| `WANT plate [place]` | its driver, or attendants | It wants this starred place, until another `WANT`, `GONE` or a change of driver. With no place, that's withdrawn. An outside car chooses again. |
+| `WANT plate [place]` | its driver, or attendants | It wants this starred place, until another `WANT`, `GONE` or a change of driver. With no place, that's withdrawn. An outside car chooses again, and no list changes. |
 | `CAN plate` | whoever has its keys, or attendants | I'm coming, or I take back my `CANT`. |
 | `CANT plate [minutes]` | whoever has its keys, or attendants | Nobody can move it for 30 minutes, or for 1 to 1,440. |
 
@@ -167,7 +180,8 @@ src/promises.stet defines the terms that the claims use. The proofs are about wh
 about each person's view of it. They cover the calls that return, and take the store's word for its
 tables.
 
-**Proved, after every command and each time that the broker plans again**
+**Proved, each time that the broker plans,** which is at startup, after every command but `WANT`,
+and when time calls for it. `WANT` is proved to keep these true as of the last plan.
 - **The order works.** Each car on a `BLOCKED` list can drive to the exit when its turn comes, and
   then so can the departing car. A `CLEAR` car has an empty way, or is outside already.
 - **Every listed car is really in the way.** If any one car on a list stayed, the departing car
@@ -184,8 +198,7 @@ tables.
 - **A request ends.** It keeps its number while it has moves, and ends when it has none.
 - **A driver who is coming is only timed when it's their turn.** Their clock runs while they have a
   turn 1 move whose time has come. What starts it again, and that they fall silent when the grace is
-  over, are only tested. That another route is then tried isn't proved, and doesn't always happen
-  (bug 1 in REVIEWS.md).
+  over, are only tested. So is trying another route after that.
 - **Each car that's sent somewhere can park there.** Its place is starred, empty, given to no other
   car and not being kept for a departure or another car. It has an empty way in even if all the
   others have parked first, where they were sent. A car that parks anywhere else may shut it out,
@@ -197,21 +210,22 @@ tables.
   `NOPLACE`, and no other car ever does.
 - **A car never loses its place to make room for another outside car's new place,** whoever wants
   that. It only loses it at its own `LEAVE`, `STAY` or `WANT`, when it parks, goes or joins the
-  batch, or when the place is no longer allowed beside those that were already given. It isn't
-  proved that the place stays allowed after someone else's `WANT`. Rarely, that changes a
-  departure's route, and the place is lost (bug 2 in REVIEWS.md).
+  batch, or when the place is no longer allowed beside those that were already given. That the
+  place stays allowed when another car parks where it was sent, or makes a wish, is only tested.
 
 These rules on places rely on the broker's record of which places are being kept, for a departure or
 for a car that's expected back. That this record is right is only tested.
 
 The search for the fewest cars isn't proved. It proposes a plan, and a proved review checks that on
 every call. If a proposal ever failed, each car would take its own best way out, which is proved to
-keep the same rules but may disturb more cars. The tests expect that to never happen.
+keep the same rules but may disturb more cars. It wouldn't try silent drivers in turn, or spare the
+places that are given. The tests expect that to never happen.
 
 **Also proved**
 - Every lane can be driven both ways, and no two names stand for the same place.
-- The plan that's made at startup counts nobody as silent who wasn't already, if `--patience` is
-  more than zero. That a start makes this plan before any other is only tested.
+- The plan that's made at startup counts nobody as silent who wasn't already, or as out of time
+  again, if `--patience` is more than zero. That a start makes this plan before any other is only
+  tested.
 - No change is saved that drops an open request without a release, which is also checked each time.
 - However far behind a client is, it's due one `MOVE` for an open request that it hasn't heard of, a
   `RELEASE` if the one that it knows of has ended, and no `RELEASE` for one that's still open.
@@ -220,6 +234,8 @@ keep the same rules but may disturb more cars. The tests expect that to never ha
   keys, or someone else's time of departure, `CANT` or wish.
 - A car's wish is just what its last accepted `WANT` said, until it's gone or has another driver.
   No other command or plan changes it.
+- A `WANT` changes no list, request or driver's clock. For a parked car, it changes nobody's
+  directions either.
 - A driver's view has their own cars and their own request, and nothing else. So the other cars that
   it names are those on their own lists, the one that each of their moves is for, and the one that
   goes just before theirs. A connection only views and acts as the person who signed in, and has no
@@ -235,15 +251,20 @@ keep the same rules but may disturb more cars. The tests expect that to never ha
 layout. The proofs above rely on both.
 
 **Only tested**
-- That the fewest cars are disturbed, against a model that tries every set of cars. The search is
-  exact for up to eight blocked departures in a batch. For more it may miss the best plan, but never
-  asks for a car that its plan could do without.
+- That each list goes round silent drivers, or else round those who have run out of time since its
+  departure joined, whenever a route does. That the trying stops if nobody sends anything.
+- That the fewest cars are disturbed within those limits, against a model that tries every set of
+  cars. The search is exact for up to eight blocked departures in a batch. For more it may miss the
+  best plan, but never asks for a car that its plan could do without.
 - That the lists still work if every car that was released in this batch comes back, and that no car
-  is kept outside if every list would work with it back. They aren't always the fewest that could
-  be.
+  is kept outside if every list would work with it back, unless that's to spare a given place. They
+  aren't always the fewest that could be.
+- That parking at a `GOTO` place leaves every other car its place, and that no more cars are asked
+  to move for that.
 - Which allowed place a car picks, including the one that it wants, when it gives that up, and the
   order in which cars choose, against a plain version of the rules that only reads the lines. That
-  stars and wishes change no other notice, and that parking at a `GOTO` place ends a move.
+  stars change no other notice unless a place has to be spared, and that parking at a `GOTO` place
+  ends a move.
 - That a command takes under a second with 2,000 places and 50 cars outside.
 - That a move names the earliest departure that needs it.
 - Turning a view into lines, and delivering them. Random days are judged by the lines alone, and
@@ -255,9 +276,9 @@ layout. The proofs above rely on both.
   or `WANT` does what it says.
 - That a driver falls silent just when their patience or grace has run out, against a stopwatch that
   only reads the lines, and that a shutdown or an outage doesn't count against them.
-- That the broker starts just if every car's driver is a driver in the tokens file.
-- Which later departures share a batch, timers, routes round silent drivers (but see bug 1 in
-  REVIEWS.md), and recovery from crashes and a full disk.
+- That the broker starts just if the tokens file has an attendant, and has every car's driver as a
+  driver.
+- Which later departures share a batch, timers, and recovery from crashes and a full disk.
 
 ## The code
 - **main**, **talk**, **protocol**, **people** and **timer** start the broker, serve connections and
@@ -265,9 +286,10 @@ layout. The proofs above rely on both.
 - **commands** edits the saved **state** (**cars**, **requests**, **answers**). **dispatch** then
   plans again for the **batch**: it surveys the **floor**, works out each departure's **needs**, and
   hands out the **moves**. **feed** tells each subscriber what has changed.
-- **routes** is the planner. It uses **choice** to pick the cars, by the tolls in **spots**,
-  **detours** to keep needless cars off each list, **search** to find ways through the **layout**,
-  and **review** to check the result.
+- **routes** is the planner. It uses **choice** to pick the cars, by the tolls in **spots** and the
+  limits from **silence**, **detours** to keep needless cars off each list, **sparing** to save the
+  places that are given, **search** to find ways through the **layout**, and **review** to check the
+  result.
 - **parking** then gives each outside car a place. **room** says which are allowed, and **ranking**
   which is best.
 - **promises** states the rules in terms of cars, and **ways** in terms of the planner's routes. The

@@ -1,4 +1,5 @@
 # Reviews
+Bugs 1 to 5 have since been fixed. The points for the owner to decide still stand.
 
 ## 2027-01-09, at 7804c98
 Two bugs, both seen in the built broker. Times are left out of the lines below.

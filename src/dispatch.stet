@@ -45,7 +45,7 @@ pub fn refresh(edit state: State, garage: Garage, now: Moment, has_parked_as_sen
     keeps_its_place(garage.layout, (old state).cars.contents(), state.cars.contents(), plate)
   }
 
-  // Nobody falls silent, or loses another chance, before their time has run out.
+  // Nobody falls silent, or runs out of time again, before their time is up.
   claim every name: Name {
     if state.answers.row(name)?.silent_since() is some(since) {
       (old state).answers.row(name) is some(was)
