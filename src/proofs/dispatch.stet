@@ -186,8 +186,6 @@ proof fn redirected_cars_are_right(
   claim directions_suit_lists(layout, saved)
   claim every plate: Plate { keeps_its_place(layout, before, saved, plate) }
 
-  prove are_alike(cars, saved)
-  prove every plate: Plate { saved.get(plate)?.directions == sent.get(plate) }
   prove every horizon: Moment {
     if outlooks_are_true(layout, saved, horizon) { directions_are_right(layout, saved) }
   } by {
@@ -217,12 +215,6 @@ proof fn outlooks_stay_true(layout: Layout, one: Cars, other: Cars, horizon: Mom
 proof fn requests_stay_right(one: Cars, other: Cars, asked: SpecMap<Text, Request>) {
   require has_same_lists(one, other)
   claim if requests_are_right(one, asked) { requests_are_right(other, asked) }
-
-  prove every person: Person {
-    if is_right_request(one, person, moves_in(asked, person.key())) {
-      is_right_request(other, person, moves_in(asked, person.key()))
-    }
-  }
 }
 
 pub proof fn kept_plan_stays_right(layout: Layout, before: State, after: State) {

@@ -160,7 +160,6 @@ pub proof fn directions_stay_right(layout: Layout, one: Cars, other: Cars) {
     }
   }
 
-  prove every place: Place { given.has(place) == same.has(place) }
   spare_alike(layout, one, other)
   room.ways_stay(layout, one, other, [], given, same)
   room.lists_stay(layout, one, other, given, same)
