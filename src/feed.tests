@@ -707,11 +707,7 @@ test "stars change no notice but GOTO and NOPLACE, unless a place has to be spar
   days[1].broker.garage.layout = layout.parse(days[1].lanes)
   for _ in 0..20 {
     for edit day in days { day.take_parking_step() }
-    if days[0].broker.state.is_sparing_places {
-      expect days[0].may_spare
-      return
-    }
-
+    if days[0].may_spare and days[0].broker.state.is_sparing_places { return }
     for name in everyone {
       expect Client { ..days[0].clients[name], directions: Map() } == days[1].clients[name]
     }
