@@ -456,15 +456,15 @@ const fork = "exit a1 hub b1 exit\nhub s1\nb1 s2"
 const around_ann: List<Text> = ["BOB1 a1 bob", "CY1 s2 cy", "DI1 b1 di"]
 
 // Returns what each of the drivers has been told since the last call, leaving out where cars are.
-fn Broker.news(edit self) -> List<Text> {
-  var news = List<Text>()
+fn Broker.heard_by_drivers(edit self) -> List<Text> {
+  var lines = List<Text>()
   for name in ["ann", "bob", "cy", "di", "ed"] {
     for line in @heard(name).lines() {
-      if line.cut(' ').0 is not "PARKED" | "OUTSIDE" | "GONE" { news.push("{name}: {line}") }
+      if line.cut(' ').0 is not "PARKED" | "OUTSIDE" | "GONE" { lines.push("{name}: {line}") }
     }
   }
 
-  news
+  lines
 }
 
 // Bob moves for Ann, and half a minute passes.
@@ -484,7 +484,7 @@ fn ann_clear_and_cy_blocked() -> Broker {
   var broker = broker_with(fork, around_ann + ["ANN1 s1 ann"])
   broker.clear_bob()
   broker.run("cy", "LEAVE CY1")
-  _ = broker.news()
+  _ = broker.heard_by_drivers()
   broker
 }
 
@@ -499,30 +499,31 @@ test "a driver with an empty way stays clear when another's blocker is asked, in
   var broker = broker_with(lanes, cars)
   for i in 1..=other_departures { broker.run("desk", "LEAVE Y{i}") }
   broker.clear_bob()
-  expect broker.news()
+  expect broker.heard_by_drivers()
     == ["ann: CLEAR ANN1 00:00:00", "bob: MOVE 1 BOB1 stay out for ANN1 at 00:00:00"]
   broker.run("cy", "LEAVE CY1")
-  expect broker.news() == di_is_asked_for_cy
+  expect broker.heard_by_drivers() == di_is_asked_for_cy
 }
 
 test "a driver who stayed out for one departure is released when it has gone" {
   var broker = ann_clear_and_cy_blocked()
   broker.run("desk", "GONE ANN1")
-  expect broker.news() == ["bob: RELEASE 1"]
+  expect broker.heard_by_drivers() == ["bob: RELEASE 1"]
 }
 
 test "a refusal on another way doesn't disturb the one that's clear" {
   var broker = ann_clear_and_cy_blocked()
   broker.run("di", "CANT DI1")
-  expect broker.news() == ["cy: STUCK CY1 00:00:30", "di: AWAY DI1 00:30:30", "di: RELEASE 1"]
+  expect broker.heard_by_drivers()
+    == ["cy: STUCK CY1 00:00:30", "di: AWAY DI1 00:30:30", "di: RELEASE 1"]
   broker.views.swap_remove("bob")  // He subscribes again.
-  expect broker.news() == ["bob: MOVE 1 BOB1 stay out for ANN1 at 00:00:00"]
+  expect broker.heard_by_drivers() == ["bob: MOVE 1 BOB1 stay out for ANN1 at 00:00:00"]
 }
 
 test "a driver who is waiting outside is released when another empty way serves as well" {
   var broker = ann_clear_and_cy_blocked()
   broker.run("desk", "OUT DI1")
-  expect broker.news() == [
+  expect broker.heard_by_drivers() == [
     "bob: RELEASE 1",
     "cy: CLEAR CY1 00:00:30",
     "di: UPDATE 1 DI1 stay out for ANN1 at 00:00:00",
@@ -533,22 +534,22 @@ test "a driver who is waiting outside is released when another empty way serves 
 fn bob_on_his_way_back() -> Broker {
   var broker = ann_clear_and_cy_blocked()
   broker.run("desk", "OUT DI1")
-  _ = broker.news()
+  _ = broker.heard_by_drivers()
   broker
 }
 
 test "a driver isn't released in favor of a place that another is coming back to" {
   var broker = bob_on_his_way_back()
   broker.run("desk", "GONE CY1")
-  expect broker.news() == []
+  expect broker.heard_by_drivers() == []
   broker.run("desk", "PARK BOB1 a1 bob")
-  expect broker.news() == []
+  expect broker.heard_by_drivers() == []
 }
 
 test "a driver who is on the way back is asked to stay out if the batch needs their place again" {
   var broker = bob_on_his_way_back()
   broker.run("desk", "PARK DI1 b1 di")
-  expect broker.news() == [
+  expect broker.heard_by_drivers() == [
     "bob: MOVE 2 BOB1 stay out for ANN1 at 00:00:00",
     "cy: BLOCKED CY1 00:00:30 DI1",
     "di: UPDATE 1 DI1 turn 1 for CY1 at 00:00:30",
@@ -570,7 +571,7 @@ test "a released driver is left alone once the batch is over, or their place has
 test "a driver whose empty way is filled shares the blocker that has been asked" {
   var broker = ann_clear_and_cy_blocked()
   broker.run("desk", "PARK BOB1 a1 bob")
-  expect broker.news() == [
+  expect broker.heard_by_drivers() == [
     "ann: BLOCKED ANN1 00:00:00 DI1",
     "bob: RELEASE 1",
     "di: UPDATE 1 DI1 turn 1 for ANN1 at 00:00:00",
@@ -580,13 +581,13 @@ test "a driver whose empty way is filled shares the blocker that has been asked"
 test "a way that's partly cleared doesn't gain another's blocker" {
   var broker = broker_with("{fork}\ns1 s0", around_ann + ["ANN1 s0 ann", "ED1 s1 ed"])
   broker.clear_bob()
-  expect broker.news() == [
+  expect broker.heard_by_drivers() == [
     "ann: BLOCKED ANN1 00:00:00 ED1",
     "bob: MOVE 1 BOB1 stay out for ANN1 at 00:00:00",
     "ed: MOVE 1 ED1 turn 1 for ANN1 at 00:00:00",
   ]
   broker.run("cy", "LEAVE CY1")
-  expect broker.news() == di_is_asked_for_cy
+  expect broker.heard_by_drivers() == di_is_asked_for_cy
 }
 
 test "a way that's partly cleared is given up for one that disturbs fewer cars" {
@@ -595,9 +596,9 @@ test "a way that's partly cleared is given up for one that disturbs fewer cars" 
   broker.run("di", "CANT DI1")
   broker.clear_bob()
   broker.run("di", "CAN DI1")
-  expect broker.news().has("ann: BLOCKED ANN1 00:00:00 ED1")
+  expect broker.heard_by_drivers().has("ann: BLOCKED ANN1 00:00:00 ED1")
   broker.run("cy", "LEAVE CY1")
-  expect broker.news() == [
+  expect broker.heard_by_drivers() == [
     "ann: BLOCKED ANN1 00:00:00 DI1",
     "bob: RELEASE 1",
     "cy: BLOCKED CY1 00:00:30 DI1",

@@ -650,7 +650,7 @@ fn Day.make_wish(edit self, choices: [Text]) {
     return
   }
 
-  for line in news(copy @broker) {
+  for line in pending_notices(copy @broker) {
     expect desk.outside.has(car) and line.words().get(1) is some("GOTO" | "NOPLACE")
   }
 
@@ -663,7 +663,8 @@ fn Day.make_wish(edit self, choices: [Text]) {
   }
 }
 
-fn news(take broker: Broker) -> List<Text> {
+// Returns the lines that nobody has listened to yet, each after the name of whoever it's for.
+fn pending_notices(take broker: Broker) -> List<Text> {
   everyone.flat_map(name => broker.heard(name).lines().map(line => "{name} {line}"))
 }
 
@@ -794,7 +795,7 @@ fn Day.park_as_sent(edit self) {
     if not unbent.state.cars.all()
         .to_map()
         .any((other, it) => sent.has(other) and other != car and it.given_place() != sent[other]) {
-      expect news(copy @broker) == news(unbent)
+      expect pending_notices(copy @broker) == pending_notices(unbent)
     }
 
     @listen()

@@ -11,7 +11,7 @@ import server/scenarios {
 with scenarios
 
 // The bays s1 and s2 are at the end of two aisles, a short one and a long one.
-const lanes = """
+const two_aisles = """
   exit a1 hub b2 b1 exit
   s1 hub s2
   """
@@ -29,15 +29,40 @@ const tokens = """
 
 const command_line = "--listen 127.0.0.1:8090 --layout garage.txt --tokens tokens.txt"
 
-fn with_server(scenario: fn()) { with_flags("", scenario) }
-
-fn with_flags(flags: Str, scenario: fn()) {
+// Starts the broker, with no cars and nobody connected. Every scene begins here.
+fn with_broker(lanes: Str = two_aisles, flags: Str = "", scene: fn()) {
   scenarios.run(
     main,
     settings: "{command_line} {flags}".words().list(),
     files: [("garage.txt", lanes), ("tokens.txt", tokens)],
-    scenario,
+    scene,
   )
+}
+
+// Everyone has subscribed, and has heard all about the desk's `commands`.
+fn with_garage(lanes: Str, commands: [Text], flags: Str = "", scene: fn()) {
+  with_broker(lanes, flags, () => {
+    for name in everyone { _ = subscribe(name) }
+    for line in commands { _ = command("desk", line) }
+    skip_notices()
+    scene()
+  })
+}
+
+// Ann is behind Bob on the short aisle, and behind Cy and Di on the long one.
+fn with_four_drivers(patience: Duration, scene: fn()) {
+  cars: List<Text> = ["PARK ANN1 s1 ann", "PARK BOB1 a1 bob", "PARK CY1 b1 cy", "PARK DI1 b2 di"]
+  with_garage(two_aisles, cars, "--patience {patience} --grace 4s", scene)
+}
+
+// Waits up to a second for notices, which also lets that time pass if there are none.
+fn heard_within_a_second(connection: Str) -> Text {
+  write_bytes(connection, "", 1s).bytes().utf8_lossy().trim_end()
+}
+
+// Returns the notices that have arrived already, without waiting for more.
+fn heard_so_far(connection: Str) -> Text {
+  write_bytes(connection, "", 1ms).bytes().utf8_lossy().trim_end()
 }
 
 // Sends a line on the named connection, which stays open, and returns what arrives within a second.
@@ -48,10 +73,6 @@ fn send(connection: Str, line: Str) -> Text {
 // Opens a connection that has the person's name.
 fn sign_in(name: Str) { expect send(name, "HELLO secret-token-of-{name}") == "OK" }
 
-fn receive(connection: Str) -> Text {
-  write_bytes(connection, "", 1s).bytes().utf8_lossy().trim_end()
-}
-
 // Signs in and subscribes, and returns what the person is told at once.
 fn subscribe(name: Str) -> Text {
   sign_in(name)
@@ -59,7 +80,7 @@ fn subscribe(name: Str) -> Text {
 }
 
 test "a place holds one car, even after a power failure" {
-  with_server(() => {
+  with_broker(() => {
     sign_in("desk")
     expect send("desk", "PARK ann1 a1") == "OK"
     power_loss()
@@ -73,7 +94,7 @@ test "a place holds one car, even after a power failure" {
 }
 
 test "when two attendants fill a place at once, one of them is refused" {
-  with_server(() => {
+  with_broker(() => {
     for name in ["desk", "gate"] { sign_in(name) }
     replies =
       simulate(only: [], () => tasks.map(["desk", "gate"], name => send(name, "PARK {name} a1")))
@@ -82,7 +103,7 @@ test "when two attendants fill a place at once, one of them is refused" {
 }
 
 test "a line that isn't a command closes the connection, and bad arguments don't" {
-  with_server(() => {
+  with_broker(() => {
     sign_in("desk")
     expect send("desk", "PARK A,B a1") == "ERR bad_arguments"
     expect send("desk", "PARK ANN1 roof") == "ERR no_such_place"
@@ -94,7 +115,7 @@ test "a line that isn't a command closes the connection, and bad arguments don't
 }
 
 test "a shutdown doesn't wait for an idle client" {
-  with_server(() => {
+  with_broker(() => {
     sign_in("desk")
     expect send("desk", "PARK ANN1 a1") == "OK"
     since = checkpoint()
@@ -105,7 +126,7 @@ test "a shutdown doesn't wait for an idle client" {
 }
 
 test "the broker won't start on a layout that leaves out a parked car" {
-  with_server(() => {
+  with_broker(() => {
     sign_in("desk")
     expect send("desk", "PARK ANN1 s1") == "OK"
     send_sigterm()
@@ -116,7 +137,7 @@ test "the broker won't start on a layout that leaves out a parked car" {
 }
 
 test "a place is free again once its car is out or gone" {
-  with_server(() => {
+  with_broker(() => {
     sign_in("desk")
     for line in [
       "PARK ANN1 a1 ann",
@@ -134,12 +155,12 @@ test "a place is free again once its car is out or gone" {
 }
 
 test "an arrival is recorded once, by an attendant, and with no stars it isn't sent anywhere" {
-  with_server(() => {
+  with_broker(() => {
     write_file("garage.txt", "exit a1 a2")
     start([])
     for name in ["desk", "ann", "bob"] { _ = subscribe(name) }
     expect send("desk", "ARRIVE ANN1 ann") == "OUTSIDE ANN1 ann\nOK"
-    expect receive("ann") == "OUTSIDE ANN1 ann"
+    expect heard_within_a_second("ann") == "OUTSIDE ANN1 ann"
     expect send("desk", "ARRIVE ANN1 ann") == "ERR already_here"
     expect send("desk", "PARK ANN1 a2 ann") == "PARKED ANN1 a2 ann\nOK"
     expect send("desk", "ARRIVE ANN1 ann") == "ERR already_here"
@@ -164,7 +185,7 @@ test "an arrival is recorded once, by an attendant, and with no stars it isn't s
 }
 
 test "the broker won't start on a layout with a starred exit or a double star" {
-  with_server(() => {
+  with_broker(() => {
     send_sigterm()
     write_file("garage.txt", each("exit* a1", "exit a1**"))
     outcome = run_command(command_line)
@@ -173,7 +194,7 @@ test "the broker won't start on a layout with a starred exit or a double star" {
 }
 
 test "nothing can be done without a token" {
-  with_server(() => {
+  with_broker(() => {
     first_line = each("PARK ANN1 a1", "HELLO", "HELLO ann")
     reply = write_bytes("stranger", "{first_line}\nHELLO secret-token-of-desk\n", 1s)
     expect reply.bytes() == "ERR bad_token\n"
@@ -182,7 +203,7 @@ test "nothing can be done without a token" {
 }
 
 test "only attendants say where a car is" {
-  with_server(() => {
+  with_broker(() => {
     for name in ["desk", "ann"] { sign_in(name) }
     expect send("desk", "PARK ANN1 s1 ann") == "OK"
     for line in ["PARK ANN1 a1 ann", "PARK X a1 nobody", "OUT ANN1", "GONE ANN1"] {
@@ -192,7 +213,7 @@ test "only attendants say where a car is" {
 }
 
 test "the broker won't start if someone has two roles, an unknown role or a bad name" {
-  with_server(() => {
+  with_broker(() => {
     send_sigterm()
     write_file("tokens.txt", "{tokens}\n{each("ann 1", "zed 2", "Zed 0")} another-secret-token\n")
     expect run_command(command_line).exit_code == 2
@@ -200,7 +221,7 @@ test "the broker won't start if someone has two roles, an unknown role or a bad 
 }
 
 test "a token with an unknown role doesn't act in the role of its owner's other token" {
-  with_server(() => {
+  with_broker(() => {
     write_file("tokens.txt", "{tokens}\n{each("desk", "ann")} {each(2, 99)} another-secret-token\n")
     start([])
     expect send("other", "HELLO another-secret-token") == "ERR bad_token"
@@ -209,7 +230,7 @@ test "a token with an unknown role doesn't act in the role of its owner's other 
 }
 
 test "anyone whose name is allowed can sign in" {
-  with_server(() => {
+  with_broker(() => {
     name = each("-", "_", ".", "..", "0", "attendants", "anonymous", "a".repeat(32))
     write_file("tokens.txt", "{tokens}\n{name} {each(0, 1)} secret-token-of-{name}\n")
     start([])
@@ -218,7 +239,7 @@ test "anyone whose name is allowed can sign in" {
 }
 
 test "a driver follows only their own cars, and attendants follow all of them" {
-  with_server(() => {
+  with_broker(() => {
     sign_in("desk")
     expect send("desk", "PARK ANN1 s1 ann\nPARK BOB1 s2 bob KEYS\nPARK V a1") == "OK\nOK\nOK"
     expect subscribe("ann") == "PARKED ANN1 s1 ann\nOK"
@@ -227,10 +248,10 @@ test "a driver follows only their own cars, and attendants follow all of them" {
 
     wait(5m)  // A subscriber isn't dropped for being silent.
     expect send("gate", "OUT BOB1") == "OUTSIDE BOB1 bob KEYS\nOK"
-    expect receive("ann") == ""
+    expect heard_within_a_second("ann") == ""
     expect send("desk", "PARK ANN1 s1 cy") == "OK"
-    expect receive("ann") == "GONE ANN1"
-    expect receive("cy") == "PARKED ANN1 s1 cy"
+    expect heard_within_a_second("ann") == "GONE ANN1"
+    expect heard_within_a_second("cy") == "PARKED ANN1 s1 cy"
   })
 }
 
@@ -250,25 +271,25 @@ fn timeless(lines: Str) -> Text {
 }
 
 test "a refusal moves the request to the other aisle, until it runs out" {
-  with_server(() => {
+  with_broker(() => {
     fill_garage()
     for name in ["ann", "bob", "cy"] { _ = subscribe(name) }
     expect timeless(send("ann", "LEAVE ANN1")) == "BLOCKED ANN1 T BOB1\nOK"
-    expect timeless(receive("bob")) == "MOVE 1 BOB1 turn 1 for ANN1 at T"
-    expect receive("cy") == ""
+    expect timeless(heard_within_a_second("bob")) == "MOVE 1 BOB1 turn 1 for ANN1 at T"
+    expect heard_within_a_second("cy") == ""
 
     expect timeless(send("bob", "CANT BOB1 1")) == "AWAY BOB1 T\nRELEASE 1\nOK"
-    expect timeless(receive("cy")) == "MOVE 1 CY1 turn 1 for ANN1 at T"
-    expect timeless(receive("ann")) == "BLOCKED ANN1 T CY1 V"
+    expect timeless(heard_within_a_second("cy")) == "MOVE 1 CY1 turn 1 for ANN1 at T"
+    expect timeless(heard_within_a_second("ann")) == "BLOCKED ANN1 T CY1 V"
 
     wait(1m)
-    expect timeless(receive("bob")) == "BACK BOB1\nMOVE 2 BOB1 turn 1 for ANN1 at T"
-    expect receive("cy") == "RELEASE 1"
+    expect timeless(heard_within_a_second("bob")) == "BACK BOB1\nMOVE 2 BOB1 turn 1 for ANN1 at T"
+    expect heard_within_a_second("cy") == "RELEASE 1"
   })
 }
 
 test "a driver who was offline through a power failure is asked, and later released" {
-  with_server(() => {
+  with_broker(() => {
     fill_garage()
     expect send("desk", "LEAVE ANN1") == "OK"
     power_loss()
@@ -285,47 +306,47 @@ test "a driver who was offline through a power failure is asked, and later relea
 }
 
 test "the broker asks ahead of a departure, and gives up on a silent driver, by the clock" {
-  with_server(() => {
+  with_broker(() => {
     fill_garage()
     for name in ["bob", "cy"] { _ = subscribe(name) }
     expect send("desk", "LEAVE ANN1 6") == "OK"
     wait(50s)
-    expect receive("bob") == ""
+    expect heard_within_a_second("bob") == ""
     wait(15s)
-    expect timeless(receive("bob")) == "MOVE 1 BOB1 turn 1 for ANN1 at T"
+    expect timeless(heard_within_a_second("bob")) == "MOVE 1 BOB1 turn 1 for ANN1 at T"
     wait(105s)
-    expect receive("cy") == ""
+    expect heard_within_a_second("cy") == ""
     wait(15s)
-    expect receive("bob") == "RELEASE 1"
-    expect timeless(receive("cy")) == "MOVE 1 CY1 turn 1 for ANN1 at T"
+    expect heard_within_a_second("bob") == "RELEASE 1"
+    expect timeless(heard_within_a_second("cy")) == "MOVE 1 CY1 turn 1 for ANN1 at T"
   })
 }
 
 test "a driver who says CAN and never comes is given up on after ten minutes" {
-  with_server(() => {
+  with_broker(() => {
     fill_garage()
     for name in ["ann", "bob"] { _ = subscribe(name) }
     expect timeless(send("ann", "LEAVE ANN1")) == "BLOCKED ANN1 T BOB1\nOK"
     expect timeless(send("bob", "CAN BOB1")) == "MOVE 1 BOB1 turn 1 for ANN1 at T\nOK"
     wait(10m - 2s)
-    expect receive("ann") == ""
+    expect heard_within_a_second("ann") == ""
     wait(3s)
-    expect timeless(receive("ann")) == "BLOCKED ANN1 T CY1 V"
+    expect timeless(heard_within_a_second("ann")) == "BLOCKED ANN1 T CY1 V"
   })
 }
 
 test "a restart with new lanes brings the saved plan up to date" {
-  with_server(() => {
+  with_broker(() => {
     fill_garage()
     expect send("desk", "LEAVE ANN1") == "OK"
-    write_file("garage.txt", "{lanes}\ns1 exit")
+    write_file("garage.txt", "{two_aisles}\ns1 exit")
     start([])
     expect subscribe("bob") == "PARKED BOB1 a1 bob\nRELEASE 1\nOK"
   })
 }
 
 test "when two drivers leave at once, the one who blocks them both gets one request" {
-  with_server(() => {
+  with_broker(() => {
     fill_garage()
     expect send("desk", "PARK CY2 s2 cy") == "OK"
     for name in ["ann", "bob", "cy"] { _ = subscribe(name) }
@@ -333,14 +354,14 @@ test "when two drivers leave at once, the one who blocks them both gets one requ
       only: [],
       () => tasks.all(() => send("ann", "LEAVE ANN1"), () => send("cy", "LEAVE CY2")),
     )
-    lines = receive("bob").lines().map(line => Text(line))
+    lines = heard_within_a_second("bob").lines().map(line => Text(line))
     expect lines[0].starts_with("MOVE 1 BOB1 turn 1")
     expect lines[1..].all(line => line.starts_with("UPDATE 1 BOB1 turn 1"))
   })
 }
 
 test "a refusal that races with a departure leaves the request with the other aisle" {
-  with_server(() => {
+  with_broker(() => {
     fill_garage()
     for name in ["ann", "bob", "cy"] { _ = subscribe(name) }
     delay = each(0ms, 20ms)  // With no delay, both are saved before Bob hears of either.
@@ -354,9 +375,9 @@ test "a refusal that races with a departure leaves the request with the other ai
         },
       ),
     )
-    heard = reply + receive("bob")
+    heard = reply + heard_within_a_second("bob")
     if heard.contains("MOVE 1") { expect heard.contains("RELEASE 1") }
-    expect timeless(receive("cy")) == "MOVE 1 CY1 turn 1 for ANN1 at T"
+    expect timeless(heard_within_a_second("cy")) == "MOVE 1 CY1 turn 1 for ANN1 at T"
   })
 }
 
@@ -370,7 +391,7 @@ const endings: List<(Text, Text)> = [
 ]
 
 test "someone who subscribes again just as something ends is still told of that" {
-  with_server(() => {
+  with_broker(() => {
     fill_garage()
     expect send("desk", "CANT CY1\nPARK V hub\nLEAVE ANN1") == "OK\nOK\nOK"
     (name, (line, notice)) = each([("ann", endings[0])] + endings.map(ending => ("gate", ending)))
@@ -382,14 +403,14 @@ test "someone who subscribes again just as something ends is still told of that"
         () => send("desk", line),
       ),
     )
-    expect (reply + receive(name)).contains(notice)
+    expect (reply + heard_within_a_second(name)).contains(notice)
   })
 }
 
 // This runs many times, each with a different fault: a crash, a power loss, a full disk or a failed
 // sync, at each write and sync in turn.
 test "whatever fails, a departure and its requests are saved together, and kept once confirmed" {
-  with_server(() => {
+  with_broker(() => {
     fill_garage()
     reply = simulate(() => send("desk", "LEAVE ANN1"))
     wait(10s)  // A slow save can outlast its connection, and mustn't land between the two reads.
@@ -400,22 +421,22 @@ test "whatever fails, a departure and its requests are saved together, and kept 
 }
 
 test "a request that falls due while the disk is full goes out once there's room" {
-  with_server(() => {
+  with_broker(() => {
     fill_garage()
     _ = subscribe("bob")
     expect send("desk", "LEAVE ANN1 6") == "OK"
     set_disk_fault(:full)
     expect send("desk", "STAY ANN1") == "ERR down"
     wait(70s)
-    expect receive("bob") == ""
+    expect heard_within_a_second("bob") == ""
     set_disk_fault(:ok)
     wait(10s)
-    expect timeless(receive("bob")) == "MOVE 1 BOB1 turn 1 for ANN1 at T"
+    expect timeless(heard_within_a_second("bob")) == "MOVE 1 BOB1 turn 1 for ANN1 at T"
   })
 }
 
 test "a driver may send 60 commands a minute, which doesn't hold up anyone else" {
-  with_server(() => {
+  with_broker(() => {
     fill_garage()
     for name in ["ann", "bob"] { sign_in(name) }
     expect send("ann", "STAY ANN1\n".repeat(60) + "STAY ANN1") == "OK\n".repeat(60) + "ERR too_fast"
@@ -426,7 +447,7 @@ test "a driver may send 60 commands a minute, which doesn't hold up anyone else"
 }
 
 test "a driver is sent the same bytes whatever has become of someone else's car" {
-  with_server(() => {
+  with_broker(() => {
     sign_in("desk")
     expect send("desk", "PARK ANN1 s1 ann") == "OK"  // She's in nobody's way here.
     _ = subscribe("ann")
@@ -456,20 +477,6 @@ test "a driver is sent the same bytes whatever has become of someone else's car"
 
 const everyone: List<Text> = ["desk", "ann", "bob", "cy", "di", "dee", "eve"]
 
-// Ann is behind Bob on the short aisle, and behind Cy and Di on the long one. All have subscribed.
-fn with_four_drivers(patience: Duration, scenario: fn()) {
-  with_flags("--patience {patience} --grace 4s", () => {
-    sign_in("desk")
-    for car in ["ANN1 s1 ann", "BOB1 a1 bob", "CY1 b1 cy", "DI1 b2 di"] {
-      expect send("desk", "PARK {car}") == "OK"
-    }
-
-    close("desk")
-    for name in everyone { _ = subscribe(name) }
-    scenario()
-  })
-}
-
 fn server_time() -> Moment { Moment.from_ms(checkpoint().at) }
 
 // Sends a command that has to be accepted, and returns when it was sent.
@@ -479,17 +486,14 @@ fn command(name: Str, line: Str) -> Moment {
   sent_at
 }
 
-// Returns what has reached a connection already, without waiting for more.
-fn unread(name: Str) -> Text { write_bytes(name, "", 1ms).bytes().utf8_lossy().trim_end() }
-
 fn skip_notices() {
-  for name in everyone { _ = unread(name) }
+  for name in everyone { _ = heard_so_far(name) }
 }
 
 // Returns the desk's next notices, which have to come at this time or up to a second or so later.
 fn desk_hears_at(due: Moment) -> List<Text> {
   wait(due - server_time() - 10ms)
-  expect unread("desk") == ""
+  expect heard_so_far("desk") == ""
   write_bytes("desk", "", 1200ms).bytes().utf8_lossy().lines().map(line => Text(line))
 }
 
@@ -503,10 +507,10 @@ fn ann_leaves(minutes: Str) -> Text {
 fn expect_long_aisle_at(due: Moment, departure: Str) {
   skip_notices()
   expect desk_hears_at(due).has("DRIVER bob SILENT")
-  expect unread("bob") == "RELEASE 1"
-  expect unread("ann") == "BLOCKED ANN1 {departure} CY1 DI1"
-  expect unread("cy") == "MOVE 1 CY1 turn 1 for ANN1 at {departure}"
-  expect unread("di") == "MOVE 1 DI1 turn 2 after CY1 for ANN1 at {departure}"
+  expect heard_so_far("bob") == "RELEASE 1"
+  expect heard_so_far("ann") == "BLOCKED ANN1 {departure} CY1 DI1"
+  expect heard_so_far("cy") == "MOVE 1 CY1 turn 1 for ANN1 at {departure}"
+  expect heard_so_far("di") == "MOVE 1 DI1 turn 2 after CY1 for ANN1 at {departure}"
 }
 
 test "another route is tried when the grace runs out" {
@@ -523,7 +527,7 @@ test "another CAN starts the grace again, without telling the desk anything new"
     skip_notices()
     wait(first + 3s - server_time())
     expect send(each("bob", "desk"), "CAN BOB1") == "OK"
-    expect unread("desk") == ""
+    expect heard_so_far("desk") == ""
     expect_long_aisle_at(first + 7s, departure)
   })
 }
@@ -545,10 +549,10 @@ test "a driver whose grace has run out is still asked if there's no other route"
     first = command("bob", "CAN BOB1")
     skip_notices()
     expect desk_hears_at(first + 4s) == ["DRIVER bob SILENT"]
-    expect unread("ann") == "" and unread("bob") == ""
+    expect heard_so_far("ann") == "" and heard_so_far("bob") == ""
 
     second = command("bob", "CAN BOB1")
-    expect unread("desk") == "DRIVER bob COMING"
+    expect heard_so_far("desk") == "DRIVER bob COMING"
     expect desk_hears_at(second + 4s) == ["DRIVER bob SILENT"]
     expect timeless(send("bob", "SUBSCRIBE")).ends_with("MOVE 1 BOB1 turn 1 for ANN1 at T\nOK")
   })
@@ -559,13 +563,13 @@ test "waiting for a turn and staying out don't count against a driver" {
     _ = command("bob", "CANT BOB1")
     _ = ann_leaves("")
     _ = command("di", "CAN DI1")
-    expect unread("desk").ends_with("DRIVER di COMING")
+    expect heard_so_far("desk").ends_with("DRIVER di COMING")
     wait(8s)
-    expect unread("desk") == ""
+    expect heard_so_far("desk") == ""
 
     expect desk_hears_at(command("desk", "OUT CY1") + 4s) == ["DRIVER di SILENT"]
     wait(20m, jumps: 10)
-    expect unread("desk") == ""
+    expect heard_so_far("desk") == ""
     expect send("desk", "SUBSCRIBE").contains("DRIVER cy COMING")
   })
 }
@@ -642,7 +646,7 @@ test "however the broker goes down, nothing changes but that a driver's time sta
     _ = command("cy", "CANT CY1")
     _ = ann_leaves("")
     if is_coming { _ = command("bob", "CAN BOB1") }
-    _ = unread("desk")
+    _ = heard_so_far("desk")
     before = send("desk", "SUBSCRIBE")
 
     var started = server_time()
@@ -704,7 +708,7 @@ test "the broker won't start without the driver of a parked car, until the car i
 
 test "the broker won't start with no attendant, even for an empty garage" {
   cars: List<Text> = each(["VAN a1", "CY1 b1 cy", "ANN1 s1 ann"], [])
-  with_lanes(ring, cars.map(car => "PARK {car}"), () => {
+  with_garage(ring, cars.map(car => "PARK {car}"), () => {
     send_sigterm()
     saved = stored_rows()
     write_file("tokens.txt", each("ann 0 secret-token-of-ann\ncy 0 secret-token-of-cy\n", "\n", ""))
@@ -736,7 +740,7 @@ test "the broker starts just if all who may be asked can sign in, and otherwise 
   fates: [Fate; 3],
   desk_fate: LineFate,
 ) {
-  with_server(() => {
+  with_broker(() => {
     sign_in("desk")
     var file = token_line("desk", 1, desk_fate), lost = List<Str>()
     for i, (name, place) in [("ann", "hub"), ("bob", "a1"), ("cy", "b1")] {
@@ -795,7 +799,7 @@ fn hello_from(address: Str, token: Str) -> Text {
 }
 
 test "a public address gets 30 wrong guesses at a token, and a local or private one isn't limited" {
-  with_server(() => {
+  with_broker(() => {
     (address, last_answer) = each(
       ("93.184.216.34", "ERR busy"),
       ("192.168.1.7", "ERR bad_token"),
@@ -807,7 +811,7 @@ test "a public address gets 30 wrong guesses at a token, and a local or private 
 }
 
 test "an address that is out of guesses can't try a short token, but a long one is still checked" {
-  with_server(() => {
+  with_broker(() => {
     write_file("tokens.txt", "{tokens}\ned 0 short\n")
     start([])
     for _ in 0..30 { _ = hello_from("93.184.216.34", "wrong") }
@@ -821,29 +825,13 @@ test "an address that is out of guesses can't try a short token, but a long one 
 
 const starred_aisle = "exit a1* a2* a3*\na1 s1*\na2 s2*"
 
-// Everyone has subscribed, after the desk has sent these commands.
-fn with_lanes(garage: Str, commands: [Text], scenario: fn()) {
-  with_garage("", garage, commands, scenario)
-}
-
-fn with_garage(flags: Str, garage: Str, commands: [Text], scenario: fn()) {
-  scenarios.run(
-    main,
-    settings: "{command_line} {flags}".words().list(),
-    files: [("garage.txt", garage), ("tokens.txt", tokens)],
-    () => {
-      for name in everyone { _ = subscribe(name) }
-      for line in commands { _ = command("desk", line) }
-      skip_notices()
-      scenario()
-    },
-  )
-}
-
 // Sends a command, and returns all that each person hears of it, with times as T.
 fn heard_after(sender: Str, line: Str) -> Map<Text, Text> {
   reply = send(sender, line).strip_suffix("OK") else panic("a command wasn't accepted")
-  Map.of(everyone, name => (name, timeless(if name == sender { reply } else { unread(name) })))
+  Map.of(
+    everyone,
+    name => (name, timeless(if name == sender { reply } else { heard_so_far(name) })),
+  )
 }
 
 fn directions_in(lines: Str) -> List<Text> {
@@ -872,7 +860,7 @@ fn expect_after_restart(expected: [Text]) {
 }
 
 test "arrivals are sent to the stalls, and to the aisle only once that shuts nobody out" {
-  with_lanes(starred_aisle, [], () => {
+  with_garage(starred_aisle, [], () => {
     heard = directs("desk", "ARRIVE ANN1 ann", ["GOTO ANN1 a3"])
     for name in ["desk", "ann"] { expect heard[name] == "OUTSIDE ANN1 ann\nGOTO ANN1 a3" }
     _ = directs("desk", "ARRIVE BOB1 bob KEYS", ["GOTO BOB1 s1"])
@@ -884,7 +872,7 @@ test "arrivals are sent to the stalls, and to the aisle only once that shuts nob
 }
 
 test "a car that's to stay out is sent to another place, and parking there ends its move" {
-  with_lanes(starred_aisle, ["PARK ANN1 s2 ann", "PARK BOB1 a2 bob", "LEAVE ANN1"], () => {
+  with_garage(starred_aisle, ["PARK ANN1 s2 ann", "PARK BOB1 a2 bob", "LEAVE ANN1"], () => {
     moved = directs("desk", "OUT BOB1", ["GOTO BOB1 a3"])
     expect moved["ann"] == "CLEAR ANN1 T"
     expect moved["bob"] == "OUTSIDE BOB1 bob\nUPDATE 1 BOB1 stay out for ANN1 at T\nGOTO BOB1 a3"
@@ -896,7 +884,7 @@ test "a car that's to stay out is sent to another place, and parking there ends 
 const ann_and_visitors: List<Text> = ["PARK ANN1 s2 ann", "PARK V1 a3", "PARK V2 s1"]
 
 test "a car that drove out chooses before an earlier arrival, even after a restart" {
-  with_lanes(starred_aisle, ann_and_visitors + ["PARK BOB1 a2 bob", "LEAVE ANN1"], () => {
+  with_garage(starred_aisle, ann_and_visitors + ["PARK BOB1 a2 bob", "LEAVE ANN1"], () => {
     _ = directs("desk", "ARRIVE CY1 cy", ["NOPLACE CY1"])
     _ = directs("desk", "OUT BOB1", ["NOPLACE BOB1"])
     expect_after_restart(["NOPLACE BOB1", "NOPLACE CY1"])
@@ -906,7 +894,7 @@ test "a car that drove out chooses before an earlier arrival, even after a resta
 }
 
 test "a car keeps its place through a restart, until that's needed or taken" {
-  with_lanes(starred_aisle, ann_and_visitors, () => {
+  with_garage(starred_aisle, ann_and_visitors, () => {
     _ = directs("desk", "ARRIVE BOB1 bob", ["GOTO BOB1 a2"])
     _ = directs("desk", "GONE V2", [])
     expect_after_restart(["GOTO BOB1 a2"])
@@ -918,7 +906,7 @@ test "a car keeps its place through a restart, until that's needed or taken" {
 
 test "a car is sent in front of one that leaves later" {
   commands: List<Text> = ["PARK ANN1 s1 ann", "PARK CY1 s2 cy", "LEAVE ANN1 120", "LEAVE CY1 480"]
-  with_lanes("exit a1* s1*\nexit b1* s2*", commands, () => {
+  with_garage("exit a1* s1*\nexit b1* s2*", commands, () => {
     _ = directs("desk", "ARRIVE BOB1 bob", ["GOTO BOB1 a1"])
     _ = directs("bob", "LEAVE BOB1 240", ["GOTO BOB1 b1"])
     _ = directs("bob", "STAY BOB1", ["GOTO BOB1 a1"])
@@ -931,7 +919,7 @@ test "a released car's old place is kept for it, and counts as taken" {
   commands: List<Text> = [
     "PARK ANN1 s1 ann", "PARK BOB1 a1 bob", "PARK CY1 b1 cy", "CANT CY1", "LEAVE ANN1",
   ]
-  with_lanes("exit a1{star} hub b1* exit\nhub s1*", commands, () => {
+  with_garage("exit a1{star} hub b1* exit\nhub s1*", commands, () => {
     _ = directs("desk", "ARRIVE VAN", ["NOPLACE VAN"])
     _ = directs("desk", "OUT BOB1", ["NOPLACE BOB1"])
     heard = directs("desk", "GONE CY1", if star == "*" { ["GOTO BOB1 a1"] } else { [] })
@@ -940,7 +928,7 @@ test "a released car's old place is kept for it, and counts as taken" {
 }
 
 test "a car may be parked at another's place, which sends that one elsewhere" {
-  with_lanes("exit a1* a2*\nexit b1*", [], () => {
+  with_garage("exit a1* a2*\nexit b1*", [], () => {
     _ = directs("desk", "ARRIVE ANN1 ann", ["GOTO ANN1 a2"])
     _ = directs("desk", "ARRIVE BOB1 bob", ["GOTO BOB1 b1"])
     _ = directs("desk", "ARRIVE CY1 cy", ["NOPLACE CY1"])
@@ -949,19 +937,20 @@ test "a car may be parked at another's place, which sends that one elsewhere" {
 }
 
 test "when two cars arrive at once, just one is sent to the last place" {
-  with_lanes("exit s1*", [], () => {
+  with_garage("exit s1*", [], () => {
     sign_in("gate")
     _ = simulate(
       only: [],
       () => tasks.all(() => send("desk", "ARRIVE ANN1 ann"), () => send("gate", "ARRIVE BOB1 bob")),
     )
-    heard = directions_in(receive("ann")) + directions_in(receive("bob"))
+    heard =
+      directions_in(heard_within_a_second("ann")) + directions_in(heard_within_a_second("bob"))
     expect heard == ["GOTO ANN1 s1", "NOPLACE BOB1"] or heard == ["NOPLACE ANN1", "GOTO BOB1 s1"]
   })
 }
 
 test "whatever fails, an arrival is saved with its place, and kept once confirmed" {
-  with_lanes("exit s1*", [], () => {
+  with_garage("exit s1*", [], () => {
     reply = simulate(() => send("desk", "ARRIVE ANN1 ann"))
     wait(10s)  // A slow save can outlast its connection.
     saved = reconnect("ann")
@@ -978,7 +967,7 @@ fn goes_unheard(sender: Str, line: Str) {
 }
 
 test "a car is sent to the place that it wants, until the wish is withdrawn" {
-  with_lanes(starred_aisle, [], () => {
+  with_garage(starred_aisle, [], () => {
     _ = directs("desk", "ARRIVE ANN1 ann", ["GOTO ANN1 a3"])
     heard = directs("ann", "WANT ANN1 s1", ["GOTO ANN1 s1"])
     expect heard["ann"] == "GOTO ANN1 s1" and heard["desk"] == "GOTO ANN1 s1" and heard["bob"] == ""
@@ -988,7 +977,7 @@ test "a car is sent to the place that it wants, until the wish is withdrawn" {
 }
 
 test "a car may want a place that's in a parked car's way, but doesn't get one that's taken" {
-  with_lanes(starred_aisle, ["PARK V1 s2"], () => {
+  with_garage(starred_aisle, ["PARK V1 s2"], () => {
     _ = directs("desk", "ARRIVE ANN1 ann", ["GOTO ANN1 a3"])
     goes_unheard("ann", "WANT ANN1 s2")
     _ = directs("ann", "WANT ANN1 a2", ["GOTO ANN1 a2"])
@@ -997,7 +986,7 @@ test "a car may want a place that's in a parked car's way, but doesn't get one t
 }
 
 test "a wish doesn't take another car's place, and isn't acted on when that comes free" {
-  with_lanes(starred_aisle, [], () => {
+  with_garage(starred_aisle, [], () => {
     _ = directs("desk", "ARRIVE BOB1 bob", ["GOTO BOB1 a3"])
     _ = directs("desk", "ARRIVE ANN1 ann", ["GOTO ANN1 s1"])
     goes_unheard("ann", "WANT ANN1 a3")
@@ -1007,7 +996,7 @@ test "a wish doesn't take another car's place, and isn't acted on when that come
 }
 
 test "a wish lasts through a restart and a change of keys, but not a change of driver" {
-  with_lanes(starred_aisle, ["PARK ANN1 s1 ann"], () => {
+  with_garage(starred_aisle, ["PARK ANN1 s1 ann"], () => {
     goes_unheard("ann", "WANT ANN1 s2")
     expect_after_restart([])
     _ = directs("desk", "OUT ANN1", ["GOTO ANN1 s2"])
@@ -1021,7 +1010,7 @@ test "a wish lasts through a restart and a change of keys, but not a change of d
 }
 
 test "a wish reserves nothing" {
-  with_lanes(starred_aisle, ["PARK ANN1 s2 ann"], () => {
+  with_garage(starred_aisle, ["PARK ANN1 s2 ann"], () => {
     goes_unheard("ann", "WANT ANN1 a3")
     _ = directs("desk", "ARRIVE BOB1 bob", ["GOTO BOB1 a3"])
     _ = directs("desk", "OUT ANN1", ["GOTO ANN1 s1"])
@@ -1029,7 +1018,7 @@ test "a wish reserves nothing" {
 }
 
 test "a car that's leaving has no place whatever it wants, and its wish ends when it's gone" {
-  with_lanes(starred_aisle, [], () => {
+  with_garage(starred_aisle, [], () => {
     _ = directs("desk", "ARRIVE ANN1 ann", ["GOTO ANN1 a3"])
     expect directs("ann", "LEAVE ANN1", ["NOPLACE ANN1"])["ann"] == "CLEAR ANN1 T\nNOPLACE ANN1"
     goes_unheard("ann", "WANT ANN1 s2")
@@ -1040,7 +1029,7 @@ test "a car that's leaving has no place whatever it wants, and its wish ends whe
 }
 
 test "a refused WANT changes nothing, and a wish is ignored while its place has no star" {
-  with_lanes("exit a1 s1*\na1 s2*", [], () => {
+  with_garage("exit a1 s1*\na1 s2*", [], () => {
     _ = directs("desk", "ARRIVE ANN1 ann", ["GOTO ANN1 s1"])
     _ = directs("ann", "WANT ANN1 s2", ["GOTO ANN1 s2"])
     for (sender, reason, lines) in [
@@ -1052,7 +1041,7 @@ test "a refused WANT changes nothing, and a wish is ignored while its place has 
       for line in lines.split(',') { expect send(sender, line.trim()) == "ERR {reason}" }
     }
 
-    for name in everyone { expect unread(name) == "" }
+    for name in everyone { expect heard_so_far(name) == "" }
     goes_unheard("ann", "STAY ANN1")
 
     write_file("garage.txt", each("exit a1 s1*\na1 s2", "exit a1 s1*"))
@@ -1064,7 +1053,7 @@ test "a refused WANT changes nothing, and a wish is ignored while its place has 
 }
 
 test "when two drivers want the same place at once, just one is sent there" {
-  with_lanes("exit s1*\nexit s2*\nexit s3*", ["ARRIVE ANN1 ann", "ARRIVE BOB1 bob"], () => {
+  with_garage("exit s1*\nexit s2*\nexit s3*", ["ARRIVE ANN1 ann", "ARRIVE BOB1 bob"], () => {
     replies =
       simulate(only: [], () => tasks.map(["ann", "bob"], name => send(name, "WANT {name}1 s3")))
 
@@ -1075,7 +1064,7 @@ test "when two drivers want the same place at once, just one is sent there" {
 }
 
 test "a wish that races with a change of driver never passes to the new one" {
-  with_lanes("exit s1*\nexit s2*", ["PARK CAR s1 ann"], () => {
+  with_garage("exit s1*\nexit s2*", ["PARK CAR s1 ann"], () => {
     _ = simulate(
       only: [],
       () => tasks.all(() => send("ann", "WANT CAR s2"), () => send("desk", "PARK CAR s1 bob")),
@@ -1085,7 +1074,7 @@ test "a wish that races with a change of driver never passes to the new one" {
 }
 
 test "whatever fails, a wish is saved with its place, and kept once confirmed" {
-  with_lanes("exit s1*\nexit s2*", ["ARRIVE ANN1 ann"], () => {
+  with_garage("exit s1*\nexit s2*", ["ARRIVE ANN1 ann"], () => {
     reply = simulate(() => send("ann", "WANT ANN1 s2"))
     wait(10s)  // A slow save can outlast its connection.
     saved = directions_in(reconnect("ann"))
@@ -1103,15 +1092,12 @@ test "whatever fails, a wish is saved with its place, and kept once confirmed" {
 const ring = "exit a1 s1 b1 exit"
 const on_the_ring: List<Text> = ["PARK BOB1 a1 bob", "PARK CY1 b1 cy", "PARK ANN1 s1 ann"]
 
-// Returns what has reached the person, with times as T.
-fn news(name: Str) -> Text { timeless(unread(name)) }
-
 // Ann and Dee are both leaving, and Dee's only way out is past Bob.
-fn with_both_behind_bob(flags: Str, scenario: fn()) {
-  with_garage(flags, "{ring}\na1 t1", on_the_ring + ["PARK DEE1 t1 dee"], () => {
+fn with_both_behind_bob(flags: Str, scene: fn()) {
+  with_garage("{ring}\na1 t1", on_the_ring + ["PARK DEE1 t1 dee"], flags, () => {
     expect heard_after("desk", "LEAVE ANN1")["ann"] == "BLOCKED ANN1 T BOB1"
     expect heard_after("desk", "LEAVE DEE1")["dee"] == "BLOCKED DEE1 T BOB1"
-    scenario()
+    scene()
   })
 }
 
@@ -1120,10 +1106,10 @@ test "a driver goes round one who never comes, even if somebody else has to wait
     answered = command("bob", "CAN BOB1")
     skip_notices()
     expect desk_hears_at(answered + 2s).has("DRIVER bob SILENT")
-    expect news("ann") == "BLOCKED ANN1 T CY1"
-    expect news("cy") == "MOVE 1 CY1 turn 1 for ANN1 at T"
-    expect news("dee") == ""
-    expect news("bob") == "UPDATE 1 BOB1 turn 1 for DEE1 at T"
+    expect timeless(heard_so_far("ann")) == "BLOCKED ANN1 T CY1"
+    expect timeless(heard_so_far("cy")) == "MOVE 1 CY1 turn 1 for ANN1 at T"
+    expect heard_so_far("dee") == ""
+    expect timeless(heard_so_far("bob")) == "UPDATE 1 BOB1 turn 1 for DEE1 at T"
 
     before = send("desk", "SUBSCRIBE")
     start([])
@@ -1136,7 +1122,7 @@ test "a driver goes round one who never comes, even if somebody else has to wait
 test "another's departure doesn't put a driver back behind one who is silent" {
   with_both_behind_bob("--patience 2s", () => {
     wait(3s)
-    expect news("ann") == "BLOCKED ANN1 T CY1"
+    expect timeless(heard_so_far("ann")) == "BLOCKED ANN1 T CY1"
     _ = command("cy", "CAN CY1")
     skip_notices()
     stayed = heard_after("desk", "STAY DEE1")
@@ -1145,7 +1131,7 @@ test "another's departure doesn't put a driver back behind one who is silent" {
     expect left["dee"] == "BLOCKED DEE1 T BOB1"
       and left["bob"] == "MOVE 2 BOB1 turn 1 for DEE1 at T"
     wait(5s)
-    for name in ["ann", "cy"] { expect stayed[name] + left[name] + news(name) == "" }
+    for name in ["ann", "cy"] { expect stayed[name] + left[name] + heard_so_far(name) == "" }
     expect heard_after("desk", "OUT CY1")["ann"] == "CLEAR ANN1 T"
   })
 }
@@ -1155,23 +1141,23 @@ const eve_leaves: List<Text> = ["PARK EVE1 z eve", "LEAVE EVE1"]
 
 test "a driver who missed somebody else's request is tried when mine falls silent" {
   commands = on_the_ring + ["PARK DEE1 t1 dee"] + eve_leaves
-  with_garage("--patience 2s --grace 2s", "{ring}\nb1 t1\nexit z", commands, () => {
+  with_garage("{ring}\nb1 t1\nexit z", commands, "--patience 2s --grace 2s", () => {
     _ = command("desk", "LEAVE DEE1")
     wait(3s)
-    expect news("desk") == "DRIVER cy SILENT"
+    expect timeless(heard_so_far("desk")) == "DRIVER cy SILENT"
     for line in ["STAY DEE1", "GONE CY1", "PARK CY1 b1 cy"] { _ = command("desk", line) }
     expect heard_after("desk", "LEAVE ANN1")["ann"] == "BLOCKED ANN1 T BOB1"
     answered = command("bob", "CAN BOB1")
     skip_notices()
     expect desk_hears_at(answered + 2s).has("DRIVER bob SILENT")
-    expect news("ann") == "BLOCKED ANN1 T CY1"
-    expect news("cy") == "MOVE 2 CY1 turn 1 for ANN1 at T"
-    expect news("bob") == "RELEASE 1"
+    expect timeless(heard_so_far("ann")) == "BLOCKED ANN1 T CY1"
+    expect timeless(heard_so_far("cy")) == "MOVE 2 CY1 turn 1 for ANN1 at T"
+    expect timeless(heard_so_far("bob")) == "RELEASE 1"
   })
 }
 
 test "a new departure tries each of two silent drivers once, and then the list stays as it is" {
-  with_garage("--patience 2s", "{ring}\nexit z", on_the_ring + eve_leaves, () => {
+  with_garage("{ring}\nexit z", on_the_ring + eve_leaves, "--patience 2s", () => {
     _ = command("desk", "LEAVE ANN1")
     wait(7s)
     expect ["bob", "cy"].all(name => send("desk", "SUBSCRIBE").contains("DRIVER {name} SILENT"))
@@ -1180,11 +1166,11 @@ test "a new departure tries each of two silent drivers once, and then the list s
     left = server_time()
     expect heard_after("desk", "LEAVE ANN1")["ann"] == "BLOCKED ANN1 T BOB1"
     expect desk_hears_at(left + 2s).map(line => timeless(line)) == ["BLOCKED ANN1 T CY1"]
-    expect news("ann") == "BLOCKED ANN1 T CY1"
-    expect news("cy") == "MOVE 2 CY1 turn 1 for ANN1 at T"
+    expect timeless(heard_so_far("ann")) == "BLOCKED ANN1 T CY1"
+    expect timeless(heard_so_far("cy")) == "MOVE 2 CY1 turn 1 for ANN1 at T"
     skip_notices()
     wait(10s)
-    for name in everyone { expect news(name) == "" }
+    for name in everyone { expect heard_so_far(name) == "" }
   })
 }
 
@@ -1192,17 +1178,17 @@ test "a new departure tries each of two silent drivers once, and then the list s
 
 // Bob and Cy are both outside. Ann can leave through Bob's old place, or through Cy's and Dee's new
 // one.
-fn with_three_sent(scenario: fn()) {
+fn with_three_sent(scene: fn()) {
   commands: List<Text> = [
     "PARK BOB1 a1 bob", "PARK CY1 c1 cy", "PARK ANN1 s1 ann", "PARK V1 t1", "PARK V2 t2",
     "LEAVE V1", "LEAVE V2", "LEAVE ANN1", "OUT BOB1", "OUT CY1", "GONE V2", "GONE V1",
     "ARRIVE DEE1 dee",
   ]
-  with_lanes("exit a1 s1 c1 g* exit\na1 t1\nc1 t2\nexit y*\nexit z*", commands, () => {
+  with_garage("exit a1 s1 c1 g* exit\na1 t1\nc1 t2\nexit y*\nexit z*", commands, () => {
     state = timeless(send("desk", "SUBSCRIBE"))
     expect directions_in(state) == ["GOTO BOB1 y", "GOTO CY1 z", "GOTO DEE1 g"]
     expect state.contains("CLEAR ANN1 T")
-    scenario()
+    scene()
   })
 }
 
@@ -1228,13 +1214,13 @@ test "a car that's staying out for another's place is released once she wants a 
     _ = directs("desk", "PARK CY1 z cy", [])
     goes_unheard("dee", "WANT DEE1 g")
     wait(2s)
-    for name in everyone { expect news(name) == "" }
+    for name in everyone { expect heard_so_far(name) == "" }
 
     _ = directs("desk", "GONE CY1", [])
     _ = directs("dee", "WANT DEE1 z", ["GOTO DEE1 z"])
     wait(2s)
-    expect news("bob") == "RELEASE 1"
-    for name in ["ann", "dee"] { expect news(name) == "" }
+    expect timeless(heard_so_far("bob")) == "RELEASE 1"
+    for name in ["ann", "dee"] { expect heard_so_far(name) == "" }
   })
 }
 
@@ -1242,7 +1228,7 @@ test "a car that's staying out for another's place is released once she wants a 
 
 test "a parked car's wish doesn't swap anyone's list for another that's as good" {
   commands = on_the_ring + ["PARK V1 t1", "PARK V2 t2", "LEAVE V2", "LEAVE ANN1", "LEAVE V1"]
-  with_lanes("{ring}\na1 t1\nb1 t2", commands, () => goes_unheard("bob", "WANT BOB1"))
+  with_garage("{ring}\na1 t1\nb1 t2", commands, () => goes_unheard("bob", "WANT BOB1"))
 }
 
 test "a parked car's wish changes nothing in a large batch with silent drivers" {
@@ -1257,14 +1243,14 @@ test "a parked car's wish changes nothing in a large batch with silent drivers" 
     """
   commands = ["PARK BOB1 a1 bob", "PARK CY1 b1 cy", "PARK EVE1 z eve"]
     + "a2 a3 a4 a5 a6 s1 s2 s3 b2 c1 t1".words().map(place => "PARK {place} {place}")
-  with_garage("--patience 2s", garage, commands, () => {
+  with_garage(garage, commands, "--patience 2s", () => {
     _ = directs("desk", "ARRIVE ANN1 ann", ["GOTO ANN1 g"])
     _ = command("desk", "LEAVE A3")
     wait(3s)
-    expect news("desk").contains("DRIVER bob SILENT")
+    expect timeless(heard_so_far("desk")).contains("DRIVER bob SILENT")
     for car in ["A5", "A2", "A4", "T1"] { _ = command("desk", "LEAVE {car}") }
     wait(3s)
-    heard = news("desk").lines().map(line => Text(line))
+    heard = timeless(heard_so_far("desk")).lines().map(line => Text(line))
     expect ["DRIVER cy SILENT", "BLOCKED T1 T C1", "NOPLACE ANN1"].all(line => heard.has(line))
     for car in ["S2", "A6", "S3", "S1"] { _ = command("desk", "LEAVE {car}") }
     wait(10s)

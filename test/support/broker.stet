@@ -52,7 +52,9 @@ pub fn start_broker(name: Literal, port: net.Port, lanes: Str) -> exec.Child {
 }
 
 // One long aisle has the longest lists of cars to move.
-pub fn aisle() -> Text { "exit " + List.filled_by(car_count, place => "p{place}").join(" ") }
+pub fn aisle() -> Text {
+  "exit " + List.filled_by(car_count, place => "p{place}").join(" ")
+}
 
 // A floor with nearly 10,000 links has the most routes to choose from.
 pub fn floor() -> Text {
