@@ -7,16 +7,24 @@ import server/scenarios {
   checkpoint, close, kill, power_loss, run_command, send_sigterm, set_disk_fault, start,
   start_command, stored_rows, wait, write_bytes, write_file,
 }
+import ./scenes/clients {
+  command, desk_hears_at, directions_in, directs, everyone, expect_after_restart, goes_unheard,
+  heard_after, heard_so_far, heard_within_a_second, reconnect, send, server_time, sign_in,
+  skip_notices, start_again, subscribe, timeless,
+}
+import ./scenes/garages {
+  ann_leaves, fill_garage, on_the_ring, ring, starred_aisle, with_four_drivers, with_garage,
+}
 
 with scenarios
 
 // The bays s1 and s2 are at the end of two aisles, a short one and a long one.
-const two_aisles = """
+pub const two_aisles = """
   exit a1 hub b2 b1 exit
   s1 hub s2
   """
 
-const tokens = """
+pub const tokens = """
   desk 1 secret-token-of-desk
   gate 1 secret-token-of-gate
   ann 0 secret-token-of-ann
@@ -27,56 +35,16 @@ const tokens = """
   eve 0 secret-token-of-eve
   """
 
-const command_line = "--listen 127.0.0.1:8090 --layout garage.txt --tokens tokens.txt"
+pub const command_line = "--listen 127.0.0.1:8090 --layout garage.txt --tokens tokens.txt"
 
 // Starts the broker, with no cars and nobody connected. Every scene begins here.
-fn with_broker(lanes: Str = two_aisles, flags: Str = "", scene: fn()) {
+pub fn with_broker(lanes: Str = two_aisles, flags: Str = "", scene: fn()) {
   scenarios.run(
     main,
     settings: "{command_line} {flags}".words().list(),
     files: [("garage.txt", lanes), ("tokens.txt", tokens)],
     scene,
   )
-}
-
-// Everyone has subscribed, and has heard all about the desk's `commands`.
-fn with_garage(lanes: Str, commands: [Text], flags: Str = "", scene: fn()) {
-  with_broker(lanes, flags, () => {
-    for name in everyone { _ = subscribe(name) }
-    for line in commands { _ = command("desk", line) }
-    skip_notices()
-    scene()
-  })
-}
-
-// Ann is behind Bob on the short aisle, and behind Cy and Di on the long one.
-fn with_four_drivers(patience: Duration, scene: fn()) {
-  cars: List<Text> = ["PARK ANN1 s1 ann", "PARK BOB1 a1 bob", "PARK CY1 b1 cy", "PARK DI1 b2 di"]
-  with_garage(two_aisles, cars, "--patience {patience} --grace 4s", scene)
-}
-
-// Waits up to a second for notices, which also lets that time pass if there are none.
-fn heard_within_a_second(connection: Str) -> Text {
-  write_bytes(connection, "", 1s).bytes().utf8_lossy().trim_end()
-}
-
-// Returns the notices that have arrived already, without waiting for more.
-fn heard_so_far(connection: Str) -> Text {
-  write_bytes(connection, "", 1ms).bytes().utf8_lossy().trim_end()
-}
-
-// Sends a line on the named connection, which stays open, and returns what arrives within a second.
-fn send(connection: Str, line: Str) -> Text {
-  write_bytes(connection, "{line}\n", 1s).bytes().utf8_lossy().trim_end()
-}
-
-// Opens a connection that has the person's name.
-fn sign_in(name: Str) { expect send(name, "HELLO secret-token-of-{name}") == "OK" }
-
-// Signs in and subscribes, and returns what the person is told at once.
-fn subscribe(name: Str) -> Text {
-  sign_in(name)
-  send(name, "SUBSCRIBE")
 }
 
 test "a place holds one car, even after a power failure" {
@@ -253,21 +221,6 @@ test "a driver follows only their own cars, and attendants follow all of them" {
     expect heard_within_a_second("ann") == "GONE ANN1"
     expect heard_within_a_second("cy") == "PARKED ANN1 s1 cy"
   })
-}
-
-// Parks Ann behind Bob on the short aisle, and behind Cy and a visitor on the long one.
-fn fill_garage() {
-  sign_in("desk")
-  for car in ["ANN1 s1 ann", "BOB1 a1 bob", "CY1 b1 cy", "V b2"] {
-    expect send("desk", "PARK {car}") == "OK"
-  }
-}
-
-// Replaces each time with a T.
-fn timeless(lines: Str) -> Text {
-  lines.lines()
-    .map(line => line.words().map(word => if word.has(':') { "T" } else { word }).join(" "))
-    .join("\n")
 }
 
 test "a refusal moves the request to the other aisle, until it runs out" {
@@ -473,37 +426,6 @@ test "a driver is sent the same bytes whatever has become of someone else's car"
   })
 }
 
-// ## Drivers who never come
-
-const everyone: List<Text> = ["desk", "ann", "bob", "cy", "di", "dee", "eve"]
-
-fn server_time() -> Moment { Moment.from_ms(checkpoint().at) }
-
-// Sends a command that has to be accepted, and returns when it was sent.
-fn command(name: Str, line: Str) -> Moment {
-  sent_at = server_time()
-  expect send(name, line).lines().has("OK")
-  sent_at
-}
-
-fn skip_notices() {
-  for name in everyone { _ = heard_so_far(name) }
-}
-
-// Returns the desk's next notices, which have to come at this time or up to a second or so later.
-fn desk_hears_at(due: Moment) -> List<Text> {
-  wait(due - server_time() - 10ms)
-  expect heard_so_far("desk") == ""
-  write_bytes("desk", "", 1200ms).bytes().utf8_lossy().lines().map(line => Text(line))
-}
-
-// Ann announces her departure, and this returns its time as the notices have it.
-fn ann_leaves(minutes: Str) -> Text {
-  ["BLOCKED", "ANN1", at, ..] =
-    send("ann", "LEAVE ANN1 {minutes}").words().list() else panic("Ann should be blocked")
-  at
-}
-
 fn expect_long_aisle_at(due: Moment, departure: Str) {
   skip_notices()
   expect desk_hears_at(due).has("DRIVER bob SILENT")
@@ -581,20 +503,6 @@ test "being asked early doesn't count against a driver" {
     _ = command("bob", "CAN BOB1")
     expect_long_aisle_at(announced + 64s, departure)
   })
-}
-
-// ## Outages
-
-// Returns the time of the start.
-fn start_again() -> Moment {
-  started = server_time()
-  start([])
-  started
-}
-
-fn reconnect(name: Str) -> Text {
-  close(name)
-  subscribe(name)
 }
 
 test "a driver who was asked just before an outage still has time to answer" {
@@ -682,8 +590,6 @@ test "a driver's time doesn't run out while the broker is shutting down" {
     expect reconnect("desk").ends_with("DRIVER bob ASKED\nOK")
   })
 }
-
-// ## Drivers who no longer exist
 
 test "the broker won't start without the driver of a parked car, until the car is gone" {
   with_four_drivers(1h, () => {
@@ -786,8 +692,6 @@ test "the broker starts just if all who may be asked can sign in, and otherwise 
   })
 }
 
-// ## Guessing tokens
-
 // Returns the answer to a HELLO on a new connection. `send` can only connect from this machine.
 fn hello_from(address: Str, token: Str) -> Text {
   fake_net.at(address)
@@ -819,44 +723,6 @@ test "an address that is out of guesses can't try a short token, but a long one 
     expect hello_from("93.184.216.34", "secret-token-of-ann") == "OK"
     expect hello_from("93.184.216.35", "short") == "OK"
   })
-}
-
-// ## Where outside cars park
-
-const starred_aisle = "exit a1* a2* a3*\na1 s1*\na2 s2*"
-
-// Sends a command, and returns all that each person hears of it, with times as T.
-fn heard_after(sender: Str, line: Str) -> Map<Text, Text> {
-  reply = send(sender, line).strip_suffix("OK") else panic("a command wasn't accepted")
-  Map.of(
-    everyone,
-    name => (name, timeless(if name == sender { reply } else { heard_so_far(name) })),
-  )
-}
-
-fn directions_in(lines: Str) -> List<Text> {
-  lines.lines().filter(line => line.cut(' ').0 is "GOTO" | "NOPLACE").map(line => Text(line))
-}
-
-// Expects the desk to have heard just these directions, and each driver just those for their car.
-fn expect_directions(heard: Map<Text, Text>, expected: [Text]) {
-  for name, lines in heard {
-    expect directions_in(lines)
-      == expected.filter(line => name == "desk" or line.contains(" {name.upper_ascii()}1"))
-  }
-}
-
-// Returns all that each person heard.
-fn directs(sender: Str, line: Str, expected: [Text]) -> Map<Text, Text> {
-  heard = heard_after(sender, line)
-  expect_directions(heard, expected)
-  heard
-}
-
-fn expect_after_restart(expected: [Text]) {
-  if each(true, false) { kill() } else { power_loss() }
-  start([])
-  expect_directions(Map.of(everyone, name => (name, reconnect(name))), expected)
 }
 
 test "arrivals are sent to the stalls, and to the aisle only once that shuts nobody out" {
@@ -957,13 +823,6 @@ test "whatever fails, an arrival is saved with its place, and kept once confirme
     expect saved == "OUTSIDE ANN1 ann\nGOTO ANN1 s1\nOK"
       or (saved == "OK" and not reply.contains("ANN1"))
   })
-}
-
-// ## Wishes
-
-// Expects the command to be accepted, and nobody to hear of it.
-fn goes_unheard(sender: Str, line: Str) {
-  for _, lines in heard_after(sender, line) { expect lines == "" }
 }
 
 test "a car is sent to the place that it wants, until the wish is withdrawn" {
@@ -1086,12 +945,6 @@ test "whatever fails, a wish is saved with its place, and kept once confirmed" {
   })
 }
 
-// ## Routes round silent drivers
-
-// Ann can leave past Bob or past Cy.
-const ring = "exit a1 s1 b1 exit"
-const on_the_ring: List<Text> = ["PARK BOB1 a1 bob", "PARK CY1 b1 cy", "PARK ANN1 s1 ann"]
-
 // Ann and Dee are both leaving, and Dee's only way out is past Bob.
 fn with_both_behind_bob(flags: Str, scene: fn()) {
   with_garage("{ring}\na1 t1", on_the_ring + ["PARK DEE1 t1 dee"], flags, () => {
@@ -1174,8 +1027,6 @@ test "a new departure tries each of two silent drivers once, and then the list s
   })
 }
 
-// ## Parking where we're sent
-
 // Bob and Cy are both outside. Ann can leave through Bob's old place, or through Cy's and Dee's new
 // one.
 fn with_three_sent(scene: fn()) {
@@ -1223,8 +1074,6 @@ test "a car that's staying out for another's place is released once she wants a 
     for name in ["ann", "dee"] { expect heard_so_far(name) == "" }
   })
 }
-
-// ## Bystanders' wishes
 
 test "a parked car's wish doesn't swap anyone's list for another that's as good" {
   commands = on_the_ring + ["PARK V1 t1", "PARK V2 t2", "LEAVE V2", "LEAVE ANN1", "LEAVE V1"]
