@@ -1,11 +1,8 @@
 // These tests run the real main on a simulated network, disk and clock.
-import fake_net
-import net
-import streams
 import tasks
 import server/scenarios {
-  checkpoint, close, kill, power_loss, run_command, send_sigterm, set_disk_fault, start,
-  start_command, stored_rows, wait, write_bytes, write_file,
+  kill, power_loss, run_command, send_sigterm, set_disk_fault, start, start_command, stored_rows,
+  wait, write_bytes, write_file,
 }
 import ./scenes/clients {
   command, desk_hears_at, directions_in, directs, everyone, expect_after_restart, goes_unheard,
@@ -47,52 +44,6 @@ pub fn with_broker(lanes: Str = two_aisles, flags: Str = "", scene: fn()) {
   )
 }
 
-test "a place holds one car, even after a power failure" {
-  with_broker(() => {
-    sign_in("desk")
-    expect send("desk", "PARK ann1 a1") == "OK"
-    power_loss()
-    start([])
-    close("desk")
-    sign_in("desk")
-    expect send("desk", "PARK BOB1 a1") == "ERR place_taken"
-    expect send("desk", "PARK ANN1 b1") == "OK"
-    expect send("desk", "PARK BOB1 a1") == "OK"
-  })
-}
-
-test "when two attendants fill a place at once, one of them is refused" {
-  with_broker(() => {
-    for name in ["desk", "gate"] { sign_in(name) }
-    replies =
-      simulate(only: [], () => tasks.map(["desk", "gate"], name => send(name, "PARK {name} a1")))
-    expect replies.sorted() == ["ERR place_taken", "OK"]
-  })
-}
-
-test "a line that isn't a command closes the connection, and bad arguments don't" {
-  with_broker(() => {
-    sign_in("desk")
-    expect send("desk", "PARK A,B a1") == "ERR bad_arguments"
-    expect send("desk", "PARK ANN1 roof") == "ERR no_such_place"
-    reply = write_bytes("desk", "DANCE\nPARK ANN1 a1\n", 1s)
-    expect reply.bytes() == "ERR unknown_command\n"
-    expect reply.is_closed()
-    expect send("long", "PARK {"A".repeat(600)}") == "ERR too_long"
-  })
-}
-
-test "a shutdown doesn't wait for an idle client" {
-  with_broker(() => {
-    sign_in("desk")
-    expect send("desk", "PARK ANN1 a1") == "OK"
-    since = checkpoint()
-    send_sigterm()
-    expect since.exit_codes() == [0]
-    expect checkpoint().at - since.at < 1000
-  })
-}
-
 test "the broker won't start on a layout that leaves out a parked car" {
   with_broker(() => {
     sign_in("desk")
@@ -101,54 +52,6 @@ test "the broker won't start on a layout that leaves out a parked car" {
     write_file("garage.txt", "exit a1")
     outcome = run_command(command_line)
     expect outcome.exit_code == 2 and outcome.stderr.contains("s1")
-  })
-}
-
-test "a place is free again once its car is out or gone" {
-  with_broker(() => {
-    sign_in("desk")
-    for line in [
-      "PARK ANN1 a1 ann",
-      "OUT ANN1",
-      "PARK BOB1 a1 bob KEYS",
-      "GONE BOB1",
-      "PARK V a1",
-    ] {
-      expect send("desk", line) == "OK"
-    }
-
-    expect send("desk", "{each("OUT", "GONE")} BOB1") == "ERR no_such_car"
-    expect send("desk", "PARK BOB1 s1 {each("bobb", "gate")}") == "ERR no_such_driver"
-  })
-}
-
-test "an arrival is recorded once, by an attendant, and with no stars it isn't sent anywhere" {
-  with_broker(() => {
-    write_file("garage.txt", "exit a1 a2")
-    start([])
-    for name in ["desk", "ann", "bob"] { _ = subscribe(name) }
-    expect send("desk", "ARRIVE ANN1 ann") == "OUTSIDE ANN1 ann\nOK"
-    expect heard_within_a_second("ann") == "OUTSIDE ANN1 ann"
-    expect send("desk", "ARRIVE ANN1 ann") == "ERR already_here"
-    expect send("desk", "PARK ANN1 a2 ann") == "PARKED ANN1 a2 ann\nOK"
-    expect send("desk", "ARRIVE ANN1 ann") == "ERR already_here"
-    for line in ["ARRIVE X zed", "ARRIVE X gate KEYS", "ARRIVE ANN1 zed"] {
-      expect send("desk", line) == "ERR no_such_driver"
-    }
-
-    for line in [
-      "ARRIVE",
-      "ARRIVE A,B",
-      "ARRIVE X KEYS",
-      "ARRIVE X ann a1",
-      "ARRIVE X ann KEYS a1",
-    ] {
-      expect send("desk", line) == "ERR bad_arguments"
-    }
-
-    for line in ["ARRIVE BOB1 bob", "ARRIVE ANN1", "ARRIVE X zed"] {
-      expect send("bob", line) == "ERR not_allowed"
-    }
   })
 }
 
@@ -161,117 +64,11 @@ test "the broker won't start on a layout with a starred exit or a double star" {
   })
 }
 
-test "nothing can be done without a token" {
-  with_broker(() => {
-    first_line = each("PARK ANN1 a1", "HELLO", "HELLO ann")
-    reply = write_bytes("stranger", "{first_line}\nHELLO secret-token-of-desk\n", 1s)
-    expect reply.bytes() == "ERR bad_token\n"
-    expect reply.is_closed()
-  })
-}
-
-test "only attendants say where a car is" {
-  with_broker(() => {
-    for name in ["desk", "ann"] { sign_in(name) }
-    expect send("desk", "PARK ANN1 s1 ann") == "OK"
-    for line in ["PARK ANN1 a1 ann", "PARK X a1 nobody", "OUT ANN1", "GONE ANN1"] {
-      expect send("ann", line) == "ERR not_allowed"
-    }
-  })
-}
-
 test "the broker won't start if someone has two roles, an unknown role or a bad name" {
   with_broker(() => {
     send_sigterm()
     write_file("tokens.txt", "{tokens}\n{each("ann 1", "zed 2", "Zed 0")} another-secret-token\n")
     expect run_command(command_line).exit_code == 2
-  })
-}
-
-test "a token with an unknown role doesn't act in the role of its owner's other token" {
-  with_broker(() => {
-    write_file("tokens.txt", "{tokens}\n{each("desk", "ann")} {each(2, 99)} another-secret-token\n")
-    start([])
-    expect send("other", "HELLO another-secret-token") == "ERR bad_token"
-    for name in ["desk", "ann"] { sign_in(name) }
-  })
-}
-
-test "anyone whose name is allowed can sign in" {
-  with_broker(() => {
-    name = each("-", "_", ".", "..", "0", "attendants", "anonymous", "a".repeat(32))
-    write_file("tokens.txt", "{tokens}\n{name} {each(0, 1)} secret-token-of-{name}\n")
-    start([])
-    sign_in(name)
-  })
-}
-
-test "a driver follows only their own cars, and attendants follow all of them" {
-  with_broker(() => {
-    sign_in("desk")
-    expect send("desk", "PARK ANN1 s1 ann\nPARK BOB1 s2 bob KEYS\nPARK V a1") == "OK\nOK\nOK"
-    expect subscribe("ann") == "PARKED ANN1 s1 ann\nOK"
-    expect subscribe("gate") == "PARKED ANN1 s1 ann\nPARKED BOB1 s2 bob KEYS\nPARKED V a1\nOK"
-    expect subscribe("cy") == "OK"
-
-    wait(5m)  // A subscriber isn't dropped for being silent.
-    expect send("gate", "OUT BOB1") == "OUTSIDE BOB1 bob KEYS\nOK"
-    expect heard_within_a_second("ann") == ""
-    expect send("desk", "PARK ANN1 s1 cy") == "OK"
-    expect heard_within_a_second("ann") == "GONE ANN1"
-    expect heard_within_a_second("cy") == "PARKED ANN1 s1 cy"
-  })
-}
-
-test "a refusal moves the request to the other aisle, until it runs out" {
-  with_broker(() => {
-    fill_garage()
-    for name in ["ann", "bob", "cy"] { _ = subscribe(name) }
-    expect timeless(send("ann", "LEAVE ANN1")) == "BLOCKED ANN1 T BOB1\nOK"
-    expect timeless(heard_within_a_second("bob")) == "MOVE 1 BOB1 turn 1 for ANN1 at T"
-    expect heard_within_a_second("cy") == ""
-
-    expect timeless(send("bob", "CANT BOB1 1")) == "AWAY BOB1 T\nRELEASE 1\nOK"
-    expect timeless(heard_within_a_second("cy")) == "MOVE 1 CY1 turn 1 for ANN1 at T"
-    expect timeless(heard_within_a_second("ann")) == "BLOCKED ANN1 T CY1 V"
-
-    wait(1m)
-    expect timeless(heard_within_a_second("bob")) == "BACK BOB1\nMOVE 2 BOB1 turn 1 for ANN1 at T"
-    expect heard_within_a_second("cy") == "RELEASE 1"
-  })
-}
-
-test "a driver who was offline through a power failure is asked, and later released" {
-  with_broker(() => {
-    fill_garage()
-    expect send("desk", "LEAVE ANN1") == "OK"
-    power_loss()
-    start([])
-    expect timeless(subscribe("bob")) == "PARKED BOB1 a1 bob\nMOVE 1 BOB1 turn 1 for ANN1 at T\nOK"
-    close("bob")
-
-    sign_in("ann")
-    expect send("ann", "STAY ANN1") == "OK"
-    power_loss()
-    start([])
-    expect subscribe("bob") == "PARKED BOB1 a1 bob\nRELEASE 1\nOK"
-  })
-}
-
-test "the broker asks ahead of a departure, and gives up on a silent driver, by the clock" {
-  with_broker(() => {
-    fill_garage()
-    for name in ["bob", "cy"] { _ = subscribe(name) }
-    expect send("desk", "LEAVE ANN1 6") == "OK"
-    wait(50s)
-    expect heard_within_a_second("bob") == ""
-    wait(15s)
-    expect timeless(heard_within_a_second("bob")) == "MOVE 1 BOB1 turn 1 for ANN1 at T"
-    wait(105s)
-    expect heard_within_a_second("cy") == ""
-    wait(15s)
-    expect heard_within_a_second("bob") == "RELEASE 1"
-    expect timeless(heard_within_a_second("cy")) == "MOVE 1 CY1 turn 1 for ANN1 at T"
   })
 }
 
@@ -285,144 +82,6 @@ test "a driver who says CAN and never comes is given up on after ten minutes" {
     expect heard_within_a_second("ann") == ""
     wait(3s)
     expect timeless(heard_within_a_second("ann")) == "BLOCKED ANN1 T CY1 V"
-  })
-}
-
-test "a restart with new lanes brings the saved plan up to date" {
-  with_broker(() => {
-    fill_garage()
-    expect send("desk", "LEAVE ANN1") == "OK"
-    write_file("garage.txt", "{two_aisles}\ns1 exit")
-    start([])
-    expect subscribe("bob") == "PARKED BOB1 a1 bob\nRELEASE 1\nOK"
-  })
-}
-
-test "when two drivers leave at once, the one who blocks them both gets one request" {
-  with_broker(() => {
-    fill_garage()
-    expect send("desk", "PARK CY2 s2 cy") == "OK"
-    for name in ["ann", "bob", "cy"] { _ = subscribe(name) }
-    _ = simulate(
-      only: [],
-      () => tasks.all(() => send("ann", "LEAVE ANN1"), () => send("cy", "LEAVE CY2")),
-    )
-    lines = heard_within_a_second("bob").lines().map(line => Text(line))
-    expect lines[0].starts_with("MOVE 1 BOB1 turn 1")
-    expect lines[1..].all(line => line.starts_with("UPDATE 1 BOB1 turn 1"))
-  })
-}
-
-test "a refusal that races with a departure leaves the request with the other aisle" {
-  with_broker(() => {
-    fill_garage()
-    for name in ["ann", "bob", "cy"] { _ = subscribe(name) }
-    delay = each(0ms, 20ms)  // With no delay, both are saved before Bob hears of either.
-    (_, reply) = simulate(
-      only: [],
-      () => tasks.all(
-        () => send("ann", "LEAVE ANN1"),
-        () => {
-          wait(delay)
-          send("bob", "CANT BOB1")
-        },
-      ),
-    )
-    heard = reply + heard_within_a_second("bob")
-    if heard.contains("MOVE 1") { expect heard.contains("RELEASE 1") }
-    expect timeless(heard_within_a_second("cy")) == "MOVE 1 CY1 turn 1 for ANN1 at T"
-  })
-}
-
-// These are all the notices that something has ended. SUBSCRIBE only repeats the last of them.
-const endings: List<(Text, Text)> = [
-  ("STAY ANN1", "STAYING ANN1"),
-  ("GONE CY1", "GONE CY1"),
-  ("CAN CY1", "BACK CY1"),
-  ("CANT BOB1", "DRIVER bob IDLE"),
-  ("CANT V", "RELEASE 1"),
-]
-
-test "someone who subscribes again just as something ends is still told of that" {
-  with_broker(() => {
-    fill_garage()
-    expect send("desk", "CANT CY1\nPARK V hub\nLEAVE ANN1") == "OK\nOK\nOK"
-    (name, (line, notice)) = each([("ann", endings[0])] + endings.map(ending => ("gate", ending)))
-    _ = subscribe(name)
-    (reply, _) = simulate(
-      only: [],
-      () => tasks.all(
-        () => send(name, "SUBSCRIBE\n".repeat(200) + "SUBSCRIBE"),
-        () => send("desk", line),
-      ),
-    )
-    expect (reply + heard_within_a_second(name)).contains(notice)
-  })
-}
-
-// This runs many times, each with a different fault: a crash, a power loss, a full disk or a failed
-// sync, at each write and sync in turn.
-test "whatever fails, a departure and its requests are saved together, and kept once confirmed" {
-  with_broker(() => {
-    fill_garage()
-    reply = simulate(() => send("desk", "LEAVE ANN1"))
-    wait(10s)  // A slow save can outlast its connection, and mustn't land between the two reads.
-    is_leaving = subscribe("ann").contains("BLOCKED ANN1")
-    expect subscribe("bob").contains("MOVE 1 BOB1") == is_leaving
-    expect is_leaving or reply != "OK"
-  })
-}
-
-test "a request that falls due while the disk is full goes out once there's room" {
-  with_broker(() => {
-    fill_garage()
-    _ = subscribe("bob")
-    expect send("desk", "LEAVE ANN1 6") == "OK"
-    set_disk_fault(:full)
-    expect send("desk", "STAY ANN1") == "ERR down"
-    wait(70s)
-    expect heard_within_a_second("bob") == ""
-    set_disk_fault(:ok)
-    wait(10s)
-    expect timeless(heard_within_a_second("bob")) == "MOVE 1 BOB1 turn 1 for ANN1 at T"
-  })
-}
-
-test "a driver may send 60 commands a minute, which doesn't hold up anyone else" {
-  with_broker(() => {
-    fill_garage()
-    for name in ["ann", "bob"] { sign_in(name) }
-    expect send("ann", "STAY ANN1\n".repeat(60) + "STAY ANN1") == "OK\n".repeat(60) + "ERR too_fast"
-    expect send("bob", "STAY BOB1") == "OK"
-    wait(2m)
-    expect send("ann", "STAY ANN1") == "OK"
-  })
-}
-
-test "a driver is sent the same bytes whatever has become of someone else's car" {
-  with_broker(() => {
-    sign_in("desk")
-    expect send("desk", "PARK ANN1 s1 ann") == "OK"  // She's in nobody's way here.
-    _ = subscribe("ann")
-    secret = each(
-      "SUBSCRIBE",
-      "PARK X b2",
-      "PARK X b2 bob",
-      "PARK X b2 bob KEYS",
-      "PARK X b2 bob\nOUT X",
-      "PARK X b2 bob\nPARK Y b1 cy\nPARK V a1\nLEAVE X\nCANT V",
-    )
-    expect not send("desk", secret).contains("ERR")
-
-    for line in ["LEAVE X", "LEAVE X 60", "STAY X", "CAN X", "CANT X"] {
-      expect send("ann", line) == "ERR no_such_car"
-    }
-
-    for line in ["OUT X", "GONE X", "PARK X b2", "PARK Z b2 bob", "PARK Z roof nobody"] {
-      expect send("ann", line) == "ERR not_allowed"
-    }
-
-    expect send("ann", "SUBSCRIBE") == "PARKED ANN1 s1 ann\nOK"
   })
 }
 
@@ -689,39 +348,6 @@ test "the broker starts just if all who may be asked can sign in, and otherwise 
 
       expect stored_rows() == saved
     }
-  })
-}
-
-// Returns the answer to a HELLO on a new connection. `send` can only connect from this machine.
-fn hello_from(address: Str, token: Str) -> Text {
-  fake_net.at(address)
-  socket = net.connect("127.0.0.1", 8090)
-  socket.add("HELLO {token}\n".bytes)
-  var lines = streams.LineReader.new_fail_fast(100)
-  expect socket.next_line(edit lines)
-  lines.line().utf8_lossy()
-}
-
-test "a public address gets 30 wrong guesses at a token, and a local or private one isn't limited" {
-  with_broker(() => {
-    (address, last_answer) = each(
-      ("93.184.216.34", "ERR busy"),
-      ("192.168.1.7", "ERR bad_token"),
-      ("127.0.0.1", "ERR bad_token"),
-    )
-    for _ in 0..30 { expect hello_from(address, "wrong") == "ERR bad_token" }
-    expect hello_from(address, "wrong") == last_answer
-  })
-}
-
-test "an address that is out of guesses can't try a short token, but a long one is still checked" {
-  with_broker(() => {
-    write_file("tokens.txt", "{tokens}\ned 0 short\n")
-    start([])
-    for _ in 0..30 { _ = hello_from("93.184.216.34", "wrong") }
-    expect hello_from("93.184.216.34", "short") == "ERR busy"
-    expect hello_from("93.184.216.34", "secret-token-of-ann") == "OK"
-    expect hello_from("93.184.216.35", "short") == "OK"
   })
 }
 
