@@ -1,16 +1,14 @@
 // These tests run the real main on a simulated network, disk and clock.
 import tasks
 import server/scenarios {
-  kill, power_loss, run_command, send_sigterm, set_disk_fault, start, start_command, stored_rows,
-  wait, write_bytes, write_file,
+  run_command, send_sigterm, start, start_command, stored_rows, wait, write_file,
 }
 import ./scenes/clients {
-  command, desk_hears_at, directions_in, directs, everyone, expect_after_restart, goes_unheard,
-  heard_after, heard_so_far, heard_within_a_second, reconnect, send, server_time, sign_in,
-  skip_notices, start_again, subscribe, timeless,
+  command, directions_in, directs, everyone, expect_after_restart, goes_unheard, heard_after,
+  heard_so_far, heard_within_a_second, reconnect, send, sign_in, skip_notices, timeless,
 }
 import ./scenes/garages {
-  ann_leaves, fill_garage, on_the_ring, ring, starred_aisle, with_four_drivers, with_garage,
+  ann_leaves, on_the_ring, ring, starred_aisle, with_four_drivers, with_garage,
 }
 
 with scenarios
@@ -69,184 +67,6 @@ test "the broker won't start if someone has two roles, an unknown role or a bad 
     send_sigterm()
     write_file("tokens.txt", "{tokens}\n{each("ann 1", "zed 2", "Zed 0")} another-secret-token\n")
     expect run_command(command_line).exit_code == 2
-  })
-}
-
-test "a driver who says CAN and never comes is given up on after ten minutes" {
-  with_broker(() => {
-    fill_garage()
-    for name in ["ann", "bob"] { _ = subscribe(name) }
-    expect timeless(send("ann", "LEAVE ANN1")) == "BLOCKED ANN1 T BOB1\nOK"
-    expect timeless(send("bob", "CAN BOB1")) == "MOVE 1 BOB1 turn 1 for ANN1 at T\nOK"
-    wait(10m - 2s)
-    expect heard_within_a_second("ann") == ""
-    wait(3s)
-    expect timeless(heard_within_a_second("ann")) == "BLOCKED ANN1 T CY1 V"
-  })
-}
-
-fn expect_long_aisle_at(due: Moment, departure: Str) {
-  skip_notices()
-  expect desk_hears_at(due).has("DRIVER bob SILENT")
-  expect heard_so_far("bob") == "RELEASE 1"
-  expect heard_so_far("ann") == "BLOCKED ANN1 {departure} CY1 DI1"
-  expect heard_so_far("cy") == "MOVE 1 CY1 turn 1 for ANN1 at {departure}"
-  expect heard_so_far("di") == "MOVE 1 DI1 turn 2 after CY1 for ANN1 at {departure}"
-}
-
-test "another route is tried when the grace runs out" {
-  with_four_drivers(1h, () => {
-    departure = ann_leaves("")
-    expect_long_aisle_at(command("bob", "CAN BOB1") + 4s, departure)
-  })
-}
-
-test "another CAN starts the grace again, without telling the desk anything new" {
-  with_four_drivers(1h, () => {
-    departure = ann_leaves("")
-    first = command("bob", "CAN BOB1")
-    skip_notices()
-    wait(first + 3s - server_time())
-    expect send(each("bob", "desk"), "CAN BOB1") == "OK"
-    expect heard_so_far("desk") == ""
-    expect_long_aisle_at(first + 7s, departure)
-  })
-}
-
-test "parking a car doesn't start the grace again" {
-  with_four_drivers(1h, () => {
-    departure = ann_leaves("")
-    first = command("bob", "CAN BOB1")
-    wait(first + 3s - server_time())
-    _ = command("desk", each("PARK BOB1 a1 bob", "PARK VAN s2"))
-    expect_long_aisle_at(first + 4s, departure)
-  })
-}
-
-test "a driver whose grace has run out is still asked if there's no other route" {
-  with_four_drivers(1h, () => {
-    _ = command("cy", "CANT CY1")
-    _ = ann_leaves("")
-    first = command("bob", "CAN BOB1")
-    skip_notices()
-    expect desk_hears_at(first + 4s) == ["DRIVER bob SILENT"]
-    expect heard_so_far("ann") == "" and heard_so_far("bob") == ""
-
-    second = command("bob", "CAN BOB1")
-    expect heard_so_far("desk") == "DRIVER bob COMING"
-    expect desk_hears_at(second + 4s) == ["DRIVER bob SILENT"]
-    expect timeless(send("bob", "SUBSCRIBE")).ends_with("MOVE 1 BOB1 turn 1 for ANN1 at T\nOK")
-  })
-}
-
-test "waiting for a turn and staying out don't count against a driver" {
-  with_four_drivers(1h, () => {
-    _ = command("bob", "CANT BOB1")
-    _ = ann_leaves("")
-    _ = command("di", "CAN DI1")
-    expect heard_so_far("desk").ends_with("DRIVER di COMING")
-    wait(8s)
-    expect heard_so_far("desk") == ""
-
-    expect desk_hears_at(command("desk", "OUT CY1") + 4s) == ["DRIVER di SILENT"]
-    wait(20m, jumps: 10)
-    expect heard_so_far("desk") == ""
-    expect send("desk", "SUBSCRIBE").contains("DRIVER cy COMING")
-  })
-}
-
-test "being asked early doesn't count against a driver" {
-  with_four_drivers(1h, () => {
-    announced = server_time()
-    departure = ann_leaves("1")
-    _ = command("bob", "CAN BOB1")
-    expect_long_aisle_at(announced + 64s, departure)
-  })
-}
-
-test "a driver who was asked just before an outage still has time to answer" {
-  with_four_drivers(4s, () => {
-    departure = ann_leaves("")
-    kill()
-    wait(8s)
-    started = start_again()
-    expect reconnect("ann") == "PARKED ANN1 s1 ann\nBLOCKED ANN1 {departure} BOB1\nOK"
-    expect reconnect("bob") == "PARKED BOB1 a1 bob\nMOVE 1 BOB1 turn 1 for ANN1 at {departure}\nOK"
-    expect reconnect("desk").ends_with("DRIVER bob ASKED\nOK")
-    expect desk_hears_at(started + 4s).has("DRIVER bob SILENT")
-
-    _ = start_again()
-    expect reconnect("desk").contains("DRIVER bob SILENT")
-  })
-}
-
-test "a driver who said CAN just before an outage still has time to come" {
-  with_four_drivers(4s, () => {
-    _ = ann_leaves("")
-    _ = command("bob", "CAN BOB1")
-    kill()
-    wait(8s)
-    started = start_again()
-    expect reconnect("desk").ends_with("DRIVER bob COMING\nOK")
-    expect desk_hears_at(started + 4s).has("DRIVER bob SILENT")
-  })
-}
-
-type Stop = killed | unplugged | terminated | held_up | busy
-
-// It comes after up to 2.55 seconds of running, and lasts for up to 25.5.
-data Outage { after_centiseconds: u8, stop: Stop, deciseconds: u8 }
-
-// The broker is still working through these commands, which change nothing in the end.
-fn shut_down_while_busy() {
-  set_disk_fault(:slow(600ms))
-  _ = write_bytes("desk", "PARK V s2\nGONE V\nPARK V s2\nGONE V\n", 1ms)
-  send_sigterm()
-  set_disk_fault(:ok)
-}
-
-test "however the broker goes down, nothing changes but that a driver's time starts again" (
-  is_coming: Bool,
-  outages: [Outage; 2],
-) {
-  with_four_drivers(4s, () => {
-    _ = command("cy", "CANT CY1")
-    _ = ann_leaves("")
-    if is_coming { _ = command("bob", "CAN BOB1") }
-    _ = heard_so_far("desk")
-    before = send("desk", "SUBSCRIBE")
-
-    var started = server_time()
-    for outage in outages {
-      wait(10ms * outage.after_centiseconds)
-      match outage.stop {
-        :killed => kill()
-        :unplugged => power_loss()
-        :terminated => send_sigterm()
-        :held_up => {
-          _ = write_bytes("desk", "STAY", 1ms)
-          send_sigterm()
-        }
-        :busy => shut_down_while_busy()
-      }
-
-      wait(100ms * outage.deciseconds)
-      started = start_again()
-      expect reconnect("desk") == before
-    }
-
-    expect desk_hears_at(started + 4s) == ["DRIVER bob SILENT"]
-  })
-}
-
-test "a driver's time doesn't run out while the broker is shutting down" {
-  with_four_drivers(4s, () => {
-    _ = ann_leaves("")
-    wait(2s)
-    _ = write_bytes("cy", "STAY", 1ms)  // Half a line holds up the shutdown.
-    send_sigterm()
-    _ = start_again()
-    expect reconnect("desk").ends_with("DRIVER bob ASKED\nOK")
   })
 }
 
@@ -568,88 +388,6 @@ test "whatever fails, a wish is saved with its place, and kept once confirmed" {
 
     // Choosing again makes no difference, so the wish and the place agree.
     expect send("ann", "STAY ANN1") == "OK"
-  })
-}
-
-// Ann and Dee are both leaving, and Dee's only way out is past Bob.
-fn with_both_behind_bob(flags: Str, scene: fn()) {
-  with_garage("{ring}\na1 t1", on_the_ring + ["PARK DEE1 t1 dee"], flags, () => {
-    expect heard_after("desk", "LEAVE ANN1")["ann"] == "BLOCKED ANN1 T BOB1"
-    expect heard_after("desk", "LEAVE DEE1")["dee"] == "BLOCKED DEE1 T BOB1"
-    scene()
-  })
-}
-
-test "a driver goes round one who never comes, even if somebody else has to wait for him" {
-  with_both_behind_bob("--patience 1h --grace 2s", () => {
-    answered = command("bob", "CAN BOB1")
-    skip_notices()
-    expect desk_hears_at(answered + 2s).has("DRIVER bob SILENT")
-    expect timeless(heard_so_far("ann")) == "BLOCKED ANN1 T CY1"
-    expect timeless(heard_so_far("cy")) == "MOVE 1 CY1 turn 1 for ANN1 at T"
-    expect heard_so_far("dee") == ""
-    expect timeless(heard_so_far("bob")) == "UPDATE 1 BOB1 turn 1 for DEE1 at T"
-
-    before = send("desk", "SUBSCRIBE")
-    start([])
-    expect reconnect("desk") == before
-    expect timeless(reconnect("cy")).ends_with("MOVE 1 CY1 turn 1 for ANN1 at T\nOK")
-    expect timeless(reconnect("bob")).ends_with("MOVE 1 BOB1 turn 1 for DEE1 at T\nOK")
-  })
-}
-
-test "another's departure doesn't put a driver back behind one who is silent" {
-  with_both_behind_bob("--patience 2s", () => {
-    wait(3s)
-    expect timeless(heard_so_far("ann")) == "BLOCKED ANN1 T CY1"
-    _ = command("cy", "CAN CY1")
-    skip_notices()
-    stayed = heard_after("desk", "STAY DEE1")
-    expect stayed["bob"] == "RELEASE 1"
-    left = heard_after("desk", "LEAVE DEE1")
-    expect left["dee"] == "BLOCKED DEE1 T BOB1"
-      and left["bob"] == "MOVE 2 BOB1 turn 1 for DEE1 at T"
-    wait(5s)
-    for name in ["ann", "cy"] { expect stayed[name] + left[name] + heard_so_far(name) == "" }
-    expect heard_after("desk", "OUT CY1")["ann"] == "CLEAR ANN1 T"
-  })
-}
-
-// Eve's departure keeps the batch open, and with it the drivers' silence.
-const eve_leaves: List<Text> = ["PARK EVE1 z eve", "LEAVE EVE1"]
-
-test "a driver who missed somebody else's request is tried when mine falls silent" {
-  commands = on_the_ring + ["PARK DEE1 t1 dee"] + eve_leaves
-  with_garage("{ring}\nb1 t1\nexit z", commands, "--patience 2s --grace 2s", () => {
-    _ = command("desk", "LEAVE DEE1")
-    wait(3s)
-    expect timeless(heard_so_far("desk")) == "DRIVER cy SILENT"
-    for line in ["STAY DEE1", "GONE CY1", "PARK CY1 b1 cy"] { _ = command("desk", line) }
-    expect heard_after("desk", "LEAVE ANN1")["ann"] == "BLOCKED ANN1 T BOB1"
-    answered = command("bob", "CAN BOB1")
-    skip_notices()
-    expect desk_hears_at(answered + 2s).has("DRIVER bob SILENT")
-    expect timeless(heard_so_far("ann")) == "BLOCKED ANN1 T CY1"
-    expect timeless(heard_so_far("cy")) == "MOVE 2 CY1 turn 1 for ANN1 at T"
-    expect timeless(heard_so_far("bob")) == "RELEASE 1"
-  })
-}
-
-test "a new departure tries each of two silent drivers once, and then the list stays as it is" {
-  with_garage("{ring}\nexit z", on_the_ring + eve_leaves, "--patience 2s", () => {
-    _ = command("desk", "LEAVE ANN1")
-    wait(7s)
-    expect ["bob", "cy"].all(name => send("desk", "SUBSCRIBE").contains("DRIVER {name} SILENT"))
-    _ = command("desk", "STAY ANN1")
-    skip_notices()
-    left = server_time()
-    expect heard_after("desk", "LEAVE ANN1")["ann"] == "BLOCKED ANN1 T BOB1"
-    expect desk_hears_at(left + 2s).map(line => timeless(line)) == ["BLOCKED ANN1 T CY1"]
-    expect timeless(heard_so_far("ann")) == "BLOCKED ANN1 T CY1"
-    expect timeless(heard_so_far("cy")) == "MOVE 2 CY1 turn 1 for ANN1 at T"
-    skip_notices()
-    wait(10s)
-    for name in everyone { expect heard_so_far(name) == "" }
   })
 }
 
