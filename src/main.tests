@@ -1,8 +1,8 @@
 // A *scene* runs the real main on a simulated network, disk and clock. Those here are about
 // starting the broker, and src/scenes has the rest.
 import server/scenarios { run_command, send_sigterm, start, start_command, stored_rows, write_file }
-import ./scenes/clients { command, reconnect, send, sign_in }
-import ./scenes/garages { ann_leaves, ring, with_four_drivers, with_garage }
+import ./scenes/clients { command, heard_after, reconnect, send, sign_in }
+import ./scenes/garages { ann_leaves, fork, in_the_fork, ring, with_four_drivers, with_garage }
 
 with scenarios
 
@@ -33,6 +33,13 @@ pub fn with_broker(lanes: Str = two_aisles, flags: Str = "", scene: fn()) {
     files: [("garage.txt", lanes), ("tokens.txt", tokens)],
     scene,
   )
+}
+
+test "a second broker won't start on the same data, and does the first no harm" {
+  with_garage(fork, in_the_fork, () => {
+    expect run_command(command_line.replace("8090", "8091")).exit_code == 3
+    expect heard_after("desk", "LEAVE ANN1")["ann"] == "BLOCKED ANN1 T BOB1"
+  })
 }
 
 // ## Refusing a layout

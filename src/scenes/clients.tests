@@ -61,6 +61,12 @@ pub fn skip_notices() {
   for name in everyone { _ = heard_so_far(name) }
 }
 
+// Lets this much time pass, in which nobody may hear anything.
+pub fn expect_quiet_for(time: Duration) {
+  wait(time)
+  for name in everyone { expect heard_so_far(name) == "" }
+}
+
 // Replaces each time with a T.
 pub fn timeless(lines: Str) -> Text {
   lines.lines()

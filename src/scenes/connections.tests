@@ -2,8 +2,11 @@
 import tasks
 import server/scenarios { checkpoint, send_sigterm, wait, write_bytes }
 import ../main { with_broker }
-import ./clients { heard_within_a_second, send, sign_in, subscribe }
-import ./garages { fill_garage }
+import ./clients {
+  command, heard_after, heard_so_far, heard_within_a_second, send, sign_in, skip_notices, subscribe,
+  timeless,
+}
+import ./garages { fill_garage, fork, in_the_fork, with_garage }
 
 with scenarios
 
@@ -16,6 +19,16 @@ test "a line that isn't a command closes the connection, and bad arguments don't
     expect reply.bytes() == "ERR unknown_command\n"
     expect reply.is_closed()
     expect send("long", "PARK {"A".repeat(600)}") == "ERR too_long"
+  })
+}
+
+test "lines may end in CRLF and have any blanks between words, but a command is in capitals" {
+  with_garage("exit a1 s1\r\nexit b1\r\n", [], () => {
+    for line in ["PARK bob1 a1 bob\r", "PARK\tann1  s1 ann\r"] { _ = command("desk", line) }
+    skip_notices()
+    expect heard_after("ann", "LEAVE ann1\r")["ann"] == "BLOCKED ANN1 T BOB1"
+    reply = write_bytes("ann", "leave ANN1\n", 1s)
+    expect reply.bytes() == "ERR unknown_command\n" and reply.is_closed()
   })
 }
 
@@ -57,6 +70,21 @@ test "a driver follows only their own cars, and attendants follow all of them" {
     expect send("desk", "PARK ANN1 s1 cy") == "OK"
     expect heard_within_a_second("ann") == "GONE ANN1"
     expect heard_within_a_second("cy") == "PARKED ANN1 s1 cy"
+  })
+}
+
+test "each of a driver's connections is told, and a second HELLO closes just the one it's on" {
+  with_garage(fork, in_the_fork, () => {
+    expect send("bob again", "HELLO secret-token-of-bob") == "OK"
+    _ = command("bob again", "SUBSCRIBE")
+    request = "MOVE 1 BOB1 turn 1 for ANN1 at T"
+    expect heard_after("desk", "LEAVE ANN1")["bob"] == request
+    expect timeless(heard_so_far("bob again")) == request
+    expect heard_after("bob again", "CAN BOB1")["desk"] == "DRIVER bob COMING"
+
+    reply = write_bytes("bob again", "HELLO secret-token-of-bob\n", 1s)
+    expect reply.bytes() == "ERR unknown_command\n" and reply.is_closed()
+    expect heard_after("desk", "STAY ANN1")["bob"] == "RELEASE 1"
   })
 }
 

@@ -2,8 +2,8 @@
 import tasks
 import server/scenarios { close, power_loss, set_disk_fault, start, wait, write_file }
 import ../main { two_aisles, with_broker }
-import ./clients { heard_within_a_second, send, sign_in, subscribe, timeless }
-import ./garages { fill_garage }
+import ./clients { heard_after, heard_within_a_second, send, sign_in, subscribe, timeless }
+import ./garages { fill_garage, fork, in_the_fork, with_garage }
 
 with scenarios
 
@@ -39,6 +39,25 @@ test "the broker asks ahead of a departure, and gives up on a silent driver, by 
     wait(15s)
     expect heard_within_a_second("bob") == "RELEASE 1"
     expect timeless(heard_within_a_second("cy")) == "MOVE 1 CY1 turn 1 for ANN1 at T"
+  })
+}
+
+test "by default, a departure is due five minutes ahead, and takes in those five minutes later" {
+  with_garage(fork, in_the_fork, () => {
+    expect heard_after("desk", "LEAVE CY1 10")["cy"] == "PLANNED CY1 T"
+    first = heard_after("desk", "LEAVE ANN1 4")
+    expect first["ann"] == "BLOCKED ANN1 T BOB1" and first["cy"] == ""
+    second = heard_after("desk", "LEAVE CY1 8")
+    expect second["cy"] == "BLOCKED CY1 T BOB1" and second["bob"] == ""
+  })
+}
+
+test "--notice says when a departure is due, and --window which others share its batch" {
+  with_garage(fork, in_the_fork, "--notice 20m --window 1m", () => {
+    expect heard_after("desk", "LEAVE ANN1 20")["ann"] == "BLOCKED ANN1 T BOB1"
+    expect heard_after("desk", "LEAVE CY1 22")["cy"] == "PLANNED CY1 T"
+    put_off = heard_after("desk", "LEAVE ANN1 31")
+    expect put_off["ann"] == "PLANNED ANN1 T" and put_off["bob"] == "RELEASE 1"
   })
 }
 

@@ -37,4 +37,8 @@ pub fn ann_leaves(minutes: Str) -> Text {
 pub const ring = "exit a1 s1 b1 exit"
 pub const on_the_ring: List<Text> = ["PARK BOB1 a1 bob", "PARK CY1 b1 cy", "PARK ANN1 s1 ann"]
 
+// Ann and Cy can both only leave past Bob.
+pub const fork = "exit a1 s1\na1 s2"
+pub const in_the_fork: List<Text> = ["PARK BOB1 a1 bob", "PARK ANN1 s1 ann", "PARK CY1 s2 cy"]
+
 pub const starred_aisle = "exit a1* a2* a3*\na1 s1*\na2 s2*"

@@ -2,8 +2,8 @@
 import server/scenarios { start, wait }
 import ../main { with_broker }
 import ./clients {
-  command, desk_hears_at, everyone, heard_after, heard_so_far, heard_within_a_second, reconnect,
-  send, server_time, skip_notices, subscribe, timeless,
+  command, desk_hears_at, expect_quiet_for, heard_after, heard_so_far, heard_within_a_second,
+  reconnect, send, server_time, skip_notices, subscribe, timeless,
 }
 import ./garages { ann_leaves, fill_garage, on_the_ring, ring, with_four_drivers, with_garage }
 
@@ -171,20 +171,55 @@ test "a driver who missed somebody else's request is tried when mine falls silen
   })
 }
 
-test "a new departure tries each of two silent drivers once, and then the list stays as it is" {
+// Bob and Cy have both fallen silent. Ann has then left anew, so Bob has just been asked again.
+fn with_bob_tried_again(scene: fn(Moment)) {
   with_garage("{ring}\nexit z", on_the_ring + eve_leaves, "--patience 2s", () => {
     _ = command("desk", "LEAVE ANN1")
     wait(7s)
     expect ["bob", "cy"].all(name => send("desk", "SUBSCRIBE").contains("DRIVER {name} SILENT"))
     _ = command("desk", "STAY ANN1")
     skip_notices()
-    left = server_time()
-    expect heard_after("desk", "LEAVE ANN1")["ann"] == "BLOCKED ANN1 T BOB1"
-    expect desk_hears_at(left + 2s).map(line => timeless(line)) == ["BLOCKED ANN1 T CY1"]
+    asked_at = server_time()
+    heard = heard_after("desk", "LEAVE ANN1")
+    expect heard["ann"] == "BLOCKED ANN1 T BOB1"
+    expect heard["bob"] == "MOVE 2 BOB1 turn 1 for ANN1 at T"
+    scene(asked_at)
+  })
+}
+
+test "a new departure tries each of two silent drivers once, and then the list stays as it is" {
+  with_bob_tried_again(asked_at => {
+    expect desk_hears_at(asked_at + 2s).map(line => timeless(line)) == ["BLOCKED ANN1 T CY1"]
     expect timeless(heard_so_far("ann")) == "BLOCKED ANN1 T CY1"
     expect timeless(heard_so_far("cy")) == "MOVE 2 CY1 turn 1 for ANN1 at T"
     skip_notices()
-    wait(10s)
-    for name in everyone { expect heard_so_far(name) == "" }
+    expect_quiet_for(10s)
+  })
+}
+
+test "a driver who is tried again and says CAN is waited for" {
+  with_bob_tried_again(_ => {
+    expect heard_after("bob", "CAN BOB1")["desk"] == "DRIVER bob COMING"
+    expect_quiet_for(4s)
+    moved = heard_after("desk", "OUT BOB1")
+    expect moved["ann"] == "CLEAR ANN1 T"
+    expect moved["bob"] == "OUTSIDE BOB1 bob\nUPDATE 2 BOB1 stay out for ANN1 at T"
+  })
+}
+
+test "a driver who is tried again and says CANT is no longer silent, and is preferred once back" {
+  with_bob_tried_again(_ => {
+    refused = heard_after("bob", "CANT BOB1")
+    expect refused["desk"] == "BLOCKED ANN1 T CY1\nAWAY BOB1 T\nDRIVER bob IDLE"
+    expect refused["ann"] == "BLOCKED ANN1 T CY1"
+    expect refused["bob"] == "AWAY BOB1 T\nRELEASE 2"
+    expect refused["cy"] == "MOVE 2 CY1 turn 1 for ANN1 at T"
+    expect_quiet_for(4s)
+
+    back = heard_after("bob", "CAN BOB1")
+    expect back["desk"] == "BLOCKED ANN1 T BOB1\nBACK BOB1\nDRIVER bob ASKED"
+    expect back["ann"] == "BLOCKED ANN1 T BOB1"
+    expect back["bob"] == "BACK BOB1\nMOVE 3 BOB1 turn 1 for ANN1 at T"
+    expect back["cy"] == "RELEASE 2"
   })
 }

@@ -1,8 +1,8 @@
 // A car that parks where it was sent costs nobody else their place.
-import server/scenarios { wait }
+import server/scenarios { kill, start, wait }
 import ./clients {
-  directions_in, directs, everyone, expect_after_restart, goes_unheard, heard_so_far, reconnect,
-  send, timeless,
+  directions_in, directs, expect_after_restart, expect_quiet_for, goes_unheard, heard_so_far,
+  reconnect, send, timeless,
 }
 import ./garages { with_garage }
 
@@ -45,13 +45,33 @@ test "a car that's staying out for another's place is released once she wants a 
   with_three_sent(() => {
     _ = directs("desk", "PARK CY1 z cy", [])
     goes_unheard("dee", "WANT DEE1 g")
-    wait(2s)
-    for name in everyone { expect heard_so_far(name) == "" }
+    expect_quiet_for(2s)
 
     _ = directs("desk", "GONE CY1", [])
     _ = directs("dee", "WANT DEE1 z", ["GOTO DEE1 z"])
     wait(2s)
     expect timeless(heard_so_far("bob")) == "RELEASE 1"
     for name in ["ann", "dee"] { expect heard_so_far(name) == "" }
+  })
+}
+
+test "a car that's staying out for another's place is released as soon as she's gone" {
+  with_three_sent(() => {
+    _ = directs("desk", "PARK CY1 z cy", [])
+    heard = directs("desk", "GONE DEE1", [])
+    expect heard["bob"] == "RELEASE 1" and heard["ann"] == ""
+  })
+}
+
+test "a car that's staying out for a place that was given up is released after a crash" {
+  with_three_sent(() => {
+    for line in ["PARK CY1 z cy", "GONE CY1"] { _ = directs("desk", line, []) }
+    heard = directs("dee", "WANT DEE1 z", ["GOTO DEE1 z"])
+    expect heard["bob"] == ""  // The timer hasn't planned again yet.
+    kill()
+    start([])
+    expect timeless(reconnect("ann")) == "PARKED ANN1 s1 ann\nCLEAR ANN1 T\nOK"
+    expect reconnect("dee") == "OUTSIDE DEE1 dee\nGOTO DEE1 z\nOK"
+    expect reconnect("bob") == "OUTSIDE BOB1 bob\nRELEASE 1\nGOTO BOB1 y\nOK"
   })
 }
