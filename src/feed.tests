@@ -1,12 +1,12 @@
 // Plays random days in a small garage, and judges the broker just by the lines that people are
 // sent.
 import random
-import time
 import ./dispatch
 import ./helpers { Broker, broker_with, grace, patience }
 import ./names { Plate }
 import ./parking_model { Scene }
 import ./layout
+import ./days/client { Client }
 
 const lanes = """
   exit a1 a2 a3 a4
@@ -19,158 +19,6 @@ const lanes = """
 const places: List<Text> = lanes.words().filter(word => word != "exit").map(word => Text(word))
 const drivers: List<Text> = ["ann", "bob", "cy", "dee", "eve"]
 const everyone: List<Text> = ["desk"] + drivers  // What the desk hears comes first.
-
-// ## What clients know
-
-data Client {
-  lanes: Text,
-  places: Map<Text, Text> = Map(),
-  movers: Map<Text, Text> = Map(),
-  owners: Map<Text, Text> = Map(),
-  outside: Set<Text> = Set(),
-  away: Set<Text> = Set(),
-  answers: Map<Text, Text> = Map(),  // The last word on each driver, such as "SILENT".
-  // The blockers of each car in the batch, unless it's stuck.
-  routes: Map<Text, List<Text>?> = Map(),
-  request: Int? = none,
-  tasks: Map<Text, Text> = Map(),  // What the request says for each car, such as "turn 2 after C".
-  first_turns: List<Moment> = [],  // The time of each of its moves that has turn 1.
-  leave_times: Map<Text, Text> = Map(),
-  directions: Map<Text, Text?> = Map(),  // Where each outside car is sent, or none for NOPLACE.
-  arrivals: Set<Text> = Set(),           // The cars that have never been parked.
-  queue: List<Text> = [],                // The outside cars, with the longest outside first.
-}
-
-fn Client.hear(edit self, line: Str) {
-  words = line.words().map(word => Text(word))
-  subject = words[1]
-  @follow_parking(words)
-  match words[0] {
-    "PARKED" => {
-      @places[subject] = words[2]
-      @owners[subject] = words.get(3) else ""
-      @outside.swap_remove(subject)
-      @movers[subject] = if words.size == 4 { words[3] } else { "desk" }
-    }
-    "OUTSIDE" => {
-      @places.swap_remove(subject)
-      @outside.add(subject)
-      @owners[subject] = words.get(2) else ""
-      @movers[subject] = if words.size == 3 { words[2] } else { "desk" }
-    }
-    "GONE" => {
-      @places.swap_remove(subject)
-      @outside.swap_remove(subject)
-      @routes.swap_remove(subject)
-      @away.swap_remove(subject)
-    }
-    "AWAY" => @away.add(subject)
-    "BACK" => @away.swap_remove(subject)
-    "PLANNED" | "STAYING" => @routes.swap_remove(subject)
-    "CLEAR" | "BLOCKED" => @routes[subject] = some(copy words[3..])
-    "STUCK" => @routes[subject] = none
-    "MOVE" | "UPDATE" => {
-      // A second request never comes while one is open.
-      expect @request == if words[0] == "MOVE" { none } else { subject.to_int() }
-      @request = subject.to_int()
-      @tasks.clear()
-      @first_turns.clear()
-      for move in words[2..].join(" ").split(',') {
-        (plate, task) = move.trim().cut_text(" for ").0.cut(' ')
-        @tasks[plate] = task else panic("a move has a task")
-        at = time.parse("1970-01-01T{move.last_bytes(8)}Z") else panic("a move has a time")
-        if task == "turn 1" { @first_turns.push(at) }
-      }
-    }
-    "RELEASE" => {
-      expect (@request else 0) <= (subject.to_int() else panic("not a number"))
-      @request = none
-      @tasks.clear()
-      @first_turns.clear()
-    }
-    "DRIVER" => @answers[subject] = words[2]
-    "GOTO" | "NOPLACE" => expect @outside.has(subject)
-    else => panic("an unknown notice")
-  }
-}
-
-fn Client.follow_parking(edit self, words: [Text]) {
-  car = words[1]
-  match words[0] {
-    "OUTSIDE" => {
-      if not @places.has(car) { @arrivals.add(car) }
-      @queue.push(car)
-    }
-    "PARKED" | "GONE" => {
-      @directions.swap_remove(car)
-      @arrivals.swap_remove(car)
-      @queue.retain(other => other != car)
-      if words[0] == "GONE" { @leave_times.swap_remove(car) }
-    }
-    "GOTO" | "NOPLACE" => {
-      expect @directions.get(car) != some(words.get(2))  // It's only sent when it changes.
-      @directions[car] = words.get(2)
-    }
-    "PLANNED" | "CLEAR" | "BLOCKED" | "STUCK" => @leave_times[car] = words[2]
-    "STAYING" => @leave_times.swap_remove(car)
-    else => {}
-  }
-}
-
-// Whether the car's keys are with a driver who hasn't answered in time.
-fn Client.is_silent(self, car: Text) -> Bool { @answers.get(@movers[car]) == "SILENT" }
-
-fn Client.can_leave(self, plate: Text, gone: [Text]) -> Bool {
-  var reached: List<Text> = [@places.get(plate) else return true], done = 0
-  while done < reached.size {
-    for line in @lanes.lines() {
-      lane = line.words().list()
-      at = lane.find_where(name => name == reached[done]) else continue
-      for next in lane[max(at - 1, 0)..min(at + 2, lane.size)] {
-        if not @places.any((car, place) => place == next and not gone.has(car)) {
-          reached.push_unique(next)
-        }
-      }
-    }
-
-    done += 1
-  }
-
-  reached.has("exit")
-}
-
-// Whether a driver, who knew of the cars in `known`, may be sent this line. It's judged by what the
-// attendants know. Rule 8 is checked for each list, so a car that's on one is really in the way.
-fn Client.may_tell(self, driver: Text, known: [Text], line: Str) -> Bool {
-  words = line.words().map(word => Text(word))
-  match words {
-    ["RELEASE", _] => true
-    ["GONE", plate] => known.has(plate)
-    ["MOVE" | "UPDATE", _, ..] =>
-      words[2..].join(" ").split(',').all(move => @may_ask(driver, move))
-    ["BLOCKED", plate, _, ..] => @owners.get(plate) == driver and @routes[plate] == words[3..]
-    ["PARKED", plate, _, name]
-      | ["PARKED", plate, _, name, "KEYS"]
-      | ["OUTSIDE", plate, name]
-      | ["OUTSIDE", plate, name, "KEYS"] => @owners.get(plate) == driver and name == driver
-    ["STAYING" | "BACK" | "NOPLACE", plate]
-      | ["PLANNED" | "CLEAR" | "STUCK" | "AWAY" | "GOTO", plate, _] => @owners.get(plate) == driver
-    else => false
-  }
-}
-
-// A move may name the car that it's for, and the one that's ahead on that car's list.
-fn Client.may_ask(self, driver: Text, move: Str) -> Bool {
-  words = move.words().map(word => Text(word))
-  blockers = (@routes.get(words[words.size - 3]) else return false) else return false
-  @owners.get(words[0]) == driver and match words {
-    [_, "stay", "out", "for", _, "at", _] => true
-    [car, "turn", "1", "for", _, "at", _] => blockers.first() == car
-    [car, "turn", _, "after", ahead, "for", _, "at", _] =>
-      blockers.find(ahead) is some(at) and blockers.get(at + 1) == car
-    else => false
-  }
-}
 
 // ## A day in the garage
 
@@ -194,7 +42,7 @@ fn Day.listen(edit self) {
   earlier_answers = @clients.get("desk")?.answers else Map()
   for name in everyone {
     edit client = @clients.get_or_insert(name, Client { lanes: @lanes.replace("*", "") })
-    known = client.places.keys() + client.outside.keys()
+    known = client.places.keys() + client.outside
     lines = @broker.heard(name)
     for line in lines.lines() { client.hear(line) }
     if name == "desk" { continue }
@@ -320,7 +168,7 @@ fn Day.send(edit self, line: Str) {
 // route, and otherwise none who has run out of time since it joined, if that does.
 fn Day.may_wait_for(self, plate: Text) -> List<Text> {
   desk = @clients["desk"]
-  movable = desk.places.keys().filter(car => not desk.away.has(car))
+  movable = desk.movable()
   willing = movable.filter(car => not desk.is_silent(car))
   if desk.can_leave(plate, willing) { return willing }
   untried = movable.filter(car => willing.has(car) or not @missed[plate].has(desk.movers[car]))
@@ -332,7 +180,7 @@ fn Day.check_rules(self) {
   var needed = Set<Text>()
   for plate, route in desk.routes {
     blockers = route else {
-      expect not desk.can_leave(plate, desk.places.keys().filter(car => not desk.away.has(car)))
+      expect not desk.can_leave(plate, desk.movable())
       continue
     }
 
@@ -430,11 +278,6 @@ fn crowded_day(seed: Int) -> Day {
   day
 }
 
-// The cars whose turn it is to drive out.
-fn Client.first_blockers(self) -> List<Text> {
-  @routes.values().filter_map(route => (try route).first())
-}
-
 // Sends the command about one of `cars`, if there are any.
 fn Day.send_for_one(edit self, verb: Str, cars: [Text]) {
   if cars.is_empty() { return }
@@ -478,7 +321,7 @@ test "a driver is waited for until their time has run out, and no longer" (seed:
       0..=1 if not desk.places.is_empty() =>
         day.send("LEAVE {day.pick(desk.places.keys())} {day.pick(["0", "0", "1", "4"])}")
       2..=4 => day.send_for_one("CAN", day.to_clear.keys())
-      5 => day.send_for_one("OUT", desk.first_blockers() + desk.outside.keys())
+      5 => day.send_for_one("OUT", desk.first_blockers() + desk.outside)
       6 => day.take_random_step()
       7 => day.restart(10s * day.rng.below(30))
       else => day.wait(10s * (1 + day.rng.below(12)))
@@ -534,7 +377,7 @@ fn Client.check_fewest(self, were_asked: [Text], may_wait_for: Map<Text, List<Te
 
   least = @trouble(Set.of(lists.flat_map(list => list)).keys(), were_asked)
   var better: List<List<Text>> = if @trouble([], were_asked) < least { [[]] } else { [] }
-  for car in @places.keys().filter(it => not @away.has(it)) {
+  for car in @movable() {
     better.append(
       better.map(gone => gone + [car]).filter(gone => @trouble(gone, were_asked) < least)
     )
@@ -582,7 +425,7 @@ fn Day.scene(self) -> Scene {
 
 fn Day.check_directions(edit self) {
   desk = @clients["desk"]
-  queue = desk.queue.sorted_by(car => desk.arrivals.has(car))
+  queue = desk.outside.sorted_by(car => desk.arrivals.has(car))
   expect desk.directions == @scene().directions(queue, @held)
   for name in drivers {
     expect @clients[name].directions == desk.directions.filter((car, _) => desk.owners[car] == name)
@@ -615,7 +458,7 @@ fn starred_day(seed: Int) -> Day {
 // Blockers are often released while they're still outside.
 fn Day.take_parking_step(edit self) {
   desk = @clients["desk"]
-  cars = desk.places.keys() + desk.queue
+  cars = desk.places.keys() + desk.outside
   match @rng.below(16) {
     0..=1 => @send(
       "ARRIVE N{@rng.below(5)} {@pick(["", "ann", "bob KEYS"])}"
@@ -625,8 +468,8 @@ fn Day.take_parking_step(edit self) {
     8..=9 if not cars.is_empty() => @send("LEAVE {@pick(cars)} {@pick(["7", "60", "90"])}")
     10..=11 => @send_for_one(@pick(["OUT", "GONE", "STAY", "CAN", "CANT"]), cars)
     12 => @send_for_one("GONE", desk.routes.keys())
-    13 if not desk.queue.is_empty() => @send(
-      "PARK {@pick(desk.queue)} {@pick(places)}"
+    13 if not desk.outside.is_empty() => @send(
+      "PARK {@pick(desk.outside)} {@pick(places)}"
     ) catch :place_taken {}
     14 => @restart(10s)
     else => @take_random_step()
@@ -640,7 +483,7 @@ fn Day.take_parking_step(edit self) {
 // place.
 fn Day.make_wish(edit self, choices: [Text]) {
   desk = @clients["desk"]
-  cars = desk.queue + if @rng.below(3) == 0 { desk.places.keys() } else { [] }
+  cars = desk.outside + if @rng.below(3) == 0 { desk.places.keys() } else { [] }
   if cars.is_empty() { return }
   car = @pick(cars)
   place = @pick(choices + ["", ""])
@@ -810,8 +653,6 @@ fn Day.park_as_sent(edit self) {
     expect is_large or desk.blockers().has_all(now.blockers())
   }
 }
-
-fn Client.blockers(self) -> Set<Text> { Set.of(@routes.values().flat_map(list => list else [])) }
 
 test "if we park where we're sent, in any order, none of us loses our place" (seed: Int) {
   var day = hub_day(seed)
