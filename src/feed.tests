@@ -2,11 +2,11 @@
 // sent.
 import random
 import ./dispatch
-import ./helpers { Broker, broker_with, grace, patience }
-import ./names { Plate }
-import ./parking_model { Scene }
 import ./layout
+import ./names { Plate }
+import ./days/checks { may_wait_for, model_of }
 import ./days/client { Client }
+import ./days/day { Day, drivers, everyone, pending_notices }
 
 const lanes = """
   exit a1 a2 a3 a4
@@ -17,103 +17,6 @@ const lanes = """
   a4 b4 c4
   """
 const places: List<Text> = lanes.words().filter(word => word != "exit").map(word => Text(word))
-const drivers: List<Text> = ["ann", "bob", "cy", "dee", "eve"]
-const everyone: List<Text> = ["desk"] + drivers  // What the desk hears comes first.
-
-// ## A day in the garage
-
-data Day {
-  broker: Broker,
-  rng: random.Rng,
-  lanes: Text = lanes,
-  clients: Map<Text, Client> = Map(),
-  to_clear: Map<Text, Text> = Map(),  // The place that each car in a request is at, or has left.
-  released: Map<Text, Text> = Map(),  // The same, for those released in this batch but not back.
-  willing: Set<Text> = Set(),  // Those who have said CAN or driven out, and not said CANT since.
-  waited: Map<Text, Duration> = Map(),  // What each driver has used of their patience or grace.
-  // For each car in the batch, the drivers who have run out of time since it joined.
-  missed: Map<Text, Set<Text>> = Map(),
-  held: Map<Text, Text?> = Map(),  // The directions that cars may keep through the next change.
-  wishes: Map<Text, Text> = Map(),
-  may_spare: Bool = false,  // A car has parked where it was sent, during this batch.
-}
-
-fn Day.listen(edit self) {
-  earlier_answers = @clients.get("desk")?.answers else Map()
-  for name in everyone {
-    edit client = @clients.get_or_insert(name, Client { lanes: @lanes.replace("*", "") })
-    known = client.places.keys() + client.outside
-    lines = @broker.heard(name)
-    for line in lines.lines() { client.hear(line) }
-    if name == "desk" { continue }
-    for line in lines.lines() { expect @clients["desk"].may_tell(name, known, line) }
-  }
-
-  for name in drivers { @check_clock(name, earlier_answers.get(name) else "IDLE") }
-
-  desk = @clients["desk"]
-  @missed = Map.of(desk.routes.keys(), plate => (plate, @missed.get(plate) else Set()))
-  asked = @clients.values().flat_map(client => client.tasks.keys())
-  for car, place in @to_clear { @released[car] = place }
-  @to_clear = Map.of(asked, car => (car, desk.places.get(car) else @released[car]))
-
-  // A released car may come back at any time, unless its place has been given to another.
-  @released.retain((car, place) => {
-    not asked.has(car) and desk.outside.has(car) and not desk.places.values().has(place)
-  })
-
-  if desk.routes.is_empty() {
-    @released.clear()
-    @may_spare = false
-  }
-
-  @check_directions()
-}
-
-// Whether time is now counting against the driver.
-fn Day.is_timed(self, driver: Text) -> Bool {
-  match @clients.get("desk")?.answers.get(driver) {
-    some("ASKED") => true
-    some("COMING") => @clients[driver].first_turns.any(at => at <= @broker.now)
-    some("SILENT") => @clients["desk"].routes.any((plate, route) => {
-      @missed.get(plate)?.has(driver) != true
-        and (route else []).any(car => @clients["desk"].movers[car] == driver)
-    })
-    else => false
-  }
-}
-
-// A driver falls silent just when their time has run out. `was` is the last word on them.
-fn Day.check_clock(edit self, driver: Text, was: Text) {
-  answer = @clients["desk"].answers.get(driver) else "IDLE"
-  has_run_out = (@waited.get(driver) else 0s) >= if was == "COMING" { grace } else { patience }
-  if was != "SILENT" { expect (answer == "SILENT") == has_run_out }
-  if has_run_out {
-    for _, edit names in @missed { names.add(driver) }
-  }
-
-  if has_run_out or answer != was or not @is_timed(driver) { @waited.swap_remove(driver) }
-}
-
-// Everything in a day happens on a multiple of ten seconds.
-fn Day.wait(edit self, length: Duration) {
-  for _ in 0..length.seconds() by 10 {
-    for name in drivers {
-      if @is_timed(name) { @waited.get_or_insert(name, 0s) += 10s }
-    }
-
-    @broker.now += 10s
-  }
-
-  @broker.wait(0s)
-}
-
-fn Day.restart(edit self, outage: Duration) {
-  @broker.restart(outage)
-  @waited.clear()
-}
-
-fn Day.pick(edit self, words: [Text]) -> Text { words[@rng.below(words.size)] }
 
 fn Day.take_random_step(edit self) {
   plate = "C{@rng.below(10)}"
@@ -131,110 +34,11 @@ fn Day.take_random_step(edit self) {
   @send(line) catch reason { expect reason is :no_such_car | :place_taken }
 }
 
-fn Day.send(edit self, line: Str) {
-  @broker.run("desk", line)
-  if line.words().list() is ["PARK", car, place, ..] and @held.get(car) == some(some(Text(place))) {
-    @may_spare = true
-  }
-
-  match line.words().list() {
-    [verb, car] if verb is "CAN" | "OUT" => {
-      desk = @clients["desk"]
-      @willing.add(desk.movers[car])
-      if verb == "CAN" or desk.places.has(car) { @waited.swap_remove(desk.movers[car]) }
-    }
-    ["CANT", car, ..] => @willing.swap_remove(@clients["desk"].movers[car])
-    ["LEAVE" | "STAY", car, ..] => {
-      @held.swap_remove(car)
-      @missed.swap_remove(car)
-    }
-    ["WANT", car] => {
-      @held.swap_remove(car)
-      @wishes.swap_remove(car)
-    }
-    ["WANT", car, place] => {
-      @held.swap_remove(car)
-      @wishes[car] = place
-    }
-    ["GONE", car] => @wishes.swap_remove(car)
-    ["PARK", car, _, ..]
-      if @clients.get("desk")?.owners.get(car) != (line.words().get(3) else "") =>
-        @wishes.swap_remove(car)
-    else => {}
-  }
-}
-
-// The cars that a departure may be told to wait for. They have no silent driver if that leaves it a
-// route, and otherwise none who has run out of time since it joined, if that does.
-fn Day.may_wait_for(self, plate: Text) -> List<Text> {
-  desk = @clients["desk"]
-  movable = desk.movable()
-  willing = movable.filter(car => not desk.is_silent(car))
-  if desk.can_leave(plate, willing) { return willing }
-  untried = movable.filter(car => willing.has(car) or not @missed[plate].has(desk.movers[car]))
-  if desk.can_leave(plate, untried) { untried } else { movable }
-}
-
-fn Day.check_rules(self) {
-  desk = @clients["desk"]
-  var needed = Set<Text>()
-  for plate, route in desk.routes {
-    blockers = route else {
-      expect not desk.can_leave(plate, desk.movable())
-      continue
-    }
-
-    expect desk.can_leave(plate, blockers)
-    if blockers.any(car => desk.is_silent(car)) {
-      expect Set.of(@may_wait_for(plate)).has_all(Set.of(blockers))
-    }
-
-    for i, car in blockers {
-      expect desk.can_leave(car, blockers[..i]) and not desk.away.has(car)
-      expect not desk.can_leave(plate, blockers.filter(other => other != car))
-      turn: Text = if i == 0 { "turn 1" } else { "turn {i + 1} after {blockers[i - 1]}" }
-      expect @clients[desk.movers[car]].tasks.get(car) == turn
-      needed.add(car)
-    }
-  }
-
-  for name, client in @clients {
-    for car, task in client.tasks {
-      if task == "stay out" {
-        expect not desk.places.has(car) and not desk.routes.is_empty()
-        spared = if @may_spare { desk.directions.values().filter_map(it => it) } else { [] }
-        expect not @lists_work_with(@released.values() + spared + [@to_clear[car]])
-      } else {
-        expect needed.has(car) and desk.movers[car] == name
-        expect name == "desk" or desk.answers.get(name) is some("ASKED" | "COMING" | "SILENT")
-      }
-    }
-  }
-
-  // Nobody counts as coming unless they've given reason to expect them.
-  for name, answer in desk.answers { expect answer != "COMING" or @willing.has(name) }
-
-  expect @lists_work_with(@released.values())
-}
-
-// Whether every list would still work if cars came back to those of `refilled` that are empty.
-fn Day.lists_work_with(self, refilled: [Text]) -> Bool {
-  var desk = copy @clients["desk"]
-  for place in refilled {
-    if not desk.places.values().has(place) { desk.places["back at {place}"] = place }
-  }
-
-  every plate, route in desk.routes {
-    if route is some(blockers) { desk.can_leave(plate, blockers) } else { true }
-  }
-}
-
 fn busy_day(seed: Int) -> Day {
-  var day = Day { broker: broker_with(lanes, []), rng: random.new(seed) }
+  var day = Day(lanes, random.new(seed))
   for _ in 0..80 {
     day.take_random_step()
-    day.listen()
-    day.check_rules()
+    day.listen_and_check()
   }
 
   day
@@ -253,11 +57,10 @@ test "if everyone takes their turn, nobody else is asked, and every route comes 
   var day = busy_day(seed)
   loop {
     asked = day.clients.values().flat_map(client => client.tasks.keys())
-    next = day.clients["desk"].first_blockers().first() else break
-    was_silent = day.clients["desk"].is_silent(next)
+    next = day.desk().first_blockers().first() else break
+    was_silent = day.desk().is_silent(next)
     day.send("OUT {next}")
-    day.listen()
-    day.check_rules()
+    day.listen_and_check()
 
     // A silent driver who turns up opens new routes, which may be better.
     if was_silent { continue }
@@ -267,7 +70,7 @@ test "if everyone takes their turn, nobody else is asked, and every route comes 
 
 // Most places have a car.
 fn crowded_day(seed: Int) -> Day {
-  var day = Day { broker: broker_with(lanes, []), rng: random.new(seed) }
+  var day = Day(lanes, random.new(seed))
   for place in places {
     if day.rng.below(5) > 0 {
       day.broker.run("desk", "PARK {place} {place} {day.pick(drivers)}")
@@ -278,23 +81,15 @@ fn crowded_day(seed: Int) -> Day {
   day
 }
 
-// Sends the command about one of `cars`, if there are any.
-fn Day.send_for_one(edit self, verb: Str, cars: [Text]) {
-  if cars.is_empty() { return }
-  @send("{verb} {@pick(cars)}")
-  @listen()
-  @check_rules()
-}
-
 // Blockers drive out while more departures keep joining the batch.
 test "on a crowded evening, nobody is told to wait for a car that isn't in their way" (seed: Int) {
   var day = crowded_day(seed)
   for _ in 0..12 {
-    blockers = day.clients["desk"].first_blockers()
+    blockers = day.desk().first_blockers()
     if not blockers.is_empty() and day.rng.below(3) > 0 {
       day.send_for_one("OUT", blockers)
     } else {
-      day.send_for_one("LEAVE", day.clients["desk"].places.keys())
+      day.send_for_one("LEAVE", day.desk().places.keys())
     }
   }
 }
@@ -303,7 +98,7 @@ test "on a crowded evening, nobody is told to wait for a car that isn't in their
 test "in a long batch, every list would still work if all the released cars came back" (seed: Int) {
   var day = crowded_day(seed)
   for _ in 0..30 {
-    desk = day.clients["desk"]
+    desk = copy day.desk()
     match day.rng.below(6) {
       0..=2 => day.send_for_one("OUT", desk.first_blockers())
       3..=4 => day.send_for_one("LEAVE", desk.places.keys())
@@ -316,7 +111,7 @@ test "in a long batch, every list would still work if all the released cars came
 test "a driver is waited for until their time has run out, and no longer" (seed: Int) {
   var day = crowded_day(seed)
   for _ in 0..40 {
-    desk = day.clients["desk"]
+    desk = copy day.desk()
     match day.rng.below(13) {
       0..=1 if not desk.places.is_empty() =>
         day.send("LEAVE {day.pick(desk.places.keys())} {day.pick(["0", "0", "1", "4"])}")
@@ -327,8 +122,7 @@ test "a driver is waited for until their time has run out, and no longer" (seed:
       else => day.wait(10s * (1 + day.rng.below(12)))
     }
 
-    day.listen()
-    day.check_rules()
+    day.listen_and_check()
   }
 }
 
@@ -336,7 +130,7 @@ test "a driver is waited for until their time has run out, and no longer" (seed:
 test "nobody is left waiting for a silent driver while there's a better route to try" (seed: Int) {
   var day = crowded_day(seed)
   for _ in 0..30 {
-    desk = day.clients["desk"]
+    desk = copy day.desk()
     match day.rng.below(12) {
       0..=3 => day.send_for_one("LEAVE", desk.places.keys())
       4 => day.send_for_one("STAY", desk.routes.keys())
@@ -345,15 +139,13 @@ test "nobody is left waiting for a silent driver while there's a better route to
       else => day.wait(1m * (1 + day.rng.below(2)))
     }
 
-    day.listen()
-    day.check_rules()
+    day.listen_and_check()
   }
 
   // Once each driver has had their time, nothing more happens.
   for _ in 0..drivers.size + 3 {
     day.wait(30m)
-    day.listen()
-    day.check_rules()
+    day.listen_and_check()
   }
 
   expect not dispatch.is_due(day.broker.state, day.broker.garage.timing, day.broker.now + 24h)
@@ -371,7 +163,7 @@ fn Client.trouble(self, gone: [Text], were_asked: [Text]) -> List<Int> {
   ]
 }
 
-fn Client.check_fewest(self, were_asked: [Text], may_wait_for: Map<Text, List<Text>>) {
+fn Client.check_fewest(self, were_asked: [Text], allowed: Map<Text, List<Text>>) {
   lists = @routes.values().filter_map(route => route)
   if lists.count(list => not list.is_empty()) > 8 { return }
 
@@ -385,7 +177,7 @@ fn Client.check_fewest(self, were_asked: [Text], may_wait_for: Map<Text, List<Te
 
   for gone in better {
     expect @routes.any((plate, route) => {
-      route is not none and not @can_leave(plate, gone.filter(car => may_wait_for[plate].has(car)))
+      route is not none and not @can_leave(plate, gone.filter(car => allowed[plate].has(car)))
     })
   }
 }
@@ -393,7 +185,7 @@ fn Client.check_fewest(self, were_asked: [Text], may_wait_for: Map<Text, List<Te
 test "while people leave, refuse and fail to answer, no other cars would rank better" (seed: Int) {
   var day = crowded_day(seed)
   for _ in 0..10 {
-    parked = day.clients["desk"].places.keys()
+    parked = day.desk().places.keys()
     if parked.is_empty() { break }
     were_asked = day.to_clear.keys()
     match day.rng.below(8) {
@@ -403,36 +195,12 @@ test "while people leave, refuse and fail to answer, no other cars would rank be
     }
 
     day.listen()
-    desk = day.clients["desk"]
-    desk.check_fewest(were_asked, Map.of(desk.routes.keys(), car => (car, day.may_wait_for(car))))
+    desk = copy day.desk()
+    desk.check_fewest(were_asked, Map.of(desk.routes.keys(), car => (car, may_wait_for(day, car))))
   }
 }
 
 // ## Where outside cars park
-
-fn Day.scene(self) -> Scene {
-  desk = @clients["desk"]
-  Scene {
-    lanes: @lanes,
-    parked: desk.places,
-    lists: desk.routes,
-    leave_times: desk.leave_times,
-    kept_out_of: @to_clear.filter((car, _) => desk.outside.has(car)).values(),
-    released: @released,
-    wishes: @wishes,
-  }
-}
-
-fn Day.check_directions(edit self) {
-  desk = @clients["desk"]
-  queue = desk.outside.sorted_by(car => desk.arrivals.has(car))
-  expect desk.directions == @scene().directions(queue, @held)
-  for name in drivers {
-    expect @clients[name].directions == desk.directions.filter((car, _) => desk.owners[car] == name)
-  }
-
-  @held = desk.directions
-}
 
 // The places are joined at random, with some loops. Most have a star, and about half have a car.
 fn starred_day(seed: Int) -> Day {
@@ -444,7 +212,7 @@ fn starred_day(seed: Int) -> Day {
     }
   }
 
-  var day = Day { broker: broker_with(links, []), rng, lanes: links }
+  var day = Day(links, rng)
   for place in places {
     if day.rng.below(5) < 3 {
       day.broker.run("desk", "PARK {place} {place} {day.pick(drivers)}")
@@ -457,7 +225,7 @@ fn starred_day(seed: Int) -> Day {
 
 // Blockers are often released while they're still outside.
 fn Day.take_parking_step(edit self) {
-  desk = @clients["desk"]
+  desk = copy @desk()
   cars = desk.places.keys() + desk.outside
   match @rng.below(16) {
     0..=1 => @send(
@@ -475,14 +243,13 @@ fn Day.take_parking_step(edit self) {
     else => @take_random_step()
   }
 
-  @listen()
-  @check_rules()
+  @listen_and_check()
 }
 
 // Makes or withdraws a wish, mostly for an outside car, and expects nobody else to lose their
 // place.
 fn Day.make_wish(edit self, choices: [Text]) {
-  desk = @clients["desk"]
+  desk = copy @desk()
   cars = desk.outside + if @rng.below(3) == 0 { desk.places.keys() } else { [] }
   if cars.is_empty() { return }
   car = @pick(cars)
@@ -499,16 +266,10 @@ fn Day.make_wish(edit self, choices: [Text]) {
 
   @listen()
   @wait(0s)  // The timer may release a car that was staying out for the place that was given up.
-  @listen()
-  @check_rules()
+  @listen_and_check()
   for other, sent in before {
-    expect other == car or sent is none or @clients["desk"].directions[other] == sent
+    expect other == car or sent is none or @desk().directions[other] == sent
   }
-}
-
-// Returns the lines that nobody has listened to yet, each after the name of whoever it's for.
-fn pending_notices(take broker: Broker) -> List<Text> {
-  everyone.flat_map(name => broker.heard(name).lines().map(line => "{name} {line}"))
 }
 
 fn Day.take_step(edit self, has_wishes: Bool) {
@@ -530,13 +291,13 @@ test "if we all park where we're sent, in any order, we get in and spoil nobody'
   has_wishes = each(false, true)
   for _ in 0..10 + day.rng.below(20) { day.take_step(has_wishes) }
 
-  var sent = day.clients["desk"].directions.entry_list(), filled = List<Text>()
+  var sent = day.desk().directions.entry_list(), filled = List<Text>()
   day.rng.shuffle(edit sent)
-  first = day.scene()
+  first = model_of(day)
   for entry in sent {
     place = entry.value else continue
-    expect day.clients["desk"].directions[entry.key] == place
-    expect day.scene().has_empty_way(place, [])
+    expect day.desk().directions[entry.key] == place
+    expect model_of(day).has_empty_way(place, [])
     day.send("PARK {entry.key} {place}")
     day.listen()
     filled.push(place)
@@ -573,7 +334,7 @@ fn hub_day(seed: Int) -> Day {
     links.add("{last} hub\n")
   }
 
-  var day = Day { broker: broker_with(links, []), rng, lanes: links }
+  var day = Day(links, rng)
   for car in cars {
     day.broker.run("desk", "PARK {car} {car} {day.pick(drivers)}")
   }
@@ -588,7 +349,7 @@ fn hub_day(seed: Int) -> Day {
 
 // People mostly do as they're told, but the hub's car takes its time.
 fn Day.take_evening_step(edit self) {
-  desk = @clients["desk"]
+  desk = copy @desk()
   clear = desk.routes.filter((car, list) => car != "HUB" and list?.is_empty() == true).keys()
   match @rng.below(12) {
     0..=3 => @send_for_one("OUT", desk.first_blockers())
@@ -598,8 +359,7 @@ fn Day.take_evening_step(edit self) {
     else => @send_for_one(@pick(["LEAVE", "STAY", "CAN", "CANT"]), desk.places.keys())
   }
 
-  @listen()
-  @check_rules()
+  @listen_and_check()
 }
 
 test "however the routes tie, a wish only changes directions, and takes nobody else's place" (
@@ -608,8 +368,8 @@ test "however the routes tie, a wish only changes directions, and takes nobody e
   var day = hub_day(seed)
   for _ in 0..20 {
     match day.rng.below(3) {
-      0 => day.send_for_one("STAY", day.clients["desk"].routes.keys().filter(car => car != "HUB"))
-      1 => day.send_for_one("LEAVE", day.clients["desk"].places.keys())
+      0 => day.send_for_one("STAY", day.desk().routes.keys().filter(car => car != "HUB"))
+      1 => day.send_for_one("LEAVE", day.desk().places.keys())
       else => day.take_evening_step()
     }
 
@@ -620,7 +380,7 @@ test "however the routes tie, a wish only changes directions, and takes nobody e
 // Each car that has been sent somewhere parks there, in a random order.
 fn Day.park_as_sent(edit self) {
   loop {
-    desk = @clients["desk"]
+    desk = copy @desk()
     sent = desk.directions.filter((_, place) => place is not none)
     if sent.is_empty() { return }
     car = @pick(sent.keys())
@@ -641,9 +401,8 @@ fn Day.park_as_sent(edit self) {
       expect pending_notices(copy @broker) == pending_notices(unbent)
     }
 
-    @listen()
-    @check_rules()
-    now = @clients["desk"]
+    @listen_and_check()
+    now = @desk()
     expect sent.all((other, place) => other == car or now.directions[other] == place)
 
     // Nobody who was clear has to wait, and nobody else is asked to move. Only a large batch may

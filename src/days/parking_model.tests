@@ -1,7 +1,7 @@
 // A slow and plain version of the rules for where outside cars park, in the words of NOTES.md. It
-// shares no code with the broker, and feed.tests gives it only what the lines have said.
+// shares no code with the broker, and a day gives it only what the lines have said.
 
-pub data Scene {
+pub data Model {
   lanes: Text,
   parked: Map<Text, Text>,        // Each parked car's place.
   lists: Map<Text, List<Text>?>,  // The blockers of each car in the batch, unless it's stuck.
@@ -11,14 +11,14 @@ pub data Scene {
   wishes: Map<Text, Text>,
 }
 
-fn Scene.starred(self) -> List<Text> {
+fn Model.starred(self) -> List<Text> {
   var names = List<Text>()
   for word in @lanes.replace("*", "").words() { names.push_unique(word) }
   names.filter(name => @lanes.words().has("{name}*"))
 }
 
 // Returns the fewest cars between each place and the exit, if there's one at each of `taken`.
-fn Scene.cars_between(self, taken: [Text]) -> Map<Text, Int> {
+fn Model.cars_between(self, taken: [Text]) -> Map<Text, Int> {
   var links = List<(Text, Text)>()
   for line in @lanes.replace("*", "").lines() {
     lane = line.words().list()
@@ -42,11 +42,11 @@ fn Scene.cars_between(self, taken: [Text]) -> Map<Text, Int> {
   fewest
 }
 
-pub fn Scene.has_empty_way(self, place: Text, also_taken: [Text], gone: [Text] = []) -> Bool {
+pub fn Model.has_empty_way(self, place: Text, also_taken: [Text], gone: [Text] = []) -> Bool {
   @cars_between(@parked.filter((car, _) => not gone.has(car)).values() + also_taken)[place] == 0
 }
 
-pub fn Scene.lists_work(self, also_taken: [Text]) -> Bool {
+pub fn Model.lists_work(self, also_taken: [Text]) -> Bool {
   for leaver, list in @lists {
     order = (list else continue) + [leaver]
     for turn, car in order {
@@ -58,7 +58,7 @@ pub fn Scene.lists_work(self, also_taken: [Text]) -> Bool {
   true
 }
 
-fn Scene.is_allowed(self, car: Text, place: Text, others: [Text]) -> Bool {
+fn Model.is_allowed(self, car: Text, place: Text, others: [Text]) -> Bool {
   given = others + [place]
   @starred().has(place)
     and not @parked.values().has(place)
@@ -70,7 +70,7 @@ fn Scene.is_allowed(self, car: Text, place: Text, others: [Text]) -> Bool {
 }
 
 // Returns the first two counts that a car chooses by.
-fn Scene.trouble(self, car: Text, place: Text, given: [Text]) -> (Int, Int) {
+fn Model.trouble(self, car: Text, place: Text, given: [Text]) -> (Int, Int) {
   taken = @parked.values() + given
   before = @cars_between(taken)
   after = @cars_between(taken + [place])
@@ -84,7 +84,7 @@ fn Scene.trouble(self, car: Text, place: Text, given: [Text]) -> (Int, Int) {
 }
 
 // Returns the place of each car in `queue`, or none for NOPLACE. `held` has those that they had.
-pub fn Scene.directions(self, queue: [Text], held: Map<Text, Text?>) -> Map<Text, Text?> {
+pub fn Model.directions(self, queue: [Text], held: Map<Text, Text?>) -> Map<Text, Text?> {
   if @starred().is_empty() { return Map() }
   staying = queue.filter(car => not @lists.has(car))
   var given = Map<Text, Text>()
