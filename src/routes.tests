@@ -20,18 +20,38 @@ fn limits_for(garage: Layout, spots: [Spot], leavers: [Place], times: [(Int, Int
   )
 }
 
-// Returns the blockers of each departing car, as in "a1 a2, stuck".
-fn blockers(lanes: Str, cars: [(Text, Spot)], leavers: [Text]) -> Text {
+// Returns the blockers of each departing car, as in "a1 a2, stuck". The `given` places have to be
+// spared.
+fn blockers(lanes: Str, cars: [(Text, Spot)], leavers: [Text], given: [Text] = []) -> Text {
   garage = layout.parse(lanes)
   var spots = List.filled(garage.names.size, Spot.empty)
-  for (name, spot) in cars { spots[garage.find(name) else panic("no such place")] = spot }
+  for (name, spot) in cars { spots[place_named(garage, name)] = spot }
 
-  places = leavers.map(name => garage.find(name) else panic("no such place"))
-  plan(garage, spots, places, limits_for(garage, spots, places, []), []).routes
+  places = leavers.map(name => place_named(garage, name))
+  to_spare = given.map(name => place_named(garage, name))
+  routes = plan(garage, spots, places, limits_for(garage, spots, places, []), to_spare).routes
+  for found in routes {
+    expect not to_spare.any(place => found?.way.has(place) == true)
+  }
+
+  routes
     .map(
       found => found.map(route => route.blockers.map(at => garage.names[at]).join(" ")) else "stuck"
     )
     .join(", ")
+}
+
+fn place_named(garage: Layout, name: Str) -> Place { garage.find(name) else panic("no such place") }
+
+// Returns the list that they all have, when nine cars leave from bays at the place `hub`. That's
+// one too many for the exact search.
+fn list_of_nine(lanes: Str, cars: [(Text, Spot)], given: [Text] = []) -> Text {
+  bays = List<Text>.filled_by(9, i => "s{i}")
+  with_bays = "{lanes}\n" + bays.map(bay => "hub {bay}").join("\n")
+  lists = blockers(with_bays, cars + bays.map(bay => (bay, Spot.leaving)), bays, given)
+  first = lists.cut(',').0
+  expect lists == List<Text>.filled(9, first).join(", ")
+  first
 }
 
 test "the car nearest the exit goes first" {
@@ -99,12 +119,12 @@ data Puzzle {
   times: List<(Int, Int)> = [],
 }
 
-fn random_puzzle(seed: Int, size: Size, max_leavers: Size, kinds: [Spot] = Spot.all) -> Puzzle {
+fn random_puzzle(seed: Int, size: Size, max_leavers: Size) -> Puzzle {
   var rng = random.new(seed), links = List<(Int, Int)>(), spots: List<Spot> = [:empty]
   var leavers = List<Place>()
   for place in 1..=size {
     for _ in 0..=rng.below(2) { links.push((place, place - 1 - rng.below(min(place, 4)))) }
-    spots.push(if rng.below(2) == 0 { :parked } else { kinds[rng.below(kinds.size)] })
+    spots.push(if rng.below(2) == 0 { :parked } else { Spot.all[rng.below(Spot.all.size)] })
   }
 
   for place in reverse 1..=size {
@@ -250,45 +270,36 @@ table after_planning(spot: Spot, is_asked: Bool) -> Spot {
 }
 
 // The quick search may find something better on a second look, but mustn't change its mind idly.
-fn check_second_plan(take puzzle: Puzzle) {
+test "planning again asks the same cars, unless others are better" (seed: Int) {
+  var puzzle = random_puzzle(seed, size: 40, max_leavers: 20)
   first = moved_cars(puzzle.solve())
   for place, edit spot in puzzle.spots { spot = after_planning(spot, first.has(place)) }
   second = moved_cars(puzzle.solve())
   expect second.sorted() == first.sorted() or puzzle.trouble(second) < puzzle.trouble(first)
 }
 
-test "planning again asks the same cars, unless others are better" (seed: Int) {
-  check_second_plan(random_puzzle(seed, size: 40, max_leavers: 20))
-}
-
 test "a large batch doesn't swap one silent driver for another" {
-  // This seed only draws such a garage from these spots.
-  kinds: List<Spot> = [
-    :empty,
-    :vacated,
-    :leaving_and_asked,
-    :leaving,
-    :asked,
-    :parked,
-    :silent_and_asked,
-    :silent,
-    :immovable,
-  ]
-  puzzle = random_puzzle(-1143842075079385, size: 40, max_leavers: 20, kinds)
-  check_second_plan(Puzzle { ..puzzle, times: [] })
+  // The other driver looks better at first, as they're leaving anyway. But b2 would have to go too.
+  cars: List<(Text, Spot)> = [("a1", :silent_and_asked), ("b1", :silent_leaving), ("b2", :asked)]
+  expect list_of_nine("exit a1 hub b2 b1 exit", cars) == "a1"
 }
 
-test "a large batch tries another route around a silent driver" {
-  var lanes = "exit a1 hub b2 b1 exit", leavers = List<Text>()
-  silent: Spot = each(:silent_and_asked, :silent_leaving_and_asked)
-  var cars: List<(Text, Spot)> = [("a1", silent), ("b1", :parked), ("b2", :parked)]
+test "a large batch doesn't swap two silent drivers for one in front of each departure" {
+  var lanes = "exit a1 a2 hub", leavers = List<Text>()
+  var cars: List<(Text, Spot)> = [("a1", :silent_and_asked), ("a2", :silent_and_asked)]
   for i in 0..9 {
-    lanes.add("\nhub s{i}")
-    cars.push(("s{i}", :leaving))
+    lanes.add("\nhub s{i} own{i} exit")
+    cars.extend([("s{i}", :immovable), ("own{i}", :silent)])
     leavers.push("s{i}")
   }
 
-  expect blockers(lanes, cars, leavers) == List<Text>.filled(9, "b1 b2").join(", ")
+  expect blockers(lanes, cars, leavers) == List<Text>.filled(9, "a1 a2").join(", ")
+}
+
+test "a large batch tries another route around a silent driver" {
+  silent: Spot = each(:silent_and_asked, :silent_leaving_and_asked)
+  cars: List<(Text, Spot)> = [("a1", silent), ("b1", :parked), ("b2", :parked)]
+  expect list_of_nine("exit a1 hub b2 b1 exit", cars) == "b1 b2"
 }
 
 // ## Silent drivers
@@ -496,9 +507,23 @@ test "in a batch of any size, the other places are spared when a car parks, and 
   }
 }
 
-test "a place is spared by breaking a tie between lists, or by keeping a large batch's cars" {
-  seed = each(3_792, 6_700)  // These draw one garage of each kind, which is rare.
-  check_sparing(with_driveways(seed, size: 60, max_leavers: 30), seed)
+// Random garages seldom have either of the next two cases.
+test "a place is spared by breaking a tie between lists the other way" {
+  // Both blockers move in any case. The one at b1 can leave by g, or by the place v that was
+  // cleared.
+  lanes = "exit g b1 s a1 exit\nexit v b1\na1 sa\nb1 sb"
+  var cars: List<(Text, Spot)> = [("a1", :asked), ("b1", :asked), ("v", :vacated)]
+  leavers: List<Text> = ["s", "sa", "sb"]
+  for name in leavers { cars.push((name, :leaving)) }
+  expect blockers(lanes, cars, leavers) == "b1, a1, b1"
+  expect blockers(lanes, cars, leavers, given: ["g"]) == "a1, a1, b1"
+}
+
+test "a place is spared by keeping a large batch's cars, though a second look finds better" {
+  lanes = "exit a1 hub b1 g exit"
+  cars: List<(Text, Spot)> = [("a1", :silent_and_asked), ("b1", :silent_leaving)]
+  expect list_of_nine(lanes, cars) == "b1"
+  expect list_of_nine(lanes, cars, given: ["g"]) == "a1"
 }
 
 // ## Bad proposals
