@@ -4,9 +4,9 @@
 // best choice is the Steiner tree problem, which takes exponential time, so it's only exact for a
 // batch of ordinary size.
 import ./detours
-import ./layout { Layout, Place, exit }
+import ./layout { Place, exit }
+import ./problem { Problem }
 import ./search { reachable }
-import ./silence { Limits }
 import ./spots { Spot }
 
 const max_exact_leavers = 8
@@ -14,53 +14,41 @@ const max_exact_leavers = 8
 // Returns whether departing cars are to drive through each place. Every one of `leavers` that can
 // get out at all can do so through these, within its limit and with no detour, and no car could be
 // left out of them.
-pub fn open_places(layout: Layout, spots: [Spot], leavers: [Place], limits: Limits) -> List<Bool> {
-  is_free = reachable(layout, spots.map(spot => spot.toll == 0))
-  can_be_freed = reachable(layout, spots.map(spot => spot.toll is not none))
+pub fn open_places(problem: Problem) -> List<Bool> {
+  is_free = reachable(problem.layout, problem.spots.map(spot => spot.toll == 0))
+  can_be_freed = reachable(problem.layout, problem.spots.map(spot => spot.toll is not none))
 
   // These need a car to move, or to stay outside.
-  dependent = leavers.filter(car => can_be_freed[car] and not is_free[car])
-  cheapest = cheapest_plan(layout, spots, dependent, limits)
-  if detours.is_direct(layout, spots, dependent, limits, cheapest) { return cheapest }
+  leavers = problem.leavers.filter(car => can_be_freed[car] and not is_free[car])
+  dependent = Problem { ..problem, leavers }
+  cheapest = cheapest_plan(dependent)
+  if detours.is_direct(dependent, cheapest) { return cheapest }
 
   // The shortcuts' places have to be kept anyway, which may break a tie between cars the other way.
-  direct = detours.straighten(layout, spots, dependent, limits, cheapest)
+  direct = detours.straighten(dependent, cheapest)
   with_shortcuts = List<Spot>.filled_by(
-    spots.size,
-    place => if direct[place] and not cheapest[place] { :empty } else { spots[place] },
+    problem.spots.size,
+    place => if direct[place] and not cheapest[place] { :empty } else { problem.spots[place] },
   )
-  other = cheapest_plan(layout, with_shortcuts, dependent, limits)
-  best = better(spots, direct, detours.straighten(layout, spots, dependent, limits, other))
-  if not (any place, spot in spots { spot is :released and best[place] }) { return best }
+  other = cheapest_plan(Problem { ..dependent, spots: with_shortcuts })
+  best = problem.better(direct, detours.straighten(dependent, other))
+  if not (any place, spot in problem.spots { spot is :released and best[place] }) { return best }
 
   // Before a released car is stopped, see whether the places that are being kept open would do.
-  with_vacated = List.filled_by(spots.size, place => cheapest[place] or spots[place] is :vacated)
-  better(spots, best, detours.straighten(layout, spots, dependent, limits, with_vacated))
+  with_vacated =
+    List.filled_by(problem.spots.size, place => cheapest[place] or problem.spots[place] is :vacated)
+  problem.better(best, detours.straighten(dependent, with_vacated))
 }
 
-fn cheapest_plan(layout: Layout, spots: [Spot], leavers: [Place], limits: Limits) -> List<Bool> {
-  if leavers.size <= max_exact_leavers { return exact_plan(layout, spots, leavers, limits) }
+fn cheapest_plan(problem: Problem) -> List<Bool> {
+  if problem.leavers.size <= max_exact_leavers { return exact_plan(problem) }
 
-  revised = revise_plan(layout, spots, leavers, limits)
-  blocked = blocked_among(layout, spots, leavers)
+  revised = revise_plan(problem)
+  blocked = problem.blocked()
   if blocked.is_empty() or blocked.size > max_exact_leavers { return revised }
 
   // The others have empty ways, so they make no difference to which cars have to move.
-  better(
-    spots,
-    revised,
-    complete(layout, spots, leavers, limits, exact_plan(layout, spots, blocked, limits)),
-  )
-}
-
-fn blocked_among(layout: Layout, spots: [Spot], leavers: [Place]) -> List<Place> {
-  is_clear = reachable(layout, spots.map(spot => not spot.has_car))
-  leavers.filter(car => not is_clear[car])
-}
-
-// Returns `kept` unless the other plan costs less.
-fn better(spots: [Spot], take kept: List<Bool>, take other: List<Bool>) -> List<Bool> {
-  if total_toll(spots, other) < total_toll(spots, kept) { other } else { kept }
+  problem.better(revised, complete(problem, exact_plan(Problem { ..problem, leavers: blocked })))
 }
 
 // ## The exact search, by Dreyfus and Wagner's method
@@ -70,27 +58,27 @@ fn better(spots: [Spot], take kept: List<Bool>, take other: List<Bool>) -> List<
 // that they'd all come from. That's none where they start or meet.
 data Gathering { costs: List<Int?>, previous: List<Place?> }
 
-fn exact_plan(layout: Layout, spots: [Spot], leavers: [Place], limits: Limits) -> List<Bool> {
-  tolls = spots.map(spot => spot.toll)
+fn exact_plan(problem: Problem) -> List<Bool> {
+  tolls = problem.spots.map(spot => spot.toll)
   var is_open = tolls.map(toll => toll == 0)
-  if leavers.is_empty() { return is_open }
+  if problem.leavers.is_empty() { return is_open }
 
-  everyone = (1 << leavers.size) - 1
+  everyone = (1 << problem.leavers.size) - 1
   var gatherings: List<Gathering> = [Gathering { costs: [], previous: [] }]  // for the empty group
   for group in 1..=everyone {
     var costs = meeting_costs(gatherings, group, tolls.size)
     var members = List<Place>()
-    for bit, car in leavers {
+    for bit, car in problem.leavers {
       if group & (1 << bit) != 0 { members.push(car) }
     }
 
     if members is [car] {
       // A car doesn't pay to drive out of its own place.
       costs[car] = 0
-      for neighbor in layout.lanes.successors(car) { costs[neighbor] = 0 }
+      for neighbor in problem.layout.lanes.successors(car) { costs[neighbor] = 0 }
     }
 
-    previous = search.spread(layout, limits.restrict(tolls, members), edit costs)
+    previous = search.spread(problem.layout, problem.limits.restrict(tolls, members), edit costs)
     gatherings.push(Gathering { costs, previous })
   }
 
@@ -148,89 +136,50 @@ fn retrace(gatherings: [Gathering], group: Int, destination: Place, edit is_open
 
 // Builds on the plan that people are following, so that they aren't sent back for one that's no
 // better. If it depends on silent drivers, a plan that starts without them is tried too.
-fn revise_plan(layout: Layout, spots: [Spot], leavers: [Place], limits: Limits) -> List<Bool> {
-  kept = complete(layout, spots, leavers, limits, spots.map(spot => spot.is_open()))
-  if not spots.any(spot => spot.is_unanswered()) { return kept }
+fn revise_plan(problem: Problem) -> List<Bool> {
+  kept = complete(problem, problem.spots.map(spot => spot.is_open()))
+  if not problem.spots.any(spot => spot.is_unanswered()) { return kept }
 
-  other = complete(
-    layout,
-    spots,
-    leavers,
-    limits,
-    spots.map(spot => spot.is_open() and not spot.is_unanswered()),
-  )
-  better(spots, kept, other)
+  other = complete(problem, problem.spots.map(spot => spot.is_open() and not spot.is_unanswered()))
+  problem.better(kept, other)
 }
 
 // Returns the plan that people are following, brought up to date, if the batch is so large that it
 // needn't be the best. A second look at such a batch may find other cars to move.
-pub fn present_plan(
-  layout: Layout,
-  spots: [Spot],
-  leavers: [Place],
-  limits: Limits,
-) -> List<Bool>? {
-  if blocked_among(layout, spots, leavers).size <= max_exact_leavers { return none }
-  complete(layout, spots, leavers, limits, spots.map(spot => spot.is_open()))
+pub fn present_plan(problem: Problem) -> List<Bool>? {
+  if problem.blocked().size <= max_exact_leavers { return none }
+  complete(problem, problem.spots.map(spot => spot.is_open()))
 }
 
-fn complete(
-  layout: Layout,
-  spots: [Spot],
-  leavers: [Place],
-  limits: Limits,
-  take is_open: List<Bool>,
-) -> List<Bool> {
-  open_one_by_one(layout, spots.map(spot => spot.toll), leavers, limits, edit is_open)
-  close_needless(layout, spots, leavers, limits, edit is_open)
+fn complete(problem: Problem, take is_open: List<Bool>) -> List<Bool> {
+  open_one_by_one(problem, edit is_open)
+  close_needless(problem, edit is_open)
   is_open
 }
 
-fn total_toll(spots: [Spot], is_open: [Bool]) -> Int {
-  var total = 0
-  for place, spot in spots {
-    if is_open[place] {
-      total += spot.toll else panic("an immovable car's place is never opened")
-    }
-  }
-
-  total
-}
-
 // Gives each car in turn its cheapest way out, on which the places that are open already are free.
-fn open_one_by_one(
-  layout: Layout,
-  tolls: [Int?],
-  leavers: [Place],
-  limits: Limits,
-  edit is_open: [Bool],
-) {
-  var waiting = limits.held_up(layout, is_open, leavers)
+fn open_one_by_one(problem: Problem, edit is_open: [Bool]) {
+  tolls = problem.spots.map(spot => spot.toll)
+  var waiting = problem.held_up(is_open)
   while waiting.first() is some(car) {
     unpaid =
       List<Int?>.filled_by(tolls.size, place => if is_open[place] { 0 } else { tolls[place] })
-    next_places = search.toward_exit(layout, limits.restrict(unpaid, [car]))
+    next_places = search.toward_exit(problem.layout, problem.limits.restrict(unpaid, [car]))
     for place in search.way_out(next_places, car) { is_open[place] = true }
-    waiting = limits.held_up(layout, is_open, waiting[1..])
+    waiting = Problem { ..problem, leavers: waiting[1..] }.held_up(is_open)
   }
 }
 
 // Closes each place that the departing cars can do without, starting with the most costly.
-fn close_needless(
-  layout: Layout,
-  spots: [Spot],
-  leavers: [Place],
-  limits: Limits,
-  edit is_open: [Bool],
-) {
+fn close_needless(problem: Problem, edit is_open: [Bool]) {
   var costly = List<(Int, Place)>()
-  for place, spot in spots {
+  for place, spot in problem.spots {
     if is_open[place] and spot.toll is some(toll) and toll > 0 { costly.push((toll, place)) }
   }
 
   costly.sort()
   for (_, place) in reverse costly {
     is_open[place] = false
-    is_open[place] = not limits.held_up(layout, is_open, leavers).is_empty()
+    is_open[place] = not problem.held_up(is_open).is_empty()
   }
 }

@@ -6,6 +6,7 @@ import ./cars { Car, Outlook }
 import ./floor { Floor, outlook_is_true, outlooks_agree, place_of, survey }
 import ./layout { Layout, Place }
 import ./names { Plate }
+import ./problem { Problem }
 import ./promises { Cars, blockers_in, is_at, is_true, is_waiting }
 import ./routes { Route }
 import ./silence
@@ -77,7 +78,8 @@ pub fn of_batch(
     ),
     Map.of(leavers, leaver => (leaver.place, leaver.joined)),
   )
-  plan = routes.plan(layout, ground.spots, leavers.map(leaver => leaver.place), limits, to_spare)
+  places = leavers.map(leaver => leaver.place)
+  plan = routes.plan(Problem { layout, spots: ground.spots, leavers: places, limits }, to_spare)
   add_parked(edit needs, proof_only(SpecMap.of(cars)), ground, leavers, plan.routes, layout)
   Needs { by_car: needs, is_bent: plan.is_bent }
 }

@@ -3,11 +3,11 @@ part proofs/routes
 
 import ./choice
 import ./layout { Layout, Place, exit }
+import ./problem { Problem }
 import ./review
 import ./search { Cheapest, is_settled, pays_for }
-import ./silence { Limits }
 import ./sparing
-import ./spots { Spot, are_car_tolls, car_tolls, open_tolls }
+import ./spots { Spot, are_car_tolls, car_tolls }
 import ./ways { agree, all_agree, is_clear, is_fair, is_good_plan, is_in_the_way, is_sound }
 
 pub data Route {
@@ -18,38 +18,26 @@ pub data Route {
 // `is_bent` says that it would be different if no places had to be spared.
 pub data Plan { routes: List<Route?>, is_bent: Bool }
 
-// Finds a route for each of `leavers`, or none for a car that has no way out. Once two routes meet,
+// Finds a route for each leaver, or none for a car that has no way out. Once two routes meet,
 // they go on together to the exit, so they never disagree about which car goes first.
-pub fn plan(
-  layout: Layout,
-  spots: [Spot],
-  leavers: [Place],
-  limits: Limits,
-  to_spare: [Place],
-) -> Plan {
-  proved require spots.size == layout.names.size
-  claim is_good_plan(layout, spots, leavers, result.routes)
+pub fn plan(problem: Problem, to_spare: [Place]) -> Plan {
+  proved require problem.spots.size == problem.layout.names.size
+  claim is_good_plan(problem.layout, problem.spots, problem.leavers, result.routes)
 
-  usual = choice.open_places(layout, spots, leavers, limits)
-  bent = sparing.open_places(layout, spots, leavers, limits, usual, to_spare)
+  usual = choice.open_places(problem)
+  bent = sparing.open_places(problem, usual, to_spare)
   is_bent = bent is not none
-  Plan { routes: plan_through(layout, spots, leavers, limits, bent else usual), is_bent }
+  Plan { routes: plan_through(problem, bent else usual), is_bent }
 }
 
 // The choice of open places is only tested, so it's taken as a proposal. If it would hold someone
 // up for nothing, each car takes its own best way instead, which may disturb more cars in all.
-fn plan_through(
-  layout: Layout,
-  spots: [Spot],
-  leavers: [Place],
-  limits: Limits,
-  is_open: [Bool],
-) -> List<Route?> {
-  proved require spots.size == layout.names.size
-  claim is_good_plan(layout, spots, leavers, result)
+fn plan_through(problem: Problem, is_open: [Bool]) -> List<Route?> {
+  proved require problem.spots.size == problem.layout.names.size
+  claim is_good_plan(problem.layout, problem.spots, problem.leavers, result)
 
-  proposed =
-    routes_by(layout, spots, limits.toward_exit(layout, open_tolls(spots, is_open)), leavers)
+  Problem { layout, spots, leavers, .. } = problem
+  proposed = routes_by(layout, spots, problem.ways_through(is_open), leavers)
   if review.passes(layout, spots, leavers, proposed) { return proposed }
 
   tolls = car_tolls(spots)

@@ -1,5 +1,6 @@
 // The plans are compared with a slow model, which tries every set of cars that could be moved.
 import random
+import ./silence { Limits }
 
 fn is_silent(spot: Spot) -> Bool {
   spot is :silent | :silent_and_asked | :silent_leaving | :silent_leaving_and_asked
@@ -29,7 +30,8 @@ fn blockers(lanes: Str, cars: [(Text, Spot)], leavers: [Text], given: [Text] = [
 
   places = leavers.map(name => place_named(garage, name))
   to_spare = given.map(name => place_named(garage, name))
-  routes = plan(garage, spots, places, limits_for(garage, spots, places, []), to_spare).routes
+  limits = limits_for(garage, spots, places, [])
+  routes = plan(Problem { layout: garage, spots, leavers: places, limits }, to_spare).routes
   for found in routes {
     expect not to_spare.any(place => found?.way.has(place) == true)
   }
@@ -143,19 +145,22 @@ fn Puzzle.garage(self) -> Layout {
   layout.parse(lanes)
 }
 
-fn Puzzle.limits(self) -> Limits { limits_for(@garage(), @spots, @leavers, @times) }
-
-fn Puzzle.routes_through(self, is_open: [Bool]) -> List<Route?> {
+// Calls the planner with this puzzle.
+fn Puzzle.pose<T: Owned>(self, planner: fn(Problem) -> T) -> T {
   garage = @garage()
-  routes_by(garage, @spots, @limits().toward_exit(garage, open_tolls(@spots, is_open)), @leavers)
+  limits = limits_for(garage, @spots, @leavers, @times)
+  planner(Problem { layout: garage, spots: @spots, leavers: @leavers, limits })
+}
+
+// Returns the routes as they are before the review.
+fn Puzzle.routes_through(self, is_open: [Bool]) -> List<Route?> {
+  @pose(it => routes_by(it.layout, it.spots, it.ways_through(is_open), it.leavers))
 }
 
 // The review would hide a bad choice of places, so this also expects that it never has to step in.
 fn Puzzle.solve(self) -> List<Route?> {
-  garage = @garage()
-  limits = @limits()
-  routes = plan(garage, @spots, @leavers, limits, []).routes
-  expect routes == @routes_through(choice.open_places(garage, @spots, @leavers, limits))
+  routes = @pose(problem => plan(problem, []).routes)
+  expect routes == @routes_through(@pose(problem => choice.open_places(problem)))
   routes
 }
 
@@ -471,7 +476,7 @@ fn check_sparing(take puzzle: Puzzle, seed: Int) {
 
     puzzle.spots[filled] = :parked
     usual = puzzle.solve()
-    spared = plan(puzzle.garage(), puzzle.spots, puzzle.leavers, puzzle.limits(), given)
+    spared = puzzle.pose(problem => plan(problem, given))
     expect puzzle.allows(spared.routes, given) and puzzle.is_fair(spared.routes)
     expect spared.is_bent != puzzle.allows(usual, given)
     expect spared.is_bent or spared.routes == usual
@@ -545,7 +550,7 @@ test "a proposal is kept if it's fair, and otherwise replaced by a plan that is"
     puzzle = half_cleared(seed, size, max_leavers)
     is_open = List.filled_by(size + 1, place => place == exit or rng.below(5) > 0)
     proposed = puzzle.routes_through(is_open)
-    routes = plan_through(puzzle.garage(), puzzle.spots, puzzle.leavers, puzzle.limits(), is_open)
+    routes = puzzle.pose(problem => plan_through(problem, is_open))
     expect puzzle.is_fair(routes)
     expect (routes == proposed) == puzzle.is_fair(proposed)
   }
@@ -561,7 +566,5 @@ test "a proposal that sends a car past a blocker that it could skip is replaced"
 
   is_open = [true, true, true, false, true]
   expect moved_cars(puzzle.routes_through(is_open)) == [1, 2]
-  expect moved_cars(
-    plan_through(puzzle.garage(), puzzle.spots, puzzle.leavers, puzzle.limits(), is_open)
-  ) == [1]
+  expect moved_cars(puzzle.pose(problem => plan_through(problem, is_open))) == [1]
 }
