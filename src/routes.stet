@@ -25,7 +25,7 @@ pub fn plan(problem: Problem, to_spare: [Place]) -> Plan {
   claim is_good_plan(problem.layout, problem.spots, problem.leavers, result.routes)
 
   usual = choice.open_places(problem)
-  bent = sparing.open_places(problem, usual, to_spare)
+  bent = sparing.other_plan(problem, usual, to_spare)
   is_bent = bent is not none
   Plan { routes: plan_through(problem, bent else usual), is_bent }
 }

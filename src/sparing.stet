@@ -2,14 +2,16 @@
 // have to move, but a departure may take another way, and a car that has driven out may stay out
 // for it.
 import ./choice
+import ./exact
 import ./layout { Place }
 import ./problem { Problem }
+import ./quick
 import ./search { reachable }
 import ./spots { Spot }
 
 // Returns other places to open than the `usual` ones, if that saves any of the `given` places. If
 // they can't all be saved, the earlier ones come first.
-pub fn open_places(problem: Problem, usual: [Bool], given: [Place]) -> List<Bool>? {
+pub fn other_plan(problem: Problem, usual: [Bool], given: [Place]) -> List<Bool>? {
   if given.is_empty() { return none }
   next_places = problem.ways_through(usual)
   leavers = problem.leavers.filter(car => next_places[car] is not none)
@@ -17,8 +19,10 @@ pub fn open_places(problem: Problem, usual: [Bool], given: [Place]) -> List<Bool
   if leaves_room(going, next_places, given) { return none }
 
   var best = spare(going, usual, given)
-  if best.places.size < given.size and choice.present_plan(going) is some(present) {
-    other = spare(going, present, given)
+
+  // A second look at a large batch may have found other cars to move, so try the present ones too.
+  if best.places.size < given.size and going.blocked().size > exact.max_leavers {
+    other = spare(going, quick.present_plan(going), given)
     if other.places.size > best.places.size { best = other }
   }
 

@@ -34,7 +34,7 @@ pub table Spot             | has_car: Bool | toll: Int? {
 pub fn Spot.is_unanswered(self) -> Bool { self is :silent_and_asked | :silent_leaving_and_asked }
 
 // Whether a car could be sent through here without asking another car to move.
-pub fn Spot.is_open(self) -> Bool {
+pub fn Spot.needs_no_new_request(self) -> Bool {
   not @has_car or self is :leaving_and_asked | :asked or @is_unanswered()
 }
 
