@@ -2,7 +2,7 @@
 import ./answers { Answers }
 import ./names { Name, Plate }
 import ./people { Person }
-import ./spots { Spot }
+import ./spots { Blocker, Spot }
 
 // A visitor's car has no driver that the broker could notify.
 pub type Custody = driver_has_keys(Name) | attendants_have_keys(Name) | visitor
@@ -75,21 +75,10 @@ pub fn Car.silent_since(self, answers: Answers) -> Moment? {
 }
 
 // How a plan should treat the place where the car is parked.
-pub fn Car.spot(self, is_leaving: Bool, is_mover_silent: Bool) -> Spot {
+pub fn Car.spot(self, is_leaving: Bool, silent_since: Moment?) -> Spot {
   claim (result is :immovable) == (@away_until is not none)
-  claim result.has_car
+  claim result.has_car()
 
-  spot_for(@away_until is not none, is_mover_silent, @asked_to_clear is not none, is_leaving)
-}
-
-table spot_for(is_away: Bool, is_silent: Bool, is_asked: Bool, is_leaving: Bool) -> Spot {
-  true | _    | _     | _     => :immovable
-  _    | true | true  | true  => :silent_leaving_and_asked
-  _    | true | false | true  => :silent_leaving
-  _    | true | true  | false => :silent_and_asked
-  _    | true | false | false => :silent
-  _    | _    | true  | true  => :leaving_and_asked
-  _    | _    | false | true  => :leaving
-  _    | _    | true  | false => :asked
-  _    | _    | false | false => :parked
+  if @away_until is not none { return :immovable }
+  :movable(Blocker { is_leaving, is_asked: @asked_to_clear is not none, silent_since })
 }

@@ -27,8 +27,8 @@ pub fn open_places(whole: Problem) -> List<Bool> {
 
 // Returns the leavers that can get out, but need another car to move or to stay outside.
 fn dependent_leavers(problem: Problem) -> List<Place> {
-  is_free = reachable(problem.layout, problem.spots.map(spot => spot.toll == 0))
-  can_be_freed = reachable(problem.layout, problem.spots.map(spot => spot.toll is not none))
+  is_free = reachable(problem.layout, problem.spots.map(spot => spot.toll() == 0))
+  can_be_freed = reachable(problem.layout, problem.spots.map(spot => spot.toll() is not none))
   problem.leavers.filter(car => can_be_freed[car] and not is_free[car])
 }
 

@@ -40,8 +40,8 @@ pub fn straighten(problem: Problem, take is_open: List<Bool>) -> List<Bool> {
 fn open_shortcut(problem: Problem, next_places: [Place?], car: Place, edit is_open: [Bool]) {
   present = Set.of(search.way_out(next_places, car))
   tolls = List<Int?>.filled_by(problem.spots.size, place => match problem.spots[place] {
-    spot if spot.has_car => if present.has(place) { spot.toll } else { none }
-    spot => if is_open[place] { 0 } else { spot.toll }
+    spot if spot.has_car() => if present.has(place) { spot.toll() } else { none }
+    spot => if is_open[place] { 0 } else { spot.toll() }
   })
 
   for place in search.way_out(search.toward_exit(problem.layout, tolls), car) {
@@ -52,7 +52,7 @@ fn open_shortcut(problem: Problem, next_places: [Place?], car: Place, edit is_op
 // Numbers the *clearings*, in each of which a car can get anywhere without passing another.
 pub fn clearings(layout: Layout, spots: [Spot]) -> List<u32> {
   layout.lanes
-    .filter_edges((from, edge) => not spots[from].has_car and not spots[edge.target].has_car)
+    .filter_edges((from, edge) => not spots[from].has_car() and not spots[edge.target].has_car())
     .connected_components().labels
 }
 
@@ -68,10 +68,10 @@ fn find_detour(problem: Problem, next_places: [Place?]) -> Place? {
   while pending.pop() is some((place, turn, was_detour)) {
     var is_detour = was_detour
     stops.truncate(turn)
-    if place == exit or spots[place].has_car {
+    if place == exit or spots[place].has_car() {
       stops.push(place)
       for neighbor in layout.lanes.successors(place) {
-        if spots[neighbor].has_car { continue }
+        if spots[neighbor].has_car() { continue }
         edit first = first_beside.get_or_insert(clearing_at[neighbor], (turn, place))
         if stops.get(first.0) != first.1 { first = (turn, place) }  // That was on another way.
         if first.0 < turn - 1 { is_detour = true }

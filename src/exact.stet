@@ -11,7 +11,7 @@ pub const max_leavers = 8  // The time triples with each one.
 data Gathering { costs: List<Int?>, previous: List<Place?> }
 
 pub fn plan(problem: Problem) -> List<Bool> {
-  tolls = problem.spots.map(spot => spot.toll)
+  tolls = problem.spots.map(spot => spot.toll())
   var is_open = tolls.map(toll => toll == 0)
   if problem.leavers.is_empty() { return is_open }
 

@@ -37,8 +37,8 @@ pub spec fn Floor.shows(self, layout: Layout, cars: Cars) -> Bool {
 spec fn spots_match(cars: Cars, spots: [Spot], plates: Map<Place, Plate>) -> Bool {
   every place, spot in spots {
     match plates.get(place) {
-      some(plate) => spot.has_car and (spot is not :immovable) == can_be_moved(cars, plate)
-      none => not spot.has_car
+      some(plate) => spot.has_car() and (spot is not :immovable) == can_be_moved(cars, plate)
+      none => not spot.has_car()
     }
   }
 }
@@ -46,7 +46,7 @@ spec fn spots_match(cars: Cars, spots: [Spot], plates: Map<Place, Plate>) -> Boo
 // Whether the floor says just which cars each empty place is owed to, and if any is released.
 pub spec fn Floor.shows_owed(self, layout: Layout, cars: Cars) -> Bool {
   are_owed(layout, cars, @plates, @owed_to)
-    and every place, spot in @spots { spot.has_car or is_owed_spot(layout, cars, place, spot) }
+    and every place, spot in @spots { spot.has_car() or is_owed_spot(layout, cars, place, spot) }
 }
 
 spec fn are_owed(
@@ -88,7 +88,7 @@ pub fn survey(
   var spots = List.filled(layout.names.size, Spot.empty), plates = Map<Place, Plate>()
   for plate, car in cars {
     invariant spots.size == layout.names.size and spots_match(SpecMap.of(cars), spots, plates)
-    invariant every spot in spots { spot.has_car or spot is :empty }
+    invariant every spot in spots { spot.has_car() or spot is :empty }
     invariant every place, other in plates { is_at(layout, SpecMap.of(cars), other, place) }
     invariant every other: Plate {
       every place: Place {
@@ -101,7 +101,7 @@ pub fn survey(
     :parked(name) = car.position else continue
     place = place_of(layout, name)
     if plates.has(place) { panic("the store's index allows one car at a place") }
-    spots[place] = car.spot(leaving.has(plate), car.silent_since(answers) is not none)
+    spots[place] = car.spot(leaving.has(plate), car.silent_since(answers))
     plates[place] = plate
   }
 
@@ -109,7 +109,7 @@ pub fn survey(
   for place, owners in owed_to {
     invariant spots.size == layout.names.size and spots_match(SpecMap.of(cars), spots, plates)
     invariant every other, spot in spots {
-      spot.has_car
+      spot.has_car()
         or if _rest.has(other) {
           spot is :empty
         } else {

@@ -69,15 +69,8 @@ pub fn of_batch(
 
   leavers.sort_by(leaver => leaver.at)
   ground = survey(cars, leaving, answers, layout)
-  limits = silence.limits(
-    layout,
-    ground.spots,
-    List.filled_by(
-      ground.spots.size,
-      place => cars[try ground.plates.get(place)].silent_since(answers),
-    ),
-    Map.of(leavers, leaver => (leaver.place, leaver.joined)),
-  )
+  joined = Map.of(leavers, leaver => (leaver.place, leaver.joined))
+  limits = silence.limits(layout, ground.spots, joined)
   places = leavers.map(leaver => leaver.place)
   plan = routes.plan(Problem { layout, spots: ground.spots, leavers: places, limits }, to_spare)
   add_parked(edit needs, proof_only(SpecMap.of(cars)), ground, leavers, plan.routes, layout)

@@ -119,7 +119,7 @@ fn choose_places(
   }
 
   // Giving out a place never makes room at another, so each only has to be tried once.
-  var untried = layout.starred.filter(place => not space.ground.spots[place].has_car)
+  var untried = layout.starred.filter(place => not space.ground.spots[place].has_car())
   for done, plate in queue {
     invariant are_allowed(layout, space.cars, given)
       and are_ruled_out(layout, space.cars, given, untried)

@@ -15,7 +15,7 @@ pub data Problem {
 
 // Returns the leavers that have no empty way out.
 pub fn Problem.blocked(self) -> List<Place> {
-  is_clear = reachable(@layout, @spots.map(spot => not spot.has_car))
+  is_clear = reachable(@layout, @spots.map(spot => not spot.has_car()))
   @leavers.filter(car => not is_clear[car])
 }
 
@@ -38,7 +38,7 @@ fn Problem.total_toll(self, is_open: [Bool]) -> Int {
   var total = 0
   for place, spot in @spots {
     if is_open[place] {
-      total += spot.toll else panic("an immovable car's place is never opened")
+      total += spot.toll() else panic("an immovable car's place is never opened")
     }
   }
 

@@ -28,7 +28,7 @@ pub fn complete(problem: Problem, take is_open: List<Bool>) -> List<Bool> {
 
 // Gives each car in turn its cheapest way out, on which the places that are open already are free.
 fn open_one_by_one(problem: Problem, edit is_open: [Bool]) {
-  tolls = problem.spots.map(spot => spot.toll)
+  tolls = problem.spots.map(spot => spot.toll())
   var waiting = problem.held_up(is_open)
   while waiting.first() is some(car) {
     unpaid =
@@ -43,7 +43,7 @@ fn open_one_by_one(problem: Problem, edit is_open: [Bool]) {
 fn close_needless(problem: Problem, edit is_open: [Bool]) {
   var costly = List<(Int, Place)>()
   for place, spot in problem.spots {
-    if is_open[place] and spot.toll is some(toll) and toll > 0 { costly.push((toll, place)) }
+    if is_open[place] and spot.toll() is some(toll) and toll > 0 { costly.push((toll, place)) }
   }
 
   costly.sort()

@@ -20,7 +20,7 @@ pub fn best_first(
 ) -> List<Place> {
   claim every place: Place { result.has(place) == offers.has(place) }
 
-  var is_taken = ground.spots.map(spot => spot.has_car)
+  var is_taken = ground.spots.map(spot => spot.has_car())
   for place in given { is_taken[place] = true }
   depths = depths_of(layout, is_taken)
 

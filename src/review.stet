@@ -38,9 +38,9 @@ fn joins_empty_places(layout: Layout, spots: [Spot], clearing_at: [u32]) -> Bool
   claim if result { are_clearings(layout, spots, clearing_at) }
 
   for from, spot in spots {
-    if spot.has_car { continue }
+    if spot.has_car() { continue }
     for to in layout.lanes.successors(from) {
-      if not spots[to].has_car and clearing_at[to] != clearing_at[from] { return false }
+      if not spots[to].has_car() and clearing_at[to] != clearing_at[from] { return false }
     }
   }
 
@@ -76,7 +76,7 @@ fn needs_every_blocker(
     if depths[clearing_at[stop]] != turn { return false }
     for next in layout.lanes.successors(stop) {
       depth = depths[clearing_at[next]]
-      if depth > turn + 1 or (depth < turn and not spots[next].has_car) { return false }
+      if depth > turn + 1 or (depth < turn and not spots[next].has_car()) { return false }
     }
   }
 

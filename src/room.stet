@@ -45,8 +45,8 @@ pub fn measure(cars: Map<Plate, Car>, take ground: Floor, layout: Layout) -> Roo
   }
 
   Room {
-    is_empty: ground.spots.map(spot => not spot.has_car),
-    stays_empty: ground.spots.map(spot => not spot.has_car and spot is not :released),
+    is_empty: ground.spots.map(spot => not spot.has_car()),
+    stays_empty: ground.spots.map(spot => not spot.has_car() and spot is not :released),
     first_cars,
     ground,
     cars: proof_only(SpecMap.of(cars)),

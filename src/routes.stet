@@ -116,7 +116,7 @@ fn route_along(layout: Layout, spots: [Spot], way: [Place]) -> Route {
       }
     }
 
-    if spots[way[at]].has_car { blockers.push(way[at]) }
+    if spots[way[at]].has_car() { blockers.push(way[at]) }
   }
 
   Route { way, blockers }

@@ -1,37 +1,63 @@
 // The plans are compared with a slow model, which tries every set of cars that could be moved.
 import random
-import ./silence { Limits }
+import ./silence
+import ./spots { Blocker }
 
-fn is_silent(spot: Spot) -> Bool {
-  spot is :silent | :silent_and_asked | :silent_leaving | :silent_leaving_and_asked
+// What a test can put at a place. A car that's `leaving` is in the batch, one that's `asked` is in
+// someone's request already, and a `silent` one's driver has run out of time.
+table Kind                 | has_car: Bool | is_leaving: Bool | is_asked: Bool | is_silent: Bool {
+  empty                    | false         | false            | false          | false
+  vacated                  | false         | false            | false          | false
+  released                 | false         | false            | false          | false
+  leaving_and_asked        | true          | true             | true           | false
+  leaving                  | true          | true             | false          | false
+  asked                    | true          | false            | true           | false
+  parked                   | true          | false            | false          | false
+  silent_leaving_and_asked | true          | true             | true           | true
+  silent_leaving           | true          | true             | false          | true
+  silent_and_asked         | true          | false            | true           | true
+  silent                   | true          | false            | false          | true
+  immovable                | true          | false            | false          | false
 }
 
-// `times` has, for each place, when its driver ran out of time and when its departure joined the
-// batch, in seconds. If it's left empty, every silent driver ran out after all of them joined.
-fn limits_for(garage: Layout, spots: [Spot], leavers: [Place], times: [(Int, Int)]) -> Limits {
-  silence.limits(
-    garage,
-    spots,
-    List.filled_by(spots.size, at => if is_silent(spots[at]) {
-      some(Moment.from_seconds(times.get(at)?.0 else 1))
-    } else {
-      none
-    }),
-    Map.of(leavers, car => (car, Moment.from_seconds(times.get(car)?.1 else 0))),
-  )
+fn Kind.spot(self, ran_out: Moment) -> Spot {
+  silent_since: Moment? = if @is_silent { ran_out } else { none }
+  match self {
+    :empty => :empty
+    :vacated => :vacated
+    :released => :released
+    :immovable => :immovable
+    else => :movable(Blocker { is_leaving: @is_leaving, is_asked: @is_asked, silent_since })
+  }
+}
+
+// Calls the planner. `times` has, for each place, when its driver ran out of time and when its
+// departure joined the batch, in seconds. If it's empty, every silent driver ran out after all of
+// them joined.
+fn pose<T: Owned>(
+  garage: Layout,
+  kinds: [Kind],
+  leavers: [Place],
+  times: [(Int, Int)],
+  planner: fn(Problem) -> T,
+) -> T {
+  spots =
+    List.filled_by(kinds.size, at => kinds[at].spot(Moment.from_seconds(times.get(at)?.0 else 1)))
+  joined = Map.of(leavers, car => (car, Moment.from_seconds(times.get(car)?.1 else 0)))
+  limits = silence.limits(garage, spots, joined)
+  planner(Problem { layout: garage, spots, leavers, limits })
 }
 
 // Returns the blockers of each departing car, as in "a1 a2, stuck". The `given` places have to be
 // spared.
-fn blockers(lanes: Str, cars: [(Text, Spot)], leavers: [Text], given: [Text] = []) -> Text {
+fn blockers(lanes: Str, cars: [(Text, Kind)], leavers: [Text], given: [Text] = []) -> Text {
   garage = layout.parse(lanes)
-  var spots = List.filled(garage.names.size, Spot.empty)
-  for (name, spot) in cars { spots[place_named(garage, name)] = spot }
+  var kinds = List.filled(garage.names.size, Kind.empty)
+  for (name, kind) in cars { kinds[place_named(garage, name)] = kind }
 
   places = leavers.map(name => place_named(garage, name))
   to_spare = given.map(name => place_named(garage, name))
-  limits = limits_for(garage, spots, places, [])
-  routes = plan(Problem { layout: garage, spots, leavers: places, limits }, to_spare).routes
+  routes = pose(garage, kinds, places, [], problem => plan(problem, to_spare).routes)
   for found in routes {
     expect not to_spare.any(place => found?.way.has(place) == true)
   }
@@ -47,17 +73,17 @@ fn place_named(garage: Layout, name: Str) -> Place { garage.find(name) else pani
 
 // Returns the list that they all have, when nine cars leave from bays at the place `hub`. That's
 // one too many for the exact search.
-fn list_of_nine(lanes: Str, cars: [(Text, Spot)], given: [Text] = []) -> Text {
+fn list_of_nine(lanes: Str, cars: [(Text, Kind)], given: [Text] = []) -> Text {
   bays = List<Text>.filled_by(9, i => "s{i}")
   with_bays = "{lanes}\n" + bays.map(bay => "hub {bay}").join("\n")
-  lists = blockers(with_bays, cars + bays.map(bay => (bay, Spot.leaving)), bays, given)
+  lists = blockers(with_bays, cars + bays.map(bay => (bay, Kind.leaving)), bays, given)
   first = lists.cut(',').0
   expect lists == List<Text>.filled(9, first).join(", ")
   first
 }
 
 test "the car nearest the exit goes first" {
-  cars: List<(Text, Spot)> = [("a1", :parked), ("a3", :parked), ("a4", :parked), ("a5", :parked)]
+  cars: List<(Text, Kind)> = [("a1", :parked), ("a3", :parked), ("a4", :parked), ("a5", :parked)]
   expect blockers("exit a1 a2 a3 a4 a5", cars, ["a4"]) == "a1 a3"
 }
 
@@ -66,14 +92,14 @@ test "a long way with no cars beats a short one with a car" {
 }
 
 test "a car that can't be moved closes its lane, but may itself leave" {
-  cars: List<(Text, Spot)> = [("a1", :immovable), ("b1", :parked), ("b2", :parked), ("s", :parked)]
+  cars: List<(Text, Kind)> = [("a1", :immovable), ("b1", :parked), ("b2", :parked), ("s", :parked)]
   expect blockers("exit a1 s b2 b1 exit", cars, ["s"]) == "b1 b2"
   expect blockers("exit a1 s\nexit b1 b2", cars, ["s", "a1"]) == "stuck, "
 }
 
 test "eight departures share one lane of two cars, though each has its own lane of one" {
   var lanes = "exit a1 a2 hub", leavers = List<Text>()
-  var cars: List<(Text, Spot)> = [("a1", :parked), ("a2", :parked)]
+  var cars: List<(Text, Kind)> = [("a1", :parked), ("a2", :parked)]
   for i in 0..8 {
     lanes.add("\nhub s{i} own{i} exit")
     cars.extend([("s{i}", :immovable), ("own{i}", :parked)])
@@ -90,12 +116,12 @@ test "eight departures share one lane of two cars, though each has its own lane 
 }
 
 test "two cars that are leaving anyway go first, in place of one that isn't" {
-  cars: List<(Text, Spot)> = [("a1", :parked), ("b1", :leaving), ("b2", :leaving), ("s", :leaving)]
+  cars: List<(Text, Kind)> = [("a1", :parked), ("b1", :leaving), ("b2", :leaving), ("s", :leaving)]
   expect blockers("exit a1 s b2 b1 exit", cars, ["s", "b1", "b2"]) == "b1 b2, , b1"
 }
 
 test "nobody has to move while there's a way through places that have been cleared" {
-  cars: List<(Text, Spot)> = [
+  cars: List<(Text, Kind)> = [
     ("a1", :leaving_and_asked),
     ("b1", :vacated),
     ("b2", :vacated),
@@ -106,7 +132,7 @@ test "nobody has to move while there's a way through places that have been clear
 
 test "the tolls of a full garage can be added up, even if every driver is silent" {
   names: List<Text> = List.filled_by(layout.max_places, i => "p{i}")
-  cars = names.map(name => (name, Spot.silent))
+  cars = names.map(name => (name, Kind.silent))
   lists = blockers("exit {names.join(" ")}", cars, names.last_items(2))
   expect lists.split(',').map(list => list.words().count()) == [1_998, 1_999]
 }
@@ -116,17 +142,17 @@ test "the tolls of a full garage can be added up, even if every driver is silent
 // Place 0 is the exit.
 data Puzzle {
   links: List<(Int, Int)>,
-  spots: List<Spot>,
+  spots: List<Kind>,
   leavers: List<Place>,
   times: List<(Int, Int)> = [],
 }
 
 fn random_puzzle(seed: Int, size: Size, max_leavers: Size) -> Puzzle {
-  var rng = random.new(seed), links = List<(Int, Int)>(), spots: List<Spot> = [:empty]
+  var rng = random.new(seed), links = List<(Int, Int)>(), spots: List<Kind> = [:empty]
   var leavers = List<Place>()
   for place in 1..=size {
     for _ in 0..=rng.below(2) { links.push((place, place - 1 - rng.below(min(place, 4)))) }
-    spots.push(if rng.below(2) == 0 { :parked } else { Spot.all[rng.below(Spot.all.size)] })
+    spots.push(if rng.below(2) == 0 { :parked } else { Kind.all[rng.below(Kind.all.size)] })
   }
 
   for place in reverse 1..=size {
@@ -145,11 +171,8 @@ fn Puzzle.garage(self) -> Layout {
   layout.parse(lanes)
 }
 
-// Calls the planner with this puzzle.
 fn Puzzle.pose<T: Owned>(self, planner: fn(Problem) -> T) -> T {
-  garage = @garage()
-  limits = limits_for(garage, @spots, @leavers, @times)
-  planner(Problem { layout: garage, spots: @spots, leavers: @leavers, limits })
+  pose(@garage(), @spots, @leavers, @times, planner)
 }
 
 // Returns the routes as they are before the review.
@@ -262,7 +285,7 @@ test "in a batch of any size, none of the cars that move could have stayed" (see
   }
 }
 
-table after_planning(spot: Spot, is_asked: Bool) -> Spot {
+table after_planning(spot: Kind, is_asked: Bool) -> Kind {
   :parked or :asked              | true                => :asked
   :parked or :asked              | false               => :parked
   :leaving or :leaving_and_asked | true                => :leaving_and_asked
@@ -285,13 +308,13 @@ test "planning again asks the same cars, unless others are better" (seed: Int) {
 
 test "a large batch doesn't swap one silent driver for another" {
   // The other driver looks better at first, as they're leaving anyway. But b2 would have to go too.
-  cars: List<(Text, Spot)> = [("a1", :silent_and_asked), ("b1", :silent_leaving), ("b2", :asked)]
+  cars: List<(Text, Kind)> = [("a1", :silent_and_asked), ("b1", :silent_leaving), ("b2", :asked)]
   expect list_of_nine("exit a1 hub b2 b1 exit", cars) == "a1"
 }
 
 test "a large batch doesn't swap two silent drivers for one in front of each departure" {
   var lanes = "exit a1 a2 hub", leavers = List<Text>()
-  var cars: List<(Text, Spot)> = [("a1", :silent_and_asked), ("a2", :silent_and_asked)]
+  var cars: List<(Text, Kind)> = [("a1", :silent_and_asked), ("a2", :silent_and_asked)]
   for i in 0..9 {
     lanes.add("\nhub s{i} own{i} exit")
     cars.extend([("s{i}", :immovable), ("own{i}", :silent)])
@@ -302,8 +325,8 @@ test "a large batch doesn't swap two silent drivers for one in front of each dep
 }
 
 test "a large batch tries another route around a silent driver" {
-  silent: Spot = each(:silent_and_asked, :silent_leaving_and_asked)
-  cars: List<(Text, Spot)> = [("a1", silent), ("b1", :parked), ("b2", :parked)]
+  silent: Kind = each(:silent_and_asked, :silent_leaving_and_asked)
+  cars: List<(Text, Kind)> = [("a1", silent), ("b1", :parked), ("b2", :parked)]
   expect list_of_nine("exit a1 hub b2 b1 exit", cars) == "b1 b2"
 }
 
@@ -312,7 +335,7 @@ test "a large batch tries another route around a silent driver" {
 // Whether `car` can leave past `gone`, with no silent driver if it has a route that has none, and
 // otherwise with none who has run out of time since it joined, if it has such a route.
 fn Puzzle.serves(self, car: Place, gone: [Place]) -> Bool {
-  willing = @movable_cars().filter(place => not is_silent(@spots[place]))
+  willing = @movable_cars().filter(place => not @spots[place].is_silent)
   untried = @movable_cars().filter(place => {
     willing.has(place) or (@times.get(place)?.0 else 1) <= (@times.get(car)?.1 else 0)
   })
@@ -336,7 +359,7 @@ test "in a batch of any size, each car goes round the silent drivers that it can
 
 test "a blocked car changes its list to let a car back in, if it couldn't skip any on the new one" {
   lanes = "exit a1 a2 s b2 b1 exit\na1 sa\nb2 sb"
-  var cars: List<(Text, Spot)> = [
+  var cars: List<(Text, Kind)> = [
     ("a1", :asked),
     ("a2", :vacated),
     ("b1", :parked),
@@ -348,7 +371,7 @@ test "a blocked car changes its list to let a car back in, if it couldn't skip a
 
 test "of two equal blockers, it's the one whose way is being kept for a clear car anyway" {
   lanes = "exit a1 a2 s1 b2 b1 exit\nb2 s2 a3 a2"
-  var cars: List<(Text, Spot)> = [
+  var cars: List<(Text, Kind)> = [
     ("a3", :parked),
     ("b2", :parked),
     ("s1", :leaving),
@@ -360,7 +383,7 @@ test "of two equal blockers, it's the one whose way is being kept for a clear ca
 
 test "a released car isn't stopped for a shortcut, if a way that's being kept open will do" {
   lanes = "exit a1 a2 s b2 b1 exit\nb1 c1 s\na1 sa\nb2 sb"
-  var cars: List<(Text, Spot)> = [("a2", :vacated), ("c1", :released)]
+  var cars: List<(Text, Kind)> = [("a2", :vacated), ("c1", :released)]
   for name in ["a1", "b1", "b2"] { cars.push((name, :asked)) }
   for name in ["s", "sa", "sb"] { cars.push((name, :immovable)) }
   expect blockers(lanes, cars, ["s", "sa", "sb"]) == "a1, a1, b1 b2"
@@ -496,7 +519,7 @@ fn with_driveways(seed: Int, size: Size, max_leavers: Size) -> Puzzle {
   var puzzle = random_puzzle(seed, size, max_leavers), rng = random.new(~seed)
   for _ in 0..size / 5 {
     first = puzzle.spots.size
-    inner: [Spot] = [:vacated, :released, :parked, :silent]
+    inner: [Kind] = [:vacated, :released, :parked, :silent]
     puzzle.spots.extend([if rng.below(2) == 0 { :empty } else { :vacated }, inner[rng.below(4)]])
     puzzle.links.extend([(first, exit), (first + 1, first), (first + 1, 1 + rng.below(size))])
   }
@@ -517,7 +540,7 @@ test "a place is spared by breaking a tie between lists the other way" {
   // Both blockers move in any case. The one at b1 can leave by g, or by the place v that was
   // cleared.
   lanes = "exit g b1 s a1 exit\nexit v b1\na1 sa\nb1 sb"
-  var cars: List<(Text, Spot)> = [("a1", :asked), ("b1", :asked), ("v", :vacated)]
+  var cars: List<(Text, Kind)> = [("a1", :asked), ("b1", :asked), ("v", :vacated)]
   leavers: List<Text> = ["s", "sa", "sb"]
   for name in leavers { cars.push((name, :leaving)) }
   expect blockers(lanes, cars, leavers) == "b1, a1, b1"
@@ -526,7 +549,7 @@ test "a place is spared by breaking a tie between lists the other way" {
 
 test "a place is spared by keeping a large batch's cars, though a second look finds better" {
   lanes = "exit a1 hub b1 g exit"
-  cars: List<(Text, Spot)> = [("a1", :silent_and_asked), ("b1", :silent_leaving)]
+  cars: List<(Text, Kind)> = [("a1", :silent_and_asked), ("b1", :silent_leaving)]
   expect list_of_nine(lanes, cars) == "b1"
   expect list_of_nine(lanes, cars, given: ["g"]) == "a1"
 }

@@ -15,35 +15,33 @@ pub type Limits {
   top: Int,             // No level or limit is higher.
 }
 
-// `silent_since` says when the driver of the car at each place ran out of time, and `joined` when
-// the departure from each place joined the batch.
-pub fn limits(
-  layout: Layout,
-  spots: [Spot],
-  silent_since: [Moment?],
-  joined: Map<Place, Moment>,
-) -> Limits {
-  // Each silent driver's rank is above those of the drivers who ran out of time before them.
-  times = Set.of(silent_since.filter_map(since => since)).keys().sorted()
-  ranks = silent_since.map(since => if since is some(at) { count_up_to(times, at) } else { 0 })
-  least = least_levels(layout, ranks, times.size, spots.map(spot => spot is not :immovable))
+// `joined` says when the departure from each place joined the batch.
+pub fn limits(layout: Layout, spots: [Spot], joined: Map<Place, Moment>) -> Limits {
+  // To begin with, there's a level for each time at which a driver ran out.
+  times = Set.of(spots.filter_map(spot => spot.silent_since())).keys().sorted()
+  levels = spots.map(spot => spot.silent_since().map(at => count_up_to(times, at)) else 0)
+  least = least_levels(layout, levels, times.size, spots.map(spot => spot is not :immovable))
 
-  var highest = Map<Place, Int>()
+  var limit_of = Map<Place, Int>()
   for car, at in joined {
     untried = count_up_to(times, at)
-    highest[car] = match least[car] {
+    limit_of[car] = match least[car] {
       some(0) => 0
-      some(rank) if rank <= untried => untried
+      some(level) if level <= untried => untried
       else => times.size  // It has tried all of its routes.
     }
   }
 
-  // Ranks that no departure tells apart share a level, so that the tolls decide between them.
-  steps = Set.of(highest.values()).keys().sorted()
-  var limit_at = List<Int>.filled(spots.size, 0)
-  for car, rank in highest { limit_at[car] = count_up_to(steps, rank - 1) }
+  merge_levels(levels, limit_of)
+}
 
-  Limits { levels: ranks.map(rank => count_up_to(steps, rank - 1)), limit_at, top: steps.size }
+// Levels that no limit tells apart become one, so that the tolls decide between their places.
+fn merge_levels(levels: [Int], limit_of: Map<Place, Int>) -> Limits {
+  in_use = Set.of(limit_of.values()).keys().sorted()
+  var limit_at = List<Int>.filled(levels.size, 0)
+  for car, limit in limit_of { limit_at[car] = count_up_to(in_use, limit - 1) }
+
+  Limits { levels: levels.map(level => count_up_to(in_use, level - 1)), limit_at, top: in_use.size }
 }
 
 fn count_up_to<T: Ordered>(sorted: [T], last: T) -> Int { sorted.partition_point(it => it <= last) }

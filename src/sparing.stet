@@ -36,8 +36,8 @@ fn leaves_room(problem: Problem, next_places: [Place?], given: [Place]) -> Bool 
   var is_open = problem.spots.map(spot => spot is :empty), first_cars = List<Place>()
   for car in problem.leavers {
     way = search.way_out(next_places, car)
-    for place in way { is_open[place] = not problem.spots[place].has_car }
-    first_cars.push(way.last_where(place => problem.spots[place].has_car) else car)
+    for place in way { is_open[place] = not problem.spots[place].has_car() }
+    first_cars.push(way.last_where(place => problem.spots[place].has_car()) else car)
   }
 
   for place in given {
@@ -55,8 +55,8 @@ data Spared { places: List<Place>, spots: List<Spot> }
 
 // Spares each of `given` in turn that can be, if only the cars at open places may move.
 fn spare(problem: Problem, is_open: [Bool], given: [Place]) -> Spared {
-  was_near = reachable(problem.layout, problem.spots.map(spot => not spot.has_car))
-  var is_empty = problem.spots.map(spot => not spot.has_car)
+  was_near = reachable(problem.layout, problem.spots.map(spot => not spot.has_car()))
+  var is_empty = problem.spots.map(spot => not spot.has_car())
   var spared = Spared {
     places: [],
     spots: List<Spot>.filled_by(problem.spots.size, at => if is_empty[at] or is_open[at] {

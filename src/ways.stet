@@ -22,7 +22,7 @@ pub spec fn is_clear(
   car: Place,
 ) -> Bool {
   leads_to(layout, way, car)
-    and every i in 0..way.size - 1 { spots.get(way[i])?.has_car == false or gone.has(way[i]) }
+    and every i in 0..way.size - 1 { spots.get(way[i])?.has_car() == false or gone.has(way[i]) }
 }
 
 // Whether `way` leads to `place`, and only goes through open places before that.
@@ -47,7 +47,7 @@ pub spec fn clears_a_path(layout: Layout, spots: [Spot], route: Route, car: Plac
 
 pub spec fn lists_only_movable_cars(spots: [Spot], route: Route) -> Bool {
   every blocker in route.blockers {
-    spots.get(blocker) is some(spot) and spot.has_car and spot is not :immovable
+    spots.get(blocker) is some(spot) and spot.has_car() and spot is not :immovable
   }
 }
 

@@ -86,7 +86,7 @@ proof fn way_out_passes_blockers(
 
   way_out_leads_to_car(layout, cars, floor, gone, way, plate, place)
   prove every i in 0..way.size - 1 {
-    floor.spots.get(way[i])?.has_car == false or places.has(way[i])
+    floor.spots.get(way[i])?.has_car() == false or places.has(way[i])
   }
 
   prove every turn, blocker in blockers { gone.has(blocker) } by {

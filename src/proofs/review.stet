@@ -27,7 +27,7 @@ pub proof fn unreached_is_shut_in(
 spec fn are_clearings(layout: Layout, spots: [Spot], clearing_at: [u32]) -> Bool {
   every from, spot in spots {
     every to: Place {
-      if layout.links(from, to) and not spot.has_car and spots.get(to)?.has_car == false {
+      if layout.links(from, to) and not spot.has_car() and spots.get(to)?.has_car() == false {
         clearing_at.get(to) == clearing_at.get(from)
       }
     }
@@ -50,7 +50,7 @@ spec fn fits(
   depth_at(clearing_at, depths, stop) == turn and every next: Place {
     if layout.links(stop, next) {
       depth_at(clearing_at, depths, next) <= turn + 1
-        and (depth_at(clearing_at, depths, next) >= turn or spots.get(next)?.has_car == true)
+        and (depth_at(clearing_at, depths, next) >= turn or spots.get(next)?.has_car() == true)
     }
   }
 }

@@ -10,7 +10,7 @@ spec fn keeps_to(next_places: [Place?], way: [Place]) -> Bool {
 }
 
 spec fn cars_on(spots: [Spot], way: [Place]) -> [Place] {
-  way.filter(place => spots.get(place)?.has_car == true)
+  way.filter(place => spots.get(place)?.has_car() == true)
 }
 
 // Whether each blocker is on the way, and comes after just the cars that are nearer the exit.
@@ -150,7 +150,7 @@ proof fn costs_need_blocker(
 ) {
   require are_car_tolls(spots, tolls),
     every from in 0..tolls.size { is_settled(layout, tolls, costs, from) }
-  require spots.get(blocker)?.has_car == true, pays_for(tolls, costs, blocker, car)
+  require spots.get(blocker)?.has_car() == true, pays_for(tolls, costs, blocker, car)
   require blocker == exit or pays_for(tolls, costs, exit, blocker)
   require every other in blockers {
     other == blocker
