@@ -74,7 +74,13 @@ fn needs_every_blocker(
     invariant every done in 0..turn { fits(layout, spots, clearing_at, depths, stops[done], done) }
 
     if depths[clearing_at[stop]] != turn { return false }
-    for next in layout.lanes.successors(stop) {
+    neighbors = layout.lanes.successors(stop)
+    for done, next in neighbors {
+      invariant every i in 0..done {
+        depth_at(clearing_at, depths, neighbors[i]) >= turn
+          or spots.get(neighbors[i])?.has_car() == true
+      }
+
       depth = depths[clearing_at[next]]
       if depth > turn + 1 or (depth < turn and not spots[next].has_car()) { return false }
     }
