@@ -4,6 +4,73 @@ part proofs/search
 import ./layout { Layout, Place, exit }
 import ./ways { exit_has_way, has_open_way, is_open_way, way_goes_on }
 
+// A search in progress, for any kind of cost. Its caller says what it costs to drive through each
+// place that `next` returns.
+pub type Search<Cost: Ordered + Plain> {
+  pub readonly costs: List<Cost?>,
+  pub readonly previous: List<Place?>,  // Where each place is best reached from, so far.
+  frontier: Heap<(Cost, Place)>,
+}
+
+// Starts from the places that have a cost.
+pub fn Search.start<Cost: Ordered + Plain>(take costs: List<Cost?>) -> Search<Cost> {
+  claim result.costs == old costs and result.previous.size == result.costs.size
+  claim every step in result.previous { step is none }
+  claim every place in 0..result.costs.size { result.is_queued(place) }
+
+  var frontier = Heap<(Cost, Place)>()
+  for place, known in costs {
+    invariant every done in 0..place {
+      if costs[done] is some(cost) { frontier.items().has((cost, done)) }
+    }
+
+    if known is some(cost) { frontier.push((cost, place), (a, b) => a < b) }
+  }
+
+  Search { previous: List.filled(costs.size, none), costs, frontier }
+}
+
+// Returns the cheapest place that's waiting its turn, with its cost.
+pub fn Search.next(edit self) -> (Place, Cost)? {
+  claim if result is some((from, cost)) { @costs.get(from) == some(some(cost)) }
+  claim result is not none or @frontier.is_empty()
+  claim every place in 0..@costs.size {
+    if (old self).is_queued(place) { @is_queued(place) or result?.0 == place }
+  }
+
+  while @frontier.pop((a, b) => a < b) is some((cost, from)) {
+    invariant every place in 0..@costs.size {
+      if (old self).is_queued(place) { @is_queued(place) }
+    }
+
+    // Otherwise, a cheaper way was found after this one was queued.
+    if @costs[from] == cost { return (from, cost) }
+  }
+
+  none
+}
+
+// Reaches each neighbor of `from` at the cost `onward`, unless it already costs no more.
+pub fn Search.drive_on(edit self, layout: Layout, from: Place, onward: Cost) {
+  claim @only_lowers(old self, layout, from, onward)
+  claim every to: Place {
+    if layout.links(from, to) { @costs.get(to) is some(some(known)) and known <= onward }
+  }
+
+  neighbors = layout.lanes.successors(from)
+  for done, to in neighbors {
+    invariant @only_lowers(old self, layout, from, onward)
+    invariant every i in 0..done {
+      @costs.get(neighbors[i]) is some(some(known)) and known <= onward
+    }
+
+    if @costs[to] is some(known) and known <= onward { continue }
+    @costs[to] = onward
+    @previous[to] = from
+    @frontier.push((onward, to), (a, b) => a < b)
+  }
+}
+
 // Whether a car can drive on from a place to one of its neighbors. A place with no toll is closed.
 pub spec fn can_drive(layout: Layout, tolls: [Int?], from: Place, to: Place) -> Bool {
   tolls.get(from) is some(some(_)) and layout.links(from, to)
@@ -29,7 +96,7 @@ pub spec fn pays_for(tolls: [Int?], costs: [Int?], from: Place, to: Place) -> Bo
 // Lowers each of `costs` to the least that it takes to get to that place, starting from the places
 // that already have a cost. That doesn't include the place's own toll, so a closed place can be
 // reached. Returns the place that each one is best reached from, if its cost was lowered.
-pub fn spread(layout: Layout, tolls: [Int?], edit costs: [Int?]) -> List<Place?> {
+pub fn spread(layout: Layout, tolls: [Int?], edit costs: List<Int?>) -> List<Place?> {
   claim every to, step in result {
     if step is some(from) { can_drive(layout, tolls, from, to) }
   }
@@ -38,41 +105,19 @@ pub fn spread(layout: Layout, tolls: [Int?], edit costs: [Int?]) -> List<Place?>
   claim every from in 0..costs.size { is_settled(layout, tolls, costs, from) }
   claim explains(tolls, old costs, costs, result)
 
-  var previous = List<Place?>.filled(costs.size, none), frontier = Heap<(Int, Place)>()
-  for place, known in costs {
-    invariant every done in 0..place { is_queued(frontier, costs, done) }
-
-    if known is some(cost) { frontier.push((cost, place), (a, b) => a < b) }
-  }
-
-  while frontier.pop((a, b) => a < b) is some((cost, from)) {
-    invariant every place in 0..costs.size {
-      is_queued(frontier, costs, place) or is_settled(layout, tolls, costs, place)
+  var search = Search.start(replace(edit costs, []))
+  while search.next() is some((from, cost)) {
+    invariant search.costs.size == old costs.size
+    invariant explains(tolls, old costs, search.costs, search.previous)
+    invariant every place in 0..search.costs.size {
+      search.is_queued(place) or is_settled(layout, tolls, search.costs, place)
     }
 
-    if costs[from] != cost { continue }  // A cheaper way was found after this one was queued.
-    onward = cost + (tolls[from] else continue)
-    neighbors = layout.lanes.successors(from)
-    for done, to in neighbors {
-      invariant costs[from] is some(now) and now <= cost
-      invariant every place in 0..costs.size {
-        is_queued(frontier, costs, place)
-          or is_settled(layout, tolls, costs, place)
-          or (place == from and costs[from] == cost)
-      }
-
-      invariant every i in 0..done {
-        costs.get(neighbors[i]) is some(some(known)) and known <= onward
-      }
-
-      if costs[to] is some(known) and known <= onward { continue }
-      costs[to] = onward
-      previous[to] = from
-      frontier.push((onward, to), (a, b) => a < b)
-    }
+    search.drive_on(layout, from, cost + (tolls[from] else continue))
   }
 
-  previous
+  costs = take search.costs
+  take search.previous
 }
 
 // Whether each place pays for the one that it's reached from, or else costs what it did at the
@@ -85,10 +130,6 @@ pub spec fn explains(tolls: [Int?], start: [Int?], costs: [Int?], previous: [Pla
       costs.get(to) == start.get(to)
     }
   }
-}
-
-spec fn is_queued(frontier: Heap<(Int, Place)>, costs: [Int?], place: Place) -> Bool {
-  if costs.get(place) is some(some(cost)) { frontier.items().has((cost, place)) }
 }
 
 // The least that it costs to get from each place to the exit, and the next place on that way.

@@ -6,7 +6,7 @@
 // places up to that level. That rules out all silent drivers if it has a route without them, or
 // else those who have run out of time since it joined the batch, if it has a route without those.
 import ./layout { Layout, Place, exit }
-import ./search { can_drive }
+import ./search { Search, can_drive }
 import ./spots { Spot }
 
 pub type Limits {
@@ -55,23 +55,15 @@ pub fn Limits.toward_exit(self, layout: Layout, tolls: [Int?]) -> List<Place?> {
 
   if @levels.all(level => level == 0) { return search.toward_exit(layout, tolls) }  // It's faster.
 
-  var next_places = List<Place?>.filled(tolls.size, none)
-  var best = List<(Int, Int)?>.filled(tolls.size, none), frontier = Heap<((Int, Int), Place)>()
-  best[exit] = (0, 0)
-  frontier.push(((0, 0), exit), (a, b) => a < b)
-  while frontier.pop((a, b) => a < b) is some(((level, cost), from)) {
-    // A better way was found after this one was queued.
-    if best[from] != (level, cost) { continue }
-    onward = (max(level, @levels[from]), cost + (tolls[from] else continue))
-    for to in layout.lanes.successors(from) {
-      if best[to] is some(known) and known <= onward { continue }
-      best[to] = onward
-      next_places[to] = from
-      frontier.push((onward, to), (a, b) => a < b)
-    }
+  // A way's cost is the highest level on it, and then its tolls.
+  var costs = List<(Int, Int)?>.filled(tolls.size, none)
+  costs[exit] = (0, 0)
+  var ways = Search.start(costs)
+  while ways.next() is some((from, (level, paid))) {
+    ways.drive_on(layout, from, (max(level, @levels[from]), paid + (tolls[from] else continue)))
   }
 
-  next_places
+  ways.previous
 }
 
 // Closes the places that any of `leavers` may not go through.

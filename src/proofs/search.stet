@@ -1,5 +1,34 @@
-// Why `reachable` finds just the places that have an open way.
+// Why a `Search` misses no place, and why `reachable` finds just those that have an open way.
 part of search
+
+spec fn Search.is_queued(self, place: Place) -> Bool {
+  if @costs.get(place) is some(some(cost)) { @frontier.items().has((cost, place)) }
+}
+
+// Whether each place is as it was `before`, or else is a neighbor of `from` that has been queued at
+// the lower cost `onward`.
+spec fn Search.only_lowers(
+  self,
+  before: Search<Cost>,
+  layout: Layout,
+  from: Place,
+  onward: Cost,
+) -> Bool {
+  @costs.size == before.costs.size
+    and @previous.size == before.previous.size
+    and every place in 0..@costs.size {
+      if @costs[place] == before.costs[place] {
+        @previous.get(place) == before.previous.get(place)
+          and if before.is_queued(place) { @is_queued(place) }
+      } else {
+        layout.links(from, place)
+          and @costs[place] == onward
+          and @previous.get(place) == some(some(from))
+          and @is_queued(place)
+          and if before.costs[place] is some(was) { onward < was }
+      }
+    }
+}
 
 spec fn is_progress(layout: Layout, is_open: [Bool], is_reached: [Bool], pending: [Place]) -> Bool {
   is_reached.size == layout.names.size
