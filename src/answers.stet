@@ -6,30 +6,49 @@ import ./people { Person }
 import ./promises { are_timed_fairly, silences_nobody }
 import ./requests { Requests }
 
-pub type Answer =
-  | awaited(until: Moment)
-  | coming  // They have no car whose turn it is, so they aren't being timed.
+// What the broker is waiting for a driver to do.
+pub type Wait =
+  | awaited(until: Moment)  // They've been asked, or are being tried again, and have to answer.
+  | coming                  // They have no car whose turn it is, so they aren't being timed.
   | expected(from: Moment)  // They're coming, and their grace counts from then, which may be ahead.
-  | ran_out(at: Moment)  // They're silent, until they answer or the batch is over.
-  | retried(ran_out: Moment, until: Moment)  // They're still silent, but have another chance.
-  | silent  // An older broker saved this, without the time.
+  | over                    // Their time has run out.
+
+// A driver is *silent* from when their time runs out, until they answer or the batch is over.
+// `silent_since` is the last time that it did.
+pub data Answer { wait: Wait, silent_since: Moment? = none }
+  where if silent_since is none { wait is not :over } else { wait is :over | :awaited(_) }
 
 pub type Answers = store.Table<Name, Answer>
 
-// Returns when the driver last ran out of time, if they're silent.
-pub fn Answer.silent_since(self) -> Moment? {
-  match self {
-    :ran_out(at) | :retried(at, _) => at
-    :silent => Moment.epoch()
-    :awaited(_) | :coming | :expected(_) => none
+pub Answer is store.Row {
+  version = 2
+
+  fn upgrade(take old: AnswerV1) -> Answer {
+    match old {
+      :awaited(until) => Answer { wait: :awaited(until) }
+      :coming => Answer { wait: :coming }
+      :expected(from) => Answer { wait: :expected(from) }
+      :ran_out(at) => Answer { wait: :over, silent_since: at }
+      :retried(ran_out, until) => Answer { wait: :awaited(until), silent_since: ran_out }
+      :silent => Answer { wait: :over, silent_since: Moment.epoch() }  // They're tried once more.
+    }
   }
 }
 
+// What older brokers saved.
+pub type AnswerV1 =
+  | awaited(until: Moment)
+  | coming
+  | expected(from: Moment)
+  | ran_out(at: Moment)
+  | retried(ran_out: Moment, until: Moment)
+  | silent
+
 pub fn Answer.has_run_out(self, grace: Duration, now: Moment) -> Bool {
-  match self {
-    :awaited(until) | :retried(_, until) => until <= now
+  match @wait {
+    :awaited(until) => until <= now
     :expected(from) => from + grace <= now
-    :coming | :ran_out(_) | :silent => false
+    :coming | :over => false
   }
 }
 
@@ -44,27 +63,28 @@ pub fn overdue(answers: Answers, grace: Duration, now: Moment) -> List<Name> {
 // Records that a driver has shown signs of life, which starts their grace afresh. If nobody is
 // waiting for that, it does nothing.
 pub fn heard_from(edit answers: Answers, driver: Name) {
-  if answers.has(driver) { answers.put(driver, :coming) }
+  if answers.has(driver) { answers.put(driver, Answer { wait: :coming }) }
 }
 
 // Gives everyone who is being timed the whole of their patience or grace again.
 pub fn restart_clocks(edit answers: Answers, deadline: Moment) {
   claim every name: Name {
-    answers.row(name) == match (old answers).row(name) {
-      some(:awaited(_)) => some(Answer.awaited(deadline))
-      some(:retried(since, _)) => some(Answer.retried(since, deadline))
-      some(:expected(_)) => some(Answer.coming)
-      other => other
-    }
+    answers.row(name)?.silent_since == (old answers).row(name)?.silent_since
+      and answers.row(name)?.wait == match (old answers).row(name)?.wait {
+        some(:awaited(_)) => some(Wait.awaited(deadline))
+        some(:expected(_)) => some(Wait.coming)
+        other => other
+      }
   }
 
   for name, answer in answers.all().to_map() {
-    match answer {
-      :awaited(_) => answers.put(name, :awaited(deadline))
-      :retried(since, _) => answers.put(name, :retried(since, deadline))
-      :expected(_) => answers.put(name, :coming)  // `time_arrivals` starts it from the next plan.
-      :coming | :ran_out(_) | :silent => {}
+    wait: Wait = match answer.wait {
+      :awaited(_) => :awaited(deadline)
+      :expected(_) => :coming  // `time_arrivals` starts it from the next plan.
+      :coming | :over => continue
     }
+
+    answers.put(name, Answer { ..answer, wait })
   }
 }
 
@@ -80,23 +100,20 @@ pub fn track(edit answers: Answers, asked: Asked, deadline: Moment, is_batch_ove
   claim silences_nobody((old answers).contents(), answers.contents())
 
   for (name, answer) in answers.all().to_list() {
-    still_matters = match answer {
-      :awaited(_) => asked.to_move.has(name)
-      :coming | :expected(_) => asked.to_move.has(name) or asked.to_stay_out.has(name)
-      :ran_out(_) | :retried(_, _) | :silent => not is_batch_over
-    }
-
-    if not still_matters {
+    if answer.silent_since is none {
+      is_coming = answer.wait is :coming | :expected(_)
+      still_matters = asked.to_move.has(name) or (is_coming and asked.to_stay_out.has(name))
+      if not still_matters { answers.remove(name) }
+    } else if is_batch_over {
       answers.remove(name)
-    } else if answer.silent_since() is some(since) {
-      is_wanted = asked.to_retry.has(name)
-      if is_wanted == (answer is :retried(_, _)) { continue }
-      answers.put(name, if is_wanted { :retried(since, deadline) } else { :ran_out(since) })
+    } else if asked.to_retry.has(name) != (answer.wait is :awaited(_)) {
+      wait: Wait = if asked.to_retry.has(name) { :awaited(deadline) } else { :over }
+      answers.put(name, Answer { ..answer, wait })
     }
   }
 
   for name in asked.to_move {
-    if not answers.has(name) { answers.put(name, :awaited(deadline)) }
+    if not answers.has(name) { answers.put(name, Answer { wait: :awaited(deadline) }) }
   }
 }
 
@@ -106,14 +123,14 @@ pub fn time_arrivals(edit answers: Answers, requests: Requests, now: Moment) {
   claim silences_nobody((old answers).contents(), answers.contents())
 
   for name, answer in answers.all().to_map() {
-    if answer is not :coming | :expected(_) { continue }
-    revised = answer.timed(requests.get(Person.driver(name).key())?.first_turn(), now)
-    if revised != answer { answers.put(name, revised) }
+    if answer.wait is not :coming | :expected(_) { continue }
+    wait = answer.wait.timed(requests.get(Person.driver(name).key())?.first_turn(), now)
+    if wait != answer.wait { answers.put(name, Answer { wait }) }
   }
 }
 
 // The clock only runs once the time of a first turn has come. A break in that starts it afresh.
-fn Answer.timed(self, first_turn: Moment?, now: Moment) -> Answer {
+fn Wait.timed(self, first_turn: Moment?, now: Moment) -> Wait {
   at = first_turn else return :coming
   keeps_running = self is :expected(from) and from <= now and at <= now
   if keeps_running { self } else { :expected(max(at, now)) }

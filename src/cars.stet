@@ -71,7 +71,7 @@ pub fn Car.is_back(self, now: Moment) -> Bool { @away_until is some(until) and u
 
 // Returns when the driver who has the keys last ran out of time, if they're silent.
 pub fn Car.silent_since(self, answers: Answers) -> Moment? {
-  answers.get(try @custody.key_holder())?.silent_since()
+  answers.get(try @custody.key_holder())?.silent_since
 }
 
 // How a plan should treat the place where the car is parked.

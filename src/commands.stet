@@ -213,7 +213,7 @@ fn pull_out(edit state: State, plate: Plate) {
   car = state.cars.get(plate) else fail Rejection.no_such_car
   if car.custody.key_holder() is some(driver) {
     // A second OUT for the same car doesn't buy its driver more time.
-    keeps_clock = car.position is :outside and state.answers.get(driver) is some(:expected(_))
+    keeps_clock = car.position is :outside and state.answers.get(driver)?.wait is some(:expected(_))
     if not keeps_clock { answers.heard_from(edit state.answers, driver) }
   }
 

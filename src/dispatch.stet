@@ -2,7 +2,7 @@
 // part of every change but a wish, so the saved plan is never out of date.
 part proofs/dispatch
 
-import ./answers { Answers, Asked }
+import ./answers { Answer, Answers, Asked }
 import ./batch
 import ./cars { Car, Departure, Directions, Outlook }
 import ./garage { Garage, Timing }
@@ -47,15 +47,15 @@ pub fn refresh(edit state: State, garage: Garage, now: Moment, has_parked_as_sen
 
   // Nobody falls silent, or runs out of time again, before their time is up.
   claim every name: Name {
-    if state.answers.row(name)?.silent_since() is some(since) {
+    if state.answers.row(name)?.silent_since is some(since) {
       (old state).answers.row(name) is some(was)
-        and (was.silent_since() == since or was.has_run_out(garage.timing.grace, now))
+        and (was.silent_since == since or was.has_run_out(garage.timing.grace, now))
     }
   }
 
   cars = end_absences(edit state, now)
   for name in answers.overdue(state.answers, garage.timing.grace, now) {
-    state.answers.put(name, :ran_out(now))
+    state.answers.put(name, Answer { wait: :over, silent_since: now })
   }
 
   leaving = batch.members(cars, garage.timing, now)
@@ -167,14 +167,14 @@ fn drivers_of(
   cars: Map<Plate, Car>,
   needed: Map<Plate, Need>,
   to_move: Map<Plate, Move>,
-  replies: Answers,
+  answers: Answers,
 ) -> Asked {
   var asked = Asked {}
   joined = needs.last_joined(needed)
   for plate, move in to_move {
     driver = cars[plate].custody.key_holder() else continue
     if move.task is :stay_out { asked.to_stay_out.add(driver) } else { asked.to_move.add(driver) }
-    if cars[plate].silent_since(replies) is some(since) and joined.get(plate) is some(at) {
+    if cars[plate].silent_since(answers) is some(since) and joined.get(plate) is some(at) {
       if since <= at { asked.to_retry.add(driver) }
     }
   }

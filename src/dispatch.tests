@@ -1,3 +1,4 @@
+import ./answers { Answer }
 import ./helpers { Broker, broker_with, grace }
 
 const aisle = "exit a1 a2 a3 a4"
@@ -425,7 +426,7 @@ test "a silent driver who is tried again has their whole patience, and all of it
 test "drivers who were saved as silent before there were times are each tried once more" {
   var broker = trying_bob_again()
   names: List<Name> = ["bob", "cy"]
-  for name in names { broker.state.answers.put(name, :silent) }
+  for name in names { broker.state.answers.put(name, Answer.upgrade(:silent)) }
   _ = broker.state.cars.update("A", car => {
     if edit car.departure is some(departure) { departure.joined = none }
   })

@@ -90,10 +90,9 @@ pub fn changes(sent: View, latest: View) -> Text uses nothing {
   lines
 }
 
-table answer_word(answer: Answer) -> Str {
-  :awaited(_)                              => "ASKED"
-  :coming or :expected(_)                  => "COMING"
-  :ran_out(_) or :retried(_, _) or :silent => "SILENT"
+fn answer_word(answer: Answer) -> Str {
+  if answer.silent_since is not none { return "SILENT" }
+  if answer.wait is :awaited(_) { "ASKED" } else { "COMING" }
 }
 
 fn position_line(plate: Plate, car: Car) -> Text {

@@ -231,37 +231,35 @@ pub spec fn requests_end_when_empty(
 
 // ## Waiting for drivers
 
-pub type Replies = SpecMap<Name, Answer>
-
 // Rules 9 and 10: a driver who is coming is timed just if one of their moves has turn 1. That's
 // from the earliest such move's time if it's still ahead, and otherwise it has begun.
 pub spec fn is_timed_fairly(answer: Answer, moves: [Move], now: Moment) -> Bool {
-  match answer {
+  match answer.wait {
     :coming => every move in moves { move.task is not :go_first }
     :expected(from) => (any move in moves { move.task is :go_first and move.by <= max(from, now) })
       and every move in moves {
         if move.task is :go_first { from <= max(move.by, now) }
       }
-    :awaited(_) | :ran_out(_) | :retried(_, _) | :silent => true
+    :awaited(_) | :over => true
   }
 }
 
 pub spec fn are_timed_fairly(
-  replies: Replies,
+  answers: SpecMap<Name, Answer>,
   requests: SpecMap<Text, Request>,
   now: Moment,
 ) -> Bool {
   every name: Name {
-    if replies.get(name) is some(answer) {
+    if answers.get(name) is some(answer) {
       is_timed_fairly(answer, moves_in(requests, Person.driver(name).key()), now)
     }
   }
 }
 
 // Rule 10: whoever is silent now was silent before, and hasn't run out of time again.
-pub spec fn silences_nobody(before: Replies, after: Replies) -> Bool {
+pub spec fn silences_nobody(before: SpecMap<Name, Answer>, after: SpecMap<Name, Answer>) -> Bool {
   every name: Name {
-    if after.get(name)?.silent_since() is some(since) { before.get(name)?.silent_since() == since }
+    if after.get(name)?.silent_since is some(since) { before.get(name)?.silent_since == since }
   }
 }
 
