@@ -1,10 +1,12 @@
 // Whether each driver who was asked to move has answered, and how long they're waited for. The
 // attendants are on site, so they're never timed.
 import server/store
-import ./names { Name }
+import ./cars { Car }
+import ./names { Name, Plate }
+import ./needs { Need }
 import ./people { Person }
-import ./promises { are_timed_fairly, silences_nobody }
-import ./requests { Requests }
+import ./promises { are_timed_fairly, silences_nobody_early, silences_nobody }
+import ./requests { Move, Requests }
 
 // What the broker is waiting for a driver to do.
 pub type Wait =
@@ -60,6 +62,14 @@ pub fn overdue(answers: Answers, grace: Duration, now: Moment) -> List<Name> {
   answers.all().to_map().filter((_, answer) => answer.has_run_out(grace, now)).keys()
 }
 
+pub fn silence_overdue(edit answers: Answers, grace: Duration, now: Moment) {
+  claim silences_nobody_early((old answers).contents(), answers.contents(), grace, now)
+
+  for name in overdue(answers, grace, now) {
+    answers.put(name, Answer { wait: :over, silent_since: now })
+  }
+}
+
 // Records that a driver has shown signs of life, which starts their grace afresh. If nobody is
 // waiting for that, it does nothing.
 pub fn heard_from(edit answers: Answers, driver: Name) {
@@ -88,33 +98,61 @@ pub fn restart_clocks(edit answers: Answers, deadline: Moment) {
   }
 }
 
-pub data Asked {
-  to_move: Set<Name> = Set(),  // These drivers have a parked car to move.
-  to_stay_out: Set<Name> = Set(),  // These have one to keep outside.
-  to_retry: Set<Name> = Set(),  // These last ran out of time before someone who needs them joined.
-}
-
-// Starts waiting for the drivers who are newly asked to move or tried again, and forgets those who
+// Starts waiting for the drivers whom a new plan asks to move or tries again, and forgets those who
 // no longer matter. Nobody has to answer just to stay out.
-pub fn track(edit answers: Answers, asked: Asked, deadline: Moment, is_batch_over: Bool) {
+pub fn track(
+  edit answers: Answers,
+  cars: Map<Plate, Car>,
+  needed: Map<Plate, Need>,
+  to_move: Map<Plate, Move>,
+  deadline: Moment,
+) {
   claim silences_nobody((old answers).contents(), answers.contents())
 
+  var moving = Set<Name>(), staying_out = Set<Name>()
+  for plate, move in to_move {
+    driver = cars[plate].custody.key_holder() else continue
+    if move.task is :stay_out { staying_out.add(driver) } else { moving.add(driver) }
+  }
+
+  to_retry = tried_again(answers, cars, needed)
+  is_batch_over = needed.is_empty()
   for (name, answer) in answers.all().to_list() {
     if answer.silent_since is none {
       is_coming = answer.wait is :coming | :expected(_)
-      still_matters = asked.to_move.has(name) or (is_coming and asked.to_stay_out.has(name))
+      still_matters = moving.has(name) or (is_coming and staying_out.has(name))
       if not still_matters { answers.remove(name) }
     } else if is_batch_over {
       answers.remove(name)
-    } else if asked.to_retry.has(name) != (answer.wait is :awaited(_)) {
-      wait: Wait = if asked.to_retry.has(name) { :awaited(deadline) } else { :over }
+    } else if to_retry.has(name) != (answer.wait is :awaited(_)) {
+      wait: Wait = if to_retry.has(name) { :awaited(deadline) } else { :over }
       answers.put(name, Answer { ..answer, wait })
     }
   }
 
-  for name in asked.to_move {
+  for name in moving {
     if not answers.has(name) { answers.put(name, Answer { wait: :awaited(deadline) }) }
   }
+}
+
+// A silent driver is *tried again* while they're on the list of a departure that joined the batch
+// after they last ran out of time.
+fn tried_again(answers: Answers, cars: Map<Plate, Car>, needed: Map<Plate, Need>) -> Set<Name> {
+  var drivers = Set<Name>(), seen = Set<Plate>()
+  for leaver in needed.keys().sorted_by(plate => needed[plate].joined).reversed() {
+    need = needed[leaver]
+    :blocked(blockers) = need.outlook else continue
+    for _, plate in reverse blockers {
+      // The lists agree, so if a later departure has this car, it has all those ahead of it too.
+      if not seen.add(plate) { break }
+      driver = cars[plate].custody.key_holder() else continue
+      if answers.get(driver)?.silent_since is some(since) and since <= need.joined {
+        drivers.add(driver)
+      }
+    }
+  }
+
+  drivers
 }
 
 // Starts and stops the clocks of those who are coming, to suit their requests.

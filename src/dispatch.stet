@@ -2,7 +2,7 @@
 // part of every change but a wish, so the saved plan is never out of date.
 part proofs/dispatch
 
-import ./answers { Answer, Answers, Asked }
+import ./answers
 import ./batch
 import ./cars { Car, Departure, Directions, Outlook }
 import ./garage { Garage, Timing }
@@ -13,10 +13,10 @@ import ./needs { Need }
 import ./parking
 import ./people { Person }
 import ./promises {
-  Cars, are_timed_fairly, silences_nobody, can_be_moved, can_leave, directions_are_right, has_keys,
-  has_same_directions, has_same_lists, is_outside, is_needed, is_right_request, is_true, is_way_out,
-  keeps_its_place, keeps_what_was_said, moves_in, outlooks_are_true, requests_are_right,
-  requests_end_when_empty,
+  Cars, are_timed_fairly, silences_nobody_early, silences_nobody, can_be_moved, can_leave,
+  directions_are_right, has_keys, has_same_directions, has_same_lists, is_outside, is_needed,
+  is_right_request, is_true, is_way_out, keeps_its_place, keeps_what_was_said, moves_in,
+  outlooks_are_true, requests_are_right, requests_end_when_empty,
 }
 import ./requests { Move, Request }
 import ./room { are_alike }
@@ -45,19 +45,15 @@ pub fn refresh(edit state: State, garage: Garage, now: Moment, has_parked_as_sen
     keeps_its_place(garage.layout, (old state).cars.contents(), state.cars.contents(), plate)
   }
 
-  // Nobody falls silent, or runs out of time again, before their time is up.
-  claim every name: Name {
-    if state.answers.row(name)?.silent_since is some(since) {
-      (old state).answers.row(name) is some(was)
-        and (was.silent_since == since or was.has_run_out(garage.timing.grace, now))
-    }
-  }
+  claim silences_nobody_early(
+    (old state).answers.contents(),
+    state.answers.contents(),
+    garage.timing.grace,
+    now,
+  )
 
   cars = end_absences(edit state, now)
-  for name in answers.overdue(state.answers, garage.timing.grace, now) {
-    state.answers.put(name, Answer { wait: :over, silent_since: now })
-  }
-
+  answers.silence_overdue(edit state.answers, garage.timing.grace, now)
   leaving = batch.members(cars, garage.timing, now)
   to_spare: List<Place> = if has_parked_as_sent or state.is_sparing_places {
     parking.given_in_turn(cars, leaving, garage.layout)
@@ -72,7 +68,6 @@ pub fn refresh(edit state: State, garage: Garage, now: Moment, has_parked_as_sen
   proof needs_are_apart(garage.layout, SpecMap.of(cars), needed)
   to_move = moves.for_needs(needed)
   moves.hand_out(edit state.requests, cars, to_move)
-  asked = drivers_of(cars, needed, to_move, state.answers)
   spec before = cars
   planned = save_cars(edit state, cars, needed, to_move)
   sent = parking.directions(planned, leaving, state.answers, garage.layout)
@@ -114,7 +109,7 @@ pub fn refresh(edit state: State, garage: Garage, now: Moment, has_parked_as_sen
     state.requests.contents(),
   )
 
-  answers.track(edit state.answers, asked, now + garage.timing.patience, leaving.is_empty())
+  answers.track(edit state.answers, planned, needed, to_move, now + garage.timing.patience)
   answers.time_arrivals(edit state.answers, state.requests, now)
 }
 
@@ -161,25 +156,6 @@ pub fn resume(edit state: State, garage: Garage, now: Moment) {
 
   answers.restart_clocks(edit state.answers, now + garage.timing.patience)
   refresh(edit state, garage, now)
-}
-
-fn drivers_of(
-  cars: Map<Plate, Car>,
-  needed: Map<Plate, Need>,
-  to_move: Map<Plate, Move>,
-  answers: Answers,
-) -> Asked {
-  var asked = Asked {}
-  joined = needs.last_joined(needed)
-  for plate, move in to_move {
-    driver = cars[plate].custody.key_holder() else continue
-    if move.task is :stay_out { asked.to_stay_out.add(driver) } else { asked.to_move.add(driver) }
-    if cars[plate].silent_since(answers) is some(since) and joined.get(plate) is some(at) {
-      if since <= at { asked.to_retry.add(driver) }
-    }
-  }
-
-  asked
 }
 
 // Ends each CANT that has run out, and returns all the cars.

@@ -77,23 +77,6 @@ pub fn of_batch(
   Needs { by_car: needs, is_bent: plan.is_bent }
 }
 
-// Returns, for each car that's on a list, when the last of the departures that it blocks joined.
-pub fn last_joined(needs: Map<Plate, Need>) -> Map<Plate, Moment> {
-  var joined = Map<Plate, Moment>()
-  for leaver in needs.keys().sorted_by(plate => needs[plate].joined).reversed() {
-    need = needs[leaver]
-    :blocked(blockers) = need.outlook else continue
-
-    // The lists agree, so if a car has been seen, so have all those that are ahead of it.
-    for _, plate in reverse blockers {
-      if joined.has(plate) { break }
-      joined[plate] = need.joined
-    }
-  }
-
-  joined
-}
-
 fn add_parked(
   edit needs: Map<Plate, Need>,
   cars: ProofOnly<Cars>,

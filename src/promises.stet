@@ -263,6 +263,20 @@ pub spec fn silences_nobody(before: SpecMap<Name, Answer>, after: SpecMap<Name, 
   }
 }
 
+// Nobody falls silent, or runs out of time again, before their time is up.
+pub spec fn silences_nobody_early(
+  before: SpecMap<Name, Answer>,
+  after: SpecMap<Name, Answer>,
+  grace: Duration,
+  now: Moment,
+) -> Bool {
+  every name: Name {
+    if after.get(name)?.silent_since is some(since) {
+      before.get(name) is some(was) and (was.silent_since == since or was.has_run_out(grace, now))
+    }
+  }
+}
+
 // ## Where outside cars park
 
 pub spec fn is_given(layout: Layout, cars: Cars, plate: Plate, place: Place) -> Bool {
