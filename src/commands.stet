@@ -78,16 +78,13 @@ pub fn run(edit state: State, garage: Garage, now: Moment, who: Person, command:
         or has_same_directions((old state).cars.contents(), state.cars.contents()))
   }
 
-  given = state.cars.get(command.plate)?.given_place()
   apply(edit state, garage.layout, now, who, command)
   spec edited = state.cars.contents()
-  match command.action {
-    :want(_) => {
-      dispatch.follow_wish(edit state, garage, now, command.plate, given)
-      proof dispatch.kept_plan_stays_right(garage.layout, old state, state)
-    }
-    :park(place, _) => dispatch.refresh(edit state, garage, now, has_parked_as_sent: given == place)
-    else => dispatch.refresh(edit state, garage, now)
+  if command.action is :want(_) {
+    dispatch.follow_wish(edit state, garage, now, command.plate)
+    proof dispatch.kept_plan_stays_right(garage.layout, old state, state)
+  } else {
+    dispatch.refresh(edit state, garage, now)
   }
 
   prove every plate: Plate {
@@ -233,12 +230,10 @@ fn announce(edit state: State, plate: Plate, departure: Departure?) {
   })
 }
 
-// An outside car gives up the place that it has, so that it chooses again.
 fn want(edit state: State, layout: Layout, plate: Plate, wanted: Name?) {
   car = state.cars.get(plate) else fail Rejection.no_such_car
   if wanted is some(place) and not layout.has_star(place) { fail Rejection.no_such_place }
-  directions = if car.position is :outside { none } else { car.directions }
-  state.cars.put(plate, Car { ..car, wanted, directions })
+  state.cars.put(plate, Car { ..car, wanted })
 }
 
 fn answer(edit state: State, who: Person, plate: Plate, away_until: Moment?) {
@@ -296,6 +291,7 @@ fn park(edit state: State, layout: Layout, plate: Plate, place: Name, custody: C
 
     if known.custody == custody { car.away_until = known.away_until }
     car.asked_to_clear = known.asked_to_clear
+    state.sparing.note_park(known, place)
   } else if state.cars.size() >= max_cars {
     fail Rejection.full
   }

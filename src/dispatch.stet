@@ -25,16 +25,15 @@ import ./state { State, has_same_plan, stays_right }
 // Whether a refresh is needed though no command has called for one.
 pub fn is_due(state: State, timing: Timing, now: Moment) -> Bool {
   cars = state.cars.all().to_map()
-  state.has_lost_spared_place
+  state.sparing.needs_new_plan()
     or cars.any((_, car) => car.is_back(now))
     or not answers.overdue(state.answers, timing.grace, now).is_empty()
     or batch.members(cars, timing, now)
       .any(plate => cars[plate].departure?.outlook is some(:planned))
 }
 
-// If a car has just parked where it was sent, the plan spares the places that the others have been
-// given. It goes on doing so for as long as that makes a difference.
-pub fn refresh(edit state: State, garage: Garage, now: Moment, has_parked_as_sent: Bool = false) {
+// Makes a new plan, and saves all that follows from it.
+pub fn refresh(edit state: State, garage: Garage, now: Moment) {
   claim outlooks_are_true(garage.layout, state.cars.contents(), now + garage.timing.notice)
   claim keeps_what_was_said((old state).cars.contents(), state.cars.contents(), now)
   claim requests_are_right(state.cars.contents(), state.requests.contents())
@@ -55,16 +54,7 @@ pub fn refresh(edit state: State, garage: Garage, now: Moment, has_parked_as_sen
   cars = end_absences(edit state, now)
   answers.silence_overdue(edit state.answers, garage.timing.grace, now)
   leaving = batch.members(cars, garage.timing, now)
-  to_spare: List<Place> = if has_parked_as_sent or state.is_sparing_places {
-    parking.given_in_turn(cars, leaving, garage.layout)
-  } else {
-    []
-  }
-
-  plan = needs.of_batch(cars, leaving, state.answers, garage.layout, to_spare, now)
-  state.is_sparing_places = plan.is_bent
-  state.has_lost_spared_place = false
-  needed = plan.by_car
+  needed = needs.of_batch(cars, leaving, state.answers, edit state.sparing, garage.layout, now)
   proof needs_are_apart(garage.layout, SpecMap.of(cars), needed)
   to_move = moves.for_needs(needed)
   moves.hand_out(edit state.requests, cars, to_move)
@@ -113,9 +103,9 @@ pub fn refresh(edit state: State, garage: Garage, now: Moment, has_parked_as_sen
   answers.time_arrivals(edit state.answers, state.requests, now)
 }
 
-// Lets a car that has made a wish choose again, if it's outside. It had been `given` a place, or
-// none. There's no new plan, as that might break a tie the other way.
-pub fn follow_wish(edit state: State, garage: Garage, now: Moment, plate: Plate, given: Name?) {
+// If a car that has made a wish is outside, it gives up its place and chooses again. There's no new
+// plan, as that might break a tie the other way.
+pub fn follow_wish(edit state: State, garage: Garage, now: Moment, plate: Plate) {
   claim has_same_plan(old state, state)
   claim every other: Plate {
     state.cars.row(other)?.wanted == (old state).cars.row(other)?.wanted
@@ -128,10 +118,13 @@ pub fn follow_wish(edit state: State, garage: Garage, now: Moment, plate: Plate,
   }
 
   claim every other: Plate {
-    keeps_its_place(garage.layout, (old state).cars.contents(), state.cars.contents(), other)
+    other == plate
+      or keeps_its_place(garage.layout, (old state).cars.contents(), state.cars.contents(), other)
   }
 
-  if state.cars.get(plate)?.position is not some(:outside) { return }
+  car = state.cars.get(plate) else return
+  if car.position is not :outside { return }
+  state.cars.put(plate, Car { ..car, directions: none })
   cars = state.cars.all().to_map()
   leaving = batch.members(cars, garage.timing, now)
   sent = parking.directions(cars, leaving, state.answers, garage.layout)
@@ -143,9 +136,7 @@ pub fn follow_wish(edit state: State, garage: Garage, now: Moment, plate: Plate,
     sent,
     state.cars.contents(),
   )
-  if state.is_sparing_places and given is some(place) and not sent.values().has(:go_to(place)) {
-    state.has_lost_spared_place = true
-  }
+  state.sparing.note_wish(car, sent)
 }
 
 // The first refresh after startup. Nobody could answer while the broker was down.

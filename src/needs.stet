@@ -10,6 +10,7 @@ import ./problem { Problem }
 import ./promises { Cars, blockers_in, is_at, is_true, is_waiting }
 import ./routes { Route }
 import ./silence
+import ./sparing { Sparing }
 import ./ways { agree, is_good_plan }
 
 pub data Need { at: Moment, joined: Moment, outlook: Outlook, kept_out: List<Plate> = [] }
@@ -34,21 +35,18 @@ spec fn Leaver.is_right(self, layout: Layout, cars: Cars) -> Bool {
   is_at(layout, cars, @plate, @place) and cars.get(@plate)?.departure?.at == @at
 }
 
-// `is_bent` says that they would be different if no places had to be spared.
-pub data Needs { by_car: Map<Plate, Need>, is_bent: Bool }
-
 // Finds a need for each of `leaving`. Those of parked cars are in the order of their times.
 pub fn of_batch(
   cars: Map<Plate, Car>,
   leaving: Set<Plate>,
   answers: Answers,
+  edit sparing: Sparing,
   layout: Layout,
-  to_spare: [Place],
   now: Moment,
-) -> Needs {
-  claim every plate in leaving { result.by_car.has(plate) }
-  claim all_agree(result.by_car)
-  claim every plate, need in result.by_car { need.is_right(layout, SpecMap.of(cars), plate) }
+) -> Map<Plate, Need> {
+  claim every plate in leaving { result.has(plate) }
+  claim all_agree(result)
+  claim every plate, need in result { need.is_right(layout, SpecMap.of(cars), plate) }
 
   var needs = Map<Plate, Need>(), leavers = List<Leaver>()
   for plate in leaving {
@@ -72,9 +70,10 @@ pub fn of_batch(
   joined = Map.of(leavers, leaver => (leaver.place, leaver.joined))
   limits = silence.limits(layout, ground.spots, joined)
   places = leavers.map(leaver => leaver.place)
-  plan = routes.plan(Problem { layout, spots: ground.spots, leavers: places, limits }, to_spare)
-  add_parked(edit needs, proof_only(SpecMap.of(cars)), ground, leavers, plan.routes, layout)
-  Needs { by_car: needs, is_bent: plan.is_bent }
+  problem = Problem { layout, spots: ground.spots, leavers: places, limits }
+  found = routes.through(problem, sparing.choose_plan(problem, cars, leaving))
+  add_parked(edit needs, proof_only(SpecMap.of(cars)), ground, leavers, found, layout)
+  needs
 }
 
 fn add_parked(

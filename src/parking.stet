@@ -56,18 +56,9 @@ pub fn directions(
   sent
 }
 
-fn turn_of(plate: Plate, car: Car) -> (Bool, Size, Plate) {
+// Outside cars keep and choose their places in this order.
+pub fn turn_of(plate: Plate, car: Car) -> (Bool, Size, Plate) {
   (car.is_arrival, car.queue_number, plate)
-}
-
-// Returns the starred places that have been given to cars that aren't `leaving`, in their turns.
-pub fn given_in_turn(cars: Map<Plate, Car>, leaving: Set<Plate>, layout: Layout) -> List<Place> {
-  cars
-    .filter((plate, car) => car.given_place() is not none and not leaving.has(plate))
-    .keys()
-    .sorted_by(plate => turn_of(plate, cars[plate]))
-    .filter_map(plate => layout.find(try cars[plate].given_place()))
-    .filter(place => layout.starred.has(place))
 }
 
 fn to_directions(layout: Layout, found: Place?) -> Directions {

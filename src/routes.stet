@@ -1,12 +1,10 @@
 // Finds each departing car's way out, and the order in which the cars on it have to move.
 part proofs/routes
 
-import ./choice
 import ./layout { Layout, Place, exit }
 import ./problem { Problem }
 import ./review
 import ./search { Cheapest, is_settled, pays_for }
-import ./sparing
 import ./spots { Spot, are_car_tolls, car_tolls }
 import ./ways { agree, all_agree, is_clear, is_fair, is_good_plan, is_in_the_way, is_sound }
 
@@ -15,24 +13,13 @@ pub data Route {
   blockers: List<Place>,  // The cars that have to drive out, in the order that they have to go.
 }
 
-// `is_bent` says that it would be different if no places had to be spared.
-pub data Plan { routes: List<Route?>, is_bent: Bool }
-
-// Finds a route for each leaver, or none for a car that has no way out. Once two routes meet,
-// they go on together to the exit, so they never disagree about which car goes first.
-pub fn plan(problem: Problem, to_spare: [Place]) -> Plan {
-  proved require problem.spots.size == problem.layout.names.size
-  claim is_good_plan(problem.layout, problem.spots, problem.leavers, result.routes)
-
-  usual = choice.open_places(problem)
-  bent = sparing.other_plan(problem, usual, to_spare)
-  is_bent = bent is not none
-  Plan { routes: plan_through(problem, bent else usual), is_bent }
-}
-
+// Finds a route through the open places for each leaver, or none for a car that has no way out.
+// Once two routes meet, they go on together to the exit, so they never disagree about which car
+// goes first.
+//
 // The choice of open places is only tested, so it's taken as a proposal. If it would hold someone
 // up for nothing, each car takes its own best way instead, which may disturb more cars in all.
-fn plan_through(problem: Problem, is_open: [Bool]) -> List<Route?> {
+pub fn through(problem: Problem, is_open: [Bool]) -> List<Route?> {
   proved require problem.spots.size == problem.layout.names.size
   claim is_good_plan(problem.layout, problem.spots, problem.leavers, result)
 

@@ -1,6 +1,8 @@
 // The plans are compared with a slow model, which tries every set of cars that could be moved.
 import random
+import ./choice
 import ./silence
+import ./sparing
 import ./spots { Blocker }
 
 // What a test can put at a place. A car that's `leaving` is in the batch, one that's `asked` is in
@@ -48,6 +50,13 @@ fn pose<T: Owned>(
   planner(Problem { layout: garage, spots, leavers, limits })
 }
 
+// Returns the routes that spare the `given` places, if they're different from the usual ones.
+fn sparing_routes(problem: Problem, given: [Place]) -> List<Route?>? {
+  through(problem, try sparing.other_plan(problem, choice.open_places(problem), given))
+}
+
+fn usual_routes(problem: Problem) -> List<Route?> { through(problem, choice.open_places(problem)) }
+
 // Returns the blockers of each departing car, as in "a1 a2, stuck". The `given` places have to be
 // spared.
 fn blockers(lanes: Str, cars: [(Text, Kind)], leavers: [Text], given: [Text] = []) -> Text {
@@ -57,7 +66,7 @@ fn blockers(lanes: Str, cars: [(Text, Kind)], leavers: [Text], given: [Text] = [
 
   places = leavers.map(name => place_named(garage, name))
   to_spare = given.map(name => place_named(garage, name))
-  routes = pose(garage, kinds, places, [], problem => plan(problem, to_spare).routes)
+  routes = pose(garage, kinds, places, [], it => sparing_routes(it, to_spare) else usual_routes(it))
   for found in routes {
     expect not to_spare.any(place => found?.way.has(place) == true)
   }
@@ -182,7 +191,7 @@ fn Puzzle.routes_through(self, is_open: [Bool]) -> List<Route?> {
 
 // The review would hide a bad choice of places, so this also expects that it never has to step in.
 fn Puzzle.solve(self) -> List<Route?> {
-  routes = @pose(problem => plan(problem, []).routes)
+  routes = @pose(problem => usual_routes(problem))
   expect routes == @routes_through(@pose(problem => choice.open_places(problem)))
   routes
 }
@@ -499,17 +508,17 @@ fn check_sparing(take puzzle: Puzzle, seed: Int) {
 
     puzzle.spots[filled] = :parked
     usual = puzzle.solve()
-    spared = puzzle.pose(problem => plan(problem, given))
-    expect puzzle.allows(spared.routes, given) and puzzle.is_fair(spared.routes)
-    expect spared.is_bent != puzzle.allows(usual, given)
-    expect spared.is_bent or spared.routes == usual
-    moved = moved_cars(spared.routes).sorted()
+    other = puzzle.pose(problem => sparing_routes(problem, given))
+    expect (other is none) == puzzle.allows(usual, given)
+    spared = other else usual
+    expect puzzle.allows(spared, given) and puzzle.is_fair(spared)
+    moved = moved_cars(spared).sorted()
     expect moved == moved_cars(routes).sorted() or moved == moved_cars(usual).sorted()
-    for i, found in spared.routes {
+    for i, found in spared {
       if found is some(route) { expect puzzle.serves(puzzle.leavers[i], route.blockers) }
     }
 
-    routes = spared.routes
+    routes = spared
     puzzle.follow(routes)
   }
 }
@@ -573,7 +582,7 @@ test "a proposal is kept if it's fair, and otherwise replaced by a plan that is"
     puzzle = half_cleared(seed, size, max_leavers)
     is_open = List.filled_by(size + 1, place => place == exit or rng.below(5) > 0)
     proposed = puzzle.routes_through(is_open)
-    routes = puzzle.pose(problem => plan_through(problem, is_open))
+    routes = puzzle.pose(problem => through(problem, is_open))
     expect puzzle.is_fair(routes)
     expect (routes == proposed) == puzzle.is_fair(proposed)
   }
@@ -589,5 +598,5 @@ test "a proposal that sends a car past a blocker that it could skip is replaced"
 
   is_open = [true, true, true, false, true]
   expect moved_cars(puzzle.routes_through(is_open)) == [1, 2]
-  expect moved_cars(puzzle.pose(problem => plan_through(problem, is_open))) == [1]
+  expect moved_cars(puzzle.pose(problem => through(problem, is_open))) == [1]
 }

@@ -1,13 +1,81 @@
-// Bends a plan so that it *spares* the places that outside cars have been sent to. No more cars
-// have to move, but a departure may take another way, and a car that has driven out may stay out
-// for it.
+// Keeps a car that parks where it was sent from costing another outside car its place.
+//
+// The usual plan takes no notice of the places that have been given, and after such a PARK it might
+// route a departure through one. A plan that *spares* them moves no more cars, but a departure may
+// take another way, and a car that has driven out may stay out for it.
+//
+// Sparing begins in `note_park`, and lasts until `choose_plan` finds that it makes no difference.
+import server/store
+import ./cars { Car, Directions }
 import ./choice
 import ./exact
-import ./layout { Place }
+import ./layout { Layout, Place }
+import ./names { Name, Plate }
+import ./parking
 import ./problem { Problem }
 import ./quick
 import ./search { reachable }
 import ./spots { Spot }
+
+// This is saved, or the next change or a restart would take the place after all.
+pub type Sparing { stage: Stage = :off }
+
+type Stage =
+  | off
+  | on
+  | outdated  // It's on, but a place has been given up, so a car may be staying out for nothing.
+
+pub Sparing is store.Row {
+  version = 2
+
+  // Older brokers saved whether it was on.
+  fn upgrade(take old: Bool) -> Sparing {
+    Sparing { stage: if old { :on } else { :off } }
+  }
+}
+
+pub fn Sparing.new() -> Sparing { Sparing {} }
+
+// `car` is as it was before the PARK.
+pub fn Sparing.note_park(edit self, car: Car, place: Name) {
+  if car.given_place() == place { @stage = :on }
+}
+
+// `car` is as it was before the WANT, and `sent` has the outside cars' directions since then.
+// A wish makes no new plan, so the timer has to.
+pub fn Sparing.note_wish(edit self, car: Car, sent: Map<Plate, Directions>) {
+  place = car.given_place() else return
+  if @stage is :on and not sent.values().has(:go_to(place)) { @stage = :outdated }
+}
+
+pub fn Sparing.needs_new_plan(self) -> Bool { @stage is :outdated }
+
+// Returns the plan to follow, which is the usual one unless that costs a place while sparing is on.
+pub fn Sparing.choose_plan(
+  edit self,
+  problem: Problem,
+  cars: Map<Plate, Car>,
+  leaving: Set<Plate>,
+) -> List<Bool> {
+  usual = choice.open_places(problem)
+  if @stage is :off { return usual }
+
+  other = other_plan(problem, usual, given_in_turn(cars, leaving, problem.layout))
+  @stage = if other is none { :off } else { :on }
+  other else usual
+}
+
+// Returns the starred places that have been given to cars that aren't `leaving`, in their turns.
+fn given_in_turn(cars: Map<Plate, Car>, leaving: Set<Plate>, layout: Layout) -> List<Place> {
+  cars
+    .filter((plate, car) => car.given_place() is not none and not leaving.has(plate))
+    .keys()
+    .sorted_by(plate => parking.turn_of(plate, cars[plate]))
+    .filter_map(plate => layout.find(try cars[plate].given_place()))
+    .filter(place => layout.starred.has(place))
+}
+
+// ## Finding a plan that spares
 
 // Returns other places to open than the `usual` ones, if that saves any of the `given` places. If
 // they can't all be saved, the earlier ones come first.

@@ -7,6 +7,7 @@ import ./layout { Layout }
 import ./names { Plate }
 import ./promises { directions_are_right, has_same_lists, outlooks_are_true, requests_are_right }
 import ./requests { Request }
+import ./sparing { Sparing }
 
 pub const max_cars = 10_000
 
@@ -23,10 +24,7 @@ pub data State {
   cars: store.Table<Plate, Car, store.InMemory, CarIndexes> = store.Table(max_rows: max_cars),
   requests: store.Table<Text, Request> = store.Table(),  // by Person.key
   answers: Answers = store.Table(),
-  // The plan has been bent, so that outside cars keep their places.
-  is_sparing_places: Bool = false,
-  // A wish has since made a car give up one of those, so another may be staying out for nothing.
-  has_lost_spared_place: Bool = false,
+  sparing: Sparing = Sparing(),
 }
 
 // Whether all that the tables say is the same, apart from wishes and where outside cars are sent.
@@ -54,7 +52,10 @@ spec fn keeps_requests_right(before: State, after: State) -> Bool {
   }
 }
 
-pub State is store.Tables
+pub State is store.Tables {
+  sparing as "is_sparing_places"
+  removed = ["has_lost_spared_place"]  // This only called for a new plan, which every start makes.
+}
 
 pub State is saved_state.Stored {
   // This runs after every change, and nothing is saved if the rule is broken.

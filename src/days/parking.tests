@@ -1,6 +1,7 @@
 // Where outside cars park, on random days.
 import ../layout
 import ../names { Plate }
+import ../sparing { Sparing }
 import ./checks { model_of }
 import ./client { Client }
 import ./day { Day, everyone, pending_notices }
@@ -44,7 +45,7 @@ test "stars change no notice but GOTO and NOPLACE, unless a place has to be spar
   days[1].broker.garage.layout = layout.parse(days[1].lanes)
   for _ in 0..20 {
     for edit day in days { take_parking_step(edit day) }
-    if days[0].may_spare and days[0].broker.state.is_sparing_places { return }
+    if days[0].may_spare and days[0].broker.state.sparing != Sparing() { return }
     for name in everyone {
       expect Client { ..days[0].clients[name], directions: Map() } == days[1].clients[name]
     }
@@ -78,19 +79,19 @@ fn check_parking_as_sent(edit day: Day) {
     car = day.pick(sent.keys())
     line = "PARK {car} {sent[car] else panic("it has a place")}"
 
-    // The plan is only bent if the one that takes no notice of places would lose one.
-    var unbent = copy day.broker
-    unbent.state.is_sparing_places = false
-    _ = unbent.state.cars.update(Plate.of(car) else panic("not a plate"), it => {
+    // A broker that spares nothing has to send the same lines, unless it would lose a place.
+    var usual = copy day.broker
+    usual.state.sparing = Sparing()
+    _ = usual.state.cars.update(Plate.of(car) else panic("not a plate"), it => {
       it.directions = none
     })
 
-    unbent.run("desk", line)
+    usual.run("desk", line)
     day.send(line)
-    if not unbent.state.cars.all()
+    if not usual.state.cars.all()
         .to_map()
         .any((other, it) => sent.has(other) and other != car and it.given_place() != sent[other]) {
-      expect pending_notices(copy day.broker) == pending_notices(unbent)
+      expect pending_notices(copy day.broker) == pending_notices(usual)
     }
 
     day.listen_and_check()
