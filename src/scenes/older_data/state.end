@@ -1,0 +1,2 @@
+
+2109565096 6156 30 2 2660
