@@ -5,7 +5,7 @@ import ./cars { Car }
 import ./names { Name, Plate }
 import ./needs { Need }
 import ./people { Person }
-import ./promises { are_timed_fairly, silences_nobody_early, silences_nobody }
+import ./promises { are_timed_fairly, silences_nobody, silences_nobody_early }
 import ./requests { Move, Requests }
 
 // What the broker is waiting for a driver to do.

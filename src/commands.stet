@@ -8,13 +8,13 @@ import ./names { Name, Plate }
 import ./parking
 import ./people { Person }
 import ./promises {
-  Cars, are_timed_fairly, directions_are_right, has_same_directions, is_away, is_outside,
-  keeps_absences, keeps_its_place, leaves_others_alone, outlooks_are_true, own_car,
-  requests_are_right, requests_end_when_empty,
+  Cars, are_timed_fairly, directions_are_right, gives_up_place, has_same_directions, has_same_plan,
+  is_away, is_outside, keeps_absences, keeps_its_place, leaves_others_alone, outlooks_are_true,
+  own_car, refusal, requests_are_right, requests_end_when_empty, stays_right, wishes_follow,
 }
-import ./protocol { Action, Command }
+import ./protocol { Command }
 import ./rejection { Rejection }
-import ./state { State, has_same_plan, max_cars, stays_right }
+import ./state { State, max_cars }
 
 pub fn run(edit state: State, garage: Garage, now: Moment, who: Person, command: Command) {
   spec plans_again = command.action is not :want(_)
@@ -102,39 +102,12 @@ pub fn run(edit state: State, garage: Garage, now: Moment, who: Person, command:
   }
 }
 
-spec fn gives_up_place(command: Command, plate: Plate) -> Bool {
-  plate == command.plate and command.action is :leave(_) | :stay | :want(_)
-}
-
 // Whether the command gives out no directions, and takes away no others from an outside car.
 spec fn leaves_directions(before: Cars, after: Cars, command: Command) -> Bool {
   every plate: Plate {
     after.get(plate)?.directions == before.get(plate)?.directions
       or (after.get(plate)?.directions is none
         and (gives_up_place(command, plate) or not is_outside(after, plate)))
-  }
-}
-
-// Why a driver may not do this with a plate, where `own` is their car with that plate, if any.
-spec fn refusal(layout: Layout, own: Car?, action: Action) -> Rejection? {
-  if action is :park(_, _) | :arrive(_) | :pull_out | :forget { return :not_allowed }
-  car = own else return :no_such_car
-  if action is :want(some(place)) and not layout.has_star(place) { return :no_such_place }
-  is_answer = action is :can_come | :cannot_come(_)
-  if is_answer and car.custody is not :driver_has_keys(_) { :not_allowed } else { none }
-}
-
-// Rule 16: only WANT gives a car a wish, which lasts until another WANT, GONE or a change of
-// driver.
-spec fn wishes_follow(before: Cars, after: Cars, command: Command) -> Bool {
-  every plate: Plate {
-    if after.get(plate) is some(car) {
-      car.wanted == match (command.action, before.get(plate)) {
-        (:want(place), _) if plate == command.plate => place
-        (_, some(was)) if was.custody.driver() == car.custody.driver() => was.wanted
-        else => none
-      }
-    }
   }
 }
 

@@ -13,14 +13,14 @@ import ./needs { Need }
 import ./parking
 import ./people { Person }
 import ./promises {
-  Cars, are_timed_fairly, silences_nobody_early, silences_nobody, can_be_moved, can_leave,
-  directions_are_right, has_keys, has_same_directions, has_same_lists, is_outside, is_needed,
+  Cars, are_alike_for_leaving, are_timed_fairly, can_leave, directions_are_right,
+  directions_suit_lists, has_keys, has_same_directions, has_same_plan, is_needed, is_outside,
   is_right_request, is_true, is_way_out, keeps_its_place, keeps_what_was_said, moves_in,
-  outlooks_are_true, requests_are_right, requests_end_when_empty,
+  only_wishes_and_directions_differ, outlooks_are_true, requests_are_right, requests_end_when_empty,
+  silences_nobody, silences_nobody_early, stays_right,
 }
 import ./requests { Move, Request }
-import ./room { are_alike }
-import ./state { State, has_same_plan, stays_right }
+import ./state { State }
 
 // Whether a refresh is needed though no command has called for one.
 pub fn is_due(state: State, timing: Timing, now: Moment) -> Bool {

@@ -8,12 +8,12 @@ import ./floor { survey }
 import ./layout { Layout, Place }
 import ./names { Plate }
 import ./promises {
-  Cars, all_can_park, are_all_directed, can_add, directions_are_right, given_places,
-  given_to_others, has_same_directions, keeps_its_place, is_free, is_given, is_in_batch, is_outside,
-  is_spare, nobody_waits_needlessly, outlooks_are_true,
+  Cars, all_can_park, are_alike_for_parking, can_add, directions_are_right, given_places,
+  given_to_others, has_same_directions, is_available, is_free, is_given, is_in_batch, is_outside,
+  keeps_its_place, nobody_waits_needlessly, outlooks_are_true,
 }
 import ./ranking
-import ./room { Room, all_fit, are_alike, fewer_fit, is_no_harder, lists_survive, spare_alike }
+import ./room { Room, all_fit, fewer_fit, is_no_harder, lists_survive, same_are_available }
 
 // Returns directions for each outside car, unless the layout has no stars.
 pub fn directions(
@@ -141,7 +141,7 @@ fn choose(
 
   offers = untried.keys().filter(place => space.offers(layout, plate, place))
   prove every place in untried {
-    if is_spare(layout, space.cars, plate, place) { offers.has(place) }
+    if is_available(layout, space.cars, plate, place) { offers.has(place) }
   }
 
   if offers.is_empty() { return }
@@ -168,7 +168,7 @@ fn give(
   space: Room,
   layout: Layout,
 ) -> Bool {
-  proved require space.is_right(layout) and is_spare(layout, space.cars, plate, place)
+  proved require space.is_right(layout) and is_available(layout, space.cars, plate, place)
   proved require are_allowed(layout, space.cars, given)
   claim are_allowed(layout, space.cars, given)
   claim if result {

@@ -5,10 +5,15 @@ import ./cars { Car, Outlook }
 import ./layout { Layout, Place, exit }
 import ./names { Name, Plate }
 import ./people { Person }
+import ./protocol { Action, Command }
+import ./rejection { Rejection }
 import ./requests { Move, Request, Task }
+import ./state { State }
 import ./ways { has_open_way }
 
 pub type Cars = SpecMap<Plate, Car>
+
+// ## Lists
 
 pub spec fn is_at(layout: Layout, cars: Cars, plate: Plate, place: Place) -> Bool {
   cars.get(plate)?.position is some(:parked(name)) and layout.find(name) == place
@@ -94,6 +99,8 @@ pub spec fn outlooks_are_true(layout: Layout, cars: Cars, horizon: Moment) -> Bo
     }
   }
 }
+
+// ## What people have said
 
 // Whether all that people have said of a car still stands, apart from a CANT that has run out.
 pub spec fn stands(was: Car, car: Car, now: Moment) -> Bool {
@@ -384,7 +391,7 @@ pub spec fn lists_work(layout: Layout, cars: Cars, taken: [Place]) -> Bool {
 }
 
 // Whether the place is starred and empty, and is owed to no car but this one, once it's released.
-pub spec fn is_spare(layout: Layout, cars: Cars, plate: Plate, place: Place) -> Bool {
+pub spec fn is_available(layout: Layout, cars: Cars, plate: Plate, place: Place) -> Bool {
   layout.starred.has(place) and is_free(layout, cars, [], [], place) and every other: Plate {
     if is_owed(layout, cars, other, place) {
       other == plate and is_released_to(layout, cars, other, place)
@@ -424,7 +431,7 @@ pub spec fn all_can_park(layout: Layout, cars: Cars) -> Bool {
   all_get_in(layout, cars, given_places(layout, cars)) and every plate: Plate {
     every place: Place {
       if is_given(layout, cars, plate, place) {
-        is_spare(layout, cars, plate, place) and every other: Plate {
+        is_available(layout, cars, plate, place) and every other: Plate {
           if is_given(layout, cars, other, place) { other == plate }
         }
       }
@@ -437,7 +444,7 @@ pub spec fn nobody_waits_needlessly(layout: Layout, cars: Cars) -> Bool {
   every plate: Plate {
     if cars.get(plate)?.directions is some(:no_place) and not is_in_batch(cars, plate) {
       every place: Place {
-        not (is_spare(layout, cars, plate, place)
+        not (is_available(layout, cars, plate, place)
           and can_add(layout, cars, given_places(layout, cars), place))
       }
     }
@@ -473,21 +480,95 @@ pub spec fn keeps_its_place(layout: Layout, before: Cars, after: Cars, plate: Pl
     if is_given(layout, before, plate, place)
         and is_outside(after, plate)
         and not is_in_batch(after, plate)
-        and is_spare(layout, after, plate, place)
+        and is_available(layout, after, plate, place)
         and can_add(layout, after, given_to_others(layout, before, plate), place) {
       is_given(layout, after, plate, place)
     }
   }
 }
 
-// Whether the cars only differ in their wishes and directions.
-pub spec fn has_same_lists(before: Cars, after: Cars) -> Bool {
+// ## Wishes
+
+// Whether the command has the car choose its place again.
+pub spec fn gives_up_place(command: Command, plate: Plate) -> Bool {
+  plate == command.plate and command.action is :leave(_) | :stay | :want(_)
+}
+
+// Rule 16: only WANT gives a car a wish, which lasts until another WANT, GONE or a change of
+// driver.
+pub spec fn wishes_follow(before: Cars, after: Cars, command: Command) -> Bool {
   every plate: Plate {
-    match (before.get(plate), after.get(plate)) {
+    if after.get(plate) is some(car) {
+      car.wanted == match (command.action, before.get(plate)) {
+        (:want(place), _) if plate == command.plate => place
+        (_, some(was)) if was.custody.driver() == car.custody.driver() => was.wanted
+        else => none
+      }
+    }
+  }
+}
+
+// Whether all that the tables say is the same, apart from wishes and where outside cars are sent.
+pub spec fn has_same_plan(before: State, after: State) -> Bool {
+  identical(after.requests, before.requests)
+    and identical(after.answers, before.answers)
+    and only_wishes_and_directions_differ(before.cars.contents(), after.cars.contents())
+}
+
+// Whether the lists, the requests and the directions are right, if they were before.
+pub spec fn stays_right(layout: Layout, before: State, after: State) -> Bool {
+  (every horizon: Moment {
+    if outlooks_are_true(layout, before.cars.contents(), horizon) {
+      outlooks_are_true(layout, after.cars.contents(), horizon)
+        and if directions_are_right(layout, before.cars.contents()) {
+          directions_are_right(layout, after.cars.contents())
+        }
+    }
+  }) and keeps_requests_right(before, after)
+}
+
+pub spec fn keeps_requests_right(before: State, after: State) -> Bool {
+  if requests_are_right(before.cars.contents(), before.requests.contents()) {
+    requests_are_right(after.cars.contents(), after.requests.contents())
+  }
+}
+
+// Whether the directions are right, so long as the lists are.
+pub spec fn directions_suit_lists(layout: Layout, cars: Cars) -> Bool {
+  every horizon: Moment {
+    if outlooks_are_true(layout, cars, horizon) { directions_are_right(layout, cars) }
+  }
+}
+
+// ## Comparing two sets of cars
+// The first of these implies the next two, which each compare just what one kind of promise depends
+// on. Neither of those implies the other.
+
+pub spec fn only_wishes_and_directions_differ(one: Cars, other: Cars) -> Bool {
+  every plate: Plate {
+    match (one.get(plate), other.get(plate)) {
       (none, none) => true
       (some(was), some(car)) => car == Car { ..was, wanted: car.wanted, directions: car.directions }
       else => false
     }
+  }
+}
+
+// The same outlooks are true of both.
+pub spec fn are_alike_for_leaving(one: Cars, other: Cars) -> Bool {
+  every plate: Plate {
+    one.get(plate)?.position == other.get(plate)?.position
+      and can_be_moved(one, plate) == can_be_moved(other, plate)
+  }
+}
+
+// The same places could be given out in both.
+pub spec fn are_alike_for_parking(one: Cars, other: Cars) -> Bool {
+  every plate: Plate {
+    one.get(plate)?.position == other.get(plate)?.position
+      and one.get(plate)?.departure == other.get(plate)?.departure
+      and one.get(plate)?.vacated_place() == other.get(plate)?.vacated_place()
+      and one.get(plate)?.released_to == other.get(plate)?.released_to
   }
 }
 
@@ -520,4 +601,13 @@ pub spec fn leaves_others_alone(before: Cars, after: Cars, driver: Name, now: Mo
       else => false
     }
   }
+}
+
+// Why a driver may not do this with a plate, where `own` is their car with that plate, if any.
+pub spec fn refusal(layout: Layout, own: Car?, action: Action) -> Rejection? {
+  if action is :park(_, _) | :arrive(_) | :pull_out | :forget { return :not_allowed }
+  car = own else return :no_such_car
+  if action is :want(some(place)) and not layout.has_star(place) { return :no_such_place }
+  is_answer = action is :can_come | :cannot_come(_)
+  if is_answer and car.custody is not :driver_has_keys(_) { :not_allowed } else { none }
 }

@@ -6,15 +6,15 @@ import ./floor { Floor, place_of }
 import ./layout { Layout, Place }
 import ./names { Plate }
 import ./promises {
-  Cars, all_get_in, blockers_of, can_add, can_leave, is_true, is_way_out, list_works,
-  needs_them_all, order_works, outlooks_are_true, free_places, gets_out, has_list, is_at, is_free,
-  is_spare, lists_work, released_places,
+  Cars, all_get_in, are_alike_for_parking, blockers_of, can_add, can_leave, free_places, gets_out,
+  has_list, is_at, is_available, is_free, is_true, is_way_out, list_works, lists_work,
+  needs_them_all, order_works, outlooks_are_true, released_places,
 }
 import ./search
 import ./ways { exit_has_way, has_open_way, is_open_way, stays_open, way_goes_on }
 
 // Cars are only sent to places with an empty way from the street, and a list only needs those to
-// get its first car out. If a later car could use them, the list would have a car to spare, which
+// get its first car out. If a later car could use them, the list would have a needless car, which
 // rule 8 forbids. So just the `first_cars` have to be checked.
 pub type Room {
   pub readonly ground: Floor,
@@ -92,7 +92,7 @@ fn can_reach_all(layout: Layout, take is_open: List<Bool>, taken: [Place], goals
 // Whether the place is starred and empty, and isn't being kept for a departure or for another car.
 pub fn Room.offers(self, layout: Layout, plate: Plate, place: Place) -> Bool {
   proved require @is_right(layout)
-  claim result == is_spare(layout, @cars, plate, place)
+  claim result == is_available(layout, @cars, plate, place)
 
   layout.starred.has(place) and match @ground.spots[place] {
     :empty => true

@@ -3,9 +3,8 @@ import server/saved_state
 import server/store
 import ./answers { Answers }
 import ./cars { Car }
-import ./layout { Layout }
 import ./names { Plate }
-import ./promises { directions_are_right, has_same_lists, outlooks_are_true, requests_are_right }
+import ./promises { keeps_requests_right }
 import ./requests { Request }
 import ./sparing { Sparing }
 
@@ -25,31 +24,6 @@ pub data State {
   requests: store.Table<Text, Request> = store.Table(),  // by Person.key
   answers: Answers = store.Table(),
   sparing: Sparing = Sparing(),
-}
-
-// Whether all that the tables say is the same, apart from wishes and where outside cars are sent.
-pub spec fn has_same_plan(before: State, after: State) -> Bool {
-  identical(after.requests, before.requests)
-    and identical(after.answers, before.answers)
-    and has_same_lists(before.cars.contents(), after.cars.contents())
-}
-
-// Whether the lists, the requests and the directions are right, if they were before.
-pub spec fn stays_right(layout: Layout, before: State, after: State) -> Bool {
-  (every horizon: Moment {
-    if outlooks_are_true(layout, before.cars.contents(), horizon) {
-      outlooks_are_true(layout, after.cars.contents(), horizon)
-        and if directions_are_right(layout, before.cars.contents()) {
-          directions_are_right(layout, after.cars.contents())
-        }
-    }
-  }) and keeps_requests_right(before, after)
-}
-
-spec fn keeps_requests_right(before: State, after: State) -> Bool {
-  if requests_are_right(before.cars.contents(), before.requests.contents()) {
-    requests_are_right(after.cars.contents(), after.requests.contents())
-  }
 }
 
 pub State is store.Tables {

@@ -16,7 +16,7 @@ import ./state { database }
 
 const max_line_size = 512
 
-// Each command makes a new plan, and may notify other people.
+// Every command but WANT makes a new plan, and any of them may notify other people.
 const driver_pace = rate.Rate { name: "driver commands", n: 60, per: 1m }
 
 pub const options: listener.Options = listener.Options {

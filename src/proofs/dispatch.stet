@@ -34,15 +34,8 @@ spec fn has_plan(
   }
 }
 
-spec fn are_parked_alike(one: Cars, other: Cars) -> Bool {
-  every plate: Plate {
-    one.get(plate)?.position == other.get(plate)?.position
-      and can_be_moved(one, plate) == can_be_moved(other, plate)
-  }
-}
-
 proof fn can_still_leave(layout: Layout, one: Cars, other: Cars, gone: [Plate], plate: Plate) {
-  require are_parked_alike(one, other)
+  require are_alike_for_leaving(one, other)
   claim can_leave(layout, one, gone, plate) == can_leave(layout, other, gone, plate)
 
   prove every way: List<Place> {
@@ -51,7 +44,7 @@ proof fn can_still_leave(layout: Layout, one: Cars, other: Cars, gone: [Plate], 
 }
 
 proof fn is_still_true(layout: Layout, one: Cars, other: Cars, plate: Plate, outlook: Outlook) {
-  require are_parked_alike(one, other), is_true(layout, one, plate, outlook)
+  require are_alike_for_leaving(one, other), is_true(layout, one, plate, outlook)
   claim is_true(layout, other, plate, outlook)
 
   prove every gone: List<Plate> {
@@ -161,14 +154,7 @@ proof fn saved_requests_are_right(
   }
 }
 
-// ## A wish keeps the plan
-
-// Whether the directions are right, so long as the lists are.
-pub spec fn directions_suit_lists(layout: Layout, cars: Cars) -> Bool {
-  every horizon: Moment {
-    if outlooks_are_true(layout, cars, horizon) { directions_are_right(layout, cars) }
-  }
-}
+// ## New directions keep the plan
 
 proof fn redirected_cars_are_right(
   layout: Layout,
@@ -198,7 +184,7 @@ proof fn redirected_cars_are_right(
 }
 
 proof fn outlooks_stay_true(layout: Layout, one: Cars, other: Cars, horizon: Moment) {
-  require has_same_lists(one, other), outlooks_are_true(layout, one, horizon)
+  require only_wishes_and_directions_differ(one, other), outlooks_are_true(layout, one, horizon)
   claim outlooks_are_true(layout, other, horizon)
 
   prove every plate: Plate {
@@ -213,7 +199,7 @@ proof fn outlooks_stay_true(layout: Layout, one: Cars, other: Cars, horizon: Mom
 }
 
 proof fn requests_stay_right(one: Cars, other: Cars, asked: SpecMap<Text, Request>) {
-  require has_same_lists(one, other)
+  require only_wishes_and_directions_differ(one, other)
   claim if requests_are_right(one, asked) { requests_are_right(other, asked) }
 }
 

@@ -4,7 +4,7 @@ part of parking
 spec fn are_allowed(layout: Layout, cars: Cars, given: Map<Plate, Place>) -> Bool {
   opaque
   all_fit(layout, cars, given.values()) and every plate, place in given {
-    is_spare(layout, cars, plate, place) and every other, its in given {
+    is_available(layout, cars, plate, place) and every other, its in given {
       if its == place { other == plate }
     }
   }
@@ -36,12 +36,12 @@ spec fn are_ruled_out(
 }
 
 spec fn has_tried_all(layout: Layout, cars: Cars, untried: Set<Place>, plate: Plate) -> Bool {
-  every place in untried { not is_spare(layout, cars, plate, place) }
+  every place in untried { not is_available(layout, cars, plate, place) }
 }
 
 spec fn has_no_choice(layout: Layout, cars: Cars, given: Map<Plate, Place>, plate: Plate) -> Bool {
   every place: Place {
-    not (is_spare(layout, cars, plate, place) and can_add(layout, cars, given.values(), place))
+    not (is_available(layout, cars, plate, place) and can_add(layout, cars, given.values(), place))
   }
 }
 
@@ -103,7 +103,7 @@ proof fn given_places_are_right(
   horizon: Moment,
 ) {
   require tells_of(layout, cars, given, sent), not layout.starred.is_empty()
-  require are_alike(cars, saved),
+  require are_alike_for_parking(cars, saved),
     every plate: Plate { saved.get(plate)?.directions == sent.get(plate) }
   require outlooks_are_true(layout, saved, horizon)
   claim directions_are_right(layout, saved)
@@ -116,7 +116,7 @@ proof fn given_places_are_right(
   }
 
   prove every place in taken { given.values().has(place) }
-  spare_alike(layout, cars, saved)
+  same_are_available(layout, cars, saved)
   fewer_fit(layout, cars, saved, given.values(), taken)
   lists_survive(layout, saved, taken, horizon)
   is_no_harder(layout, saved, cars, taken, given.values())
@@ -132,7 +132,7 @@ pub proof fn saved_directions_are_right(
   horizon: Moment,
 ) {
   require are_good(layout, cars, sent), outlooks_are_true(layout, saved, horizon)
-  require are_alike(cars, saved),
+  require are_alike_for_parking(cars, saved),
     every plate: Plate { saved.get(plate)?.directions == sent.get(plate) }
   claim directions_are_right(layout, saved)
 
@@ -149,7 +149,9 @@ pub proof fn saved_directions_are_right(
 }
 
 pub proof fn directions_stay_right(layout: Layout, one: Cars, other: Cars) {
-  require are_alike(one, other), has_same_directions(one, other), directions_are_right(layout, one)
+  require are_alike_for_parking(one, other),
+    has_same_directions(one, other),
+    directions_are_right(layout, one)
   claim directions_are_right(layout, other)
 
   given = given_places(layout, one)
@@ -160,7 +162,7 @@ pub proof fn directions_stay_right(layout: Layout, one: Cars, other: Cars) {
     }
   }
 
-  spare_alike(layout, one, other)
+  same_are_available(layout, one, other)
   room.ways_stay(layout, one, other, [], given, same)
   room.lists_stay(layout, one, other, given, same)
   is_no_harder(layout, other, one, same, given)
@@ -172,7 +174,7 @@ pub proof fn directions_stay_right(layout: Layout, one: Cars, other: Cars) {
 
 spec fn may_keep(layout: Layout, cars: Cars, plate: Plate, place: Place) -> Bool {
   is_given(layout, cars, plate, place)
-    and is_spare(layout, cars, plate, place)
+    and is_available(layout, cars, plate, place)
     and can_add(layout, cars, given_to_others(layout, cars, plate), place)
 }
 
@@ -222,7 +224,7 @@ pub proof fn saved_place_is_kept(
   saved: Cars,
   plate: Plate,
 ) {
-  require repeats_places(layout, cars, sent), are_alike(cars, saved)
+  require repeats_places(layout, cars, sent), are_alike_for_parking(cars, saved)
   require every other: Plate {
     before.get(other)?.directions == cars.get(other)?.directions
       and saved.get(other)?.directions == sent.get(other)
@@ -230,7 +232,7 @@ pub proof fn saved_place_is_kept(
 
   claim keeps_its_place(layout, before, saved, plate)
 
-  spare_alike(layout, cars, saved)
+  same_are_available(layout, cars, saved)
   is_no_harder(
     layout,
     saved,

@@ -78,20 +78,11 @@ proof fn checks_are_exact(layout: Layout, cars: Cars, space: Room, taken: [Place
 
 // ## Fewer cars never need more room, and directions make no difference
 
-pub spec fn are_alike(one: Cars, other: Cars) -> Bool {
-  every plate: Plate {
-    one.get(plate)?.position == other.get(plate)?.position
-      and one.get(plate)?.departure == other.get(plate)?.departure
-      and one.get(plate)?.vacated_place() == other.get(plate)?.vacated_place()
-      and one.get(plate)?.released_to == other.get(plate)?.released_to
-  }
-}
-
-pub proof fn spare_alike(layout: Layout, one: Cars, other: Cars) {
-  require are_alike(one, other)
+pub proof fn same_are_available(layout: Layout, one: Cars, other: Cars) {
+  require are_alike_for_parking(one, other)
   claim every plate: Plate {
     every place: Place {
-      is_spare(layout, one, plate, place) == is_spare(layout, other, plate, place)
+      is_available(layout, one, plate, place) == is_available(layout, other, plate, place)
     }
   }
 }
@@ -104,7 +95,7 @@ pub proof fn ways_stay(
   more: [Place],
   fewer: [Place],
 ) {
-  require are_alike(one, other), every place in fewer { more.has(place) }
+  require are_alike_for_parking(one, other), every place in fewer { more.has(place) }
   claim every place: Place {
     if has_open_way(layout, free_places(layout, one, gone, more), place) {
       has_open_way(layout, free_places(layout, other, gone, fewer), place)
@@ -115,7 +106,7 @@ pub proof fn ways_stay(
 }
 
 pub proof fn fewer_fit(layout: Layout, one: Cars, other: Cars, more: [Place], fewer: [Place]) {
-  require are_alike(one, other),
+  require are_alike_for_parking(one, other),
     all_fit(layout, one, more),
     every place in fewer { more.has(place) }
   claim all_fit(layout, other, fewer)
@@ -136,7 +127,7 @@ proof fn list_stays(
   fewer: [Place],
   leaver: Plate,
 ) {
-  require are_alike(one, other),
+  require are_alike_for_parking(one, other),
     list_works(layout, one, more, leaver),
     every place in fewer { more.has(place) }
   claim list_works(layout, other, fewer, leaver)
@@ -151,7 +142,7 @@ proof fn list_stays(
 }
 
 pub proof fn lists_stay(layout: Layout, one: Cars, other: Cars, more: [Place], fewer: [Place]) {
-  require are_alike(one, other),
+  require are_alike_for_parking(one, other),
     lists_work(layout, one, more),
     every place in fewer { more.has(place) }
   claim lists_work(layout, other, fewer)
@@ -164,7 +155,7 @@ pub proof fn lists_stay(layout: Layout, one: Cars, other: Cars, more: [Place], f
 }
 
 pub proof fn is_no_harder(layout: Layout, one: Cars, other: Cars, more: [Place], fewer: [Place]) {
-  require are_alike(one, other), every place in fewer { more.has(place) }
+  require are_alike_for_parking(one, other), every place in fewer { more.has(place) }
   claim every place: Place {
     if can_add(layout, one, more, place) { can_add(layout, other, fewer, place) }
   }
