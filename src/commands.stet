@@ -87,19 +87,12 @@ pub fn run(edit state: State, garage: Garage, now: Moment, who: Person, command:
     dispatch.refresh(edit state, garage, now)
   }
 
-  prove every plate: Plate {
-    if not gives_up_place(command, plate) {
-      keeps_its_place(garage.layout, (old state).cars.contents(), state.cars.contents(), plate)
-    }
-  } by {
-    parking.place_is_still_kept(
-      garage.layout,
-      (old state).cars.contents(),
-      edited,
-      state.cars.contents(),
-      plate,
-    )
-  }
+  proof parking.places_are_still_kept(
+    garage.layout,
+    (old state).cars.contents(),
+    edited,
+    state.cars.contents(),
+  )
 }
 
 // Whether the command gives out no directions, and takes away no others from an outside car.

@@ -34,14 +34,16 @@ pub fn is_due(state: State, timing: Timing, now: Moment) -> Bool {
 
 // Makes a new plan, and saves all that follows from it.
 pub fn refresh(edit state: State, garage: Garage, now: Moment) {
-  claim outlooks_are_true(garage.layout, state.cars.contents(), now + garage.timing.notice)
-  claim keeps_what_was_said((old state).cars.contents(), state.cars.contents(), now)
+  spec before = (old state).cars.contents()
+  spec horizon = now + garage.timing.notice
+  claim outlooks_are_true(garage.layout, state.cars.contents(), horizon)
+  claim keeps_what_was_said(before, state.cars.contents(), now)
   claim requests_are_right(state.cars.contents(), state.requests.contents())
   claim requests_end_when_empty((old state).requests.contents(), state.requests.contents())
   claim are_timed_fairly(state.answers.contents(), state.requests.contents(), now)
   claim directions_are_right(garage.layout, state.cars.contents())
   claim every plate: Plate {
-    keeps_its_place(garage.layout, (old state).cars.contents(), state.cars.contents(), plate)
+    keeps_its_place(garage.layout, before, state.cars.contents(), plate)
   }
 
   claim silences_nobody_early(
@@ -52,55 +54,29 @@ pub fn refresh(edit state: State, garage: Garage, now: Moment) {
   )
 
   cars = end_absences(edit state, now)
+  spec unplanned = cars
   answers.silence_overdue(edit state.answers, garage.timing.grace, now)
   leaving = batch.members(cars, garage.timing, now)
   needed = needs.of_batch(cars, leaving, state.answers, edit state.sparing, garage.layout, now)
-  proof needs_are_apart(garage.layout, SpecMap.of(cars), needed)
   to_move = moves.for_needs(needed)
   moves.hand_out(edit state.requests, cars, to_move)
-  spec before = cars
   planned = save_cars(edit state, cars, needed, to_move)
-  sent = parking.directions(planned, leaving, state.answers, garage.layout)
-  save_directions(edit state, planned, sent)
-  proof saved_outlooks_are_true(
-    garage.layout,
-    before,
-    needed,
-    to_move,
-    state.cars.contents(),
-    now + garage.timing.notice,
-  )
-  proof parking.saved_directions_are_right(
-    garage.layout,
-    SpecMap.of(planned),
-    sent,
-    state.cars.contents(),
-    now + garage.timing.notice,
-  )
-  prove every plate: Plate {
-    keeps_its_place(garage.layout, (old state).cars.contents(), state.cars.contents(), plate)
-  } by {
-    parking.saved_place_is_kept(
-      garage.layout,
-      (old state).cars.contents(),
-      SpecMap.of(planned),
-      sent,
-      state.cars.contents(),
-      plate,
-    )
-  }
-
-  proof saved_requests_are_right(
-    garage.layout,
-    before,
-    needed,
-    to_move,
-    state.cars.contents(),
-    state.requests.contents(),
-  )
-
+  direct_outside_cars(edit state, planned, leaving, garage.layout)
   answers.track(edit state.answers, planned, needed, to_move, now + garage.timing.patience)
   answers.time_arrivals(edit state.answers, state.requests, now)
+
+  spec saved = state.cars.contents()
+  spec layout = garage.layout
+  proof saved_outlooks_are_true(layout, unplanned, needed, to_move, saved, horizon)
+  proof saved_requests_are_right(
+    layout,
+    unplanned,
+    needed,
+    to_move,
+    saved,
+    state.requests.contents(),
+  )
+  proof parking.places_are_still_kept(layout, before, SpecMap.of(planned), saved)
 }
 
 // If a car that has made a wish is outside, it gives up its place and chooses again. There's no new
@@ -127,16 +103,15 @@ pub fn follow_wish(edit state: State, garage: Garage, now: Moment, plate: Plate)
   state.cars.put(plate, Car { ..car, directions: none })
   cars = state.cars.all().to_map()
   leaving = batch.members(cars, garage.timing, now)
-  sent = parking.directions(cars, leaving, state.answers, garage.layout)
-  save_directions(edit state, cars, sent)
-  proof redirected_cars_are_right(
+  sent = direct_outside_cars(edit state, cars, leaving, garage.layout)
+  state.sparing.note_wish(car, sent)
+
+  proof parking.places_are_still_kept(
     garage.layout,
     (old state).cars.contents(),
     SpecMap.of(cars),
-    sent,
     state.cars.contents(),
   )
-  state.sparing.note_wish(car, sent)
 }
 
 // The first refresh after startup. Nobody could answer while the broker was down.
@@ -209,6 +184,29 @@ fn save_cars(
   }
 
   cars
+}
+
+// Gives each outside car its directions, and saves and returns those.
+fn direct_outside_cars(
+  edit state: State,
+  cars: Map<Plate, Car>,
+  leaving: Set<Plate>,
+  layout: Layout,
+) -> ignorable Map<Plate, Directions> {
+  proved require every plate: Plate { state.cars.row(plate) == cars.get(plate) }
+  claim every plate: Plate {
+    state.cars.row(plate) == directed(cars.get(plate), result.get(plate))
+  }
+
+  claim directions_suit_lists(layout, state.cars.contents())
+  claim every plate: Plate {
+    keeps_its_place(layout, SpecMap.of(cars), state.cars.contents(), plate)
+  }
+
+  sent = parking.directions(cars, leaving, state.answers, layout)
+  save_directions(edit state, cars, sent)
+  proof directed_cars_are_right(layout, SpecMap.of(cars), sent, state.cars.contents())
+  sent
 }
 
 fn save_directions(edit state: State, cars: Map<Plate, Car>, sent: Map<Plate, Directions>) {

@@ -5,6 +5,7 @@ import ./answers { Answers }
 import ./cars { Car, Outlook }
 import ./floor { Floor, outlook_is_true, outlooks_agree, place_of, survey }
 import ./layout { Layout, Place }
+import ./moves
 import ./names { Plate }
 import ./problem { Problem }
 import ./promises { Cars, blockers_in, is_at, is_true, is_waiting }
@@ -45,7 +46,7 @@ pub fn of_batch(
   now: Moment,
 ) -> Map<Plate, Need> {
   claim every plate in leaving { result.has(plate) }
-  claim all_agree(result)
+  claim all_agree(result) and moves.are_apart(result)
   claim every plate, need in result { need.is_right(layout, SpecMap.of(cars), plate) }
 
   var needs = Map<Plate, Need>(), leavers = List<Leaver>()
@@ -73,6 +74,7 @@ pub fn of_batch(
   problem = Problem { layout, spots: ground.spots, leavers: places, limits }
   found = routes.through(problem, sparing.choose_plan(problem, cars, leaving))
   add_parked(edit needs, proof_only(SpecMap.of(cars)), ground, leavers, found, layout)
+  proof needs_are_apart(layout, SpecMap.of(cars), needs)
   needs
 }
 

@@ -77,11 +77,6 @@ proof fn saved_outlooks_are_true(
   }
 }
 
-proof fn needs_are_apart(layout: Layout, cars: Cars, needed: Map<Plate, Need>) {
-  require every plate, need in needed { need.is_right(layout, cars, plate) }
-  claim moves.are_apart(needed)
-}
-
 proof fn saved_move_is_needed(
   layout: Layout,
   cars: Map<Plate, Car>,
@@ -156,21 +151,19 @@ proof fn saved_requests_are_right(
 
 // ## New directions keep the plan
 
-proof fn redirected_cars_are_right(
+proof fn directed_cars_are_right(
   layout: Layout,
-  before: Cars,
   cars: Cars,
   sent: Map<Plate, Directions>,
   saved: Cars,
 ) {
   require parking.are_good(layout, cars, sent), parking.repeats_places(layout, cars, sent)
   require every plate: Plate {
-    before.get(plate) == cars.get(plate)
-      and saved.get(plate) == directed(cars.get(plate), sent.get(plate))
+    saved.get(plate) == directed(cars.get(plate), sent.get(plate))
   }
 
   claim directions_suit_lists(layout, saved)
-  claim every plate: Plate { keeps_its_place(layout, before, saved, plate) }
+  claim every plate: Plate { keeps_its_place(layout, cars, saved, plate) }
 
   prove every horizon: Moment {
     if outlooks_are_true(layout, saved, horizon) { directions_are_right(layout, saved) }
@@ -178,8 +171,8 @@ proof fn redirected_cars_are_right(
     parking.saved_directions_are_right(layout, cars, sent, saved, horizon)
   }
 
-  prove every plate: Plate { keeps_its_place(layout, before, saved, plate) } by {
-    parking.saved_place_is_kept(layout, before, cars, sent, saved, plate)
+  prove every plate: Plate { keeps_its_place(layout, cars, saved, plate) } by {
+    parking.saved_place_is_kept(layout, cars, sent, saved, plate)
   }
 }
 

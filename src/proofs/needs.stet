@@ -1,4 +1,5 @@
-// Why the lists of plates agree, as the routes that they come from do.
+// Why the lists of plates agree, as the routes that they come from do, and why no car on one
+// is outside.
 part of needs
 
 proof fn needs_agree(
@@ -23,4 +24,9 @@ proof fn needs_agree(
       outlooks_agree(layout, cars, ground, a, one.outlook, b, other.outlook)
     }
   }
+}
+
+proof fn needs_are_apart(layout: Layout, cars: Cars, needed: Map<Plate, Need>) {
+  require every plate, need in needed { need.is_right(layout, cars, plate) }
+  claim moves.are_apart(needed)
 }

@@ -218,32 +218,21 @@ pub spec fn adds_no_directions(earlier: Cars, later: Cars) -> Bool {
 
 pub proof fn saved_place_is_kept(
   layout: Layout,
-  before: Cars,
   cars: Cars,
   sent: Map<Plate, Directions>,
   saved: Cars,
   plate: Plate,
 ) {
   require repeats_places(layout, cars, sent), are_alike_for_parking(cars, saved)
-  require every other: Plate {
-    before.get(other)?.directions == cars.get(other)?.directions
-      and saved.get(other)?.directions == sent.get(other)
-  }
-
-  claim keeps_its_place(layout, before, saved, plate)
+  require every other: Plate { saved.get(other)?.directions == sent.get(other) }
+  claim keeps_its_place(layout, cars, saved, plate)
 
   same_are_available(layout, cars, saved)
-  is_no_harder(
-    layout,
-    saved,
-    cars,
-    given_to_others(layout, before, plate),
-    given_to_others(layout, cars, plate),
-  )
+  others = given_to_others(layout, cars, plate)
+  is_no_harder(layout, saved, cars, others, others)
 }
 
-// It does a car no harm if others give up their places first.
-pub proof fn place_is_still_kept(
+proof fn place_is_still_kept(
   layout: Layout,
   before: Cars,
   edited: Cars,
@@ -262,4 +251,18 @@ pub proof fn place_is_still_kept(
     given_to_others(layout, before, plate),
     given_to_others(layout, edited, plate),
   )
+}
+
+// It does a car no harm if others give up their places first.
+pub proof fn places_are_still_kept(layout: Layout, before: Cars, edited: Cars, after: Cars) {
+  require adds_no_directions(before, edited)
+  claim every plate: Plate {
+    if keeps_its_place(layout, edited, after, plate)
+        and (not is_outside(after, plate)
+          or edited.get(plate)?.directions == before.get(plate)?.directions) {
+      keeps_its_place(layout, before, after, plate)
+    }
+  } by {
+    place_is_still_kept(layout, before, edited, after, plate)
+  }
 }
