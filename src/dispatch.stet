@@ -116,6 +116,12 @@ pub fn follow_wish(edit state: State, garage: Garage, now: Moment, plate: Plate)
 
 // The first refresh after startup. Nobody could answer while the broker was down.
 pub fn resume(edit state: State, garage: Garage, now: Moment) {
+  // These hold whatever had been saved.
+  claim outlooks_are_true(garage.layout, state.cars.contents(), now + garage.timing.notice)
+  claim requests_are_right(state.cars.contents(), state.requests.contents())
+  claim are_timed_fairly(state.answers.contents(), state.requests.contents(), now)
+  claim directions_are_right(garage.layout, state.cars.contents())
+
   claim if now + garage.timing.patience > now {
     silences_nobody((old state).answers.contents(), state.answers.contents())
   }

@@ -18,9 +18,13 @@ import ./state { database }
 import ./talk
 import ./timer
 
-// These two end each change with a plan that's right, which is what the claims on outlooks are
+// These end each change with a plan that's right, which is what the claims on outlooks are
 // about.
-claim never uses saved_state.Database.change except [talk.run_command, timer.refresh]
+claim never uses saved_state.Database.change except [talk.run_command, timer.refresh, timer.resume]
+
+// No client is served, and the timer doesn't run, until the first plan has been saved.
+claim before run_listener(_, _) { timer.resume returned _ }
+claim never uses listener.serve except [run_listener]
 
 // Only `holder_of` checks a token. Only `sign_in` calls that, once for each try that's counted.
 claim never uses auth.by_token except [People.holder_of]
@@ -100,7 +104,7 @@ fn main() {
   with saved_state.Store = database.open_in(data) {
     check_saved_places(garage.layout)
     check_saved_drivers(site.people)
-    timer.refresh(garage, is_startup: true)  // The lanes may have changed since the plan was saved.
+    timer.resume(garage)
     database.upkeep().run(() => run_listener(options.listen, site))
   }
 }

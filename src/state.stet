@@ -42,8 +42,8 @@ pub State is saved_state.Stored {
       tx.keeps_rule("a request to move only ends with a release", requests_follow)
     proved require kept_requests_follow
 
-    // This is too slow to test at each change, but every change has to prove it. The plan that's
-    // made at startup makes the requests right, whatever they were.
+    // This is too slow to test at each change, but every change has to prove it. `timer.resume` is
+    // proved to make the requests right at startup, whatever they were.
     if not tx.skips_proof {
       proved require keeps_requests_right(before, after)
     }

@@ -1,9 +1,11 @@
-// Plans again whenever the passing of time calls for it.
+// Plans again at startup, and whenever the passing of time calls for it.
 import tasks
 import server/listener
 import server/rules
+import server/saved_state
 import ./dispatch
 import ./garage { Garage }
+import ./promises { requests_are_right }
 import ./state { database }
 
 // This stops as soon as a shutdown begins, since drivers can no longer answer.
@@ -16,10 +18,18 @@ pub fn run(garage: Garage) {
   }
 }
 
-pub fn refresh(garage: Garage, is_startup: Bool = false) {
-  database.change(rules.no_caller(), (state, tx) => if is_startup {
+fn refresh(garage: Garage) {
+  database.change(rules.no_caller(), (state, tx) => dispatch.refresh(edit state, garage, tx.now))
+}
+
+// Saves the first plan after a start. The lanes may have changed since the last one.
+pub fn resume(garage: Garage) {
+  claim if succeeds { saved_state.Database.change returned _ }
+
+  database.change(rules.no_caller(), (state, tx) => {
+    // From here on, the store's rule keeps them right.
+    claim requests_are_right(state.cars.contents(), state.requests.contents())
+
     dispatch.resume(edit state, garage, tx.now)
-  } else {
-    dispatch.refresh(edit state, garage, tx.now)
   })
 }
