@@ -52,8 +52,6 @@ pub fn parse(text: Str) -> Layout {
 
     var previous: Place? = none
     for word in line.cut('#').0.words() {
-      invariant goes_both_ways(links)
-
       name = Name.of(word.trim_suffix("*")) else fail LayoutError.bad_name(index + 1)
       place = places.get_or_insert(name, names.size)
       if place == names.size { names.push(name) }

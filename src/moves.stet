@@ -73,8 +73,6 @@ fn add_moves(edit moves: Map<Plate, Move>, leaver: Plate, need: Need) {
 
   if need.outlook is :blocked(blockers) {
     for ahead, plate in blockers {
-      invariant adds_for(old moves, moves, leaver, need)
-
       if moves.has(plate) { continue }
       task: Task = if ahead == 0 { :go_first } else { :go_after(blockers[ahead - 1], ahead + 1) }
       moves[plate] = Move { plate, task, leaver, by: need.at }

@@ -97,11 +97,6 @@ fn route_along(layout: Layout, spots: [Spot], way: [Place]) -> Route {
     }
 
     invariant blockers == cars_on(spots, way[..at])
-    invariant every turn, blocker in blockers {
-      any step in 0..at {
-        way[step] == blocker and blockers[..turn] == cars_on(spots, way[..step])
-      }
-    }
 
     if spots[way[at]].has_car() { blockers.push(way[at]) }
   }

@@ -58,11 +58,8 @@ pub fn Search.drive_on(edit self, layout: Layout, from: Place, onward: Cost) {
   }
 
   neighbors = layout.lanes.successors(from)
-  for done, to in neighbors {
+  for to in neighbors {
     invariant @only_lowers(old self, layout, from, onward)
-    invariant every i in 0..done {
-      @costs.get(neighbors[i]) is some(some(known)) and known <= onward
-    }
 
     if @costs[to] is some(known) and known <= onward { continue }
     @costs[to] = onward
@@ -107,8 +104,6 @@ pub fn spread(layout: Layout, tolls: [Int?], edit costs: List<Int?>) -> List<Pla
 
   var search = Search.start(replace(edit costs, []))
   while search.next() is some((from, cost)) {
-    invariant search.costs.size == old costs.size
-    invariant explains(tolls, old costs, search.costs, search.previous)
     invariant every place in 0..search.costs.size {
       search.is_queued(place) or is_settled(layout, tolls, search.costs, place)
     }

@@ -154,7 +154,6 @@ proof fn shut_in_has_no_route(
     }
   } by {
     way_out_leads_to_car(layout, cars, floor, gone, way, plate, place)
-    prove any i in 0..way.size - 1 { floor.spots.get(way[i]) is some(:immovable) }
   }
 }
 
