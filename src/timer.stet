@@ -5,7 +5,7 @@ import server/rules
 import server/saved_state
 import ./dispatch
 import ./garage { Garage }
-import ./promises { requests_are_right }
+import ./promises { requests_are_right, silences_nobody }
 import ./state { database }
 
 // This stops as soon as a shutdown begins, since drivers can no longer answer.
@@ -29,6 +29,9 @@ pub fn resume(garage: Garage) {
   database.change(rules.no_caller(), (state, tx) => {
     // From here on, the store's rule keeps them right.
     claim requests_are_right(state.cars.contents(), state.requests.contents())
+    claim if tx.now + garage.timing.patience > tx.now {
+      silences_nobody((old state).answers.contents(), state.answers.contents())
+    }
 
     dispatch.resume(edit state, garage, tx.now)
   })
