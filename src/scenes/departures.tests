@@ -2,10 +2,30 @@
 import tasks
 import server/scenarios { close, power_loss, set_disk_fault, start, wait, write_file }
 import ../main { two_aisles, with_broker }
-import ./clients { heard_after, heard_within_a_second, send, sign_in, subscribe, timeless }
+import ./clients {
+  heard_after, heard_so_far, heard_within_a_second, send, sign_in, subscribe, timeless,
+}
 import ./garages { fill_garage, fork, in_the_fork, with_garage }
 
 with scenarios
+
+test "README.md's example follows a departure to its end" {
+  with_broker(() => {
+    fill_garage()
+    for name in ["ann", "bob"] { _ = subscribe(name) }
+    expect timeless(send("ann", "LEAVE ANN1")) == "BLOCKED ANN1 T BOB1\nOK"
+    expect timeless(heard_so_far("bob")) == "MOVE 1 BOB1 turn 1 for ANN1 at T"
+    expect send("bob", "CAN BOB1") == "OK"
+    for (line, to_ann, to_bob) in [
+      ("OUT BOB1", "CLEAR ANN1 T", "OUTSIDE BOB1 bob\nUPDATE 1 BOB1 stay out for ANN1 at T"),
+      ("GONE ANN1", "GONE ANN1", "RELEASE 1"),
+      ("PARK BOB1 a1 bob", "", "PARKED BOB1 a1 bob"),
+    ] {
+      expect send("desk", line) == "OK"
+      expect timeless(heard_so_far("ann")) == to_ann and timeless(heard_so_far("bob")) == to_bob
+    }
+  })
+}
 
 test "a refusal moves the request to the other aisle, until it runs out" {
   with_broker(() => {
